@@ -1,0 +1,121 @@
+// A piece as its composer enters it, and how its repeats unfold into a timeline.
+import ./timeline { Timeline }
+
+pub type SectionName = Text
+  where not it.is_blank() and it.char_count() <= 60, "Enter a name of up to 60 characters."
+
+pub type BarCount = Int where 1 <= it <= 999, "Enter from 1 to 999 bars."
+pub type Beats = Int where 1 <= it <= 32, "Enter from 1 to 32 beats."
+pub type Tempo = Int where 20 <= it <= 400, "Enter from 20 to 400 beats a minute."
+pub type Repeats = Int where 0 <= it <= 15, "Enter from 0 to 15 repeats."
+pub type EndingBars = Int where 0 <= it <= 998, "Enter a number of bars, or 0 for none."
+
+// - `repeats` is how many more times it's played straight away, so 1 is an ordinary repeat.
+// - Its last `ending_bars` are a first ending, which is left out the last time through.
+// - `parts` has the ids of the parts that play. The others rest.
+// - With `back_to`, the music then goes back to that section, as at a D.C. It plays on without
+//   repeats through `back_through`, or else through this one, and jumps to the one after this.
+pub data Section {
+  key id: Text = "",
+  name: SectionName,
+  bars: BarCount,
+  beats: Beats = 4,
+  tempo: Tempo = 100,
+  repeats: Repeats = 0,
+  ending_bars: EndingBars = 0,
+  parts: List<Text> = [],
+  back_to: Text? = none,
+  back_through: Text? = none,
+}
+
+// One time through the first `bars` of the section at this position.
+pub data Pass { section: Size, bars: Int }
+
+pub fn position_of(sections: [Section], id: Str) -> Size? {
+  sections.find_where(section => section.id == id)
+}
+
+// Bars are numbered as they're written, from 1, so a repeat doesn't add to the numbers.
+pub fn first_bar(sections: [Section], position: Size) -> Int {
+  1 + sections[..position].sum(section => section.bars)
+}
+
+// The positions of the first and last sections that are played again after this one. It's none if
+// the music doesn't go back, or if those aren't in order.
+pub fn reprise(sections: [Section], position: Size) -> (Size, Size)? {
+  section = sections[position]
+  first = try position_of(sections, try section.back_to)
+  last = try position_of(sections, section.back_through else section.id)
+  if first <= last <= position { (first, last) } else { none }
+}
+
+pub fn playing_order(sections: [Section]) -> List<Pass> {
+  var order = List<Pass>()
+  for position, section in sections {
+    order.push(Pass { section: position, bars: section.bars })
+    for repeat in 1..=section.repeats {
+      skipped = if repeat == section.repeats { section.ending_bars } else { 0 }
+      order.push(Pass { section: position, bars: section.bars - skipped })
+    }
+
+    (first, last) = reprise(sections, position) else continue
+    for again in first..=last {
+      order.push(Pass { section: again, bars: sections[again].bars - sections[again].ending_bars })
+    }
+  }
+
+  order
+}
+
+const nanoseconds_a_minute = 60_000_000_000
+const nanoseconds_a_tenth = 100_000_000
+
+// The whole piece at its written tempos, from 0:00. The clock is kept finely so that rounding
+// doesn't add up. Each barline is rounded up, so no time that's typed falls in a bar too soon.
+pub fn unfold(sections: [Section]) -> Timeline {
+  var timeline = Timeline(), clock = 0
+  for pass in playing_order(sections) {
+    (section, first) = (sections[pass.section], first_bar(sections, pass.section))
+    for bar in first..first + pass.bars {
+      clock += section.beats * nanoseconds_a_minute / section.tempo
+      timeline.play(bar, pass.section, clock.ceil_div(nanoseconds_a_tenth))
+    }
+  }
+
+  timeline
+}
+
+const max_sections = 100
+const max_played_bars = 4_000
+
+// Says why these sections can't be played, or gives none if they can.
+pub fn problem(sections: [Section]) -> Text? {
+  if sections.size > max_sections { return "A piece can have up to {max_sections} sections." }
+  for position in 0..sections.size {
+    if section_problem(sections, position) is some(reason) { return reason }
+  }
+
+  if playing_order(sections).sum(pass => pass.bars) > max_played_bars {
+    return "With its repeats, a piece can be up to {max_played_bars.with_commas()} bars long."
+  }
+
+  none
+}
+
+fn section_problem(sections: [Section], position: Size) -> Text? {
+  section = sections[position]
+  again = reprise(sections, position)
+  if section.back_to is not none and again is none {
+    return "The sections that “{section.name}” goes back to have to be there, in order, before it."
+  }
+
+  if section.ending_bars >= section.bars {
+    return "The first ending of “{section.name}” has to be shorter than the section."
+  }
+
+  if section.ending_bars > 0 and section.repeats == 0 and again?.1 != position {
+    return "“{section.name}” is only played once, so it can't have a first ending."
+  }
+
+  none
+}
