@@ -1,22 +1,90 @@
 // Who may see and do what. Queries and mutations get their rows from these functions, and don't
 // test the user themselves.
 import calls
+import email { Email }
 import server/backend { User }
+import ./seating { Seat }
 import ./state { Piece, State }
+
+// ## Pieces
 
 // Someone who belongs to a piece. Only this module can make one, so an export can't skip the check.
 pub check Viewer { pub readonly id: Text, pub readonly piece_id: Text, pub readonly piece: Piece }
 
-// A stranger gets the same answer whether or not the piece exists.
-pub fn viewer(db: State, user: User, piece_id: Str) -> Viewer {
-  if db.pieces.get(piece_id) is some(piece) and piece.composer_id == user.id {
-    return Viewer { id: user.id, piece_id, piece }
+pub type Action = read | compose
+
+table refusal(action: Action, is_composer: Bool) -> Str? {
+  :read    | _     => none
+  :compose | true  => none
+  :compose | false => "Only the composer can do that."
+}
+
+// Lets the user at a piece if they may do `action` to it. A stranger gets the same answer whether
+// or not the piece exists.
+pub fn viewer(db: State, user: User, piece_id: Str, action: Action) -> Viewer {
+  claim if succeeds {
+    db.pieces.row(piece_id) == result.piece
+      and (result.piece.composer_id == user.id
+        or result.piece.seats.any(seat => seat.holder_id == user.id))
   }
 
-  fail calls.not_found("That piece has been deleted, or you aren't part of it.")
+  piece = db.pieces.get(piece_id) else fail no_such_piece()
+  found = Viewer { id: user.id, piece_id, piece }
+  if not found.is_composer() and not found.piece.seats.any(seat => found.holds(seat)) {
+    fail no_such_piece()
+  }
+
+  if refusal(action, found.is_composer()) is some(reason) { fail calls.forbidden(reason) }
+  found
+}
+
+fn no_such_piece() -> calls.CallError {
+  calls.not_found("That piece has been deleted, or you aren't part of seat.")
 }
 
 // The pieces that the user belongs to, newest first.
 pub fn piece_ids(db: State, user: User) -> List<Text> {
   db.pieces.all_with_key(it => it.person, user.id).reversed().keys()
+}
+
+pub fn Viewer.is_composer(self) -> Bool { @piece.composer_id == @id }
+pub fn Viewer.holds(self, seat: Seat) -> Bool { seat.holder_id == @id }
+
+// ## Seats
+
+// Returns the seat's position.
+pub fn Viewer.find_seat(self, seat_id: Str) -> Size {
+  @piece.seats.find_where(seat => seat.id == seat_id)
+    else fail calls.not_found("That place has been removed from the ensemble.")
+}
+
+pub fn Viewer.find_own_seat(self, seat_id: Str) -> Size {
+  position = @find_seat(seat_id)
+  if not @holds(@piece.seats[position]) { fail calls.forbidden("That isn't your place.") }
+  position
+}
+
+pub fn Viewer.email_of(self, seat: Seat) -> Email? {
+  if @is_composer() { seat.email } else { none }
+}
+
+// ## Invitations
+// `address` is the one that the user has shown to be theirs.
+
+pub fn pieces_inviting(db: State, address: Email) -> List<(Text, Piece)> {
+  db.pieces.all_with_key(it => it.invited, "{address}").to_list()
+}
+
+// Returns the piece, and the position of the seat that's offered.
+pub fn invitation(db: State, address: Email?, piece_id: Str, seat_id: Str) -> (Piece, Size) {
+  claim if succeeds { result.0.seats[result.1].email == address }
+
+  if address is some(own)
+      and db.pieces.get(piece_id) is some(piece)
+      and piece.seats.find_where(seat => seat.id == seat_id and seat.is_offered_to(own))
+        is some(position) {
+    return (piece, position)
+  }
+
+  fail calls.not_found("That invitation has been answered or withdrawn.")
 }

@@ -12,7 +12,7 @@ const max_pieces = 200
 pub data ListedPiece { key id: Text, title: Text, composer: Text }
 
 export query list(user: User, db: State) -> List<ListedPiece> {
-  access.piece_ids(db, user).map(id => listed(db, access.viewer(db, user, id)))
+  access.piece_ids(db, user).map(id => listed(db, access.viewer(db, user, id, :read)))
 }
 
 fn listed(db: State, viewer: Viewer) -> ListedPiece {

@@ -4,6 +4,7 @@ import server/members
 import server/saved_state
 import server/store
 import ./roles { Role }
+import ./seating { Seat }
 
 // A form shows the message that follows each `where`.
 pub type UserName = Text
@@ -12,12 +13,25 @@ pub type UserName = Text
 pub type Title = Text
   where not it.is_blank() and it.char_count() <= 120, "Enter a title of up to 120 characters."
 
-pub data Piece { title: Title, composer_id: Text }
+pub data Piece { title: Title, composer_id: Text, seats: List<Seat> = [] }
 
-pub data PieceIndexes { person: store.Index<Text> }
+pub fn Piece.has_teacher(self, user_id: Str) -> Bool {
+  @seats.any(seat => seat.kind is :teacher and seat.holder_id == user_id)
+}
+
+pub data PieceIndexes { person: store.Index<Text>, invited: store.Index<Text> }
 
 pub PieceIndexes is store.Indexes<Text, Piece> {
-  fn add_keys(edit self, _id: Text, piece: Piece) { @person.add(piece.composer_id) }
+  fn add_keys(edit self, _id: Text, piece: Piece) {
+    @person.add(piece.composer_id)
+    for seat in piece.seats {
+      if seat.holder_id is some(holder_id) {
+        @person.add(holder_id)
+      } else if seat.email is some(address) {
+        @invited.add("{address}")
+      }
+    }
+  }
 }
 
 pub type State {
@@ -56,9 +70,39 @@ pub State is saved_state.Stored {
       only_own_name or tx.role >= Role.staff.rank(),
     )
 
-    only_own_pieces = pieces.all_old_rows(before.pieces, piece => piece.composer_id == tx.user_id)
-      and pieces.all_new_values(before.pieces, piece => piece.composer_id, id => id == tx.user_id)
+    only_own_pieces = pieces.all_changes(before.pieces, (_, old_piece, new_piece) => {
+      may_change_piece(tx.user_id, old_piece, new_piece)
+    })
+
     kept_pieces = tx.keeps_rule("only its composer changes a piece", only_own_pieces)
     proved require kept_pieces
+
+    all_accepted = pieces.all_changes(before.pieces, (_, old_piece, new_piece) => {
+      seats_nobody_else(tx.user_id, old_piece, new_piece)
+    })
+
+    kept_accepted = tx.keeps_rule("nobody is put in a piece without accepting", all_accepted)
+    proved require kept_accepted
   }
+}
+
+// All that anyone but the composer can do to a piece is take or give up a seat.
+fn may_change_piece(user_id: Str, before: Piece?, after: Piece?) -> Bool {
+  was = before else return after?.composer_id == user_id
+  now = after else return was.composer_id == user_id
+  if was.composer_id == user_id { return now.composer_id == user_id }
+
+  now == Piece { ..was, seats: now.seats }
+    and now.seats.size == was.seats.size
+    and every i in 0..was.seats.size {
+      was.seats[i] == now.seats[i] or was.seats[i].is_own_move(now.seats[i], user_id)
+    }
+}
+
+fn seats_nobody_else(user_id: Str, before: Piece?, after: Piece?) -> Bool {
+  now = after else return true
+  now.seats.all(seat => {
+    if seat.holder_id is none or seat.holder_id == user_id { return true }
+    before is some(was) and was.seats.any(earlier => earlier.is_held_as(seat))
+  })
 }

@@ -1,15 +1,35 @@
 // These tests break each rule in `State.rules` on purpose. The mutations never do, so nothing else
 // would notice if a rule were weakened or removed.
+import email { Email }
 
-// Returns whether the rules let `user_id` make this edit, starting from a State in which Ann has
-// one piece.
+// Ann has composed Tides, which Tess teaches. Bo plays the flute, and Cy has been asked to play the
+// cello.
+fn tides() -> Piece {
+  seats: List<Seat> = [
+    Seat { id: "coach", kind: :teacher, name: "Coach", holder_id: "tess" },
+    Seat { id: "flute", kind: :player, name: "Flute", holder_id: "bo" },
+    Seat { id: "cello", kind: :player, name: "Cello", email: Email.read("cy@example.com") },
+  ]
+  Piece { title: "Tides", composer_id: "ann", seats }
+}
+
+fn sample_state() -> State {
+  var sample = State {}
+  sample.pieces.insert("tides", tides())
+  sample
+}
+
+// Returns whether the rules let `user_id` make this edit to the sample.
 fn is_allowed(user_id: Str, role: Int = 0, make_edit: fn(edit State)) -> Bool {
-  var before = State {}
-  before.pieces.insert("tides", tides_by("ann"))
+  before = sample_state()
   var after = copy before, tx = saved_state.fake_tx(user_id, Moment.epoch(), role)
   make_edit(edit after)
   saved_state.run_rules(before, after, edit tx)
-  tx.broken_rule is none  // It's an Error, whose text() is the rule's message, or else its name.
+  tx.broken_rule is none
+}
+
+fn may_edit_piece(user_id: Str, make_edit: fn(edit Piece)) -> Bool {
+  is_allowed(user_id, current => { _ = current.pieces.update("tides", make_edit) })
 }
 
 test "only staff can set someone else's name" {
@@ -26,4 +46,20 @@ test "only its composer changes a piece" {
   expect not is_allowed("bo", current => current.pieces.remove("tides"))
   expect not is_allowed("bo", current => current.pieces.put("new", tides_by("ann")))
   expect not is_allowed(each("ann", "bo"), current => current.pieces.put("tides", tides_by("bo")))
+}
+
+test "a teacher or a player can't retitle a piece, or change another's seat" {
+  expect may_edit_piece("ann", piece => piece.title = "Waves")
+  expect not may_edit_piece(each("tess", "bo"), piece => piece.title = "Waves")
+  expect not may_edit_piece("bo", piece => piece.seats[0].holder_id = none)
+  expect not may_edit_piece("bo", piece => piece.seats[0].holder_id = "bo")
+  expect not may_edit_piece("bo", piece => piece.seats[1].kind = :teacher)
+  expect not may_edit_piece("bo", piece => piece.seats.truncate(2))
+}
+
+test "nobody is put in a piece without accepting" {
+  expect may_edit_piece("cy", piece => piece.seats[2].holder_id = "cy")
+  expect may_edit_piece(each("ann", "bo"), piece => piece.seats[1].holder_id = none)
+  expect not may_edit_piece("ann", piece => piece.seats[2].holder_id = "cy")
+  expect not may_edit_piece("ann", piece => piece.seats[1].kind = :teacher)
 }

@@ -1,0 +1,103 @@
+import email { Email }
+import server/scenarios { TestClient }
+import ./account { joined }
+import ./invitations
+import ./main { play }
+import ./pieces
+
+with scenarios
+
+pub fn offer_to(person: Str, name: SeatName) -> SeatDetails {
+  SeatDetails { name, email: Email.read("{person}@example.com") }
+}
+
+// Accepts every invitation that's waiting.
+pub fn accept_all(person: TestClient) {
+  for it in person.send(Server.invitations.list()) {
+    person.send(Server.invitations.answer(it.piece_id, it.seat_id, :accept))
+  }
+}
+
+// Returns Ann, her piece, and a flute part that she has offered to Bo.
+fn offer_flute() -> (TestClient, Text, Text) {
+  ann = joined("ann")
+  piece = ann.send(Server.pieces.add("Tides"))
+  flute = ann.send(Server.ensemble.add(piece, :player, offer_to("BO", "Flute")))
+  (ann, piece, flute)
+}
+
+test "someone who's invited before they have an account is let in once they accept" {
+  play(() => {
+    (_, piece, _) = offer_flute()
+    bo = joined("bo")
+    expect bo.send(Server.ensemble.list(piece)) fails e and e.kind is :not_found
+    expect bo.send(Server.invitations.list()).map(it => "{it.title}: {it.name}") == ["Tides: Flute"]
+    accept_all(bo)
+    expect bo.send(Server.invitations.list()).is_empty()
+    expect bo.send(Server.ensemble.list(piece))[0].is_mine
+    expect bo.send(Server.ensemble.list(piece))[0].details.email is none
+  })
+}
+
+test "only the person at the invited address can answer" {
+  play(() => {
+    ((_, piece, flute), mal) = (offer_flute(), joined("mal"))
+    expect mal.send(Server.invitations.list()).is_empty()
+    expect mal.send(Server.invitations.answer(piece, flute, each(:accept, :decline))) fails e
+      and e.kind is :not_found
+  })
+}
+
+test "declining or leaving keeps the part, and the old invitation is no way back in" {
+  play(() => {
+    ((ann, piece, flute), bo) = (offer_flute(), joined("bo"))
+    if each(true, false) {
+      bo.send(Server.invitations.answer(piece, flute, :decline))
+    } else {
+      accept_all(bo)
+      bo.send(Server.ensemble.leave(piece, flute))
+    }
+
+    expect bo.send(Server.invitations.answer(piece, flute, :accept)) fails e
+      and e.message == "That invitation has been answered or withdrawn."
+    expect ann.send(Server.ensemble.list(piece))[0].details == SeatDetails { name: "Flute" }
+  })
+}
+
+test "renaming a part keeps its player, and giving it a new address doesn't" {
+  play(() => {
+    ((ann, piece, flute), bo) = (offer_flute(), joined("bo"))
+    accept_all(bo)
+    (first, second) = (offer_to("bo", "Flute"), offer_to("bo", "Piccolo"))
+    _ = ann.send(Server.ensemble.update(piece, flute, Edit.of(first, second)))
+    expect bo.send(Server.pieces.list()).size == 1
+    _ = ann.send(Server.ensemble.update(piece, flute, Edit.of(second, offer_to("cy", "Piccolo"))))
+    expect bo.send(Server.pieces.list()).is_empty()
+  })
+}
+
+test "a composer can play in their own piece, which is listed once" {
+  play(() => {
+    (ann, piece, _) = offer_flute()
+    _ = ann.send(Server.ensemble.add(piece, :player, offer_to("ann", "Piano")))
+    expect ann.send(Server.ensemble.list(piece)).map(it => it.is_mine) == [false, true]
+    expect ann.send(Server.pieces.list()).size == 1
+    expect ann.send(Server.ensemble.add(piece, :player, SeatDetails { name: "piano" })) fails e
+      and e.message.contains("already a part")
+  })
+}
+
+test "a player can't change the ensemble, or leave in someone else's place" {
+  play(() => {
+    ((ann, piece, flute), bo) = (offer_flute(), joined("bo"))
+    accept_all(bo)
+    seen = copy bo.send(Server.ensemble.list(piece))[0]
+    expect bo.send(Server.ensemble.add(piece, :teacher, offer_to("bo", "Coach"))) fails e
+      and e.message == "Only the composer can do that."
+    expect bo.send(
+      Server.ensemble.update(piece, flute, Edit.of(seen.details, seen.details))
+    ) fails e and e.kind is :forbidden
+    expect bo.send(Server.ensemble.remove(piece, Seen.of(seen))) fails e and e.kind is :forbidden
+    expect ann.send(Server.ensemble.leave(piece, flute)) fails e and e.kind is :forbidden
+  })
+}
