@@ -49,6 +49,14 @@ pub fn piece_ids(db: State, user: User) -> List<Text> {
 
 pub fn Viewer.is_composer(self) -> Bool { @piece.composer_id == @id }
 pub fn Viewer.holds(self, seat: Seat) -> Bool { seat.holder_id == @id }
+pub fn Viewer.may(self, action: Action) -> Bool { refusal(action, @is_composer()) is none }
+
+// What they are in this piece, such as Composer and Cello.
+pub fn Viewer.roles(self) -> List<Text> {
+  var roles = @piece.seats.filter(seat => @holds(seat)).map(seat => Text(seat.name))
+  if @is_composer() { roles.insert(0, "Composer") }
+  roles
+}
 
 // ## Seats
 

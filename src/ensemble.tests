@@ -1,5 +1,6 @@
 import email { Email }
-import server/scenarios { TestClient }
+import test_tabs { css }
+import server/scenarios { TestClient, becomes_true }
 import ./account { joined }
 import ./invitations
 import ./main { play }
@@ -87,7 +88,7 @@ test "a composer can play in their own piece, which is listed once" {
   })
 }
 
-test "a player can't change the ensemble, or leave in someone else's place" {
+test "a player can't change the piece or its ensemble, or leave in someone else's place" {
   play(() => {
     ((ann, piece, flute), bo) = (offer_flute(), joined("bo"))
     accept_all(bo)
@@ -98,6 +99,38 @@ test "a player can't change the ensemble, or leave in someone else's place" {
       Server.ensemble.update(piece, flute, Edit.of(seen.details, seen.details))
     ) fails e and e.kind is :forbidden
     expect bo.send(Server.ensemble.remove(piece, Seen.of(seen))) fails e and e.kind is :forbidden
+    expect bo.send(Server.pieces.retitle(piece, Edit.of("Tides", "Mine"))) fails e
+      and e.kind is :forbidden
+    expect bo.send(Server.pieces.delete(piece, Seen.of("Tides"))) fails e and e.kind is :forbidden
     expect ann.send(Server.ensemble.leave(piece, flute)) fails e and e.kind is :forbidden
+  })
+}
+
+test "the composer watches a player accept and leave, and then removes the part" with test_tabs {
+  play(() => {
+    (ann, bo) = (joined("ann"), joined("bo").open_tab("/"))
+    tab = ann.open_tab("/pieces/{ann.send(Server.pieces.add("Tides"))}/ensemble")
+    tab.click("Add a part")
+    tab.type("Part", "Flute")
+    tab.type("Their email", "bo@example.com")
+    tab.click("Add")
+    expect tab.texts(css(".who")) == ["Invited"] and tab.is_visible("bo@example.com")
+
+    expect becomes_true(15s, () => bo.is_visible("Accept Flute in Tides"))
+    bo.click("Accept Flute in Tides")
+    expect bo.texts(css(".piece-card .badge")) == ["Flute"]
+    expect becomes_true(15s, () => tab.texts(css(".who")) == ["bo"])
+
+    bo.click("Tides")
+    expect not bo.is_visible("Add a part") and not bo.is_visible("bo@example.com")
+    bo.click("Leave Flute")
+    bo.click("Leave")
+    expect bo.is_visible("No pieces yet")
+    expect becomes_true(15s, () => tab.texts(css(".who")) == ["Nobody yet"])
+
+    tab.reload()
+    tab.click("Remove Flute")
+    tab.click("Remove")
+    expect tab.count(css(".who")) == 0
   })
 }

@@ -1,5 +1,5 @@
-// Starting a piece, and listing the pieces that someone belongs to.
-import calls
+// Starting, listing, retitling and deleting pieces.
+import calls { Edit, Seen }
 import server/backend { Tx, User }
 import ./access { Viewer }
 import ./account
@@ -9,7 +9,20 @@ pub type Title = state.Title
 
 const max_pieces = 200
 
-pub data ListedPiece { key id: Text, title: Text, composer: Text }
+// `roles` has what the user is in it, such as Composer and Cello.
+pub data ListedPiece { key id: Text, title: Text, composer: Text, roles: List<Text> }
+
+// `player` is the name of whoever plays it.
+pub data Part { key id: Text, name: Text, player: Text?, is_mine: Bool }
+
+pub data ShownPiece {
+  key id: Text,
+  title: Title,
+  composer: Text,
+  roles: List<Text>,
+  parts: List<Part>,
+  may_compose: Bool,
+}
 
 export query list(user: User, db: State) -> List<ListedPiece> {
   access.piece_ids(db, user).map(id => listed(db, access.viewer(db, user, id, :read)))
@@ -20,6 +33,24 @@ fn listed(db: State, viewer: Viewer) -> ListedPiece {
     id: viewer.piece_id,
     title: viewer.piece.title,
     composer: account.name_of(db, viewer.piece.composer_id),
+    roles: viewer.roles(),
+  }
+}
+
+export query get(user: User, db: State, id: Text) -> ShownPiece {
+  viewer = access.viewer(db, user, id, :read)
+  ShownPiece {
+    id,
+    title: viewer.piece.title,
+    composer: account.name_of(db, viewer.piece.composer_id),
+    roles: viewer.roles(),
+    parts: viewer.piece.parts().map(seat => Part {
+      id: seat.id,
+      name: seat.name,
+      player: seat.holder_id.map(holder_id => account.name_of(db, holder_id)),
+      is_mine: viewer.holds(seat),
+    }),
+    may_compose: viewer.may(:compose),
   }
 }
 
@@ -32,4 +63,16 @@ export mutation add(user: User, edit db: State, edit tx: Tx, title: Title) -> Te
   id = tx.new_id()
   db.pieces.insert(id, Piece { title, composer_id: user.id })
   id
+}
+
+export mutation retitle(user: User, edit db: State, id: Text, change: Edit<Title>) -> Title {
+  var piece = copy access.viewer(db, user, id, :compose).piece
+  piece.title = change.over(piece.title)
+  db.pieces.put(id, piece)
+  piece.title
+}
+
+export mutation delete(user: User, edit db: State, id: Text, title: Seen<Title>) {
+  title.check_unchanged(access.viewer(db, user, id, :compose).piece.title)
+  db.pieces.remove(id)
 }

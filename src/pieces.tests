@@ -35,3 +35,19 @@ test "a newcomer starts two pieces, and finds the newest first" with test_tabs {
     expect tab.texts(css(".piece-card h2")) == ["Lanterns", "Tides"]
   })
 }
+
+test "the composer retitles a piece, and then deletes it" with test_tabs {
+  play(() => {
+    ann = joined("ann")
+    tab = ann.open_tab("/pieces/{ann.send(Server.pieces.add("Tides"))}/ensemble")
+    tab.click("More for this piece")
+    tab.click("Change the title")
+    tab.type("Title", "Spring Tides")
+    tab.click("Save")
+    expect tab.texts(css("h1")) == ["Spring Tides"]
+    tab.click("More for this piece")
+    tab.click("Delete the piece")
+    tab.click("Delete")
+    expect tab.address() == "/" and tab.is_visible("No pieces yet")
+  })
+}

@@ -15,6 +15,8 @@ pub type Title = Text
 
 pub data Piece { title: Title, composer_id: Text, seats: List<Seat> = [] }
 
+pub fn Piece.parts(self) -> List<Seat> { @seats.filter(seat => seat.kind is :player) }
+
 pub fn Piece.has_teacher(self, user_id: Str) -> Bool {
   @seats.any(seat => seat.kind is :teacher and seat.holder_id == user_id)
 }

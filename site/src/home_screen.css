@@ -30,3 +30,5 @@
 
 .piece-card:hover { border-color: var(--primary) }
 .piece-card h2 { font-size: 1.35rem }
+.roles { --gap: .375rem; margin-top: auto; padding-top: .75rem }
+.invitation { border-inline-start: 4px solid var(--primary) }

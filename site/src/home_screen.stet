@@ -1,11 +1,14 @@
 // The first screen, which lists the pieces that someone composes, teaches or plays in.
 import icons { Icon }
+import router
 import widgets/dialog
+import ../../src/invitations { Invitation }
 import ../../src/pieces { ListedPiece }
 import ./layout { Empty, Field, FormButtons, Shell }
 
 view HomeScreen() at "/" in Shell {
   live listed = await Server.pieces.list()
+  live offers = await Server.invitations.list()
   var is_adding = false
 
   <title>"Your pieces"</title>
@@ -17,7 +20,8 @@ view HomeScreen() at "/" in Shell {
         "New piece"
       </button>
     </header>
-    if @listed.is_empty() {
+    for offer in @offers { <InvitationCard offer={offer}/> }
+    if @listed.is_empty() and @offers.is_empty() {
       <Empty title="No pieces yet">
         <p>"If you're the composer, start one. Otherwise, your invitation will appear here."</p>
       </Empty>
@@ -29,11 +33,43 @@ view HomeScreen() at "/" in Shell {
   </main>
 }
 
+view InvitationCard(offer: Invitation) {
+  <div class="card row invitation">
+    <p>
+      "{offer.composer} has asked you to "
+      match offer.kind {
+        :player => "play {offer.name} in "
+        :teacher => "teach, as {offer.name}, in "
+      }
+      <strong>{offer.title}</strong>
+    </p>
+    <div class="row end">
+      <button
+        aria-label="Accept {offer.name} in {offer.title}"
+        on.click={await Server.invitations.answer(offer.piece_id, offer.seat_id, :accept)}
+      >
+        <Icon name={icons.check}/>
+        "Accept"
+      </button>
+      <button
+        class="ghost"
+        aria-label="Decline {offer.name} in {offer.title}"
+        on.click={await Server.invitations.answer(offer.piece_id, offer.seat_id, :decline)}
+      >
+        "Decline"
+      </button>
+    </div>
+  </div>
+}
+
 view PieceCard(piece: ListedPiece) {
   <li>
-    <a class="card piece-card" href="/pieces/{piece.id}" aria-label={piece.title}>
+    <a class="card piece-card" href="/pieces/{piece.id}/ensemble" aria-label={piece.title}>
       <h2>{piece.title}</h2>
       <p class="muted">"by {piece.composer}"</p>
+      <p class="row roles">
+        for i, role in piece.roles key i { <span class="badge">{role}</span> }
+      </p>
     </a>
   </li>
 }
@@ -43,8 +79,8 @@ view NewPieceDialog(on.close) {
     <h2>"Start a piece"</h2>
     <form
       on.submit={
-        _ = await Server.pieces.add(form)
-        await on.close()
+        id = await Server.pieces.add(form)
+        router.push("/pieces/{id}/ensemble")
       }
     >
       <Field label="Title" name="title" required autofocus autocomplete="off"/>
