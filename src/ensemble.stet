@@ -105,6 +105,7 @@ export mutation remove(user: User, edit db: State, piece_id: Text, seen: Seen<Sh
   seen.check_unchanged(shown(db, viewer, viewer.piece.seats[viewer.find_seat(id)]))
   var piece = copy viewer.piece
   piece.seats.retain(seat => seat.id != id)
+  for edit section in piece.sections { section.parts.retain(part => part != id) }
   db.pieces.put(piece_id, piece)
 }
 

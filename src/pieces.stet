@@ -1,6 +1,7 @@
 // Starting, listing, retitling and deleting pieces.
 import calls { Edit, Seen }
 import server/backend { Tx, User }
+import ../share/score { Section }
 import ./access { Viewer }
 import ./account
 import ./state { Piece, State }
@@ -21,6 +22,7 @@ pub data ShownPiece {
   composer: Text,
   roles: List<Text>,
   parts: List<Part>,
+  sections: List<Section>,
   may_compose: Bool,
 }
 
@@ -50,6 +52,7 @@ export query get(user: User, db: State, id: Text) -> ShownPiece {
       player: seat.holder_id.map(holder_id => account.name_of(db, holder_id)),
       is_mine: viewer.holds(seat),
     }),
+    sections: viewer.piece.sections,
     may_compose: viewer.may(:compose),
   }
 }

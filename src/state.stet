@@ -3,6 +3,7 @@
 import server/members
 import server/saved_state
 import server/store
+import ../share/score { Section }
 import ./roles { Role }
 import ./seating { Seat }
 
@@ -13,7 +14,12 @@ pub type UserName = Text
 pub type Title = Text
   where not it.is_blank() and it.char_count() <= 120, "Enter a title of up to 120 characters."
 
-pub data Piece { title: Title, composer_id: Text, seats: List<Seat> = [] }
+pub data Piece {
+  title: Title,
+  composer_id: Text,
+  seats: List<Seat> = [],
+  sections: List<Section> = [],
+}
 
 pub fn Piece.parts(self) -> List<Seat> { @seats.filter(seat => seat.kind is :player) }
 
@@ -85,6 +91,17 @@ pub State is saved_state.Stored {
 
     kept_accepted = tx.keeps_rule("nobody is put in a piece without accepting", all_accepted)
     proved require kept_accepted
+  }
+
+  fn invariants(before: State, after: State, edit checks: saved_state.Checks) {
+    State { pieces, .. } = after
+
+    is_playable = pieces.all_new_values(
+      before.pieces,
+      piece => piece.sections,
+      sections => score.problem(sections) is none,
+    )
+    checks.guard_rule("every score can be played", is_playable)
   }
 }
 

@@ -63,3 +63,12 @@ test "nobody is put in a piece without accepting" {
   expect not may_edit_piece("ann", piece => piece.seats[2].holder_id = "cy")
   expect not may_edit_piece("ann", piece => piece.seats[1].kind = :teacher)
 }
+
+test "every score can be played" {
+  section = Section { name: "A", bars: 4, repeats: 1 }
+  expect may_edit_piece("ann", piece => piece.sections.push(section))
+  expect not may_edit_piece("ann", piece => piece.sections.push(Section {
+    ..section,
+    ending_bars: 4,
+  }))
+}

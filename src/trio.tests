@@ -1,0 +1,69 @@
+// The piece that most scenes use. Ann has composed it, and Tess teaches it.
+//
+// | Section | Bars | A bar takes | Played at                      | By              |
+// | Opening | 1-4  | 2 s         | 0:00                           | Flute           |
+// | Dance   | 5-8  | 1.5 s       | 0:08, and at 0:14 without 8    | Flute and Cello |
+// | Lament  | 9-10 | 4 s         | 0:18.5, to the end at 0:26.5   | Cello and Piano |
+import calls
+import server/scenarios { TestClient }
+import ../share/score { Section }
+import ./account { joined }
+import ./ensemble { accept_all, offer_to }
+import ./pieces
+import ./sections
+
+// Flo plays the flute, Cy the cello and Pia the piano. The last three fields are their parts' ids.
+pub data Trio {
+  piece: Text,
+  ann: TestClient,
+  tess: TestClient,
+  flo: TestClient,
+  cy: TestClient,
+  pia: TestClient,
+  flute: Text,
+  cello: Text,
+  piano: Text,
+}
+
+pub fn Trio.new() -> Trio {
+  ann = joined("ann")
+  piece = ann.send(Server.pieces.add("Tides"))
+  _ = ann.send(Server.ensemble.add(piece, :teacher, offer_to("tess", "Coach")))
+  flute = ann.send(Server.ensemble.add(piece, :player, offer_to("flo", "Flute")))
+  cello = ann.send(Server.ensemble.add(piece, :player, offer_to("cy", "Cello")))
+  piano = ann.send(Server.ensemble.add(piece, :player, offer_to("pia", "Piano")))
+  for section in [
+    Section { name: "Opening", bars: 4, tempo: 120, parts: [flute] },
+    Section {
+      name: "Dance",
+      bars: 4,
+      beats: 3,
+      tempo: 120,
+      repeats: 1,
+      ending_bars: 1,
+      parts: [flute, cello],
+    },
+    Section { name: "Lament", bars: 2, tempo: 60, parts: [cello, piano] },
+  ] {
+    _ = ann.send(Server.sections.add(piece, section))
+  }
+
+  (tess, flo, cy, pia) = (let_in("tess"), let_in("flo"), let_in("cy"), let_in("pia"))
+  Trio { piece, ann, tess, flo, cy, pia, flute, cello, piano }
+}
+
+pub fn let_in(name: Str) -> TestClient {
+  person = joined(name)
+  accept_all(person)
+  person
+}
+
+pub fn Trio.sections(self) -> List<Section> { copy @ann.send(Server.pieces.get(@piece)).sections }
+
+// Has Ann edit the section at this position.
+pub fn Trio.revise(self, position: Size, make_edit: fn(edit Section)) {
+  was = copy @sections()[position]
+  var now = copy was
+  make_edit(edit now)
+  _ = @ann.send(Server.sections.update(@piece, was.id, calls.Edit.of(was, now)))
+}
