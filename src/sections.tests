@@ -1,3 +1,4 @@
+import test_tabs { css }
 import server/scenarios
 import ./main { play }
 import ./trio { Trio }
@@ -67,5 +68,61 @@ test "neither a teacher nor a player can change the score" {
       expect person.send(Server.sections.remove(piece, Seen.of(first))) fails e
         and e.kind is :forbidden
     }
+  })
+}
+
+// ## Through the page
+
+test "a player reads each section's bars, pulse, repeats and players" with test_tabs {
+  play(() => {
+    trio = Trio()
+    tab = trio.flo.open_tab("/pieces/{trio.piece}/score")
+    expect tab.texts(css(".summary .bars")) == ["Bars 1–4", "Bars 5–8", "Bars 9–10"]
+    expect tab.texts(css(".pulse"))[1] == "3 beats a bar, 120 a minute"
+    expect tab.texts(css(".route"))[1] == "Played twice, with a 1-bar first ending"
+    expect tab.texts(css(".playing")) == ["Flute", "Flute, Cello", "Cello, Piano"]
+    expect not tab.is_visible("Add a section") and not tab.is_visible("Edit Dance")
+  })
+}
+
+test "the composer adds a section with a D.C., is told of a slip, and edits it" with test_tabs {
+  play(() => {
+    trio = Trio()
+    tab = trio.ann.open_tab("/pieces/{trio.piece}/score")
+    tab.click("Add a section")
+    expect tab.value("Name") == "D" and tab.value("Beats a minute") == "60"
+    tab.type("Bars", "0")
+    tab.click("Add")
+    expect tab.is_visible("Enter from 1 to 999 bars.")
+    tab.type("Bars", "3")
+    tab.click("Cello")
+    tab.type("Then", "Go back to Opening")
+    tab.type("And play to the end of", "Dance")
+    tab.click("Add")
+    expect tab.texts(css(".summary .bars"))[3] == "Bars 11–13"
+    expect tab.texts(css(".route"))[3] == "Played once, then Opening to Dance again"
+    expect tab.texts(css(".playing"))[3] == "Piano"
+
+    tab.click("Edit D")
+    tab.type("Then", "Go on")
+    tab.type("Played", "3 times")
+    tab.click("Save")
+    expect tab.texts(css(".route"))[3] == "Played 3 times"
+
+    tab.click("Remove Opening")
+    tab.click("Remove")
+    expect tab.texts(css(".summary .bars")) == ["Bars 1–4", "Bars 5–6", "Bars 7–9"]
+  })
+}
+
+test "the composer moves a section with the keys, and the bars are renumbered" with test_tabs {
+  play(() => {
+    trio = Trio()
+    tab = trio.ann.open_tab("/pieces/{trio.piece}/score")
+    tab.click("Move Lament")
+    tab.press("up")
+    tab.press("enter")
+    expect tab.texts(css(".summary h3")) == ["Opening", "Lament", "Dance"]
+    expect tab.texts(css(".summary .bars")) == ["Bars 1–4", "Bars 5–6", "Bars 7–10"]
   })
 }

@@ -22,6 +22,10 @@ pub view PieceLayout(piece_id: Text, children: view()) at "/pieces/{piece_id}" i
       if @piece.may_compose { <PieceMenu piece={@piece}/> }
     </header>
     <nav class="piece-nav" aria-label="This piece">
+      <a href="/pieces/{piece_id}/score" aria-current={if @screen == "score" { "page" }}>
+        <Icon name={icons.music}/>
+        "Score"
+      </a>
       <a href="/pieces/{piece_id}/ensemble" aria-current={if @screen == "ensemble" { "page" }}>
         <Icon name={icons.users}/>
         "Ensemble"
