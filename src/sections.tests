@@ -126,3 +126,36 @@ test "the composer moves a section with the keys, and the bars are renumbered" w
     expect tab.texts(css(".summary .bars")) == ["Bars 1–4", "Bars 5–6", "Bars 7–10"]
   })
 }
+
+test "the map draws each pass, and each player where they play" with test_tabs {
+  play(() => {
+    trio = Trio()
+    tab = trio.cy.open_tab("/pieces/{trio.piece}/score")
+    expect tab.texts(css(".length")) == ["10 bars as written, 13 as played, lasting 0:26.5"]
+    expect tab.texts(css(".passage strong")) == ["Opening", "Dance", "Dance", "Lament"]
+    expect tab.texts(css(".passage small")) == ["1–4", "5–8, 1st time", "5–7, 2nd time", "9–10"]
+    expect tab.count(css(".plays")) == 7 and tab.count(css(".lane.mine .plays")) == 3
+
+    // The cello comes in after 8 of the 26.5 seconds.
+    (lane, entry) =
+      (tab.bounding_box(css(".lane.mine")), tab.bounding_box(css(".lane.mine .plays:first-child")))
+    expect ((entry.x - lane.x) / lane.width - 8.0 / 26.5).abs() < 0.005
+    expect (entry.width / lane.width - 6.0 / 26.5).abs() < 0.005
+  })
+}
+
+test "a time gives its bar, and each of a bar's times gives it back" with test_tabs {
+  play(() => {
+    trio = Trio()
+    tab = trio.cy.open_tab("/pieces/{trio.piece}/score")
+    tab.type("Which bar is at", "0:16")
+    expect tab.texts(css("output")) == ["Bar 6, 2nd time, on beat 2, in Dance", ""]
+    tab.type("When is bar", "6")
+    expect tab.texts(css("output"))[1] == "1st time at 0:09.5, 2nd time at 0:15.5"
+    tab.type("Which bar is at", "0:15.5")
+    expect tab.texts(css("output"))[0] == "Bar 6, 2nd time, on beat 1, in Dance"
+    tab.type("Which bar is at", "0:26.5")
+    tab.type("When is bar", "11")
+    expect tab.texts(css("output")) == ["The piece has ended by then.", "There's no such bar."]
+  })
+}

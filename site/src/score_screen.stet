@@ -6,6 +6,7 @@ import widgets/dialog
 import ../../share/score { Section }
 import ../../src/pieces { ShownPiece }
 import ../../src/sections
+import ./bar_finder { BarFinder }
 import ./layout { Empty }
 import ./piece_layout { PieceLayout }
 import ./section_dialogs { NewSectionDialog, SectionDialog }
@@ -17,6 +18,7 @@ view ScoreScreen(piece_id: Text) at "/pieces/{piece_id}/score" in PieceLayout {
   var editing_id: Text? = none
 
   <title>"Score · {@piece.title}"</title>
+  if not @piece.sections.is_empty() { <BarFinder piece={@piece}/> }
   <div class="stack">
     <header class="row">
       <h2>"Sections"</h2>

@@ -1,0 +1,39 @@
+// A score together with when each of its bars is heard.
+import ./score { Section }
+import ./timeline { PlayedBar, Timeline }
+
+pub data Performance { sections: List<Section>, timeline: Timeline }
+
+pub fn as_written(sections: [Section]) -> Performance {
+  Performance { sections, timeline: score.unfold(sections) }
+}
+
+pub fn Performance.section_of(self, bar: PlayedBar) -> read Section { @sections[bar.section] }
+
+// Which of the bar's beats, from 1, is being played at a time that's within it.
+pub fn Performance.beat_at(self, bar: PlayedBar, time: Int) -> Int {
+  1 + (time - bar.start) * @section_of(bar).beats / (bar.end - bar.start)
+}
+
+// The bar's pass, if it has more than one to tell apart.
+pub fn Performance.pass_to_mention(self, bar: PlayedBar) -> Int? {
+  if @timeline.times_played(bar.place.bar) > 1 { bar.place.pass } else { none }
+}
+
+// One time through a section.
+pub data Passage { first: PlayedBar, last: PlayedBar }
+
+pub fn Performance.passages(self) -> List<Passage> {
+  var passages = List<Passage>()
+  for bar in @timeline.bars {
+    if passages.last() is some(current)
+        and current.last.section == bar.section
+        and current.last.place.bar + 1 == bar.place.bar {
+      passages[passages.size - 1].last = bar
+    } else {
+      passages.push(Passage { first: bar, last: bar })
+    }
+  }
+
+  passages
+}

@@ -1,0 +1,54 @@
+.map {
+  --lane: 1.5rem;
+  --labels: 2.75rem;
+  display: grid;
+  grid-template-columns: fit-content(22%) minmax(0, 1fr);
+  gap: .75rem;
+  padding-top: var(--pin-room, 0);
+  font-size: .8125rem;
+  print-color-adjust: exact;
+}
+
+.names { min-width: 0; padding-top: var(--labels); color: var(--muted-foreground) }
+.names div { overflow: hidden; line-height: var(--lane); text-align: end; text-overflow: ellipsis; white-space: nowrap }
+.names .mine { color: var(--foreground); font-weight: 600 }
+
+.tracks { position: relative; cursor: crosshair }
+.passages, .lane, .times { position: relative }
+.passage, .plays, .times div { position: absolute; inset-block: 0 }
+
+.passages { height: var(--labels) }
+.passage { border-left: 1px solid var(--stave) }
+.passage > * { display: block; overflow: hidden; padding-left: .35rem; text-overflow: ellipsis; white-space: nowrap }
+.passage strong { font: 600 .9rem/1.4 var(--font-heading) }
+.passage small { color: var(--muted-foreground); font-size: .75rem }
+
+/* A part that rests is a bare line. */
+.lane {
+  height: var(--lane);
+  background: linear-gradient(var(--stave), var(--stave)) center / 100% 1px no-repeat;
+}
+
+.plays {
+  inset-block: 3px;
+  border-right: 2px solid var(--background);
+  border-radius: 3px 5px 5px 3px;
+  background: color-mix(in srgb, var(--tint) 55%, var(--background));
+}
+
+.mine .plays { background: var(--tint) }
+
+/* Every pass through a section has the same color. */
+.tint-0 { --tint: #4f7f96 }
+.tint-1 { --tint: #c48a35 }
+.tint-2 { --tint: #6a8f5b }
+.tint-3 { --tint: #8a6aa6 }
+.tint-4 { --tint: #b9694f }
+
+.times { height: 1.5rem; color: var(--muted-foreground); font-size: .75rem; font-variant-numeric: tabular-nums }
+.times div { border-left: 1px solid var(--stave); padding-top: .25rem }
+.times span { padding-left: .35rem }
+
+/* A passage that's too short for its numbers still has them in its tooltip. */
+.tiny span, .tiny small { display: none }
+@media (max-width: 44rem) { .short span, .short small { display: none } }

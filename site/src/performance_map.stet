@@ -1,0 +1,77 @@
+// A picture of a performance from left to right: its passages, and a lane for each part that shows
+// where it plays.
+import ../../share/performance { Passage, Performance }
+import ../../src/pieces { Part }
+import ./wording
+
+// `on.pick` is given the starting time of a bar that's clicked. `children` are drawn over the
+// lanes, and place themselves with `percent_at`.
+pub view PerformanceMap(music: Performance, parts: List<Part>, on.pick: Size, children: view()) {
+  live passages = music.passages()
+
+  fn pick(fraction: F64) {
+    (start, end) = (music.timeline.start(), music.timeline.end())
+    time = (F64(start) + fraction * F64(end - start)).to_int_clamped(start, end)
+    if music.timeline.bar_at(time) is some(bar) { on.pick(bar.start) }
+  }
+
+  <div class="map" role="group" aria-label="Who plays when">
+    <div class="names">
+      for part in parts { <div class.mine={part.is_mine}>{part.name}</div> }
+    </div>
+    <div class="tracks" on.click={pick(event.x / event.width)}>
+      <div class="passages">
+        for i, passage in @passages key i { <PassageLabel music={music} passage={passage}/> }
+      </div>
+      for part in parts { <Lane music={music} passages={@passages} part={part}/> }
+      <div class="times">
+        for i, passage in @passages key i {
+          <PassageBox music={music} passage={passage}>
+            <span>{wording.clock(passage.first.start)}</span>
+          </PassageBox>
+        }
+      </div>
+      children()
+    </div>
+  </div>
+}
+
+// How far along the map a time is.
+pub fn percent_at(music: Performance, time: Int) -> F64 {
+  (start, end) = (music.timeline.start(), music.timeline.end())
+  (100.0 * F64(time - start) / F64(max(1, end - start))).clamp(0.0, 100.0)
+}
+
+// A box that's as wide as the passage is long.
+view PassageBox(music: Performance, passage: Passage, children: view(), ...div) {
+  left = percent_at(music, passage.first.start)
+  width = percent_at(music, passage.last.end) - left
+
+  <div style.left="{left}%" style.width="{width}%" class.short={width < 16.0} class.tiny={width < 4.5} ...>
+    children()
+  </div>
+}
+
+view PassageLabel(music: Performance, passage: Passage) {
+  Passage { first, last } = passage
+  name = music.section_of(first).name
+  pass = music.pass_to_mention(first).map(pass => ", {wording.nth_time(pass)}") else ""
+
+  <PassageBox
+    music={music}
+    passage={passage}
+    class="passage"
+    data-tip="{name}: {wording.bar_range(first.place.bar, last.place.bar)}{pass}, at {wording.clock(first.start)}"
+  >
+    <strong>{name}</strong>
+    <small>"{first.place.bar}–{last.place.bar}{pass}"</small>
+  </PassageBox>
+}
+
+view Lane(music: Performance, passages: List<Passage>, part: Part) {
+  <div class="lane" class.mine={part.is_mine}>
+    for i, passage in passages if music.section_of(passage.first).parts.has(part.id) key i {
+      <PassageBox music={music} passage={passage} class="plays tint-{passage.first.section % 5}"/>
+    }
+  </div>
+}
