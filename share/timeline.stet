@@ -39,6 +39,27 @@ pub fn Timeline.play(edit self, bar: Int, section: Size, end: Size) {
   @passes[bar] = pass
 }
 
+// The same bars from position `first` on, with their barlines at other times. It's none if a bar
+// would take no time.
+pub fn Timeline.retimed(self, first: Size, barlines: [Size]) -> Timeline? {
+  require first + barlines.size == @bars.size + 1
+
+  var bars = List<PlayedBar>()
+  for i in 0..barlines.size - 1 {
+    invariant bars.size == i
+    invariant every k in 0..i {
+      bars[k] == PlayedBar { ..@bars[first + k], start: barlines[k], end: barlines[k + 1] }
+        and barlines[k] < barlines[k + 1] <= barlines[i]
+        and every earlier in 0..k { barlines[earlier + 1] <= barlines[k] }
+    }
+
+    if barlines[i] >= barlines[i + 1] { return none }
+    bars.push(PlayedBar { ..@bars[first + i], start: barlines[i], end: barlines[i + 1] })
+  }
+
+  Timeline { bars, passes: @passes }
+}
+
 // The position of the first bar that hasn't ended by `time`.
 fn Timeline.first_unfinished(self, time: Int) -> Size {
   claim result <= @bars.size

@@ -1,0 +1,96 @@
+// Nobody plays exactly as written. A rehearsal's timing says when some of its bars were really
+// reached, and the bars between them are stretched or squeezed to fit.
+import ./elapsed { Elapsed }
+import ./timeline { Place, Timeline }
+
+// The time at which a bar started, on one of its passes.
+pub data Landmark { key id: Int = 0, bar: Int = 1, pass: Int = 1, at: Elapsed = Elapsed(0) }
+
+// The playing begins at `start`, and the piece's last bar is over at `end`. With no `end`, the
+// music keeps to its written tempos after the last landmark.
+pub data Timing {
+  start: Landmark = Landmark {},
+  landmarks: List<Landmark> = [],
+  end: Elapsed? = none,
+}
+
+pub data Misfit { reason: Text }
+
+const max_landmarks = 100
+const latest = Elapsed(10 * 60 * 60 * 10)
+
+// The barline before the bar at `position` was reached at `time`.
+data Anchor { position: Size, time: Size }
+
+// Gives a written timeline the times at which it was played.
+pub fn fit(written: Timeline, timing: Timing) -> Timeline fails Misfit {
+  anchors = anchors_of(written, timing)
+  var barlines: List<Size> = [anchors[0].time]
+  for i in 1..anchors.size {
+    barlines.extend(stretch(written, anchors[i - 1], anchors[i]))
+  }
+
+  written.retimed(anchors[0].position, barlines)
+    else fail Misfit { reason: "Two of those times are too close for the bars between them." }
+}
+
+// The anchors in playing order, from the start to the final barline.
+fn anchors_of(written: Timeline, timing: Timing) -> List<Anchor> {
+  if timing.landmarks.size > max_landmarks {
+    fail Misfit { reason: "A rehearsal can have up to {max_landmarks} landmarks." }
+  }
+
+  var anchors: List<Anchor> = [anchor_at(written, timing.start)]
+  for landmark in timing.landmarks.sorted_by(it => it.at.tenths) {
+    (previous, next) = (anchors[anchors.size - 1], anchor_at(written, landmark))
+    if next.position <= previous.position or next.time <= previous.time {
+      fail Misfit {
+        reason: "Bar {landmark.bar} at {landmark.at} is out of order with the other times.",
+      }
+    }
+
+    anchors.push(next)
+  }
+
+  anchors.push(final_anchor(written, anchors[anchors.size - 1], timing.end))
+  anchors
+}
+
+fn anchor_at(written: Timeline, landmark: Landmark) -> Anchor {
+  Landmark { bar, pass, at, .. } = landmark
+  check_not_too_late(at)
+  position = written.bars.find_where(it => it.place == Place { bar, pass }) else fail Misfit {
+    reason: match written.times_played(bar) {
+      0 => "The score has no bar {bar}."
+      1 => "Bar {bar} is only played once."
+      times => "Bar {bar} is only played {times} times."
+    },
+  }
+
+  Anchor { position, time: at.tenths }
+}
+
+fn final_anchor(written: Timeline, previous: Anchor, end: Elapsed?) -> Anchor {
+  position = written.bars.size
+  time_left = written.end() - written.bars[previous.position].start
+  given = end else return Anchor { position, time: previous.time + time_left }
+  check_not_too_late(given)
+  if given.tenths <= previous.time {
+    fail Misfit { reason: "The end has to come after the other times." }
+  }
+
+  Anchor { position, time: given.tenths }
+}
+
+fn check_not_too_late(time: Elapsed) {
+  if time > latest {
+    fail Misfit { reason: "A rehearsal can last up to ten hours." }
+  }
+}
+
+// When each bar between two anchors ends. Each keeps its share of the time.
+fn stretch(written: Timeline, from: Anchor, to: Anchor) -> List<Size> {
+  bars = written.bars[from.position..to.position]
+  (origin, span) = (bars[0].start, bars[bars.size - 1].end - bars[0].start)
+  bars.map(bar => Size(from.time + ((bar.end - origin) * (to.time - from.time)).ceil_div(span)))
+}
