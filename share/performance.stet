@@ -1,11 +1,16 @@
 // A score together with when each of its bars is heard.
 import ./score { Section }
 import ./timeline { PlayedBar, Timeline }
+import ./timing { Timing }
 
 pub data Performance { sections: List<Section>, timeline: Timeline }
 
 pub fn as_written(sections: [Section]) -> Performance {
   Performance { sections, timeline: score.unfold(sections) }
+}
+
+pub fn as_played(sections: [Section], times: Timing) -> Performance {
+  Performance { sections, timeline: timing.fit(score.unfold(sections), times) }
 }
 
 pub fn Performance.section_of(self, bar: PlayedBar) -> read Section { @sections[bar.section] }

@@ -4,19 +4,24 @@ import calls
 import email { Email }
 import server/backend { User }
 import ./seating { Seat }
-import ./state { Piece, State }
+import ./rows { Piece, Rehearsal }
+import ./state { State }
 
 // ## Pieces
 
 // Someone who belongs to a piece. Only this module can make one, so an export can't skip the check.
 pub check Viewer { pub readonly id: Text, pub readonly piece_id: Text, pub readonly piece: Piece }
 
-pub type Action = read | compose
+// To lead is to add and time rehearsals, and to see all of their comments.
+pub type Action = read | compose | lead
 
-table refusal(action: Action, is_composer: Bool) -> Str? {
-  :read    | _     => none
-  :compose | true  => none
-  :compose | false => "Only the composer can do that."
+// The first row that matches wins.
+table refusal(action: Action, is_composer: Bool, is_teacher: Bool) -> Str? {
+  :read             | _    | _    => none
+  :compose or :lead | true | _    => none
+  :compose          | _    | _    => "Only the composer can do that."
+  :lead             | _    | true => none
+  :lead             | _    | _    => "Only the composer or a teacher can do that."
 }
 
 // Lets the user at a piece if they may do `action` to it. A stranger gets the same answer whether
@@ -34,7 +39,7 @@ pub fn viewer(db: State, user: User, piece_id: Str, action: Action) -> Viewer {
     fail no_such_piece()
   }
 
-  if refusal(action, found.is_composer()) is some(reason) { fail calls.forbidden(reason) }
+  if found.refusal(action) is some(reason) { fail calls.forbidden(reason) }
   found
 }
 
@@ -49,7 +54,11 @@ pub fn piece_ids(db: State, user: User) -> List<Text> {
 
 pub fn Viewer.is_composer(self) -> Bool { @piece.composer_id == @id }
 pub fn Viewer.holds(self, seat: Seat) -> Bool { seat.holder_id == @id }
-pub fn Viewer.may(self, action: Action) -> Bool { refusal(action, @is_composer()) is none }
+pub fn Viewer.may(self, action: Action) -> Bool { @refusal(action) is none }
+
+fn Viewer.refusal(self, action: Action) -> Str? {
+  refusal(action, @is_composer(), is_teacher: @piece.has_teacher(@id))
+}
 
 // What they are in this piece, such as Composer and Cello.
 pub fn Viewer.roles(self) -> List<Text> {
@@ -74,6 +83,18 @@ pub fn Viewer.find_own_seat(self, seat_id: Str) -> Size {
 
 pub fn Viewer.email_of(self, seat: Seat) -> Email? {
   if @is_composer() { seat.email } else { none }
+}
+
+// ## Rehearsals
+// Everyone who belongs to a piece may see these.
+
+pub fn rehearsals(db: State, viewer: Viewer) -> List<(Text, Rehearsal)> {
+  db.rehearsals.all().under(viewer.piece_id).map(row => (row.key().1, row.value()))
+}
+
+pub fn rehearsal(db: State, viewer: Viewer, id: Str) -> Rehearsal {
+  db.rehearsals.get((viewer.piece_id, id))
+    else fail calls.not_found("That rehearsal has been deleted.")
 }
 
 // ## Invitations

@@ -4,9 +4,10 @@ import server/backend { Tx, User }
 import ../share/score { Section }
 import ./access { Viewer }
 import ./account
-import ./state { Piece, State }
+import ./rows { Piece }
+import ./state { State }
 
-pub type Title = state.Title
+pub type Title = rows.Title
 
 const max_pieces = 200
 
@@ -24,6 +25,7 @@ pub data ShownPiece {
   parts: List<Part>,
   sections: List<Section>,
   may_compose: Bool,
+  may_lead: Bool,
 }
 
 export query list(user: User, db: State) -> List<ListedPiece> {
@@ -54,6 +56,7 @@ export query get(user: User, db: State, id: Text) -> ShownPiece {
     }),
     sections: viewer.piece.sections,
     may_compose: viewer.may(:compose),
+    may_lead: viewer.may(:lead),
   }
 }
 
@@ -77,5 +80,5 @@ export mutation retitle(user: User, edit db: State, id: Text, change: Edit<Title
 
 export mutation delete(user: User, edit db: State, id: Text, title: Seen<Title>) {
   title.check_unchanged(access.viewer(db, user, id, :compose).piece.title)
-  db.pieces.remove(id)
+  db.remove_piece(id)
 }

@@ -7,6 +7,7 @@ import ./ensemble
 import ./invitations
 import ./people
 import ./pieces
+import ./rehearsals
 import ./reset
 import ./sections
 import ./state { database }
@@ -25,6 +26,7 @@ pub fn add(edit router: backend.Router) {
   invitations.add_routes(edit router)
   people.add_routes(edit router)
   pieces.add_routes(edit router)
+  rehearsals.add_routes(edit router)
   reset.add_routes(edit router)
   sections.add_routes(edit router)
   backend.add_sign_out(edit router, database)

@@ -3,7 +3,8 @@ import calls { Edit, Seen }
 import server/backend { Tx, User }
 import ../share/score { Section }
 import ./access { Viewer }
-import ./state { Piece, State }
+import ./rows { Piece }
+import ./state { State }
 
 // Adds a section at the end, and returns its id.
 export mutation add(

@@ -3,52 +3,33 @@
 import server/members
 import server/saved_state
 import server/store
-import ../share/score { Section }
+import ../share/score
 import ./roles { Role }
-import ./seating { Seat }
+import ./rows { Piece, PieceIndexes, Rehearsal }
 
 // A form shows the message that follows each `where`.
 pub type UserName = Text
   where not it.is_blank() and it.char_count() <= 100, "Enter a name of up to 100 characters."
 
-pub type Title = Text
-  where not it.is_blank() and it.char_count() <= 120, "Enter a title of up to 120 characters."
-
-pub data Piece {
-  title: Title,
-  composer_id: Text,
-  seats: List<Seat> = [],
-  sections: List<Section> = [],
-}
-
-pub fn Piece.parts(self) -> List<Seat> { @seats.filter(seat => seat.kind is :player) }
-
-pub fn Piece.has_teacher(self, user_id: Str) -> Bool {
-  @seats.any(seat => seat.kind is :teacher and seat.holder_id == user_id)
-}
-
-pub data PieceIndexes { person: store.Index<Text>, invited: store.Index<Text> }
-
-pub PieceIndexes is store.Indexes<Text, Piece> {
-  fn add_keys(edit self, _id: Text, piece: Piece) {
-    @person.add(piece.composer_id)
-    for seat in piece.seats {
-      if seat.holder_id is some(holder_id) {
-        @person.add(holder_id)
-      } else if seat.email is some(address) {
-        @invited.add("{address}")
-      }
-    }
-  }
-}
-
 pub type State {
   // By user id. Show these to others, and not email addresses.
   pub names: store.Table<Text, UserName> = store.Table(),
   pub pieces: store.Table<Text, Piece, store.InMemory, PieceIndexes> = store.Table(),
+
+  // Each of these keys begins with the key of the row that it belongs to.
+  pub rehearsals: store.Table<(Text, Text), Rehearsal> = store.Table(),
 }
 
 pub State is store.Tables
+
+pub fn State.remove_rehearsal(edit self, piece_id: Str, id: Str) {
+  @rehearsals.remove((piece_id, id))
+}
+
+pub fn State.remove_piece(edit self, id: Str) {
+  _ = @rehearsals.remove_range(:under(id))
+  @pieces.remove(id)
+}
 
 pub const database = saved_state.Database<State>.new()
 
@@ -70,7 +51,7 @@ pub State is saved_state.Stored {
   // This runs after every change, whichever mutation, job or sign-up made it. If a rule is broken,
   // nothing is saved. state.tests breaks each one on purpose.
   fn rules(before: State, after: State, edit tx: saved_state.Tx) {
-    State { names, pieces } = after
+    State { names, pieces, rehearsals } = after
 
     only_own_name = names.all_changes(before.names, (member_id, _, _) => member_id == tx.user_id)
     tx.guard_rule(
@@ -91,10 +72,24 @@ pub State is saved_state.Stored {
 
     kept_accepted = tx.keeps_rule("nobody is put in a piece without accepting", all_accepted)
     proved require kept_accepted
+
+    only_leaders = rehearsals.all_changes(before.rehearsals, ((piece_id, _), _, new_rehearsal) => {
+      if new_rehearsal is none {
+        return before.pieces.get(piece_id)?.composer_id == tx.user_id
+      }
+
+      pieces.get(piece_id) is some(piece) and piece.is_led_by(tx.user_id)
+    })
+
+    kept_leaders = tx.keeps_rule(
+      "only the composer or a teacher changes a rehearsal, and only the composer deletes one",
+      only_leaders,
+    )
+    proved require kept_leaders
   }
 
   fn invariants(before: State, after: State, edit checks: saved_state.Checks) {
-    State { pieces, .. } = after
+    State { pieces, rehearsals, .. } = after
 
     is_playable = pieces.all_new_values(
       before.pieces,
@@ -102,6 +97,18 @@ pub State is saved_state.Stored {
       sections => score.problem(sections) is none,
     )
     checks.guard_rule("every score can be played", is_playable)
+
+    is_timed =
+      rehearsals.all_changes(before.rehearsals, (_, _, rehearsal) => rehearsal?.problem() is none)
+    checks.guard_rule("a rehearsal's timing fits its score", is_timed)
+
+    has_parents =
+      rehearsals.all_changes(before.rehearsals, (key, _, row) => row is none or pieces.has(key.0))
+    leaves_nothing = pieces.all_changes(
+      before.pieces,
+      (id, _, row) => row is not none or rehearsals.count_under(id) == 0,
+    )
+    checks.guard_rule("nothing outlives what it belongs to", has_parents and leaves_nothing)
   }
 }
 

@@ -1,6 +1,9 @@
 // These tests break each rule in `State.rules` on purpose. The mutations never do, so nothing else
 // would notice if a rule were weakened or removed.
 import email { Email }
+import time
+import ../share/score { Section }
+import ./seating { Seat }
 
 // Ann has composed Tides, which Tess teaches. Bo plays the flute, and Cy has been asked to play the
 // cello.
@@ -13,9 +16,18 @@ fn tides() -> Piece {
   Piece { title: "Tides", composer_id: "ann", seats }
 }
 
+fn reading() -> Rehearsal {
+  Rehearsal {
+    title: "Reading",
+    date: time.date(Moment.epoch()),
+    sections: [Section { name: "A", bars: 4 }],
+  }
+}
+
 fn sample_state() -> State {
   var sample = State {}
   sample.pieces.insert("tides", tides())
+  sample.rehearsals.insert(("tides", "monday"), reading())
   sample
 }
 
@@ -41,9 +53,9 @@ test "only staff can set someone else's name" {
 fn tides_by(composer_id: Str) -> Piece { Piece { title: "Tides", composer_id } }
 
 test "only its composer changes a piece" {
-  expect is_allowed("ann", current => current.pieces.remove("tides"))
+  expect is_allowed("ann", current => current.remove_piece("tides"))
   expect is_allowed("bo", current => current.pieces.put("new", tides_by("bo")))
-  expect not is_allowed("bo", current => current.pieces.remove("tides"))
+  expect not is_allowed("bo", current => current.remove_piece("tides"))
   expect not is_allowed("bo", current => current.pieces.put("new", tides_by("ann")))
   expect not is_allowed(each("ann", "bo"), current => current.pieces.put("tides", tides_by("bo")))
 }
@@ -71,4 +83,26 @@ test "every score can be played" {
     ..section,
     ending_bars: 4,
   }))
+}
+
+test "only the composer or a teacher changes a rehearsal, and only the composer deletes one" {
+  expect is_allowed(
+    each("ann", "tess"),
+    current => current.rehearsals.put(("tides", "new"), reading()),
+  )
+  expect not is_allowed(
+    each("bo", "mal"),
+    current => current.rehearsals.put(("tides", "new"), reading()),
+  )
+  expect is_allowed("ann", current => current.remove_rehearsal("tides", "monday"))
+  expect not is_allowed("tess", current => current.remove_rehearsal("tides", "monday"))
+}
+
+test "a rehearsal's timing fits its score" {
+  unfit = Rehearsal { ..reading(), sections: [] }
+  expect not is_allowed("ann", current => current.rehearsals.put(("tides", "new"), unfit))
+}
+
+test "nothing outlives what it belongs to" {
+  expect not is_allowed("ann", current => current.pieces.remove("tides"))
 }

@@ -5,12 +5,15 @@
 // | Dance   | 5-8  | 1.5 s       | 0:08, and at 0:14 without 8    | Flute and Cello |
 // | Lament  | 9-10 | 4 s         | 0:18.5, to the end at 0:26.5   | Cello and Piano |
 import calls
+import time
 import server/scenarios { TestClient }
 import ../share/score { Section }
 import ./account { joined }
 import ./ensemble { accept_all, offer_to }
 import ./pieces
+import ./rehearsals { RehearsalDetails }
 import ./sections
+import ../share/timing { Timing }
 
 // Flo plays the flute, Cy the cello and Pia the piano. The last three fields are their parts' ids.
 pub data Trio {
@@ -66,4 +69,18 @@ pub fn Trio.revise(self, position: Size, make_edit: fn(edit Section)) {
   var now = copy was
   make_edit(edit now)
   _ = @ann.send(Server.sections.update(@piece, was.id, calls.Edit.of(was, now)))
+}
+
+pub fn on_day(title: Str, date: Str) -> RehearsalDetails {
+  RehearsalDetails { title, date: time.Date.parse(date) else panic("not a date") }
+}
+
+// Has Tess add a rehearsal, and returns its id.
+pub fn Trio.rehearse(self) -> Text {
+  @tess.send(Server.rehearsals.add(@piece, on_day("First reading", "2027-03-01")))
+}
+
+pub fn Trio.retime(self, rehearsal: Str, timing: Timing) {
+  was = @tess.send(Server.rehearsals.get(@piece, rehearsal)).timing
+  _ = @tess.send(Server.rehearsals.retime(@piece, rehearsal, calls.Edit.of(was, timing)))
 }

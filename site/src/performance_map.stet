@@ -47,7 +47,13 @@ view PassageBox(music: Performance, passage: Passage, children: view(), ...div) 
   left = percent_at(music, passage.first.start)
   width = percent_at(music, passage.last.end) - left
 
-  <div style.left="{left}%" style.width="{width}%" class.short={width < 16.0} class.tiny={width < 4.5} ...>
+  <div
+    style.left="{left}%"
+    style.width="{width}%"
+    class.short={width < 16.0}
+    class.tiny={width < 4.5}
+    ...
+  >
     children()
   </div>
 }

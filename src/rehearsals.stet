@@ -1,0 +1,131 @@
+// The times that a piece was played, and how the score lines up with each one's clock.
+import calls { Edit, Seen }
+import time
+import server/backend { Tx, User }
+import ../share/score { Section }
+import ../share/timing { Timing }
+import ./access
+import ./rows { Rehearsal, Title }
+import ./state { State }
+
+const max_rehearsals = 200
+
+pub data RehearsalDetails { title: Title, date: time.Date }
+
+pub data ListedRehearsal { key id: Text, details: RehearsalDetails }
+
+// `sections` is the score as it was played.
+pub data ShownRehearsal {
+  key id: Text,
+  details: RehearsalDetails,
+  sections: List<Section>,
+  timing: Timing,
+}
+
+fn details_of(rehearsal: Rehearsal) -> RehearsalDetails {
+  RehearsalDetails { title: rehearsal.title, date: rehearsal.date }
+}
+
+// The latest come first.
+export query list(user: User, db: State, piece_id: Text) -> List<ListedRehearsal> {
+  viewer = access.viewer(db, user, piece_id, :read)
+  access.rehearsals(db, viewer)
+    .sorted_by(((_, rehearsal)) => rehearsal.date)
+    .reversed()
+    .map(((id, rehearsal)) => ListedRehearsal { id, details: details_of(rehearsal) })
+}
+
+export query get(user: User, db: State, piece_id: Text, id: Text) -> ShownRehearsal {
+  rehearsal = access.rehearsal(db, access.viewer(db, user, piece_id, :read), id)
+  ShownRehearsal {
+    id,
+    details: details_of(rehearsal),
+    sections: rehearsal.sections,
+    timing: rehearsal.timing,
+  }
+}
+
+// Returns the new rehearsal's id.
+export mutation add(
+  user: User,
+  edit db: State,
+  edit tx: Tx,
+  piece_id: Text,
+  details: RehearsalDetails,
+) -> Text {
+  sections = copy access.viewer(db, user, piece_id, :lead).piece.sections
+  if sections.is_empty() {
+    fail calls.invalid("The composer has to enter the score first.")
+  }
+
+  if db.rehearsals.count_under(piece_id) >= max_rehearsals {
+    fail calls.invalid("A piece can have up to {max_rehearsals} rehearsals.")
+  }
+
+  id = tx.new_id()
+  db.rehearsals.insert((piece_id, id), Rehearsal {
+    title: details.title,
+    date: details.date,
+    sections,
+  })
+
+  id
+}
+
+export mutation update(
+  user: User,
+  edit db: State,
+  piece_id: Text,
+  id: Text,
+  change: Edit<RehearsalDetails>,
+) -> RehearsalDetails {
+  saved = access.rehearsal(db, access.viewer(db, user, piece_id, :lead), id)
+  details = change.over(details_of(saved))
+  db.rehearsals.put((piece_id, id), Rehearsal { ..saved, title: details.title, date: details.date })
+  details
+}
+
+// Comments keep their times, so this can move them to other bars and players.
+export mutation retime(
+  user: User,
+  edit db: State,
+  piece_id: Text,
+  id: Text,
+  change: Edit<Timing>,
+) -> Timing {
+  var rehearsal = access.rehearsal(db, access.viewer(db, user, piece_id, :lead), id)
+  rehearsal.timing = change.over(rehearsal.timing)
+  if rehearsal.problem() is some(reason) { fail calls.invalid(reason) }
+  db.rehearsals.put((piece_id, id), rehearsal)
+  rehearsal.timing
+}
+
+// For when the score that a rehearsal began with had a slip in it.
+export mutation use_current_score(
+  user: User,
+  edit db: State,
+  piece_id: Text,
+  id: Text,
+  current: Seen<List<Section>>,
+) {
+  viewer = access.viewer(db, user, piece_id, :lead)
+  current.check_unchanged(viewer.piece.sections)
+  rehearsal = Rehearsal { ..access.rehearsal(db, viewer, id), sections: viewer.piece.sections }
+  if rehearsal.problem() is some(reason) {
+    fail calls.invalid("This rehearsal's timing doesn't fit the current score. {reason}")
+  }
+
+  db.rehearsals.put((piece_id, id), rehearsal)
+}
+
+export mutation delete(
+  user: User,
+  edit db: State,
+  piece_id: Text,
+  id: Text,
+  seen: Seen<RehearsalDetails>,
+) {
+  viewer = access.viewer(db, user, piece_id, :compose)
+  seen.check_unchanged(details_of(access.rehearsal(db, viewer, id)))
+  db.remove_rehearsal(piece_id, id)
+}

@@ -1,0 +1,57 @@
+// The rows that the server saves. state.stet has their tables and rules.
+import time
+import server/store
+import ../share/performance { Performance }
+import ../share/score { Section }
+import ../share/timing { Timing }
+import ./seating { Seat }
+
+pub type Title = Text
+  where not it.is_blank() and it.char_count() <= 120, "Enter a title of up to 120 characters."
+
+pub data Piece {
+  title: Title,
+  composer_id: Text,
+  seats: List<Seat> = [],
+  sections: List<Section> = [],
+}
+
+pub fn Piece.parts(self) -> List<Seat> { @seats.filter(seat => seat.kind is :player) }
+
+pub fn Piece.has_teacher(self, user_id: Str) -> Bool {
+  @seats.any(seat => seat.kind is :teacher and seat.holder_id == user_id)
+}
+
+// The composer and the teachers lead a piece.
+pub fn Piece.is_led_by(self, user_id: Str) -> Bool {
+  @composer_id == user_id or @has_teacher(user_id)
+}
+
+pub data PieceIndexes { person: store.Index<Text>, invited: store.Index<Text> }
+
+pub PieceIndexes is store.Indexes<Text, Piece> {
+  fn add_keys(edit self, _id: Text, piece: Piece) {
+    @person.add(piece.composer_id)
+    for seat in piece.seats {
+      if seat.holder_id is some(holder_id) {
+        @person.add(holder_id)
+      } else if seat.email is some(address) {
+        @invited.add("{address}")
+      }
+    }
+  }
+}
+
+// `sections` is a copy of the score, so that revising the piece doesn't move old comments.
+pub data Rehearsal {
+  title: Title,
+  date: time.Date,
+  sections: List<Section>,
+  timing: Timing = Timing {},
+}
+
+// Says why its timing doesn't fit its score, or gives none if it does.
+pub fn Rehearsal.problem(self) -> Text? {
+  _ = performance.as_played(@sections, @timing) catch misfit { return misfit.reason }
+  none
+}
