@@ -13,6 +13,11 @@ pub fn as_played(sections: [Section], times: Timing) -> Performance {
   Performance { sections, timeline: timing.fit(score.unfold(sections), times) }
 }
 
+// For a saved rehearsal, whose timing always fits.
+pub fn as_saved(sections: [Section], times: Timing) -> Performance {
+  as_played(sections, times) catch _ { panic("State.invariants tests every saved timing") }
+}
+
 pub fn Performance.section_of(self, bar: PlayedBar) -> read Section { @sections[bar.section] }
 
 // Which of the bar's beats, from 1, is being played at a time that's within it.

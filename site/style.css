@@ -25,3 +25,5 @@ dialog.roomy { width: 36rem }
   gap: 1rem;
   align-items: start;
 }
+
+@media print { .screen-only { display: none } }

@@ -122,6 +122,7 @@ test "the composer watches a player accept and leave, and then removes the part"
     expect becomes_true(15s, () => tab.texts(css(".who")) == ["bo"])
 
     bo.click("Tides")
+    bo.click("Ensemble")
     expect not bo.is_visible("Add a part") and not bo.is_visible("bo@example.com")
     bo.click("Leave Flute")
     bo.click("Leave")

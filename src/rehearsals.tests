@@ -1,3 +1,4 @@
+import test_tabs { css }
 import server/scenarios
 import ../share/elapsed { Elapsed }
 import ../share/timing { Landmark }
@@ -77,5 +78,64 @@ test "a player can't change a rehearsal, and only the composer deletes one" {
     trio.ann.send(deleting)
     expect flo.send(Server.rehearsals.get(piece, id)) fails e
       and e.message == "That rehearsal has been deleted."
+  })
+}
+
+// ## Through the page
+
+test "a teacher adds a rehearsal, and lines up its timing" with test_tabs {
+  play(() => {
+    trio = Trio()
+    tab = trio.tess.open_tab("/pieces/{trio.piece}")
+    tab.click("New rehearsal")
+    expect tab.value("Title") == "Rehearsal 1" and tab.value("Date") == "2027-03-01"
+    tab.click("Add")
+    expect tab.is_visible("Music from 0:00 to 0:26.5")
+
+    tab.click("Timing")
+    tab.type("Start: at", "0:10")
+    tab.click("Add a landmark")
+    tab.type("Landmark 1: bar", "5")
+    tab.type("Landmark 1: time through", "3")
+    tab.type("Landmark 1: at", "0:38")
+    tab.click("Save")
+    expect tab.is_visible("Bar 5 is only played 2 times.")
+    tab.type("Landmark 1: time through", "2")
+    tab.click("Save")
+    expect tab.texts(css(".times span")) == ["0:10", "0:26", "0:38", "0:42.5"]
+    expect tab.is_visible("Music from 0:10 to 0:50.5")
+  })
+}
+
+test "everyone is told of a changed score, which the composer then uses" with test_tabs {
+  play(() => {
+    trio = Trio()
+    address = "/pieces/{trio.piece}/rehearsals/{trio.rehearse()}"
+    trio.revise(0, section => section.tempo = 60)
+    (flo, ann) = (trio.flo.open_tab(address), trio.ann.open_tab(address))
+    expect flo.has_text(css("main"), "The score has changed since.")
+    expect not flo.is_visible("Use the current score") and not flo.is_visible("Timing")
+    expect ann.is_visible("Music from 0:00 to 0:26.5")
+    ann.click("Use the current score")
+    ann.click("Use it")
+    expect ann.is_visible("Music from 0:00 to 0:34.5")
+    expect not ann.has_text(css("main"), "The score has changed since.")
+  })
+}
+
+test "the composer renames a rehearsal, and then deletes it" with test_tabs {
+  play(() => {
+    trio = Trio()
+    tab = trio.ann.open_tab("/pieces/{trio.piece}/rehearsals/{trio.rehearse()}")
+    tab.click("More for this rehearsal")
+    tab.click("Change the title or date")
+    tab.type("Title", "Dress")
+    tab.click("Save")
+    tab.click("Rehearsals")
+    tab.click("Dress")
+    tab.click("More for this rehearsal")
+    tab.click("Delete the rehearsal")
+    tab.click("Delete")
+    expect tab.is_visible("No rehearsals yet")
   })
 }

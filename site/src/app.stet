@@ -7,6 +7,8 @@ import ./account_screen
 import ./ensemble_screen
 import ./home_screen
 import ./people_screen
+import ./rehearsal_screen
+import ./rehearsals_screen
 import ./reset_screens
 import ./score_screen
 import ./welcome { Welcome }

@@ -64,7 +64,7 @@ view InvitationCard(offer: Invitation) {
 
 view PieceCard(piece: ListedPiece) {
   <li>
-    <a class="card piece-card" href="/pieces/{piece.id}/ensemble" aria-label={piece.title}>
+    <a class="card piece-card" href="/pieces/{piece.id}" aria-label={piece.title}>
       <h2>{piece.title}</h2>
       <p class="muted">"by {piece.composer}"</p>
       <p class="row roles">
@@ -80,7 +80,7 @@ view NewPieceDialog(on.close) {
     <form
       on.submit={
         id = await Server.pieces.add(form)
-        router.push("/pieces/{id}/ensemble")
+        router.push("/pieces/{id}")
       }
     >
       <Field label="Title" name="title" required autofocus autocomplete="off"/>

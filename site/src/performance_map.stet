@@ -19,7 +19,8 @@ pub view PerformanceMap(music: Performance, parts: List<Part>, on.pick: Size, ch
     <div class="names">
       for part in parts { <div class.mine={part.is_mine}>{part.name}</div> }
     </div>
-    <div class="tracks" on.click={pick(event.x / event.width)}>
+    // The keyboard gets to a time by typing it, so this is only a shortcut for a pointer.
+    <div class="tracks" role="presentation" on.click={pick(event.x / event.width)}>
       <div class="passages">
         for i, passage in @passages key i { <PassageLabel music={music} passage={passage}/> }
       </div>

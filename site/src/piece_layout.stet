@@ -22,6 +22,10 @@ pub view PieceLayout(piece_id: Text, children: view()) at "/pieces/{piece_id}" i
       if @piece.may_compose { <PieceMenu piece={@piece}/> }
     </header>
     <nav class="piece-nav" aria-label="This piece">
+      <a href="/pieces/{piece_id}" aria-current={if @screen == "rehearsals" { "page" }}>
+        <Icon name={icons.message_square_text}/>
+        "Rehearsals"
+      </a>
       <a href="/pieces/{piece_id}/score" aria-current={if @screen == "score" { "page" }}>
         <Icon name={icons.music}/>
         "Score"

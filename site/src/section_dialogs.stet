@@ -7,7 +7,7 @@ import ../../src/sections
 import ./layout { Field, FormButtons }
 
 pub view NewSectionDialog(piece: ShownPiece, on.close) {
-  var draft = Draft.of(next_section(piece))
+  var draft = Draft<Section>.blank().preset((edit new) => new.set(next_section(piece)))
 
   <dialog.Dialog class="roomy" aria-label="Add a section" on.close={on.close()}>
     <h2>"Add a section"</h2>
@@ -48,7 +48,7 @@ pub view SectionDialog(piece: ShownPiece, section: Section, on.close) {
         await on.close()
       }
     >
-      <SectionFields piece={piece} earlier={piece.sections[..@position]} draft={edit @draft}/>
+      <SectionFields piece={piece} earlier={copy piece.sections[..@position]} draft={edit @draft}/>
       <FormButtons submit="Save" on.cancel={on.close()}/>
     </form>
   </dialog.Dialog>

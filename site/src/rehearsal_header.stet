@@ -1,0 +1,111 @@
+// The top of a rehearsal's screen, from where the composer and the teachers manage it.
+import calls
+import editing { Draft }
+import icons { Icon }
+import locale
+import router
+import widgets/dialog
+import widgets/menus
+import ../../share/performance { Performance }
+import ../../src/pieces { ShownPiece }
+import ../../src/rehearsals { ShownRehearsal }
+import ./layout { Field, FormButtons }
+import ./timing_dialog { TimingDialog }
+import ./wording { clock }
+
+pub view RehearsalHeader(piece: ShownPiece, rehearsal: ShownRehearsal, music: Performance) {
+  var is_timing = false
+
+  <header class="row">
+    <hgroup>
+      <h2>{rehearsal.details.title}</h2>
+      <p>
+        "{locale.date(rehearsal.details.date)} · "
+        <span class="span">
+          "Music from {clock(music.timeline.start())} to {clock(music.timeline.end())}"
+        </span>
+      </p>
+    </hgroup>
+    if piece.may_lead {
+      <div class="row end screen-only">
+        <button on.click={@is_timing = true}>
+          <Icon name={icons.sliders_horizontal}/>"Timing"
+        </button>
+        <RehearsalMenu piece={piece} rehearsal={rehearsal}/>
+      </div>
+    }
+  </header>
+  if rehearsal.sections != piece.sections {
+    <OlderScore piece={piece} rehearsal_id={rehearsal.id}/>
+  }
+  if @is_timing {
+    <TimingDialog piece_id={piece.id} rehearsal={rehearsal} on.close={@is_timing = false}/>
+  }
+}
+
+view OlderScore(piece: ShownPiece, rehearsal_id: Text) {
+  live decision = calls.deciding_on(piece.sections)
+
+  action use_current() {
+    skip if running
+
+    detail = "Do this if the score had a slip, and not if the piece has been revised. Comments keep their times, so they may move to other bars and players. It can't be undone."
+    if await dialog.confirm("Use the current score?", detail: detail, accept: "Use it") {
+      await Server.rehearsals.use_current_score(piece.id, rehearsal_id, @decision.seen)
+    }
+  }
+
+  <div class="alert row">
+    <p>"The score has changed since. Bars here are numbered as they were at this rehearsal."</p>
+    if piece.may_lead {
+      <button class="small end" on.click={use_current()}>"Use the current score"</button>
+    }
+  </div>
+}
+
+view RehearsalMenu(piece: ShownPiece, rehearsal: ShownRehearsal) {
+  live decision = calls.deciding_on(rehearsal.details)
+  var is_renaming = false
+
+  action delete() {
+    skip if running
+
+    question = "Delete {rehearsal.details.title}?"
+    detail = "All of its comments will go too, for everyone."
+    if await dialog.confirm(question, detail: detail, accept: "Delete", is_destructive: true) {
+      await Server.rehearsals.delete(piece.id, rehearsal.id, @decision.seen)
+      router.replace("/pieces/{piece.id}")
+    }
+  }
+
+  <menus.Menu class="ghost icon" aria-label="More for this rehearsal">
+    view label() { <Icon name={icons.ellipsis}/> }
+    <menus.MenuItem on.click={@is_renaming = true}>"Change the title or date"</menus.MenuItem>
+    if piece.may_compose {
+      <menus.MenuItem on.click={delete()}>"Delete the rehearsal"</menus.MenuItem>
+    }
+  </menus.Menu>
+  if @is_renaming {
+    <DetailsDialog piece_id={piece.id} rehearsal={rehearsal} on.close={@is_renaming = false}/>
+  }
+}
+
+view DetailsDialog(piece_id: Text, rehearsal: ShownRehearsal, on.close) {
+  var draft = Draft.of(rehearsal.details)
+
+  <dialog.Dialog aria-label="Change the title or date" on.close={on.close()}>
+    <h2>"Change the title or date"</h2>
+    <form
+      edits={edit @draft}
+      key={rehearsal.id}
+      on.submit={
+        await Server.rehearsals.update(piece_id, rehearsal.id, form)
+        await on.close()
+      }
+    >
+      <Field label="Title" value={edit @draft.title} required autofocus/>
+      <Field label="Date" type="date" value={edit @draft.date} required/>
+      <FormButtons submit="Save" on.cancel={on.close()}/>
+    </form>
+  </dialog.Dialog>
+}

@@ -1,0 +1,10 @@
+.landmarks {
+  display: grid;
+  grid-template-columns: auto repeat(3, minmax(0, 1fr)) 2rem;
+  gap: .5rem;
+  align-items: baseline;
+}
+
+.landmarks input { width: 100% }
+.landmarks button { align-self: start }
+.name { padding-inline-end: .5rem; font-weight: 500 }
