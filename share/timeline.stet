@@ -7,8 +7,6 @@ pub data Place { bar: Int, pass: Int }
 // `section` is a position in the score. A bar lasts from `start` until just before `end`.
 pub data PlayedBar { place: Place, section: Size, start: Size, end: Size }
 
-pub fn PlayedBar.overlaps(self, from: Int, until: Int) -> Bool { @start < until and from < @end }
-
 // `passes` counts how often each bar is played in the whole piece.
 pub type Timeline { pub readonly bars: List<PlayedBar> = [], passes: Map<Int, Int> = Map() }
   claim every bar in @bars {
@@ -75,6 +73,16 @@ pub fn Timeline.bar_at(self, time: Int) -> PlayedBar? {
 
   bar = try @bars.get(@first_unfinished(time))
   if bar.start <= time { bar } else { none }
+}
+
+// The bars that are heard from `start` until just before `end`.
+pub fn Timeline.bars_during(self, start: Int, end: Int) -> [PlayedBar] {
+  from self
+  require start < end
+  claim every bar in result { @bars.has(bar) and bar.start < end and start < bar.end }
+  claim every bar in @bars { if bar.start < end and start < bar.end { result.has(bar) } }
+
+  @bars[@first_unfinished(start)..@bars.partition_point(bar => bar.start < end)]
 }
 
 // When a bar starts on one of its passes. It's none only if that isn't played.

@@ -1,0 +1,53 @@
+// Which bars a teacher's remark is about, and so which parts it reaches.
+import ./elapsed { Elapsed }
+import ./performance { Performance }
+import ./timeline { PlayedBar }
+
+pub type Words = Text
+  where not it.is_blank() and it.char_count() <= 2_000, "Write a comment of up to 2,000 characters."
+
+// It's about the moment `at`, or about the passage from then until just before `until`. `named` has
+// the ids of the parts that get it even if they rest.
+pub data Remark { at: Elapsed, until: Elapsed? = none, words: Words, named: List<Text> = [] }
+
+// There are no bars for a time that's outside the music.
+pub fn bars_meant(music: Performance, at: Elapsed, until: Elapsed?) -> [PlayedBar] {
+  from music
+
+  music.timeline.bars_during(at.tenths, max(at.tenths + 1, until?.tenths else 0))
+}
+
+pub fn plays_in(music: Performance, bars: [PlayedBar], part: Str) -> Bool {
+  bars.any(bar => music.section_of(bar).parts.has(part))
+}
+
+pub fn reaches(music: Performance, remark: Remark, part: Str) -> Bool {
+  // It reaches those who are named or who play in any of its bars, and nobody else.
+  claim result
+    == (remark.named.has(part) or any bar in music.timeline.bars {
+      is_about(remark, bar) and is_written_for(music, bar, part)
+    })
+
+  remark.named.has(part) or plays_in(music, bars_meant(music, remark.at, remark.until), part)
+}
+
+spec fn is_written_for(music: Performance, bar: PlayedBar, part: Str) -> Bool {
+  music.sections.get(bar.section) is some(section) and section.parts.has(part)
+}
+
+spec fn is_about(remark: Remark, bar: PlayedBar) -> Bool {
+  bar.start <= remark.at.tenths < bar.end
+    or (remark.until is some(until) and remark.at.tenths <= bar.start < until.tenths)
+}
+
+// A remark on a moment goes by the very bar that it's shown with. So nobody is corrected for a bar
+// that they rest in, and nobody who plays it is left out, even at the barline where they come in.
+pub proof fn follows_the_bar_shown(music: Performance, remark: Remark, part: Str) {
+  require every bar in music.timeline.bars { bar.section < music.sections.size }
+  require remark.until is none and not remark.named.has(part)
+  claim if music.timeline.bar_at(remark.at.tenths) is some(bar) {
+    reaches(music, remark, part) == is_written_for(music, bar, part)
+  } else {
+    not reaches(music, remark, part)
+  }
+}
