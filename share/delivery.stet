@@ -28,6 +28,14 @@ pub fn reaches(music: Performance, remark: Remark, part: Str) -> Bool {
       is_about(remark, bar) and is_written_for(music, bar, part)
     })
 
+  // A remark on a moment goes by the very bar that it's shown with. So nobody is corrected for a
+  // bar that they rest in, and nobody who plays it is left out, even at the barline where they come
+  // in.
+  claim if remark.until is none and not remark.named.has(part) {
+    result
+      == (music.timeline.bar_at(remark.at.tenths) is some(bar) and is_written_for(music, bar, part))
+  }
+
   remark.named.has(part) or plays_in(music, bars_meant(music, remark.at, remark.until), part)
 }
 
@@ -38,16 +46,4 @@ spec fn is_written_for(music: Performance, bar: PlayedBar, part: Str) -> Bool {
 spec fn is_about(remark: Remark, bar: PlayedBar) -> Bool {
   bar.start <= remark.at.tenths < bar.end
     or (remark.until is some(until) and remark.at.tenths <= bar.start < until.tenths)
-}
-
-// A remark on a moment goes by the very bar that it's shown with. So nobody is corrected for a bar
-// that they rest in, and nobody who plays it is left out, even at the barline where they come in.
-pub proof fn follows_the_bar_shown(music: Performance, remark: Remark, part: Str) {
-  require every bar in music.timeline.bars { bar.section < music.sections.size }
-  require remark.until is none and not remark.named.has(part)
-  claim if music.timeline.bar_at(remark.at.tenths) is some(bar) {
-    reaches(music, remark, part) == is_written_for(music, bar, part)
-  } else {
-    not reaches(music, remark, part)
-  }
 }

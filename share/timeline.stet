@@ -80,7 +80,9 @@ pub fn Timeline.bars_during(self, start: Int, end: Int) -> [PlayedBar] {
   from self
   require start < end
   claim every bar in result { @bars.has(bar) and bar.start < end and start < bar.end }
-  claim every bar in @bars { if bar.start < end and start < bar.end { result.has(bar) } }
+  claim every bar in @bars {
+    if bar.start < end and start < bar.end { result.has(bar) }
+  }
 
   @bars[@first_unfinished(start)..@bars.partition_point(bar => bar.start < end)]
 }

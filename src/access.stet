@@ -3,8 +3,11 @@
 import calls
 import email { Email }
 import server/backend { User }
+import server/private_rows { Private }
 import ./seating { Seat }
-import ./rows { Piece, Rehearsal }
+import ../share/delivery { Remark }
+import ../share/performance { Performance }
+import ./rows { Comment, Piece, Rehearsal }
 import ./state { State }
 
 // ## Pieces
@@ -13,14 +16,15 @@ import ./state { State }
 pub check Viewer { pub readonly id: Text, pub readonly piece_id: Text, pub readonly piece: Piece }
 
 // To lead is to add and time rehearsals, and to see all of their comments.
-pub type Action = read | compose | lead
+pub type Action = read | compose | lead | comment
 
 // The first row that matches wins.
 table refusal(action: Action, is_composer: Bool, is_teacher: Bool) -> Str? {
   :read             | _    | _    => none
   :compose or :lead | true | _    => none
   :compose          | _    | _    => "Only the composer can do that."
-  :lead             | _    | true => none
+  :lead or :comment | _    | true => none
+  :comment          | _    | _    => "Only this piece's teachers can comment."
   :lead             | _    | _    => "Only the composer or a teacher can do that."
 }
 
@@ -95,6 +99,71 @@ pub fn rehearsals(db: State, viewer: Viewer) -> List<(Text, Rehearsal)> {
 pub fn rehearsal(db: State, viewer: Viewer, id: Str) -> Rehearsal {
   db.rehearsals.get((viewer.piece_id, id))
     else fail calls.not_found("That rehearsal has been deleted.")
+}
+
+// ## Comments
+
+pub data OpenComment { id: Text, author_id: Text, remark: Remark }
+
+// A rehearsal's music, and those of its comments that someone may read, in performance order.
+pub data Notebook { music: Performance, comments: List<OpenComment> }
+
+pub fn notebook(db: State, viewer: Viewer, rehearsal_id: Str) -> Notebook {
+  claim if succeeds {
+    every i in 1..result.comments.size {
+      result.comments[i - 1].remark.at.tenths <= result.comments[i].remark.at.tenths
+    }
+  }
+
+  music = rehearsal(db, viewer, rehearsal_id).music()
+  var comments = db.comments.all()
+    .under((viewer.piece_id, rehearsal_id))
+    .to_list()
+    .filter_map(((key, stored)) => open(viewer, music, key.2, stored))
+  comments.sort_by(comment => comment.remark.at.tenths)
+  Notebook { music, comments }
+}
+
+// It's none if the comment has been deleted, or isn't for the viewer to read.
+fn find_comment(
+  db: State,
+  viewer: Viewer,
+  music: Performance,
+  key: (Text, Text, Text),
+) -> OpenComment? {
+  open(viewer, music, key.2, try db.comments.get(key))
+}
+
+pub fn own_comment(db: State, viewer: Viewer, rehearsal_id: Str, id: Str) -> OpenComment {
+  music = rehearsal(db, viewer, rehearsal_id).music()
+  comment = find_comment(db, viewer, music, (viewer.piece_id, rehearsal_id, id))
+    else fail calls.not_found("That comment has been deleted.")
+  if not viewer.may_edit(comment) { fail calls.forbidden("That's another teacher's comment.") }
+  comment
+}
+
+pub fn Viewer.may_edit(self, comment: OpenComment) -> Bool {
+  comment.author_id == @id and @may(:comment)
+}
+
+// Whether the remark reaches any of the parts that they play.
+pub fn Viewer.gets(self, music: Performance, remark: Remark) -> Bool {
+  @piece.seats.any(
+    seat => seat.kind is :player and @holds(seat) and delivery.reaches(music, remark, seat.id)
+  )
+}
+
+// This is the only way to look inside a saved comment (see main.stet).
+pub fn open(viewer: Viewer, music: Performance, id: Str, stored: Private<Comment>) -> OpenComment? {
+  claim if result is some(comment) and not viewer.piece.is_led_by(viewer.id) {
+    any seat in viewer.piece.seats {
+      seat.holder_id == viewer.id and delivery.reaches(music, comment.remark, seat.id)
+    }
+  }
+
+  Comment { remark } = try stored.read(private_rows.read_as(stored.owner))
+  if not viewer.may(:lead) and not viewer.gets(music, remark) { return none }
+  OpenComment { id, author_id: stored.owner, remark }
 }
 
 // ## Invitations

@@ -1,6 +1,7 @@
 // The rows that the server saves. state.stet has their tables and rules.
 import time
 import server/store
+import ../share/delivery { Remark }
 import ../share/performance { Performance }
 import ../share/score { Section }
 import ../share/timing { Timing }
@@ -17,6 +18,13 @@ pub data Piece {
 }
 
 pub fn Piece.parts(self) -> List<Seat> { @seats.filter(seat => seat.kind is :player) }
+
+pub fn Piece.part_ids(self) -> List<Text> { @parts().map(seat => seat.id) }
+
+pub fn Piece.has_parts(self, ids: [Text]) -> Bool {
+  known = @part_ids()
+  ids.all(id => known.has(id))
+}
 
 pub fn Piece.has_teacher(self, user_id: Str) -> Bool {
   @seats.any(seat => seat.kind is :teacher and seat.holder_id == user_id)
@@ -50,8 +58,13 @@ pub data Rehearsal {
   timing: Timing = Timing {},
 }
 
+pub fn Rehearsal.music(self) -> Performance { performance.as_saved(@sections, @timing) }
+
 // Says why its timing doesn't fit its score, or gives none if it does.
 pub fn Rehearsal.problem(self) -> Text? {
   _ = performance.as_played(@sections, @timing) catch misfit { return misfit.reason }
   none
 }
+
+// Its bars and its players aren't saved, since they follow from the rehearsal's score and timing.
+pub data Comment { remark: Remark }

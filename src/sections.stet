@@ -59,15 +59,14 @@ fn find(sections: [Section], id: Str) -> Size {
 // Gives a section from the browser its real id, and each of its parts once, in the ensemble's
 // order.
 fn tidied(piece: Piece, id: Str, section: Section) -> Section {
-  parts = piece.parts().map(seat => seat.id)
-  if not section.parts.all(part => parts.has(part)) {
+  if not piece.has_parts(section.parts) {
     fail calls.invalid("One of those parts has been removed from the ensemble.")
   }
 
   Section {
     ..section,
     id,
-    parts: parts.filter(part => section.parts.has(part)),
+    parts: piece.part_ids().filter(part => section.parts.has(part)),
     back_through: if section.back_to is none { none } else { section.back_through },
   }
 }

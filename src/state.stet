@@ -1,11 +1,12 @@
 // What the server saves, and the rules that it follows. Rows are held in memory, and each change is
 // synced to a log on disk before the reply is sent.
 import server/members
+import server/private_rows { Private }
 import server/saved_state
 import server/store
 import ../share/score
 import ./roles { Role }
-import ./rows { Piece, PieceIndexes, Rehearsal }
+import ./rows { Comment, Piece, PieceIndexes, Rehearsal }
 
 // A form shows the message that follows each `where`.
 pub type UserName = Text
@@ -18,15 +19,23 @@ pub type State {
 
   // Each of these keys begins with the key of the row that it belongs to.
   pub rehearsals: store.Table<(Text, Text), Rehearsal> = store.Table(),
+  // owned by the author
+  pub comments: store.Table<(Text, Text, Text), Private<Comment>> = store.Table(),
 }
 
 pub State is store.Tables
 
+pub fn State.remove_comment(edit self, piece_id: Str, rehearsal_id: Str, id: Str) {
+  @comments.remove((piece_id, rehearsal_id, id))
+}
+
 pub fn State.remove_rehearsal(edit self, piece_id: Str, id: Str) {
+  _ = @comments.remove_range(:under((piece_id, id)))
   @rehearsals.remove((piece_id, id))
 }
 
 pub fn State.remove_piece(edit self, id: Str) {
+  _ = @comments.remove_range(:under(id))
   _ = @rehearsals.remove_range(:under(id))
   @pieces.remove(id)
 }
@@ -51,7 +60,7 @@ pub State is saved_state.Stored {
   // This runs after every change, whichever mutation, job or sign-up made it. If a rule is broken,
   // nothing is saved. state.tests breaks each one on purpose.
   fn rules(before: State, after: State, edit tx: saved_state.Tx) {
-    State { names, pieces, rehearsals } = after
+    State { names, pieces, rehearsals, comments } = after
 
     only_own_name = names.all_changes(before.names, (member_id, _, _) => member_id == tx.user_id)
     tx.guard_rule(
@@ -86,10 +95,24 @@ pub State is saved_state.Stored {
       only_leaders,
     )
     proved require kept_leaders
+
+    only_authors = comments.all_changes(
+      before.comments,
+      ((piece_id, rehearsal_id, _), old_row, new_row) => {
+        if new_row is none and not rehearsals.has((piece_id, rehearsal_id)) { return true }
+        (old_row is none or old_row?.owner == tx.user_id)
+          and (new_row is none or new_row?.owner == tx.user_id)
+          and pieces.get(piece_id) is some(piece)
+          and piece.has_teacher(tx.user_id)
+      },
+    )
+    kept_authors =
+      tx.keeps_rule("a comment is only written, changed or deleted by its teacher", only_authors)
+    proved require kept_authors
   }
 
   fn invariants(before: State, after: State, edit checks: saved_state.Checks) {
-    State { pieces, rehearsals, .. } = after
+    State { pieces, rehearsals, comments, .. } = after
 
     is_playable = pieces.all_new_values(
       before.pieces,
@@ -102,12 +125,22 @@ pub State is saved_state.Stored {
       rehearsals.all_changes(before.rehearsals, (_, _, rehearsal) => rehearsal?.problem() is none)
     checks.guard_rule("a rehearsal's timing fits its score", is_timed)
 
-    has_parents =
-      rehearsals.all_changes(before.rehearsals, (key, _, row) => row is none or pieces.has(key.0))
+    has_parents = rehearsals.all_changes(
+      before.rehearsals,
+      (key, _, row) => row is none or pieces.has(key.0),
+    )
+      and comments.all_changes(
+        before.comments,
+        (key, _, row) => row is none or rehearsals.has((key.0, key.1)),
+      )
     leaves_nothing = pieces.all_changes(
       before.pieces,
       (id, _, row) => row is not none or rehearsals.count_under(id) == 0,
     )
+      and rehearsals.all_changes(
+        before.rehearsals,
+        (key, _, row) => row is not none or comments.count_under(key) == 0,
+      )
     checks.guard_rule("nothing outlives what it belongs to", has_parents and leaves_nothing)
   }
 }

@@ -2,6 +2,8 @@
 // would notice if a rule were weakened or removed.
 import email { Email }
 import time
+import ../share/delivery { Remark }
+import ../share/elapsed { Elapsed }
 import ../share/score { Section }
 import ./seating { Seat }
 
@@ -24,10 +26,15 @@ fn reading() -> Rehearsal {
   }
 }
 
+fn comment_by(author_id: Str) -> Private<Comment> {
+  Private(author_id, Comment { remark: Remark { at: Elapsed(0), words: "Sing out" } })
+}
+
 fn sample_state() -> State {
   var sample = State {}
   sample.pieces.insert("tides", tides())
   sample.rehearsals.insert(("tides", "monday"), reading())
+  sample.comments.insert(("tides", "monday", "sing"), comment_by("tess"))
   sample
 }
 
@@ -105,4 +112,25 @@ test "a rehearsal's timing fits its score" {
 
 test "nothing outlives what it belongs to" {
   expect not is_allowed("ann", current => current.pieces.remove("tides"))
+  expect not is_allowed("ann", current => current.rehearsals.remove(("tides", "monday")))
+  expect not is_allowed(
+    "tess",
+    current => current.comments.put(("tides", "never", "new"), comment_by("tess")),
+  )
+}
+
+fn may_comment(user_id: Str, id: Str, author_id: Str) -> Bool {
+  is_allowed(
+    user_id,
+    current => current.comments.put(("tides", "monday", id), comment_by(author_id)),
+  )
+}
+
+test "a comment is only written, changed or deleted by its teacher" {
+  expect may_comment("tess", "new", author_id: "tess")
+  expect not may_comment("tess", each("new", "sing"), author_id: "ann")
+  expect not may_comment("ann", "new", author_id: each("ann", "tess"))
+  expect not may_comment("bo", each("new", "sing"), author_id: "bo")
+  expect is_allowed("tess", current => current.remove_comment("tides", "monday", "sing"))
+  expect not is_allowed("ann", current => current.remove_comment("tides", "monday", "sing"))
 }

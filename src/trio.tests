@@ -8,6 +8,9 @@ import calls
 import time
 import server/scenarios { TestClient }
 import ../share/score { Section }
+import ../share/delivery { Remark, Words }
+import ../share/elapsed { Elapsed }
+import ./comments { ShownComment }
 import ./account { joined }
 import ./ensemble { accept_all, offer_to }
 import ./pieces
@@ -83,4 +86,48 @@ pub fn Trio.rehearse(self) -> Text {
 pub fn Trio.retime(self, rehearsal: Str, timing: Timing) {
   was = @tess.send(Server.rehearsals.get(@piece, rehearsal)).timing
   _ = @tess.send(Server.rehearsals.retime(@piece, rehearsal, calls.Edit.of(was, timing)))
+}
+
+// Has Ann offer a part to someone else.
+pub fn Trio.hand_over(self, part: Str, person: Str) {
+  seats = @ann.send(Server.ensemble.list(@piece))
+  was = (seats.first_where(seat => seat.id == part) else panic("no such part")).details
+  _ = @ann.send(
+    Server.ensemble.update(@piece, part, calls.Edit.of(was, offer_to(person, was.name)))
+  )
+}
+
+// ## A rehearsal of it
+
+pub data Run { trio: Trio, id: Text }
+
+pub fn Run.new() -> Run {
+  trio = Trio()
+  Run { id: trio.rehearse(), trio }
+}
+
+pub fn at(typed: Str) -> Elapsed { elapsed.parse(typed) else panic("not a time") }
+pub fn remark_at(typed: Str, words: Words) -> Remark { Remark { at: at(typed), words } }
+
+// Each of these has Tess comment, and returns the comment's id.
+pub fn Run.add(self, remark: Remark) -> Text {
+  @trio.tess.send(Server.comments.add(@trio.piece, @id, remark))
+}
+
+pub fn Run.say(self, typed: Str, words: Words) -> Text { @add(remark_at(typed, words)) }
+
+pub fn Run.revise(self, id: Str, make_edit: fn(edit Remark)) {
+  was = (@comments_for(@trio.tess).first_where(it => it.id == id)
+    else panic("no such comment")).remark
+  var now = copy was
+  make_edit(edit now)
+  _ = @trio.tess.send(Server.comments.update(@trio.piece, @id, id, calls.Edit.of(was, now)))
+}
+
+pub fn Run.comments_for(self, person: TestClient) -> List<ShownComment> {
+  person.send(Server.comments.list(@trio.piece, @id))
+}
+
+pub fn Run.words_for(self, person: TestClient) -> List<Text> {
+  @comments_for(person).map(comment => Text(comment.remark.words))
 }

@@ -74,6 +74,7 @@ view NewRehearsalDialog(piece_id: Text, number: Int, on.close) {
 
   <dialog.Dialog aria-label="Add a rehearsal" on.close={on.close()}>
     <h2>"Add a rehearsal"</h2>
+    // allow(unchecked-edit): the title and the date are only suggestions for a new rehearsal.
     <form
       on.submit={
         id = await Server.rehearsals.add(piece_id, form)
