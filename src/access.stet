@@ -7,7 +7,7 @@ import server/private_rows { Private }
 import ./seating { Seat }
 import ../share/delivery { Remark }
 import ../share/performance { Performance }
-import ./rows { Comment, Piece, Rehearsal }
+import ./rows { Comment, Piece, Rehearsal, Version }
 import ./state { State }
 
 // ## Pieces
@@ -103,10 +103,17 @@ pub fn rehearsal(db: State, viewer: Viewer, id: Str) -> Rehearsal {
 
 // ## Comments
 
-pub data OpenComment { id: Text, author_id: Text, remark: Remark }
+// `is_received` says that it reaches a part that the viewer plays.
+pub data OpenComment {
+  id: Text,
+  author_id: Text,
+  remark: Remark,
+  version: Version,
+  is_received: Bool,
+}
 
 // A rehearsal's music, and those of its comments that someone may read, in performance order.
-pub data Notebook { music: Performance, comments: List<OpenComment> }
+pub data Notebook { rehearsal_id: Text, music: Performance, comments: List<OpenComment> }
 
 pub fn notebook(db: State, viewer: Viewer, rehearsal_id: Str) -> Notebook {
   claim if succeeds {
@@ -121,25 +128,32 @@ pub fn notebook(db: State, viewer: Viewer, rehearsal_id: Str) -> Notebook {
     .to_list()
     .filter_map(((key, stored)) => open(viewer, music, key.2, stored))
   comments.sort_by(comment => comment.remark.at.tenths)
-  Notebook { music, comments }
+  Notebook { rehearsal_id, music, comments }
 }
 
-// It's none if the comment has been deleted, or isn't for the viewer to read.
-fn find_comment(
-  db: State,
-  viewer: Viewer,
-  music: Performance,
-  key: (Text, Text, Text),
-) -> OpenComment? {
-  open(viewer, music, key.2, try db.comments.get(key))
+fn readable_comment(db: State, viewer: Viewer, rehearsal_id: Str, id: Str) -> OpenComment {
+  music = rehearsal(db, viewer, rehearsal_id).music()
+  if db.comments.get((viewer.piece_id, rehearsal_id, id)) is some(stored)
+      and open(viewer, music, id, stored) is some(found) {
+    return found
+  }
+
+  fail calls.not_found("That comment has been deleted, or is no longer for you.")
 }
 
 pub fn own_comment(db: State, viewer: Viewer, rehearsal_id: Str, id: Str) -> OpenComment {
-  music = rehearsal(db, viewer, rehearsal_id).music()
-  comment = find_comment(db, viewer, music, (viewer.piece_id, rehearsal_id, id))
-    else fail calls.not_found("That comment has been deleted.")
-  if not viewer.may_edit(comment) { fail calls.forbidden("That's another teacher's comment.") }
-  comment
+  found = readable_comment(db, viewer, rehearsal_id, id)
+  if not viewer.may_edit(found) { fail calls.forbidden("That's another teacher's comment.") }
+  found
+}
+
+pub fn received_comment(db: State, viewer: Viewer, rehearsal_id: Str, id: Str) -> OpenComment {
+  found = readable_comment(db, viewer, rehearsal_id, id)
+  if not found.is_received {
+    fail calls.forbidden("That comment isn't for a part that you play.")
+  }
+
+  found
 }
 
 pub fn Viewer.may_edit(self, comment: OpenComment) -> Bool {
@@ -147,7 +161,7 @@ pub fn Viewer.may_edit(self, comment: OpenComment) -> Bool {
 }
 
 // Whether the remark reaches any of the parts that they play.
-pub fn Viewer.gets(self, music: Performance, remark: Remark) -> Bool {
+fn Viewer.gets(self, music: Performance, remark: Remark) -> Bool {
   @piece.seats.any(
     seat => seat.kind is :player and @holds(seat) and delivery.reaches(music, remark, seat.id)
   )
@@ -161,9 +175,56 @@ pub fn open(viewer: Viewer, music: Performance, id: Str, stored: Private<Comment
     }
   }
 
-  Comment { remark } = try stored.read(private_rows.read_as(stored.owner))
-  if not viewer.may(:lead) and not viewer.gets(music, remark) { return none }
-  OpenComment { id, author_id: stored.owner, remark }
+  saved = try stored.read(private_rows.read_as(stored.owner))
+  is_received = viewer.gets(music, saved.remark)
+  if not is_received and not viewer.may(:lead) { return none }
+  OpenComment {
+    id,
+    author_id: stored.owner,
+    remark: saved.remark,
+    version: saved.version(music),
+    is_received,
+  }
+}
+
+// ## Ticks
+
+// A part that a comment reaches, and whether its player has ticked it off.
+pub data Reader { part_id: Text, is_done: Bool }
+
+pub fn is_done(db: State, viewer: Viewer, book: Notebook, comment: OpenComment) -> Bool {
+  // Only their own tick clears a comment for them, and only while it's as they saw it.
+  spec own_tick = db.ticks.row((viewer.piece_id, book.rehearsal_id, comment.id, viewer.id))
+  claim result == (comment.is_received and own_tick?.version == comment.version)
+
+  comment.is_received and has_ticked(db, viewer, book, comment, viewer.id)
+}
+
+fn has_ticked(
+  db: State,
+  viewer: Viewer,
+  book: Notebook,
+  comment: OpenComment,
+  player_id: Str,
+) -> Bool {
+  tick = db.ticks.get((viewer.piece_id, book.rehearsal_id, comment.id, player_id))
+  tick?.version == comment.version
+}
+
+// How many of these comments the viewer has yet to tick off.
+pub fn to_do(db: State, viewer: Viewer, book: Notebook) -> Size {
+  book.comments.count(comment => comment.is_received and not is_done(db, viewer, book, comment))
+}
+
+// Players aren't told how the others are getting on.
+pub fn readers(db: State, viewer: Viewer, book: Notebook, comment: OpenComment) -> List<Reader> {
+  if not viewer.may(:lead) { return [] }
+  viewer.piece.parts()
+    .filter(seat => delivery.reaches(book.music, comment.remark, seat.id))
+    .map(seat => Reader {
+      part_id: seat.id,
+      is_done: seat.holder_id is some(id) and has_ticked(db, viewer, book, comment, id),
+    })
 }
 
 // ## Invitations

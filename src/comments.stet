@@ -3,27 +3,42 @@ import calls { Edit, Seen }
 import server/backend { Tx, User }
 import server/private_rows { Private }
 import ../share/delivery { Remark }
-import ./access { OpenComment, Viewer }
+import ./access { Notebook, OpenComment, Reader, Viewer }
 import ./account
-import ./rows { Comment, Piece }
+import ./rows { Comment, Piece, Version }
 import ./state { State }
 
 const max_comments = 500
 
-pub data ShownComment { key id: Text, author: Text, remark: Remark, may_edit: Bool }
+// `is_received` and `is_done` are about the user as a player. Only those who lead get `readers`.
+pub data ShownComment {
+  key id: Text,
+  author: Text,
+  remark: Remark,
+  version: Version,
+  may_edit: Bool,
+  is_received: Bool,
+  is_done: Bool,
+  readers: List<Reader>,
+}
 
 // The comments that the user may read, in performance order.
 export query list(user: User, db: State, piece_id: Text, rehearsal_id: Text) -> List<ShownComment> {
   viewer = access.viewer(db, user, piece_id, :read)
-  access.notebook(db, viewer, rehearsal_id).comments.map(comment => shown(db, viewer, comment))
+  book = access.notebook(db, viewer, rehearsal_id)
+  book.comments.map(comment => shown(db, viewer, book, comment))
 }
 
-fn shown(db: State, viewer: Viewer, comment: OpenComment) -> ShownComment {
+fn shown(db: State, viewer: Viewer, book: Notebook, comment: OpenComment) -> ShownComment {
   ShownComment {
     id: comment.id,
     author: account.name_of(db, comment.author_id),
     remark: with_current_parts(viewer.piece, comment.remark),
+    version: comment.version,
     may_edit: viewer.may_edit(comment),
+    is_received: comment.is_received,
+    is_done: access.is_done(db, viewer, book, comment),
+    readers: access.readers(db, viewer, book, comment),
   }
 }
 
@@ -59,7 +74,11 @@ export mutation update(
   viewer = access.viewer(db, user, piece_id, :comment)
   saved = access.own_comment(db, viewer, rehearsal_id, id)
   remark = checked(viewer.piece, change.over(with_current_parts(viewer.piece, saved.remark)))
-  db.comments.put((piece_id, rehearsal_id, id), Private(user.id, Comment { remark }))
+
+  // Naming another player gives those who have ticked it nothing new to read.
+  is_news = Remark { ..remark, named: saved.remark.named } != saved.remark
+  revision = saved.version.revision + if is_news { 1 } else { 0 }
+  db.comments.put((piece_id, rehearsal_id, id), Private(user.id, Comment { remark, revision }))
   remark
 }
 

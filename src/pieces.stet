@@ -11,8 +11,9 @@ pub type Title = rows.Title
 
 const max_pieces = 200
 
-// `roles` has what the user is in it, such as Composer and Cello.
-pub data ListedPiece { key id: Text, title: Text, composer: Text, roles: List<Text> }
+// `roles` has what the user is in it, such as Composer and Cello. `to_do` counts the comments that
+// they have yet to tick off.
+pub data ListedPiece { key id: Text, title: Text, composer: Text, roles: List<Text>, to_do: Int }
 
 // `player` is the name of whoever plays it.
 pub data Part { key id: Text, name: Text, player: Text?, is_mine: Bool }
@@ -38,7 +39,14 @@ fn listed(db: State, viewer: Viewer) -> ListedPiece {
     title: viewer.piece.title,
     composer: account.name_of(db, viewer.piece.composer_id),
     roles: viewer.roles(),
+    to_do: to_do(db, viewer),
   }
+}
+
+fn to_do(db: State, viewer: Viewer) -> Int {
+  if not viewer.piece.parts().any(seat => viewer.holds(seat)) { return 0 }
+  access.rehearsals(db, viewer)
+    .sum(((id, _)) => access.to_do(db, viewer, access.notebook(db, viewer, id)))
 }
 
 export query get(user: User, db: State, id: Text) -> ShownPiece {

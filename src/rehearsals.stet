@@ -12,7 +12,8 @@ const max_rehearsals = 200
 
 pub data RehearsalDetails { title: Title, date: time.Date }
 
-pub data ListedRehearsal { key id: Text, details: RehearsalDetails }
+// `comments` counts those that the user may read, and `to_do` those that they have yet to tick off.
+pub data ListedRehearsal { key id: Text, details: RehearsalDetails, comments: Int, to_do: Int }
 
 // `sections` is the score as it was played.
 pub data ShownRehearsal {
@@ -32,7 +33,15 @@ export query list(user: User, db: State, piece_id: Text) -> List<ListedRehearsal
   access.rehearsals(db, viewer)
     .sorted_by(((_, rehearsal)) => rehearsal.date)
     .reversed()
-    .map(((id, rehearsal)) => ListedRehearsal { id, details: details_of(rehearsal) })
+    .map(((id, rehearsal)) => {
+      book = access.notebook(db, viewer, id)
+      ListedRehearsal {
+        id,
+        details: details_of(rehearsal),
+        comments: book.comments.size,
+        to_do: access.to_do(db, viewer, book),
+      }
+    })
 }
 
 export query get(user: User, db: State, piece_id: Text, id: Text) -> ShownRehearsal {

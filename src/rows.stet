@@ -4,6 +4,7 @@ import server/store
 import ../share/delivery { Remark }
 import ../share/performance { Performance }
 import ../share/score { Section }
+import ../share/timeline { Place }
 import ../share/timing { Timing }
 import ./seating { Seat }
 
@@ -67,4 +68,16 @@ pub fn Rehearsal.problem(self) -> Text? {
 }
 
 // Its bars and its players aren't saved, since they follow from the rehearsal's score and timing.
-pub data Comment { remark: Remark }
+// `revision` goes up whenever its words or its times change.
+pub data Comment { remark: Remark, revision: Int = 1 }
+
+// What a comment said, and its first and last bars.
+pub data Version { revision: Int, first: Place?, last: Place? }
+
+pub fn Comment.version(self, music: Performance) -> Version {
+  bars = delivery.bars_meant(music, @remark.at, @remark.until)
+  Version { revision: @revision, first: bars.first()?.place, last: bars.last()?.place }
+}
+
+// A tick stops counting if its comment is reworded or moves to other bars.
+pub data Tick { version: Version }

@@ -6,7 +6,7 @@ import server/saved_state
 import server/store
 import ../share/score
 import ./roles { Role }
-import ./rows { Comment, Piece, PieceIndexes, Rehearsal }
+import ./rows { Comment, Piece, PieceIndexes, Rehearsal, Tick }
 
 // A form shows the message that follows each `where`.
 pub type UserName = Text
@@ -17,24 +17,28 @@ pub type State {
   pub names: store.Table<Text, UserName> = store.Table(),
   pub pieces: store.Table<Text, Piece, store.InMemory, PieceIndexes> = store.Table(),
 
-  // Each of these keys begins with the key of the row that it belongs to.
+  // Each of these keys begins with the key of the row that it belongs to. A comment is owned by its
+  // author, and a tick's key ends with the id of the person who made it.
   pub rehearsals: store.Table<(Text, Text), Rehearsal> = store.Table(),
-  // owned by the author
   pub comments: store.Table<(Text, Text, Text), Private<Comment>> = store.Table(),
+  pub ticks: store.Table<(Text, Text, Text, Text), Tick> = store.Table(),
 }
 
 pub State is store.Tables
 
 pub fn State.remove_comment(edit self, piece_id: Str, rehearsal_id: Str, id: Str) {
+  _ = @ticks.remove_range(:under((piece_id, rehearsal_id, id)))
   @comments.remove((piece_id, rehearsal_id, id))
 }
 
 pub fn State.remove_rehearsal(edit self, piece_id: Str, id: Str) {
+  _ = @ticks.remove_range(:under((piece_id, id)))
   _ = @comments.remove_range(:under((piece_id, id)))
   @rehearsals.remove((piece_id, id))
 }
 
 pub fn State.remove_piece(edit self, id: Str) {
+  _ = @ticks.remove_range(:under(id))
   _ = @comments.remove_range(:under(id))
   _ = @rehearsals.remove_range(:under(id))
   @pieces.remove(id)
@@ -60,7 +64,7 @@ pub State is saved_state.Stored {
   // This runs after every change, whichever mutation, job or sign-up made it. If a rule is broken,
   // nothing is saved. state.tests breaks each one on purpose.
   fn rules(before: State, after: State, edit tx: saved_state.Tx) {
-    State { names, pieces, rehearsals, comments } = after
+    State { names, pieces, rehearsals, comments, ticks } = after
 
     only_own_name = names.all_changes(before.names, (member_id, _, _) => member_id == tx.user_id)
     tx.guard_rule(
@@ -109,10 +113,17 @@ pub State is saved_state.Stored {
     kept_authors =
       tx.keeps_rule("a comment is only written, changed or deleted by its teacher", only_authors)
     proved require kept_authors
+
+    only_own_ticks = ticks.all_changes(before.ticks, (key, _, new_tick) => {
+      key.3 == tx.user_id or (new_tick is none and not comments.has((key.0, key.1, key.2)))
+    })
+
+    kept_ticks = tx.keeps_rule("nobody ticks or unticks a comment for someone else", only_own_ticks)
+    proved require kept_ticks
   }
 
   fn invariants(before: State, after: State, edit checks: saved_state.Checks) {
-    State { pieces, rehearsals, comments, .. } = after
+    State { pieces, rehearsals, .. } = after
 
     is_playable = pieces.all_new_values(
       before.pieces,
@@ -125,24 +136,33 @@ pub State is saved_state.Stored {
       rehearsals.all_changes(before.rehearsals, (_, _, rehearsal) => rehearsal?.problem() is none)
     checks.guard_rule("a rehearsal's timing fits its score", is_timed)
 
-    has_parents = rehearsals.all_changes(
-      before.rehearsals,
-      (key, _, row) => row is none or pieces.has(key.0),
+    checks.guard_rule(
+      "nothing outlives what it belongs to",
+      has_parents(before, after) and leaves_nothing(before, after),
     )
-      and comments.all_changes(
-        before.comments,
-        (key, _, row) => row is none or rehearsals.has((key.0, key.1)),
-      )
-    leaves_nothing = pieces.all_changes(
-      before.pieces,
-      (id, _, row) => row is not none or rehearsals.count_under(id) == 0,
-    )
-      and rehearsals.all_changes(
-        before.rehearsals,
-        (key, _, row) => row is not none or comments.count_under(key) == 0,
-      )
-    checks.guard_rule("nothing outlives what it belongs to", has_parents and leaves_nothing)
   }
+}
+
+fn has_parents(before: State, after: State) -> Bool {
+  State { pieces, rehearsals, comments, ticks, .. } = after
+  rehearsals.all_changes(before.rehearsals, (key, _, row) => row is none or pieces.has(key.0))
+    and comments.all_changes(before.comments, (key, _, row) => {
+      row is none or rehearsals.has((key.0, key.1))
+    })
+    and ticks.all_changes(before.ticks, (key, _, row) => {
+      row is none or comments.has((key.0, key.1, key.2))
+    })
+}
+
+fn leaves_nothing(before: State, after: State) -> Bool {
+  State { pieces, rehearsals, comments, ticks, .. } = after
+  pieces.all_changes(before.pieces, (id, _, _) => pieces.has(id) or rehearsals.count_under(id) == 0)
+    and rehearsals.all_changes(before.rehearsals, (key, _, _) => {
+      rehearsals.has(key) or comments.count_under(key) == 0
+    })
+    and comments.all_changes(before.comments, (key, _, _) => {
+      comments.has(key) or ticks.count_under(key) == 0
+    })
 }
 
 // All that anyone but the composer can do to a piece is take or give up a seat.

@@ -5,6 +5,7 @@ import time
 import ../share/delivery { Remark }
 import ../share/elapsed { Elapsed }
 import ../share/score { Section }
+import ./rows { Version }
 import ./seating { Seat }
 
 // Ann has composed Tides, which Tess teaches. Bo plays the flute, and Cy has been asked to play the
@@ -30,11 +31,16 @@ fn comment_by(author_id: Str) -> Private<Comment> {
   Private(author_id, Comment { remark: Remark { at: Elapsed(0), words: "Sing out" } })
 }
 
+const ticked = Tick { version: Version { revision: 1, first: none, last: none } }
+
+fn tick_of(player_id: Str) -> (Text, Text, Text, Text) { ("tides", "monday", "sing", player_id) }
+
 fn sample_state() -> State {
   var sample = State {}
   sample.pieces.insert("tides", tides())
   sample.rehearsals.insert(("tides", "monday"), reading())
   sample.comments.insert(("tides", "monday", "sing"), comment_by("tess"))
+  sample.ticks.insert(tick_of("bo"), ticked)
   sample
 }
 
@@ -112,6 +118,11 @@ test "a rehearsal's timing fits its score" {
 
 test "nothing outlives what it belongs to" {
   expect not is_allowed("ann", current => current.pieces.remove("tides"))
+  expect not is_allowed("tess", current => current.comments.remove(("tides", "monday", "sing")))
+  expect not is_allowed(
+    "bo",
+    current => current.ticks.put(("tides", "monday", "gone", "bo"), ticked),
+  )
   expect not is_allowed("ann", current => current.rehearsals.remove(("tides", "monday")))
   expect not is_allowed(
     "tess",
@@ -133,4 +144,14 @@ test "a comment is only written, changed or deleted by its teacher" {
   expect not may_comment("bo", each("new", "sing"), author_id: "bo")
   expect is_allowed("tess", current => current.remove_comment("tides", "monday", "sing"))
   expect not is_allowed("ann", current => current.remove_comment("tides", "monday", "sing"))
+}
+
+test "nobody ticks or unticks a comment for someone else" {
+  expect is_allowed("cy", current => current.ticks.put(tick_of("cy"), ticked))
+  expect is_allowed("bo", current => current.ticks.remove(tick_of("bo")))
+  expect not is_allowed(
+    each("bo", "tess", "ann"),
+    current => current.ticks.put(tick_of("cy"), ticked),
+  )
+  expect not is_allowed(each("cy", "tess", "ann"), current => current.ticks.remove(tick_of("bo")))
 }

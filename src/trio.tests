@@ -16,6 +16,7 @@ import ./ensemble { accept_all, offer_to }
 import ./pieces
 import ./rehearsals { RehearsalDetails }
 import ./sections
+import ./ticks
 import ../share/timing { Timing }
 
 // Flo plays the flute, Cy the cello and Pia the piano. The last three fields are their parts' ids.
@@ -130,4 +131,15 @@ pub fn Run.comments_for(self, person: TestClient) -> List<ShownComment> {
 
 pub fn Run.words_for(self, person: TestClient) -> List<Text> {
   @comments_for(person).map(comment => Text(comment.remark.words))
+}
+
+// The call that ticks off the comment at this position in a player's list, as it is now.
+pub fn Run.ticking(
+  self,
+  player: TestClient,
+  position: Size,
+  is_done: Bool = true,
+) -> calls.ExportCall<()> {
+  comment = copy @comments_for(player)[position]
+  Server.ticks.set_done(comment.id, @trio.piece, @id, comment.version, is_done)
 }

@@ -1,0 +1,117 @@
+import tasks
+import server/scenarios { TestClient, kill, start }
+import ../share/elapsed { Elapsed }
+import ../share/timing { Landmark, Timing }
+import ./main { play }
+import ./pieces
+import ./rehearsals
+import ./trio { Run, let_in }
+
+with scenarios
+
+fn is_done(run: Run, player: TestClient) -> Bool { run.comments_for(player)[0].is_done }
+
+test "one player's tick never clears a comment for another, nor does unticking bring it back" {
+  play(() => {
+    run = Run()
+    (flo, cy, _) = (run.trio.flo, run.trio.cy, run.say("0:10", "Lighter"))
+    flo.send(run.ticking(flo, 0))
+    expect is_done(run, flo) and not is_done(run, cy)
+    cy.send(run.ticking(cy, 0))
+    flo.send(run.ticking(flo, 0, is_done: false))
+    expect not is_done(run, flo) and is_done(run, cy)
+  })
+}
+
+test "a tick is the person's, so someone who takes over a part starts afresh" {
+  play(() => {
+    run = Run()
+    _ = run.say("0:01", "Breathe")
+    run.trio.flo.send(run.ticking(run.trio.flo, 0))
+    run.trio.hand_over(run.trio.flute, "fay")
+    expect not is_done(run, let_in("fay"))
+    expect not run.comments_for(run.trio.tess)[0].readers[0].is_done
+  })
+}
+
+test "only someone who gets a comment can tick it" {
+  play(() => {
+    run = Run()
+    _ = run.say("0:01", "Breathe")
+    call = run.ticking(run.trio.flo, 0)
+    expect run.trio.cy.send(call) fails e and e.kind is :not_found
+    expect run.trio.tess.send(call) fails e
+      and e.message == "That comment isn't for a part that you play."
+    expect not is_done(run, run.trio.flo)
+  })
+}
+
+test "new words bring a comment back, and can't be ticked from a screen with the old ones" {
+  play(() => {
+    run = Run()
+    (flo, id) = (run.trio.flo, run.say("0:01", "Louder"))
+    stale = run.ticking(flo, 0)
+    flo.send(stale)
+    run.revise(id, remark => remark.named.push(run.trio.piano))
+    expect is_done(run, flo)
+    run.revise(id, remark => remark.words = "Softer")
+    expect not is_done(run, flo)
+    expect flo.send(stale) fails e and e.message.contains("Read it again")
+  })
+}
+
+test "new timing brings a comment back only if it moves to another bar" {
+  play(() => {
+    run = Run()
+    (flo, _) = (run.trio.flo, run.say("0:03", "Breathe"))
+    flo.send(run.ticking(flo, 0))
+    run.trio.retime(run.id, Timing { start: Landmark { at: Elapsed(5) } })
+    expect is_done(run, flo)
+    run.trio.retime(run.id, Timing { start: Landmark { at: Elapsed(15) } })
+    expect not is_done(run, flo)
+  })
+}
+
+test "when two players tick as the teacher edits, nobody has ticked words that they haven't seen" {
+  play(() => {
+    simulate(only: [], () => {
+      run = Run()
+      (flo, cy, id) = (run.trio.flo, run.trio.cy, run.say("0:10", "Louder"))
+      (by_flo, by_cy) = (run.ticking(flo, 0), run.ticking(cy, 0))
+      _ = tasks.map_index(3, i => match i {
+        0 => _ = flo.post_call(by_flo)
+        1 => _ = cy.post_call(by_cy)
+        else => run.revise(id, remark => remark.words = "Softer")
+      })
+
+      expect not is_done(run, flo) and not is_done(run, cy)
+
+      (again_by_flo, again_by_cy) = (run.ticking(flo, 0), run.ticking(cy, 0))
+      _ = tasks.map_index(2, i => if i == 0 {
+        flo.send(again_by_flo)
+      } else {
+        cy.send(again_by_cy)
+      })
+
+      expect is_done(run, flo) and is_done(run, cy)
+    })
+  })
+}
+
+test "comments and ticks last through a restart, and are counted" {
+  play(() => {
+    run = Run()
+    (flo, piece) = (run.trio.flo, run.trio.piece)
+    for time in ["0:01", "0:10", "0:11", "0:20"] { _ = run.say(time, "Listen") }
+    flo.send(run.ticking(flo, 1))
+    kill()
+    start([])
+    expect flo.send(Server.pieces.list())[0].to_do == 2
+    expect run.trio.cy.send(Server.pieces.list())[0].to_do == 3
+    for_flo = copy flo.send(Server.rehearsals.list(piece))[0]
+    for_tess = copy run.trio.tess.send(Server.rehearsals.list(piece))[0]
+    expect (for_flo.comments, for_flo.to_do) == (3, 2)
+    expect (for_tess.comments, for_tess.to_do) == (4, 0)
+    run.trio.ann.send(Server.pieces.delete(piece, calls.Seen.of("Tides")))
+  })
+}
