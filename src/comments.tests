@@ -3,7 +3,7 @@ import ../share/timing { Landmark, Timing }
 import ./ensemble { accept_all, offer_to }
 import ./main { play }
 import ./pieces
-import ./rehearsals
+import ./rehearsals { Contents }
 import ./trio { Run, at, let_in, remark_at }
 
 with scenarios
@@ -103,7 +103,9 @@ test "comments go with their rehearsal or their piece" {
     (ann, piece, _) = (run.trio.ann, run.trio.piece, run.say("0:01", "Sing"))
     if each(true, false) {
       details = ann.send(Server.rehearsals.get(piece, run.id)).details
-      ann.send(Server.rehearsals.delete(piece, run.id, Seen.of(details)))
+      unaware = Server.rehearsals.delete(piece, run.id, Seen.of(Contents { details, comments: 0 }))
+      expect ann.send(unaware) fails e and e.code == "changed_elsewhere"
+      ann.send(Server.rehearsals.delete(piece, run.id, Seen.of(Contents { details, comments: 1 })))
     } else {
       ann.send(Server.pieces.delete(piece, Seen.of("Tides")))
     }

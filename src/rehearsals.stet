@@ -127,14 +127,12 @@ export mutation use_current_score(
   db.rehearsals.put((piece_id, id), rehearsal)
 }
 
-export mutation delete(
-  user: User,
-  edit db: State,
-  piece_id: Text,
-  id: Text,
-  seen: Seen<RehearsalDetails>,
-) {
+// What the composer knows that they're deleting.
+pub data Contents { details: RehearsalDetails, comments: Int }
+
+export mutation delete(user: User, edit db: State, piece_id: Text, id: Text, seen: Seen<Contents>) {
   viewer = access.viewer(db, user, piece_id, :compose)
-  seen.check_unchanged(details_of(access.rehearsal(db, viewer, id)))
+  details = details_of(access.rehearsal(db, viewer, id))
+  seen.check_unchanged(Contents { details, comments: db.comments.count_under((piece_id, id)) })
   db.remove_rehearsal(piece_id, id)
 }

@@ -73,7 +73,7 @@ test "a player can't change a rehearsal, and only the composer deletes one" {
       Server.rehearsals.use_current_score(piece, id, Seen.of(trio.sections()))
     ) fails e and e.kind is :forbidden
 
-    deleting = Server.rehearsals.delete(piece, id, Seen.of(details))
+    deleting = Server.rehearsals.delete(piece, id, Seen.of(Contents { details, comments: 0 }))
     expect trio.tess.send(deleting) fails e and e.kind is :forbidden
     trio.ann.send(deleting)
     expect flo.send(Server.rehearsals.get(piece, id)) fails e

@@ -143,3 +143,5 @@ pub fn Run.ticking(
   comment = copy @comments_for(player)[position]
   Server.ticks.set_done(comment.id, @trio.piece, @id, comment.version, is_done)
 }
+
+pub fn Run.address(self) -> Text { "/pieces/{@trio.piece}/rehearsals/{@id}" }

@@ -8,12 +8,12 @@ import widgets/dialog
 import widgets/menus
 import ../../share/performance { Performance }
 import ../../src/pieces { ShownPiece }
-import ../../src/rehearsals { ShownRehearsal }
+import ../../src/rehearsals { Contents, ShownRehearsal }
 import ./layout { Field, FormButtons }
 import ./timing_dialog { TimingDialog }
 import ./wording { clock }
 
-pub view RehearsalHeader(piece: ShownPiece, rehearsal: ShownRehearsal, music: Performance) {
+pub view RehearsalHeader(piece: ShownPiece, rehearsal: ShownRehearsal, music: Performance, comment_count: Int) {
   var is_timing = false
 
   <header class="row">
@@ -31,7 +31,7 @@ pub view RehearsalHeader(piece: ShownPiece, rehearsal: ShownRehearsal, music: Pe
         <button on.click={@is_timing = true}>
           <Icon name={icons.sliders_horizontal}/>"Timing"
         </button>
-        <RehearsalMenu piece={piece} rehearsal={rehearsal}/>
+        <RehearsalMenu piece={piece} rehearsal={rehearsal} comment_count={comment_count}/>
       </div>
     }
   </header>
@@ -63,15 +63,15 @@ view OlderScore(piece: ShownPiece, rehearsal_id: Text) {
   </div>
 }
 
-view RehearsalMenu(piece: ShownPiece, rehearsal: ShownRehearsal) {
-  live decision = calls.deciding_on(rehearsal.details)
+view RehearsalMenu(piece: ShownPiece, rehearsal: ShownRehearsal, comment_count: Int) {
+  live decision = calls.deciding_on(Contents { details: rehearsal.details, comments: comment_count })
   var is_renaming = false
 
   action delete() {
     skip if running
 
     question = "Delete {rehearsal.details.title}?"
-    detail = "All of its comments will go too, for everyone."
+    detail = "Its {comment_count.with_noun("comment", "comments")} will go too, for everyone."
     if await dialog.confirm(question, detail: detail, accept: "Delete", is_destructive: true) {
       await Server.rehearsals.delete(piece.id, rehearsal.id, @decision.seen)
       router.replace("/pieces/{piece.id}")

@@ -1,20 +1,61 @@
-// One rehearsal.
+// One rehearsal: its map, and its comments as each kind of person needs them.
+import widgets/tabs
+import ../../share/delivery
 import ../../share/performance
+import ../../src/comments { ShownComment }
 import ../../src/pieces
 import ../../src/rehearsals
+import ./comment_list { AllComments, Checklist, Setting }
 import ./performance_map { PerformanceMap }
 import ./piece_layout { PieceLayout }
+import ./pins { Pins }
 import ./rehearsal_header { RehearsalHeader }
 
-view RehearsalScreen(
-  piece_id: Text,
-  id: Text,
-) at "/pieces/{piece_id}/rehearsals/{id}" in PieceLayout {
+table Tab | label: Str {
+  every_part | "All comments"
+  own_part | "My part"
+}
+
+view RehearsalScreen(piece_id: Text, id: Text, edit tab: Tab = :every_part) at "/pieces/{piece_id}/rehearsals/{id}" in PieceLayout {
   live piece = await Server.pieces.get(piece_id)
   live rehearsal = await Server.rehearsals.get(piece_id, id)
+  live all = await Server.comments.list(piece_id, id)
   live music = performance.as_saved(@rehearsal.sections, @rehearsal.timing)
+  live setting = Setting { piece: @piece, rehearsal_id: id, music: @music }
+  live has_tabs = @piece.may_lead and @piece.parts.any(part => part.is_mine)
+  live is_playing = not @piece.may_lead or (@has_tabs and @tab is :own_part)
+  live shown = @all.filter(comment => comment.is_received or not @is_playing)
 
   <title>"{@rehearsal.details.title} · {@piece.title}"</title>
-  <RehearsalHeader piece={@piece} rehearsal={@rehearsal} music={@music}/>
-  <PerformanceMap music={@music} parts={@piece.parts} on.pick={}/>
+  <RehearsalHeader piece={@piece} rehearsal={@rehearsal} music={@music} comment_count={@all.size}/>
+  <div class="card desk">
+    <PerformanceMap music={@music} parts={@piece.parts} on.pick={}>
+      <Pins music={@music} comments={@shown}/>
+    </PerformanceMap>
+  </div>
+  if @has_tabs {
+    <tabs.Tabs id="whose" aria-label="Whose comments" items={Tab.all} selected={@tab} on.select={@tab = value}>
+      view label(choice) { {choice.label} }
+    </tabs.Tabs>
+    <tabs.Panel id="whose"><Comments setting={@setting} comments={@shown} is_playing={@is_playing}/></tabs.Panel>
+  } else {
+    <Comments setting={@setting} comments={@shown} is_playing={@is_playing}/>
+  }
+}
+
+view Comments(setting: Setting, comments: List<ShownComment>, is_playing: Bool) {
+  live unplaced = comments.count(comment => delivery.bars_meant(setting.music, comment.remark.at, comment.remark.until).is_empty())
+
+  <div class="stack">
+    if is_playing {
+      <Checklist setting={setting} comments={comments}/>
+    } else {
+      if @unplaced > 0 {
+        <p class="alert warning">
+          "{@unplaced.with_noun("comment is", "comments are")} outside the music, where only named players are reached. If they played slower or started late, say so under Timing."
+        </p>
+      }
+      <AllComments setting={setting} comments={comments}/>
+    }
+  </div>
 }

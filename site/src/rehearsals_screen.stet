@@ -63,8 +63,12 @@ view RehearsalRow(piece: ShownPiece, rehearsal: ListedRehearsal) {
   <li class="rehearsal">
     <div>
       <a href="/pieces/{piece.id}/rehearsals/{rehearsal.id}">{rehearsal.details.title}</a>
-      <small>{locale.date(rehearsal.details.date)}</small>
+      <small>
+        "{locale.date(rehearsal.details.date)} · {rehearsal.comments.with_noun("comment", "comments")}"
+        if not piece.may_lead { " for you" }
+      </small>
     </div>
+    if rehearsal.to_do > 0 { <span class="badge primary">"{rehearsal.to_do} to tick off"</span> }
     <Icon name={icons.chevron_right}/>
   </li>
 }

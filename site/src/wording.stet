@@ -1,4 +1,5 @@
 // How musicians say bars and passes.
+import ../../share/delivery
 import ../../share/elapsed { Elapsed }
 import ../../share/performance { Performance }
 import ../../share/timeline { PlayedBar }
@@ -26,6 +27,47 @@ pub fn bar_and_pass(music: Performance, bar: PlayedBar) -> Text {
 }
 
 pub fn clock(tenths: Size) -> Text { elapsed.written(Elapsed(tenths)) }
+
+pub fn times(at: Elapsed, until: Elapsed?) -> Text {
+  if until is some(end) { "{at}–{end}" } else { "{at}" }
+}
+
+// Such as "Bar 6", "2nd time" and "Dance, beat 2".
+pub data Location { bars: Text, pass: Text = "", detail: Text, is_in_music: Bool = true }
+
+pub fn locate(music: Performance, at: Elapsed, until: Elapsed?) -> Location {
+  bars = delivery.bars_meant(music, at, until)
+  (some(first), some(last)) = (bars.first(), bars.last()) else {
+    is_early = at.tenths < music.timeline.start()
+    detail = if is_early { "Before the first note" } else { "After the last bar" }
+    return Location { bars: "No bar", detail, is_in_music: false }
+  }
+
+  (from, to) = (music.section_of(first).name, music.section_of(last).name)
+  detail: Text = if until is none {
+    "{from}, beat {music.beat_at(first, at.tenths)}"
+  } else if first.section == last.section {
+    from
+  } else {
+    "{from} to {to}"
+  }
+
+  if is_one_run(bars) {
+    pass = bars.filter_map(bar => music.pass_to_mention(bar)).first().map(nth_time)
+    return Location { bars: bar_range(first.place.bar, last.place.bar), pass: pass else "", detail }
+  }
+
+  // A range of numbers would be wrong across a repeat sign, so this names both ends.
+  opening = music.pass_to_mention(first).map(pass => "{nth_time(pass)}, ") else ""
+  Location { bars: "Bar {first.place.bar}", pass: "{opening}to {bar_and_pass(music, last).lower_ascii()}", detail }
+}
+
+// Whether these follow one another on the page, all on the same pass.
+fn is_one_run(bars: [PlayedBar]) -> Bool {
+  every i in 1..bars.size {
+    bars[i].place.bar == bars[i - 1].place.bar + 1 and bars[i].place.pass == bars[0].place.pass
+  }
+}
 
 expect [1, 2, 3, 4, 11, 21].map(nth_time)
   == ["1st time", "2nd time", "3rd time", "4th time", "11th time", "21st time"]

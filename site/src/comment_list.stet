@@ -1,0 +1,112 @@
+// Comments as they're listed: for a player to tick off, and for a teacher to look over.
+import icons { Icon }
+import ../../share/performance { Performance }
+import ../../src/comments { ShownComment }
+import ../../src/pieces { Part, ShownPiece }
+import ../../src/ticks
+import ./layout { Empty }
+import ./wording
+
+// What every part of a rehearsal's screen needs to know.
+pub data Setting { piece: ShownPiece, rehearsal_id: Text, music: Performance }
+
+pub view Checklist(setting: Setting, comments: List<ShownComment>) {
+  var hides_done = false
+  live done = comments.count(comment => comment.is_done)
+
+  if comments.is_empty() {
+    <Empty title="Nothing for you yet">
+      <p>"You'll get the comments on passages that you play in, and any that name you."</p>
+    </Empty>
+    return
+  }
+
+  <div class="row toolbar">
+    <progress aria-label="Ticked off" value={@done} max={comments.size}></progress>
+    <strong class="tally">"{@done} of {comments.size} ticked off"</strong>
+    <label class="end screen-only">
+      <input type="checkbox" role="switch" checked={edit @hides_done}/>
+      "Hide ticked"
+    </label>
+    <button class="ghost wide-only screen-only" on.click={Window.print()}>
+      <Icon name={icons.printer}/>
+      "Print"
+    </button>
+  </div>
+  if @hides_done and @done == comments.size { <Empty title="All done"><p>"You've ticked off every comment."</p></Empty> }
+  <ol class="comments" tabindex="-1">
+    for comment in comments if not (@hides_done and comment.is_done) {
+      <ChecklistRow setting={setting} comment={comment}/>
+    }
+  </ol>
+}
+
+view ChecklistRow(setting: Setting, comment: ShownComment) {
+  live is_done = Server.ticks.set_done.pending_for(comment.id)?.is_done else comment.is_done
+  live location = wording.locate(setting.music, comment.remark.at, comment.remark.until)
+  live named = setting.piece.parts.filter(part => comment.remark.named.has(part.id))
+
+  <CommentRow setting={setting} comment={comment} class.done={@is_done}>
+    view below() {
+      if not @named.is_empty() {
+        <span class="badge naming" class.primary={@named.any(part => part.is_mine)}>
+          "Names {@named.map(part => part.name).join(", ")}"
+        </span>
+      }
+    }
+    <label class="tick">
+      <input
+        type="checkbox"
+        aria-label="Done: {@location.bars}, {comment.remark.words}"
+        checked={@is_done}
+        on.change={Server.ticks.set_done(comment.id, setting.piece.id, setting.rehearsal_id, comment.version, checked)}
+      />
+    </label>
+  </CommentRow>
+}
+
+pub view AllComments(setting: Setting, comments: List<ShownComment>) {
+  if comments.is_empty() {
+    <Empty title="No comments yet"><p>"What the teachers say will be listed here, bar by bar."</p></Empty>
+  }
+  <ol class="comments" tabindex="-1">
+    for comment in comments {
+      <CommentRow setting={setting} comment={comment}>
+        view below() { <Readers parts={setting.piece.parts} comment={comment}/> }
+      </CommentRow>
+    }
+  </ol>
+}
+
+view Readers(parts: List<Part>, comment: ShownComment) {
+  if comment.readers.is_empty() { <span class="badge warning">"Reaches nobody"</span> }
+  for reader in comment.readers key reader.part_id {
+    part = parts.first_where(part => part.id == reader.part_id) else continue
+    <span class="badge reader" class.success={reader.is_done} class.warning={part.player is none}>
+      if reader.is_done { <Icon name={icons.check}/> }
+      {part.name}
+      if comment.remark.named.has(part.id) { " (named)" }
+      if part.player is none { ", no player yet" }
+      if reader.is_done { <span class="sr-only">"(ticked)"</span> }
+    </span>
+  }
+}
+
+// `below` goes under the words, and `children` at the row's end.
+view CommentRow(setting: Setting, comment: ShownComment, below: view(), children: view(), ...li) {
+  remark = comment.remark
+  location = wording.locate(setting.music, remark.at, remark.until)
+
+  <li id="comment-{comment.id}" class="comment" tabindex="-1" ...>
+    <div class="place" class.unplaced={not location.is_in_music}>
+      <strong>{location.bars}</strong>
+      <small>{location.pass}</small>
+    </div>
+    <div class="body">
+      <p class="words">{remark.words}</p>
+      <p class="about">"{wording.times(remark.at, remark.until)} · {location.detail} · {comment.author}"</p>
+      <div class="row badges">below()</div>
+    </div>
+    children()
+  </li>
+}
