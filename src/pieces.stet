@@ -27,6 +27,7 @@ pub data ShownPiece {
   sections: List<Section>,
   may_compose: Bool,
   may_lead: Bool,
+  may_comment: Bool,
 }
 
 export query list(user: User, db: State) -> List<ListedPiece> {
@@ -65,6 +66,7 @@ export query get(user: User, db: State, id: Text) -> ShownPiece {
     sections: viewer.piece.sections,
     may_compose: viewer.may(:compose),
     may_lead: viewer.may(:lead),
+    may_comment: viewer.may(:comment),
   }
 }
 

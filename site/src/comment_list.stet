@@ -4,6 +4,7 @@ import ../../share/performance { Performance }
 import ../../src/comments { ShownComment }
 import ../../src/pieces { Part, ShownPiece }
 import ../../src/ticks
+import ./comment_forms { CommentButtons }
 import ./layout { Empty }
 import ./wording
 
@@ -33,7 +34,9 @@ pub view Checklist(setting: Setting, comments: List<ShownComment>) {
       "Print"
     </button>
   </div>
-  if @hides_done and @done == comments.size { <Empty title="All done"><p>"You've ticked off every comment."</p></Empty> }
+  if @hides_done and @done == comments.size {
+    <Empty title="All done"><p>"You've ticked off every comment."</p></Empty>
+  }
   <ol class="comments" tabindex="-1">
     for comment in comments if not (@hides_done and comment.is_done) {
       <ChecklistRow setting={setting} comment={comment}/>
@@ -59,7 +62,9 @@ view ChecklistRow(setting: Setting, comment: ShownComment) {
         type="checkbox"
         aria-label="Done: {@location.bars}, {comment.remark.words}"
         checked={@is_done}
-        on.change={Server.ticks.set_done(comment.id, setting.piece.id, setting.rehearsal_id, comment.version, checked)}
+        on.change={Server.ticks.set_done(
+          comment.id, setting.piece.id, setting.rehearsal_id, comment.version, checked,
+        )}
       />
     </label>
   </CommentRow>
@@ -67,12 +72,15 @@ view ChecklistRow(setting: Setting, comment: ShownComment) {
 
 pub view AllComments(setting: Setting, comments: List<ShownComment>) {
   if comments.is_empty() {
-    <Empty title="No comments yet"><p>"What the teachers say will be listed here, bar by bar."</p></Empty>
+    <Empty title="No comments yet">
+      <p>"What the teachers say will be listed here, bar by bar."</p>
+    </Empty>
   }
   <ol class="comments" tabindex="-1">
     for comment in comments {
       <CommentRow setting={setting} comment={comment}>
         view below() { <Readers parts={setting.piece.parts} comment={comment}/> }
+        if comment.may_edit { <CommentButtons setting={setting} comment={comment}/> }
       </CommentRow>
     }
   </ol>
@@ -104,7 +112,9 @@ view CommentRow(setting: Setting, comment: ShownComment, below: view(), children
     </div>
     <div class="body">
       <p class="words">{remark.words}</p>
-      <p class="about">"{wording.times(remark.at, remark.until)} · {location.detail} · {comment.author}"</p>
+      <p class="about">
+        "{wording.times(remark.at, remark.until)} · {location.detail} · {comment.author}"
+      </p>
       <div class="row badges">below()</div>
     </div>
     children()

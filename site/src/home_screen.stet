@@ -69,7 +69,9 @@ view PieceCard(piece: ListedPiece) {
       <p class="muted">"by {piece.composer}"</p>
       <p class="row roles">
         for i, role in piece.roles key i { <span class="badge">{role}</span> }
-        if piece.to_do > 0 { <span class="badge primary end">"{piece.to_do} to tick off"</span> }
+        if piece.to_do > 0 {
+          <span class="badge primary end">"{piece.to_do} to tick off"</span>
+        }
       </p>
     </a>
   </li>

@@ -12,7 +12,11 @@ pub view Pins(music: Performance, comments: List<ShownComment>) {
     left = percent_at(music, remark.at.tenths)
 
     if remark.until is some(until) {
-      <div class="reach" style.left="{left}%" style.width="{percent_at(music, until.tenths) - left}%"></div>
+      <div
+        class="reach"
+        style.left="{left}%"
+        style.width="{percent_at(music, until.tenths) - left}%"
+      ></div>
     }
     <button
       class="plain pin"

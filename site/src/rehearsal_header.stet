@@ -13,7 +13,12 @@ import ./layout { Field, FormButtons }
 import ./timing_dialog { TimingDialog }
 import ./wording { clock }
 
-pub view RehearsalHeader(piece: ShownPiece, rehearsal: ShownRehearsal, music: Performance, comment_count: Int) {
+pub view RehearsalHeader(
+  piece: ShownPiece,
+  rehearsal: ShownRehearsal,
+  music: Performance,
+  comment_count: Int,
+) {
   var is_timing = false
 
   <header class="row">
@@ -64,7 +69,8 @@ view OlderScore(piece: ShownPiece, rehearsal_id: Text) {
 }
 
 view RehearsalMenu(piece: ShownPiece, rehearsal: ShownRehearsal, comment_count: Int) {
-  live decision = calls.deciding_on(Contents { details: rehearsal.details, comments: comment_count })
+  live decision =
+    calls.deciding_on(Contents { details: rehearsal.details, comments: comment_count })
   var is_renaming = false
 
   action delete() {

@@ -1,22 +1,28 @@
 // One rehearsal: its map, and its comments as each kind of person needs them.
 import widgets/tabs
 import ../../share/delivery
-import ../../share/performance
+import ../../share/performance { Performance }
 import ../../src/comments { ShownComment }
 import ../../src/pieces
 import ../../src/rehearsals
+import ./comment_forms { NewCommentForm }
 import ./comment_list { AllComments, Checklist, Setting }
 import ./performance_map { PerformanceMap }
 import ./piece_layout { PieceLayout }
 import ./pins { Pins }
+import ./progress_table { ProgressTable }
 import ./rehearsal_header { RehearsalHeader }
 
-table Tab | label: Str {
+table Tab    | label: Str {
   every_part | "All comments"
-  own_part | "My part"
+  own_part   | "My part"
 }
 
-view RehearsalScreen(piece_id: Text, id: Text, edit tab: Tab = :every_part) at "/pieces/{piece_id}/rehearsals/{id}" in PieceLayout {
+view RehearsalScreen(
+  piece_id: Text,
+  id: Text,
+  edit tab: Tab = :every_part,
+) at "/pieces/{piece_id}/rehearsals/{id}" in PieceLayout {
   live piece = await Server.pieces.get(piece_id)
   live rehearsal = await Server.rehearsals.get(piece_id, id)
   live all = await Server.comments.list(piece_id, id)
@@ -34,28 +40,46 @@ view RehearsalScreen(piece_id: Text, id: Text, edit tab: Tab = :every_part) at "
     </PerformanceMap>
   </div>
   if @has_tabs {
-    <tabs.Tabs id="whose" aria-label="Whose comments" items={Tab.all} selected={@tab} on.select={@tab = value}>
+    <tabs.Tabs
+      id="whose"
+      aria-label="Whose comments"
+      items={Tab.all}
+      selected={@tab}
+      on.select={@tab = value}
+    >
       view label(choice) { {choice.label} }
     </tabs.Tabs>
-    <tabs.Panel id="whose"><Comments setting={@setting} comments={@shown} is_playing={@is_playing}/></tabs.Panel>
+    <tabs.Panel id="whose">
+      <Comments setting={@setting} comments={@shown} is_playing={@is_playing}/>
+    </tabs.Panel>
   } else {
     <Comments setting={@setting} comments={@shown} is_playing={@is_playing}/>
   }
 }
 
 view Comments(setting: Setting, comments: List<ShownComment>, is_playing: Bool) {
-  live unplaced = comments.count(comment => delivery.bars_meant(setting.music, comment.remark.at, comment.remark.until).is_empty())
+  if is_playing {
+    <div class="stack"><Checklist setting={setting} comments={comments}/></div>
+  } else {
+    <div class="overview">
+      <aside class="stack">
+        if setting.piece.may_comment { <NewCommentForm setting={setting}/> }
+        <ProgressTable parts={setting.piece.parts} comments={comments}/>
+      </aside>
+      <div class="stack">
+        <Unplaced music={setting.music} comments={comments}/>
+        <AllComments setting={setting} comments={comments}/>
+      </div>
+    </div>
+  }
+}
 
-  <div class="stack">
-    if is_playing {
-      <Checklist setting={setting} comments={comments}/>
-    } else {
-      if @unplaced > 0 {
-        <p class="alert warning">
-          "{@unplaced.with_noun("comment is", "comments are")} outside the music, where only named players are reached. If they played slower or started late, say so under Timing."
-        </p>
-      }
-      <AllComments setting={setting} comments={comments}/>
-    }
-  </div>
+view Unplaced(music: Performance, comments: List<ShownComment>) {
+  count = comments.count(it => delivery.bars_meant(music, it.remark.at, it.remark.until).is_empty())
+
+  if count == 0 { return }
+
+  <p class="alert warning">
+    "{count.with_noun("comment is", "comments are")} outside the music, where only named players are reached. If they played slower or started late, say so under Timing."
+  </p>
 }

@@ -68,7 +68,9 @@ view RehearsalRow(piece: ShownPiece, rehearsal: ListedRehearsal) {
         if not piece.may_lead { " for you" }
       </small>
     </div>
-    if rehearsal.to_do > 0 { <span class="badge primary">"{rehearsal.to_do} to tick off"</span> }
+    if rehearsal.to_do > 0 {
+      <span class="badge primary">"{rehearsal.to_do} to tick off"</span>
+    }
     <Icon name={icons.chevron_right}/>
   </li>
 }

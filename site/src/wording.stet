@@ -35,6 +35,10 @@ pub fn times(at: Elapsed, until: Elapsed?) -> Text {
 // Such as "Bar 6", "2nd time" and "Dance, beat 2".
 pub data Location { bars: Text, pass: Text = "", detail: Text, is_in_music: Bool = true }
 
+pub fn Location.heading(self) -> Text {
+  if @pass.is_empty() { @bars } else { "{@bars}, {@pass}" }
+}
+
 pub fn locate(music: Performance, at: Elapsed, until: Elapsed?) -> Location {
   bars = delivery.bars_meant(music, at, until)
   (some(first), some(last)) = (bars.first(), bars.last()) else {
@@ -59,7 +63,11 @@ pub fn locate(music: Performance, at: Elapsed, until: Elapsed?) -> Location {
 
   // A range of numbers would be wrong across a repeat sign, so this names both ends.
   opening = music.pass_to_mention(first).map(pass => "{nth_time(pass)}, ") else ""
-  Location { bars: "Bar {first.place.bar}", pass: "{opening}to {bar_and_pass(music, last).lower_ascii()}", detail }
+  Location {
+    bars: "Bar {first.place.bar}",
+    pass: "{opening}to {bar_and_pass(music, last).lower_ascii()}",
+    detail,
+  }
 }
 
 // Whether these follow one another on the page, all on the same pass.

@@ -1,0 +1,179 @@
+// How a teacher writes, edits and deletes a comment.
+import calls
+import editing { Draft }
+import icons { Icon }
+import page
+import text_search
+import widgets/combobox
+import widgets/dialog
+import widgets/toasts
+import ../../share/delivery { Remark }
+import ../../src/comments { ShownComment }
+import ../../src/pieces { Part }
+import ./comment_list { Setting }
+import ./layout { Field, FormButtons }
+import ./wording
+
+pub view NewCommentForm(setting: Setting) {
+  var draft = Draft<Remark>.blank()
+
+  <form
+    class="card screen-only"
+    aria-label="New comment"
+    edits={edit @draft}
+    key={setting.rehearsal_id}
+    on.submit={
+      _ = await Server.comments.add(setting.piece.id, setting.rehearsal_id, form)
+      form.reset()
+      toasts.show("Comment added", kind: :success, duration: 2s)
+      Window.focus("new-at")
+    }
+  >
+    <h3>"New comment"</h3>
+    <div class="times">
+      <Field
+        id="new-at"
+        label="At"
+        placeholder="1:42"
+        autocomplete="off"
+        value={edit @draft.at}
+        required
+      />
+      <Field label="Until" placeholder="Optional" autocomplete="off" value={edit @draft.until}/>
+    </div>
+    <label>
+      "Comment"
+      <textarea
+        rows="3"
+        value={edit @draft.words}
+        required
+        on.keydown.enter.prevent={form.submit()}
+      ></textarea>
+    </label>
+    <Naming parts={setting.piece.parts} draft={edit @draft}/>
+    <Preview setting={setting} draft={@draft}/>
+    <button class="primary">"Add comment"</button>
+  </form>
+}
+
+pub view CommentButtons(setting: Setting, comment: ShownComment) {
+  live decision = calls.deciding_on(comment.remark)
+  live at = comment.remark.at
+  var is_editing = false
+
+  action delete() {
+    skip if running
+
+    detail = "“{comment.remark.words}”"
+    if await dialog.confirm(
+      "Delete this comment?",
+      detail: detail,
+      accept: "Delete",
+      is_destructive: true,
+    ) {
+      await Server.comments.delete(
+        setting.piece.id, setting.rehearsal_id, comment.id, @decision.seen,
+      )
+    }
+  }
+
+  <div class="buttons screen-only">
+    <button
+      class="ghost icon"
+      aria-label="Edit the comment at {@at}"
+      data-tip="Edit"
+      on.click={@is_editing = true}
+    >
+      <Icon name={icons.pencil}/>
+    </button>
+    <button
+      class="ghost icon"
+      aria-label="Delete the comment at {@at}"
+      data-tip="Delete"
+      on.click={delete()}
+    >
+      <Icon name={icons.trash_2}/>
+    </button>
+  </div>
+  if @is_editing {
+    <CommentDialog setting={setting} comment={comment} on.close={@is_editing = false}/>
+  }
+}
+
+view CommentDialog(setting: Setting, comment: ShownComment, on.close) {
+  var draft = Draft.of(comment.remark)
+
+  <dialog.Dialog aria-label="Edit this comment" on.close={on.close()}>
+    <h2>"Edit this comment"</h2>
+    <form
+      edits={edit @draft}
+      key={comment.id}
+      on.submit={
+        await Server.comments.update(setting.piece.id, setting.rehearsal_id, comment.id, form)
+        await on.close()
+      }
+    >
+      <div class="times">
+        <Field label="At" autocomplete="off" value={edit @draft.at} required/>
+        <Field label="Until" placeholder="Optional" autocomplete="off" value={edit @draft.until}/>
+      </div>
+      <label>
+        "Comment" <textarea rows="3" value={edit @draft.words} required autofocus></textarea>
+      </label>
+      <Naming parts={setting.piece.parts} draft={edit @draft}/>
+      <Preview setting={setting} draft={@draft}/>
+      if comment.readers.any(reader => reader.is_done) {
+        <p class="muted">
+          "If you change the words or the times, those who have ticked it off will get it again."
+        </p>
+      }
+      <FormButtons submit="Save" on.cancel={on.close()}/>
+    </form>
+  </dialog.Dialog>
+}
+
+view Naming(parts: List<Part>, edit draft: Draft<Remark>) {
+  var id = page.uuid()
+  var search = ""
+  live named = @draft.named.value() else []
+  live options = parts.map(part => combobox.Option {
+    value: part.id,
+    label: if part.player is some(player) { "{part.name} ({player})" } else { part.name },
+  })
+
+  <div class="naming">
+    <label for="naming-{@id}">"Name players, even if they rest"</label>
+    <combobox.MultiSelect
+      id="naming-{@id}"
+      chosen={@options.filter(option => @named.has(option.value))}
+      options={@options.filter(option => text_search.contains(option.label, @search))}
+      on.search={@search = value}
+      on.change={@draft.named.set(value.map(option => option.value))}
+    />
+  </div>
+}
+
+// Says where a comment will land and who will get it, before it's saved.
+view Preview(setting: Setting, draft: Draft<Remark>) {
+  <output class="preview">
+    if draft.at.value() is some(at) {
+      remark = Remark {
+        at,
+        until: draft.until.value(),
+        words: "…",
+        named: draft.named.value() else [],
+      }
+      location = wording.locate(setting.music, at, remark.until)
+      reached = setting.piece.parts.filter(part => delivery.reaches(setting.music, remark, part.id))
+      <strong>{location.heading()}</strong>
+      <span>{location.detail}</span>
+      if reached.is_empty() {
+        <span class="warning">"Nobody will get this unless you name them."</span>
+      } else {
+        <span>"Goes to {reached.map(part => part.name).join(", ")}"</span>
+      }
+    } else {
+      <span>"Type a time in minutes and seconds, to see its bar and who plays there."</span>
+    }
+  </output>
+}
