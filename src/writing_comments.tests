@@ -79,3 +79,40 @@ test "the progress table follows ticks, an edit and a deletion" {
       == ["Flute flo", "1", "1", "Cello cy", "0", "1", "Piano pia", "0", "0"]
   })
 }
+
+test "with the stopwatch running, a comment takes the time of its first letter" {
+  set_time_limit(120s)
+  play(() => {
+    run = Run()
+    tab = run.trio.tess.open_tab(run.address())
+    tab.click("Start the stopwatch")
+    wait(14_550ms)
+    expect tab.texts(css(".readout > *")) == ["0:14", "Bar 5, 2nd time", "Dance"]
+    tab.type("Comment", "L")
+    wait(5s)
+    tab.type("Comment", "Lighter")
+    tab.press_in("Comment", "enter")
+    expect tab.texts(css(".place > *")) == ["Bar 5", "2nd time"] and tab.is_focused("Comment")
+
+    tab.click("Pause")
+    wait(1m)
+    expect tab.texts(css(".readout strong")) == ["Bar 9"]
+    tab.click("Resume")
+    wait(4s)
+    expect tab.texts(css(".readout strong")) == ["Bar 10"]
+    tab.click("Reset")
+    expect tab.is_visible("Start the stopwatch")
+  })
+}
+
+test "a click on the map picks the start of that bar" {
+  play(() => {
+    run = Run()
+    tab = run.trio.tess.open_tab(run.address())
+
+    // The middle is at 0:13.25.
+    tab.click(css(".tracks"))
+    tab.type("Comment", "Lift")
+    expect tab.value("At") == "0:12.5" and tab.texts(css(".preview strong")) == ["Bar 8"]
+  })
+}

@@ -8,14 +8,21 @@ import widgets/combobox
 import widgets/dialog
 import widgets/toasts
 import ../../share/delivery { Remark }
+import ../../share/elapsed { Elapsed }
 import ../../src/comments { ShownComment }
 import ../../src/pieces { Part }
 import ./comment_list { Setting }
 import ./layout { Field, FormButtons }
+import ./playhead { playhead }
 import ./wording
 
-pub view NewCommentForm(setting: Setting) {
+pub view NewCommentForm(setting: Setting, head: playhead) {
   var draft = Draft<Remark>.blank()
+
+  // The music moves on while a comment is typed, so it takes the time of its first letter.
+  fn catch_the_moment() {
+    if @draft.at.text().is_empty() and head.time is some(time) { @draft.at.set(Elapsed(time)) }
+  }
 
   <form
     class="card screen-only"
@@ -26,7 +33,7 @@ pub view NewCommentForm(setting: Setting) {
       _ = await Server.comments.add(setting.piece.id, setting.rehearsal_id, form)
       form.reset()
       toasts.show("Comment added", kind: :success, duration: 2s)
-      Window.focus("new-at")
+      Window.focus(if head.time is none { "new-at" } else { "new-words" })
     }
   >
     <h3>"New comment"</h3>
@@ -44,9 +51,11 @@ pub view NewCommentForm(setting: Setting) {
     <label>
       "Comment"
       <textarea
+        id="new-words"
         rows="3"
         value={edit @draft.words}
         required
+        on.input={catch_the_moment()}
         on.keydown.enter.prevent={form.submit()}
       ></textarea>
     </label>

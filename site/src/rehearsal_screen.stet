@@ -10,6 +10,7 @@ import ./comment_list { AllComments, Checklist, Setting }
 import ./performance_map { PerformanceMap }
 import ./piece_layout { PieceLayout }
 import ./pins { Pins }
+import ./playhead { Needle, Readout, Stopwatch, playhead }
 import ./progress_table { ProgressTable }
 import ./rehearsal_header { RehearsalHeader }
 
@@ -31,11 +32,17 @@ view RehearsalScreen(
   live has_tabs = @piece.may_lead and @piece.parts.any(part => part.is_mine)
   live is_playing = not @piece.may_lead or (@has_tabs and @tab is :own_part)
   live shown = @all.filter(comment => comment.is_received or not @is_playing)
+  live head = playhead()
 
   <title>"{@rehearsal.details.title} · {@piece.title}"</title>
   <RehearsalHeader piece={@piece} rehearsal={@rehearsal} music={@music} comment_count={@all.size}/>
   <div class="card desk">
-    <PerformanceMap music={@music} parts={@piece.parts} on.pick={}>
+    <div class="row transport screen-only">
+      if @piece.may_comment { <Stopwatch head={@head} music={@music}/> }
+      <Readout head={@head} music={@music} hint={hint(@piece.may_comment)}/>
+    </div>
+    <PerformanceMap music={@music} parts={@piece.parts} on.pick={@head.jump(value)}>
+      <Needle head={@head} music={@music}/>
       <Pins music={@music} comments={@shown}/>
     </PerformanceMap>
   </div>
@@ -50,20 +57,25 @@ view RehearsalScreen(
       view label(choice) { {choice.label} }
     </tabs.Tabs>
     <tabs.Panel id="whose">
-      <Comments setting={@setting} comments={@shown} is_playing={@is_playing}/>
+      <Comments setting={@setting} head={@head} comments={@shown} is_playing={@is_playing}/>
     </tabs.Panel>
   } else {
-    <Comments setting={@setting} comments={@shown} is_playing={@is_playing}/>
+    <Comments setting={@setting} head={@head} comments={@shown} is_playing={@is_playing}/>
   }
 }
 
-view Comments(setting: Setting, comments: List<ShownComment>, is_playing: Bool) {
+table hint(may_comment: Bool) -> Str {
+  true  => "Start on the first note. Each comment then takes the time when you begin to type it."
+  false => "Pick a point on the map to see its bar."
+}
+
+view Comments(setting: Setting, head: playhead, comments: List<ShownComment>, is_playing: Bool) {
   if is_playing {
     <div class="stack"><Checklist setting={setting} comments={comments}/></div>
   } else {
     <div class="overview">
       <aside class="stack">
-        if setting.piece.may_comment { <NewCommentForm setting={setting}/> }
+        if setting.piece.may_comment { <NewCommentForm setting={setting} head={head}/> }
         <ProgressTable parts={setting.piece.parts} comments={comments}/>
       </aside>
       <div class="stack">

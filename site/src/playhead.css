@@ -1,0 +1,12 @@
+.readout { display: flex; flex-wrap: wrap; gap: 0 .625rem; align-items: baseline }
+.readout strong { font: 700 1.1rem var(--font-heading) }
+.clock { font-size: 1.25rem; font-weight: 600; font-variant-numeric: tabular-nums }
+
+.needle {
+  position: absolute;
+  inset-block: 0;
+  width: 2px;
+  margin-left: -1px;
+  background: var(--primary);
+  pointer-events: none;
+}
