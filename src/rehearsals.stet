@@ -21,6 +21,7 @@ pub data ShownRehearsal {
   details: RehearsalDetails,
   sections: List<Section>,
   timing: Timing,
+  recording_id: Text?,
 }
 
 fn details_of(rehearsal: Rehearsal) -> RehearsalDetails {
@@ -51,6 +52,7 @@ export query get(user: User, db: State, piece_id: Text, id: Text) -> ShownRehear
     details: details_of(rehearsal),
     sections: rehearsal.sections,
     timing: rehearsal.timing,
+    recording_id: rehearsal.recording?.id,
   }
 }
 

@@ -1,6 +1,7 @@
 // The server's routes.
 import server/backend
 import server/http
+import server/verbs { Verbs }
 import ./account
 import ./account_mail
 import ./comments
@@ -8,6 +9,7 @@ import ./ensemble
 import ./invitations
 import ./people
 import ./pieces
+import ./recordings
 import ./rehearsals
 import ./reset
 import ./sections
@@ -33,6 +35,8 @@ pub fn add(edit router: backend.Router) {
   reset.add_routes(edit router)
   sections.add_routes(edit router)
   ticks.add_routes(edit router)
+  router.with(http.Options { time_limit: 10m }, slow => recordings.add_routes(edit slow))
+  router.stream("GET /recordings/:piece_id/:rehearsal_id/:id", recordings.send)
   backend.add_sign_out(edit router, database)
   router.background(() => account_mail.send_codes(database))
   router.background(() => account_mail.send_links(database))

@@ -1,5 +1,6 @@
 // The rows that the server saves. state.stet has their tables and rules.
 import time
+import server/backend_uploads { SavedFile }
 import server/store
 import ../share/delivery { Remark }
 import ../share/performance { Performance }
@@ -57,7 +58,10 @@ pub data Rehearsal {
   date: time.Date,
   sections: List<Section>,
   timing: Timing = Timing {},
+  recording: Recording? = none,
 }
+
+pub data Recording { id: Text, file: SavedFile }
 
 pub fn Rehearsal.music(self) -> Performance { performance.as_saved(@sections, @timing) }
 

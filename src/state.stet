@@ -1,5 +1,6 @@
 // What the server saves, and the rules that it follows. Rows are held in memory, and each change is
 // synced to a log on disk before the reply is sent.
+import server/attachments
 import server/members
 import server/private_rows { Private }
 import server/saved_state
@@ -54,11 +55,18 @@ pub const store_options: saved_state.Options = saved_state.Options {
     // So that an admin who leaves can be removed by another.
     top_role: Role.admin.rank(),
   },
+  // Anyone can join and upload recordings, so these keep them from filling the disk.
+  files: attachments.Options {
+    max_bytes_per_owner: 2_000_000_000,
+    max_files_per_owner: 1_000,
+    max_bytes_total: 50_000_000_000,
+  },
 }
 
 pub State is saved_state.Stored {
   keeps_members = true
   keeps_jobs = true
+  keeps_files = true
   staff_role = Role.staff.rank()  // The lowest rank for an export that takes `Staff`.
 
   // This runs after every change, whichever mutation, job or sign-up made it. If a rule is broken,

@@ -11,9 +11,9 @@ import ../../share/delivery { Remark }
 import ../../share/elapsed { Elapsed }
 import ../../src/comments { ShownComment }
 import ../../src/pieces { Part }
-import ./comment_list { Setting }
 import ./layout { Field, FormButtons }
 import ./playhead { playhead }
+import ./setting { Setting }
 import ./wording
 
 pub view NewCommentForm(setting: Setting, head: playhead) {

@@ -1,17 +1,16 @@
 // Comments as they're listed: for a player to tick off, and for a teacher to look over.
 import icons { Icon }
-import ../../share/performance { Performance }
+import ../../share/delivery { Remark }
 import ../../src/comments { ShownComment }
-import ../../src/pieces { Part, ShownPiece }
+import ../../src/pieces { Part }
 import ../../src/ticks
 import ./comment_forms { CommentButtons }
 import ./layout { Empty }
+import ./playhead { playhead }
+import ./setting { Setting }
 import ./wording
 
-// What every part of a rehearsal's screen needs to know.
-pub data Setting { piece: ShownPiece, rehearsal_id: Text, music: Performance }
-
-pub view Checklist(setting: Setting, comments: List<ShownComment>) {
+pub view Checklist(setting: Setting, head: playhead, comments: List<ShownComment>) {
   var hides_done = false
   live done = comments.count(comment => comment.is_done)
 
@@ -39,17 +38,17 @@ pub view Checklist(setting: Setting, comments: List<ShownComment>) {
   }
   <ol class="comments" tabindex="-1">
     for comment in comments if not (@hides_done and comment.is_done) {
-      <ChecklistRow setting={setting} comment={comment}/>
+      <ChecklistRow setting={setting} head={head} comment={comment}/>
     }
   </ol>
 }
 
-view ChecklistRow(setting: Setting, comment: ShownComment) {
+view ChecklistRow(setting: Setting, head: playhead, comment: ShownComment) {
   live is_done = Server.ticks.set_done.pending_for(comment.id)?.is_done else comment.is_done
   live location = wording.locate(setting.music, comment.remark.at, comment.remark.until)
   live named = setting.piece.parts.filter(part => comment.remark.named.has(part.id))
 
-  <CommentRow setting={setting} comment={comment} class.done={@is_done}>
+  <CommentRow setting={setting} head={head} comment={comment} class.done={@is_done}>
     view below() {
       if not @named.is_empty() {
         <span class="badge naming" class.primary={@named.any(part => part.is_mine)}>
@@ -70,7 +69,7 @@ view ChecklistRow(setting: Setting, comment: ShownComment) {
   </CommentRow>
 }
 
-pub view AllComments(setting: Setting, comments: List<ShownComment>) {
+pub view AllComments(setting: Setting, head: playhead, comments: List<ShownComment>) {
   if comments.is_empty() {
     <Empty title="No comments yet">
       <p>"What the teachers say will be listed here, bar by bar."</p>
@@ -78,7 +77,7 @@ pub view AllComments(setting: Setting, comments: List<ShownComment>) {
   }
   <ol class="comments" tabindex="-1">
     for comment in comments {
-      <CommentRow setting={setting} comment={comment}>
+      <CommentRow setting={setting} head={head} comment={comment}>
         view below() { <Readers parts={setting.piece.parts} comment={comment}/> }
         if comment.may_edit { <CommentButtons setting={setting} comment={comment}/> }
       </CommentRow>
@@ -101,7 +100,23 @@ view Readers(parts: List<Part>, comment: ShownComment) {
 }
 
 // `below` goes under the words, and `children` at the row's end.
-view CommentRow(setting: Setting, comment: ShownComment, below: view(), children: view(), ...li) {
+view CommentRow(
+  setting: Setting,
+  head: playhead,
+  comment: ShownComment,
+  below: view(),
+  children: view(),
+  ...li,
+) {
+  // It plays from the barline, since that's where a player would start.
+  fn listen() {
+    Remark { at, until, .. } = comment.remark
+    head.jump(
+      delivery.bars_meant(setting.music, at, until).first()?.start else at.tenths,
+      and_play: true,
+    )
+  }
+
   remark = comment.remark
   location = wording.locate(setting.music, remark.at, remark.until)
 
@@ -115,7 +130,19 @@ view CommentRow(setting: Setting, comment: ShownComment, below: view(), children
       <p class="about">
         "{wording.times(remark.at, remark.until)} · {location.detail} · {comment.author}"
       </p>
-      <div class="row badges">below()</div>
+      <div class="row badges">
+        if setting.recording_id is not none {
+          <button
+            class="small screen-only"
+            aria-label="Listen to the comment at {remark.at}"
+            on.click={listen()}
+          >
+            <Icon name={icons.play}/>
+            "Listen"
+          </button>
+        }
+        below()
+      </div>
     </div>
     children()
   </li>

@@ -11,8 +11,11 @@ pub helper playhead() {
   // This counts the times that it has been sent somewhere, so that a clock can follow.
   pub var jumps = 0
 
-  pub fn jump(to: Size?) {
-    @time = to
+  // Whether the latest jump should also start the recording.
+  pub var wants_sound = false
+
+  pub fn jump(to: Size?, and_play: Bool = false) {
+    (@time, @wants_sound) = (to, and_play)
     @jumps += 1
   }
 

@@ -8,6 +8,7 @@ import widgets/dialog
 import widgets/menus
 import ../../share/performance { Performance }
 import ../../src/pieces { ShownPiece }
+import ../../src/recordings
 import ../../src/rehearsals { Contents, ShownRehearsal }
 import ./layout { Field, FormButtons }
 import ./timing_dialog { TimingDialog }
@@ -71,6 +72,7 @@ view OlderScore(piece: ShownPiece, rehearsal_id: Text) {
 view RehearsalMenu(piece: ShownPiece, rehearsal: ShownRehearsal, comment_count: Int) {
   live decision =
     calls.deciding_on(Contents { details: rehearsal.details, comments: comment_count })
+  live recording = calls.deciding_on(rehearsal.recording_id)
   var is_renaming = false
 
   action delete() {
@@ -84,9 +86,26 @@ view RehearsalMenu(piece: ShownPiece, rehearsal: ShownRehearsal, comment_count: 
     }
   }
 
+  action remove_recording() {
+    skip if running
+
+    detail = "The comments and the timing will stay."
+    if await dialog.confirm(
+      "Remove the recording?",
+      detail: detail,
+      accept: "Remove",
+      is_destructive: true,
+    ) {
+      await Server.recordings.remove(piece.id, rehearsal.id, @recording.seen)
+    }
+  }
+
   <menus.Menu class="ghost icon" aria-label="More for this rehearsal">
     view label() { <Icon name={icons.ellipsis}/> }
     <menus.MenuItem on.click={@is_renaming = true}>"Change the title or date"</menus.MenuItem>
+    if rehearsal.recording_id is not none {
+      <menus.MenuItem on.click={remove_recording()}>"Remove the recording"</menus.MenuItem>
+    }
     if piece.may_compose {
       <menus.MenuItem on.click={delete()}>"Delete the rehearsal"</menus.MenuItem>
     }

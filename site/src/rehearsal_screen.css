@@ -4,4 +4,3 @@
 .overview { display: grid; grid-template-columns: 21rem minmax(0, 1fr); gap: 2rem; align-items: start }
 
 @media (max-width: 56rem), print { .overview { grid-template-columns: minmax(0, 1fr) } }
-.transport { --gap: .5rem 1rem; min-height: 2.25rem }

@@ -6,13 +6,15 @@ import ../../src/comments { ShownComment }
 import ../../src/pieces
 import ../../src/rehearsals
 import ./comment_forms { NewCommentForm }
-import ./comment_list { AllComments, Checklist, Setting }
+import ./comment_list { AllComments, Checklist }
 import ./performance_map { PerformanceMap }
 import ./piece_layout { PieceLayout }
 import ./pins { Pins }
-import ./playhead { Needle, Readout, Stopwatch, playhead }
+import ./playhead { Needle, playhead }
 import ./progress_table { ProgressTable }
 import ./rehearsal_header { RehearsalHeader }
+import ./setting { Setting }
+import ./transport { Transport }
 
 table Tab    | label: Str {
   every_part | "All comments"
@@ -28,7 +30,13 @@ view RehearsalScreen(
   live rehearsal = await Server.rehearsals.get(piece_id, id)
   live all = await Server.comments.list(piece_id, id)
   live music = performance.as_saved(@rehearsal.sections, @rehearsal.timing)
-  live setting = Setting { piece: @piece, rehearsal_id: id, music: @music }
+  live setting = Setting {
+    piece: @piece,
+    rehearsal_id: id,
+    recording_id: @rehearsal.recording_id,
+    music: @music,
+  }
+
   live has_tabs = @piece.may_lead and @piece.parts.any(part => part.is_mine)
   live is_playing = not @piece.may_lead or (@has_tabs and @tab is :own_part)
   live shown = @all.filter(comment => comment.is_received or not @is_playing)
@@ -37,10 +45,7 @@ view RehearsalScreen(
   <title>"{@rehearsal.details.title} · {@piece.title}"</title>
   <RehearsalHeader piece={@piece} rehearsal={@rehearsal} music={@music} comment_count={@all.size}/>
   <div class="card desk">
-    <div class="row transport screen-only">
-      if @piece.may_comment { <Stopwatch head={@head} music={@music}/> }
-      <Readout head={@head} music={@music} hint={hint(@piece.may_comment)}/>
-    </div>
+    <Transport setting={@setting} head={@head}/>
     <PerformanceMap music={@music} parts={@piece.parts} on.pick={@head.jump(value)}>
       <Needle head={@head} music={@music}/>
       <Pins music={@music} comments={@shown}/>
@@ -64,14 +69,9 @@ view RehearsalScreen(
   }
 }
 
-table hint(may_comment: Bool) -> Str {
-  true  => "Start on the first note. Each comment then takes the time when you begin to type it."
-  false => "Pick a point on the map to see its bar."
-}
-
 view Comments(setting: Setting, head: playhead, comments: List<ShownComment>, is_playing: Bool) {
   if is_playing {
-    <div class="stack"><Checklist setting={setting} comments={comments}/></div>
+    <div class="stack"><Checklist setting={setting} head={head} comments={comments}/></div>
   } else {
     <div class="overview">
       <aside class="stack">
@@ -80,7 +80,7 @@ view Comments(setting: Setting, head: playhead, comments: List<ShownComment>, is
       </aside>
       <div class="stack">
         <Unplaced music={setting.music} comments={comments}/>
-        <AllComments setting={setting} comments={comments}/>
+        <AllComments setting={setting} head={head} comments={comments}/>
       </div>
     </div>
   }

@@ -1,0 +1,80 @@
+// What keeps a rehearsal's time: its recording, or else a teacher's stopwatch.
+import browser
+import calls
+import icons { Icon }
+import uploads
+import ../../src/recordings
+import ./playhead { Readout, Stopwatch, playhead }
+import ./setting { Setting }
+
+const max_bytes = 50_000_000
+
+pub view Transport(setting: Setting, head: playhead) {
+  <div class="row transport screen-only">
+    if setting.recording_id is some(id) {
+      <Player key={id} setting={setting} id={id} head={head}/>
+      <Readout head={head} music={setting.music} hint="Play it, or pick a point on the map."/>
+    } else if setting.piece.may_comment {
+      <Stopwatch head={head} music={setting.music}/>
+      <Readout
+        head={head}
+        music={setting.music}
+        hint="Start it on the first note, and each comment takes its own time."
+      />
+    } else {
+      <Readout head={head} music={setting.music} hint="Pick a point on the map to see its bar."/>
+    }
+    if setting.recording_id is none and setting.piece.may_lead { <Upload setting={setting}/> }
+  </div>
+  <uploads.UploadList group={setting.rehearsal_id}/>
+}
+
+view Player(setting: Setting, id: Text, head: playhead) {
+  var audio: HTMLMediaElement? = none
+
+  task follow_jumps {
+    restart on head.jumps
+
+    (some(player), some(time)) = (@audio, head.time) else return
+
+    // This aims at the middle of the tenth, so that rounding can't leave it in the bar before.
+    player.current_time = (F64(time) + 0.5) / 10.0
+
+    // If the browser won't start it unasked, its own Play button is still there.
+    if head.wants_sound {
+      await player.play() catch _ {}
+    }
+  }
+
+  <audio
+    controls
+    preload="metadata"
+    src="/recordings/{setting.piece.id}/{setting.rehearsal_id}/{id}"
+    aria-label="Recording"
+    on.mount={@audio = element.as<HTMLMediaElement>()}
+    on.timeupdate={head.advance((event.time * 10.0).floor().to_int_clamped(0, 1 << 24))}
+  ></audio>
+}
+
+view Upload(setting: Setting) {
+  action send(files: List<File>) {
+    skip if running
+
+    file = files.first() else return
+    (piece_id, id) = (setting.piece.id, setting.rehearsal_id)
+    _ = await uploads.send(file, group: id, () => {
+      if file.size > max_bytes {
+        fail calls.invalid("A recording can be up to 50 MB. Try an MP3 or an M4A.")
+      }
+
+      await Server.recordings.add(piece_id, id, file)
+    })
+  }
+
+  <uploads.DropZone class="end" on.files={send(value)}>
+    <uploads.FileButton class="ghost" accept="audio/*" multiple={false} on.files={send(value)}>
+      <Icon name={icons.upload}/>
+      "Add a recording"
+    </uploads.FileButton>
+  </uploads.DropZone>
+}

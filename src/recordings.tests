@@ -1,0 +1,89 @@
+import test_tabs { css }
+import server/scenarios { anonymous, becomes_true }
+import ./account { joined }
+import ./main { play }
+import ./rehearsals
+import ./trio { Run }
+
+with scenarios
+
+// Thirty seconds of silence, with 8,000 one-byte samples a second.
+pub fn silence() -> List<u8> {
+  samples: u32 = 30 * 8_000
+  var wave = concat(["RIFF"])
+  wave.put_le32(36 + samples)
+  wave.extend("WAVEfmt ")
+  for word in [16, 0x1_0001, 8_000, 8_000, 0x8_0001] { wave.put_le32(u32(word)) }
+  wave.extend("data")
+  wave.put_le32(samples)
+  wave.grow_by(samples, 128)
+  wave
+}
+
+pub fn uploading(piece_id: Str, rehearsal_id: Str, bytes: [u8]) -> calls.ExportCall<()> {
+  file: Upload<50_000_000> = Upload {
+    client_file_name: "take.wav",
+    client_content_type: "audio/wav",
+    bytes,
+  }
+
+  Server.recordings.add(piece_id, rehearsal_id, file)
+}
+
+fn recording_id(run: Run) -> Text? {
+  run.trio.flo.send(Server.rehearsals.get(run.trio.piece, run.id)).recording_id
+}
+
+test "only those in the piece can hear a recording, and only while it's there" {
+  play(() => {
+    run = Run()
+    (piece, tess, flo) = (run.trio.piece, run.trio.tess, run.trio.flo)
+    tess.send(uploading(piece, run.id, silence()))
+    id = recording_id(run) else panic("it has just been added")
+    address: Text = "/recordings/{piece}/{run.id}/{id}"
+    expect flo.get(address).status() == 200
+    expect joined("mal").get(address).status() == 404 and anonymous().get(address).status() == 401
+
+    removing = Server.recordings.remove(piece, run.id, Seen.of(some(id)))
+    expect flo.send(removing) fails e and e.kind is :forbidden
+    tess.send(removing)
+    expect flo.get(address).status() == 404
+  })
+}
+
+test "an upload is refused from a player, if it isn't sound, or over another" {
+  play(() => {
+    run = Run()
+    (piece, tess) = (run.trio.piece, run.trio.tess)
+    expect run.trio.flo.send(uploading(piece, run.id, silence())) fails e and e.kind is :forbidden
+    expect tess.send(uploading(piece, run.id, "<html>".bytes)) fails e
+      and e.message.contains("Choose a recording")
+    expect recording_id(run) is none
+    tess.send(uploading(piece, run.id, silence()))
+    expect run.trio.ann.send(uploading(piece, run.id, silence())) fails e
+      and e.message.contains("already has")
+  })
+}
+
+test "a teacher adds a recording, which a player is offered from each comment's bar"
+    with test_tabs {
+  set_time_limit(120s)
+  play(() => {
+    run = Run()
+    _ = run.say("0:16", "Lighter")
+    tab = run.trio.tess.open_tab(run.address())
+    tab.add_file("take.wav", "audio/wav", silence())
+    tab.drop_files(css(".drop-zone"), ["take.wav"])
+    expect becomes_true(15s, () => tab.count(css("audio")) == 1)
+    expect not tab.is_visible("Start the stopwatch")
+
+    cy = run.trio.cy.open_tab(run.address())
+    cy.click("Listen to the comment at 0:16")
+    expect cy.texts(css(".readout strong")) == ["Bar 6, 2nd time"]
+
+    tab.click("More for this rehearsal")
+    tab.click("Remove the recording")
+    tab.click("Remove")
+    expect tab.is_visible("Start the stopwatch")
+  })
+}
