@@ -72,13 +72,16 @@ export query get(user: User, db: State, id: Text) -> ShownPiece {
 
 // Returns the new piece's id.
 export mutation add(user: User, edit db: State, edit tx: Tx, title: Title) -> Text {
-  if db.pieces.count_by(it => it.person, user.id) >= max_pieces {
-    fail calls.invalid("You have {max_pieces} pieces. Delete or leave one to make room.")
-  }
-
+  check_has_room(db, user)
   id = tx.new_id()
   db.pieces.insert(id, Piece { title, composer_id: user.id })
   id
+}
+
+pub fn check_has_room(db: State, user: User) {
+  if db.pieces.count_by(it => it.person, user.id) >= max_pieces {
+    fail calls.invalid("You have {max_pieces} pieces. Delete or leave one to make room.")
+  }
 }
 
 export mutation retitle(user: User, edit db: State, id: Text, change: Edit<Title>) -> Title {

@@ -6,6 +6,7 @@ import ./account
 import ./account_mail
 import ./comments
 import ./ensemble
+import ./example
 import ./invitations
 import ./people
 import ./pieces
@@ -28,6 +29,7 @@ pub fn add(edit router: backend.Router) {
   account.add_routes(edit router)
   comments.add_routes(edit router)
   ensemble.add_routes(edit router)
+  example.add_routes(edit router)
   invitations.add_routes(edit router)
   people.add_routes(edit router)
   pieces.add_routes(edit router)

@@ -2,6 +2,7 @@
 import icons { Icon }
 import router
 import widgets/dialog
+import ../../src/example
 import ../../src/invitations { Invitation }
 import ../../src/pieces { ListedPiece }
 import ./layout { Empty, Field, FormButtons, Shell }
@@ -24,6 +25,14 @@ view HomeScreen() at "/" in Shell {
     if @listed.is_empty() and @offers.is_empty() {
       <Empty title="No pieces yet">
         <p>"If you're the composer, start one. Otherwise, your invitation will appear here."</p>
+        <button
+          on.click={
+            id = await Server.example.add()
+            router.push("/pieces/{id}")
+          }
+        >
+          "Try an example"
+        </button>
       </Empty>
     }
     <ul class="pieces">
