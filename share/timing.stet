@@ -4,12 +4,12 @@ import ./elapsed { Elapsed }
 import ./timeline { Place, Timeline }
 
 // The time at which a bar started, on one of its passes.
-pub data Landmark { key id: Int = 0, bar: Int = 1, pass: Int = 1, at: Elapsed = Elapsed(0) }
+pub data Landmark { key id: Int = 0, bar: Int, pass: Int = 1, at: Elapsed }
 
 // The playing begins at `start`, and the piece's last bar is over at `end`. With no `end`, the
 // music keeps to its written tempos after the last landmark.
 pub data Timing {
-  start: Landmark = Landmark {},
+  start: Landmark = Landmark { bar: 1, at: Elapsed(0) },
   landmarks: List<Landmark> = [],
   end: Elapsed? = none,
 }

@@ -49,7 +49,7 @@ test "a rehearsal's timing and its score always fit each other" {
   play(() => {
     trio = Trio()
     id = trio.rehearse()
-    expect trio.retime(id, Timing { start: Landmark { bar: 8, pass: 2 } }) fails e
+    expect trio.retime(id, Timing { start: Landmark { bar: 8, pass: 2, at: Elapsed(0) } }) fails e
       and e.message == "Bar 8 is only played once."
     trio.retime(id, Timing { start: Landmark { bar: 5, pass: 2, at: Elapsed(30) } })
     trio.revise(0, section => section.bars = 8)

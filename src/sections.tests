@@ -133,7 +133,7 @@ test "the map draws each pass, and each player where they play" with test_tabs {
     tab = trio.cy.open_tab("/pieces/{trio.piece}/score")
     expect tab.texts(css(".length")) == ["10 bars as written, 13 as played, lasting 0:26.5"]
     expect tab.texts(css(".passage strong")) == ["Opening", "Dance", "Dance", "Lament"]
-    expect tab.texts(css(".passage small")) == ["1–4", "5–8, 1st time", "5–7, 2nd time", "9–10"]
+    expect tab.texts(css(".passage small")) == ["1–4", "5–8, 1st", "5–7, 2nd", "9–10"]
     expect tab.count(css(".plays")) == 7 and tab.count(css(".lane.mine .plays")) == 3
 
     // The cello comes in after 8 of the 26.5 seconds.

@@ -65,9 +65,9 @@ test "new timing brings a comment back only if it moves to another bar" {
     run = Run()
     (flo, _) = (run.trio.flo, run.say("0:03", "Breathe"))
     flo.send(run.ticking(flo, 0))
-    run.trio.retime(run.id, Timing { start: Landmark { at: Elapsed(5) } })
+    run.trio.retime(run.id, Timing { start: Landmark { bar: 1, at: Elapsed(5) } })
     expect is_done(run, flo)
-    run.trio.retime(run.id, Timing { start: Landmark { at: Elapsed(15) } })
+    run.trio.retime(run.id, Timing { start: Landmark { bar: 1, at: Elapsed(15) } })
     expect not is_done(run, flo)
   })
 }

@@ -10,7 +10,7 @@ pub view BarFinder(piece: ShownPiece) {
   var typed_time = ""
   var typed_bar = ""
 
-  <div class="stack">
+  <div class="card stack finder">
     <hgroup>
       <h2>"With the repeats unfolded"</h2>
       <p class="length">

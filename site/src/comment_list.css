@@ -1,5 +1,5 @@
 .toolbar { --gap: .75rem }
-.toolbar progress { width: 8rem }
+.toolbar progress { width: min(8rem, 15vw) }
 
 .comments { margin: 0; padding: 0; list-style: none }
 
@@ -12,6 +12,7 @@
   padding: 1rem .5rem;
   border-top: 1px solid var(--border);
   break-inside: avoid;
+  scroll-margin-block: 5rem;
 }
 
 .comment:focus { outline: 0; background: var(--accent) }
@@ -29,6 +30,7 @@
 .badges { --gap: .3rem }
 .badges:empty { display: none }
 .badge { white-space: normal }
+.vacant { outline: 1px dashed var(--stave); outline-offset: -1px; background: none; color: var(--muted-foreground) }
 
 /* The whole corner is the target, for someone with an instrument in their other hand. */
 .tick { margin: -1rem -.5rem; padding: 1rem .75rem 1.5rem 1rem; cursor: pointer }

@@ -89,11 +89,15 @@ view Readers(parts: List<Part>, comment: ShownComment) {
   if comment.readers.is_empty() { <span class="badge warning">"Reaches nobody"</span> }
   for reader in comment.readers key reader.part_id {
     part = parts.first_where(part => part.id == reader.part_id) else continue
-    <span class="badge reader" class.success={reader.is_done} class.warning={part.player is none}>
+    <span
+      class="badge reader"
+      class.success={reader.is_done}
+      class.vacant={part.player is none}
+      data-tip={part.player else "No player yet"}
+    >
       if reader.is_done { <Icon name={icons.check}/> }
       {part.name}
       if comment.remark.named.has(part.id) { " (named)" }
-      if part.player is none { ", no player yet" }
       if reader.is_done { <span class="sr-only">"(ticked)"</span> }
     </span>
   }

@@ -29,6 +29,7 @@
 }
 
 .piece-card:hover { border-color: var(--primary) }
-.piece-card h2 { font-size: 1.35rem }
+.piece-card h2 { font: 600 1.35rem var(--font-heading) }
+.piece-card .muted { margin: 0 }
 .roles { --gap: .375rem; margin-top: auto; padding-top: .75rem }
 .invitation { border-inline-start: 4px solid var(--primary) }

@@ -2,14 +2,27 @@
   --lane: 1.5rem;
   --labels: 2.75rem;
   display: grid;
-  grid-template-columns: fit-content(22%) minmax(0, 1fr);
-  gap: .75rem;
-  padding-top: var(--pin-room, 0);
+  grid-template-columns: max-content minmax(min-content, 1fr);
+  padding: var(--pin-room, 0) .5rem 0 0;
+  overflow-x: auto;
   font-size: .8125rem;
   print-color-adjust: exact;
 }
 
-.names { min-width: 0; padding-top: var(--labels); color: var(--muted-foreground) }
+@media print { .tracks { min-width: 0 !important } }
+
+/* A map that's too long for the screen scrolls sideways, under the names. */
+.names {
+  position: sticky;
+  left: 0;
+  z-index: 1;
+  margin-top: calc(-1 * var(--pin-room, 0px));
+  padding: calc(var(--labels) + var(--pin-room, 0px)) .75rem 0 0;
+  background: var(--card);
+  color: var(--muted-foreground);
+  max-width: 7.5rem;
+}
+
 .names div { overflow: hidden; line-height: var(--lane); text-align: end; text-overflow: ellipsis; white-space: nowrap }
 .names .mine { color: var(--foreground); font-weight: 600 }
 
@@ -31,7 +44,7 @@
 
 .plays {
   inset-block: 3px;
-  border-right: 2px solid var(--background);
+  border-right: 2px solid var(--card);
   border-radius: 3px 5px 5px 3px;
   background: color-mix(in srgb, var(--tint) 55%, var(--background));
 }
@@ -51,4 +64,3 @@
 
 /* A passage that's too short for its numbers still has them in its tooltip. */
 .tiny span, .tiny small { display: none }
-@media (max-width: 44rem) { .short span, .short small { display: none } }

@@ -1,5 +1,6 @@
 // A picture of a performance from left to right: its passages, and a lane for each part that shows
 // where it plays.
+import ../../share/elapsed { Elapsed }
 import ../../share/performance { Passage, Performance }
 import ../../src/pieces { Part }
 import ./wording
@@ -20,7 +21,12 @@ pub view PerformanceMap(music: Performance, parts: List<Part>, on.pick: Size, ch
       for part in parts { <div class.mine={part.is_mine}>{part.name}</div> }
     </div>
     // The keyboard gets to a time by typing it, so this is only a shortcut for a pointer.
-    <div class="tracks" role="presentation" on.click={pick(event.x / event.width)}>
+    <div
+      class="tracks"
+      style.min-width="{@passages.size * 4}rem"
+      role="presentation"
+      on.click={pick(event.x / event.width)}
+    >
       <div class="passages">
         for i, passage in @passages key i { <PassageLabel music={music} passage={passage}/> }
       </div>
@@ -48,27 +54,20 @@ view PassageBox(music: Performance, passage: Passage, children: view(), ...div) 
   left = percent_at(music, passage.first.start)
   width = percent_at(music, passage.last.end) - left
 
-  <div
-    style.left="{left}%"
-    style.width="{width}%"
-    class.short={width < 16.0}
-    class.tiny={width < 4.5}
-    ...
-  >
-    children()
-  </div>
+  <div style.left="{left}%" style.width="{width}%" class.tiny={width < 4.5} ...>children()</div>
 }
 
 view PassageLabel(music: Performance, passage: Passage) {
   Passage { first, last } = passage
   name = music.section_of(first).name
-  pass = music.pass_to_mention(first).map(pass => ", {wording.nth_time(pass)}") else ""
+  location = wording.locate(music, Elapsed(first.start), Elapsed(last.end))
+  pass = music.pass_to_mention(first).map(pass => ", {wording.ordinal(pass)}") else ""
 
   <PassageBox
     music={music}
     passage={passage}
     class="passage"
-    data-tip="{name}: {wording.bar_range(first.place.bar, last.place.bar)}{pass}, at {wording.clock(first.start)}"
+    data-tip="{name}: {location.heading()}, at {wording.clock(first.start)}"
   >
     <strong>{name}</strong>
     <small>"{first.place.bar}–{last.place.bar}{pass}"</small>

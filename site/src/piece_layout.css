@@ -1,7 +1,14 @@
 h1 { overflow-wrap: anywhere }
-main > header { flex-wrap: nowrap; align-items: start }
 
-.piece-nav { display: flex; gap: 1.5rem; border-bottom: 1px solid var(--border) }
+.piece-header { align-items: end; gap: 0 1.5rem; margin-bottom: 1.5rem; border-bottom: 1px solid var(--border) }
+.piece-header hgroup { flex: 1 1 0; padding-bottom: .75rem }
+.piece-menu { margin-bottom: .25rem }
+.piece-nav { display: flex; gap: 1.5rem }
+
+@media (max-width: 44rem) {
+  .piece-nav { flex-basis: 100%; order: 1 }
+  .piece-menu { align-self: start }
+}
 
 .piece-nav a {
   display: flex;

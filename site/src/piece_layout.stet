@@ -14,27 +14,27 @@ pub view PieceLayout(piece_id: Text, children: view()) at "/pieces/{piece_id}" i
 
   <title>{@piece.title}</title>
   <main class="flow">
-    <header>
+    <header class="piece-header">
       <hgroup>
         <h1>{@piece.title}</h1>
         <p>"by {@piece.composer} · You: {@piece.roles.join(", ")}"</p>
       </hgroup>
+      <nav class="piece-nav" aria-label="This piece">
+        <a href="/pieces/{piece_id}" aria-current={if @screen == "rehearsals" { "page" }}>
+          <Icon name={icons.message_square_text}/>
+          "Rehearsals"
+        </a>
+        <a href="/pieces/{piece_id}/score" aria-current={if @screen == "score" { "page" }}>
+          <Icon name={icons.music}/>
+          "Score"
+        </a>
+        <a href="/pieces/{piece_id}/ensemble" aria-current={if @screen == "ensemble" { "page" }}>
+          <Icon name={icons.users}/>
+          "Ensemble"
+        </a>
+      </nav>
       if @piece.may_compose { <PieceMenu piece={@piece}/> }
     </header>
-    <nav class="piece-nav" aria-label="This piece">
-      <a href="/pieces/{piece_id}" aria-current={if @screen == "rehearsals" { "page" }}>
-        <Icon name={icons.message_square_text}/>
-        "Rehearsals"
-      </a>
-      <a href="/pieces/{piece_id}/score" aria-current={if @screen == "score" { "page" }}>
-        <Icon name={icons.music}/>
-        "Score"
-      </a>
-      <a href="/pieces/{piece_id}/ensemble" aria-current={if @screen == "ensemble" { "page" }}>
-        <Icon name={icons.users}/>
-        "Ensemble"
-      </a>
-    </nav>
     children()
   </main>
 }
@@ -58,7 +58,7 @@ view PieceMenu(piece: ShownPiece) {
     }
   }
 
-  <menus.Menu class="ghost icon" aria-label="More for this piece">
+  <menus.Menu class="ghost icon piece-menu" aria-label="More for this piece">
     view label() { <Icon name={icons.ellipsis}/> }
     <menus.MenuItem on.click={@is_retitling = true}>"Change the title"</menus.MenuItem>
     <menus.MenuItem on.click={delete()}>"Delete the piece"</menus.MenuItem>

@@ -11,9 +11,9 @@ pub Progress is fields.Fields
 pub view ProgressTable(parts: List<Part>, comments: List<ShownComment>) {
   live rows = parts.map(part => progress_of(part, comments))
   live columns = [
-    data_table.column("part", "Part", cell_class: "wrap"),
-    data_table.column("done", "Ticked"),
-    data_table.column("left", "Left"),
+    data_table.column("part", "Part", width: 150, cell_class: "wrap"),
+    data_table.column("done", "Ticked", width: 90),
+    data_table.column("left", "To do", width: 90),
   ]
   live table = data_table.table(@rows, row => row.id, @columns, is_paged: false)
 

@@ -10,6 +10,7 @@
   overflow-wrap: anywhere;
 }
 
+.summary p, .summary h3 { margin: 0 }
 .summary h3 { font: 600 1.1rem var(--font-heading) }
 .summary .muted { font-size: .875rem }
 

@@ -66,7 +66,7 @@ view SectionFields(piece: ShownPiece, earlier: List<Section>, edit draft: Draft<
     if piece.parts.is_empty() {
       <p class="muted">"Add the parts under Ensemble, and then tick them here."</p>
     }
-    <div class="row">
+    <div class="row" style.column-gap="1.25rem">
       for part in piece.parts {
         <label>
           <input type="checkbox" value={part.id} checked={edit @draft.parts}/>

@@ -4,8 +4,8 @@ import ../../share/elapsed { Elapsed }
 import ../../share/performance { Performance }
 import ../../share/timeline { PlayedBar }
 
-pub fn nth_time(pass: Int) -> Text {
-  suffix = match (pass % 100, pass % 10) {
+pub fn ordinal(number: Int) -> Text {
+  suffix = match (number % 100, number % 10) {
     (11..=13, _) => "th"
     (_, 1) => "st"
     (_, 2) => "nd"
@@ -13,8 +13,10 @@ pub fn nth_time(pass: Int) -> Text {
     else => "th"
   }
 
-  "{pass}{suffix} time"
+  "{number}{suffix}"
 }
+
+pub fn nth_time(pass: Int) -> Text { "{ordinal(pass)} time" }
 
 pub fn bar_range(first: Int, last: Int) -> Text {
   if first == last { "Bar {first}" } else { "Bars {first}–{last}" }
