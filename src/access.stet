@@ -48,7 +48,7 @@ pub fn viewer(db: State, user: User, piece_id: Str, action: Action) -> Viewer {
 }
 
 fn no_such_piece() -> calls.CallError {
-  calls.not_found("That piece has been deleted, or you aren't part of seat.")
+  calls.not_found("That piece has been deleted, or you aren't part of it.")
 }
 
 // The pieces that the user belongs to, newest first.

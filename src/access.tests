@@ -1,14 +1,25 @@
+import calls { Edit, Seen }
 import server/access_test { Customer }
-import server/scenarios { anonymous }
+import server/scenarios { TestClient, anonymous }
 import server/two_worlds
 import ./account { joined, signed_in }
+import ./ensemble { offer_to }
 import ./main { play }
 import ./people { invited }
+import ./recordings { silence, uploading }
+import ./trio { Run, at, let_in, on_day, remark_at }
+import ../share/score { Section }
+import ./comments
+import ./pieces
+import ./sections
+import ./rehearsals { Contents }
+import ../share/timing { Timing }
+import ../share/delivery { Remark }
 
 // This fails if a user can see or change what's another's, or use what's only for staff. It finds
 // each export by itself.
 test "each route keeps users apart" with scenarios {
-  set_time_limit(5m)
+  set_time_limit(10m)
   access_test.run(play, set_up_users, [
     :shared("/_calls/account/join"),
     :shared("/_calls/reset/*"),
@@ -18,7 +29,7 @@ test "each route keeps users apart" with scenarios {
 // The test above lets a `:shared` route send anything. This one plays a scene twice, changing only
 // a secret, and fails if any route then sends an outsider something different.
 test "only staff can tell what a member's email address is" with scenarios {
-  set_time_limit(5m)
+  set_time_limit(10m)
   two_worlds.run(play, worlds => {
     (admin, (bo, _)) = (signed_in("admin"), invited("bo"))
     _ = worlds.secretly_either(
@@ -30,24 +41,127 @@ test "only staff can tell what a member's email address is" with scenarios {
   })
 }
 
+test "a player who rests can't tell that a comment has been made" with scenarios {
+  set_time_limit(10m)
+  two_worlds.run(play, worlds => {
+    run = Run()
+    _ = run.say("0:20", "Together")
+    adding = Server.comments.add(run.trio.piece, run.id, remark_at("0:01", "Flat"))
+    _ = worlds.secretly(
+      owner: run.trio.tess,
+      outsiders: [run.trio.pia, joined("mal")],
+      () => run.trio.tess.post_call(adding),
+    )
+  })
+}
+
+test "a player can't tell that another has ticked their shared comment" with scenarios {
+  set_time_limit(10m)
+  two_worlds.run(play, worlds => {
+    run = Run()
+    _ = run.say("0:10", "Lighter")
+    ticking = run.ticking(run.trio.flo, 0)
+    _ = worlds.secretly(
+      owner: run.trio.flo,
+      outsiders: [run.trio.cy],
+      () => run.trio.flo.post_call(ticking),
+    )
+  })
+}
+
+test "a teacher who's replaced loses the piece, and their comments stay" with scenarios {
+  play(() => {
+    run = Run()
+    (piece, tess, id) = (run.trio.piece, run.trio.tess, run.say("0:01", "Sing"))
+    run.trio.hand_over(tess.send(Server.ensemble.list(piece))[0].id, "theo")
+    deleting = Server.comments.delete(piece, run.id, id, Seen.of(remark_at("0:01", "Sing")))
+    expect tess.send(Server.pieces.list()).is_empty()
+    expect tess.send(Server.pieces.get(piece)) fails e
+      and e.message == "That piece has been deleted, or you aren't part of it."
+    expect run.comments_for(tess) fails e and e.kind is :not_found
+    expect run.say("0:02", "And another thing") fails e and e.kind is :not_found
+    expect tess.send(deleting) fails e and e.kind is :not_found
+    expect run.words_for(run.trio.flo) == ["Sing"]
+  })
+}
+
+test "the site's admin can't see into a piece" with scenarios {
+  play(() => {
+    run = Run()
+    expect run.comments_for(signed_in("admin")) fails e and e.kind is :not_found
+  })
+}
+
 // List what a lower role may use after `except`, so that a route that's added later is refused too.
 const only_for_admins = """
   /_calls/people/* except /_calls/people/list /_calls/people/invite /_calls/people/withdraw
   /_calls/people/set_disabled
   """
 
-// This is called for each of two users, on one server. If the test can't make an export work, it
-// prints a line to add here, and a release waits for that.
+// This is called for each of two composers, on one server.
 fn set_up_users(name: Str) -> Customer {
-  (user, signed_out, admin) = (joined(name), joined("old-{name}"), signed_in("admin"))
+  (composer, signed_out, admin) = (joined(name), joined("old-{name}"), signed_in("admin"))
   expect signed_out.post("/_calls/sign_out", "").status() == 204
-  ((clerk, _), (leaver, leaver_id)) =
-    (invited("clerk-{name}", :staff), invited("left-{name}", :staff))
+  (clerk, _) = invited("clerk-{name}", :staff)
+
+  piece = set_up_piece(composer, name)
+  (leaver, leaver_id) = invited("left-{name}", :staff)
+  _ = composer.send(Server.ensemble.add(piece, :player, offer_to("player-{name}", "Oboe {name}")))
+  player = let_in("player-{name}")
+  _ = composer.send(Server.ensemble.add(piece, :teacher, offer_to("player-{name}", "Job {name}")))
+  set_up_rehearsal(composer, piece, name)
+
   Customer {
-    people: [user],
-    staff: [copy admin, copy clerk],  // They may see every user's data.
+    people: [copy composer, copy player],
+    // They manage accounts. Another test keeps them out of pieces.
+    staff: [copy admin, copy clerk],
     staff_only: ["/_calls/people/*"],
     refused: [(signed_out, "/_calls/account/my_name"), (clerk, only_for_admins)],
     leavers: [(leaver, admin.new_call(Server.people.set_disabled(leaver_id, true)))],
   }
+}
+
+// The composer also teaches and plays, so that they can use every route. The test copies these
+// calls, since it can't make up a time, an address or a playable section by itself.
+fn set_up_piece(composer: TestClient, name: Str) -> Text {
+  piece = composer.send(Server.pieces.add("Song for {name}"))
+  _ = composer.send(Server.ensemble.add(piece, :teacher, offer_to(name, "Coach {name}")))
+  harp = offer_to(name, "Harp {name}")
+  part = composer.send(Server.ensemble.add(piece, :player, harp))
+  _ = composer.send(Server.ensemble.update(piece, part, Edit.of(harp, harp)))
+
+  plain = Section { name: "Verse {name}", bars: 8, parts: [part] }
+  ids = [0, 1, 2].map(_ => composer.send(Server.sections.add(piece, plain)))
+  first = Section { ..plain, id: ids[0] }
+  _ = composer.send(Server.sections.update(piece, first.id, Edit.of(first, first)))
+  composer.send(Server.sections.move(piece, ids[2], ids[1]))
+  composer.send(Server.sections.remove(piece, Seen.of(Section { ..plain, id: ids[2] })))
+  _ = composer.send(Server.sections.add(piece, Section {
+    ..plain,
+    back_to: first.id,
+    back_through: first.id,
+  }))
+
+  piece
+}
+
+fn set_up_rehearsal(composer: TestClient, piece: Str, name: Str) {
+  details = on_day("Reading {name}", "2027-03-01")
+  (id, spare) = (
+    composer.send(Server.rehearsals.add(piece, details)),
+    composer.send(Server.rehearsals.add(piece, details)),
+  )
+  sections = composer.send(Server.pieces.get(piece)).sections
+  _ = composer.send(Server.rehearsals.update(piece, id, Edit.of(details, details)))
+  _ = composer.send(
+    Server.rehearsals.retime(piece, id, Edit.of(Timing {}, Timing { end: at("1:00") }))
+  )
+  composer.send(Server.rehearsals.use_current_score(piece, id, Seen.of(sections)))
+  composer.send(Server.rehearsals.delete(piece, spare, Seen.of(Contents { details, comments: 0 })))
+  composer.send(uploading(piece, id, silence()))
+
+  remark = Remark { ..remark_at("0:01", "Softer, {name}"), until: at("0:05") }
+  comment_ids = [0, 1].map(_ => composer.send(Server.comments.add(piece, id, remark)))
+  _ = composer.send(Server.comments.update(piece, id, comment_ids[0], Edit.of(remark, remark)))
+  composer.send(Server.comments.delete(piece, id, comment_ids[1], Seen.of(remark)))
 }
