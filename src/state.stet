@@ -1,5 +1,7 @@
 // What the server saves, and the rules that it follows. Rows are held in memory, and each change is
 // synced to a log on disk before the reply is sent.
+part state_rules
+
 import server/attachments
 import server/members
 import server/private_rows { Private }
@@ -95,11 +97,7 @@ pub State is saved_state.Stored {
     proved require kept_accepted
 
     only_leaders = rehearsals.all_changes(before.rehearsals, ((piece_id, _), _, new_rehearsal) => {
-      if new_rehearsal is none {
-        return before.pieces.get(piece_id)?.composer_id == tx.user_id
-      }
-
-      pieces.get(piece_id) is some(piece) and piece.is_led_by(tx.user_id)
+      may_change_rehearsal(tx.user_id, before, after, piece_id, is_deleting: new_rehearsal is none)
     })
 
     kept_leaders = tx.keeps_rule(
@@ -108,16 +106,11 @@ pub State is saved_state.Stored {
     )
     proved require kept_leaders
 
-    only_authors = comments.all_changes(
-      before.comments,
-      ((piece_id, rehearsal_id, _), old_row, new_row) => {
-        if new_row is none and not rehearsals.has((piece_id, rehearsal_id)) { return true }
-        (old_row is none or old_row?.owner == tx.user_id)
-          and (new_row is none or new_row?.owner == tx.user_id)
-          and pieces.get(piece_id) is some(piece)
-          and piece.has_teacher(tx.user_id)
-      },
-    )
+    only_authors = comments.all_changes(before.comments, (key, old_row, new_row) => {
+      is_swept_away = new_row is none and not rehearsals.has((key.0, key.1))
+      is_swept_away or may_change_comment(tx.user_id, pieces.get(key.0), old_row, new_row)
+    })
+
     kept_authors =
       tx.keeps_rule("a comment is only written, changed or deleted by its teacher", only_authors)
     proved require kept_authors
@@ -149,47 +142,4 @@ pub State is saved_state.Stored {
       has_parents(before, after) and leaves_nothing(before, after),
     )
   }
-}
-
-fn has_parents(before: State, after: State) -> Bool {
-  State { pieces, rehearsals, comments, ticks, .. } = after
-  rehearsals.all_changes(before.rehearsals, (key, _, row) => row is none or pieces.has(key.0))
-    and comments.all_changes(before.comments, (key, _, row) => {
-      row is none or rehearsals.has((key.0, key.1))
-    })
-    and ticks.all_changes(before.ticks, (key, _, row) => {
-      row is none or comments.has((key.0, key.1, key.2))
-    })
-}
-
-fn leaves_nothing(before: State, after: State) -> Bool {
-  State { pieces, rehearsals, comments, ticks, .. } = after
-  pieces.all_changes(before.pieces, (id, _, _) => pieces.has(id) or rehearsals.count_under(id) == 0)
-    and rehearsals.all_changes(before.rehearsals, (key, _, _) => {
-      rehearsals.has(key) or comments.count_under(key) == 0
-    })
-    and comments.all_changes(before.comments, (key, _, _) => {
-      comments.has(key) or ticks.count_under(key) == 0
-    })
-}
-
-// All that anyone but the composer can do to a piece is take or give up a seat.
-fn may_change_piece(user_id: Str, before: Piece?, after: Piece?) -> Bool {
-  was = before else return after?.composer_id == user_id
-  now = after else return was.composer_id == user_id
-  if was.composer_id == user_id { return now.composer_id == user_id }
-
-  now == Piece { ..was, seats: now.seats }
-    and now.seats.size == was.seats.size
-    and every i in 0..was.seats.size {
-      was.seats[i] == now.seats[i] or was.seats[i].is_own_move(now.seats[i], user_id)
-    }
-}
-
-fn seats_nobody_else(user_id: Str, before: Piece?, after: Piece?) -> Bool {
-  now = after else return true
-  now.seats.all(seat => {
-    if seat.holder_id is none or seat.holder_id == user_id { return true }
-    before is some(was) and was.seats.any(earlier => earlier.is_held_as(seat))
-  })
 }
