@@ -8,10 +8,14 @@ pub data Landmark { key id: Int = 0, bar: Int, pass: Int = 1, at: Elapsed }
 
 // The playing begins at `start`, and the piece's last bar is over at `end`. With no `end`, the
 // music keeps to its written tempos after the last landmark.
+//
+// `lead_in` is how long a recording had run by 0:00. It's for comments that were timed by a
+// stopwatch before the recording was added, and it moves no bars.
 pub data Timing {
   start: Landmark = Landmark { bar: 1, at: Elapsed(0) },
   landmarks: List<Landmark> = [],
   end: Elapsed? = none,
+  lead_in: Elapsed = Elapsed(0),
 }
 
 pub data Misfit { reason: Text }

@@ -3,6 +3,7 @@ import calls { Seen, Upload }
 import server/backend { After, Request, Tx, User }
 import server/backend_uploads { SavedFile }
 import server/http
+import ../share/elapsed { Elapsed }
 import ./access
 import ./rows { Recording }
 import ./state { database, State }
@@ -46,6 +47,7 @@ export mutation remove(
   var rehearsal = access.rehearsal(db, access.viewer(db, user, piece_id, :lead), rehearsal_id)
   id.check_unchanged(rehearsal.recording?.id)
   rehearsal.recording = none
+  rehearsal.timing.lead_in = Elapsed(0)
   db.rehearsals.put((piece_id, rehearsal_id), rehearsal)
 }
 

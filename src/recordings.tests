@@ -1,9 +1,10 @@
 import test_tabs { css }
 import server/scenarios { anonymous, becomes_true }
+import ../share/timing { Timing }
 import ./account { joined }
 import ./main { play }
 import ./rehearsals
-import ./trio { Run }
+import ./trio { Run, at }
 
 with scenarios
 
@@ -85,5 +86,17 @@ test "a teacher adds a recording, which a player is offered from each comment's 
     tab.click("Remove the recording")
     tab.click("Remove")
     expect tab.is_visible("Start the stopwatch")
+  })
+}
+
+test "a recording's head start moves no comments, and goes with it" {
+  play(() => {
+    run = Run()
+    (piece, tess, _) = (run.trio.piece, run.trio.tess, run.say("0:20", "Together"))
+    tess.send(uploading(piece, run.id, silence()))
+    run.trio.retime(run.id, Timing { lead_in: at("0:10") })
+    expect run.words_for(run.trio.pia) == ["Together"]
+    tess.send(Server.recordings.remove(piece, run.id, Seen.of(recording_id(run))))
+    expect tess.send(Server.rehearsals.get(piece, run.id)).timing == Timing {}
   })
 }

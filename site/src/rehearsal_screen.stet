@@ -34,6 +34,7 @@ view RehearsalScreen(
     piece: @piece,
     rehearsal_id: id,
     recording_id: @rehearsal.recording_id,
+    lead_in: @rehearsal.timing.lead_in.tenths,
     music: @music,
   }
 

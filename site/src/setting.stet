@@ -1,5 +1,11 @@
 import ../../share/performance { Performance }
 import ../../src/pieces { ShownPiece }
 
-// What every part of a rehearsal's screen needs to know.
-pub data Setting { piece: ShownPiece, rehearsal_id: Text, recording_id: Text?, music: Performance }
+// What every part of a rehearsal's screen needs to know. `lead_in` is as in Timing, in tenths.
+pub data Setting {
+  piece: ShownPiece,
+  rehearsal_id: Text,
+  recording_id: Text?,
+  lead_in: Size,
+  music: Performance,
+}

@@ -49,6 +49,17 @@ pub view TimingDialog(piece_id: Text, rehearsal: ShownRehearsal, on.close) {
         </button>
       </div>
       <Field label="The last bar ends at" placeholder="As the tempos give" value={edit @draft.end}/>
+      if rehearsal.recording_id is not none {
+        <div>
+          <label>
+            "The recording's head start"
+            <input value={edit @draft.lead_in} required/>
+            <small>
+              "Only if the comments were timed by a stopwatch: how long the recording had run when that started."
+            </small>
+          </label>
+        </div>
+      }
       <FormButtons submit="Save" on.cancel={on.close()}/>
     </form>
   </dialog.Dialog>

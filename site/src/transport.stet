@@ -3,6 +3,7 @@ import browser
 import calls
 import icons { Icon }
 import uploads
+import ../../share/elapsed
 import ../../src/recordings
 import ./playhead { Readout, Stopwatch, playhead }
 import ./setting { Setting }
@@ -38,12 +39,17 @@ view Player(setting: Setting, id: Text, head: playhead) {
     (some(player), some(time)) = (@audio, head.time) else return
 
     // This aims at the middle of the tenth, so that rounding can't leave it in the bar before.
-    player.current_time = (F64(time) + 0.5) / 10.0
+    player.current_time = (F64(time + setting.lead_in) + 0.5) / 10.0
 
     // If the browser won't start it unasked, its own Play button is still there.
     if head.wants_sound {
       await player.play() catch _ {}
     }
+  }
+
+  fn follow_sound(seconds: F64) {
+    tenths = (seconds * 10.0).floor() - F64(setting.lead_in)
+    head.advance(tenths.to_int_clamped(0, elapsed.latest))
   }
 
   <audio
@@ -52,7 +58,7 @@ view Player(setting: Setting, id: Text, head: playhead) {
     src="/recordings/{setting.piece.id}/{setting.rehearsal_id}/{id}"
     aria-label="Recording"
     on.mount={@audio = element.as<HTMLMediaElement>()}
-    on.timeupdate={head.advance((event.time * 10.0).floor().to_int_clamped(0, 1 << 24))}
+    on.timeupdate={follow_sound(event.time)}
   ></audio>
 }
 
