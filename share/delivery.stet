@@ -17,8 +17,18 @@ pub fn bars_meant(music: Performance, at: Elapsed, until: Elapsed?) -> [PlayedBa
   music.timeline.bars_during(at.tenths, max(at.tenths + 1, until?.tenths else 0))
 }
 
-pub fn plays_in(music: Performance, bars: [PlayedBar], part: Str) -> Bool {
-  bars.any(bar => music.section_of(bar).parts.has(part))
+// A long passage has thousands of bars, so this looks at a section's parts only as that begins.
+fn plays_in(music: Performance, bars: [PlayedBar], part: Str) -> Bool {
+  claim result == any bar in bars { is_written_for(music, bar, part) }
+
+  for i, bar in bars {
+    invariant every earlier in 0..i { not is_written_for(music, bars[earlier], part) }
+
+    is_new_section = i == 0 or bars[i - 1].section != bar.section
+    if is_new_section and music.section_of(bar).parts.has(part) { return true }
+  }
+
+  false
 }
 
 pub fn reaches(music: Performance, remark: Remark, part: Str) -> Bool {

@@ -1,0 +1,79 @@
+#!/usr/bin/env python3
+"""Fills the built server with the largest piece and rehearsal that it allows."""
+import json, os, subprocess, time, urllib.error, urllib.request, uuid
+
+URL = os.environ["URL"]
+cookies = urllib.request.HTTPCookieProcessor()
+opener = urllib.request.build_opener(urllib.request.ProxyHandler({}), cookies)
+
+
+def post(name, body, content_type):
+    headers = {"content-type": content_type, "origin": URL, "idempotency-key": str(uuid.uuid4())}
+    with opener.open(urllib.request.Request(f"{URL}/_calls/{name}", body, headers), timeout=60) as reply:
+        return json.loads(reply.read() or "null")
+
+
+def call(export, **arguments):
+    return post(export, json.dumps(arguments).encode(), "application/json")
+
+
+def refusal(export, **arguments):
+    try:
+        call(export, **arguments)
+    except urllib.error.HTTPError as error:
+        return json.load(error)["message"]
+    raise AssertionError(f"{export} wasn't refused")
+
+
+def wait_for_server():
+    for _ in range(200):
+        try:
+            return opener.open(f"{URL}/healthz", timeout=5).close()
+        except OSError:
+            time.sleep(0.1)
+    raise AssertionError("the server didn't start")
+
+
+def largest_piece():
+    """Half of its parts rest throughout, since ruling a part out is what takes longest."""
+    piece = call("pieces/add", title="Symphony")
+    own = {"name": "Coach", "email": "admin@example.com"}
+    call("ensemble/add", piece_id=piece, kind="teacher", details=own)
+    parts = [call("ensemble/add", piece_id=piece, kind="player", details={"name": f"Part {n}"}) for n in range(59)]
+    assert "up to 60" in refusal("ensemble/add", piece_id=piece, kind="teacher", details=own)
+
+    section = {"name": "A", "bars": 20, "repeats": 1, "tempo": 120, "parts": parts[:30]}
+    for _ in range(100):
+        call("sections/add", piece_id=piece, section=section)
+    assert "up to 100" in refusal("sections/add", piece_id=piece, section=section)
+    return piece
+
+
+def check_comments(piece, rehearsal):
+    comment = {"piece_id": piece, "rehearsal_id": rehearsal, "remark": {"at": "0:00", "until": "134:00", "words": "x" * 2000}}
+    for _ in range(500):
+        call("comments/add", **comment)
+    assert "up to 500" in refusal("comments/add", **comment)
+
+    began = time.monotonic()
+    comments = call("comments/list", piece_id=piece, rehearsal_id=rehearsal)
+    print(f"listed the comments in {time.monotonic() - began:.2f} s")
+    assert [len(comment["readers"]) for comment in comments] == [30] * 500
+
+
+def main():
+    settings = {"DATA": "data", "ADMIN_EMAIL": "admin@example.com", "ADMIN_PASSWORD": "a-long-test-password"}
+    with open("server.log", "w") as log:
+        server = subprocess.Popen([os.environ["PROGRAM"]], env=os.environ | settings, stdout=log, stderr=log)
+    try:
+        wait_for_server()
+        call("account/sign_in", email=settings["ADMIN_EMAIL"], password=settings["ADMIN_PASSWORD"])
+        piece = largest_piece()
+        rehearsal = call("rehearsals/add", piece_id=piece, details={"title": "All day", "date": "2027-03-01"})
+        check_comments(piece, rehearsal)
+    finally:
+        server.terminate()
+        server.wait()
+
+
+main()
