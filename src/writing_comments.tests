@@ -87,7 +87,7 @@ test "with the stopwatch running, a comment takes the time of its first letter" 
     tab = run.trio.tess.open_tab(run.address())
     tab.click("Start the stopwatch")
     wait(14_550ms)
-    expect tab.texts(css(".readout > *")) == ["0:14", "Bar 5, 2nd time", "Dance"]
+    expect tab.texts(css(".readout > *")) == ["0:14.5", "Bar 5, 2nd time", "Dance"]
     tab.type("Comment", "L")
     wait(5s)
     tab.type("Comment", "Lighter")
@@ -112,6 +112,7 @@ test "a click on the map picks the start of that bar" {
 
     // The middle is at 0:13.25.
     tab.click(css(".tracks"))
+    expect tab.texts(css(".readout > *")) == ["0:12.5", "Bar 8", "Dance"]
     tab.type("Comment", "Lift")
     expect tab.value("At") == "0:12.5" and tab.texts(css(".preview strong")) == ["Bar 8"]
   })

@@ -5,7 +5,7 @@
 
 .comment {
   display: grid;
-  grid-template-columns: 6.5rem minmax(0, 1fr) auto;
+  grid-template-columns: 7.75rem minmax(0, 1fr) auto;
   gap: 1rem;
   align-items: start;
   margin: 0;

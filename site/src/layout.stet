@@ -31,7 +31,7 @@ pub view Shell(children: view()) in Layout {
   <div class="shell">
     <header>
       <a class="brand" href="/"><Icon name={icons.music_4}/>"Rehearsal Notes"</a>
-      <div class="row end">
+      <div class="row end screen-only">
         <a class="button ghost" href="/account" aria-label="Your account">
           <Avatar name={@name}/>
           <span class="wide-only">{@name}</span>

@@ -4,12 +4,16 @@
   display: grid;
   grid-template-columns: max-content minmax(min-content, 1fr);
   padding: var(--pin-room, 0) .5rem 0 0;
-  overflow-x: auto;
+  max-height: 28rem;
+  overflow: auto;
   font-size: .8125rem;
   print-color-adjust: exact;
 }
 
-@media print { .tracks { min-width: 0 !important } }
+@media print {
+  .map { max-height: none }
+  .tracks { min-width: 0 !important }
+}
 
 /* A map that's too long for the screen scrolls sideways, under the names. */
 .names {
@@ -17,7 +21,7 @@
   left: 0;
   z-index: 1;
   margin-top: calc(-1 * var(--pin-room, 0px));
-  padding: calc(var(--labels) + var(--pin-room, 0px)) .75rem 0 0;
+  padding: calc(var(--labels) + var(--pin-room, 0px)) .25rem 0 0;
   background: var(--card);
   color: var(--muted-foreground);
   max-width: 7.5rem;
@@ -26,7 +30,7 @@
 .names div { overflow: hidden; line-height: var(--lane); text-align: end; text-overflow: ellipsis; white-space: nowrap }
 .names .mine { color: var(--foreground); font-weight: 600 }
 
-.tracks { position: relative; cursor: crosshair }
+.tracks { position: relative; margin-left: .6rem; cursor: crosshair }
 .passages, .lane, .times { position: relative }
 .passage, .plays, .times div { position: absolute; inset-block: 0 }
 
@@ -60,7 +64,4 @@
 
 .times { height: 1.5rem; color: var(--muted-foreground); font-size: .75rem; font-variant-numeric: tabular-nums }
 .times div { border-left: 1px solid var(--stave); padding-top: .25rem }
-.times span { padding-left: .35rem }
-
-/* A passage that's too short for its numbers still has them in its tooltip. */
-.tiny span, .tiny small { display: none }
+.times span { display: block; overflow: hidden; padding-left: .35rem; text-overflow: ellipsis }

@@ -54,7 +54,7 @@ view PassageBox(music: Performance, passage: Passage, children: view(), ...div) 
   left = percent_at(music, passage.first.start)
   width = percent_at(music, passage.last.end) - left
 
-  <div style.left="{left}%" style.width="{width}%" class.tiny={width < 4.5} ...>children()</div>
+  <div style.left="{left}%" style.width="{width}%" ...>children()</div>
 }
 
 view PassageLabel(music: Performance, passage: Passage) {

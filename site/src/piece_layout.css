@@ -25,4 +25,4 @@ h1 { overflow-wrap: anywhere }
 .piece-nav a:hover { color: var(--foreground) }
 .piece-nav a[aria-current] { border-color: var(--primary); color: var(--foreground) }
 
-@media print { .piece-nav { display: none } }
+@media print { .piece-nav, .piece-menu { display: none } }

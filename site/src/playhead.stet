@@ -66,7 +66,8 @@ pub view Stopwatch(head: playhead, music: Performance) {
 pub view Readout(head: playhead, music: Performance, hint: Str) {
   <p class="readout">
     if head.time is some(time) {
-      <span class="clock">{wording.clock(time - time % 10)}</span>
+      // The whole second alone could be in the bar before. It keeps its width as it runs.
+      <span class="clock">"{wording.clock(time - time % 10)}.{time % 10}"</span>
       if music.timeline.bar_at(time) is some(bar) {
         <strong>{wording.bar_and_pass(music, bar)}</strong>
         <span class="muted">{music.section_of(bar).name}</span>
