@@ -12,9 +12,9 @@ Roles belong to a piece, and one person may have several.
 
 | | Sees | Does |
 |-|-|-|
-| The composer | Everything about their piece | Writes the score, invites and removes people, adds and times rehearsals, and deletes a rehearsal or the piece |
-| A teacher | The score, every comment, and who has ticked it | Adds and times rehearsals, and writes, edits and deletes their own comments |
-| A player | The score, the rehearsals, their own comments and their own ticks | Ticks and unticks their own comments |
+| The composer | Everything about their piece | Writes the score, invites and removes people, adds rehearsals with their timing and recordings, and deletes a rehearsal or the piece |
+| A teacher | The score, every comment, and who has ticked it | Adds rehearsals with their timing and recordings, and writes, edits and deletes their own comments |
+| A player | The score, the rehearsals and their recordings, their own comments and their own ticks | Ticks and unticks their own comments |
 | Someone invited | The piece's title, its composer and what they're invited as | Accepts or declines |
 | Anyone else, even the site's staff | Nothing, not even that the piece exists | Starts a piece of their own |
 
@@ -33,4 +33,20 @@ Roles belong to a piece, and one person may have several.
 - Players who rest through a passage don't get its comments unless the teacher names them.
 - A player's comments come in performance order, so the first time through bar 8 comes before the second time through bar 1.
 - One player's tick never clears a comment for another.
-- A tick never covers words that the player hasn't seen.
+- A tick only covers the words and bars that were on the player's screen. If a comment's words or times are edited, or it moves to other bars, it's theirs to do again.
+
+## Other rules
+- Bars are numbered as they're written, from 1. A pickup is a section of its own, and counts as bar 1.
+- A first ending is left out the last time through. Going back, as at a D.C., skips repeats and first endings, and then jumps to the next section.
+- A section that the music goes back to can't be removed, or moved after the one that goes back.
+- Times are typed as 1:42 or 1:42.5. A barline belongs to the bar that it starts.
+- A comment with an end is about every bar until just before that, and reaches whoever plays in any of them.
+- A rehearsal is one pass through the music, which may start at any bar. For another take, add another rehearsal.
+- A rehearsal needs a score, and may have any date. It has one recording at most.
+- The stopwatch is each teacher's own, and isn't saved.
+- The composer only comments if they also hold a teacher's place.
+- An invitation to a piece isn't mailed. It waits on the first screen of whoever has that address.
+- Ticks are a person's. Someone who takes over a part gets its old comments unticked, and someone with two parts gets each comment once.
+- A teacher's comments stay when they leave.
+- Two parts can't have the same name.
+- Someone with 200 pieces can't start another. A piece may have 60 parts and teachers, 100 sections, 4,000 bars as played and 200 rehearsals. A rehearsal may have 500 comments, 100 landmarks within ten hours, and a 50 MB recording.
