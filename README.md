@@ -22,7 +22,7 @@ These hold for every input, given that Stet's store works as it says.
 | Converting a bar and pass to its starting time and back gives the same bar and pass, in any timeline, however it was retimed. Every bar that's played has a starting time, and every moment of the music has just one bar | share/timeline.stet |
 | A time of up to ten weeks reads back just as it was written | share/elapsed.stet |
 | A comment reaches the parts that it names or that play in its bars, and no others | share/delivery.stet |
-| Only one function can look inside a saved comment. Given a rehearsal's timeline, it opens it for the composer, the teachers and the players whom it reaches, and for nobody else. The server lists those comments in order of time | src/comment_access.stet, src/main.stet |
+| Only one function can look inside a saved comment. Given a rehearsal's timeline, it opens it for the composer, the teachers and the players whom it reaches, and for nobody else. The function that gathers them puts them in order of time | src/comment_access.stet, src/main.stet |
 | The check that lets someone at a piece passes only its composer and those who hold a place in it. An invitation is only found for the address that it's to | src/access.stet |
 | No mutation makes or removes someone else's tick, except with its comment. A comment counts as done for a player just when their own tick is of its present version | src/state.stet, src/comment_access.stet |
 | No mutation lets anyone but the composer change a piece, apart from taking or declining an offered place or leaving their own. None puts someone else in a place | src/state.stet |

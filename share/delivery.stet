@@ -22,8 +22,6 @@ fn plays_in(music: Performance, bars: [PlayedBar], part: Str) -> Bool {
   claim result == any bar in bars { is_written_for(music, bar, part) }
 
   for i, bar in bars {
-    invariant every earlier in 0..i { not is_written_for(music, bars[earlier], part) }
-
     is_new_section = i == 0 or bars[i - 1].section != bar.section
     if is_new_section and music.section_of(bar).parts.has(part) { return true }
   }
