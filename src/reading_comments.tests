@@ -37,6 +37,8 @@ test "a player finds their comments by bar and pass, and ticks one off" {
     expect cy.texts(css(".words")) == ["Bow ready", "Lighter", "Together"]
     flo.reload()
     expect flo.is_visible("0 of 4 ticked off") and not flo.is_checked("Done: Bar 8, Lift")
+    cy.click("Rehearsals")
+    expect cy.texts(css(".rehearsal .badge")) == ["3 to tick off"]
   })
 }
 
@@ -124,5 +126,19 @@ test "a pin is drawn at its comment's time, and leads to it" {
     expect ((pin.x + pin.width / 2.0 - track.x) / track.width - 20.0 / 26.5).abs() < 0.005
     tab.click("Go to the comment at 0:20")
     expect tab.is_focused(css(".comment"))
+  })
+}
+
+test "a passage's line covers its times, and the needle stands at the bar that's picked" {
+  play(() => {
+    run = Run()
+    _ = run.add(Remark { ..remark_at("0:08", "Lighter"), until: at("0:14") })
+    tab = run.trio.cy.open_tab(run.address())
+    tab.click(css(".tracks"))
+    track = tab.bounding_box(css(".tracks"))
+    (line, needle) = (tab.bounding_box(css(".reach")), tab.bounding_box(css(".needle")))
+    expect ((line.x - track.x) / track.width - 8.0 / 26.5).abs() < 0.005
+    expect (line.width / track.width - 6.0 / 26.5).abs() < 0.005
+    expect ((needle.x - track.x) / track.width - 12.5 / 26.5).abs() < 0.005
   })
 }

@@ -73,6 +73,8 @@ test "a teacher adds a recording, which a player is offered from each comment's 
     run = Run()
     _ = run.say("0:16", "Lighter")
     tab = run.trio.tess.open_tab(run.address())
+    expect tab.is_visible("Add a recording")
+    expect not run.trio.flo.open_tab(run.address()).is_visible("Add a recording")
     tab.add_file("take.wav", "audio/wav", silence())
     tab.drop_files(css(".drop-zone"), ["take.wav"])
     expect becomes_true(15s, () => tab.count(css("audio")) == 1)

@@ -60,6 +60,16 @@ test "new words bring a comment back, and can't be ticked from a screen with the
   })
 }
 
+test "a comment that's moved to another beat of its bar comes back" {
+  play(() => {
+    run = Run()
+    (flo, id) = (run.trio.flo, run.say("0:00", "Accent"))
+    flo.send(run.ticking(flo, 0))
+    run.revise(id, remark => remark.at = Elapsed(10))
+    expect not is_done(run, flo)
+  })
+}
+
 test "new timing brings a comment back only if it moves to another bar" {
   play(() => {
     run = Run()

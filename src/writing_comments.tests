@@ -22,7 +22,9 @@ test "a teacher sees the bar and the players before saving, and names one who re
     expect tab.value("At") == "" and tab.count(css(".chip")) == 0 and tab.is_focused("At")
     expect becomes_true(15s, () => pia.is_visible("Turn the page here"))
     expect not pia.is_visible("Add comment")
-    expect not run.trio.ann.open_tab(run.address()).is_visible("Add comment")
+    ann = run.trio.ann.open_tab(run.address())
+    expect tab.is_visible("Edit the comment at 0:16")
+    expect not ann.is_visible("Add comment") and not ann.is_visible("Edit the comment at 0:16")
   })
 }
 
