@@ -52,6 +52,7 @@ test "a player who rests can't tell that a comment has been made" with scenarios
       outsiders: [run.trio.pia, joined("mal")],
       () => run.trio.tess.post_call(adding),
     )
+    expect run.words_for(run.trio.pia) == ["Together"]
   })
 }
 
@@ -66,6 +67,7 @@ test "a player can't tell that another has ticked their shared comment" with sce
       outsiders: [run.trio.cy],
       () => run.trio.flo.post_call(ticking),
     )
+    expect not run.comments_for(run.trio.cy)[0].is_done
   })
 }
 

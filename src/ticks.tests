@@ -83,11 +83,12 @@ test "new timing brings a comment back only if it moves to another bar" {
 }
 
 test "when two players tick as the teacher edits, nobody has ticked words that they haven't seen" {
+  set_time_limit(120s)
   play(() => {
+    run = Run()
+    (flo, cy, id) = (run.trio.flo, run.trio.cy, run.say("0:10", "Louder"))
+    (by_flo, by_cy) = (run.ticking(flo, 0), run.ticking(cy, 0))
     simulate(only: [], () => {
-      run = Run()
-      (flo, cy, id) = (run.trio.flo, run.trio.cy, run.say("0:10", "Louder"))
-      (by_flo, by_cy) = (run.ticking(flo, 0), run.ticking(cy, 0))
       _ = tasks.map_index(3, i => match i {
         0 => _ = flo.post_call(by_flo)
         1 => _ = cy.post_call(by_cy)

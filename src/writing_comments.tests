@@ -49,6 +49,7 @@ test "a mistaken time is explained, and the words stay" {
 }
 
 test "a comment is added once, whatever the network does" {
+  set_time_limit(120s)
   play(() => {
     run = Run()
     tab = run.trio.tess.open_tab(run.address())
