@@ -52,38 +52,120 @@ test "a score that can't be played is explained" {
   expect problem([Section { ..plain("A", 999), repeats: 4 }])?.contains("4,000 bars") == true
 }
 
-type Few = Int where 0 <= it <= 3
-data Sketch { more_bars: Few, beats: Beats, tempo: Tempo, repeats: Few }
-
-// The model counts seconds, as someone with a calculator would, and has no timeline.
-test "the middle of each bar is found where a calculator puts it" (sketches: List<Sketch>) {
-  sections = sketches.map(it => Section {
-    name: "A",
-    bars: it.more_bars + 1,
-    beats: it.beats,
-    tempo: min(it.tempo, 200),
-    repeats: it.repeats,
-  })
-
-  timeline = unfold(sections)
-  var seconds = 0.0, bars_before = 0
-  for section in sections {
-    length = F64(section.beats) * 60.0 / F64(section.tempo)
-    for pass in 1..=section.repeats + 1 {
-      for bar in bars_before + 1..=bars_before + section.bars {
-        middle = ((seconds + length / 2.0) * 10.0).round().to_int() else panic("it's small")
-        expect timeline.bar_at(middle)?.place == Place { bar, pass }
-        seconds += length
-      }
-    }
-
-    bars_before += section.bars
-  }
-
-  expect (F64(timeline.end()) - seconds * 10.0).abs() < 1.0
-}
-
 test "every bar has a time of its own at the fastest tempo" {
   timeline = unfold([Section { ..plain("A", 999), beats: 1, tempo: 400 }])
   for bar in timeline.bars { expect timeline.bar_at(bar.start)?.place == bar.place }
+}
+
+// ## Generated scores
+
+pub type Few = Int where 0 <= it <= 3
+
+// `back` says how many sections the music goes back by, and how many more it then plays through.
+pub data Sketch {
+  more_bars: Few,
+  beats: Beats,
+  tempo: Tempo,
+  repeats: Few,
+  ending_bars: Few,
+  back: (Few, Few?)?,
+}
+
+// A score that can be played, with any mix of repeats, first endings and D.C.s.
+pub fn sketched(sketches: [Sketch]) -> List<Section> {
+  var sections = List<Section>()
+  for position, sketch in sketches {
+    var section = Section {
+      ..plain("s{position}", sketch.more_bars + 1),
+      beats: sketch.beats,
+      tempo: sketch.tempo,
+      repeats: sketch.repeats,
+    }
+
+    if sketch.back is some((distance, more)) {
+      first = max(0, position - distance)
+      section.back_to = "s{first}"
+      section.back_through = more.map(count => "s{min(position, first + count)}")
+    }
+
+    is_gone_through = section.back_to is not none and section.back_through is none
+    if sketch.repeats > 0 or is_gone_through {
+      section.ending_bars = min(sketch.ending_bars, sketch.more_bars)
+    }
+
+    sections.push(section)
+  }
+
+  sections
+}
+
+// A bar on the page, with the signs that are printed at it.
+data PrintedBar { section: Size, is_in_ending: Bool, is_last: Bool }
+
+// The model reads a printed page bar by bar, and jumps at its signs, as a player would. It gives
+// the number and the section of each bar that's heard.
+fn sight_read(sections: [Section]) -> List<(Int, Size)> {
+  var page = List<PrintedBar>(), starts = Map<Text, Int>()
+  for position, section in sections {
+    starts[section.id] = page.size
+    for bars_left in reverse 0..section.bars {
+      is_in_ending = bars_left < section.ending_bars
+      page.push(PrintedBar { section: position, is_in_ending, is_last: bars_left == 0 })
+    }
+  }
+
+  var played = List<(Int, Size)>(), at = 0, repeats_taken = 0
+  var going_back: (Text, Int)? = none  // The section to stop after, and where to go on from.
+  while at < page.size {
+    bar = page[at]
+    section = sections[bar.section]
+    is_last_time = going_back is not none or 0 < repeats_taken == section.repeats
+    if not (bar.is_in_ending and is_last_time) { played.push((at + 1, bar.section)) }
+    at += 1
+    if not bar.is_last { continue }
+
+    if copy going_back is some((fine, coda)) {
+      if section.id == fine { (at, going_back) = (coda, none) }
+    } else if repeats_taken < section.repeats {
+      repeats_taken += 1
+      at = starts[section.id]
+    } else {
+      repeats_taken = 0
+      if section.back_to is some(sign) {
+        going_back = (section.back_through else section.id, at)
+        at = starts[sign]
+      }
+    }
+  }
+
+  played
+}
+
+pub type Sketches = List<Sketch> where it.size <= 12
+
+test "a score unfolds as a player would read it" (sketches: Sketches) {
+  sections = sketched(sketches)
+  expect problem(sections) is none
+  (timeline, model) = (unfold(sections), sight_read(sections))
+  expect timeline.bars.map(bar => (bar.place.bar, bar.section)) == model
+  for i, bar in timeline.bars {
+    expect bar.place.pass == model[..i + 1].count(it => it.0 == bar.place.bar)
+    expect timeline.times_played(bar.place.bar) == model.count(it => it.0 == bar.place.bar)
+  }
+}
+
+// The model counts seconds, as someone with a calculator would, and has no timeline.
+test "the middle of each bar is found where a calculator puts it" (sketches: List<Sketch>) {
+  sections = sketched(sketches.map(it => Sketch { ..it, tempo: min(it.tempo, 200) }))
+  timeline = unfold(sections)
+  var seconds = 0.0, passes = Map<Int, Int>()
+  for (bar, position) in sight_read(sections) {
+    length = F64(sections[position].beats) * 60.0 / F64(sections[position].tempo)
+    middle = ((seconds + length / 2.0) * 10.0).round().to_int() else panic("it's small")
+    passes.get_or_insert(bar, 0) += 1
+    expect timeline.bar_at(middle)?.place == Place { bar, pass: passes[bar] }
+    seconds += length
+  }
+
+  expect (F64(timeline.end()) - seconds * 10.0).abs() < 1.0
 }
