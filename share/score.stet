@@ -1,5 +1,7 @@
 // A piece as its composer enters it, and how its repeats unfold into a timeline.
-import ./timeline { Timeline }
+part score_rules
+
+import ./timeline { PlayedBar, Timeline }
 
 pub type SectionName = Text
   where not it.is_blank() and it.char_count() <= 60, "Enter a name of up to 60 characters."
@@ -43,6 +45,13 @@ pub fn first_bar(sections: [Section], position: Size) -> Int {
 // The positions of the first and last sections that are played again after this one. It's none if
 // the music doesn't go back, or if those aren't in order.
 pub fn reprise(sections: [Section], position: Size) -> (Size, Size)? {
+  claim if result is some((first, last)) { goes_back(sections, position, first, last) }
+  claim every last in 0..=position {
+    every first in 0..=last {
+      if goes_back(sections, position, first, last) { result == some((first, last)) }
+    }
+  }
+
   section = sections[position]
   first = try position_of(sections, try section.back_to)
   last = try position_of(sections, section.back_through else section.id)
@@ -50,16 +59,29 @@ pub fn reprise(sections: [Section], position: Size) -> (Size, Size)? {
 }
 
 pub fn playing_order(sections: [Section]) -> List<Pass> {
+  claim result == order_until(sections, sections.size)
+  claim every pass in result {
+    pass.section < sections.size and pass.bars <= sections[pass.section].bars
+  }
+
   var order = List<Pass>()
   for position, section in sections {
+    invariant order == order_until(sections, position)
+
+    spec earlier = order
     order.push(Pass { section: position, bars: section.bars })
-    for repeat in 1..=section.repeats {
+    for repeat in 1..section.repeats + 1 {
+      invariant order == earlier + with_repeats(sections, position)[..repeat]
+
       skipped = if repeat == section.repeats { section.ending_bars } else { 0 }
       order.push(Pass { section: position, bars: section.bars - skipped })
     }
 
+    spec repeated = order
     (first, last) = reprise(sections, position) else continue
-    for again in first..=last {
+    for again in first..last + 1 {
+      invariant order == repeated + gone_back_to(sections, position)[..again - first]
+
       order.push(Pass { section: again, bars: sections[again].bars - sections[again].ending_bars })
     }
   }
@@ -73,10 +95,25 @@ const nanoseconds_a_tenth = 100_000_000
 // The whole piece at its written tempos, from 0:00. The clock is kept finely so that rounding
 // doesn't add up. Each barline is rounded up, so no time that's typed falls in a bar too soon.
 pub fn unfold(sections: [Section]) -> Timeline {
+  claim labels(result) == written_bars(sections)
+  claim every bar in result.bars { is_in_its_section(sections, bar) }
+  claim result.counts_passes()
+  claim keeps_tempo(sections, result)
+
   var timeline = Timeline(), clock = 0
-  for pass in playing_order(sections) {
+  order = playing_order(sections)
+  for done, pass in order {
+    invariant labels(timeline) == order[..done].flat_map(it => bars_of(sections, it))
+    invariant every bar in timeline.bars { is_in_its_section(sections, bar) }
+    invariant keeps_tempo(sections, timeline) and clock == nanoseconds_of(sections, timeline.bars)
+
+    spec earlier = labels(timeline)
     (section, first) = (sections[pass.section], first_bar(sections, pass.section))
     for bar in first..first + pass.bars {
+      invariant labels(timeline) == earlier + bars_of(sections, pass)[..bar - first]
+      invariant every played in timeline.bars { is_in_its_section(sections, played) }
+      invariant keeps_tempo(sections, timeline) and clock == nanoseconds_of(sections, timeline.bars)
+
       clock += section.beats * nanoseconds_a_minute / section.tempo
       timeline.play(bar, pass.section, clock.ceil_div(nanoseconds_a_tenth))
     }

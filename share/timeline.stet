@@ -28,9 +28,20 @@ pub fn Timeline.end(self) -> Size { @bars.last()?.end else 0 }
 
 pub fn Timeline.times_played(self, bar: Int) -> Int { @passes.get(bar) else 0 }
 
+// It has the piece from its beginning, so a bar's pass is how often it has been heard so far.
+pub spec fn Timeline.counts_passes(self) -> Bool {
+  (every number: Int {
+    @times_played(number) == @bars.count(bar => bar.place.bar == number)
+  })
+    and every i, bar in @bars {
+      bar.place.pass == 1 + @bars[..i].count(earlier => earlier.place.bar == bar.place.bar)
+    }
+}
+
 // Plays a bar next, until `end`.
 pub fn Timeline.play(edit self, bar: Int, section: Size, end: Size) {
   require end > @end()
+  claim if (old self).counts_passes() { @counts_passes() }
 
   pass = @times_played(bar) + 1
   @bars.push(PlayedBar { place: Place { bar, pass }, section, start: @end(), end })
