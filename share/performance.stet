@@ -3,19 +3,35 @@ import ./score { Section }
 import ./timeline { PlayedBar, Timeline }
 import ./timing { Timing }
 
-pub data Performance { sections: List<Section>, timeline: Timeline }
+pub type Performance { pub readonly sections: List<Section>, pub readonly timeline: Timeline }
+  // However it was made or retimed, each bar goes by the section that it's printed in.
+  claim every bar in @timeline.bars { score.is_in_its_section(@sections, bar) }
 
 pub fn as_written(sections: [Section]) -> Performance {
+  claim result.sections == sections and result.timeline == score.unfold(sections)
+
   Performance { sections, timeline: score.unfold(sections) }
 }
 
 pub fn as_played(sections: [Section], times: Timing) -> Performance {
+  claim if succeeds { result.is_played_from(sections, times) }
+
   Performance { sections, timeline: timing.fit(score.unfold(sections), times) }
 }
 
 // For a saved rehearsal, whose timing always fits.
 pub fn as_saved(sections: [Section], times: Timing) -> Performance {
+  claim result.is_played_from(sections, times)
+
   as_played(sections, times) catch _ { panic("State.invariants tests every saved timing") }
+}
+
+// It has the score's bars, passes and sections, from the one that the playing started at.
+pub spec fn Performance.is_played_from(self, sections: [Section], times: Timing) -> Bool {
+  @sections == sections
+    and @timeline.is_the_rest_of(score.unfold(sections))
+    and @timeline.bars.first()?.place == times.start.place()
+    and @timeline.start() == times.start.at.tenths
 }
 
 pub fn Performance.section_of(self, bar: PlayedBar) -> read Section { @sections[bar.section] }

@@ -48,10 +48,27 @@ pub fn Timeline.play(edit self, bar: Int, section: Size, end: Size) {
   @passes[bar] = pass
 }
 
+// It has the last bars of `whole`, with the same numbers, passes and sections, whatever their
+// times.
+pub spec fn Timeline.is_the_rest_of(self, whole: Timeline) -> Bool {
+  skipped = whole.bars.size - @bars.size
+  skipped >= 0
+    and (every number: Int { @times_played(number) == whole.times_played(number) })
+    and every i, bar in @bars {
+      bar.place == whole.bars[skipped + i].place and bar.section == whole.bars[skipped + i].section
+    }
+}
+
 // The same bars from position `first` on, with their barlines at other times. It's none if a bar
 // would take no time.
 pub fn Timeline.retimed(self, first: Size, barlines: [Size]) -> Timeline? {
   require first + barlines.size == @bars.size + 1
+  claim (result is none) == any i in 1..barlines.size { barlines[i - 1] >= barlines[i] }
+  claim if result is some(played) and barlines.size > 0 {
+    played.bars.size == barlines.size - 1
+      and played.is_the_rest_of(self)
+      and every i, bar in played.bars { bar.start == barlines[i] and bar.end == barlines[i + 1] }
+  }
 
   var bars = List<PlayedBar>()
   for i in 0..barlines.size - 1 {

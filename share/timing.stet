@@ -6,6 +6,8 @@ import ./timeline { Place, Timeline }
 // The time at which a bar started, on one of its passes.
 pub data Landmark { key id: Int = 0, bar: Int, pass: Int = 1, at: Elapsed }
 
+pub fn Landmark.place(self) -> Place { Place { bar: @bar, pass: @pass } }
+
 // The playing begins at `start`, and the piece's last bar is over at `end`. With no `end`, the
 // music keeps to its written tempos after the last landmark.
 //
@@ -28,9 +30,26 @@ data Anchor { position: Size, time: Size }
 
 // Gives a written timeline the times at which it was played.
 pub fn fit(written: Timeline, timing: Timing) -> Timeline fails Misfit {
+  // It has the written bars, passes and sections, from the starting bar to the last.
+  claim if succeeds {
+    result.is_the_rest_of(written) and result.bars.first()?.place == timing.start.place()
+  }
+
+  // Each time that was given is kept exactly.
+  claim if succeeds {
+    is_kept(timing.start, result)
+      and (every landmark in timing.landmarks { is_kept(landmark, result) })
+      and (timing.end is none or timing.end?.tenths == result.end())
+  }
+
   anchors = anchors_of(written, timing)
   var barlines: List<Size> = [anchors[0].time]
   for i in 1..anchors.size {
+    invariant barlines.size == anchors[i - 1].position - anchors[0].position + 1
+    invariant every k in 0..i {
+      barlines[anchors[k].position - anchors[0].position] == anchors[k].time
+    }
+
     barlines.extend(stretch(written, anchors[i - 1], anchors[i]))
   }
 
@@ -38,14 +57,46 @@ pub fn fit(written: Timeline, timing: Timing) -> Timeline fails Misfit {
     else fail Misfit { reason: "Two of those times are too close for the bars between them." }
 }
 
+spec fn is_kept(landmark: Landmark, played: Timeline) -> Bool {
+  any bar in played.bars {
+    bar.place == landmark.place() and bar.start == landmark.at.tenths
+  }
+}
+
+spec fn stands_for(anchor: Anchor, written: Timeline, landmark: Landmark) -> Bool {
+  written.bars.get(anchor.position)?.place == landmark.place() and anchor.time == landmark.at.tenths
+}
+
+spec fn are_in_order(anchors: [Anchor]) -> Bool {
+  every later in 0..anchors.size {
+    every earlier in 0..later { anchors[earlier].position < anchors[later].position }
+  }
+}
+
 // The anchors in playing order, from the start to the final barline.
 fn anchors_of(written: Timeline, timing: Timing) -> List<Anchor> {
+  claim if succeeds {
+    result.size >= 2
+      and are_in_order(result)
+      and stands_for(result[0], written, timing.start)
+      and result[result.size - 1].position == written.bars.size
+      and (timing.end is none or timing.end?.tenths == result[result.size - 1].time)
+      and every landmark in timing.landmarks {
+        any anchor in result { stands_for(anchor, written, landmark) }
+      }
+  }
+
   if timing.landmarks.size > max_landmarks {
     fail Misfit { reason: "A rehearsal can have up to {max_landmarks} landmarks." }
   }
 
   var anchors: List<Anchor> = [anchor_at(written, timing.start)]
-  for landmark in timing.landmarks.sorted_by(it => it.at.tenths) {
+  landmarks = timing.landmarks.sorted_by(it => it.at.tenths)
+  for done, landmark in landmarks {
+    invariant anchors.size == done + 1 and are_in_order(anchors)
+    invariant stands_for(anchors[0], written, timing.start)
+    invariant every i in 0..done { stands_for(anchors[i + 1], written, landmarks[i]) }
+
     (previous, next) = (anchors[anchors.size - 1], anchor_at(written, landmark))
     if next.position <= previous.position or next.time <= previous.time {
       fail Misfit {
@@ -61,9 +112,9 @@ fn anchors_of(written: Timeline, timing: Timing) -> List<Anchor> {
 }
 
 fn anchor_at(written: Timeline, landmark: Landmark) -> Anchor {
-  Landmark { bar, pass, at, .. } = landmark
+  Landmark { bar, at, .. } = landmark
   check_not_too_late(at)
-  position = written.bars.find_where(it => it.place == Place { bar, pass }) else fail Misfit {
+  position = written.bars.find_where(it => it.place == landmark.place()) else fail Misfit {
     reason: match written.times_played(bar) {
       0 => "The score has no bar {bar}."
       1 => "Bar {bar} is only played once."
@@ -94,6 +145,8 @@ fn check_not_too_late(time: Elapsed) {
 
 // When each bar between two anchors ends. Each keeps its share of the time.
 fn stretch(written: Timeline, from: Anchor, to: Anchor) -> List<Size> {
+  claim result.size == to.position - from.position and result.last() == to.time
+
   bars = written.bars[from.position..to.position]
   (origin, span) = (bars[0].start, bars[bars.size - 1].end - bars[0].start)
   bars.map(bar => Size(from.time + ((bar.end - origin) * (to.time - from.time)).ceil_div(span)))

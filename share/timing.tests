@@ -1,4 +1,5 @@
-import ./score { Section, plain }
+import ./score { Section, Sketches, plain, sketched }
+import ./timeline { PlayedBar }
 
 // Bars 1 and 2 are played twice at two seconds each, and then bars 3 and 4 at four seconds each.
 fn written() -> Timeline {
@@ -71,4 +72,58 @@ fn somewhere(choice: (u8, u8)) -> Landmark {
   position = Int(choice.0) % 6
   place = written().bars[position].place
   mark(place.bar, place.pass, position * 200 + choice.1)
+}
+
+// How a bar was really played: whether its start was noted, and if so the pace from there on.
+data Playing { is_noted: Bool, pace: Pace }
+type Pace = Int where 1 <= it <= 4
+
+// The players start at any bar, and take from one to four times as long as is written.
+test "the landmarks of a real performance are accepted, and put every bar where it was played" (
+  sketches: Sketches,
+  skipped: u8,
+  began: u16,
+  playing: List<Playing>,
+) {
+  page = score.unfold(sketched(sketches).map(it => Section { ..it, tempo: max(it.tempo, 120) }))
+  if page.bars.is_empty() { return }
+  bars = page.bars[Int(skipped) % page.bars.size..]
+  var marks = List<Landmark>(), real = List<PlayedBar>(), time: Int = began, pace = 1
+  for i, bar in bars {
+    how = playing.get(i) else Playing { is_noted: false, pace: 1 }
+    if i == 0 or (how.is_noted and marks.size <= max_landmarks) {
+      marks.push(mark(bar.place.bar, bar.place.pass, time))
+      pace = how.pace
+    }
+
+    real.push(PlayedBar { ..bar, start: time, end: time + (bar.end - bar.start) * pace })
+    time += (bar.end - bar.start) * pace
+  }
+
+  if Elapsed(time) > latest { return }
+  timing = Timing { start: marks[0], landmarks: marks[1..].reversed(), end: Elapsed(time) }
+  expect fit(page, timing).bars == real
+}
+
+test "a new rehearsal's timing is the score's own" (sketches: Sketches) {
+  page = score.unfold(sketched(sketches))
+  expect page.bars.is_empty() or fit(page, Timing {}) == page
+}
+
+test "the latest bar that there can be is found from its time, as that's shown and typed" {
+  slowest = Section { ..plain("A", 250), beats: 32, tempo: 20, repeats: 15 }
+  played = fit(score.unfold([slowest]), Timing { start: Landmark { bar: 1, at: latest } })
+  last = Place { bar: 250, pass: 16 }
+  shown = elapsed.written(Elapsed(played.start_of(last) else panic("it's played")))
+  expect played.bars.size == 4_000 and shown == "6998:24"
+  expect played.bar_at(elapsed.parse(shown)?.tenths else 0)?.place == last
+}
+
+test "a hundred landmarks and ten hours are the most" {
+  page = score.unfold([plain("A", 102)])
+  marks = List.filled_by(101, i => mark(i + 2, 1, (i + 1) * 10))
+  expect fit(page, Timing { landmarks: marks[..100], end: Elapsed(360_000) }).end() == 360_000
+  expect fit(page, Timing { landmarks: marks }) fails e and e.reason.contains("up to 100 landmarks")
+  expect refusal(Timing { end: Elapsed(360_001) }).contains("ten hours")
+  expect refusal(Timing { start: mark(1, 1, 360_001) }).contains("ten hours")
 }
