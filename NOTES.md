@@ -33,7 +33,7 @@ Roles belong to a piece, and one person may have several.
 - Players who rest through a passage don't get its comments unless the teacher names them.
 - A player's comments come in performance order, so the first time through bar 8 comes before the second time through bar 1.
 - One player's tick never clears a comment for another.
-- A tick only covers the words and bars that were on the player's screen. If a comment's words or times are edited, or it moves to other bars, it's theirs to do again.
+- A tick only covers the words and bars that were on the player's screen. If a comment's words or times are edited, or any of its bars change, even in the middle of a passage, it's theirs to do again.
 
 ## Other rules
 - Bars are numbered as they're written, from 1. A pickup is a section of its own, and counts as bar 1.

@@ -1,9 +1,12 @@
 // The rows that the server saves. state.stet has their tables and rules.
+import codec
+import sha256
 import time
 import server/backend_uploads { SavedFile }
 import server/store
 import ../share/delivery { Remark }
 import ../share/performance { Performance }
+import ../share/route { Turn }
 import ../share/score { Section }
 import ../share/timeline { Place }
 import ../share/timing { Timing }
@@ -75,13 +78,48 @@ pub fn Rehearsal.problem(self) -> Text? {
 // `revision` goes up whenever its words or its times change.
 pub data Comment { remark: Remark, revision: Int = 1 }
 
-// What a comment said, and its first and last bars.
-pub data Version { revision: Int, first: Place?, last: Place? }
+// What a comment said, and which bars it was about. `turns` stands for the way from the first to
+// the last, and is none if that goes straight on.
+pub data Version { revision: Int, first: Place?, last: Place?, turns: Text? = none }
 
 pub fn Comment.version(self, music: Performance) -> Version {
   bars = delivery.bars_meant(music, @remark.at, @remark.until)
-  Version { revision: @revision, first: bars.first()?.place, last: bars.last()?.place }
+  Version {
+    revision: @revision,
+    first: bars.first()?.place,
+    last: bars.last()?.place,
+    turns: fingerprint(route.turns(bars)),
+  }
 }
+
+// A passage may have thousands of turns, which are too many to send and save with every tick.
+fn fingerprint(turns: [Turn]) -> Text? {
+  if turns.is_empty() { return none }
+  var spelled = ""
+  for turn in turns { spelled.add("{turn.after}:{turn.to.bar}.{turn.to.pass} ") }
+  codec.hex(sha256.sha256(spelled))
+}
+
+// A comment's version changes with its revision and with any of its bars, whatever has become of
+// the score and the timing. That's unless two different lists of turns have one fingerprint.
+pub proof fn same_version_same_bars(
+  was: Comment,
+  old_music: Performance,
+  now: Comment,
+  new_music: Performance,
+) {
+  spec old_bars = delivery.bars_meant(old_music, was.remark.at, was.remark.until)
+  spec new_bars = delivery.bars_meant(new_music, now.remark.at, now.remark.until)
+
+  require was.version(old_music) == now.version(new_music)
+  require not collide(route.turns(old_bars), route.turns(new_bars))
+
+  claim was.revision == now.revision and route.are_the_same_bars(old_bars, new_bars)
+
+  route.ends_and_turns_say_all(old_bars, new_bars)
+}
+
+spec fn collide(a: [Turn], b: [Turn]) -> Bool { a != b and fingerprint(a) == fingerprint(b) }
 
 // A tick stops counting if its comment is reworded or moves to other bars.
 pub data Tick { version: Version }

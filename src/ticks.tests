@@ -1,11 +1,12 @@
 import tasks
 import server/scenarios { TestClient, kill, start }
+import ../share/delivery { Remark }
 import ../share/elapsed { Elapsed }
 import ../share/timing { Landmark, Timing }
 import ./main { play }
 import ./pieces
 import ./rehearsals
-import ./trio { Run, let_in }
+import ./trio { Run, at, let_in, remark_at }
 
 with scenarios
 
@@ -79,6 +80,24 @@ test "new timing brings a comment back only if it moves to another bar" {
     expect is_done(run, flo)
     run.trio.retime(run.id, Timing { start: Landmark { bar: 1, at: Elapsed(15) } })
     expect not is_done(run, flo)
+  })
+}
+
+// Both passages run from bar 7, 2nd time, to bar 9. Only the corrected one has bar 8 between them.
+test "a corrected score brings back a passage whose bars change only in the middle" {
+  play(() => {
+    run = Run()
+    flo = run.trio.flo
+    _ = run.add(Remark { ..remark_at("0:17", "Hold back"), until: at("0:21") })
+    stale = run.ticking(flo, 0)
+    flo.send(stale)
+    run.trio.revise(2, section => section.tempo = 50)
+    run.use_current_score()
+    expect is_done(run, flo)
+    run.trio.revise(1, section => section.ending_bars = 0)
+    run.use_current_score()
+    expect not is_done(run, flo)
+    expect flo.send(stale) fails e and e.message.contains("Read it again")
   })
 }
 

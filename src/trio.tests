@@ -125,6 +125,11 @@ pub fn Run.revise(self, id: Str, make_edit: fn(edit Remark)) {
   _ = @trio.tess.send(Server.comments.update(@trio.piece, @id, id, calls.Edit.of(was, now)))
 }
 
+pub fn Run.use_current_score(self) {
+  current = calls.Seen.of(@trio.sections())
+  @trio.tess.send(Server.rehearsals.use_current_score(@trio.piece, @id, current))
+}
+
 pub fn Run.comments_for(self, person: TestClient) -> List<ShownComment> {
   person.send(Server.comments.list(@trio.piece, @id))
 }

@@ -1,0 +1,51 @@
+// The way that a passage takes through the printed bars. It may be thousands of bars long, but its
+// two ends and its turns are enough to tell it from any other.
+import ./timeline { Place, PlayedBar }
+
+// So many bars into a passage, the music doesn't go on to the next bar on the same pass.
+pub data Turn { after: Size, to: Place }
+
+pub fn turns(bars: [PlayedBar]) -> List<Turn> {
+  claim every turn in result { is_turn(bars, turn) }
+  claim every i in 1..bars.size {
+    goes_straight_on(bars[i - 1].place, bars[i].place)
+      or result.has(Turn { after: i, to: bars[i].place })
+  }
+
+  var found = List<Turn>()
+  for i in 1..bars.size {
+    (from, to) = (bars[i - 1].place, bars[i].place)
+    if to != Place { bar: from.bar + 1, pass: from.pass } { found.push(Turn { after: i, to }) }
+  }
+
+  found
+}
+
+spec fn goes_straight_on(from: Place, to: Place) -> Bool {
+  to.bar == from.bar + 1 and to.pass == from.pass
+}
+
+spec fn is_turn(bars: [PlayedBar], turn: Turn) -> Bool {
+  0 < turn.after < bars.size
+    and bars[turn.after].place == turn.to
+    and not goes_straight_on(bars[turn.after - 1].place, turn.to)
+}
+
+pub spec fn has_no_place_twice(bars: [PlayedBar]) -> Bool {
+  every later in 0..bars.size {
+    every earlier in 0..later { bars[earlier].place != bars[later].place }
+  }
+}
+
+pub spec fn are_the_same_bars(a: [PlayedBar], b: [PlayedBar]) -> Bool {
+  a.size == b.size and every i in 0..a.size { a[i].place == b[i].place }
+}
+
+pub proof fn ends_and_turns_say_all(a: [PlayedBar], b: [PlayedBar]) {
+  require has_no_place_twice(a) and has_no_place_twice(b)
+  require a.first()?.place == b.first()?.place and a.last()?.place == b.last()?.place
+  require turns(a) == turns(b)
+  claim are_the_same_bars(a, b)
+
+  prove every i in 0..min(a.size, b.size) { a[i].place == b[i].place }
+}
