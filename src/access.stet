@@ -30,13 +30,29 @@ table refusal(action: Action, is_composer: Bool, is_teacher: Bool) -> Str? {
   :lead             | _    | _    => "Only the composer or a teacher can do that."
 }
 
+// NOTES.md's table of who may do what. It's written out again so that it checks the one above.
+pub spec fn allows(piece: Piece, user_id: Str, action: Action) -> Bool {
+  composes = piece.composer_id == user_id
+  teaches = any seat in piece.seats { seat.kind is :teacher and seat.holder_id == user_id }
+  plays = any seat in piece.seats { seat.kind is :player and seat.holder_id == user_id }
+  match action {
+    :read => composes or teaches or plays
+    :compose => composes
+    :lead => composes or teaches
+    :comment => teaches
+  }
+}
+
+pub spec fn is_allowed(db: State, user_id: Str, piece_id: Str, action: Action) -> Bool {
+  db.pieces.row(piece_id) is some(piece) and allows(piece, user_id, action)
+}
+
 // Lets the user at a piece if they may do `action` to it. A stranger gets the same answer whether
 // or not the piece exists.
 pub fn viewer(db: State, user: User, piece_id: Str, action: Action) -> Viewer {
+  claim succeeds == is_allowed(db, user.id, piece_id, action)
   claim if succeeds {
-    db.pieces.row(piece_id) == result.piece
-      and (result.piece.composer_id == user.id
-        or result.piece.seats.any(seat => seat.holder_id == user.id))
+    result.id == user.id and result.piece_id == piece_id and db.pieces.row(piece_id) == result.piece
   }
 
   piece = db.pieces.get(piece_id) else fail no_such_piece()
@@ -60,7 +76,12 @@ pub fn piece_ids(db: State, user: User) -> List<Text> {
 
 pub fn Viewer.is_composer(self) -> Bool { @piece.composer_id == @id }
 pub fn Viewer.holds(self, seat: Seat) -> Bool { seat.holder_id == @id }
-pub fn Viewer.may(self, action: Action) -> Bool { @refusal(action) is none }
+
+pub fn Viewer.may(self, action: Action) -> Bool {
+  claim action is :read or result == allows(@piece, @id, action)
+
+  @refusal(action) is none
+}
 
 fn Viewer.refusal(self, action: Action) -> Str? {
   refusal(action, @is_composer(), is_teacher: @piece.has_teacher(@id))
@@ -113,7 +134,12 @@ pub fn pieces_inviting(db: State, address: Email) -> List<(Text, Piece)> {
 // Returns the piece, and the position of the seat that's offered.
 pub fn invitation(db: State, address: Email?, piece_id: Str, seat_id: Str) -> (Piece, Size) {
   claim if succeeds {
-    address is some(invited) and result.0.seats[result.1].email == invited
+    db.pieces.row(piece_id) == result.0
+      and result.0.seats.get(result.1) is some(seat)
+      and seat.id == seat_id
+      and seat.holder_id is none
+      and address is some(invited)
+      and seat.email == invited
   }
 
   if address is some(own)

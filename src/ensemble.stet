@@ -37,6 +37,11 @@ fn shown(db: State, viewer: Viewer, seat: Seat) -> ShownSeat {
 }
 
 export query list(user: User, db: State, piece_id: Text) -> List<ShownSeat> {
+  claim succeeds == access.is_allowed(db, user.id, piece_id, :read)
+  claim if succeeds and not access.is_allowed(db, user.id, piece_id, :compose) {
+    every seat in result { seat.details.email is none }
+  }
+
   viewer = access.viewer(db, user, piece_id, :read)
   viewer.piece.seats.map(seat => shown(db, viewer, seat))
 }

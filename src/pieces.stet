@@ -31,6 +31,10 @@ pub data ShownPiece {
 }
 
 export query list(user: User, db: State) -> List<ListedPiece> {
+  claim if succeeds {
+    every piece in result { access.is_allowed(db, user.id, piece.id, :read) }
+  }
+
   access.piece_ids(db, user).map(id => listed(db, access.viewer(db, user, id, :read)))
 }
 
@@ -51,6 +55,8 @@ fn to_do(db: State, viewer: Viewer) -> Int {
 }
 
 export query get(user: User, db: State, id: Text) -> ShownPiece {
+  claim succeeds == access.is_allowed(db, user.id, id, :read)
+
   viewer = access.viewer(db, user, id, :read)
   ShownPiece {
     id,

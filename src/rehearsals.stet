@@ -30,6 +30,8 @@ fn details_of(rehearsal: Rehearsal) -> RehearsalDetails {
 
 // The latest come first.
 export query list(user: User, db: State, piece_id: Text) -> List<ListedRehearsal> {
+  claim if succeeds { access.is_allowed(db, user.id, piece_id, :read) }
+
   viewer = access.viewer(db, user, piece_id, :read)
   access.rehearsals(db, viewer)
     .sorted_by(((_, rehearsal)) => rehearsal.date)
@@ -46,6 +48,12 @@ export query list(user: User, db: State, piece_id: Text) -> List<ListedRehearsal
 }
 
 export query get(user: User, db: State, piece_id: Text, id: Text) -> ShownRehearsal {
+  spec saved = db.rehearsals.row((piece_id, id))
+  claim succeeds == (access.is_allowed(db, user.id, piece_id, :read) and saved is not none)
+
+  // The page works out the bars from these, so they're what the server's deliveries go by.
+  claim if succeeds { saved?.sections == result.sections and saved?.timing == result.timing }
+
   rehearsal = access.rehearsal(db, access.viewer(db, user, piece_id, :read), id)
   ShownRehearsal {
     id,
