@@ -55,3 +55,12 @@ spec fn is_about(remark: Remark, bar: PlayedBar) -> Bool {
   bar.start <= remark.at.tenths < bar.end
     or (remark.until is some(until) and remark.at.tenths <= bar.start < until.tenths)
 }
+
+// So a list that's in order of time is in the order that its bars are played, pass by pass.
+pub proof fn later_time_later_bar(music: Performance, earlier: Remark, later: Remark) {
+  require earlier.at.tenths <= later.at.tenths
+  claim if bars_meant(music, earlier.at, earlier.until).first() is some(first)
+      and bars_meant(music, later.at, later.until).first() is some(second) {
+    first == second or first.end <= second.start
+  }
+}

@@ -1,6 +1,7 @@
 // Who may see and do what. Queries and mutations get their rows from these functions, and don't
 // test the user themselves.
 part comment_access
+part comment_rules
 
 import calls
 import email { Email }

@@ -16,19 +16,82 @@ pub data OpenComment {
 pub data Notebook { rehearsal_id: Text, music: Performance, comments: List<OpenComment> }
 
 pub fn notebook(db: State, viewer: Viewer, rehearsal_id: Str) -> Notebook {
+  spec saved = db.rehearsals.row((viewer.piece_id, rehearsal_id))
+  claim succeeds == (saved is not none)
   claim if succeeds {
-    every i in 1..result.comments.size {
-      result.comments[i - 1].remark.at.tenths <= result.comments[i].remark.at.tenths
+    result.rehearsal_id == rehearsal_id and saved?.music() == result.music
+  }
+
+  // It has each comment that the viewer may read, as it's saved, and no others.
+  claim if succeeds {
+    every id: Text {
+      if db.comment(viewer.piece_id, rehearsal_id, id) is some(inside)
+          and may_read(viewer.piece, viewer.id, result.music, inside.remark) {
+        any comment in result.comments { comment.id == id }
+      }
     }
   }
 
+  claim if succeeds {
+    every comment in result.comments {
+      db.comments.row((viewer.piece_id, rehearsal_id, comment.id)) is some(stored)
+        and is_opened_from(comment, stored, viewer, result.music)
+    }
+  }
+
+  claim if succeeds {
+    has_each_once(result.comments) and is_in_order_of_time(result.comments)
+  }
+
   music = rehearsal(db, viewer, rehearsal_id).music()
-  var comments = db.comments.all()
-    .under((viewer.piece_id, rehearsal_id))
-    .to_list()
-    .filter_map(((key, stored)) => open(viewer, music, key.2, stored))
+  found = saved_comments(db, viewer.piece_id, rehearsal_id)
+  Notebook { rehearsal_id, music, comments: open_in_order(viewer, music, found) }
+}
+
+data SavedComment { id: Text, stored: Private<Comment> }
+
+fn saved_comments(db: State, piece_id: Str, rehearsal_id: Str) -> List<SavedComment> {
+  claim every row in result {
+    db.comments.row((piece_id, rehearsal_id, row.id)) == row.stored
+  }
+
+  claim every id: Text {
+    if db.comments.row((piece_id, rehearsal_id, id)) is some(stored) {
+      result.has(SavedComment { id, stored })
+    }
+  }
+
+  claim every later in 0..result.size {
+    every earlier in 0..later { result[earlier].id != result[later].id }
+  }
+
+  found = db.comments.all().under((piece_id, rehearsal_id)).to_list()
+  prove every id: Text {
+    if db.comments.row((piece_id, rehearsal_id, id)) is some(stored) {
+      any row in found { row.0.2 == id and row.1 == stored }
+    }
+  }
+
+  found.map(((key, stored)) => SavedComment { id: key.2, stored })
+}
+
+fn open_in_order(viewer: Viewer, music: Performance, found: [SavedComment]) -> List<OpenComment> {
+  proved require every later in 0..found.size {
+    every earlier in 0..later { found[earlier].id != found[later].id }
+  }
+
+  claim are_opened_from(result, found, viewer, music) and has_each_once(result)
+  claim is_in_order_of_time(result)
+
+  var comments = List<OpenComment>()
+  for done, row in found {
+    invariant are_opened_from(comments, found[..done], viewer, music) and has_each_once(comments)
+
+    if open(viewer, music, row.id, row.stored) is some(comment) { comments.push(comment) }
+  }
+
   comments.sort_by(comment => comment.remark.at.tenths)
-  Notebook { rehearsal_id, music, comments }
+  comments
 }
 
 fn readable_comment(db: State, viewer: Viewer, rehearsal_id: Str, id: Str) -> OpenComment {
@@ -70,22 +133,10 @@ fn Viewer.gets(self, music: Performance, remark: Remark) -> Bool {
 // This is the only way to look inside a saved comment (see main.stet).
 pub fn open(viewer: Viewer, music: Performance, id: Str, stored: Private<Comment>) -> OpenComment? {
   // It's shown to the composer, the teachers and the players whom it reaches, and to nobody else.
-  claim if stored.read(private_rows.read_as(stored.owner)) is some(inside) {
-    spec is_reached = any seat in viewer.piece.seats {
-      seat.kind is :player
-        and seat.holder_id == viewer.id
-        and delivery.reaches(music, inside.remark, seat.id)
-    }
-
-    spec leads = viewer.piece.composer_id == viewer.id
-      or any seat in viewer.piece.seats { seat.kind is :teacher and seat.holder_id == viewer.id }
-
-    match result {
-      some(comment) => (is_reached or leads)
-        and comment.is_received == is_reached
-        and comment.remark == inside.remark
-      none => not is_reached and not leads
-    }
+  claim match result {
+    some(comment) => comment.id == id and is_opened_from(comment, stored, viewer, music)
+    none => state.contents(stored) is some(inside)
+      and not may_read(viewer.piece, viewer.id, music, inside.remark)
   }
 
   saved = try stored.read(private_rows.read_as(stored.owner))

@@ -24,6 +24,31 @@ pub data ShownComment {
 
 // The comments that the user may read, in performance order.
 export query list(user: User, db: State, piece_id: Text, rehearsal_id: Text) -> List<ShownComment> {
+  spec rehearsal = db.rehearsals.row((piece_id, rehearsal_id))
+  claim succeeds == (access.is_allowed(db, user.id, piece_id, :read) and rehearsal is not none)
+
+  // A player gets every comment that reaches a part of theirs, and no others. Those who lead get
+  // all.
+  claim if succeeds
+      and db.pieces.row(piece_id) is some(piece)
+      and rehearsal?.music() is some(music) {
+    every id: Text {
+      result.any(comment => comment.id == id)
+        == (db.comment(piece_id, rehearsal_id, id) is some(saved)
+          and access.may_read(piece, user.id, music, saved.remark))
+    }
+  }
+
+  // Each comes once, in order of time.
+  claim if succeeds {
+    every later in 0..result.size {
+      every earlier in 0..later {
+        result[earlier].id != result[later].id
+          and result[earlier].remark.at.tenths <= result[later].remark.at.tenths
+      }
+    }
+  }
+
   viewer = access.viewer(db, user, piece_id, :read)
   book = access.notebook(db, viewer, rehearsal_id)
   book.comments.map(comment => shown(db, viewer, book, comment))

@@ -44,9 +44,12 @@ export mutation answer(
   choice: Answer,
 ) {
   // An invitation is answered by whoever has the address that it's to, and by nobody else.
-  claim succeeds == (account.address_of((old tx).members.get(user.id)) is some(own)
-    and (old db).pieces.row(piece_id) is some(offering)
-    and any seat in offering.seats { seat.id == seat_id and seat.email == own and seat.holder_id is none })
+  claim succeeds
+    == (account.address_of((old tx).members.get(user.id)) is some(own)
+      and (old db).pieces.row(piece_id) is some(offering)
+      and any seat in offering.seats {
+        seat.id == seat_id and seat.email == own and seat.holder_id is none
+      })
 
   address = account.address_of(tx.members.get(user.id))
   var (piece, position) = access.invitation(db, address, piece_id, seat_id)

@@ -52,7 +52,9 @@ export query get(user: User, db: State, piece_id: Text, id: Text) -> ShownRehear
   claim succeeds == (access.is_allowed(db, user.id, piece_id, :read) and saved is not none)
 
   // The page works out the bars from these, so they're what the server's deliveries go by.
-  claim if succeeds { saved?.sections == result.sections and saved?.timing == result.timing }
+  claim if succeeds {
+    saved?.sections == result.sections and saved?.timing == result.timing
+  }
 
   rehearsal = access.rehearsal(db, access.viewer(db, user, piece_id, :read), id)
   ShownRehearsal {

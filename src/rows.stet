@@ -66,7 +66,11 @@ pub data Rehearsal {
 
 pub data Recording { id: Text, file: SavedFile }
 
-pub fn Rehearsal.music(self) -> Performance { performance.as_saved(@sections, @timing) }
+pub fn Rehearsal.music(self) -> Performance {
+  claim result.is_played_from(@sections, @timing)
+
+  performance.as_saved(@sections, @timing)
+}
 
 // Says why its timing doesn't fit its score, or gives none if it does.
 pub fn Rehearsal.problem(self) -> Text? {

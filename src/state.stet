@@ -29,6 +29,15 @@ pub type State {
 
 pub State is store.Tables
 
+// Claims may look inside a saved comment, since they never run.
+pub spec fn contents(stored: Private<Comment>) -> Comment? {
+  stored.read(private_rows.read_as(stored.owner))
+}
+
+pub spec fn State.comment(self, piece_id: Str, rehearsal_id: Str, id: Str) -> Comment? {
+  contents(try @comments.row((piece_id, rehearsal_id, id)))
+}
+
 pub fn State.remove_comment(edit self, piece_id: Str, rehearsal_id: Str, id: Str) {
   _ = @ticks.remove_range(:under((piece_id, rehearsal_id, id)))
   @comments.remove((piece_id, rehearsal_id, id))
