@@ -39,6 +39,21 @@ export query list(user: User, db: State, piece_id: Text, rehearsal_id: Text) -> 
     }
   }
 
+  claim if succeeds
+      and db.pieces.row(piece_id) is some(piece)
+      and rehearsal?.music() is some(music) {
+    every comment in result {
+      db.comment(piece_id, rehearsal_id, comment.id) is some(saved)
+        and says_the_same(comment.remark, saved.remark)
+        and comment.version == saved.version(music)
+        and comment.is_received == access.is_for(piece, user.id, music, saved.remark)
+        and comment.is_done
+          == (comment.is_received
+            and db.ticks.row((piece_id, rehearsal_id, comment.id, user.id))?.version
+              == comment.version)
+    }
+  }
+
   // Each comes once, in order of time.
   claim if succeeds {
     every later in 0..result.size {
@@ -52,6 +67,10 @@ export query list(user: User, db: State, piece_id: Text, rehearsal_id: Text) -> 
   viewer = access.viewer(db, user, piece_id, :read)
   book = access.notebook(db, viewer, rehearsal_id)
   book.comments.map(comment => shown(db, viewer, book, comment))
+}
+
+spec fn says_the_same(a: Remark, b: Remark) -> Bool {
+  a.words == b.words and a.at == b.at and a.until == b.until
 }
 
 fn shown(db: State, viewer: Viewer, book: Notebook, comment: OpenComment) -> ShownComment {
@@ -76,6 +95,11 @@ export mutation add(
   rehearsal_id: Text,
   remark: Remark,
 ) -> Text {
+  // A teacher's comment is saved as they gave it, and names just whom they named.
+  claim if succeeds {
+    is_saved_as(db.comment(piece_id, rehearsal_id, result), remark)
+  }
+
   viewer = access.viewer(db, user, piece_id, :comment)
   _ = access.rehearsal(db, viewer, rehearsal_id)
   if db.comments.count_under((piece_id, rehearsal_id)) >= max_comments {
@@ -96,6 +120,8 @@ export mutation update(
   id: Text,
   change: Edit<Remark>,
 ) -> Remark {
+  claim if succeeds { is_saved_as(db.comment(piece_id, rehearsal_id, id), result) }
+
   viewer = access.viewer(db, user, piece_id, :comment)
   saved = access.own_comment(db, viewer, rehearsal_id, id)
   remark = checked(viewer.piece, change.over(with_current_parts(viewer.piece, saved.remark)))
@@ -121,8 +147,19 @@ export mutation delete(
   db.remove_comment(piece_id, rehearsal_id, id)
 }
 
+spec fn is_saved_as(saved: Comment?, remark: Remark) -> Bool {
+  saved is some(comment)
+    and says_the_same(comment.remark, remark)
+    and every part: Text { comment.remark.named.has(part) == remark.named.has(part) }
+}
+
 // Names each part once, in the ensemble's order, and leaves out any that has been removed.
 fn with_current_parts(piece: Piece, remark: Remark) -> Remark {
+  claim says_the_same(result, remark)
+  claim every part: Text {
+    result.named.has(part) == (remark.named.has(part) and piece.part_ids().has(part))
+  }
+
   Remark { ..remark, named: piece.part_ids().filter(part => remark.named.has(part)) }
 }
 

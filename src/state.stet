@@ -124,6 +124,13 @@ pub State is saved_state.Stored {
       tx.keeps_rule("a comment is only written, changed or deleted by its teacher", only_authors)
     proved require kept_authors
 
+    // This has no guard, which would have to look inside the comments as the server runs.
+    if not tx.skips_proof {
+      proved require every key: (Text, Text, Text) {
+        is_fair_revision(before.comment(key.0, key.1, key.2), after.comment(key.0, key.1, key.2))
+      }
+    }
+
     only_own_ticks = ticks.all_changes(before.ticks, (key, _, new_tick) => {
       key.3 == tx.user_id or (new_tick is none and not comments.has((key.0, key.1, key.2)))
     })

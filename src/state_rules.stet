@@ -45,6 +45,16 @@ fn may_change_comment(
     and (after is none or after?.owner == user_id)
 }
 
+// New words or times get a higher revision. It never goes down, so an old tick can't match it
+// later.
+spec fn is_fair_revision(before: Comment?, after: Comment?) -> Bool {
+  (some(was), some(now)) = (before, after) else return true
+  says_the_same = now.remark.words == was.remark.words
+    and now.remark.at == was.remark.at
+    and now.remark.until == was.remark.until
+  now.revision > was.revision or (now.revision == was.revision and says_the_same)
+}
+
 fn has_parents(before: State, after: State) -> Bool {
   State { pieces, rehearsals, comments, ticks, .. } = after
   rehearsals.all_changes(before.rehearsals, (key, _, row) => row is none or pieces.has(key.0))

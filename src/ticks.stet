@@ -15,6 +15,21 @@ export mutation set_done(
   seen: Version,
   is_done: Bool,
 ) {
+  spec own_key = (piece_id, rehearsal_id, comment_id, user.id)
+
+  // Whoever gets a comment can untick it, and can tick it if they saw it as it's saved now.
+  claim succeeds
+    == ((old db).pieces.row(piece_id) is some(piece)
+      and (old db).rehearsals.row((piece_id, rehearsal_id))?.music() is some(music)
+      and (old db).comment(piece_id, rehearsal_id, comment_id) is some(saved)
+      and access.is_for(piece, user.id, music, saved.remark)
+      and (not is_done or seen == saved.version(music)))
+  claim if succeeds {
+    db.ticks.row(own_key)?.version == if is_done { some(seen) } else { none }
+  }
+
+  claim db.ticks.differs_only_at((old db).ticks, own_key)
+
   viewer = access.viewer(db, user, piece_id, :read)
   comment = access.received_comment(db, viewer, rehearsal_id, comment_id)
   key = (piece_id, rehearsal_id, comment_id, user.id)

@@ -71,6 +71,18 @@ test "a comment that's moved to another beat of its bar comes back" {
   })
 }
 
+test "a passage comes back when only its end is edited, even within a bar, or put back again" {
+  play(() => {
+    run = Run()
+    (flo, id) = (run.trio.flo, run.add(Remark { ..remark_at("0:00", "Legato"), until: at("0:03") }))
+    flo.send(run.ticking(flo, 0))
+    run.revise(id, remark => remark.until = at("0:03.5"))
+    expect not is_done(run, flo)
+    run.revise(id, remark => remark.until = at("0:03"))
+    expect not is_done(run, flo)
+  })
+}
+
 test "new timing brings a comment back only if it moves to another bar" {
   play(() => {
     run = Run()
