@@ -182,6 +182,15 @@ pub fn to_do(db: State, viewer: Viewer, book: Notebook) -> Size {
 
 // Players aren't told how the others are getting on.
 pub fn readers(db: State, viewer: Viewer, book: Notebook, comment: OpenComment) -> List<Reader> {
+  spec of_comment = (viewer.piece_id, book.rehearsal_id, comment.id)
+  claim if allows(viewer.piece, viewer.id, :lead) {
+    are_its_readers(
+      result, db, viewer.piece, book.music, of_comment, comment.remark, comment.version,
+    )
+  } else {
+    result.is_empty()
+  }
+
   if not viewer.may(:lead) { return [] }
   viewer.piece.parts()
     .filter(seat => delivery.reaches(book.music, comment.remark, seat.id))

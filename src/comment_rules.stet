@@ -60,3 +60,25 @@ spec fn is_in_order_of_time(comments: [OpenComment]) -> Bool {
     }
   }
 }
+
+// They're just the parts that the comment at `key` reaches. A part has done it just when whoever
+// holds it now has ticked this version.
+pub spec fn are_its_readers(
+  listed: [Reader],
+  db: State,
+  piece: Piece,
+  music: Performance,
+  key: (Text, Text, Text),
+  remark: Remark,
+  version: Version,
+) -> Bool {
+  reached = piece.seats
+    .filter(seat => seat.kind is :player)
+    .filter(seat => delivery.reaches(music, remark, seat.id))
+  listed.size == reached.size and every i, seat in reached {
+    listed[i].part_id == seat.id
+      and listed[i].is_done
+        == (seat.holder_id is some(id)
+          and db.ticks.row((key.0, key.1, key.2, id))?.version == version)
+  }
+}

@@ -54,6 +54,28 @@ export query list(user: User, db: State, piece_id: Text, rehearsal_id: Text) -> 
     }
   }
 
+  // Those who lead see whom each comment reaches and who has ticked it. A player sees none of that.
+  claim if succeeds
+      and db.pieces.row(piece_id) is some(piece)
+      and rehearsal?.music() is some(music) {
+    every comment in result {
+      if not access.allows(piece, user.id, :lead) {
+        comment.readers.is_empty()
+      } else {
+        db.comment(piece_id, rehearsal_id, comment.id) is some(saved)
+          and access.are_its_readers(
+            comment.readers,
+            db,
+            piece,
+            music,
+            (piece_id, rehearsal_id, comment.id),
+            saved.remark,
+            comment.version,
+          )
+      }
+    }
+  }
+
   // Each comes once, in order of time.
   claim if succeeds {
     every later in 0..result.size {
