@@ -177,6 +177,11 @@ fn has_ticked(
 
 // How many of these comments the viewer has yet to tick off.
 pub fn to_do(db: State, viewer: Viewer, book: Notebook) -> Size {
+  claim result == book.comments.count(comment => {
+    own_tick = db.ticks.row((viewer.piece_id, book.rehearsal_id, comment.id, viewer.id))
+    comment.is_received and own_tick?.version != comment.version
+  })
+
   book.comments.count(comment => comment.is_received and not is_done(db, viewer, book, comment))
 }
 
