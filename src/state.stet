@@ -115,6 +115,13 @@ pub State is saved_state.Stored {
     )
     proved require kept_leaders
 
+    stay_put = rehearsals.all_changes(before.rehearsals, ((piece_id, _), was, now) => {
+      is_moved_on_purpose(was, now, before.pieces.get(piece_id), pieces.get(piece_id))
+    })
+
+    kept_put = tx.keeps_rule("editing the score doesn't move a rehearsal's bars", stay_put)
+    proved require kept_put
+
     only_authors = comments.all_changes(before.comments, (key, old_row, new_row) => {
       is_swept_away = new_row is none and not rehearsals.has((key.0, key.1))
       is_swept_away or may_change_comment(tx.user_id, pieces.get(key.0), old_row, new_row)

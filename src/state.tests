@@ -16,7 +16,7 @@ fn tides() -> Piece {
     Seat { id: "flute", kind: :player, name: "Flute", holder_id: "bo" },
     Seat { id: "cello", kind: :player, name: "Cello", email: Email.read("cy@example.com") },
   ]
-  Piece { title: "Tides", composer_id: "ann", seats }
+  Piece { title: "Tides", composer_id: "ann", seats, sections: [Section { name: "A", bars: 6 }] }
 }
 
 fn reading() -> Rehearsal {
@@ -109,6 +109,34 @@ test "only the composer or a teacher changes a rehearsal, and only the composer 
   )
   expect is_allowed("ann", current => current.remove_rehearsal("tides", "monday"))
   expect not is_allowed("tess", current => current.remove_rehearsal("tides", "monday"))
+}
+
+fn revise(edit current: State, sections: List<Section>) {
+  _ = current.pieces.update("tides", piece => piece.sections = sections)
+}
+
+fn edit_monday(edit current: State, make_edit: fn(edit Rehearsal)) {
+  _ = current.rehearsals.update(("tides", "monday"), make_edit)
+}
+
+test "editing the score doesn't move a rehearsal's bars" {
+  longer: List<Section> = [Section { name: "A", bars: 8 }]
+  expect is_allowed("ann", current => revise(edit current, longer))
+  expect is_allowed(
+    "ann",
+    current => edit_monday(edit current, it => it.sections = tides().sections),
+  )
+  expect is_allowed("ann", current => edit_monday(edit current, it => it.timing.end = Elapsed(600)))
+  expect not is_allowed("ann", current => edit_monday(edit current, it => it.sections = longer))
+  expect not is_allowed("ann", current => {
+    revise(edit current, longer)
+    edit_monday(edit current, it => it.sections = longer)
+  })
+
+  expect not is_allowed("ann", current => {
+    revise(edit current, longer)
+    edit_monday(edit current, it => it.timing.end = Elapsed(600))
+  })
 }
 
 test "a rehearsal's timing fits its score" {

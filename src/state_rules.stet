@@ -34,6 +34,20 @@ fn may_change_rehearsal(
   after.pieces.get(piece_id) is some(piece) and piece.is_led_by(user_id)
 }
 
+// A rehearsal's score and timing only change apart from the piece's score, and the only other score
+// that it can get is the piece's.
+fn is_moved_on_purpose(
+  before: Rehearsal?,
+  after: Rehearsal?,
+  old_piece: Piece?,
+  new_piece: Piece?,
+) -> Bool {
+  (some(was), some(now)) = (before, after) else return true
+  if now.sections == was.sections and now.timing == was.timing { return true }
+  old_piece?.sections == new_piece?.sections
+    and (now.sections == was.sections or now.sections == new_piece?.sections)
+}
+
 fn may_change_comment(
   user_id: Str,
   piece: Piece?,
