@@ -5,6 +5,7 @@ import server/two_worlds
 import ./account { joined, signed_in }
 import ./ensemble { offer_to }
 import ./main { play }
+import ./outsiders { Target }
 import ./people { invited }
 import ./recordings { silence, uploading }
 import ./trio { Run, at, let_in, on_day, remark_at }
@@ -15,6 +16,7 @@ import ./sections
 import ./rehearsals { Contents }
 import ../share/timing { Timing }
 import ../share/delivery { Remark }
+import ./reset
 
 // This fails if a user can see or change what's another's, or use what's only for staff. It finds
 // each export by itself.
@@ -38,29 +40,47 @@ test "only staff can tell what a member's email address is" with scenarios {
       () => admin.post_call(Server.people.invite("Ann", "ann@example.com", :member)),
       () => admin.post_call(Server.people.invite("Ann", "amy@example.com", :member)),
     )
+
+    // Offering a place to an address mustn't show whether it has an account.
+    piece = set_up_piece(bo, "bo")
+    part = bo.send(Server.ensemble.add(piece, :player, offer_to("ann", "Oboe")))
+    to_amy = Edit.of(offer_to("ann", "Oboe"), offer_to("amy", "Oboe"))
+    _ = bo.send(Server.ensemble.update(piece, part, to_amy))
+    set_up_rehearsal(bo, piece, "bo")
+    id = bo.send(Server.rehearsals.list(piece))[0].id
+    recording = bo.send(Server.rehearsals.get(piece, id)).recording_id else panic("it has one")
+    address: Text = "/recordings/{piece}/{id}/{recording}"
+    expect bo.get(address).status() == 200 and anonymous().get(address).status() == 401
   })
 }
 
 test "a player who rests can't tell that a comment has been made" with scenarios {
   set_time_limit(10m)
   two_worlds.run(play, worlds => {
-    run = Run()
+    var target = Target(Run())
+    (run, mal) = (copy target.run, joined("mal"))
     _ = run.say("0:20", "Together")
-    adding = Server.comments.add(run.trio.piece, run.id, remark_at("0:01", "Flat"))
-    _ = worlds.secretly(
+    adding = Server.comments.add(run.trio.piece, run.id, target.comment.remark)
+    added = worlds.secretly(
       owner: run.trio.tess,
-      outsiders: [run.trio.pia, joined("mal")],
+      outsiders: [run.trio.pia, mal],
       () => run.trio.tess.post_call(adding),
     )
     expect run.words_for(run.trio.pia) == ["Together"]
+
+    // They've guessed its id, its words and its version.
+    target.comment.id = added.text_at("")
+    expect target.statuses(run.trio.pia) == [200, 404, 403, 403, 403]
+    expect target.statuses(mal) == [404, 404, 404, 404, 404]
+    guess_a_link([run.trio.pia, mal])
   })
 }
 
 test "a player can't tell that another has ticked their shared comment" with scenarios {
   set_time_limit(10m)
   two_worlds.run(play, worlds => {
-    run = Run()
-    _ = run.say("0:10", "Lighter")
+    target = Target(Run(), time: "0:10")
+    run = target.run
     ticking = run.ticking(run.trio.flo, 0)
     _ = worlds.secretly(
       owner: run.trio.flo,
@@ -68,7 +88,34 @@ test "a player can't tell that another has ticked their shared comment" with sce
       () => run.trio.flo.post_call(ticking),
     )
     expect not run.comments_for(run.trio.cy)[0].is_done
+    expect target.statuses(run.trio.cy) == [200, 200, 403, 403, 403]
+    guess_a_link([run.trio.cy])
   })
+}
+
+test "only the composer can tell which address a place is offered to" with scenarios {
+  set_time_limit(10m)
+  two_worlds.run(play, worlds => {
+    target = Target(Run())
+    trio = target.run.trio
+    _ = worlds.secretly_either(
+      owner: trio.ann,
+      outsiders: [trio.tess, trio.flo],
+      () => trio.ann.post_call(Server.ensemble.add(trio.piece, :player, offer_to("oz", "Oboe"))),
+      () => trio.ann.post_call(Server.ensemble.add(trio.piece, :player, offer_to("al", "Oboe"))),
+    )
+    expect target.statuses(trio.flo) == [200, 200, 403, 403, 403]
+    expect target.statuses(trio.tess) == [200, 403, 200, 200, 403]
+    guess_a_link([trio.tess, trio.flo])
+  })
+}
+
+// A newcomer's link shows the test how this call works, so that it can try others.
+fn guess_a_link(outsiders: [TestClient]) {
+  _ = invited("newcomer")
+  for outsider in outsiders {
+    expect outsider.send(Server.reset.set_password("a-guess", "another-password")) fails _
+  }
 }
 
 test "a teacher who's replaced loses the piece, and their comments stay" with scenarios {
@@ -133,17 +180,14 @@ fn set_up_piece(composer: TestClient, name: Str) -> Text {
   _ = composer.send(Server.ensemble.update(piece, part, Edit.of(harp, harp)))
 
   plain = Section { name: "Verse {name}", bars: 8, parts: [part] }
-  ids = [0, 1, 2].map(_ => composer.send(Server.sections.add(piece, plain)))
+  ids = [0, 1, 2, 3].map(_ => composer.send(Server.sections.add(piece, plain)))
   first = Section { ..plain, id: ids[0] }
   _ = composer.send(Server.sections.update(piece, first.id, Edit.of(first, first)))
+  composer.send(Server.sections.remove(piece, Seen.of(Section { ..plain, id: ids[3] })))
+  going_back = Section { ..plain, back_to: first.id, back_through: first.id }
+  last = Section { ..going_back, id: composer.send(Server.sections.add(piece, going_back)) }
+  _ = composer.send(Server.sections.update(piece, last.id, Edit.of(last, last)))
   composer.send(Server.sections.move(piece, ids[2], ids[1]))
-  composer.send(Server.sections.remove(piece, Seen.of(Section { ..plain, id: ids[2] })))
-  _ = composer.send(Server.sections.add(piece, Section {
-    ..plain,
-    back_to: first.id,
-    back_through: first.id,
-  }))
-
   piece
 }
 
@@ -160,7 +204,7 @@ fn set_up_rehearsal(composer: TestClient, piece: Str, name: Str) {
   )
   composer.send(Server.rehearsals.use_current_score(piece, id, Seen.of(sections)))
   composer.send(Server.rehearsals.delete(piece, spare, Seen.of(Contents { details, comments: 0 })))
-  composer.send(uploading(piece, id, silence()))
+  composer.send(uploading(piece, id, silence(samples: 80)))
 
   remark = Remark { ..remark_at("0:01", "Softer, {name}"), until: at("0:05") }
   comment_ids = [0, 1].map(_ => composer.send(Server.comments.add(piece, id, remark)))

@@ -8,9 +8,8 @@ import ./trio { Run, at }
 
 with scenarios
 
-// Thirty seconds of silence, with 8,000 one-byte samples a second.
-pub fn silence() -> List<u8> {
-  samples: u32 = 30 * 8_000
+// There are 8,000 one-byte samples a second, so by default it lasts thirty seconds.
+pub fn silence(samples: u32 = 240_000) -> List<u8> {
   var wave = concat(["RIFF"])
   wave.put_le32(36 + samples)
   wave.extend("WAVEfmt ")
