@@ -40,6 +40,7 @@ Roles belong to a piece, and one person may have several.
 - A first ending is left out the last time through. Going back, as at a D.C., skips repeats and first endings, and then jumps to the next section.
 - A section that the music goes back to can't be removed, or moved after the one that goes back.
 - Times are typed as 1:42 or 1:42.5. A barline belongs to the bar that it starts.
+- A bar's beats share its time equally. A time less than a tenth of a second before a beat may be shown as that beat.
 - A comment with an end is about every bar until just before that, and reaches whoever plays in any of them.
 - A rehearsal is one pass through the music, which may start at any bar. For another take, add another rehearsal.
 - A rehearsal needs a score, and may have any date. It has one recording at most.

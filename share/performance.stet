@@ -36,9 +36,23 @@ pub spec fn Performance.is_played_from(self, sections: [Section], times: Timing)
 
 pub fn Performance.section_of(self, bar: PlayedBar) -> read Section { @sections[bar.section] }
 
-// Which of the bar's beats, from 1, is being played at a time that's within it.
+// Which of the bar's beats, from 1, is being played at a time that's within it. The barlines were
+// rounded up, so each beat's start is rounded down, or a time that's just on it would fall short.
 pub fn Performance.beat_at(self, bar: PlayedBar, time: Int) -> Int {
-  1 + (time - bar.start) * @section_of(bar).beats / (bar.end - bar.start)
+  require bar.section < @sections.size and bar.start <= time < bar.end
+  spec beats = @sections[bar.section].beats
+  spec length = bar.end - bar.start
+  claim 1 <= result <= beats
+
+  // A barline is beat 1. Otherwise, it's the last beat to start before this tenth of a second ends.
+  claim if time == bar.start {
+    result == 1
+  } else {
+    (result - 1) * length < (time + 1 - bar.start) * beats <= result * length
+  }
+
+  if time == bar.start { return 1 }
+  ((time + 1 - bar.start) * @section_of(bar).beats).ceil_div(bar.end - bar.start)
 }
 
 // The bar's pass, if it has more than one to tell apart.
