@@ -13,6 +13,13 @@ pub data Remark { at: Elapsed, until: Elapsed? = none, words: Words, named: List
 // There are no bars for a time that's outside the music.
 pub fn bars_meant(music: Performance, at: Elapsed, until: Elapsed?) -> [PlayedBar] {
   from music
+  spec remark = Remark { at, until, words: "Any" }
+  claim every bar in result { music.timeline.bars.has(bar) and is_about(remark, bar) }
+  claim every bar in music.timeline.bars {
+    if is_about(remark, bar) { result.has(bar) }
+  }
+
+  claim every i in 1..result.size { result[i - 1].end == result[i].start }
 
   music.timeline.bars_during(at.tenths, max(at.tenths + 1, until?.tenths else 0))
 }

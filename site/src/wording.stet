@@ -24,8 +24,19 @@ pub fn bar_range(first: Int, last: Int) -> Text {
 
 // Such as "Bar 5, 2nd time", or just "Bar 1" for one that's played once.
 pub fn bar_and_pass(music: Performance, bar: PlayedBar) -> Text {
+  claim result
+    == if is_repeated(music, bar) {
+      "Bar {bar.place.bar}, {nth_time(bar.place.pass)}"
+    } else {
+      "Bar {bar.place.bar}"
+    }
+
   pass = music.pass_to_mention(bar) else return "Bar {bar.place.bar}"
   "Bar {bar.place.bar}, {nth_time(pass)}"
+}
+
+spec fn is_repeated(music: Performance, bar: PlayedBar) -> Bool {
+  music.timeline.times_played(bar.place.bar) > 1
 }
 
 pub fn clock(tenths: Size) -> Text { elapsed.written(Elapsed(tenths)) }
@@ -42,6 +53,48 @@ pub fn Location.heading(self) -> Text {
 }
 
 pub fn locate(music: Performance, at: Elapsed, until: Elapsed?) -> Location {
+  spec meant = delivery.bars_meant(music, at, until)
+  claim result.is_in_music == not meant.is_empty()
+  claim if meant.is_empty() { result.bars == "No bar" and result.pass == "" }
+
+  // A moment is shown with the number, the pass, the section and the beat of the bar that it's in.
+  claim if until is none and music.timeline.bar_at(at.tenths) is some(bar) {
+    result.bars == "Bar {bar.place.bar}"
+      and result.pass == (if is_repeated(music, bar) { nth_time(bar.place.pass) } else { "" })
+      and result.detail
+        == "{music.sections[bar.section].name}, beat {music.beat_at(bar, at.tenths)}"
+  }
+
+  // A passage is only shown as a range if it's each of those bars once, all on one pass. Any other
+  // is shown by both of its ends. Either way, a bar that's played more than once has its pass.
+  claim if meant.first() is some(first) and meant.last() is some(last) {
+    if every i, bar in meant {
+      bar.place.bar == first.place.bar + i and bar.place.pass == first.place.pass
+    } {
+      result.bars
+          == (if meant.size == 1 {
+            "Bar {first.place.bar}"
+          } else {
+            "Bars {first.place.bar}–{last.place.bar}"
+          })
+        and result.pass
+          == (if any bar in meant { is_repeated(music, bar) } {
+            nth_time(first.place.pass)
+          } else {
+            ""
+          })
+    } else {
+      spec ending = bar_and_pass(music, last).lower_ascii()
+      result.bars == "Bar {first.place.bar}"
+        and result.pass
+          == (if is_repeated(music, first) {
+            "{nth_time(first.place.pass)}, to {ending}"
+          } else {
+            "to {ending}"
+          })
+    }
+  }
+
   bars = delivery.bars_meant(music, at, until)
   (some(first), some(last)) = (bars.first(), bars.last()) else {
     is_early = at.tenths < music.timeline.start()
@@ -74,6 +127,10 @@ pub fn locate(music: Performance, at: Elapsed, until: Elapsed?) -> Location {
 
 // Whether these follow one another on the page, all on the same pass.
 fn is_one_run(bars: [PlayedBar]) -> Bool {
+  claim result == every i, bar in bars {
+    bar.place.bar == bars[0].place.bar + i and bar.place.pass == bars[0].place.pass
+  }
+
   every i in 1..bars.size {
     bars[i].place.bar == bars[i - 1].place.bar + 1 and bars[i].place.pass == bars[0].place.pass
   }
