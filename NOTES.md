@@ -47,6 +47,7 @@ Roles belong to a piece, and one person may have several.
 - The stopwatch is each teacher's own, and isn't saved.
 - The composer only comments if they also hold a teacher's place.
 - An invitation to a piece isn't mailed. It waits on the first screen of whoever has that address.
+- A tick counts again if the timing or the score is put back, so that its comment is on the very bars that were ticked. An edit that's undone still has to be ticked again.
 - Ticks are a person's. Someone who takes over a part gets its old comments unticked, and someone with two parts gets each comment once.
 - A teacher's comments stay when they leave.
 - Two parts can't have the same name.

@@ -117,9 +117,13 @@ pub fn Run.add(self, remark: Remark) -> Text {
 
 pub fn Run.say(self, typed: Str, words: Words) -> Text { @add(remark_at(typed, words)) }
 
+// A comment as Tess sees it.
+pub fn Run.comment(self, id: Str) -> ShownComment {
+  @comments_for(@trio.tess).first_where(it => it.id == id) else panic("no such comment")
+}
+
 pub fn Run.revise(self, id: Str, make_edit: fn(edit Remark)) {
-  was = (@comments_for(@trio.tess).first_where(it => it.id == id)
-    else panic("no such comment")).remark
+  was = @comment(id).remark
   var now = copy was
   make_edit(edit now)
   _ = @trio.tess.send(Server.comments.update(@trio.piece, @id, id, calls.Edit.of(was, now)))

@@ -1,0 +1,228 @@
+// Generated rehearsals of the trio's piece, on the real server and in a plain model of NOTES.md.
+// The model has its bars written out by hand, and shares no arithmetic with the server.
+import calls { Seen }
+import server/scenarios { TestClient, kill, start }
+import ../share/delivery { Remark }
+import ../share/elapsed { Elapsed }
+import ../share/timing { Landmark, Timing }
+import ./comments
+import ./main { play }
+import ./pieces
+import ./rehearsals
+import ./trio { Run }
+import ./ticks
+
+with scenarios
+
+type Player = flo | cy | pia
+
+// These are on and around the barlines where the players change, and past the end.
+table Time | tenths: Size {
+  opening  | 10
+  late     | 79
+  dance    | 80
+  again    | 170
+  lament   | 185
+  later    | 210
+  over     | 300
+}
+
+type Position = Int where 0 <= it <= 2
+
+type Step =
+  | say(at: Time, until: Time?, named: Player?)
+  | reword(Position)
+  | name(Position, Player?)
+  | delete(Position)
+  | tick(Player, Position)
+  | untick(Player, Position)
+  | start_late(Bool)
+  | write_ending(Bool)
+  | use_current_score
+  | crash
+
+type Steps = List<Step> where it.size <= 12
+
+// A tick keeps the words and the bars that were on its player's screen.
+data Note {
+  id: Text,
+  at: Int,
+  until: Int?,
+  named: Player?,
+  words: Text,
+  ticks: Map<Player, (Text, List<Text>)> = Map(),
+}
+
+data Model {
+  notes: List<Note> = [],
+  delay: Int = 0,
+  score_has_ending: Bool = true,
+  rehearsal_has_ending: Bool = true,
+}
+
+// The name of each bar that a note is about, and who plays in it.
+fn Model.bars(self, note: Note) -> List<(Text, List<Player>)> {
+  dance = if @rehearsal_has_ending { "5 6 7 8 5' 6' 7'" } else { "5 6 7 8 5' 6' 7' 8'" }
+  passages: List<(Text, Int, List<Player>)> = [
+    ("1 2 3 4", 20, [:flo]),
+    (dance, 15, [:flo, :cy]),
+    ("9 10", 40, [:cy, :pia]),
+  ]
+  var found = List<(Text, List<Player>)>(), clock = @delay
+  for (names, length, players) in passages {
+    for name in names.words() {
+      if note.at < clock + length and clock < (note.until else note.at + 1) {
+        found.push((name, players))
+      }
+
+      clock += length
+    }
+  }
+
+  found
+}
+
+fn Model.on_screen(self, note: Note) -> (Text, List<Text>) {
+  (note.words, @bars(note).map(bar => bar.0))
+}
+
+fn Model.gets(self, player: Player, note: Note) -> Bool {
+  note.named == player or @bars(note).any(bar => bar.1.has(player))
+}
+
+fn Model.has_done(self, player: Player, note: Note) -> Bool {
+  note.ticks.get(player) == @on_screen(note)
+}
+
+fn client(run: Run, player: Player) -> TestClient {
+  match player {
+    :flo => run.trio.flo
+    :cy => run.trio.cy
+    :pia => run.trio.pia
+  }
+}
+
+fn part(run: Run, player: Player) -> Text {
+  match player {
+    :flo => run.trio.flute
+    :cy => run.trio.cello
+    :pia => run.trio.piano
+  }
+}
+
+fn parts(run: Run, player: Player?) -> List<Text> {
+  if player is some(named) { [part(run, named)] } else { [] }
+}
+
+fn Model.apply(edit self, run: Run, step: Step, words: Text) {
+  match step {
+    :say(at, end, named) => {
+      until = if end is some(time) and time.tenths > at.tenths { some(time.tenths) } else { none }
+      id = run.add(Remark {
+        at: Elapsed(at.tenths),
+        until: until.map(tenths => Elapsed(tenths)),
+        words,
+        named: parts(run, named),
+      })
+
+      @notes.push(Note { id, at: at.tenths, until, named, words })
+    }
+    :reword(i) => if i < @notes.size {
+      run.revise(@notes[i].id, remark => remark.words = words)
+      @notes[i].words = words
+    }
+    :name(i, named) => if i < @notes.size {
+      run.revise(@notes[i].id, remark => remark.named = parts(run, named))
+      @notes[i].named = named
+    }
+    :delete(i) => if i < @notes.size {
+      id = @notes.remove(i).id
+      seen = Seen.of(run.comment(id).remark)
+      run.trio.tess.send(Server.comments.delete(run.trio.piece, run.id, id, seen))
+    }
+    :tick(player, i) => @set_done(run, player, i, is_done: true)
+    :untick(player, i) => @set_done(run, player, i, is_done: false)
+    :start_late(is_late) => {
+      @delay = if is_late { 15 } else { 0 }
+      run.trio.retime(run.id, Timing { start: Landmark { bar: 1, at: Elapsed(@delay) } })
+    }
+    :write_ending(has_ending) => {
+      run.trio.revise(1, section => section.ending_bars = if has_ending { 1 } else { 0 })
+      @score_has_ending = has_ending
+    }
+    :use_current_score => {
+      run.use_current_score()
+      @rehearsal_has_ending = @score_has_ending
+    }
+    :crash => {
+      kill()
+      start([])
+    }
+  }
+}
+
+// They try it whether or not they get the comment.
+fn Model.set_done(edit self, run: Run, player: Player, i: Position, is_done: Bool) {
+  note = copy @notes.get(i) else return
+  version = run.comment(note.id).version
+  call = Server.ticks.set_done(note.id, run.trio.piece, run.id, version, is_done)
+  status = client(run, player).post_call(call).status()
+  expect status == if @gets(player, note) { 200 } else { 404 }
+  if status != 200 { return }
+  if is_done {
+    @notes[i].ticks[player] = @on_screen(note)
+  } else {
+    _ = @notes[i].ticks.swap_remove(player)
+  }
+}
+
+fn Model.check(self, run: Run) {
+  in_order = @notes.sorted_by(note => note.at)
+  for player in Player.all {
+    theirs = in_order.filter(note => @gets(player, note))
+    expect run.comments_for(client(run, player)).map(it => (Text(it.remark.words), it.is_done))
+      == theirs.map(note => (note.words, @has_done(player, note)))
+
+    left = theirs.count(note => not @has_done(player, note))
+    listed = client(run, player).send(Server.rehearsals.list(run.trio.piece))
+    expect (listed[0].comments, listed[0].to_do) == (theirs.size, left)
+    expect client(run, player).send(Server.pieces.list())[0].to_do == left
+  }
+
+  expect run.comments_for(run.trio.tess).map(it => it.readers.map(of => (of.part_id, of.is_done)))
+    == in_order.map(note => {
+      Player.all.filter(it => @gets(it, note)).map(it => (part(run, it), @has_done(it, note)))
+    })
+}
+
+// Most steps need comments and ticks to act on, so every run begins with these.
+const first_steps: List<Step> = [
+  :say(:again, :later, none),
+  :say(:dance, none, :pia),
+  :tick(:flo, 0),
+  :tick(:cy, 0),
+  :tick(:cy, 1),
+]
+
+fn compare(steps: [Step]) {
+  play(() => {
+    run = Run()
+    var model = Model {}
+    for i, step in first_steps + steps {
+      model.apply(run, step, words: "Step {i}")
+      if i + 1 >= first_steps.size { model.check(run) }
+    }
+  })
+}
+
+test "each player's checklist and the teacher's view follow a plain model" (steps: Steps) {
+  set_time_limit(120s)
+  compare(steps)
+}
+
+test "a tick counts again if its comment comes back to the very bars that were ticked" {
+  compare([
+    :write_ending(false), :use_current_score, :write_ending(true), :use_current_score,
+    :start_late(true), :crash, :start_late(false),
+  ])
+}
