@@ -1,5 +1,6 @@
 import calls { Edit, Seen }
 import server/access_test { Customer }
+import server/request_search
 import server/scenarios { TestClient, anonymous }
 import server/two_worlds
 import ./account { joined, signed_in }
@@ -13,6 +14,7 @@ import ../share/score { Section }
 import ./comments
 import ./pieces
 import ./sections
+import ./ticks
 import ./rehearsals { Contents }
 import ../share/timing { Timing }
 import ../share/delivery { Remark }
@@ -28,7 +30,23 @@ test "each route keeps users apart" with scenarios {
   ])
 }
 
-// The test above lets a `:shared` route send anything. This one plays a scene twice, changing only
+// The invariants are only guarded, so this looks for a request that would trip one, or panic. A
+// seed takes over a minute, so it tries one. It can't make the listed routes save anything, since
+// they need an admin, a password, a mailed code or a recording's id.
+test "no request breaks a rule" with scenarios {
+  set_time_limit(10m)
+  request_search.run(play, 0, set_up_users, except: [
+    "POST /_calls/account/join",
+    "POST /_calls/account/sign_in",
+    "POST /_calls/people/set_disabled",
+    "POST /_calls/people/set_role",
+    "POST /_calls/people/withdraw",
+    "POST /_calls/recordings/remove",
+    "POST /_calls/reset/set_password",
+  ])
+}
+
+// The first test lets a `:shared` route send anything. This one plays a scene twice, changing only
 // a secret, and fails if any route then sends an outsider something different.
 test "only staff can tell what a member's email address is" with scenarios {
   set_time_limit(10m)
@@ -51,6 +69,8 @@ test "only staff can tell what a member's email address is" with scenarios {
     recording = bo.send(Server.rehearsals.get(piece, id)).recording_id else panic("it has one")
     address: Text = "/recordings/{piece}/{id}/{recording}"
     expect bo.get(address).status() == 200 and anonymous().get(address).status() == 401
+    expect anonymous().post_call(Server.rehearsals.get(piece, id)).status() == 401
+    expect anonymous().post_call(Server.comments.list(piece, id)).status() == 401
   })
 }
 
@@ -160,6 +180,11 @@ fn set_up_users(name: Str) -> Customer {
   _ = composer.send(Server.ensemble.add(piece, :teacher, offer_to("player-{name}", "Job {name}")))
   set_up_rehearsal(composer, piece, name)
 
+  sketch = composer.send(Server.pieces.add("Sketch for {name}"))
+  drum = composer.send(Server.ensemble.add(sketch, :player, offer_to(name, "Drum {name}")))
+  composer.send(Server.ensemble.leave(sketch, drum))
+  composer.send(Server.pieces.delete(sketch, Seen.of("Sketch for {name}")))
+
   Customer {
     people: [copy composer, copy player],
     // They manage accounts. Another test keeps them out of pieces.
@@ -174,6 +199,11 @@ fn set_up_users(name: Str) -> Customer {
 // calls, since it can't make up a time, an address or a playable section by itself.
 fn set_up_piece(composer: TestClient, name: Str) -> Text {
   piece = composer.send(Server.pieces.add("Song for {name}"))
+  _ = composer.send(Server.pieces.retitle(piece, Edit.of("Song for {name}", "Air for {name}")))
+  _ = composer.send(Server.ensemble.add(piece, :player, offer_to("nobody-{name}", "Tuba {name}")))
+  composer.send(
+    Server.ensemble.remove(piece, Seen.of(composer.send(Server.ensemble.list(piece))[0]))
+  )
   _ = composer.send(Server.ensemble.add(piece, :teacher, offer_to(name, "Coach {name}")))
   harp = offer_to(name, "Harp {name}")
   part = composer.send(Server.ensemble.add(piece, :player, harp))
@@ -205,9 +235,14 @@ fn set_up_rehearsal(composer: TestClient, piece: Str, name: Str) {
   composer.send(Server.rehearsals.use_current_score(piece, id, Seen.of(sections)))
   composer.send(Server.rehearsals.delete(piece, spare, Seen.of(Contents { details, comments: 0 })))
   composer.send(uploading(piece, id, silence(samples: 80)))
+  first_take = composer.send(Server.rehearsals.get(piece, id)).recording_id
+  composer.send(Server.recordings.remove(piece, id, Seen.of(first_take)))
+  composer.send(uploading(piece, id, silence(samples: 80)))
 
-  remark = Remark { ..remark_at("0:01", "Softer, {name}"), until: at("0:05") }
+  remark = Remark { ..remark_at("0:01", "Softer, {name}"), until: at("0:59") }
   comment_ids = [0, 1].map(_ => composer.send(Server.comments.add(piece, id, remark)))
   _ = composer.send(Server.comments.update(piece, id, comment_ids[0], Edit.of(remark, remark)))
   composer.send(Server.comments.delete(piece, id, comment_ids[1], Seen.of(remark)))
+  version = composer.send(Server.comments.list(piece, id))[0].version
+  composer.send(Server.ticks.set_done(comment_ids[0], piece, id, version, true))
 }

@@ -3,6 +3,9 @@ import server/scenarios { TestClient, kill, start }
 import ../share/delivery { Remark }
 import ../share/elapsed { Elapsed }
 import ../share/timing { Landmark, Timing }
+import ./account { joined }
+import ./comments
+import ./example
 import ./main { play }
 import ./pieces
 import ./rehearsals
@@ -136,6 +139,33 @@ test "when two players tick as the teacher edits, nobody has ticked words that t
       })
 
       expect is_done(run, flo) and is_done(run, cy)
+    })
+  })
+}
+
+// The example piece needs only one account, so this is short enough to run in many orders.
+test "a tick that races new words or new timing never covers what they bring" {
+  set_time_limit(120s)
+  is_reworded = each(true, false)
+  play(() => {
+    ann = joined("ann")
+    piece = ann.send(Server.example.add())
+    id = ann.send(Server.rehearsals.list(piece))[0].id
+    seen = copy ann.send(Server.comments.list(piece, id))[2]
+    rewording = calls.Edit.of(seen.remark, Remark { ..seen.remark, words: "Slower" })
+    retiming = calls.Edit.of(Timing {}, Timing { start: Landmark { bar: 1, at: at("0:03") } })
+    simulate(only: [], () => {
+      statuses = tasks.map_index(2, i => if i == 0 {
+        ann.post_call(Server.ticks.set_done(seen.id, piece, id, seen.version, true)).status()
+      } else if is_reworded {
+        ann.post_call(Server.comments.update(piece, id, seen.id, rewording)).status()
+      } else {
+        ann.post_call(Server.rehearsals.retime(piece, id, retiming)).status()
+      })
+
+      now = copy ann.send(Server.comments.list(piece, id))[2]
+      expect statuses[0] is 200 | 400 and statuses[1] == 200
+      expect now.is_received and not now.is_done
     })
   })
 }
