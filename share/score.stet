@@ -111,6 +111,8 @@ pub fn unfold(sections: [Section]) -> Timeline {
     (section, first) = (sections[pass.section], first_bar(sections, pass.section))
     for bar in first..first + pass.bars {
       invariant labels(timeline) == earlier + bars_of(sections, pass)[..bar - first]
+
+      // Without this, the proof needs a much longer search.
       invariant every played in timeline.bars { is_in_its_section(sections, played) }
       invariant keeps_tempo(sections, timeline) and clock == nanoseconds_of(sections, timeline.bars)
 
