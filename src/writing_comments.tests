@@ -108,6 +108,22 @@ test "with the stopwatch running, a comment takes the time of its first letter" 
   })
 }
 
+test "a comment that was begun and erased doesn't give its time to the next" {
+  set_time_limit(120s)
+  play(() => {
+    run = Run()
+    tab = run.trio.tess.open_tab(run.address())
+    tab.click("Start the stopwatch")
+    wait(2_050ms)
+    tab.type("Comment", "F")
+    tab.type("Comment", "")
+    wait(7s)
+    tab.type("Comment", "Lighter")
+    tab.press_in("Comment", "enter")
+    expect run.comments_for(run.trio.cy).map(it => "{it.remark.at}") == ["0:09"]
+  })
+}
+
 test "a click on the map picks the start of that bar" {
   play(() => {
     run = Run()
