@@ -1,0 +1,77 @@
+// Which time a new comment is saved with, whatever the teacher did on the way to it.
+import test_tabs { BrowserTab, css }
+import server/scenarios { wait }
+import ./main { play }
+import ./trio { Run }
+
+with scenarios, test_tabs
+
+// A click at the left of a passage puts the playhead at its first bar.
+table Spot | section: Str | time: Str {
+  opening  | "Opening"    | "0:00"
+  lament   | "Lament"     | "0:18.5"
+}
+
+fn pick(tab: BrowserTab, spot: Spot) {
+  tab.point_at(css(".passage", showing: spot.section), 5.0, 5.0)
+  tab.pointer_down()
+  tab.pointer_up()
+}
+
+// Finishes the comment, and returns the time that it's saved with.
+fn saved_time(run: Run, tab: BrowserTab) -> Text {
+  tab.type("Comment", "Lighter")
+  tab.press_in("Comment", "enter")
+  "{run.comments_for(run.trio.tess)[0].remark.at}"
+}
+
+type Beginning = words | time_then_words | words_then_time | words_then_end
+
+test "a comment has the time that was typed, or else the playhead's as it was begun" {
+  set_time_limit(5m)
+  (beginning, is_erased) = (Beginning.all[each(0..Beginning.all.size)], each(false, true))
+  play(() => {
+    run = Run()
+    tab = run.trio.tess.open_tab(run.address())
+    pick(tab, :opening)
+    if beginning is :time_then_words { tab.type("At", "0:05") }
+    tab.type("Comment", "Flute")
+    if beginning is :words_then_time { tab.type("At", "0:05") }
+    if beginning is :words_then_end { tab.type("Until", "0:07") }
+    if is_erased { tab.type("Comment", "") }
+    pick(tab, :lament)
+    wait(1m)
+    expect saved_time(run, tab) == match beginning {
+      :time_then_words | :words_then_time => "0:05"
+      :words if is_erased => Spot.lament.time
+      :words | :words_then_end => Spot.opening.time
+    }
+  })
+}
+
+test "a comment that's erased and reworded at once keeps its moment, and a later one doesn't" {
+  set_time_limit(5m)
+  (pause, expected) = each((4s, "0:01"), (6s, "0:07"))
+  play(() => {
+    run = Run()
+    tab = run.trio.tess.open_tab(run.address())
+    tab.click("Start the stopwatch")
+    wait(1_050ms)
+    tab.type("Comment", "Flute")
+    tab.type("Comment", "")
+    wait(pause)
+    expect saved_time(run, tab) == expected
+  })
+}
+
+test "picking another bar after erasing a comment starts afresh at once" {
+  play(() => {
+    run = Run()
+    tab = run.trio.tess.open_tab(run.address())
+    pick(tab, :opening)
+    tab.type("Comment", "Flute")
+    tab.type("Comment", "")
+    pick(tab, :lament)
+    expect saved_time(run, tab) == Spot.lament.time
+  })
+}
