@@ -45,6 +45,7 @@ Roles belong to a piece, and one person may have several.
 - A rehearsal is one pass through the music, which may start at any bar. For another take, add another rehearsal.
 - A rehearsal needs a score, and may have any date. It has one recording at most.
 - The stopwatch is each teacher's own, and isn't saved.
+- Unless a time is typed, a comment takes the playhead's at its first letter. If its words are erased and it has no end, that time goes after five seconds, or as soon as another bar is picked.
 - The composer only comments if they also hold a teacher's place.
 - An invitation to a piece isn't mailed. It waits on the first screen of whoever has that address.
 - A tick counts again if the timing or the score is put back, so that its comment is on the very bars that were ticked. An edit that's undone still has to be ticked again.

@@ -18,10 +18,34 @@ import ./wording
 
 pub view NewCommentForm(setting: Setting, head: playhead) {
   var draft = Draft<Remark>.blank()
+  var is_caught = false  // Its time came from the playhead, and wasn't typed.
+  live is_erased = @is_caught and @draft.words.text().is_blank() and @draft.until.text().is_empty()
 
   // The music moves on while a comment is typed, so it takes the time of its first letter.
   fn catch_the_moment() {
-    if @draft.at.text().is_empty() and head.time is some(time) { @draft.at.set(Elapsed(time)) }
+    if @draft.at.text().is_empty() and head.time is some(time) {
+      @draft.at.set(Elapsed(time))
+      @is_caught = true
+    }
+  }
+
+  fn let_the_moment_go() {
+    editing.enter(edit @draft.at, "")
+    @is_caught = false
+  }
+
+  // An erased comment mustn't leave its time for the next, but it may only be being reworded.
+  task give_up_waiting {
+    run while @is_erased
+
+    await sleep(5s)
+    let_the_moment_go()
+  }
+
+  task give_up_at_a_jump {
+    restart on head.jumps
+
+    if @is_erased { let_the_moment_go() }
   }
 
   <form
@@ -45,6 +69,7 @@ pub view NewCommentForm(setting: Setting, head: playhead) {
         autocomplete="off"
         value={edit @draft.at}
         required
+        on.input={@is_caught = false}
       />
       <Field label="Until" placeholder="Optional" autocomplete="off" value={edit @draft.until}/>
     </div>
