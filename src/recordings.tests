@@ -1,5 +1,5 @@
 import test_tabs { css }
-import server/scenarios { anonymous, becomes_true }
+import server/scenarios { anonymous, becomes_true, wait }
 import ../share/timing { Timing }
 import ./account { joined }
 import ./main { play }
@@ -99,5 +99,34 @@ test "a recording's head start moves no comments, and goes with it" {
     expect run.words_for(run.trio.pia) == ["Together"]
     tess.send(Server.recordings.remove(piece, run.id, Seen.of(recording_id(run))))
     expect tess.send(Server.rehearsals.get(piece, run.id)).timing == Timing {}
+  })
+}
+
+test "a stopwatch that a recording replaces doesn't go on timing comments" with test_tabs {
+  set_time_limit(120s)
+  play(() => {
+    run = Run()
+    tab = run.trio.tess.open_tab(run.address())
+    tab.click("Start the stopwatch")
+    wait(2s)
+    run.trio.ann.send(uploading(run.trio.piece, run.id, silence()))
+    wait(18s)
+    tab.type("Comment", "Together")
+    expect tab.count(css("audio")) == 1 and tab.value("At") == ""
+  })
+}
+
+test "the talk in a recording's head start isn't bar 1" with test_tabs {
+  set_time_limit(120s)
+  play(() => {
+    run = Run()
+    run.trio.tess.send(uploading(run.trio.piece, run.id, silence()))
+    run.trio.retime(run.id, Timing { lead_in: at("0:10") })
+    tab = run.trio.tess.open_tab(run.address())
+
+    // A test's browser doesn't play the recording, so this is heard at its very start.
+    tab.fire_event(css("audio"), "timeupdate")
+    tab.type("Comment", "Tune up first")
+    expect tab.count(css(".readout strong")) == 0 and tab.value("At") == ""
   })
 }
