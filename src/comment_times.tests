@@ -1,8 +1,12 @@
 // Which time a new comment is saved with, whatever the teacher did on the way to it.
+import calls { Seen }
 import test_tabs { BrowserTab, css }
 import server/scenarios { wait }
+import ../share/timing { Timing }
 import ./main { play }
-import ./trio { Run }
+import ./recordings { silence, uploading }
+import ./rehearsals
+import ./trio { Run, at }
 
 with scenarios, test_tabs
 
@@ -73,5 +77,50 @@ test "picking another bar after erasing a comment starts afresh at once" {
     tab.type("Comment", "")
     pick(tab, :lament)
     expect saved_time(run, tab) == Spot.lament.time
+  })
+}
+
+// ## Changes from elsewhere
+
+type Change = add_recording | remove_recording | replace_recording | head_start | retime | comment
+
+fn add_recording(run: Run) {
+  run.trio.ann.send(uploading(run.trio.piece, run.id, silence()))
+}
+
+fn remove_recording(run: Run) {
+  id = run.trio.ann.send(Server.rehearsals.get(run.trio.piece, run.id)).recording_id
+  run.trio.ann.send(Server.recordings.remove(run.trio.piece, run.id, Seen.of(id)))
+}
+
+fn make(run: Run, change: Change) {
+  match change {
+    :add_recording => add_recording(run)
+    :remove_recording => remove_recording(run)
+    :replace_recording => {
+      remove_recording(run)
+      add_recording(run)
+    }
+    :head_start => run.trio.retime(run.id, Timing { lead_in: at("0:10") })
+    :retime => run.trio.retime(run.id, Timing { end: at("0:30") })
+    :comment => _ = run.say("0:01", "Breathe")
+  }
+}
+
+test "the playhead's time lasts just as long as the clock that it was read from" {
+  set_time_limit(5m)
+  change = Change.all[each(0..Change.all.size)]
+  play(() => {
+    run = Run()
+    if change is not :add_recording { add_recording(run) }
+    tab = run.trio.tess.open_tab(run.address())
+    pick(tab, :lament)
+    make(run, change)
+    wait(15s)
+    tab.type("Comment", "Together")
+    expect tab.value("At") == if change is :retime | :comment { Spot.lament.time } else { "" }
+
+    pick(tab, :opening)
+    expect tab.texts(css(".readout strong")) == ["Bar 1"]
   })
 }
