@@ -44,7 +44,8 @@ Roles belong to a piece, and one person may have several.
 - A comment with an end is about every bar until just before that, and reaches whoever plays in any of them.
 - A rehearsal is one pass through the music, which may start at any bar. For another take, add another rehearsal.
 - A rehearsal needs a score, and may have any date. It has one recording at most.
-- The stopwatch is each teacher's own, and isn't saved.
+- The stopwatch is each teacher's own, and isn't saved. A recording takes its place.
+- The playhead has no time during a recording's head start. It also loses its time when the recording is added or removed, or its head start changes.
 - Unless a time is typed, a comment takes the playhead's at its first letter. If its words are erased and it has no end, that time goes after five seconds, or as soon as another bar is picked.
 - The composer only comments if they also hold a teacher's place.
 - An invitation to a piece isn't mailed. It waits on the first screen of whoever has that address.

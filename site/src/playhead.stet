@@ -5,7 +5,7 @@ import ./performance_map { percent_at }
 import ./wording
 
 pub helper playhead() {
-  // In tenths of a second. It's none until something has moved it.
+  // In tenths of a second. It's none until something has moved it, and in a recording's head start.
   pub var time: Size? = none
 
   // This counts the times that it has been sent somewhere, so that a clock can follow.
@@ -19,7 +19,7 @@ pub helper playhead() {
     @jumps += 1
   }
 
-  pub fn advance(to: Size) { @time = to }
+  pub fn advance(to: Size?) { @time = to }
 }
 
 // For commenting as they play. It starts from the first note, or from wherever the playhead is.

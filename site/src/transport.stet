@@ -7,14 +7,24 @@ import ../../share/elapsed
 import ../../src/recordings
 import ./playhead { Readout, Stopwatch, playhead }
 import ./setting { Setting }
+import ./wording
 
 const max_bytes = 50_000_000
 
 pub view Transport(setting: Setting, head: playhead) {
+  live clock = setting.recording_id.map(id => (id, setting.lead_in))
+
+  // A time that was read from another clock would stand still, and be given to every new comment.
+  task forget_the_time {
+    restart on @clock
+
+    head.jump(none)
+  }
+
   <div class="row transport screen-only">
     if setting.recording_id is some(id) {
       <Player key={id} setting={setting} id={id} head={head}/>
-      <Readout head={head} music={setting.music} hint="Play it, or pick a point on the map."/>
+      <Readout head={head} music={setting.music} hint={listening_hint(setting.lead_in)}/>
     } else if setting.piece.may_comment {
       <Stopwatch head={head} music={setting.music}/>
       <Readout
@@ -28,6 +38,11 @@ pub view Transport(setting: Setting, head: playhead) {
     if setting.recording_id is none and setting.piece.may_lead { <Upload setting={setting}/> }
   </div>
   <uploads.UploadList group={setting.rehearsal_id}/>
+}
+
+fn listening_hint(lead_in: Size) -> Text {
+  if lead_in == 0 { return "Play it, or pick a point on the map." }
+  "The clock starts {wording.clock(lead_in)} into the recording. Play it, or pick a point on the map."
 }
 
 view Player(setting: Setting, id: Text, head: playhead) {
@@ -47,9 +62,10 @@ view Player(setting: Setting, id: Text, head: playhead) {
     }
   }
 
+  // The head start comes before 0:00, so it has no time.
   fn follow_sound(seconds: F64) {
     tenths = (seconds * 10.0).floor() - F64(setting.lead_in)
-    head.advance(tenths.to_int_clamped(0, elapsed.latest))
+    head.advance(if tenths < 0.0 { none } else { tenths.to_int_clamped(0, elapsed.latest) })
   }
 
   <audio
