@@ -98,6 +98,13 @@ pub fn Trio.hand_over(self, part: Str, person: Str) {
   )
 }
 
+// Has Ann remove a part from the ensemble.
+pub fn Trio.remove(self, part: Str) {
+  seats = @ann.send(Server.ensemble.list(@piece))
+  seen = calls.Seen.of(seats.first_where(seat => seat.id == part) else panic("no such part"))
+  @ann.send(Server.ensemble.remove(@piece, seen))
+}
+
 // ## A rehearsal of it
 
 pub data Run { trio: Trio, id: Text }

@@ -48,6 +48,21 @@ test "a mistaken time is explained, and the words stay" {
   })
 }
 
+test "a comment can still be added when a part that it named has just been removed" {
+  play(() => {
+    run = Run()
+    tab = run.trio.tess.open_tab(run.address())
+    tab.type("At", "0:16")
+    tab.type("Name players, even if they rest", "pia")
+    tab.click("Piano (pia)")
+    tab.type("Comment", "Turn the page here")
+    run.trio.remove(run.trio.piano)
+    expect becomes_true(15s, () => tab.is_visible("Goes to Flute, Cello"))
+    tab.click("Add comment")
+    expect run.words_for(run.trio.flo) == ["Turn the page here"]
+  })
+}
+
 test "a comment is added once, whatever the network does" {
   set_time_limit(120s)
   play(() => {
