@@ -175,6 +175,14 @@ view Naming(parts: List<Part>, edit draft: Draft<Remark>) {
     label: if part.player is some(player) { "{part.name} ({player})" } else { part.name },
   })
 
+  // A part that's removed has no chip left to take off, and the server would refuse it.
+  live still_there = @named.filter(name => parts.any(part => part.id == name))
+  task drop_removed_parts {
+    run while @still_there != @named
+
+    @draft.named.set(@still_there)
+  }
+
   <div class="naming">
     <label for="naming-{@id}">"Name players, even if they rest"</label>
     <combobox.MultiSelect

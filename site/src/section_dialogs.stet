@@ -55,6 +55,16 @@ pub view SectionDialog(piece: ShownPiece, section: Section, on.close) {
 }
 
 view SectionFields(piece: ShownPiece, earlier: List<Section>, edit draft: Draft<Section>) {
+  live ticked = @draft.parts.value() else []
+
+  // A part that's removed has no box left to untick, and the server would refuse it.
+  live still_there = @ticked.filter(id => piece.parts.any(part => part.id == id))
+  task drop_removed_parts {
+    run while @still_there != @ticked
+
+    @draft.parts.set(@still_there)
+  }
+
   <Field label="Name" value={edit @draft.name} required autofocus autocomplete="off"/>
   <div class="fields">
     <Field label="Bars" inputmode="numeric" value={edit @draft.bars} required/>
@@ -91,7 +101,7 @@ view SectionFields(piece: ShownPiece, earlier: List<Section>, edit draft: Draft<
       required
     />
   </div>
-  if not earlier.is_empty() { <RepriseFields earlier={earlier} draft={edit @draft}/> }
+  if not earlier.is_empty() or @draft.back_to.value() is not none { <RepriseFields earlier={earlier} draft={edit @draft}/> }
   <p class="muted">
     "A first ending is the section's last bars, which are left out the last time through. Going back, as at a D.C. or a D.S., skips repeats."
   </p>
@@ -106,6 +116,7 @@ view RepriseFields(earlier: List<Section>, edit draft: Draft<Section>) {
         for section in earlier {
           <option value={section.id}>"Go back to {section.name}"</option>
         }
+        <LostSection earlier={earlier} chosen={@draft.back_to.value()}/>
       </select>
     </label>
     if @draft.back_to.value() is not none {
@@ -114,8 +125,16 @@ view RepriseFields(earlier: List<Section>, edit draft: Draft<Section>) {
         <select value={edit @draft.back_through}>
           <option value="">"This section"</option>
           for section in earlier { <option value={section.id}>{section.name}</option> }
+          <LostSection earlier={earlier} chosen={@draft.back_through.value()}/>
         </select>
       </label>
     }
   </div>
+}
+
+// Dropping a D.C. would change the music, so a choice that has gone is shown until it's replaced.
+view LostSection(earlier: List<Section>, chosen: Text?) {
+  if chosen is some(id) and score.position_of(earlier, id) is none {
+    <option value={id}>"A section that's been moved or removed"</option>
+  }
 }
