@@ -1,6 +1,8 @@
+import calls { Edit }
 import test_tabs { css }
-import server/scenarios
+import server/scenarios { becomes_true }
 import ./account { joined }
+import ./ensemble { SeatDetails, offer_to }
 import ./main { play }
 
 test "a newcomer tries the example as its coach and its cellist" with scenarios, test_tabs {
@@ -28,5 +30,22 @@ test "each of a piece's screens fits a phone, with the parts' names in sight"
     }
 
     expect tab.bounding_box(css(".names")).width > 40.0
+  })
+}
+
+// Every example's flute part has the same id.
+test "an invitation to another example doesn't take the place of the one that's being answered"
+    with scenarios, test_tabs {
+  play(() => {
+    (ann, bo, flo) = (joined("ann"), joined("bo"), joined("flo"))
+    (anns, bos) = (ann.send(Server.example.add()), bo.send(Server.example.add()))
+    inviting = Edit.of(SeatDetails { name: "Flute" }, offer_to("flo", "Flute"))
+    _ = bo.send(Server.ensemble.update(bos, "flute", inviting))
+    tab = flo.open_tab("/")
+    tab.focus("Accept Flute in Harbor Lights (an example)")
+    _ = ann.send(Server.ensemble.update(anns, "flute", inviting))
+    expect becomes_true(15s, () => tab.count(css(".invitation")) == 2)
+    tab.press("enter")
+    expect flo.send(Server.pieces.list()).map(piece => piece.composer) == ["bo"]
   })
 }
