@@ -8,7 +8,7 @@ import ./state { database, State }
 
 pub data Invitation {
   key seat_id: Text,
-  piece_id: Text,
+  key piece_id: Text,
   title: Text,
   composer: Text,
   kind: SeatKind,
