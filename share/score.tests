@@ -30,6 +30,11 @@ test "a repeat can span several sections, and have a first ending" {
   expect heard([plain("A", 1), second, plain("C", 1)]) == "1 2 3 1' 2' 4"
 }
 
+test "a section that's only played again at a D.C. can have a first ending" {
+  trio = Section { ..plain("B", 1), back_to: "A", back_through: "A" }
+  expect heard([Section { ..plain("A", 3), ending_bars: 1 }, trio]) == "1 2 3 4 1' 2'"
+}
+
 test "a bar's length follows its own section's beats and tempo" {
   waltz = Section { ..plain("B", 2), beats: 3, tempo: 60 }
   expect unfold([plain("A", 2), waltz]).bars.map(bar => bar.end) == [20, 40, 70, 100]
