@@ -93,12 +93,13 @@ pub fn sketched(sketches: [Sketch]) -> List<Section> {
       section.back_through = more.map(count => "s{min(position, first + count)}")
     }
 
-    is_gone_through = section.back_to is not none and section.back_through is none
-    if sketch.repeats > 0 or is_gone_through {
-      section.ending_bars = min(sketch.ending_bars, sketch.more_bars)
-    }
-
     sections.push(section)
+  }
+
+  for position, sketch in sketches {
+    if is_heard_again(sections, position) {
+      sections[position].ending_bars = min(sketch.ending_bars, sketch.more_bars)
+    }
   }
 
   sections
@@ -146,6 +147,11 @@ fn sight_read(sections: [Section]) -> List<(Int, Size)> {
   played
 }
 
+fn is_heard_again(sections: [Section], position: Size) -> Bool {
+  bars = sight_read(sections).filter(it => it.1 == position)
+  bars.count(it => it == bars[0]) > 1
+}
+
 pub type Sketches = List<Sketch> where it.size <= 12
 
 test "a score unfolds as a player would read it" (sketches: Sketches) {
@@ -156,6 +162,15 @@ test "a score unfolds as a player would read it" (sketches: Sketches) {
   for i, bar in timeline.bars {
     expect bar.place.pass == model[..i + 1].count(it => it.0 == bar.place.bar)
     expect timeline.times_played(bar.place.bar) == model.count(it => it.0 == bar.place.bar)
+  }
+}
+
+test "a first ending is accepted just where a player comes back to it" (sketches: Sketches) {
+  sections = sketched(sketches)
+  for position, section in sections {
+    var changed = copy sections
+    changed[position] = Section { ..section, bars: 2, ending_bars: 1 }
+    expect (problem(changed) is none) == is_heard_again(sections, position)
   }
 }
 
