@@ -38,6 +38,7 @@ Roles belong to a piece, and one person may have several.
 ## Other rules
 - Bars are numbered as they're written, from 1. A pickup is a section of its own, and counts as bar 1.
 - A first ending is left out the last time through. Going back, as at a D.C., skips repeats and first endings, and then jumps to the next section.
+- A section can only have a first ending while it's played more than once, whether by a repeat or by going back.
 - A section that the music goes back to can't be removed, or moved after the one that goes back.
 - Times are typed as 1:42 or 1:42.5. A barline belongs to the bar that it starts.
 - A bar's beats share its time equally. A time less than a tenth of a second before a beat may be shown as that beat.

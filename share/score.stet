@@ -134,7 +134,14 @@ pub fn problem(sections: [Section]) -> Text? {
     if section_problem(sections, position) is some(reason) { return reason }
   }
 
-  if playing_order(sections).sum(pass => pass.bars) > max_played_bars {
+  order = playing_order(sections)
+  for position, section in sections {
+    if section.ending_bars > 0 and order.count(pass => pass.section == position) == 1 {
+      return "“{section.name}” is only played once, so it can't have a first ending."
+    }
+  }
+
+  if order.sum(pass => pass.bars) > max_played_bars {
     return "With its repeats, a piece can be up to {max_played_bars.with_commas()} bars long."
   }
 
@@ -143,17 +150,12 @@ pub fn problem(sections: [Section]) -> Text? {
 
 fn section_problem(sections: [Section], position: Size) -> Text? {
   section = sections[position]
-  again = reprise(sections, position)
-  if section.back_to is not none and again is none {
+  if section.back_to is not none and reprise(sections, position) is none {
     return "The sections that “{section.name}” goes back to have to be there, in order, before it."
   }
 
   if section.ending_bars >= section.bars {
     return "The first ending of “{section.name}” has to be shorter than the section."
-  }
-
-  if section.ending_bars > 0 and section.repeats == 0 and again?.1 != position {
-    return "“{section.name}” is only played once, so it can't have a first ending."
   }
 
   none
