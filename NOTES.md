@@ -3,8 +3,13 @@
 ## Open questions
 - **Should naming a player narrow a comment to them?** The brief only says that naming reaches a player who rests. So naming adds people, and everyone who plays there still gets the comment.
 - **What if the score changes after a rehearsal?** A revision shouldn't move old comments, but a corrected slip should. So a rehearsal keeps the score as it was, until the composer or a teacher chooses to use the current one.
-- **What if a comment's time is outside the music?** Students often play slower than the written tempo, and a refusal would lose a thought in the middle of a run-through. So the comment is kept and flagged, and reaches only the players it names until its time or the rehearsal's timing is corrected.
+- **What if a comment's time is outside the music?** Students often play slower than the written tempo, and a refusal would lose a thought in the middle of a run-through. So the comment is kept and flagged, and reaches only the players it names until its time or the rehearsal's timing is corrected. A passage that's only partly outside is shown with the bars that it has, and isn't flagged.
 - **Who is a teacher?** Whoever the composer invites as one, piece by piece. Nobody checks that they teach at the school.
+- **Should a pickup be bar 0?** Printed parts usually don't number it. Here it's a section of its own and counts as bar 1, so every later bar is one higher than in such a part.
+- **Does the score need more kinds of repeat?** A first ending that's entered as a section of its own, as when the players change there, is played again at a later D.C. And a part plays in a section on every pass or on none, so someone who rests the first time still gets that pass's comments.
+- **Should an account have a quota?** Anyone can join, and only recordings have one. Each rehearsal copies its score, so the largest piece's 200 took 80 MB of memory in a second, and one account may have 200 such pieces. One account can also put 12,000 invitations on someone's first screen. Until that's decided, a public site should turn off joining in share/joining.stet.
+- **Should the composer be able to delete a comment?** Only its teacher can. So once they've left, a wrong or unkind one only goes with its whole rehearsal.
+- **Should the stopwatch survive a reload?** It stops and loses its time, as it does on another screen. The teacher then has to pick the bar on the map to go on.
 
 ## Rules that always hold
 ### Who may see and do what
@@ -36,7 +41,7 @@ Roles belong to a piece, and one person may have several.
 - A tick only covers the words and bars that were on the player's screen. If a comment's words or times are edited, or any of its bars change, even in the middle of a passage, it's theirs to do again.
 
 ## Other rules
-- Bars are numbered as they're written, from 1. A pickup is a section of its own, and counts as bar 1.
+- Bars are numbered as they're written, from 1.
 - A first ending is left out the last time through. Going back, as at a D.C., skips repeats and first endings, and then jumps to the next section.
 - A section can only have a first ending while it's played more than once, whether by a repeat or by going back.
 - A section that the music goes back to can't be removed, or moved after the one that goes back.
@@ -53,5 +58,6 @@ Roles belong to a piece, and one person may have several.
 - A tick counts again if the timing or the score is put back, so that its comment is on the very bars that were ticked. An edit that's undone still has to be ticked again.
 - Ticks are a person's. Someone who takes over a part gets its old comments unticked, and someone with two parts gets each comment once.
 - A teacher's comments stay when they leave.
+- A part that's removed also leaves any comment or section that's being written.
 - Two parts can't have the same name.
 - Someone with 200 pieces can't start another. A piece may have 60 parts and teachers, 100 sections, 4,000 bars as played and 200 rehearsals. A rehearsal may have 500 comments, 100 landmarks within ten hours, and a 50 MB recording.
