@@ -19,19 +19,19 @@ These hold for every input, on calls that return. They take on trust that Stet's
 
 | Bars and times | Where |
 |-|-|
-| A score unfolds into just the bars that its repeats, first endings and D.C.s call for, in order. Each has its printed number and section, its pass is how often it has been heard, and its times follow from the beats and tempos so far | share/score.stet, share/score_rules.stet |
-| A timing that's accepted keeps the bars, passes and sections from its starting bar on, and puts the start, each landmark and the end just at their times. A rehearsal's bars come from its own saved score and timing | share/timing.stet, share/performance.stet, src/rows.stet |
+| A score unfolds into just the bars that its repeats, first endings and D.C.s call for, in order. Each has its printed number and section, its pass is how often it has been heard, and its written times follow from the beats and tempos so far | share/score.stet, share/score_rules.stet |
+| A timing that's accepted keeps the bars, passes and sections from its starting bar on, and puts the start, each landmark and the end just at their times. A rehearsal's bars come from its own saved score and timing. The times of its other barlines are only tested | share/timing.stet, share/performance.stet, src/rows.stet |
 | Converting a bar and pass to its starting time and back gives the same bar and pass, however it was retimed. Every bar that's played has a starting time, and every moment of the music has just one bar | share/timeline.stet |
-| A time of up to ten weeks reads back just as it was written | share/elapsed.stet |
+| A time of up to 100,000 minutes reads back just as it was written | share/elapsed.stet |
 | The words for a moment give its bar's number, section and beat, and its pass if it has several. A passage is only called a range of bars if it's each of them once, on one pass. Any other is named by both ends | site/src/wording.stet, share/performance.stet |
-| No mutation changes a piece's score together with a rehearsal's score or timing, or gives a rehearsal any new score but its piece's | src/state.stet |
+| No mutation that edits a piece's score moves a rehearsal's bars. The only new score that a rehearsal can get is its piece's | src/state.stet |
 
 | Comments and ticks | Where |
 |-|-|
 | A comment reaches the parts that it names or that play in its bars, and no others | share/delivery.stet |
 | A new comment is saved with the words, the times and the names that were given. The list that a player is sent has every saved comment that reaches a part of theirs, once, in performance order, and no others. The composer and the teachers are sent them all | src/comments.stet, share/delivery.stet |
-| Only one function can look inside a saved comment, and it opens one for just those people | src/comment_access.stet, src/main.stet |
-| A player's tick is accepted just when they get the comment and saw its present version. It's listed as done just when their own tick is of that version | src/ticks.stet, src/comments.stet |
+| Only one function can look inside a saved comment, and it opens one for just those people. It relies on its caller to pass the comment's own piece and rehearsal, which is proved of the list and of ticking | src/comment_access.stet, src/main.stet |
+| A comment's version stands for its words, times and bars. A player's tick is accepted just when they get the comment and their page sends its present version. It's listed as done just when their own tick is of that version | src/ticks.stet, src/comments.stet |
 | Every mutation that changes a comment's words or times gives it a version that it has never had. The version also changes with any of its bars, unless two lists of a passage's turns have the same fingerprint | src/state.stet, src/rows.stet, share/route.stet |
 | No mutation makes or removes someone else's tick, except with its comment | src/state.stet |
 | The composer and the teachers are sent each part that a comment reaches, and whether its present player has ticked this version. A player is sent none of that, and another's tick makes no difference to their comments or to a rehearsal's counts | src/comments.stet, src/privacy.stet |
@@ -41,7 +41,7 @@ These hold for every input, on calls that return. They take on trust that Stet's
 | Someone is let at a piece just when their role allows what's asked: to read, to compose, to lead rehearsals or to comment | src/access.stet |
 | A stranger who asks for a piece, its ensemble, its rehearsals or its comments gets the same refusal as if it didn't exist, and it isn't among their pieces. The ensemble's list has addresses only for the composer | src/privacy.stet, src/pieces.stet, src/ensemble.stet |
 | An invitation can be answered by the account with its address, and by no other | src/invitations.stet |
-| No mutation lets anyone but the composer change a piece, apart from taking or declining an offered place or leaving their own. None puts someone else in a place | src/state.stet |
+| No mutation lets anyone but the composer change a piece, apart from taking or declining an offered place or leaving their own. None puts someone else in a place. This doesn't say whom a place was offered to, so a new way to answer would need the rule above too | src/state.stet |
 | No mutation lets anyone but the composer or a teacher change a rehearsal, or anyone but its teacher write, change or delete a comment, unless the composer deletes its rehearsal | src/state.stet |
 
 A rule that says "no mutation" or "every mutation" also covers those that are added later. The rest are about the functions and exports that are there now.
@@ -50,11 +50,13 @@ A rule that says "no mutation" or "every mutation" also covers those that are ad
 A score can be played, a rehearsal's timing fits its score, no row outlives the one that it belongs to, and only staff set someone else's name. A change that would break one of these is refused.
 
 ## What's only tested
-- That a sensible score or timing is accepted, and where the bars between two landmarks fall. Generated scores are also compared with a model that reads them as a player would (share/score.tests).
+- That a sensible score or timing is accepted. Generated scores are also compared with a model that reads them as a player would (share/score.tests).
+- When a rehearsal's bars begin, apart from its start and its landmarks. That includes keeping to the written tempos when it has no landmarks, or after the last (share/timing.tests).
 - That different turns have different fingerprints, which are SHA-256 hashes (src/rows.tests).
 - That the other mutations work for those who may use them, and save what was asked. Each kind of person tries the calls on a piece in src/outsiders.tests, and src/model.tests compares generated rehearsals, and their counts, with a plain model.
 - That a refused mutation, a recording or a count gives nothing else away to a stranger, a resting player or another player (src/access.tests). Nothing checks how long a reply takes. An id shows when its row was made.
 - Ordinals such as "2nd", the sections named for a passage, and that the page hands the proved wording the right music and times and draws its answer.
+- Which time a new comment takes from the stopwatch, the recording or the map (src/comment_times.tests).
 - Everything else on the page, including lost replies, stale screens and people acting at once. A recording's playback was only tried by hand, in Chromium.
 - The largest piece and rehearsal, on the built server (test/largest.py).
 

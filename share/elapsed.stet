@@ -38,7 +38,7 @@ pub fn parse(text: Str) -> Elapsed? {
   Elapsed(minutes * 600 + rest)
 }
 
-// Any time that can be typed leaves room to do sums with it. This one is over ten weeks.
+// Any time that can be typed leaves room to do sums with it. This one is 100,000 minutes.
 pub const latest = 60_000_000
 
 fn tenths_of(tens: u8, ones: u8, tenth: u8) -> Int? {
