@@ -20,7 +20,7 @@ These hold for every input, on calls that return. They take on trust that Stet's
 | Bars and times | Where |
 |-|-|
 | A score unfolds into just the bars that its repeats, first endings and D.C.s call for, in order. Each has its printed number and section, its pass is how often it has been heard, and its written times follow from the beats and tempos so far | share/score.stet, share/score_rules.stet |
-| A timing that's accepted keeps the bars, passes and sections from its starting bar on, and puts the start, each landmark and the end just at their times. A rehearsal's bars come from its own saved score and timing. The times of its other barlines are only tested | share/timing.stet, share/performance.stet, src/rows.stet |
+| A timing that's accepted keeps the bars, passes and sections from its starting bar on, and puts the start, each landmark and the end just at their times. The times of the other bars are only tested. A rehearsal's bars come from its own saved score and timing | share/timing.stet, share/performance.stet, src/rows.stet |
 | Converting a bar and pass to its starting time and back gives the same bar and pass, however it was retimed. Every bar that's played has a starting time, and every moment of the music has just one bar | share/timeline.stet |
 | A time of up to 100,000 minutes reads back just as it was written | share/elapsed.stet |
 | The words for a moment give its bar's number, section and beat, and its pass if it has several. A passage is only called a range of bars if it's each of them once, on one pass. Any other is named by both ends | site/src/wording.stet, share/performance.stet |
@@ -41,7 +41,7 @@ These hold for every input, on calls that return. They take on trust that Stet's
 | Someone is let at a piece just when their role allows what's asked: to read, to compose, to lead rehearsals or to comment | src/access.stet |
 | A stranger who asks for a piece, its ensemble, its rehearsals or its comments gets the same refusal as if it didn't exist, and it isn't among their pieces. The ensemble's list has addresses only for the composer | src/privacy.stet, src/pieces.stet, src/ensemble.stet |
 | An invitation can be answered by the account with its address, and by no other | src/invitations.stet |
-| No mutation lets anyone but the composer change a piece, apart from taking or declining an offered place or leaving their own. None puts someone else in a place. This doesn't say whom a place was offered to, so a new way to answer would need the rule above too | src/state.stet |
+| No mutation lets anyone but the composer change a piece, apart from taking or declining an offered place or leaving their own. None puts someone else in a place. That the place was offered to them is only proved of today's way to answer | src/state.stet |
 | No mutation lets anyone but the composer or a teacher change a rehearsal, or anyone but its teacher write, change or delete a comment, unless the composer deletes its rehearsal | src/state.stet |
 
 A rule that says "no mutation" or "every mutation" also covers those that are added later. The rest are about the functions and exports that are there now.
