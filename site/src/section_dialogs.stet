@@ -101,7 +101,9 @@ view SectionFields(piece: ShownPiece, earlier: List<Section>, edit draft: Draft<
       required
     />
   </div>
-  if not earlier.is_empty() or @draft.back_to.value() is not none { <RepriseFields earlier={earlier} draft={edit @draft}/> }
+  if not earlier.is_empty() or @draft.back_to.value() is not none {
+    <RepriseFields earlier={earlier} draft={edit @draft}/>
+  }
   <p class="muted">
     "A first ending is the section's last bars, which are left out the last time through. Going back, as at a D.C. or a D.S., skips repeats."
   </p>
