@@ -12,7 +12,11 @@ To start it, with Node 22.15 or later:
     stet test           # checks the code and runs its tests
     stet prove          # proves its claims
 
-Create an account with the code that it prints in place of a mail, and press "Try an example". [NOTES.md](NOTES.md) has the rules, and the questions that the brief left open.
+Create an account with the code that it prints in place of a mail, and press "Try an example". [NOTES.md](NOTES.md) has the rules.
+
+It has two limits that are there to stay.
+- **Repeats, first endings and D.C.s are the only kinds of repeat.** A first ending that's entered as a section of its own is played again at a later D.C. A part plays in a section on every pass or on none, so someone who rests the first time still gets that pass's comments.
+- **Accounts have no quotas,** apart from recordings and the counts in NOTES.md. Each rehearsal copies its score, so the largest piece's 200 take 80 MB of memory, and one account may have 200 such pieces. One account can also put 12,000 invitations on someone's first screen.
 
 ## What's proved
 These hold for every input, on calls that return. They take on trust that Stet's store works as it says, and that sign-in finds the right person and address.
@@ -73,6 +77,8 @@ The page uses Stet's look, dialogs, menus, tabs, toasts, tooltips, MultiSelect, 
 Anyone can join, with a code that's mailed to their address, unless share/joining.stet says otherwise. The site's staff invite and disable accounts, and admins give those roles and can demote or disable each other. Neither can see into a piece. Recordings may take 2 GB for each person and 50 GB in all, which src/state.stet sets.
 
 ## Putting it online
+A public site should turn off joining, in share/joining.stet, since there are no quotas to stop a stranger from filling the server.
+
 Stet's pages are experimental. After a change to the saved types, run `stet accept` and commit saved/.
 
 For a hosting service, run `stet release --verify --target x86_64-linux-gnu` and then `stet deploy docker`, which adds a Dockerfile and out/backup. Ship everything in out/, and give it these settings. `stet doc DEPLOY BACKUPS` has the rest.
