@@ -1,4 +1,4 @@
-import test_tabs { css }
+import test_tabs { css, role }
 import server/scenarios { anonymous, becomes_true, wait }
 import ../share/timing { Timing }
 import ./account { joined }
@@ -128,5 +128,21 @@ test "the talk in a recording's head start isn't bar 1" with test_tabs {
     tab.fire_event(css("audio"), "timeupdate")
     tab.type("Comment", "Tune up first")
     expect tab.count(css(".readout strong")) == 0 and tab.value("At") == ""
+  })
+}
+
+test "a teacher removes the recording that they've just added, the first time" with test_tabs {
+  set_time_limit(120s)
+  play(() => {
+    run = Run()
+    tab = run.trio.tess.open_tab(run.address())
+    wait(5s)
+    tab.add_file("take.wav", "audio/wav", silence())
+    tab.drop_files(css(".drop-zone"), ["take.wav"])
+    wait(10s)
+    tab.click("More for this rehearsal")
+    tab.click("Remove the recording")
+    tab.click("Remove")
+    expect tab.texts(role(:alert)).is_empty() and recording_id(run) is none
   })
 }
