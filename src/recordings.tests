@@ -1,7 +1,8 @@
-import test_tabs { css, role }
+import test_tabs { BrowserTab, css, role }
 import server/scenarios { anonymous, becomes_true, wait }
 import ../share/timing { Timing }
 import ./account { joined }
+import ./ensemble { offer_to }
 import ./main { play }
 import ./rehearsals
 import ./trio { Run, at }
@@ -131,18 +132,99 @@ test "the talk in a recording's head start isn't bar 1" with test_tabs {
   })
 }
 
+// ## Whose change it was
+
+fn drop_a_take(tab: BrowserTab) {
+  tab.add_file("take.wav", "audio/wav", silence(samples: 800))
+  tab.drop_files(css(".drop-zone"), ["take.wav"])
+}
+
+fn ask_to_remove(tab: BrowserTab) {
+  tab.click("More for this rehearsal")
+  tab.click("Remove the recording")
+}
+
 test "a teacher removes the recording that they've just added, the first time" with test_tabs {
   set_time_limit(120s)
   play(() => {
     run = Run()
     tab = run.trio.tess.open_tab(run.address())
     wait(5s)
-    tab.add_file("take.wav", "audio/wav", silence())
-    tab.drop_files(css(".drop-zone"), ["take.wav"])
+    drop_a_take(tab)
     wait(10s)
-    tab.click("More for this rehearsal")
-    tab.click("Remove the recording")
+    ask_to_remove(tab)
     tab.click("Remove")
     expect tab.texts(role(:alert)).is_empty() and recording_id(run) is none
+  })
+}
+
+// Ann puts a take of her own in place of any that's there.
+fn swap_the_take(run: Run) {
+  (piece, ann) = (run.trio.piece, run.trio.ann)
+  if recording_id(run) is some(id) {
+    ann.send(Server.recordings.remove(piece, run.id, Seen.of(some(id))))
+  }
+
+  ann.send(uploading(piece, run.id, silence(samples: 800)))
+}
+
+type History = own | own_then_swapped | swapped_while_asking | theirs
+
+test "removing a recording is stopped just when someone else has put it there" with test_tabs {
+  set_time_limit(5m)
+  histories = [each(History.all), each(History.own, History.theirs)]
+  play(() => {
+    run = Run()
+    tab = run.trio.tess.open_tab(run.address())
+    for history in histories {
+      wait(5s)
+      if history is :theirs { swap_the_take(run) } else { drop_a_take(tab) }
+      wait(5s)
+      if history is :own_then_swapped { swap_the_take(run) }
+      wait(5s)
+      ask_to_remove(tab)
+      if history is :swapped_while_asking { swap_the_take(run) }
+      wait(5s)
+      tab.click("Remove")
+      if history is not :own {
+        expect tab.has_text(role(:alert), "has changed") and recording_id(run) is not none
+        wait(1s)
+        ask_to_remove(tab)
+        tab.click("Remove")
+      }
+
+      expect tab.texts(role(:alert)).is_empty() and recording_id(run) is none
+    }
+  })
+}
+
+test "the composer's own changes don't stop them from deleting the rehearsal" with test_tabs {
+  set_time_limit(5m)
+  change = each("recording", "comment", "title")
+  play(() => {
+    run = Run()
+    _ = run.trio.ann.send(Server.ensemble.add(run.trio.piece, :teacher, offer_to("ann", "Maestro")))
+    tab = run.trio.ann.open_tab(run.address())
+    wait(5s)
+    match change {
+      "recording" => drop_a_take(tab)
+      "comment" => {
+        tab.type("At", "0:01")
+        tab.type("Comment", "Breathe")
+        tab.click("Add comment")
+      }
+      else => {
+        tab.click("More for this rehearsal")
+        tab.click("Change the title or date")
+        tab.type("Title", "Dress")
+        tab.click("Save")
+      }
+    }
+
+    wait(10s)
+    tab.click("More for this rehearsal")
+    tab.click("Delete the rehearsal")
+    tab.click("Delete")
+    expect tab.is_visible("No rehearsals yet")
   })
 }
