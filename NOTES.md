@@ -45,6 +45,7 @@ Roles belong to a piece, and one person may have several.
 - A comment that's outside the music is kept and flagged, and reaches only the players it names. A passage that's only partly outside is shown with the bars that it has, and isn't flagged.
 - A rehearsal is one pass through the music, which may start at any bar. For another take, add another rehearsal.
 - A rehearsal needs a score, and may have any date. It has one recording at most.
+- Removing a recording is stopped once if someone else put it there while the screen was open.
 - A stopwatch belongs to one person and one rehearsal, in one browser. While they reload or look elsewhere, a running one goes on counting and a paused one keeps its time.
 - Reset clears a stopwatch, and so does adding a recording, which takes its place. One that has passed ten hours is cleared when its teacher comes back.
 - The playhead has no time during a recording's head start. It also loses its time when the recording is added or removed, or its head start changes.

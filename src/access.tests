@@ -234,10 +234,10 @@ fn set_up_rehearsal(composer: TestClient, piece: Str, name: Str) {
   )
   composer.send(Server.rehearsals.use_current_score(piece, id, Seen.of(sections)))
   composer.send(Server.rehearsals.delete(piece, spare, Seen.of(Contents { details, comments: 0 })))
-  composer.send(uploading(piece, id, silence(samples: 80)))
+  _ = composer.send(uploading(piece, id, silence(samples: 80)))
   first_take = composer.send(Server.rehearsals.get(piece, id)).recording_id
   composer.send(Server.recordings.remove(piece, id, Seen.of(first_take)))
-  composer.send(uploading(piece, id, silence(samples: 80)))
+  _ = composer.send(uploading(piece, id, silence(samples: 80)))
 
   remark = Remark { ..remark_at("0:01", "Softer, {name}"), until: at("0:59") }
   comment_ids = [0, 1].map(_ => composer.send(Server.comments.add(piece, id, remark)))

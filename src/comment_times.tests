@@ -85,7 +85,7 @@ test "picking another bar after erasing a comment starts afresh at once" {
 type Change = add_recording | remove_recording | replace_recording | head_start | retime | comment
 
 fn add_recording(run: Run) {
-  run.trio.ann.send(uploading(run.trio.piece, run.id, silence()))
+  _ = run.trio.ann.send(uploading(run.trio.piece, run.id, silence()))
 }
 
 fn remove_recording(run: Run) {

@@ -31,7 +31,7 @@ pub data Target {
 // Tess adds a recording and a comment, which is on the flute's opening unless a time is given.
 pub fn Target.new(run: Run, time: Str = "0:01") -> Target {
   (piece, ann, tess) = (run.trio.piece, run.trio.ann, run.trio.tess)
-  tess.send(uploading(piece, run.id, silence(samples: 80)))
+  _ = tess.send(uploading(piece, run.id, silence(samples: 80)))
   _ = run.say(time, "Sing")
   rehearsal = ann.send(Server.rehearsals.get(piece, run.id))
   Target {

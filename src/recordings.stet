@@ -11,7 +11,7 @@ import ./state { database, State }
 data NewRecording { piece_id: Text, rehearsal_id: Text, file: Upload<50_000_000> }
 
 NewRecording is backend_uploads.Change {
-  fn save(self, user: User, edit db: State, edit tx: Tx, file: SavedFile) {
+  fn save(self, user: User, edit db: State, edit tx: Tx, file: SavedFile) -> Text {
     var rehearsal = access.rehearsal(db, access.viewer(db, user, @piece_id, :lead), @rehearsal_id)
     if not file.is_recording() {
       fail calls.invalid("Choose a recording, such as an MP3 or an M4A.")
@@ -21,17 +21,20 @@ NewRecording is backend_uploads.Change {
       fail calls.invalid("This rehearsal already has a recording.")
     }
 
-    rehearsal.recording = Recording { id: tx.new_id(), file }
+    id = tx.new_id()
+    rehearsal.recording = Recording { id, file }
     db.rehearsals.put((@piece_id, @rehearsal_id), rehearsal)
+    id
   }
 }
 
+// Returns the new recording's id.
 export mutation add(
   _user: User,
   piece_id: Text,
   rehearsal_id: Text,
   file: Upload<50_000_000>,
-) -> After<NewRecording, ()> {
+) -> After<NewRecording, Text> {
   run in background
 
   After(NewRecording { piece_id, rehearsal_id, file })

@@ -21,7 +21,7 @@ pub fn silence(samples: u32 = 240_000) -> List<u8> {
   wave
 }
 
-pub fn uploading(piece_id: Str, rehearsal_id: Str, bytes: [u8]) -> calls.ExportCall<()> {
+pub fn uploading(piece_id: Str, rehearsal_id: Str, bytes: [u8]) -> calls.ExportCall<Text> {
   file: Upload<50_000_000> = Upload {
     client_file_name: "take.wav",
     client_content_type: "audio/wav",
@@ -39,7 +39,7 @@ test "only those in the piece can hear a recording, and only while it's there" {
   play(() => {
     run = Run()
     (piece, tess, flo) = (run.trio.piece, run.trio.tess, run.trio.flo)
-    tess.send(uploading(piece, run.id, silence()))
+    _ = tess.send(uploading(piece, run.id, silence()))
     id = recording_id(run) else panic("it has just been added")
     address: Text = "/recordings/{piece}/{run.id}/{id}"
     expect flo.get(address).status() == 200
@@ -60,7 +60,7 @@ test "an upload is refused from a player, if it isn't sound, or over another" {
     expect tess.send(uploading(piece, run.id, "<html>".bytes)) fails e
       and e.message.contains("Choose a recording")
     expect recording_id(run) is none
-    tess.send(uploading(piece, run.id, silence()))
+    _ = tess.send(uploading(piece, run.id, silence()))
     expect run.trio.ann.send(uploading(piece, run.id, silence())) fails e
       and e.message.contains("already has")
   })
@@ -95,7 +95,7 @@ test "a recording's head start moves no comments, and goes with it" {
   play(() => {
     run = Run()
     (piece, tess, _) = (run.trio.piece, run.trio.tess, run.say("0:20", "Together"))
-    tess.send(uploading(piece, run.id, silence()))
+    _ = tess.send(uploading(piece, run.id, silence()))
     run.trio.retime(run.id, Timing { lead_in: at("0:10") })
     expect run.words_for(run.trio.pia) == ["Together"]
     tess.send(Server.recordings.remove(piece, run.id, Seen.of(recording_id(run))))
@@ -110,7 +110,7 @@ test "a stopwatch that a recording replaces doesn't go on timing comments" with 
     tab = run.trio.tess.open_tab(run.address())
     tab.click("Start the stopwatch")
     wait(2s)
-    run.trio.ann.send(uploading(run.trio.piece, run.id, silence()))
+    _ = run.trio.ann.send(uploading(run.trio.piece, run.id, silence()))
     wait(18s)
     tab.type("Comment", "Together")
     expect tab.count(css("audio")) == 1 and tab.value("At") == ""
@@ -121,7 +121,7 @@ test "the talk in a recording's head start isn't bar 1" with test_tabs {
   set_time_limit(120s)
   play(() => {
     run = Run()
-    run.trio.tess.send(uploading(run.trio.piece, run.id, silence()))
+    _ = run.trio.tess.send(uploading(run.trio.piece, run.id, silence()))
     run.trio.retime(run.id, Timing { lead_in: at("0:10") })
     tab = run.trio.tess.open_tab(run.address())
 
@@ -165,7 +165,7 @@ fn swap_the_take(run: Run) {
     ann.send(Server.recordings.remove(piece, run.id, Seen.of(some(id))))
   }
 
-  ann.send(uploading(piece, run.id, silence(samples: 800)))
+  _ = ann.send(uploading(piece, run.id, silence(samples: 800)))
 }
 
 type History = own | own_then_swapped | swapped_while_asking | theirs

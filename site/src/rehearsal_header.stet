@@ -12,6 +12,7 @@ import ../../src/recordings
 import ../../src/rehearsals { Contents, ShownRehearsal }
 import ./layout { Field, FormButtons }
 import ./timing_dialog { TimingDialog }
+import ./transport
 import ./wording { clock }
 
 pub view RehearsalHeader(
@@ -73,7 +74,16 @@ view RehearsalMenu(piece: ShownPiece, rehearsal: ShownRehearsal, comment_count: 
   live decision =
     calls.deciding_on(Contents { details: rehearsal.details, comments: comment_count })
   live recording = calls.deciding_on(rehearsal.recording_id)
+  var is_own_recording = false
   var is_renaming = false
+
+  // An upload runs in the background, so `deciding_on` would take it for someone else's change.
+  // This isn't a live value, which an action would see as it was before the question was asked.
+  task note_whose_recording {
+    restart on rehearsal.recording_id, transport.own_recordings
+
+    @is_own_recording = rehearsal.recording_id is some(id) and transport.own_recordings.has(id)
+  }
 
   action delete() {
     skip if running
@@ -96,7 +106,8 @@ view RehearsalMenu(piece: ShownPiece, rehearsal: ShownRehearsal, comment_count: 
       accept: "Remove",
       is_destructive: true,
     ) {
-      await Server.recordings.remove(piece.id, rehearsal.id, @recording.seen)
+      seen = if @is_own_recording { calls.Seen.of(rehearsal.recording_id) } else { @recording.seen }
+      await Server.recordings.remove(piece.id, rehearsal.id, seen)
     }
   }
 

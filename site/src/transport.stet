@@ -11,6 +11,9 @@ import ./wording
 
 const max_bytes = 50_000_000
 
+// The ids of the recordings that this page has added.
+pub var own_recordings = Set<Text>()
+
 pub view Transport(setting: Setting, head: playhead) {
   live clock = setting.recording_id.map(id => (id, setting.lead_in))
 
@@ -84,13 +87,15 @@ view Upload(setting: Setting) {
 
     file = files.first() else return
     (piece_id, id) = (setting.piece.id, setting.rehearsal_id)
-    _ = await uploads.send(file, group: id, () => {
+    added = await uploads.send(file, group: id, () => {
       if file.size > max_bytes {
         fail calls.invalid("A recording can be up to 50 MB. Try an MP3 or an M4A.")
       }
 
       await Server.recordings.add(piece_id, id, file)
     })
+
+    if added is some(recording_id) { @own_recordings.add(recording_id) }
   }
 
   <uploads.DropZone class="end" on.files={send(value)}>
