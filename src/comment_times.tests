@@ -11,12 +11,12 @@ import ./trio { Run, at }
 with scenarios, test_tabs
 
 // A click at the left of a passage puts the playhead at its first bar.
-table Spot | section: Str | time: Str {
+pub table Spot | section: Str | time: Str {
   opening  | "Opening"    | "0:00"
   lament   | "Lament"     | "0:18.5"
 }
 
-fn pick(tab: BrowserTab, spot: Spot) {
+pub fn pick(tab: BrowserTab, spot: Spot) {
   tab.point_at(css(".passage", showing: spot.section), 5.0, 5.0)
   tab.pointer_down()
   tab.pointer_up()

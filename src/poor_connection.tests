@@ -1,8 +1,10 @@
 // A teacher who goes on commenting while their connection is down or unreliable.
-import test_tabs { BrowserTab, css }
-import server/scenarios { wait }
+import test_tabs { BrowserTab, css, in_row }
+import server/scenarios { kill, start, wait }
+import ../share/delivery { Remark, Words }
+import ./comment_times { Spot, pick }
 import ./main { play }
-import ./trio { Run }
+import ./trio { Run, at, remark_at }
 
 with scenarios, test_tabs
 
@@ -72,4 +74,121 @@ test "comments that are entered in an outage wait, and are then saved with no fu
     expect tab.texts(css(".place")) == ["Bar 3", "Bar 5 1st time", "Bar 5 2nd time"]
     expect run.words_for(run.trio.pia) == ["Breathe"]
   })
+}
+
+// ## Generated evenings
+
+type Line = good | down | loses_requests | loses_replies | slow | repeats
+
+// Each comment is begun with the playhead at `spot`, which has moved on by the time of its Enter.
+type Step =
+  | write(spot: Spot, has_end: Bool, names_piano: Bool)
+  | connection(Line)
+  | pause(is_long: Bool)
+  | send_again
+  | reload
+  | crash
+
+type Steps = List<Step> where it.size <= 8
+
+data Evening { run: Run, tab: BrowserTab, entered: List<Remark> = [], is_down: Bool = false }
+
+fn Evening.apply(edit self, step: Step) {
+  match step {
+    :write(spot, has_end, names_piano) => @write(spot, has_end, names_piano)
+    :connection(line) => @connect(line)
+    :pause(is_long) => wait(if is_long { 45s } else { 3s })
+    :send_again => @send_again()
+    :reload => {
+      if @is_down { @connect(:good) }
+      @tab.reload()
+    }
+    :crash => {
+      kill()
+      start([])
+    }
+  }
+}
+
+fn Evening.write(edit self, spot: Spot, has_end: Bool, names_piano: Bool) {
+  words = Words.of("Note {@entered.size}") else panic("it's short")
+  pick(@tab, spot)
+  @tab.type("Comment", words)
+  expect @tab.value("Comment") == words
+  pick(@tab, if spot is :opening { :lament } else { :opening })
+  if has_end { @tab.type("Until", "0:25") }
+  if names_piano { name_the_piano(@tab) }
+  @tab.press_in("Comment", "enter")
+  @entered.push(Remark {
+    ..remark_at(spot.time, words),
+    until: if has_end { at("0:25") } else { none },
+    named: if names_piano { [@run.trio.piano] } else { [] },
+  })
+}
+
+fn Evening.connect(edit self, line: Line) {
+  @is_down = line is :down
+  @tab.set_network(:ok)
+  match line {
+    :good => {}
+    :down => @tab.set_network(:offline)
+    :loses_requests => @tab.set_network(:lost_request(20), optional: true)
+    :loses_replies => @tab.set_network(:lost_reply(20), optional: true)
+    :slow => @tab.set_network(:late_request(40s), optional: true)
+    :repeats => @tab.set_network(:repeat(5s), optional: true)
+  }
+}
+
+fn Evening.send_again(self) {
+  for remark in @entered {
+    button = in_row(remark.words, css(".send-again"))
+    if @tab.count(css(".unsent:has(.send-again) .words", text: remark.words)) > 0 {
+      @tab.click(button)
+    }
+  }
+}
+
+// Whatever is saved was entered, and is there once. The rest is on the screen, with its time.
+fn Evening.check(self) {
+  remarks = @run.comments_for(@run.trio.tess).map(it => it.remark)
+  expect remarks.all(remark => @entered.has(remark) and remarks.count(it => it == remark) == 1)
+  for remark in @entered.filter(it => not remarks.has(it)) {
+    rows = @tab.texts(css(".unsent", showing: remark.words))
+    expect rows.size == 1 and rows[0].contains("{remark.at}")
+  }
+}
+
+fn spend(steps: [Step]) {
+  play(() => {
+    run = Run()
+    var evening = Evening { tab: run.trio.tess.open_tab(run.address()), run }
+    for step in steps {
+      evening.apply(step)
+      evening.check()
+    }
+
+    evening.connect(:good)
+    wait(45s)
+    evening.send_again()
+    wait(45s)
+    evening.check()
+    expect saved(run).size == evening.entered.size and evening.tab.count(css(".unsent")) == 0
+  })
+}
+
+const first_comment = Step.write(:opening, true, true)
+const second_comment = Step.write(:lament, false, false)
+
+test "an entered comment is saved once as it was begun, or is seen not to be" (
+  line: Line,
+  steps: Steps,
+) {
+  set_time_limit(10m)
+  spend([Step.connection(line), first_comment, second_comment] + steps)
+}
+
+test "that holds through each kind of bad connection, and a reload" {
+  set_time_limit(10m)
+  (line, is_long) = (each(Line.all), each(false, true))
+  spend([:connection(line), first_comment, second_comment, :pause(is_long), :reload])
 }
