@@ -11,7 +11,7 @@ import ./people { invited }
 import ./recordings { silence, uploading }
 import ./trio { Run, at, let_in, on_day, remark_at }
 import ../share/score { Section }
-import ./comments
+import ./comments { EntryId }
 import ./pieces
 import ./sections
 import ./ticks
@@ -240,7 +240,7 @@ fn set_up_rehearsal(composer: TestClient, piece: Str, name: Str) {
   _ = composer.send(uploading(piece, id, silence(samples: 80)))
 
   remark = Remark { ..remark_at("0:01", "Softer, {name}"), until: at("0:59") }
-  comment_ids = [0, 1].map(_ => composer.send(Server.comments.add(piece, id, remark)))
+  comment_ids = ["first", "second"].map(entry => composer.send(Server.comments.add(piece, id, remark, EntryId.of(entry))))
   _ = composer.send(Server.comments.update(piece, id, comment_ids[0], Edit.of(remark, remark)))
   composer.send(Server.comments.delete(piece, id, comment_ids[1], Seen.of(remark)))
   version = composer.send(Server.comments.list(piece, id))[0].version

@@ -5,7 +5,7 @@ import server/private_rows { Private }
 import ../share/delivery { Remark }
 import ./access { Notebook, OpenComment, Reader, Viewer }
 import ./account
-import ./rows { Comment, Piece, Version }
+import ./rows { Comment, Piece, Receipt, Version }
 import ./state { State }
 
 const max_comments = 500
@@ -108,7 +108,10 @@ fn shown(db: State, viewer: Viewer, book: Notebook, comment: OpenComment) -> Sho
   }
 }
 
-// Returns the new comment's id.
+// A page gives each comment that's entered an id of its own, such as a UUID.
+pub type EntryId = Text where 1 <= it.size <= 64
+
+// Returns the comment's id. An entry that's sent again, however much later, isn't saved again.
 export mutation add(
   user: User,
   edit db: State,
@@ -116,14 +119,29 @@ export mutation add(
   piece_id: Text,
   rehearsal_id: Text,
   remark: Remark,
+  entry_id: EntryId? = none,
 ) -> Text {
+  spec earlier = receipt_for(old db, piece_id, rehearsal_id, user.id, entry_id)
+
   // A teacher's comment is saved as they gave it, and names just whom they named.
-  claim if succeeds {
+  claim if succeeds and earlier is none {
     is_saved_as(db.comment(piece_id, rehearsal_id, result), remark)
   }
 
+  // A saved entry gets a receipt, and one that has a receipt never makes or changes a comment.
+  claim if succeeds and entry_id is not none {
+    receipt_for(db, piece_id, rehearsal_id, user.id, entry_id)?.comment_id == result
+  }
+
+  claim if earlier is not none { identical(db, old db) }
+
   viewer = access.viewer(db, user, piece_id, :comment)
   _ = access.rehearsal(db, viewer, rehearsal_id)
+  if entry_id is some(entry)
+      and db.receipts.get((piece_id, rehearsal_id, user.id, entry)) is some(receipt) {
+    return receipt.comment_id
+  }
+
   if db.comments.count_under((piece_id, rehearsal_id)) >= max_comments {
     fail calls.invalid("A rehearsal can have up to {max_comments} comments.")
   }
@@ -131,7 +149,21 @@ export mutation add(
   id = tx.new_id()
   comment = Comment { remark: checked(viewer.piece, remark) }
   db.comments.insert((piece_id, rehearsal_id, id), Private(user.id, comment))
+  if entry_id is some(entry) {
+    db.receipts.insert((piece_id, rehearsal_id, user.id, entry), Receipt { comment_id: id })
+  }
+
   id
+}
+
+spec fn receipt_for(
+  db: State,
+  piece_id: Str,
+  rehearsal_id: Str,
+  teacher_id: Str,
+  entry_id: EntryId?,
+) -> Receipt? {
+  db.receipts.row((piece_id, rehearsal_id, teacher_id, try entry_id))
 }
 
 export mutation update(

@@ -1,4 +1,4 @@
-import server/scenarios
+import server/scenarios { wait }
 import ../share/timing { Landmark, Timing }
 import ./ensemble { accept_all, offer_to }
 import ./main { play }
@@ -97,10 +97,30 @@ test "a comment that can't be right is explained" {
   })
 }
 
+test "an entry is saved once, even if it's sent again days later or after its deletion" {
+  play(() => {
+    run = Run()
+    (piece, tess, remark) = (run.trio.piece, run.trio.tess, remark_at("0:01", "Sing"))
+    adding = Server.comments.add(piece, run.id, remark, "first")
+    id = tess.send(adding)
+    wait(72h)
+    expect tess.send(adding) == id and run.words_for(tess) == ["Sing"]
+    tess.send(Server.comments.delete(piece, run.id, id, Seen.of(remark)))
+    expect tess.send(adding) == id and run.words_for(tess).is_empty()
+
+    // Neither the same words nor another teacher's id make it the same entry.
+    _ = run.trio.ann.send(Server.ensemble.add(piece, :teacher, offer_to("theo", "Conductor")))
+    _ = let_in("theo").send(adding)
+    _ = tess.send(Server.comments.add(piece, run.id, remark, "second"))
+    expect run.comments_for(tess).map(it => it.author) == ["theo", "tess"]
+  })
+}
+
 test "comments go with their rehearsal or their piece" {
   play(() => {
     run = Run()
-    (ann, piece, _) = (run.trio.ann, run.trio.piece, run.say("0:01", "Sing"))
+    (ann, piece) = (run.trio.ann, run.trio.piece)
+    _ = run.trio.tess.send(Server.comments.add(piece, run.id, remark_at("0:01", "Sing"), "entry"))
     if each(true, false) {
       details = ann.send(Server.rehearsals.get(piece, run.id)).details
       unaware = Server.rehearsals.delete(piece, run.id, Seen.of(Contents { details, comments: 0 }))

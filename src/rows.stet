@@ -82,6 +82,10 @@ pub fn Rehearsal.problem(self) -> Text? {
 // `revision` goes up whenever its words or its times change.
 pub data Comment { remark: Remark, revision: Int = 1 }
 
+// The comment that a teacher's entry was saved as. It outlasts that comment, so that an entry
+// that's sent again can't bring a deleted one back.
+pub data Receipt { comment_id: Text }
+
 // What a comment said, and which bars it was about. `turns` stands for the way from the first to
 // the last, and is none if that goes straight on.
 pub data Version { revision: Int, first: Place?, last: Place?, turns: Text? = none }

@@ -9,7 +9,7 @@ import server/saved_state
 import server/store
 import ../share/score
 import ./roles { Role }
-import ./rows { Comment, Piece, PieceIndexes, Rehearsal, Tick }
+import ./rows { Comment, Piece, PieceIndexes, Receipt, Rehearsal, Tick }
 
 // A form shows the message that follows each `where`.
 pub type UserName = Text
@@ -25,6 +25,9 @@ pub type State {
   pub rehearsals: store.Table<(Text, Text), Rehearsal> = store.Table(),
   pub comments: store.Table<(Text, Text, Text), Private<Comment>> = store.Table(),
   pub ticks: store.Table<(Text, Text, Text, Text), Tick> = store.Table(),
+
+  // By piece, rehearsal and teacher, and then the id that their page gave the entry.
+  pub receipts: store.Table<(Text, Text, Text, Text), Receipt> = store.Table(),
 }
 
 pub State is store.Tables
@@ -46,12 +49,14 @@ pub fn State.remove_comment(edit self, piece_id: Str, rehearsal_id: Str, id: Str
 pub fn State.remove_rehearsal(edit self, piece_id: Str, id: Str) {
   _ = @ticks.remove_range(:under((piece_id, id)))
   _ = @comments.remove_range(:under((piece_id, id)))
+  _ = @receipts.remove_range(:under((piece_id, id)))
   @rehearsals.remove((piece_id, id))
 }
 
 pub fn State.remove_piece(edit self, id: Str) {
   _ = @ticks.remove_range(:under(id))
   _ = @comments.remove_range(:under(id))
+  _ = @receipts.remove_range(:under(id))
   _ = @rehearsals.remove_range(:under(id))
   @pieces.remove(id)
 }
@@ -83,7 +88,7 @@ pub State is saved_state.Stored {
   // This runs after every change, whichever mutation, job or sign-up made it. If a rule is broken,
   // nothing is saved. state.tests breaks each one on purpose.
   fn rules(before: State, after: State, edit tx: saved_state.Tx) {
-    State { names, pieces, rehearsals, comments, ticks } = after
+    State { names, pieces, rehearsals, comments, ticks, receipts } = after
 
     only_own_name = names.all_changes(before.names, (member_id, _, _) => member_id == tx.user_id)
     tx.guard_rule(
@@ -144,6 +149,18 @@ pub State is saved_state.Stored {
 
     kept_ticks = tx.keeps_rule("nobody ticks or unticks a comment for someone else", only_own_ticks)
     proved require kept_ticks
+
+    receipts_last = receipts.all_changes(before.receipts, (key, was, now) => {
+      if now is none {
+        not rehearsals.has((key.0, key.1))
+      } else {
+        was is none and key.2 == tx.user_id
+      }
+    })
+
+    kept_receipts =
+      tx.keeps_rule("a receipt is its teacher's, and lasts as long as its rehearsal", receipts_last)
+    proved require kept_receipts
   }
 
   fn invariants(before: State, after: State, edit checks: saved_state.Checks) {

@@ -41,6 +41,7 @@ fn sample_state() -> State {
   sample.rehearsals.insert(("tides", "monday"), reading())
   sample.comments.insert(("tides", "monday", "sing"), comment_by("tess"))
   sample.ticks.insert(tick_of("bo"), ticked)
+  sample.receipts.insert(("tides", "monday", "tess", "first"), Receipt { comment_id: "sing" })
   sample
 }
 
@@ -156,6 +157,11 @@ test "nothing outlives what it belongs to" {
     "tess",
     current => current.comments.put(("tides", "never", "new"), comment_by("tess")),
   )
+  expect not may_put_receipt("tess", ("tides", "never", "tess", "second"))
+  expect not is_allowed("ann", current => {
+    current.remove_comment("tides", "monday", "sing")
+    current.rehearsals.remove(("tides", "monday"))
+  })
 }
 
 fn may_comment(user_id: Str, id: Str, author_id: Str) -> Bool {
@@ -182,4 +188,19 @@ test "nobody ticks or unticks a comment for someone else" {
     current => current.ticks.put(tick_of("cy"), ticked),
   )
   expect not is_allowed(each("cy", "tess", "ann"), current => current.ticks.remove(tick_of("bo")))
+}
+
+fn may_put_receipt(user_id: Str, key: (Text, Text, Text, Text)) -> Bool {
+  is_allowed(user_id, current => current.receipts.put(key, Receipt { comment_id: "new" }))
+}
+
+test "a receipt is its teacher's, and lasts as long as its rehearsal" {
+  expect may_put_receipt("tess", ("tides", "monday", "tess", "second"))
+  expect not may_put_receipt("ann", ("tides", "monday", "tess", "second"))
+  expect not may_put_receipt("tess", ("tides", "monday", "tess", "first"))
+  expect not is_allowed(
+    "tess",
+    current => current.receipts.remove(("tides", "monday", "tess", "first")),
+  )
+  expect is_allowed("ann", current => current.remove_rehearsal("tides", "monday"))
 }

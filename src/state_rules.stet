@@ -70,7 +70,7 @@ spec fn is_fair_revision(before: Comment?, after: Comment?) -> Bool {
 }
 
 fn has_parents(before: State, after: State) -> Bool {
-  State { pieces, rehearsals, comments, ticks, .. } = after
+  State { pieces, rehearsals, comments, ticks, receipts, .. } = after
   rehearsals.all_changes(before.rehearsals, (key, _, row) => row is none or pieces.has(key.0))
     and comments.all_changes(before.comments, (key, _, row) => {
       row is none or rehearsals.has((key.0, key.1))
@@ -78,13 +78,16 @@ fn has_parents(before: State, after: State) -> Bool {
     and ticks.all_changes(before.ticks, (key, _, row) => {
       row is none or comments.has((key.0, key.1, key.2))
     })
+    and receipts.all_changes(before.receipts, (key, _, row) => {
+      row is none or rehearsals.has((key.0, key.1))
+    })
 }
 
 fn leaves_nothing(before: State, after: State) -> Bool {
-  State { pieces, rehearsals, comments, ticks, .. } = after
+  State { pieces, rehearsals, comments, ticks, receipts, .. } = after
   pieces.all_changes(before.pieces, (id, _, _) => pieces.has(id) or rehearsals.count_under(id) == 0)
     and rehearsals.all_changes(before.rehearsals, (key, _, _) => {
-      rehearsals.has(key) or comments.count_under(key) == 0
+      rehearsals.has(key) or (comments.count_under(key) == 0 and receipts.count_under(key) == 0)
     })
     and comments.all_changes(before.comments, (key, _, _) => {
       comments.has(key) or ticks.count_under(key) == 0
