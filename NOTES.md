@@ -27,6 +27,7 @@ Roles belong to a piece, and one person may have several.
 - A pickup is the first section, and one bar long. Any change that would break that is refused, with the reason.
 
 ### Comments and ticks
+- A comment that a teacher has entered is saved once, at the time when they began it, or else they can see that it isn't saved.
 - Everyone who plays in a comment's bars gets it. Naming only adds players.
 - Players who rest through a passage don't get its comments unless the teacher names them.
 - A player's comments come in performance order, so the first time through bar 8 comes before the second time through bar 1.
@@ -50,6 +51,9 @@ Roles belong to a piece, and one person may have several.
 - Reset clears a stopwatch, and so does adding a recording, which takes its place. One that has passed ten hours is cleared when its teacher comes back.
 - The playhead has no time during a recording's head start. It also loses its time when the recording is added or removed, or its head start changes.
 - Unless a time is typed, a comment takes the playhead's at its first letter. If its words are erased and it has no end, that time goes after five seconds, or as soon as another bar is picked.
+- After Enter the form is free at once, and the comment is shown as waiting until it's saved. Waiting comments are sent in order, and each is tried for about 30 seconds.
+- One that's refused or can't be sent stays on show, to send again or discard, and the next is tried. Sending it again from its rehearsal leaves out any named part that has been removed.
+- Unsaved comments are shown on every screen, even if their rehearsal has gone. They stay in that browser for that account, through a reload or a sign-out, and those that were waiting are then sent.
 - The composer only comments if they also hold a teacher's place.
 - An invitation to a piece isn't mailed. It waits on the first screen of whoever has that address.
 - A tick counts again if the timing or the score is put back, so that its comment is on the very bars that were ticked. An edit that's undone still has to be ticked again.

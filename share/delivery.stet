@@ -1,4 +1,5 @@
 // Which bars a teacher's remark is about, and so which parts it reaches.
+import calls
 import ./elapsed { Elapsed }
 import ./performance { Performance }
 import ./timeline { PlayedBar }
@@ -9,6 +10,12 @@ pub type Words = Text
 // It's about the moment `at`, or about the passage from then until just before `until`. `named` has
 // the ids of the parts that get it even if they rest.
 pub data Remark { at: Elapsed, until: Elapsed? = none, words: Words, named: List<Text> = [] }
+
+pub fn check_passage(remark: Remark) {
+  if remark.until is some(until) and until <= remark.at {
+    fail calls.invalid("A passage has to end after it starts.", field: "until")
+  }
+}
 
 // There are no bars for a time that's outside the music.
 pub fn bars_meant(music: Performance, at: Elapsed, until: Elapsed?) -> [PlayedBar] {

@@ -12,8 +12,8 @@ with scenarios, test_tabs
 
 // A click at the left of a passage puts the playhead at its first bar.
 pub table Spot | section: Str | time: Str {
-  opening  | "Opening"    | "0:00"
-  lament   | "Lament"     | "0:18.5"
+  opening      | "Opening"    | "0:00"
+  lament       | "Lament"     | "0:18.5"
 }
 
 pub fn pick(tab: BrowserTab, spot: Spot) {

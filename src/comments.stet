@@ -218,10 +218,7 @@ fn with_current_parts(piece: Piece, remark: Remark) -> Remark {
 }
 
 fn checked(piece: Piece, remark: Remark) -> Remark {
-  if remark.until is some(until) and until <= remark.at {
-    fail calls.invalid("A passage has to end after it starts.", field: "until")
-  }
-
+  delivery.check_passage(remark)
   if not piece.has_parts(remark.named) {
     fail calls.invalid("One of those parts has been removed from the ensemble.")
   }

@@ -1,9 +1,12 @@
 // A teacher who goes on commenting while their connection is down or unreliable.
+import calls { Seen }
+import test_server { NetworkMode, every_time }
 import test_tabs { BrowserTab, css, in_row }
 import server/scenarios { kill, start, wait }
 import ../share/delivery { Remark, Words }
 import ./comment_times { Spot, pick }
 import ./main { play }
+import ./pieces
 import ./trio { Run, at, remark_at }
 
 with scenarios, test_tabs
@@ -46,7 +49,7 @@ test "a comment that's begun while the last is still saving has its own time" {
     wait(10s)
     tab.press_in("Comment", "enter")
     expect saved(run) == ["0:05 Breathe", "0:09 Softer"] and seen_at_once == "Softer"
-    expect tab.texts(css(".place > *")) == ["Bar 3", "Bar 5", "1st time"]
+    expect tab.texts(css(".place")) == ["Bar 3", "Bar 5 1st time"]
     expect run.words_for(run.trio.flo) == ["Breathe", "Softer"]
     expect run.words_for(run.trio.cy) == ["Softer"] and run.words_for(run.trio.pia).is_empty()
   })
@@ -73,6 +76,135 @@ test "comments that are entered in an outage wait, and are then saved with no fu
     expect waiting == ["Waiting", "Waiting", "Waiting"] and tab.count(css(".unsent")) == 0
     expect tab.texts(css(".place")) == ["Bar 3", "Bar 5 1st time", "Bar 5 2nd time"]
     expect run.words_for(run.trio.pia) == ["Breathe"]
+  })
+}
+
+test "after a long outage, comments are still on show with their times, and are saved once" {
+  set_time_limit(5m)
+  play(() => {
+    run = Run()
+    tab = timing(run)
+    wait(5s)
+    tab.set_network(:offline)
+    enter(tab, "Breathe")
+    wait(4s)
+    enter(tab, "Softer")
+    tab.click("Pause")
+    wait(2m)
+    expect tab.texts(css(".said")) == ["Breathe", "Softer"] and tab.count(css(".comment")) == 0
+    expect tab.texts(css(".unsent .muted")) == ["0:05 · Bar 3", "0:09 · Bar 5, 1st time"]
+    tab.set_network(:ok)
+    wait(10s)
+    expect tab.texts(css(".unsent .status")) == ["Not saved", "Not saved"]
+    tab.click("Send again the comment at 0:09")
+    wait(1s)
+    tab.click("Send again the comment at 0:05")
+    expect saved(run) == ["0:05 Breathe", "0:09 Softer"] and tab.count(css(".unsent")) == 0
+  })
+}
+
+// ## Comments that aren't saved
+
+fn enter_at(tab: BrowserTab, time: Str, words: Str) {
+  tab.type("At", time)
+  enter(tab, words)
+}
+
+test "a refused comment holds up no other, and is sent again or discarded" {
+  set_time_limit(120s)
+  is_discarded = each(false, true)
+  play(() => {
+    run = Run()
+    tab = run.trio.tess.open_tab(run.address())
+    tab.set_network(:offline)
+    name_the_piano(tab)
+    enter_at(tab, "0:05", "Breathe")
+    enter_at(tab, "0:09", "Softer")
+    expect tab.texts(css(".unsent .muted"))[0] == "0:05 · Bar 3 · Names Piano"
+    run.trio.remove(run.trio.piano)
+    tab.set_network(:ok)
+    wait(10s)
+    expect saved(run) == ["0:09 Softer"] and tab.texts(css(".said")) == ["Breathe"]
+    expect tab.is_visible("One of those parts has been removed from the ensemble.")
+    if is_discarded {
+      tab.click("Discard the comment at 0:05")
+      tab.click("Discard")
+    } else {
+      tab.click("Send again the comment at 0:05")
+    }
+
+    tab.reload()
+    expect saved(run)
+      == if is_discarded { ["0:09 Softer"] } else { ["0:05 Breathe", "0:09 Softer"] }
+    expect tab.count(css(".unsent")) == 0
+  })
+}
+
+test "a comment that never gets through, or is never answered, holds up no other" {
+  set_time_limit(120s)
+  fault = each(:lost_request(every_time), NetworkMode.lost_reply(every_time))
+  play(() => {
+    run = Run()
+    tab = run.trio.tess.open_tab(run.address())
+    tab.set_network(fault, only: "Breathe")
+    enter_at(tab, "0:05", "Breathe")
+    enter_at(tab, "0:09", "Softer")
+    wait(1m)
+    expect saved(run).has("0:09 Softer") and tab.texts(css(".said")) == ["Breathe"]
+    expect tab.texts(css(".unsent .status")) == ["Not confirmed"]
+    tab.set_network(:ok)
+    tab.click("Send again the comment at 0:05")
+    expect saved(run) == ["0:05 Breathe", "0:09 Softer"] and tab.count(css(".unsent")) == 0
+  })
+}
+
+test "an unsaved comment is on show on other screens, even when its rehearsal has gone" {
+  set_time_limit(120s)
+  play(() => {
+    run = Run()
+    tab = run.trio.tess.open_tab(run.address())
+    tab.set_network(:offline)
+    enter_at(tab, "0:05", "Breathe")
+    run.trio.ann.send(Server.pieces.delete(run.trio.piece, Seen.of("Tides")))
+    tab.set_network(:ok)
+    wait(15s)
+    expect tab.is_visible("Go to your pieces") and tab.texts(css(".said")) == ["Breathe"]
+    tab.click("Go to your pieces")
+    expect tab.texts(css(".unsent .muted")) == ["0:05 · A rehearsal of Tides"]
+    expect tab.texts(css(".unsent .status")) == ["Not saved"]
+  })
+}
+
+test "two tabs that both send the waiting comments save each once" {
+  set_time_limit(120s)
+  play(() => {
+    run = Run()
+    tab = run.trio.tess.open_tab(run.address())
+    other = run.trio.tess.open_tab("/pieces/{run.trio.piece}/score")
+    tab.set_network(:offline)
+    enter_at(tab, "0:05", "Breathe")
+    enter_at(tab, "0:09", "Softer")
+    expect other.texts(css(".said")) == ["Breathe", "Softer"]
+    if each(false, true) { tab.close() }
+    other.set_network(:ok)
+    wait(15s)
+    expect saved(run) == ["0:05 Breathe", "0:09 Softer"] and other.count(css(".unsent")) == 0
+  })
+}
+
+test "comments wait and are saved on a device that can store nothing" {
+  set_time_limit(120s)
+  play(() => {
+    run = Run()
+    tab = run.trio.tess.open_tab(run.address())
+    tab.set_storage_full(true)
+    tab.set_network(:offline)
+    enter_at(tab, "0:05", "Breathe")
+    enter_at(tab, "0:09", "Softer")
+    expect tab.texts(css(".said")) == ["Breathe", "Softer"]
+    tab.set_network(:ok)
+    wait(15s)
+    expect saved(run) == ["0:05 Breathe", "0:09 Softer"] and tab.count(css(".unsent")) == 0
   })
 }
 
@@ -142,7 +274,7 @@ fn Evening.connect(edit self, line: Line) {
 fn Evening.send_again(self) {
   for remark in @entered {
     button = in_row(remark.words, css(".send-again"))
-    if @tab.count(css(".unsent:has(.send-again) .words", text: remark.words)) > 0 {
+    if @tab.count(css(".unsent:has(.send-again) .said", text: remark.words)) > 0 {
       @tab.click(button)
     }
   }

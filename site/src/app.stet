@@ -11,6 +11,7 @@ import ./rehearsal_screen
 import ./rehearsals_screen
 import ./reset_screens
 import ./score_screen
+import ./unsent_comments { UnsentElsewhere }
 import ./welcome { Welcome }
 
 // The page's settings, which an ordinary app leaves as they are.
@@ -26,6 +27,7 @@ view ErrorPage(error: CallError) at else in Layout {
     <main class="flow narrow">
       <h1>{error.message}</h1>
       <a href="/">"Go to your pieces"</a>
+      <UnsentElsewhere/>
     </main>
   }
 }

@@ -6,12 +6,12 @@ import page
 import text_search
 import widgets/combobox
 import widgets/dialog
-import widgets/toasts
 import ../../share/delivery { Remark }
 import ../../share/elapsed { Elapsed }
 import ../../src/comments { ShownComment }
 import ../../src/pieces { Part }
 import ./layout { Field, FormButtons }
+import ./outbox
 import ./playhead { playhead }
 import ./setting { Setting }
 import ./wording
@@ -48,15 +48,20 @@ pub view NewCommentForm(setting: Setting, head: playhead) {
     if @is_erased { let_the_moment_go() }
   }
 
+  // This doesn't wait for the server, since a form takes no keys while it waits.
+  fn enter(remark: Remark) {
+    delivery.check_passage(remark)
+    outbox.enter(setting, remark)
+  }
+
   <form
     class="card screen-only"
     aria-label="New comment"
     edits={edit @draft}
     key={setting.rehearsal_id}
     on.submit={
-      _ = await Server.comments.add(setting.piece.id, setting.rehearsal_id, form)
+      enter(form)
       form.reset()
-      toasts.show("Comment added", kind: :success, duration: 2s)
       Window.focus(if head.time is none { "new-at" } else { "new-words" })
     }
   >

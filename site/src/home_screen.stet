@@ -6,6 +6,7 @@ import ../../src/example
 import ../../src/invitations { Invitation }
 import ../../src/pieces { ListedPiece }
 import ./layout { Empty, Field, FormButtons, Shell }
+import ./unsent_comments { UnsentElsewhere }
 
 view HomeScreen() at "/" in Shell {
   live listed = await Server.pieces.list()
@@ -21,6 +22,7 @@ view HomeScreen() at "/" in Shell {
         "New piece"
       </button>
     </header>
+    <UnsentElsewhere/>
     for offer in @offers { <InvitationCard offer={offer}/> }
     if @listed.is_empty() and @offers.is_empty() {
       <Empty title="No pieces yet">

@@ -6,6 +6,7 @@ import widgets/toasts
 import widgets/tooltips
 import ../../src/account
 import ./sign_in { SignInAgain }
+import ./unsent_comments { UnsentElsewhere }
 
 // Goes around every screen.
 pub view Layout(children: view()) {
@@ -43,7 +44,9 @@ pub view Shell(children: view()) in Layout {
   </div>
 }
 
-pub view AccountLayout(children: view()) in Shell { <main class="flow narrow">children()</main> }
+pub view AccountLayout(children: view()) in Shell {
+  <main class="flow narrow"><UnsentElsewhere/> children()</main>
+}
 
 pub view VisitorFormLayout(children: view()) in Layout {
   <main class="flow narrow">children()</main>

@@ -7,6 +7,7 @@ import widgets/dialog
 import widgets/menus
 import ../../src/pieces { ShownPiece }
 import ./layout { Field, FormButtons, Shell }
+import ./unsent_comments { UnsentElsewhere }
 
 pub view PieceLayout(piece_id: Text, children: view()) at "/pieces/{piece_id}" in Shell {
   live piece = await Server.pieces.get(piece_id)
@@ -35,6 +36,7 @@ pub view PieceLayout(piece_id: Text, children: view()) at "/pieces/{piece_id}" i
       </nav>
       if @piece.may_compose { <PieceMenu piece={@piece}/> }
     </header>
+    <UnsentElsewhere shown_rehearsal={router.segments().get(3)}/>
     children()
   </main>
 }

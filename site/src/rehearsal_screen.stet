@@ -15,6 +15,7 @@ import ./progress_table { ProgressTable }
 import ./rehearsal_header { RehearsalHeader }
 import ./setting { Setting }
 import ./transport { Transport }
+import ./unsent_comments { UnsentHere }
 
 table Tab    | label: Str {
   every_part | "All comments"
@@ -72,7 +73,10 @@ view RehearsalScreen(
 
 view Comments(setting: Setting, head: playhead, comments: List<ShownComment>, is_playing: Bool) {
   if is_playing {
-    <div class="stack"><Checklist setting={setting} head={head} comments={comments}/></div>
+    <div class="stack">
+      <UnsentHere setting={setting}/>
+      <Checklist setting={setting} head={head} comments={comments}/>
+    </div>
   } else {
     <div class="overview">
       <aside class="stack">
@@ -80,6 +84,7 @@ view Comments(setting: Setting, head: playhead, comments: List<ShownComment>, is
         <ProgressTable parts={setting.piece.parts} comments={comments}/>
       </aside>
       <div class="stack">
+        <UnsentHere setting={setting}/>
         <Unplaced music={setting.music} comments={comments}/>
         <AllComments setting={setting} head={head} comments={comments}/>
       </div>
