@@ -17,6 +17,7 @@ pub type EndingBars = Int where 0 <= it <= 998, "Enter a number of bars, or 0 fo
 // - `parts` has the ids of the parts that play. The others rest.
 // - With `back_to`, the music then goes back to that section, as at a D.C. It plays on without
 //   repeats through `back_through`, or else through this one, and jumps to the one after this.
+// - A pickup is a first section of one bar, which printed parts don't count. It's bar 0.
 pub data Section {
   key id: Text = "",
   name: SectionName,
@@ -28,6 +29,7 @@ pub data Section {
   parts: List<Text> = [],
   back_to: Text? = none,
   back_through: Text? = none,
+  is_pickup: Bool = false,
 }
 
 // One time through the first `bars` of the section at this position.
@@ -37,9 +39,10 @@ pub fn position_of(sections: [Section], id: Str) -> Size? {
   sections.find_where(section => section.id == id)
 }
 
-// Bars are numbered as they're written, from 1, so a repeat doesn't add to the numbers.
+// Bars are numbered as they're written, so a repeat doesn't add to the numbers.
 pub fn first_bar(sections: [Section], position: Size) -> Int {
-  1 + sections[..position].sum(section => section.bars)
+  opening = if sections.first()?.is_pickup == true { 0 } else { 1 }
+  opening + sections[..position].sum(section => section.bars)
 }
 
 // The positions of the first and last sections that are played again after this one. It's none if
@@ -129,6 +132,8 @@ const max_played_bars = 4_000
 
 // Says why these sections can't be played, or gives none if they can.
 pub fn problem(sections: [Section]) -> Text? {
+  claim if result is none { has_no_stray_pickup(sections) }
+
   if sections.size > max_sections { return "A piece can have up to {max_sections} sections." }
   for position in 0..sections.size {
     if section_problem(sections, position) is some(reason) { return reason }
@@ -150,6 +155,14 @@ pub fn problem(sections: [Section]) -> Text? {
 
 fn section_problem(sections: [Section], position: Size) -> Text? {
   section = sections[position]
+  if section.is_pickup and position > 0 {
+    return "A pickup has to be the first section, and “{section.name}” wouldn't be."
+  }
+
+  if section.is_pickup and section.bars > 1 {
+    return "A pickup has to be one bar long, and “{section.name}” would have {section.bars}."
+  }
+
   if section.back_to is not none and reprise(sections, position) is none {
     return "The sections that “{section.name}” goes back to have to be there, in order, before it."
   }

@@ -35,6 +35,20 @@ test "a section that's only played again at a D.C. can have a first ending" {
   expect heard([Section { ..plain("A", 3), ending_bars: 1 }, trio]) == "1 2 3 4 1' 2'"
 }
 
+test "a pickup is bar 0, and can be repeated or gone back to like any other section" {
+  pickup = Section { ..plain("Upbeat", 1), is_pickup: true }
+  expect heard([pickup, Section { ..plain("A", 2), repeats: 1 }]) == "0 1 2 1' 2'"
+  expect heard([Section { ..pickup, repeats: 1 }, Section { ..plain("A", 1), back_to: "Upbeat" }])
+    == "0 0' 1 0'' 1'"
+}
+
+test "a pickup is accepted just if it's the first section, and one bar long" {
+  (position, bars) = (each(0..3), each(1, 2))
+  var sections = [plain("A", 1), plain("B", 1), plain("C", 1)]
+  sections[position] = Section { ..plain("Upbeat", bars), is_pickup: true }
+  expect (problem(sections) is none) == (position == 0 and bars == 1)
+}
+
 test "a bar's length follows its own section's beats and tempo" {
   waltz = Section { ..plain("B", 2), beats: 3, tempo: 60 }
   expect unfold([plain("A", 2), waltz]).bars.map(bar => bar.end) == [20, 40, 70, 100]
@@ -74,9 +88,10 @@ pub data Sketch {
   repeats: Few,
   ending_bars: Few,
   back: (Few, Few?)?,
+  may_be_pickup: Bool,
 }
 
-// A score that can be played, with any mix of repeats, first endings and D.C.s.
+// A score that can be played, with any mix of a pickup, repeats, first endings and D.C.s.
 pub fn sketched(sketches: [Sketch]) -> List<Section> {
   var sections = List<Section>()
   for position, sketch in sketches {
@@ -85,6 +100,7 @@ pub fn sketched(sketches: [Sketch]) -> List<Section> {
       beats: sketch.beats,
       tempo: sketch.tempo,
       repeats: sketch.repeats,
+      is_pickup: sketch.may_be_pickup and position == 0 and sketch.more_bars == 0,
     }
 
     if sketch.back is some((distance, more)) {
@@ -106,17 +122,23 @@ pub fn sketched(sketches: [Sketch]) -> List<Section> {
 }
 
 // A bar on the page, with the signs that are printed at it.
-data PrintedBar { section: Size, is_in_ending: Bool, is_last: Bool }
+data PrintedBar { number: Int, section: Size, is_in_ending: Bool, is_last: Bool }
 
 // The model reads a printed page bar by bar, and jumps at its signs, as a player would. It gives
 // the number and the section of each bar that's heard.
 fn sight_read(sections: [Section]) -> List<(Int, Size)> {
-  var page = List<PrintedBar>(), starts = Map<Text, Int>()
+  var page = List<PrintedBar>(), starts = Map<Text, Int>(), counted = 0
   for position, section in sections {
     starts[section.id] = page.size
     for bars_left in reverse 0..section.bars {
       is_in_ending = bars_left < section.ending_bars
-      page.push(PrintedBar { section: position, is_in_ending, is_last: bars_left == 0 })
+      if not section.is_pickup { counted += 1 }
+      page.push(PrintedBar {
+        number: counted,
+        section: position,
+        is_in_ending,
+        is_last: bars_left == 0,
+      })
     }
   }
 
@@ -126,7 +148,7 @@ fn sight_read(sections: [Section]) -> List<(Int, Size)> {
     bar = page[at]
     section = sections[bar.section]
     is_last_time = going_back is not none or 0 < repeats_taken == section.repeats
-    if not (bar.is_in_ending and is_last_time) { played.push((at + 1, bar.section)) }
+    if not (bar.is_in_ending and is_last_time) { played.push((bar.number, bar.section)) }
     at += 1
     if not bar.is_last { continue }
 
@@ -169,7 +191,7 @@ test "a first ending is accepted just where a player comes back to it" (sketches
   sections = sketched(sketches)
   for position, section in sections {
     var changed = copy sections
-    changed[position] = Section { ..section, bars: 2, ending_bars: 1 }
+    changed[position] = Section { ..section, bars: 2, ending_bars: 1, is_pickup: false }
     expect (problem(changed) is none) == is_heard_again(sections, position)
   }
 }

@@ -53,18 +53,26 @@ pub spec fn labels(timeline: Timeline) -> [(Int, Int)] {
 }
 
 spec fn bars_of(sections: [Section], pass: Pass) -> [(Int, Int)] {
-  range_list(0, pass.bars).map(i => (pass.section, bars_before(sections, pass.section) + i + 1))
+  range_list(0, pass.bars).map(i => (pass.section, number_before(sections, pass.section) + i + 1))
 }
 
-spec fn bars_before(sections: [Section], position: Size) -> Int {
-  sections[..min(position, sections.size)].sum(section => section.bars)
+// One less than a section's first bar. A pickup isn't counted.
+spec fn number_before(sections: [Section], position: Size) -> Int {
+  uncounted = if sections.size > 0 and sections[0].is_pickup { 1 } else { 0 }
+  sections[..min(position, sections.size)].sum(section => section.bars) - uncounted
+}
+
+spec fn has_no_stray_pickup(sections: [Section]) -> Bool {
+  every position, section in sections {
+    if section.is_pickup { position == 0 and section.bars == 1 }
+  }
 }
 
 // Whatever the repeats, a bar never goes by a section that it isn't printed in. That would send its
 // comments to the wrong players.
 pub spec fn is_in_its_section(sections: [Section], bar: PlayedBar) -> Bool {
   bar.section < sections.size
-    and 0 < bar.place.bar - bars_before(sections, bar.section) <= sections[bar.section].bars
+    and 0 < bar.place.bar - number_before(sections, bar.section) <= sections[bar.section].bars
 }
 
 // It starts at 0:00, and each bar ends when the beats so far add up to, rounded up to a tenth.

@@ -1,6 +1,7 @@
 // Nobody plays exactly as written. A rehearsal's timing says when some of its bars were really
 // reached, and the bars between them are stretched or squeezed to fit.
 import ./elapsed { Elapsed }
+import ./score { Section }
 import ./timeline { Place, Timeline }
 
 // The time at which a bar started, on one of its passes.
@@ -18,6 +19,11 @@ pub data Timing {
   landmarks: List<Landmark> = [],
   end: Elapsed? = none,
   lead_in: Elapsed = Elapsed(0),
+}
+
+// The playing begins on the score's first bar, at 0:00, and keeps to the written tempos.
+pub fn from_the_top(sections: [Section]) -> Timing {
+  Timing { start: Landmark { bar: score.first_bar(sections, 0), at: Elapsed(0) } }
 }
 
 pub data Misfit { reason: Text }

@@ -1,4 +1,4 @@
-import ./score { Section, Sketches, plain, sketched }
+import ./score { Sketches, plain, sketched }
 import ./timeline { PlayedBar }
 
 // Bars 1 and 2 are played twice at two seconds each, and then bars 3 and 4 at four seconds each.
@@ -106,8 +106,9 @@ test "the landmarks of a real performance are accepted, and put every bar where 
 }
 
 test "a new rehearsal's timing is the score's own" (sketches: Sketches) {
-  page = score.unfold(sketched(sketches))
-  expect page.bars.is_empty() or fit(page, Timing {}) == page
+  sections = sketched(sketches)
+  page = score.unfold(sections)
+  expect page.bars.is_empty() or fit(page, from_the_top(sections)) == page
 }
 
 test "the latest bar that there can be is found from its time, as that's shown and typed" {

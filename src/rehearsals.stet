@@ -87,6 +87,7 @@ export mutation add(
   db.rehearsals.insert((piece_id, id), Rehearsal {
     title: details.title,
     date: details.date,
+    timing: timing.from_the_top(sections),
     sections,
   })
 

@@ -61,6 +61,7 @@ view PassageLabel(music: Performance, passage: Passage) {
   Passage { first, last } = passage
   name = music.section_of(first).name
   location = wording.locate(music, Elapsed(first.start), Elapsed(last.end))
+  to_last = if first == last { "" } else { "–{last.place.bar}" }
   pass = music.pass_to_mention(first).map(pass => ", {wording.ordinal(pass)}") else ""
 
   <PassageBox
@@ -70,7 +71,7 @@ view PassageLabel(music: Performance, passage: Passage) {
     data-tip="{name}: {location.heading()}, at {wording.clock(first.start)}"
   >
     <strong>{name}</strong>
-    <small>"{first.place.bar}–{last.place.bar}{pass}"</small>
+    <small>"{first.place.bar}{to_last}{pass}"</small>
   </PassageBox>
 }
 

@@ -87,7 +87,8 @@ view SectionButtons(piece_id: Text, section: Section, on.edit) {
   action remove() {
     skip if running
 
-    detail = "The bars after it will be renumbered. Past rehearsals keep the score as it was."
+    numbers = if section.is_pickup { "keep their numbers" } else { "be renumbered" }
+    detail = "The bars after it will {numbers}. Past rehearsals keep the score as it was."
     if await dialog.confirm(
       "Remove {section.name}?",
       detail: detail,
@@ -120,6 +121,7 @@ view SectionSummary(piece: ShownPiece, section: Section) {
     <div>
       <h3>{section.name}</h3>
       <p class="muted bars">{wording.bar_range(first, first + section.bars - 1)}</p>
+      if section.is_pickup { <span class="badge">"Pickup"</span> }
     </div>
     <div>
       <p class="pulse">

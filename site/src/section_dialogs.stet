@@ -71,6 +71,10 @@ view SectionFields(piece: ShownPiece, earlier: List<Section>, edit draft: Draft<
     <Field label="Beats per bar" inputmode="numeric" value={edit @draft.beats} required/>
     <Field label="Beats a minute" inputmode="numeric" value={edit @draft.tempo} required/>
   </div>
+  <label>
+    <input type="checkbox" checked={edit @draft.is_pickup}/>
+    "This is the pickup, which is bar 0"
+  </label>
   <fieldset>
     <legend>"Who plays"</legend>
     if piece.parts.is_empty() {
