@@ -37,6 +37,8 @@ Roles belong to a piece, and one person may have several.
 ## Other rules
 - Bars are numbered as they're written, from 1. A section that the composer marks as the pickup is bar 0, and a new rehearsal starts on it.
 - When a rehearsal takes the current score, its start and landmarks keep their numbers. But if its first section is still first, and has gained or lost the pickup's mark, they're renumbered to stay on the same music, and its comments are to do again.
+- Each renumbered landmark keeps its place in its section, even if other corrections came with the mark. If that place has gone, its number moves by one.
+- A rehearsal that starts at bar 0 can't take a score whose pickup has been removed, until its start is changed under Timing.
 - A first ending is left out the last time through. Going back, as at a D.C., skips repeats and first endings, and then jumps to the next section.
 - A section can only have a first ending while it's played more than once, whether by a repeat or by going back.
 - A section that the music goes back to can't be removed, or moved after the one that goes back.

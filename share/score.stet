@@ -45,6 +45,21 @@ pub fn first_bar(sections: [Section], position: Size) -> Int {
   opening + sections[..position].sum(section => section.bars)
 }
 
+// The number in `now` of a bar in `was`, which keeps its place in its section. If that place has
+// gone, as when a section is split, it keeps its distance from the beginning.
+pub fn renumbered(was: [Section], now: [Section], bar: Int) -> Int {
+  for position, section in was {
+    offset = bar - first_bar(was, position)
+    if 0 <= offset < section.bars
+        and position_of(now, section.id) is some(found)
+        and offset < now[found].bars {
+      return first_bar(now, found) + offset
+    }
+  }
+
+  bar - first_bar(was, 0) + first_bar(now, 0)
+}
+
 // The positions of the first and last sections that are played again after this one. It's none if
 // the music doesn't go back, or if those aren't in order.
 pub fn reprise(sections: [Section], position: Size) -> (Size, Size)? {

@@ -26,6 +26,20 @@ pub fn from_the_top(sections: [Section]) -> Timing {
   Timing { start: Landmark { bar: score.first_bar(sections, 0), at: Elapsed(0) } }
 }
 
+// The timing to use once the score `was` is replaced by `now`. Its bars keep their numbers, unless
+// the first section is still first and has gained or lost the pickup's mark.
+pub fn Timing.carried_over(self, was: [Section], now: [Section]) -> Timing {
+  if was.first()?.id != now.first()?.id or was.first()?.is_pickup == now.first()?.is_pickup {
+    return self
+  }
+
+  Timing {
+    ..self,
+    start: Landmark { ..@start, bar: score.renumbered(was, now, @start.bar) },
+    landmarks: @landmarks.map(it => Landmark { ..it, bar: score.renumbered(was, now, it.bar) }),
+  }
+}
+
 pub data Misfit { reason: Text }
 
 const max_landmarks = 100

@@ -128,3 +128,59 @@ test "a hundred landmarks and ten hours are the most" {
   expect refusal(Timing { end: Elapsed(360_001) }).contains("ten hours")
   expect refusal(Timing { start: mark(1, 1, 360_001) }).contains("ten hours")
 }
+
+// ## Marking a pickup
+
+const upbeat = plain("Upbeat", 1)
+const pickup = Section { ..upbeat, is_pickup: true }
+
+// When each bar is heard, and which section and pass it is.
+fn heard(sections: [Section], timing: Timing) -> List<(Size, Size, Int)> {
+  fit(score.unfold(sections), timing).bars.map(bar => (bar.start, bar.section, bar.place.pass))
+}
+
+test "gaining or losing the mark leaves every moment on the same music" (
+  sketches: Sketches,
+  was_marked: Bool,
+  skipped: u8,
+  noted: List<Bool>,
+) {
+  rest = sketched(sketches).map(it => Section { ..it, tempo: 120, is_pickup: false })
+  was = [Section { ..upbeat, is_pickup: was_marked }] + rest
+  now = [Section { ..upbeat, is_pickup: not was_marked }] + rest
+  page = score.unfold(was)
+  var marks = List<Landmark>()
+  for i, bar in page.bars[Int(skipped) % page.bars.size..] {
+    if i == 0 or (noted.get(i) == true and marks.size <= max_landmarks) {
+      marks.push(mark(bar.place.bar, bar.place.pass, i * 30 + marks.size * 7))
+    }
+  }
+
+  timing = Timing { start: marks[0], landmarks: marks[1..], lead_in: Elapsed(5) }
+  carried = timing.carried_over(was, now)
+  expect heard(now, carried) == heard(was, timing) and carried.carried_over(now, was) == timing
+}
+
+// What becomes of a start on the first bar, and a landmark on the last.
+fn ends(was: [Section], now: [Section]) -> (Int, Int) {
+  last = mark(score.first_bar(was, was.size) - 1, 1, 900)
+  timing = Timing { ..from_the_top(was), landmarks: [last] }.carried_over(was, now)
+  (timing.start.bar, timing.landmarks[0].bar)
+}
+
+test "landmarks stay on their music when the mark comes or goes with another correction" {
+  (tune, long_upbeat) = (plain("Tune", 4), plain("Upbeat", 5))
+  expect ends([long_upbeat, tune], [pickup, tune]) == (0, 4)
+  expect ends([pickup, tune], [long_upbeat, tune]) == (1, 9)
+  expect ends([long_upbeat], [pickup, tune]) == (0, 4)
+  expect ends([pickup, tune], [long_upbeat]) == (1, 5)
+}
+
+test "nothing is renumbered unless the same first section has gained or lost the mark" {
+  tune = plain("Tune", 4)
+  expect ends([tune], [pickup, tune]) == (1, 4)
+  expect ends([pickup, tune], [tune]) == (0, 4)
+  expect ends([pickup, tune], [pickup, plain("Intro", 2), tune]) == (0, 4)
+  expect ends([upbeat, tune], [plain("Upbeat", 3), tune]) == (1, 5)
+  expect ends([pickup, tune], []) == (0, 4)
+}

@@ -9,6 +9,7 @@ import server/scenarios
 import ../share/score { Section }
 import ../share/timing { Landmark, Timing }
 import ./main { play }
+import ./rehearsals
 import ./sections
 import ./trio { Run, Trio, at }
 
@@ -99,5 +100,38 @@ test "with no pickup, there's no bar 0" {
     trio = with_upbeat(is_pickup: false)
     timing = Timing { landmarks: [Landmark { bar: 0, at: at("0:05") }] }
     expect trio.retime(trio.rehearse(), timing) fails e and e.message == "The score has no bar 0."
+  })
+}
+
+test "a past rehearsal keeps its numbers until it takes the score, and then keeps its music" {
+  set_time_limit(120s)
+  play(() => {
+    run = rehearsed(with_upbeat(is_pickup: false))
+    (piece, flo) = (run.trio.piece, run.trio.flo)
+    timing = Timing { landmarks: [Landmark { bar: 2, pass: 2, at: at("0:34") }] }
+    run.trio.retime(run.id, timing)
+    _ = (run.say("0:01", "Lift"), run.say("0:03", "Land"), run.say("0:35", "Echo"))
+    for i in 0..3 { flo.send(run.ticking(flo, i)) }
+    run.trio.revise(0, section => section.is_pickup = true)
+    tab = run.trio.tess.open_tab(run.address())
+    expect tab.texts(css(".place")) == ["Bar 1", "Bar 2 1st time", "Bar 2 2nd time"]
+    expect flo.send(Server.rehearsals.get(piece, run.id)).timing == timing
+    expect flo.send(Server.rehearsals.list(piece))[0].to_do == 0
+
+    tab.click("Use the current score")
+    tab.click("Use it")
+    expect flo.send(Server.rehearsals.get(piece, run.id)).timing == Timing {
+      start: Landmark { bar: 0, at: at("0:00") },
+      landmarks: [Landmark { bar: 1, pass: 2, at: at("0:34") }],
+    }
+
+    expect tab.texts(css(".place")) == ["Bar 0", "Bar 1 1st time", "Bar 1 2nd time"]
+    expect run.words_for(flo) == ["Lift", "Land", "Echo"]
+    expect run.words_for(run.trio.cy) == ["Land", "Echo"]
+    expect flo.send(Server.rehearsals.list(piece))[0].to_do == 3
+
+    run.trio.revise(0, section => section.is_pickup = false)
+    run.use_current_score()
+    expect flo.send(Server.rehearsals.get(piece, run.id)).timing == timing
   })
 }

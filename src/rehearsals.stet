@@ -132,7 +132,9 @@ export mutation use_current_score(
 ) {
   viewer = access.viewer(db, user, piece_id, :lead)
   current.check_unchanged(viewer.piece.sections)
-  rehearsal = Rehearsal { ..access.rehearsal(db, viewer, id), sections: viewer.piece.sections }
+  var rehearsal = access.rehearsal(db, viewer, id)
+  rehearsal.timing = rehearsal.timing.carried_over(rehearsal.sections, viewer.piece.sections)
+  rehearsal.sections = copy viewer.piece.sections
   if rehearsal.problem() is some(reason) {
     fail calls.invalid("This rehearsal's timing doesn't fit the current score. {reason}")
   }
