@@ -240,7 +240,9 @@ fn set_up_rehearsal(composer: TestClient, piece: Str, name: Str) {
   _ = composer.send(uploading(piece, id, silence(samples: 80)))
 
   remark = Remark { ..remark_at("0:01", "Softer, {name}"), until: at("0:59") }
-  comment_ids = ["first", "second"].map(entry => composer.send(Server.comments.add(piece, id, remark, EntryId.of(entry))))
+  comment_ids = ["first", "second"].map(
+    entry => composer.send(Server.comments.add(piece, id, remark, EntryId.of(entry)))
+  )
   _ = composer.send(Server.comments.update(piece, id, comment_ids[0], Edit.of(remark, remark)))
   composer.send(Server.comments.delete(piece, id, comment_ids[1], Seen.of(remark)))
   version = composer.send(Server.comments.list(piece, id))[0].version

@@ -61,7 +61,9 @@ pub action send_waiting() {
 
   loop {
     entry = @next else return
-    _ = await Server.comments.add(entry.piece_id, entry.rehearsal_id, entry.remark, entry.id) catch error {
+    _ = await Server.comments.add(
+      entry.piece_id, entry.rehearsal_id, entry.remark, entry.id,
+    ) catch error {
       stage: Stage = if error.kind is :uncertain { :unconfirmed } else { :not_saved(error.message) }
       update(Entry { ..entry, stage })
       continue

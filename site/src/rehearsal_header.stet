@@ -106,6 +106,7 @@ view RehearsalMenu(piece: ShownPiece, rehearsal: ShownRehearsal, comment_count: 
       accept: "Remove",
       is_destructive: true,
     ) {
+      // allow(unchecked-edit): they added this one themselves.
       seen = if @is_own_recording { calls.Seen.of(rehearsal.recording_id) } else { @recording.seen }
       await Server.recordings.remove(piece.id, rehearsal.id, seen)
     }

@@ -56,7 +56,9 @@ view UnsentRow(entry: Entry, children: view()) {
   <li class="unsent">
     <div>
       <p class="said">{entry.remark.words}</p>
-      <small class="muted">"{wording.times(entry.remark.at, entry.remark.until)} · " children()</small>
+      <small class="muted">
+        "{wording.times(entry.remark.at, entry.remark.until)} · " children()
+      </small>
     </div>
     match entry.stage {
       :waiting => <span class="status warning">"Waiting"</span>
