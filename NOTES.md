@@ -49,7 +49,8 @@ Roles belong to a piece, and one person may have several.
 - A rehearsal is one pass through the music, which may start at any bar. For another take, add another rehearsal.
 - A rehearsal needs a score, and may have any date. It has one recording at most.
 - Removing a recording is stopped once if someone else put it there while the screen was open.
-- A stopwatch belongs to one person and one rehearsal, in one browser. While they reload or look elsewhere, a running one goes on counting and a paused one keeps its time.
+- A stopwatch belongs to one person and one rehearsal, in one browser. While they reload, look elsewhere or are signed out, a running one goes on counting and a paused one keeps its time.
+- Picking a bar on the map sets the stopwatch, in all of that browser's tabs.
 - Reset clears a stopwatch, and so does adding a recording, which takes its place. One that has passed ten hours is cleared when its teacher comes back.
 - The playhead has no time during a recording's head start. It also loses its time when the recording is added or removed, or its head start changes.
 - Unless a time is typed, a comment takes the playhead's at its first letter. If its words are erased and it has no end, that time goes after five seconds, or as soon as another bar is picked.

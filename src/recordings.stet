@@ -23,6 +23,7 @@ NewRecording is backend_uploads.Change {
 
     id = tx.new_id()
     rehearsal.recording = Recording { id, file }
+    rehearsal.recordings_added += 1
     db.rehearsals.put((@piece_id, @rehearsal_id), rehearsal)
     id
   }

@@ -22,6 +22,7 @@ pub data ShownRehearsal {
   sections: List<Section>,
   timing: Timing,
   recording_id: Text?,
+  recordings_added: Int,
 }
 
 fn details_of(rehearsal: Rehearsal) -> RehearsalDetails {
@@ -63,6 +64,7 @@ export query get(user: User, db: State, piece_id: Text, id: Text) -> ShownRehear
     sections: rehearsal.sections,
     timing: rehearsal.timing,
     recording_id: rehearsal.recording?.id,
+    recordings_added: rehearsal.recordings_added,
   }
 }
 

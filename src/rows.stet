@@ -62,6 +62,7 @@ pub data Rehearsal {
   sections: List<Section>,
   timing: Timing = Timing {},
   recording: Recording? = none,
+  recordings_added: Int = 0,  // Each one clears the stopwatches, which only their browsers have.
 }
 
 pub data Recording { id: Text, file: SavedFile }

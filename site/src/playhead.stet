@@ -1,5 +1,4 @@
 // The moment of a rehearsal that someone is listening to, or has picked on its map.
-import icons { Icon }
 import ../../share/performance { Performance }
 import ./performance_map { percent_at }
 import ./wording
@@ -20,47 +19,6 @@ pub helper playhead() {
   }
 
   pub fn advance(to: Size?) { @time = to }
-}
-
-// For commenting as they play. It starts from the first note, or from wherever the playhead is.
-pub view Stopwatch(head: playhead, music: Performance) {
-  var is_running = false
-
-  // Timers run late, above all in a hidden tab, so this reads the clock and doesn't count its
-  // steps.
-  task keep_time {
-    run while @is_running
-    restart on head.jumps
-
-    (began, from) = (Clock.now(), head.time else music.timeline.start())
-    loop {
-      head.advance(from + max(0, (Clock.now() - began).ms() / 100))
-      await sleep(100ms)
-    }
-  }
-
-  <div class="row">
-    <button on.click={@is_running = not @is_running}>
-      if @is_running {
-        <Icon name={icons.pause}/>
-        "Pause"
-      } else {
-        <Icon name={icons.timer}/>
-        if head.time is none { "Start the stopwatch" } else { "Resume" }
-      }
-    </button>
-    if head.time is not none {
-      <button
-        class="ghost"
-        on.click={
-          @is_running = false
-          head.jump(none)
-        }
-      >
-        "Reset"
-      </button>
-    }
-  </div>
 }
 
 pub view Readout(head: playhead, music: Performance, hint: Str) {

@@ -35,6 +35,7 @@ view RehearsalScreen(
     piece: @piece,
     rehearsal_id: id,
     recording_id: @rehearsal.recording_id,
+    recordings_added: @rehearsal.recordings_added,
     lead_in: @rehearsal.timing.lead_in.tenths,
     music: @music,
   }

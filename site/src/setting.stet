@@ -6,6 +6,7 @@ pub data Setting {
   piece: ShownPiece,
   rehearsal_id: Text,
   recording_id: Text?,
+  recordings_added: Int,
   lead_in: Size,
   music: Performance,
 }

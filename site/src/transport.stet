@@ -5,8 +5,9 @@ import icons { Icon }
 import uploads
 import ../../share/elapsed
 import ../../src/recordings
-import ./playhead { Readout, Stopwatch, playhead }
+import ./playhead { Readout, playhead }
 import ./setting { Setting }
+import ./stopwatch { Stopwatch }
 import ./wording
 
 const max_bytes = 50_000_000
@@ -29,7 +30,7 @@ pub view Transport(setting: Setting, head: playhead) {
       <Player key={id} setting={setting} id={id} head={head}/>
       <Readout head={head} music={setting.music} hint={listening_hint(setting.lead_in)}/>
     } else if setting.piece.may_comment {
-      <Stopwatch head={head} music={setting.music}/>
+      <Stopwatch key={setting.rehearsal_id} setting={setting} head={head}/>
       <Readout
         head={head}
         music={setting.music}

@@ -1,0 +1,161 @@
+// What a teacher's stopwatch shows when they come back to it.
+import calls { Seen }
+import test_tabs { BrowserTab, css }
+import server/scenarios { wait }
+import ../share/timing { Landmark, Timing }
+import ./account { sign_in_by_form }
+import ./comment_times { pick }
+import ./ensemble { offer_to }
+import ./main { play }
+import ./recordings { silence, uploading }
+import ./trio { Run, at, let_in }
+
+with scenarios, test_tabs
+
+fn started(run: Run) -> BrowserTab {
+  tab = run.trio.tess.open_tab(run.address())
+  tab.click("Start the stopwatch")
+  tab
+}
+
+// A step takes a moment, so this leaves out the tenths.
+fn shown(tab: BrowserTab) -> Text {
+  if tab.is_visible("Start the stopwatch") and tab.count(css(".clock")) == 0 { return "cleared" }
+  state = if tab.is_visible("Pause") { "running" } else { "paused" }
+  "{state} at {tab.texts(css(".clock"))[0].cut('.').0}"
+}
+
+test "it goes on through a reload and a look at the score, and a paused one keeps its time" {
+  set_time_limit(120s)
+  play(() => {
+    run = Run()
+    tab = started(run)
+    began = Clock.now()
+    wait(5s)
+    tab.reload()
+    tab.click("Score")
+    wait(4s)
+    tab.back()
+    wait(began + 10s - Clock.now())
+    expect shown(tab) == "running at 0:10"
+    tab.type("Comment", "Lighter")
+    tab.press_in("Comment", "enter")
+    expect run.comments_for(run.trio.cy).map(it => "{it.remark.at}") == ["0:10"]
+    expect tab.texts(css(".place")) == ["Bar 6 1st time"]
+
+    wait(began + 12s - Clock.now())
+    tab.click("Pause")
+    wait(1m)
+    tab.reload()
+    expect tab.texts(css(".clock")) == ["0:12.0"]
+    tab.click("Resume")
+    wait(1s)
+    expect shown(tab) == "running at 0:13"
+  })
+}
+
+fn sign_in(tab: BrowserTab, name: Str, address: Str) {
+  tab.click("Sign out")
+  sign_in_by_form(tab, name, "a-password")
+  tab.visit(address)
+}
+
+test "it belongs to one person and one rehearsal" {
+  set_time_limit(120s)
+  play(() => {
+    run = Run()
+    another = Run { ..run, id: run.trio.rehearse() }
+    _ = run.trio.ann.send(Server.ensemble.add(run.trio.piece, :teacher, offer_to("theo", "Guest")))
+    _ = let_in("theo")
+    tab = started(run)
+    wait(2s)
+    tab.click("Pause")
+    tab.visit(another.address())
+    expect shown(tab) == "cleared"
+    sign_in(tab, "theo", run.address())
+    expect shown(tab) == "cleared"
+    sign_in(tab, "tess", run.address())
+    expect shown(tab) == "paused at 0:02"
+  })
+}
+
+test "two tabs show the same one, which follows a pick on the map until it's reset" {
+  set_time_limit(120s)
+  play(() => {
+    run = Run()
+    (tab, other) = (started(run), run.trio.tess.open_tab(run.address()))
+    pick(tab, :lament)
+    wait(2s)
+    expect shown(other) == "running at 0:20"
+    other.click("Pause")
+    pick(other, :opening)
+    tab.reload()
+    expect shown(tab) == "paused at 0:00"
+    tab.click("Reset")
+    tab.reload()
+    expect shown(tab) == "cleared" and shown(other) == "cleared"
+  })
+}
+
+test "a recording clears it, even if that has gone again before the teacher is back" {
+  set_time_limit(120s)
+  is_away = each(false, true)
+  play(() => {
+    run = Run()
+    (piece, ann, tab) = (run.trio.piece, run.trio.ann, started(run))
+    if is_away { tab.click("Score") }
+    id = ann.send(uploading(piece, run.id, silence(samples: 800)))
+    wait(1s)
+    ann.send(Server.recordings.remove(piece, run.id, Seen.of(some(id))))
+    wait(1s)
+    if is_away { tab.back() }
+    wait(1s)
+    expect shown(tab) == "cleared"
+    tab.click("Start the stopwatch")
+    tab.reload()
+    expect shown(tab) == "running at 0:00"
+  })
+}
+
+test "it's cleared on the teacher's return just if it has passed ten hours" {
+  set_time_limit(120s)
+  (is_paused, away, expected) = each(
+    (false, 599m, "running at 599:00"),
+    (false, 601m, "cleared"),
+    (true, 601m, "paused at 0:00"),
+  )
+  play(() => {
+    run = Run()
+    tab = started(run)
+    if is_paused { tab.click("Pause") }
+    tab.close()
+    wait(away)
+    expect shown(run.trio.tess.open_tab(run.address())) == expected
+  })
+}
+
+test "so is one that passes ten hours in a hidden tab" {
+  set_time_limit(120s)
+  play(() => {
+    run = Run()
+    run.trio.retime(run.id, Timing { start: Landmark { bar: 1, at: at("599:58") } })
+    tab = started(run)
+    expect shown(tab) == "running at 599:58"
+    tab.hide()
+    wait(3s)
+    tab.show()
+    expect shown(tab) == "cleared"
+  })
+}
+
+// If its words were put back, they'd take the stopwatch's new time.
+test "a comment that's half written at a reload is only quoted" {
+  set_time_limit(120s)
+  play(() => {
+    tab = started(Run())
+    tab.type("Comment", "Breathe")
+    wait(2s)
+    tab.reload()
+    expect tab.value("At") == "" and tab.has_text(css("body"), "You had typed: “Breathe”")
+  })
+}
