@@ -4,6 +4,7 @@ import test_server { NetworkMode, every_time }
 import test_tabs { BrowserTab, css, in_row }
 import server/scenarios { kill, start, wait }
 import ../share/delivery { Remark, Words }
+import ./account { switch_to }
 import ./comment_times { Spot, pick }
 import ./main { play }
 import ./pieces
@@ -151,10 +152,12 @@ test "a comment that never gets through, or is never answered, holds up no other
     enter_at(tab, "0:09", "Softer")
     wait(1m)
     expect saved(run).has("0:09 Softer") and tab.texts(css(".said")) == ["Breathe"]
+    enter_at(tab, "0:15", "Echo")
     expect tab.texts(css(".unsent .status")) == ["Not confirmed"]
     tab.set_network(:ok)
     tab.click("Send again the comment at 0:05")
-    expect saved(run) == ["0:05 Breathe", "0:09 Softer"] and tab.count(css(".unsent")) == 0
+    expect saved(run) == ["0:05 Breathe", "0:09 Softer", "0:15 Echo"]
+    expect tab.count(css(".unsent")) == 0
   })
 }
 
@@ -172,6 +175,23 @@ test "an unsaved comment is on show on other screens, even when its rehearsal ha
     tab.click("Go to your pieces")
     expect tab.texts(css(".unsent .muted")) == ["0:05 · A rehearsal of Tides"]
     expect tab.texts(css(".unsent .status")) == ["Not saved"]
+  })
+}
+
+test "an unsaved comment outlasts a sign-out, and isn't shown to whoever signs in next" {
+  set_time_limit(120s)
+  play(() => {
+    run = Run()
+    tab = run.trio.tess.open_tab(run.address())
+    tab.set_network(:offline)
+    enter_at(tab, "0:05", "Breathe")
+    wait(45s)
+    tab.set_network(:ok)
+    switch_to(tab, "ann", run.address())
+    expect tab.is_visible("No comments yet") and tab.count(css(".unsent")) == 0
+    switch_to(tab, "tess", run.address())
+    tab.click("Send again the comment at 0:05")
+    expect run.comments_for(run.trio.flo).map(it => it.remark) == [remark_at("0:05", "Breathe")]
   })
 }
 

@@ -3,7 +3,7 @@ import calls { Seen }
 import test_tabs { BrowserTab, css }
 import server/scenarios { wait }
 import ../share/timing { Landmark, Timing }
-import ./account { sign_in_by_form }
+import ./account { switch_to }
 import ./comment_times { pick }
 import ./ensemble { offer_to }
 import ./main { play }
@@ -54,12 +54,6 @@ test "it goes on through a reload and a look at the score, and a paused one keep
   })
 }
 
-fn sign_in(tab: BrowserTab, name: Str, address: Str) {
-  tab.click("Sign out")
-  sign_in_by_form(tab, name, "a-password")
-  tab.visit(address)
-}
-
 test "it belongs to one person and one rehearsal" {
   set_time_limit(120s)
   play(() => {
@@ -72,9 +66,9 @@ test "it belongs to one person and one rehearsal" {
     tab.click("Pause")
     tab.visit(another.address())
     expect shown(tab) == "cleared"
-    sign_in(tab, "theo", run.address())
+    switch_to(tab, "theo", run.address())
     expect shown(tab) == "cleared"
-    sign_in(tab, "tess", run.address())
+    switch_to(tab, "tess", run.address())
     expect shown(tab) == "paused at 0:02"
   })
 }

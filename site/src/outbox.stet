@@ -38,13 +38,9 @@ pub fn enter(setting: Setting, remark: Remark) {
   }
 
   @kept.change(all => all.push(entry))
-  send_waiting()
 }
 
-pub fn send_again(entry: Entry) {
-  update(Entry { ..entry, stage: :waiting })
-  send_waiting()
-}
+pub fn send_again(entry: Entry) { update(Entry { ..entry, stage: :waiting }) }
 
 pub fn forget(id: EntryId) { @kept.change(all => all.retain(entry => entry.id != id)) }
 

@@ -36,9 +36,9 @@ pub view UnsentElsewhere(shown_rehearsal: Str? = none) {
 }
 
 view UnsentList(entries: List<Entry>, row: view(Entry)) {
-  // A page that has gone may have left some waiting. They aren't sent before there's a screen to
-  // show them on, since its queries would wait behind them.
-  task take_over {
+  // They aren't sent before there's a screen to show them on, since its queries would wait behind
+  // them. Nor are they sent by a press, which the page would stop after an unconfirmed one.
+  task send {
     run while tab.visible and outbox.next is not none
 
     outbox.send_waiting()
