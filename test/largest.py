@@ -43,7 +43,9 @@ def largest_piece():
     assert "up to 60" in refusal("ensemble/add", piece_id=piece, kind="teacher", details=own)
 
     section = {"name": "A", "bars": 20, "repeats": 1, "tempo": 120, "parts": parts[:30]}
-    for _ in range(100):
+    call("sections/add", piece_id=piece, section=section | {"bars": 1, "repeats": 0})
+    call("sections/add", piece_id=piece, section=section | {"bars": 79, "repeats": 0})
+    for _ in range(98):
         call("sections/add", piece_id=piece, section=section)
     assert "up to 100" in refusal("sections/add", piece_id=piece, section=section)
     return piece
@@ -51,14 +53,30 @@ def largest_piece():
 
 def check_comments(piece, rehearsal):
     comment = {"piece_id": piece, "rehearsal_id": rehearsal, "remark": {"at": "0:00", "until": "134:00", "words": "x" * 2000}}
-    for _ in range(500):
-        call("comments/add", **comment)
-    assert "up to 500" in refusal("comments/add", **comment)
+    ids = [call("comments/add", **comment, entry_id=f"entry {n}") for n in range(500)]
+    assert "up to 500" in refusal("comments/add", **comment, entry_id="one more")
+    assert call("comments/add", **comment, entry_id="entry 499") == ids[499]
 
     began = time.monotonic()
     comments = call("comments/list", piece_id=piece, rehearsal_id=rehearsal)
     print(f"listed the comments in {time.monotonic() - began:.2f} s")
     assert [len(comment["readers"]) for comment in comments] == [30] * 500
+
+
+def check_renumbering(piece, rehearsal):
+    """The landmarks are on the last bars, which take longest to find."""
+    ids = {"piece_id": piece, "id": rehearsal}
+    was = call("rehearsals/get", **ids)["timing"]
+    landmarks = [{"id": n, "bar": 1941 + n, "pass": 1, "at": f"{130 + n}:00"} for n in range(100)]
+    call("rehearsals/retime", **ids, change={"was": was, "now": was | {"landmarks": landmarks}})
+    first = call("pieces/get", id=piece)["sections"][0]
+    call("sections/update", piece_id=piece, id=first["id"], change={"was": first, "now": first | {"is_pickup": True}})
+
+    began = time.monotonic()
+    call("rehearsals/use_current_score", **ids, current=call("pieces/get", id=piece)["sections"])
+    print(f"renumbered the landmarks in {time.monotonic() - began:.2f} s")
+    timing = call("rehearsals/get", **ids)["timing"]
+    assert [landmark["bar"] for landmark in [timing["start"], *timing["landmarks"]]] == [0, *range(1940, 2040)]
 
 
 def main():
@@ -71,6 +89,7 @@ def main():
         piece = largest_piece()
         rehearsal = call("rehearsals/add", piece_id=piece, details={"title": "All day", "date": "2027-03-01"})
         check_comments(piece, rehearsal)
+        check_renumbering(piece, rehearsal)
     finally:
         server.terminate()
         server.wait()
