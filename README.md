@@ -2,8 +2,8 @@
 
 A rehearsal notebook. Teachers comment in minutes and seconds. It unfolds the repeats, finds the bar and the pass, and gives each comment to the players who play there.
 
-- **The composer** enters the piece as sections, with repeats, first endings and D.C.s, and invites its players and teachers by email address.
-- **A teacher** types comments against a time, a stopwatch or an uploaded recording, and sees who has ticked them off. If the playing wasn't in tempo, a few landmarks put the comments back on the right bars.
+- **The composer** enters the piece as sections, with a pickup, repeats, first endings and D.C.s, and invites its players and teachers by email address.
+- **A teacher** types comments against a time, a stopwatch or an uploaded recording, and sees who has ticked them off. If the playing wasn't in tempo, a few landmarks put the comments back on the right bars. On a poor connection they go on typing, and each comment waits on their screen until it's saved.
 - **A player** gets a checklist by bar, in performance order, to tick off, listen to or print.
 
 To start it, with Node 22.15 or later:
@@ -23,9 +23,10 @@ These hold for every input, on calls that return. They take on trust that Stet's
 
 | Bars and times | Where |
 |-|-|
-| A score unfolds into just the bars that its repeats, first endings and D.C.s call for, in order. Each has its printed number and section, its pass is how often it has been heard, and its written times follow from the beats and tempos so far | share/score.stet, share/score_rules.stet |
+| A score unfolds into just the bars that its repeats, first endings and D.C.s call for, in order. Each has its printed number, from 0 if there's a pickup, and its section, its pass is how often it has been heard, and its written times follow from the beats and tempos so far | share/score.stet, share/score_rules.stet |
+| A score is only accepted if any pickup is its first section, and one bar long | share/score.stet |
 | A timing that's accepted keeps the bars, passes and sections from its starting bar on, and puts the start, each landmark and the end just at their times. The times of the other bars are only tested. A rehearsal's bars come from its own saved score and timing | share/timing.stet, share/performance.stet, src/rows.stet |
-| Converting a bar and pass to its starting time and back gives the same bar and pass, however it was retimed. Every bar that's played has a starting time, and every moment of the music has just one bar | share/timeline.stet |
+| Converting a bar and pass to its starting time and back gives the same bar and pass, for bar 0 too, however it was retimed. Every bar that's played has a starting time, and every moment of the music has just one bar | share/timeline.stet |
 | A time of up to 100,000 minutes reads back just as it was written | share/elapsed.stet |
 | The words for a moment give its bar's number, section and beat, and its pass if it has several. A passage is only called a range of bars if it's each of them once, on one pass. Any other is named by both ends | site/src/wording.stet, share/performance.stet |
 | No mutation that edits a piece's score moves a rehearsal's bars. The only new score that a rehearsal can get is its piece's | src/state.stet |
@@ -34,6 +35,7 @@ These hold for every input, on calls that return. They take on trust that Stet's
 |-|-|
 | A comment reaches the parts that it names or that play in its bars, and no others | share/delivery.stet |
 | A new comment is saved with the words, the times and the names that were given. The list that a player is sent has every saved comment that reaches a part of theirs, once, in performance order, and no others. The composer and the teachers are sent them all | src/comments.stet, share/delivery.stet |
+| Once the server has saved a comment under the id that its page gave, sending that id again changes nothing. No mutation forgets such an id while its rehearsal lasts | src/comments.stet, src/state.stet |
 | Only one function can look inside a saved comment, and it opens one for just those people. It relies on its caller to pass the comment's own piece and rehearsal, which is proved of the list and of ticking | src/comment_access.stet, src/main.stet |
 | A comment's version stands for its words, times and bars. A player's tick is accepted just when they get the comment and their page sends its present version. It's listed as done just when their own tick is of that version | src/ticks.stet, src/comments.stet |
 | Every mutation that changes a comment's words or times gives it a version that it has never had. The version also changes with any of its bars, unless two lists of a passage's turns have the same fingerprint | src/state.stet, src/rows.stet, share/route.stet |
@@ -60,7 +62,9 @@ A score can be played, a rehearsal's timing fits its score, no row outlives the 
 - That the other mutations work for those who may use them, and save what was asked. Each kind of person tries the calls on a piece in src/outsiders.tests, and src/model.tests compares generated rehearsals, and their counts, with a plain model.
 - That a refused mutation, a recording or a count gives nothing else away to a stranger, a resting player or another player (src/access.tests). Nothing checks how long a reply takes. An id shows when its row was made.
 - Ordinals such as "2nd", the sections named for a passage, and that the page hands the proved wording the right music and times and draws its answer.
-- Which time a new comment takes from the stopwatch, the recording or the map (src/comment_times.tests).
+- That a new rehearsal starts on the pickup, and that its landmarks stay on their music when the mark comes or goes (share/timing.tests, src/pickups.tests).
+- Which time a new comment takes from the stopwatch, the recording or the map (src/comment_times.tests), and that the stopwatch keeps its time (src/stopwatch.tests).
+- That the page keeps each entered comment, under one id, and shows it until it's saved (src/poor_connection.tests).
 - Everything else on the page, including lost replies, stale screens and people acting at once. A recording's playback was only tried by hand, in Chromium.
 - The largest piece and rehearsal, on the built server (test/largest.py).
 
@@ -71,7 +75,7 @@ A score can be played, a rehearsal's timing fits its score, no row outlives the 
 - proofs/found/ has the proofs that took a long search, which `stet prove` saves.
 - The .tests files are the tests. Most scenes use the piece in src/trio.tests.
 
-The page uses Stet's look, dialogs, menus, tabs, toasts, tooltips, MultiSelect, uploads, sortable list and data table. It leaves out widgets/shortcuts, since a teacher's hands stay in the comment's field, where single keys don't work. The links between a piece's screens aren't widgets/tabs, since each has an address. The ensemble is a plain list and not extra/data_table, since it has nothing to sort or compare.
+The page uses Stet's look, dialogs, menus, tabs, toasts, tooltips, MultiSelect, uploads, sortable list and data table. It leaves out widgets/shortcuts, since a teacher's hands stay in the comment's field, where single keys don't work. The links between a piece's screens aren't widgets/tabs, since each has an address. The ensemble and the unsaved comments are plain lists and not extra/data_table, since they have nothing to sort or compare. Those comments wait in a storage.slot and not in drafts.Autosave, which keeps one draft for a form, or storage.records, which a sign-out erases.
 
 ## Accounts
 Anyone can join, with a code that's mailed to their address, unless share/joining.stet says otherwise. The site's staff invite and disable accounts, and admins give those roles and can demote or disable each other. Neither can see into a piece. Recordings may take 2 GB for each person and 50 GB in all, which src/state.stet sets.
@@ -79,7 +83,7 @@ Anyone can join, with a code that's mailed to their address, unless share/joinin
 ## Putting it online
 A public site should turn off joining, in share/joining.stet, since there are no quotas to stop a stranger from filling the server.
 
-Stet's pages are experimental. After a change to the saved types, run `stet accept` and commit saved/.
+Stet's pages are experimental. After a change to the saved types, run `stet accept` and commit saved/. An earlier release may not start on data that a later one has written, so take a backup before you upgrade.
 
 For a hosting service, run `stet release --verify --target x86_64-linux-gnu` and then `stet deploy docker`, which adds a Dockerfile and out/backup. Ship everything in out/, and give it these settings. `stet doc DEPLOY BACKUPS` has the rest.
 - HOST=0.0.0.0 serves other machines, and PORT is 8080 by default. HOSTS lists the names that people call it by, separated by commas, such as notes.example.com or a router's nas.lan or nas.fritz.box. The server refuses any other, apart from an address or a local name such as localhost.
