@@ -1,4 +1,4 @@
-.unsent-list { display: grid; gap: .5rem; margin: 0; padding: 0; list-style: none }
+.unsent-list { display: grid; gap: .5rem; padding: 0; list-style: none }
 
 .unsent {
   display: grid;
