@@ -1,7 +1,8 @@
 # Notes
 
 ## Open questions
-There are none.
+- Should a composer who isn't also a teacher have a stopwatch? They have none, so they can only mark takes against a recording, or under Timing.
+- Should a comment that's begun after a stop which came after the last bar go to that bar? It takes the tenth before the stop, as the ticket says, so it's outside the music.
 
 ## Rules that always hold
 ### Who may see and do what
@@ -9,8 +10,8 @@ Roles belong to a piece, and one person may have several.
 
 | | Sees | Does |
 |-|-|-|
-| The composer | Everything about their piece | Writes the score, invites and removes people, adds rehearsals with their timing and recordings, and deletes a rehearsal or the piece |
-| A teacher | The score, every comment, and who has ticked it | Adds rehearsals with their timing and recordings, and writes, edits and deletes their own comments |
+| The composer | Everything about their piece | Writes the score, invites and removes people, adds rehearsals with their takes and recordings, and deletes a rehearsal or the piece |
+| A teacher | The score, every comment, and who has ticked it | Adds rehearsals with their takes and recordings, and writes, edits and deletes their own comments |
 | A player | The score, the rehearsals and their recordings, their own comments and their own ticks | Ticks and unticks their own comments |
 | Someone invited | The piece's title, its composer and what they're invited as | Accepts or declines |
 | Anyone else, even the site's staff | Nothing, not even that the piece exists | Starts a piece of their own |
@@ -21,32 +22,40 @@ Roles belong to a piece, and one person may have several.
 - Nobody writes, changes or deletes a comment in a teacher's name, even after they've left. It only goes otherwise with its whole rehearsal.
 
 ### Bars and times
-- Converting a bar and pass to its starting time and back gives the same bar and pass, for bar 0 too, and even by way of the time as it's shown and typed.
-- Every moment from the first note to the last belongs to exactly one bar and pass.
+- Converting a take, bar and pass to its starting time and back gives the same take, bar and pass, for bar 0 too, and even by way of the time as it's shown and typed.
+- Every moment from a take's first note to its last belongs to exactly one bar and pass, of that take. Time between takes is outside the music.
+- No take moves another's bars. It can only cut short the one before it.
+- In a take with no landmarks and no end, every bar that isn't cut lasts just as long as it does in the score.
+- A rehearsal has at least one take. A take's start and landmarks are before the next take's start, and its end or its stop, never both, is after them and no later than that.
+- A press of "Stop the take" or "Start a take" is saved once, at its own time, or else whoever pressed can see that it isn't saved, with that time.
 - Editing the score never moves or renumbers a past rehearsal's comments by itself. A rehearsal keeps its score until the composer or a teacher uses the current one.
 - A pickup is the first section, and one bar long. Any change that would break that is refused, with the reason.
 
 ### Comments and ticks
-- A comment that a teacher has entered is saved once, at the time when they began it, or else they can see that it isn't saved.
+- A comment that a teacher has entered is saved once, at the time when they began it, or else they can see that it isn't saved. The one exception is that from a stop until the next take, it takes the tenth of a second before that stop.
 - Everyone who plays in a comment's bars gets it. Naming only adds players.
 - Players who rest through a passage don't get its comments unless the teacher names them.
-- A player's comments come in performance order, so the first time through bar 8 comes before the second time through bar 1.
+- Comments come in the order of the unfolded score, by the first bar that's heard in each, and then by time. So the first time through bar 8 comes before the second time through bar 1, whatever their takes. Those with no bar come first if they're before the first take, and otherwise last.
 - One player's tick never clears a comment for another.
-- A tick only covers the words and bars that were on the player's screen. If a comment's words or times are edited, or any of its bars change, even in the middle of a passage, it's theirs to do again.
+- A tick only covers the words and bars that were on the player's screen. If a comment's words or times are edited, or any of its bars change, even in the middle of a passage, it's theirs to do again. Its take's number makes no difference.
 
 ## Other rules
 - Bars are numbered as they're written, from 1. A section that the composer marks as the pickup is bar 0, and a new rehearsal starts on it.
-- When a rehearsal takes the current score, its start and landmarks keep their numbers. But if its first section is still first, and has gained or lost the pickup's mark, they're renumbered to stay on the same music, and its comments are to do again.
+- When a rehearsal takes the current score, each take's start and landmarks keep their numbers, and nothing changes unless they all fit. But if its first section is still first, and has gained or lost the pickup's mark, they're renumbered to stay on the same music, and its comments are to do again.
 - Each renumbered landmark keeps its place in its section, even if other corrections came with the mark. If that place has gone, its number moves by one.
-- A rehearsal that starts at bar 0 can't take a score whose pickup has been removed, until its start is changed under Timing.
+- A rehearsal with a take from bar 0 can't use a score whose pickup has been removed, until that start is changed under Timing.
 - A first ending is left out the last time through. Going back, as at a D.C., skips repeats and first endings, and then jumps to the next section.
 - A section can only have a first ending while it's played more than once, whether by a repeat or by going back.
 - A section that the music goes back to can't be removed, or moved after the one that goes back.
 - Times are typed as 1:42 or 1:42.5. A barline belongs to the bar that it starts.
-- A bar's beats share its time equally. A time less than a tenth of a second before a beat may be shown as that beat.
-- A comment with an end is about every bar until just before that, and reaches whoever plays in any of them.
+- A bar's beats share its time equally, and keep their length if it's cut. A time less than a tenth of a second before a beat may be shown as that beat.
+- A comment with an end is about every bar that's heard until just before that, in any take, and reaches whoever plays in any of them. A bar that's heard twice in it counts twice, for its name and for its ticks.
 - A comment that's outside the music is kept and flagged, and reaches only the players it names. A passage that's only partly outside is shown with the bars that it has, and isn't flagged.
-- A rehearsal is one pass through the music, which may start at any bar. For another take, add another rehearsal.
+- Takes are numbered in order of time, and each may start at any bar and pass. Passes are the score's. A take is only named, even in a refusal, if there are several.
+- A take is cut off at its stop, or else when the next begins. A stop after the last bar cuts nothing.
+- "Stop the take" stops the take that has last started by then, and brings a later stop forward. It's refused if that take has already stopped, or has an end.
+- The bar and pass for "Start a take" stay filled in, for going from there again.
+- Presses wait and are sent as comments are. One that's unsaved counts in that browser until it's refused or discarded, except on the checklist, whose ticks go by what's saved. A stop isn't sent before the press that started its take.
 - A rehearsal needs a score, and may have any date. It has one recording at most.
 - Removing a recording is stopped once if someone else put it there while the screen was open.
 - A stopwatch belongs to one person and one rehearsal, in one browser. While they reload, look elsewhere or are signed out, a running one goes on counting and a paused one keeps its time.
@@ -64,4 +73,4 @@ Roles belong to a piece, and one person may have several.
 - A teacher's comments stay when they leave.
 - A part that's removed also leaves any comment or section that's being written.
 - Two parts can't have the same name.
-- Someone with 200 pieces can't start another. A piece may have 60 parts and teachers, 100 sections, 4,000 bars as played and 200 rehearsals. A rehearsal may have 500 comments, 100 landmarks within ten hours, and a 50 MB recording.
+- Someone with 200 pieces can't start another. A piece may have 60 parts and teachers, 100 sections, 4,000 bars as played and 200 rehearsals. A rehearsal may have 500 comments, a 50 MB recording and 100 takes. Those share 100 landmarks, ten hours and 20,000 bars as played, where a bar that's cut counts as one.
