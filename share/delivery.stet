@@ -1,8 +1,7 @@
 // Which bars a teacher's remark is about, and so which parts it reaches.
 import calls
 import ./elapsed { Elapsed }
-import ./performance { Performance }
-import ./timeline { PlayedBar }
+import ./performance { HeardBar, Performance }
 
 pub type Words = Text
   where not it.is_blank() and it.char_count() <= 2_000, "Write a comment of up to 2,000 characters."
@@ -18,21 +17,21 @@ pub fn check_passage(remark: Remark) {
 }
 
 // There are no bars for a time that's outside the music.
-pub fn bars_meant(music: Performance, at: Elapsed, until: Elapsed?) -> [PlayedBar] {
+pub fn bars_meant(music: Performance, at: Elapsed, until: Elapsed?) -> [HeardBar] {
   from music
   spec remark = Remark { at, until, words: "Any" }
-  claim every bar in result { music.timeline.bars.has(bar) and is_about(remark, bar) }
-  claim every bar in music.timeline.bars {
+  claim every bar in result { music.bars.has(bar) and is_about(remark, bar) }
+  claim every bar in music.bars {
     if is_about(remark, bar) { result.has(bar) }
   }
 
-  claim every i in 1..result.size { result[i - 1].end == result[i].start }
+  claim every i in 1..result.size { result[i - 1].end <= result[i].start }
 
-  music.timeline.bars_during(at.tenths, max(at.tenths + 1, until?.tenths else 0))
+  music.bars_during(at.tenths, max(at.tenths + 1, until?.tenths else 0))
 }
 
 // A long passage has thousands of bars, so this looks at a section's parts only as that begins.
-fn plays_in(music: Performance, bars: [PlayedBar], part: Str) -> Bool {
+fn plays_in(music: Performance, bars: [HeardBar], part: Str) -> Bool {
   claim result == any bar in bars { is_written_for(music, bar, part) }
 
   for i, bar in bars {
@@ -46,26 +45,24 @@ fn plays_in(music: Performance, bars: [PlayedBar], part: Str) -> Bool {
 pub fn reaches(music: Performance, remark: Remark, part: Str) -> Bool {
   // It reaches those who are named or who play in any of its bars, and nobody else.
   claim result
-    == (remark.named.has(part) or any bar in music.timeline.bars {
-      is_about(remark, bar) and is_written_for(music, bar, part)
-    })
+    == (remark.named.has(part)
+      or any bar in music.bars { is_about(remark, bar) and is_written_for(music, bar, part) })
 
   // A remark on a moment goes by the very bar that it's shown with. So nobody is corrected for a
   // bar that they rest in, and nobody who plays it is left out, even at the barline where they come
   // in.
   claim if remark.until is none and not remark.named.has(part) {
-    result
-      == (music.timeline.bar_at(remark.at.tenths) is some(bar) and is_written_for(music, bar, part))
+    result == (music.bar_at(remark.at.tenths) is some(bar) and is_written_for(music, bar, part))
   }
 
   remark.named.has(part) or plays_in(music, bars_meant(music, remark.at, remark.until), part)
 }
 
-spec fn is_written_for(music: Performance, bar: PlayedBar, part: Str) -> Bool {
+spec fn is_written_for(music: Performance, bar: HeardBar, part: Str) -> Bool {
   music.sections.get(bar.section) is some(section) and section.parts.has(part)
 }
 
-spec fn is_about(remark: Remark, bar: PlayedBar) -> Bool {
+spec fn is_about(remark: Remark, bar: HeardBar) -> Bool {
   bar.start <= remark.at.tenths < bar.end
     or (remark.until is some(until) and remark.at.tenths <= bar.start < until.tenths)
 }

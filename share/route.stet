@@ -1,11 +1,12 @@
 // The way that a passage takes through the printed bars. It may be thousands of bars long, but its
 // two ends and its turns are enough to tell it from any other.
-import ./timeline { Place, PlayedBar }
+import ./performance { HeardBar }
+import ./timeline { Place }
 
 // So many bars into a passage, the music doesn't go on to the next bar on the same pass.
 pub data Turn { after: Size, to: Place }
 
-pub fn turns(bars: [PlayedBar]) -> List<Turn> {
+pub fn turns(bars: [HeardBar]) -> List<Turn> {
   claim every turn in result { is_turn(bars, turn) }
   claim every i in 1..bars.size {
     goes_straight_on(bars[i - 1].place, bars[i].place)
@@ -25,23 +26,23 @@ spec fn goes_straight_on(from: Place, to: Place) -> Bool {
   to.bar == from.bar + 1 and to.pass == from.pass
 }
 
-spec fn is_turn(bars: [PlayedBar], turn: Turn) -> Bool {
+spec fn is_turn(bars: [HeardBar], turn: Turn) -> Bool {
   0 < turn.after < bars.size
     and bars[turn.after].place == turn.to
     and not goes_straight_on(bars[turn.after - 1].place, turn.to)
 }
 
-pub spec fn has_no_place_twice(bars: [PlayedBar]) -> Bool {
+pub spec fn has_no_place_twice(bars: [HeardBar]) -> Bool {
   every later in 0..bars.size {
     every earlier in 0..later { bars[earlier].place != bars[later].place }
   }
 }
 
-pub spec fn are_the_same_bars(a: [PlayedBar], b: [PlayedBar]) -> Bool {
+pub spec fn are_the_same_bars(a: [HeardBar], b: [HeardBar]) -> Bool {
   a.size == b.size and every i in 0..a.size { a[i].place == b[i].place }
 }
 
-pub proof fn ends_and_turns_say_all(a: [PlayedBar], b: [PlayedBar]) {
+pub proof fn ends_and_turns_say_all(a: [HeardBar], b: [HeardBar]) {
   require has_no_place_twice(a) and has_no_place_twice(b)
   require a.first()?.place == b.first()?.place and a.last()?.place == b.last()?.place
   require turns(a) == turns(b)

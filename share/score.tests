@@ -1,3 +1,4 @@
+import ./performance { as_written }
 import ./timeline { Place }
 
 // Each bar takes two seconds.
@@ -56,9 +57,9 @@ test "a bar's length follows its own section's beats and tempo" {
 
 test "rounding doesn't add up over a long piece" {
   // Three bars take exactly eight seconds.
-  timeline = unfold([Section { ..plain("A", 999), tempo: 90, repeats: 3 }])
-  expect timeline.start_of(Place { bar: 2, pass: 1 }) == 27
-  expect timeline.end() == 999 * 4 / 3 * 80
+  music = as_written([Section { ..plain("A", 999), tempo: 90, repeats: 3 }])
+  expect music.start_of(Place { bar: 2, pass: 1 }) == 27
+  expect music.end() == 999 * 4 / 3 * 80
 }
 
 test "a score that can't be played is explained" {
@@ -72,8 +73,8 @@ test "a score that can't be played is explained" {
 }
 
 test "every bar has a time of its own at the fastest tempo" {
-  timeline = unfold([Section { ..plain("A", 999), beats: 1, tempo: 400 }])
-  for bar in timeline.bars { expect timeline.bar_at(bar.start)?.place == bar.place }
+  music = as_written([Section { ..plain("A", 999), beats: 1, tempo: 400 }])
+  for bar in music.bars { expect music.bar_at(bar.start)?.place == bar.place }
 }
 
 // ## Generated scores
@@ -199,15 +200,15 @@ test "a first ending is accepted just where a player comes back to it" (sketches
 // The model counts seconds, as someone with a calculator would, and has no timeline.
 test "the middle of each bar is found where a calculator puts it" (sketches: List<Sketch>) {
   sections = sketched(sketches.map(it => Sketch { ..it, tempo: min(it.tempo, 200) }))
-  timeline = unfold(sections)
+  music = as_written(sections)
   var seconds = 0.0, passes = Map<Int, Int>()
   for (bar, position) in sight_read(sections) {
     length = F64(sections[position].beats) * 60.0 / F64(sections[position].tempo)
     middle = ((seconds + length / 2.0) * 10.0).round().to_int() else panic("it's small")
     passes.get_or_insert(bar, 0) += 1
-    expect timeline.bar_at(middle)?.place == Place { bar, pass: passes[bar] }
+    expect music.bar_at(middle)?.place == Place { bar, pass: passes[bar] }
     seconds += length
   }
 
-  expect (F64(timeline.end()) - seconds * 10.0).abs() < 1.0
+  expect (F64(music.end()) - seconds * 10.0).abs() < 1.0
 }

@@ -48,18 +48,31 @@ const latest = Elapsed(10 * 60 * 60 * 10)
 // The barline before the bar at `position` was reached at `time`.
 data Anchor { position: Size, time: Size }
 
-// Gives a written timeline the times at which it was played.
-pub fn fit(written: Timeline, timing: Timing) -> Timeline fails Misfit {
-  // It has the written bars, passes and sections, from the starting bar to the last.
-  claim if succeeds {
-    result.is_the_rest_of(written) and result.bars.first()?.place == timing.start.place()
-  }
+// When the bars were played, from the one at position `first` in the unfolded score. `barlines`
+// only goes as far as the last time that was given.
+pub type Course { pub readonly first: Size, barlines: List<Size> }
+  claim @barlines.size > 0 and every i in 1..@barlines.size { @barlines[i - 1] < @barlines[i] }
 
+// When the barline before the bar at `position` is reached.
+pub fn Course.barline(self, written: Timeline, position: Size) -> Size {
+  require @first <= position <= written.bars.size
+
+  last = @first + @barlines.size - 1
+  if position <= last { return @barlines[position - @first] }
+  @barlines[last - @first] + (written.bars[position - 1].end - written.bars[last].start)
+}
+
+// Finds the times at which a written timeline was played.
+pub fn fit(written: Timeline, timing: Timing) -> Course fails Misfit {
   // Each time that was given is kept exactly.
   claim if succeeds {
-    is_kept(timing.start, result)
-      and (every landmark in timing.landmarks { is_kept(landmark, result) })
-      and (timing.end is none or timing.end?.tenths == result.end())
+    is_kept(timing.start, written, result, result.first)
+      and (every landmark in timing.landmarks {
+        any position in result.first..written.bars.size {
+          is_kept(landmark, written, result, position)
+        }
+      })
+      and (timing.end is none or timing.end?.tenths == result.barline(written, written.bars.size))
   }
 
   anchors = anchors_of(written, timing)
@@ -73,14 +86,16 @@ pub fn fit(written: Timeline, timing: Timing) -> Timeline fails Misfit {
     barlines.extend(stretch(written, anchors[i - 1], anchors[i]))
   }
 
-  written.retimed(anchors[0].position, barlines)
-    else fail Misfit { reason: "Two of those times are too close for the bars between them." }
+  if any i in 1..barlines.size { barlines[i - 1] >= barlines[i] } {
+    fail Misfit { reason: "Two of those times are too close for the bars between them." }
+  }
+
+  Course { first: anchors[0].position, barlines }
 }
 
-spec fn is_kept(landmark: Landmark, played: Timeline) -> Bool {
-  any bar in played.bars {
-    bar.place == landmark.place() and bar.start == landmark.at.tenths
-  }
+spec fn is_kept(landmark: Landmark, written: Timeline, course: Course, position: Size) -> Bool {
+  written.bars.get(position)?.place == landmark.place()
+    and course.barline(written, position) == landmark.at.tenths
 }
 
 spec fn stands_for(anchor: Anchor, written: Timeline, landmark: Landmark) -> Bool {
@@ -93,14 +108,15 @@ spec fn are_in_order(anchors: [Anchor]) -> Bool {
   }
 }
 
-// The anchors in playing order, from the start to the final barline.
+// The anchors in playing order, from the start to the end, or else to the last landmark.
 fn anchors_of(written: Timeline, timing: Timing) -> List<Anchor> {
   claim if succeeds {
-    result.size >= 2
+    result.size >= 1
       and are_in_order(result)
       and stands_for(result[0], written, timing.start)
-      and result[result.size - 1].position == written.bars.size
-      and (timing.end is none or timing.end?.tenths == result[result.size - 1].time)
+      and (if timing.end is some(end) {
+        result.last() == Anchor { position: written.bars.size, time: end.tenths }
+      })
       and every landmark in timing.landmarks {
         any anchor in result { stands_for(anchor, written, landmark) }
       }
@@ -127,7 +143,15 @@ fn anchors_of(written: Timeline, timing: Timing) -> List<Anchor> {
     anchors.push(next)
   }
 
-  anchors.push(final_anchor(written, anchors[anchors.size - 1], timing.end))
+  if timing.end is some(end) {
+    check_not_too_late(end)
+    if end.tenths <= anchors[anchors.size - 1].time {
+      fail Misfit { reason: "The end has to come after the other times." }
+    }
+
+    anchors.push(Anchor { position: written.bars.size, time: end.tenths })
+  }
+
   anchors
 }
 
@@ -143,18 +167,6 @@ fn anchor_at(written: Timeline, landmark: Landmark) -> Anchor {
   }
 
   Anchor { position, time: at.tenths }
-}
-
-fn final_anchor(written: Timeline, previous: Anchor, end: Elapsed?) -> Anchor {
-  position = written.bars.size
-  time_left = written.end() - written.bars[previous.position].start
-  given = end else return Anchor { position, time: previous.time + time_left }
-  check_not_too_late(given)
-  if given.tenths <= previous.time {
-    fail Misfit { reason: "The end has to come after the other times." }
-  }
-
-  Anchor { position, time: given.tenths }
 }
 
 fn check_not_too_late(time: Elapsed) {

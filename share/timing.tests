@@ -1,15 +1,16 @@
+import ./performance { HeardBar, as_played, as_written }
 import ./score { Sketches, plain, sketched }
-import ./timeline { PlayedBar }
 
 // Bars 1 and 2 are played twice at two seconds each, and then bars 3 and 4 at four seconds each.
-fn written() -> Timeline {
-  score.unfold([Section { ..plain("A", 2), repeats: 1 }, Section { ..plain("B", 2), tempo: 60 }])
-}
+const study: List<Section> = [
+  Section { ..plain("A", 2), repeats: 1 },
+  Section { ..plain("B", 2), tempo: 60 },
+]
 
 fn mark(bar: Int, pass: Int, at: Size) -> Landmark { Landmark { bar, pass, at: Elapsed(at) } }
 
 fn barlines(timing: Timing) -> List<Size> {
-  played = fit(written(), timing)
+  played = as_played(study, timing)
   played.bars.map(bar => bar.start) + [played.end()]
 }
 
@@ -29,13 +30,13 @@ test "landmarks may come in any order, and the written tempo resumes after the l
 }
 
 test "a rehearsal that starts partway through keeps the passes' numbers" {
-  played = fit(written(), Timing { start: mark(2, 2, 0) })
+  played = as_played(study, Timing { start: mark(2, 2, 0) })
   expect played.bar_at(0)?.place == Place { bar: 2, pass: 2 }
   expect played.start_of(Place { bar: 1, pass: 1 }) is none
 }
 
 fn refusal(timing: Timing) -> Text {
-  _ = fit(written(), timing) catch misfit { return misfit.reason }
+  _ = as_played(study, timing) catch misfit { return misfit.reason }
   ""
 }
 
@@ -59,7 +60,7 @@ test "any timing is either refused, or has each landmark just where it says" (
     end: end.map(time => Elapsed(time)),
   }
 
-  played = fit(written(), timing) catch _ { return }
+  played = as_played(study, timing) catch _ { return }
   for it in timing.landmarks + [timing.start] {
     expect played.start_of(Place { bar: it.bar, pass: it.pass }) == it.at.tenths
   }
@@ -70,7 +71,7 @@ test "any timing is either refused, or has each landmark just where it says" (
 // Later bars get later times, so that most timings fit.
 fn somewhere(choice: (u8, u8)) -> Landmark {
   position = Int(choice.0) % 6
-  place = written().bars[position].place
+  place = as_written(study).bars[position].place
   mark(place.bar, place.pass, position * 200 + choice.1)
 }
 
@@ -85,10 +86,11 @@ test "the landmarks of a real performance are accepted, and put every bar where 
   began: u16,
   playing: List<Playing>,
 ) {
-  page = score.unfold(sketched(sketches).map(it => Section { ..it, tempo: max(it.tempo, 120) }))
+  sections = sketched(sketches).map(it => Section { ..it, tempo: max(it.tempo, 120) })
+  page = as_written(sections)
   if page.bars.is_empty() { return }
   bars = page.bars[Int(skipped) % page.bars.size..]
-  var marks = List<Landmark>(), real = List<PlayedBar>(), time: Int = began, pace = 1
+  var marks = List<Landmark>(), real = List<HeardBar>(), time: Int = began, pace = 1
   for i, bar in bars {
     how = playing.get(i) else Playing { is_noted: false, pace: 1 }
     if i == 0 or (how.is_noted and marks.size <= max_landmarks) {
@@ -96,24 +98,24 @@ test "the landmarks of a real performance are accepted, and put every bar where 
       pace = how.pace
     }
 
-    real.push(PlayedBar { ..bar, start: time, end: time + (bar.end - bar.start) * pace })
+    real.push(HeardBar { ..bar, start: time, end: time + (bar.end - bar.start) * pace })
     time += (bar.end - bar.start) * pace
   }
 
   if Elapsed(time) > latest { return }
   timing = Timing { start: marks[0], landmarks: marks[1..].reversed(), end: Elapsed(time) }
-  expect fit(page, timing).bars == real
+  expect as_played(sections, timing).bars == real
 }
 
 test "a new rehearsal's timing is the score's own" (sketches: Sketches) {
   sections = sketched(sketches)
-  page = score.unfold(sections)
-  expect page.bars.is_empty() or fit(page, from_the_top(sections)) == page
+  page = as_written(sections)
+  expect page.bars.is_empty() or as_played(sections, from_the_top(sections)) == page
 }
 
 test "the latest bar that there can be is found from its time, as that's shown and typed" {
   slowest = Section { ..plain("A", 250), beats: 32, tempo: 20, repeats: 15 }
-  played = fit(score.unfold([slowest]), Timing { start: Landmark { bar: 1, at: latest } })
+  played = as_played([slowest], Timing { start: Landmark { bar: 1, at: latest } })
   last = Place { bar: 250, pass: 16 }
   shown = elapsed.written(Elapsed(played.start_of(last) else panic("it's played")))
   expect played.bars.size == 4_000 and shown == "6998:24"
@@ -121,10 +123,12 @@ test "the latest bar that there can be is found from its time, as that's shown a
 }
 
 test "a hundred landmarks and ten hours are the most" {
-  page = score.unfold([plain("A", 102)])
+  sections = [plain("A", 102)]
   marks = List.filled_by(101, i => mark(i + 2, 1, (i + 1) * 10))
-  expect fit(page, Timing { landmarks: marks[..100], end: Elapsed(360_000) }).end() == 360_000
-  expect fit(page, Timing { landmarks: marks }) fails e and e.reason.contains("up to 100 landmarks")
+  expect as_played(sections, Timing { landmarks: marks[..100], end: Elapsed(360_000) }).end()
+    == 360_000
+  expect as_played(sections, Timing { landmarks: marks }) fails e
+    and e.reason.contains("up to 100 landmarks")
   expect refusal(Timing { end: Elapsed(360_001) }).contains("ten hours")
   expect refusal(Timing { start: mark(1, 1, 360_001) }).contains("ten hours")
 }
@@ -136,7 +140,7 @@ const pickup = Section { ..upbeat, is_pickup: true }
 
 // When each bar is heard, and which section and pass it is.
 fn heard(sections: [Section], timing: Timing) -> List<(Size, Size, Int)> {
-  fit(score.unfold(sections), timing).bars.map(bar => (bar.start, bar.section, bar.place.pass))
+  as_played(sections, timing).bars.map(bar => (bar.start, bar.section, bar.place.pass))
 }
 
 test "gaining or losing the mark leaves every moment on the same music" (

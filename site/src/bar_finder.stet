@@ -15,7 +15,7 @@ pub view BarFinder(piece: ShownPiece) {
       <h2>"With the repeats unfolded"</h2>
       <p class="length">
         "{piece.sections.sum(section => section.bars).with_noun("bar", "bars")} as written, "
-        "{@music.timeline.bars.size} as played, lasting {wording.clock(@music.timeline.end())}"
+        "{@music.bars.size} as played, lasting {wording.clock(@music.end())}"
       </p>
     </hgroup>
     <PerformanceMap
@@ -47,7 +47,7 @@ pub view BarFinder(piece: ShownPiece) {
 fn bar_at(music: Performance, typed: Str) -> Text {
   if typed.is_empty() { return "" }
   time = elapsed.parse(typed)?.tenths else return "Type minutes and seconds, such as 1:42."
-  bar = music.timeline.bar_at(time) else return "The piece has ended by then."
+  bar = music.bar_at(time) else return "The piece has ended by then."
   beat = music.beat_at(bar, time)
   "{wording.bar_and_pass(music, bar)}, on beat {beat}, in {music.section_of(bar).name}"
 }
@@ -55,7 +55,7 @@ fn bar_at(music: Performance, typed: Str) -> Text {
 fn times_of(music: Performance, typed: Str) -> Text {
   if typed.is_empty() { return "" }
   number = typed.to_int()
-  match music.timeline.bars.filter(bar => bar.place.bar == number)[..] {
+  match music.bars.filter(bar => bar.place.bar == number)[..] {
     [] => "There's no such bar."
     [only] => "At {wording.clock(only.start)}"
     passes => passes

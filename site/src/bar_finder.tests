@@ -3,7 +3,7 @@ import ./wording { turn_to }
 
 test "each time that's given for a bar is typed back as that bar and pass" (sketches: Sketches) {
   music = performance.as_written(sketched(sketches))
-  whole = music.timeline.bars
+  whole = music.bars
   for bar in whole {
     answers = times_of(music, "{bar.place.bar}").split_text(", ").list()
     expect answers.size == whole.count(other => other.place.bar == bar.place.bar)

@@ -11,9 +11,9 @@ pub view PerformanceMap(music: Performance, parts: List<Part>, on.pick: Size, ch
   live passages = music.passages()
 
   fn pick(fraction: F64) {
-    (start, end) = (music.timeline.start(), music.timeline.end())
+    (start, end) = (music.start(), music.end())
     time = (F64(start) + fraction * F64(end - start)).to_int_clamped(start, end)
-    if music.timeline.bar_at(time) is some(bar) { on.pick(bar.start) }
+    if music.bar_at(time) is some(bar) { on.pick(bar.start) }
   }
 
   <div class="map" role="group" aria-label="Who plays when">
@@ -45,7 +45,7 @@ pub view PerformanceMap(music: Performance, parts: List<Part>, on.pick: Size, ch
 
 // How far along the map a time is.
 pub fn percent_at(music: Performance, time: Int) -> F64 {
-  (start, end) = (music.timeline.start(), music.timeline.end())
+  (start, end) = (music.start(), music.end())
   (100.0 * F64(time - start) / F64(max(1, end - start))).clamp(0.0, 100.0)
 }
 

@@ -26,7 +26,7 @@ pub view Readout(head: playhead, music: Performance, hint: Str) {
     if head.time is some(time) {
       // The whole second alone could be in the bar before. It keeps its width as it runs.
       <span class="clock">"{wording.clock(time - time % 10)}.{time % 10}"</span>
-      if music.timeline.bar_at(time) is some(bar) {
+      if music.bar_at(time) is some(bar) {
         <strong>{wording.bar_and_pass(music, bar)}</strong>
         <span class="muted">{music.section_of(bar).name}</span>
       }

@@ -28,9 +28,7 @@ pub view RehearsalHeader(
       <h2>{rehearsal.details.title}</h2>
       <p>
         "{locale.date(rehearsal.details.date)} · "
-        <span class="span">
-          "Music from {clock(music.timeline.start())} to {clock(music.timeline.end())}"
-        </span>
+        <span class="span">"Music from {clock(music.start())} to {clock(music.end())}"</span>
       </p>
     </hgroup>
     if piece.may_lead {

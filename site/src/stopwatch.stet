@@ -40,7 +40,7 @@ pub view Stopwatch(setting: Setting, head: playhead) {
   }
 
   fn start_or_pause() {
-    tenths = @watch?.reading(Clock.now()) else setting.music.timeline.start()
+    tenths = @watch?.reading(Clock.now()) else setting.music.start()
     set(tenths, and_run: not @is_running)
   }
 

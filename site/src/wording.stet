@@ -1,8 +1,7 @@
 // How musicians say bars and passes.
 import ../../share/delivery
 import ../../share/elapsed { Elapsed }
-import ../../share/performance { Performance }
-import ../../share/timeline { PlayedBar }
+import ../../share/performance { HeardBar, Performance }
 
 pub fn ordinal(number: Int) -> Text {
   suffix = match (number % 100, number % 10) {
@@ -23,7 +22,7 @@ pub fn bar_range(first: Int, last: Int) -> Text {
 }
 
 // Such as "Bar 5, 2nd time", or just "Bar 1" for one that's played once.
-pub fn bar_and_pass(music: Performance, bar: PlayedBar) -> Text {
+pub fn bar_and_pass(music: Performance, bar: HeardBar) -> Text {
   claim result
     == if is_repeated(music, bar) {
       "Bar {bar.place.bar}, {nth_time(bar.place.pass)}"
@@ -35,8 +34,8 @@ pub fn bar_and_pass(music: Performance, bar: PlayedBar) -> Text {
   "Bar {bar.place.bar}, {nth_time(pass)}"
 }
 
-spec fn is_repeated(music: Performance, bar: PlayedBar) -> Bool {
-  music.timeline.times_played(bar.place.bar) > 1
+spec fn is_repeated(music: Performance, bar: HeardBar) -> Bool {
+  music.written.times_played(bar.place.bar) > 1
 }
 
 pub fn clock(tenths: Size) -> Text { elapsed.written(Elapsed(tenths)) }
@@ -58,7 +57,7 @@ pub fn locate(music: Performance, at: Elapsed, until: Elapsed?) -> Location {
   claim if meant.is_empty() { result.bars == "No bar" and result.pass == "" }
 
   // A moment is shown with the number, the pass, the section and the beat of the bar that it's in.
-  claim if until is none and music.timeline.bar_at(at.tenths) is some(bar) {
+  claim if until is none and music.bar_at(at.tenths) is some(bar) {
     result.bars == "Bar {bar.place.bar}"
       and result.pass == (if is_repeated(music, bar) { nth_time(bar.place.pass) } else { "" })
       and result.detail
@@ -97,7 +96,7 @@ pub fn locate(music: Performance, at: Elapsed, until: Elapsed?) -> Location {
 
   bars = delivery.bars_meant(music, at, until)
   (some(first), some(last)) = (bars.first(), bars.last()) else {
-    is_early = at.tenths < music.timeline.start()
+    is_early = at.tenths < music.start()
     detail = if is_early { "Before the first note" } else { "After the last bar" }
     return Location { bars: "No bar", detail, is_in_music: false }
   }
@@ -126,7 +125,7 @@ pub fn locate(music: Performance, at: Elapsed, until: Elapsed?) -> Location {
 }
 
 // Whether these follow one another on the page, all on the same pass.
-fn is_one_run(bars: [PlayedBar]) -> Bool {
+fn is_one_run(bars: [HeardBar]) -> Bool {
   claim result == every i, bar in bars {
     bar.place.bar == bars[0].place.bar + i and bar.place.pass == bars[0].place.pass
   }

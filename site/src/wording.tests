@@ -21,7 +21,7 @@ fn numbers_in(text: Str) -> List<Int> {
 }
 
 // The one bar that a player would turn to. They need to be told its pass just if it has several.
-pub fn turn_to(whole: [PlayedBar], said: Str) -> Place {
+pub fn turn_to(whole: [HeardBar], said: Str) -> Place {
   numbers = numbers_in(said)
   times = whole.count(bar => bar.place.bar == numbers[0])
   expect times > 0 and numbers.size == if times == 1 { 1 } else { 2 }
@@ -29,7 +29,7 @@ pub fn turn_to(whole: [PlayedBar], said: Str) -> Place {
 }
 
 // The bars that a player would practice, from a comment's heading and their own part alone.
-fn read_heading(whole: [PlayedBar], heading: Str) -> List<Place> {
+fn read_heading(whole: [HeardBar], heading: Str) -> List<Place> {
   places = whole.map(bar => bar.place)
   if heading.cut_text(", to bar ") is (opening, some(ending)) {
     (some(first), some(last)) = (
@@ -54,15 +54,15 @@ test "a heading leads a player to just the bars that were heard" (
   length: u16?,
 ) {
   sections = sketched(sketches)
-  whole = score.unfold(sections).bars
+  whole = performance.as_written(sections).bars
   if whole.is_empty() { return }
   opening = whole[Int(skipped) % whole.size].place
   timing = Timing { start: Landmark { bar: opening.bar, pass: opening.pass, at: Elapsed(began) } }
   music = performance.as_played(sections, timing)
 
-  at = Int(start) % (music.timeline.end() + 10)
+  at = Int(start) % (music.end() + 10)
   until = length.map(tenths => at + 1 + tenths)
-  heard = music.timeline.bars.filter(bar => at < bar.end and bar.start < (until else at + 1))
+  heard = music.bars.filter(bar => at < bar.end and bar.start < (until else at + 1))
   location = locate(music, Elapsed(at), until.map(time => Elapsed(time)))
   (some(first), some(last)) = (heard.first(), heard.last()) else {
     expect location.heading() == "No bar"
