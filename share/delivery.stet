@@ -67,7 +67,7 @@ spec fn is_about(remark: Remark, bar: HeardBar) -> Bool {
     or (remark.until is some(until) and remark.at.tenths <= bar.start < until.tenths)
 }
 
-// So a list that's in order of time is in the order that its bars are played, pass by pass.
+// A later time never has a bar that was heard earlier.
 pub proof fn later_time_later_bar(music: Performance, earlier: Remark, later: Remark) {
   require earlier.at.tenths <= later.at.tenths
   claim if bars_meant(music, earlier.at, earlier.until).first() is some(first)

@@ -1,12 +1,22 @@
 // A score together with when each of its bars is heard. It converts between the two ways of naming
 // a moment. All times here are in tenths of a second.
 import ./score { Section }
-import ./timeline { Place, Timeline }
-import ./timing { Timing }
+import ./timeline { Place, PlayedBar, Timeline }
+import ./timing { Course, Timing }
 
-// `position` is where it comes in the unfolded score. It lasts from `start` until just before
-// `end`.
-pub data HeardBar { position: Size, place: Place, section: Size, start: Size, end: Size }
+const max_bars = 20_000
+
+// `position` is where it comes in the unfolded score. It's heard from `start` until just before
+// `end`, which is less than its `length` if it's cut.
+pub data HeardBar {
+  take_number: Int,
+  position: Size,
+  place: Place,
+  section: Size,
+  start: Size,
+  end: Size,
+  length: Size,
+}
 
 pub type Performance {
   pub readonly sections: List<Section>,
@@ -19,14 +29,18 @@ pub type Performance {
     @written.bars.get(bar.position) is some(printed)
       and bar.place == printed.place
       and bar.section == printed.section
-      and bar.start < bar.end
+      and bar.start < bar.end <= bar.start + bar.length
   }
-  // No two bars share a moment, or a place in the score.
+  // No two bars share a moment, or a take and a place in the score.
   claim every later in 0..@bars.size {
-    every earlier in 0..later {
-      @bars[earlier].end <= @bars[later].start and @bars[earlier].position < @bars[later].position
-    }
+    every earlier in 0..later { is_heard_before(@bars[earlier], @bars[later]) }
   }
+
+spec fn is_heard_before(a: HeardBar, b: HeardBar) -> Bool {
+  a.end <= b.start
+    and (a.take_number < b.take_number
+      or (a.take_number == b.take_number and a.position < b.position))
+}
 
 pub fn as_written(sections: [Section]) -> Performance {
   claim result.sections == sections and result.written == score.unfold(sections)
@@ -38,8 +52,8 @@ pub fn as_written(sections: [Section]) -> Performance {
 
   written = score.unfold(sections)
   bars = List.filled_by(written.bars.size, position => {
-    bar = written.bars[position]
-    HeardBar { position, place: bar.place, section: bar.section, start: bar.start, end: bar.end }
+    PlayedBar { place, section, start, end } = written.bars[position]
+    HeardBar { take_number: 1, position, place, section, start, end, length: end - start }
   })
 
   Performance { sections, written, bars }
@@ -49,15 +63,30 @@ pub fn as_played(sections: [Section], times: Timing) -> Performance {
   claim if succeeds { result.is_played_from(sections, times) }
 
   written = score.unfold(sections)
-  course = timing.fit(written, times)
+  times.check_takes()
   var bars = List<HeardBar>()
-  for position in course.first..written.bars.size {
-    bar = written.bars[position]
-    (start, end) = (course.barline(written, position), course.barline(written, position + 1))
-    bars.push(HeardBar { position, place: bar.place, section: bar.section, start, end })
+  for i, attempt in times.takes {
+    course = timing.fit(written, attempt) catch misfit { fail times.misfit(i, misfit.reason) }
+    bars.extend(heard_in(i + 1, written, course, times.cutoff(i)))
+    if bars.size > max_bars {
+      fail times.misfit(i, "A rehearsal can have up to {max_bars.with_commas()} bars as played.")
+    }
   }
 
   Performance { sections, written, bars }
+}
+
+fn heard_in(take_number: Int, written: Timeline, course: Course, cutoff: Size?) -> List<HeardBar> {
+  var bars = List<HeardBar>()
+  for position in course.first..written.bars.size {
+    (start, due) = (course.barline(written, position), course.barline(written, position + 1))
+    end = min(due, cutoff else due)
+    if end <= start { break }
+    PlayedBar { place, section, .. } = written.bars[position]
+    bars.push(HeardBar { take_number, position, place, section, start, end, length: due - start })
+  }
+
+  bars
 }
 
 // For a saved rehearsal, whose timing always fits.
@@ -67,13 +96,14 @@ pub fn as_saved(sections: [Section], times: Timing) -> Performance {
   as_played(sections, times) catch _ { panic("State.invariants tests every saved timing") }
 }
 
-// It has the score's bars, passes and sections, from the one that the playing started at.
 pub spec fn Performance.is_played_from(self, sections: [Section], times: Timing) -> Bool {
   @sections == sections
     and @written == score.unfold(sections)
-    and @bars.first()?.place == times.start.place()
-    and @start() == times.start.at.tenths
-    and every i, bar in @bars { bar.position == @written.bars.size - @bars.size + i }
+    and @bars.first()?.place == times.takes.first()?.start.place()
+}
+
+pub fn Performance.has_several_takes(self) -> Bool {
+  @bars.first()?.take_number != @bars.last()?.take_number
 }
 
 pub fn Performance.start(self) -> Size { @bars.first()?.start else 0 }
@@ -110,21 +140,27 @@ pub fn Performance.bars_during(self, start: Int, end: Int) -> [HeardBar] {
   @bars[@first_unfinished(start)..@bars.partition_point(bar => bar.start < end)]
 }
 
-// When a bar starts on one of its passes. It's none only if that isn't played.
-pub fn Performance.start_of(self, place: Place) -> Size? {
-  claim (result is not none) == @bars.any(bar => bar.place == place)
+// When a bar starts on one of its passes, in one take. It's none only if that isn't heard.
+pub fn Performance.start_of(self, take_number: Int, place: Place) -> Size? {
+  claim (result is not none)
+    == @bars.any(bar => bar.take_number == take_number and bar.place == place)
 
-  @bars.first_where(bar => bar.place == place)?.start
+  @bars.first_where(bar => bar.take_number == take_number and bar.place == place)?.start
 }
 
-// Converting a bar and pass to its starting time and back gives the same bar and pass.
-pub proof fn round_trip(music: Performance, place: Place) {
-  claim if music.start_of(place) is some(time) { music.bar_at(time)?.place == place }
+// Converting a take, bar and pass to its starting time and back gives the same take, bar and pass.
+pub proof fn round_trip(music: Performance, take_number: Int, place: Place) {
+  claim if music.start_of(take_number, place) is some(time) {
+    music.bar_at(time) is some(bar) and bar.take_number == take_number and bar.place == place
+  }
 }
 
-// Going from a time to its bar and back never lands on another pass, or later than that time.
+// Going from a time to its bar and back never lands on another pass or take, or later than that
+// time.
 pub proof fn back_to_the_barline(music: Performance, time: Int) {
-  claim if music.bar_at(time) is some(bar) { music.start_of(bar.place) == bar.start }
+  claim if music.bar_at(time) is some(bar) {
+    music.start_of(bar.take_number, bar.place) == bar.start
+  }
 }
 
 pub fn Performance.section_of(self, bar: HeardBar) -> read Section { @sections[bar.section] }
@@ -132,9 +168,9 @@ pub fn Performance.section_of(self, bar: HeardBar) -> read Section { @sections[b
 // Which of the bar's beats, from 1, is being played at a time that's within it. The barlines were
 // rounded up, so each beat's start is rounded down, or a time that's just on it would fall short.
 pub fn Performance.beat_at(self, bar: HeardBar, time: Int) -> Int {
-  require bar.section < @sections.size and bar.start <= time < bar.end
+  require bar.section < @sections.size and bar.start <= time < bar.start + bar.length
   spec beats = @sections[bar.section].beats
-  spec length = bar.end - bar.start
+  spec length = bar.length
   claim 1 <= result <= beats
 
   // A barline is beat 1. Otherwise, it's the last beat to start before this tenth of a second ends.
@@ -145,7 +181,7 @@ pub fn Performance.beat_at(self, bar: HeardBar, time: Int) -> Int {
   }
 
   if time == bar.start { return 1 }
-  ((time + 1 - bar.start) * @section_of(bar).beats).ceil_div(bar.end - bar.start)
+  ((time + 1 - bar.start) * @section_of(bar).beats).ceil_div(bar.length)
 }
 
 // The bar's pass, if it has more than one to tell apart.
@@ -153,13 +189,14 @@ pub fn Performance.pass_to_mention(self, bar: HeardBar) -> Int? {
   if @written.times_played(bar.place.bar) > 1 { bar.place.pass } else { none }
 }
 
-// One time through a section.
+// One time through a section, or as much of it as a take has.
 pub data Passage { first: HeardBar, last: HeardBar }
 
 pub fn Performance.passages(self) -> List<Passage> {
   var passages = List<Passage>()
   for bar in @bars {
     if passages.last() is some(current)
+        and current.last.take_number == bar.take_number
         and current.last.section == bar.section
         and current.last.place.bar + 1 == bar.place.bar {
       passages[passages.size - 1].last = bar

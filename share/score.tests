@@ -58,7 +58,7 @@ test "a bar's length follows its own section's beats and tempo" {
 test "rounding doesn't add up over a long piece" {
   // Three bars take exactly eight seconds.
   music = as_written([Section { ..plain("A", 999), tempo: 90, repeats: 3 }])
-  expect music.start_of(Place { bar: 2, pass: 1 }) == 27
+  expect music.start_of(1, Place { bar: 2, pass: 1 }) == 27
   expect music.end() == 999 * 4 / 3 * 80
 }
 

@@ -7,6 +7,8 @@ const study: List<Section> = [
   Section { ..plain("B", 2), tempo: 60 },
 ]
 
+pub fn one_take(attempt: Take) -> Timing { Timing { takes: [attempt] } }
+
 fn mark(bar: Int, pass: Int, at: Size) -> Landmark { Landmark { bar, pass, at: Elapsed(at) } }
 
 fn barlines(timing: Timing) -> List<Size> {
@@ -17,22 +19,22 @@ fn barlines(timing: Timing) -> List<Size> {
 expect barlines(Timing {}) == [0, 20, 40, 60, 80, 120, 160]
 
 test "talk before the first note shifts every bar" {
-  expect barlines(Timing { start: mark(1, 1, 55) }) == [55, 75, 95, 115, 135, 175, 215]
+  expect barlines(one_take(Take { start: mark(1, 1, 55) })) == [55, 75, 95, 115, 135, 175, 215]
 }
 
 test "a slow performance stretches each bar by its share" {
-  expect barlines(Timing { end: Elapsed(240) }) == [0, 30, 60, 90, 120, 180, 240]
+  expect barlines(one_take(Take { end: Elapsed(240) })) == [0, 30, 60, 90, 120, 180, 240]
 }
 
 test "landmarks may come in any order, and the written tempo resumes after the last" {
-  timing = Timing { landmarks: [mark(3, 1, 90), mark(1, 2, 60)] }
+  timing = one_take(Take { landmarks: [mark(3, 1, 90), mark(1, 2, 60)] })
   expect barlines(timing) == [0, 30, 60, 75, 90, 130, 170]
 }
 
 test "a rehearsal that starts partway through keeps the passes' numbers" {
-  played = as_played(study, Timing { start: mark(2, 2, 0) })
+  played = as_played(study, one_take(Take { start: mark(2, 2, 0) }))
   expect played.bar_at(0)?.place == Place { bar: 2, pass: 2 }
-  expect played.start_of(Place { bar: 1, pass: 1 }) is none
+  expect played.start_of(1, Place { bar: 1, pass: 1 }) is none
 }
 
 fn refusal(timing: Timing) -> Text {
@@ -41,12 +43,13 @@ fn refusal(timing: Timing) -> Text {
 }
 
 test "a timing that can't be right is explained" {
-  expect refusal(Timing { start: mark(5, 1, 0) }) == "The score has no bar 5."
-  expect refusal(Timing { start: mark(3, 2, 0) }) == "Bar 3 is only played once."
-  expect refusal(Timing { landmarks: [mark(3, 1, 50), mark(2, 1, 70)] })
+  expect refusal(one_take(Take { start: mark(5, 1, 0) })) == "The score has no bar 5."
+  expect refusal(one_take(Take { start: mark(3, 2, 0) })) == "Bar 3 is only played once."
+  expect refusal(one_take(Take { landmarks: [mark(3, 1, 50), mark(2, 1, 70)] }))
     == "Bar 2 at 0:07 is out of order with the other times."
-  expect refusal(Timing { start: mark(1, 1, 30), end: Elapsed(30) }).contains("has to come after")
-  expect refusal(Timing { end: Elapsed(5) }).contains("too close")
+  expect refusal(one_take(Take { start: mark(1, 1, 30), end: Elapsed(30) }))
+    .contains("has to come after")
+  expect refusal(one_take(Take { end: Elapsed(5) })).contains("too close")
 }
 
 test "any timing is either refused, or has each landmark just where it says" (
@@ -54,15 +57,15 @@ test "any timing is either refused, or has each landmark just where it says" (
   others: List<(u8, u8)>,
   end: Size?,
 ) {
-  timing = Timing {
+  timing = one_take(Take {
     start: somewhere(start),
     landmarks: others.map(somewhere),
     end: end.map(time => Elapsed(time)),
-  }
+  })
 
   played = as_played(study, timing) catch _ { return }
-  for it in timing.landmarks + [timing.start] {
-    expect played.start_of(Place { bar: it.bar, pass: it.pass }) == it.at.tenths
+  for it in timing.takes[0].landmarks + [timing.takes[0].start] {
+    expect played.start_of(1, Place { bar: it.bar, pass: it.pass }) == it.at.tenths
   }
 
   expect end is none or played.end() == end
@@ -98,12 +101,13 @@ test "the landmarks of a real performance are accepted, and put every bar where 
       pace = how.pace
     }
 
-    real.push(HeardBar { ..bar, start: time, end: time + (bar.end - bar.start) * pace })
-    time += (bar.end - bar.start) * pace
+    length = (bar.end - bar.start) * pace
+    real.push(HeardBar { ..bar, start: time, end: time + length, length })
+    time += length
   }
 
   if Elapsed(time) > latest { return }
-  timing = Timing { start: marks[0], landmarks: marks[1..].reversed(), end: Elapsed(time) }
+  timing = one_take(Take { start: marks[0], landmarks: marks[1..].reversed(), end: Elapsed(time) })
   expect as_played(sections, timing).bars == real
 }
 
@@ -115,9 +119,9 @@ test "a new rehearsal's timing is the score's own" (sketches: Sketches) {
 
 test "the latest bar that there can be is found from its time, as that's shown and typed" {
   slowest = Section { ..plain("A", 250), beats: 32, tempo: 20, repeats: 15 }
-  played = as_played([slowest], Timing { start: Landmark { bar: 1, at: latest } })
+  played = as_played([slowest], one_take(Take { start: Landmark { bar: 1, at: latest } }))
   last = Place { bar: 250, pass: 16 }
-  shown = elapsed.written(Elapsed(played.start_of(last) else panic("it's played")))
+  shown = elapsed.written(Elapsed(played.start_of(1, last) else panic("it's played")))
   expect played.bars.size == 4_000 and shown == "6998:24"
   expect played.bar_at(elapsed.parse(shown)?.tenths else 0)?.place == last
 }
@@ -125,12 +129,13 @@ test "the latest bar that there can be is found from its time, as that's shown a
 test "a hundred landmarks and ten hours are the most" {
   sections = [plain("A", 102)]
   marks = List.filled_by(101, i => mark(i + 2, 1, (i + 1) * 10))
-  expect as_played(sections, Timing { landmarks: marks[..100], end: Elapsed(360_000) }).end()
+  expect as_played(sections, one_take(Take { landmarks: marks[..100], end: Elapsed(360_000) }))
+      .end()
     == 360_000
-  expect as_played(sections, Timing { landmarks: marks }) fails e
+  expect as_played(sections, one_take(Take { landmarks: marks })) fails e
     and e.reason.contains("up to 100 landmarks")
-  expect refusal(Timing { end: Elapsed(360_001) }).contains("ten hours")
-  expect refusal(Timing { start: mark(1, 1, 360_001) }).contains("ten hours")
+  expect refusal(one_take(Take { end: Elapsed(360_001) })).contains("ten hours")
+  expect refusal(one_take(Take { start: mark(1, 1, 360_001) })).contains("ten hours")
 }
 
 // ## Marking a pickup
@@ -160,7 +165,7 @@ test "gaining or losing the mark leaves every moment on the same music" (
     }
   }
 
-  timing = Timing { start: marks[0], landmarks: marks[1..], lead_in: Elapsed(5) }
+  timing = Timing { takes: [Take { start: marks[0], landmarks: marks[1..] }], lead_in: Elapsed(5) }
   carried = timing.carried_over(was, now)
   expect heard(now, carried) == heard(was, timing) and carried.carried_over(now, was) == timing
 }
@@ -168,8 +173,8 @@ test "gaining or losing the mark leaves every moment on the same music" (
 // What becomes of a start on the first bar, and a landmark on the last.
 fn ends(was: [Section], now: [Section]) -> (Int, Int) {
   last = mark(score.first_bar(was, was.size) - 1, 1, 900)
-  timing = Timing { ..from_the_top(was), landmarks: [last] }.carried_over(was, now)
-  (timing.start.bar, timing.landmarks[0].bar)
+  timing = one_take(Take { ..from_the_top(was).takes[0], landmarks: [last] }).carried_over(was, now)
+  (timing.takes[0].start.bar, timing.takes[0].landmarks[0].bar)
 }
 
 test "landmarks stay on their music when the mark comes or goes with another correction" {

@@ -2,7 +2,7 @@
 import calls { Seen }
 import test_tabs { BrowserTab, css }
 import server/scenarios { wait }
-import ../share/timing { Timing }
+import ../share/timing { Take, Timing, one_take }
 import ./main { play }
 import ./recordings { silence, uploading }
 import ./rehearsals
@@ -102,7 +102,7 @@ fn make(run: Run, change: Change) {
       add_recording(run)
     }
     :head_start => run.trio.retime(run.id, Timing { lead_in: at("0:10") })
-    :retime => run.trio.retime(run.id, Timing { end: at("0:30") })
+    :retime => run.trio.retime(run.id, one_take(Take { end: at("0:30") }))
     :comment => _ = run.say("0:01", "Breathe")
   }
 }

@@ -1,5 +1,5 @@
 import server/scenarios { wait }
-import ../share/timing { Landmark, Timing }
+import ../share/timing { Landmark, Take, one_take }
 import ./ensemble { accept_all, offer_to }
 import ./main { play }
 import ./pieces
@@ -37,7 +37,7 @@ test "correcting the timing hands a comment to those who were really playing" {
     run = Run()
     _ = run.say("0:30", "Late")
     expect run.words_for(run.trio.pia).is_empty() and run.words_for(run.trio.tess) == ["Late"]
-    run.trio.retime(run.id, Timing { start: Landmark { bar: 1, at: at("0:10") } })
+    run.trio.retime(run.id, one_take(Take { start: Landmark { bar: 1, at: at("0:10") } }))
     expect run.words_for(run.trio.pia) == ["Late"] and run.words_for(run.trio.flo).is_empty()
   })
 }

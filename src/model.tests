@@ -4,7 +4,7 @@ import calls { Seen }
 import server/scenarios { TestClient, kill, start }
 import ../share/delivery { Remark }
 import ../share/elapsed { Elapsed }
-import ../share/timing { Landmark, Timing }
+import ../share/timing { Landmark, Take, one_take }
 import ./comments
 import ./main { play }
 import ./pieces
@@ -144,7 +144,7 @@ fn Model.apply(edit self, run: Run, step: Step, words: Text) {
     :untick(player, i) => @set_done(run, player, i, is_done: false)
     :start_late(is_late) => {
       @delay = if is_late { 15 } else { 0 }
-      run.trio.retime(run.id, Timing { start: Landmark { bar: 1, at: Elapsed(@delay) } })
+      run.trio.retime(run.id, one_take(Take { start: Landmark { bar: 1, at: Elapsed(@delay) } }))
     }
     :write_ending(has_ending) => {
       run.trio.revise(1, section => section.ending_bars = if has_ending { 1 } else { 0 })

@@ -4,7 +4,7 @@ import calls { Edit, Seen }
 import server/scenarios { Reply, TestClient, anonymous }
 import ../share/delivery { Remark }
 import ../share/score { Section }
-import ../share/timing { Timing }
+import ../share/timing { Take, Timing, one_take }
 import ./account { joined, signed_in }
 import ./comments { ShownComment }
 import ./ensemble { ShownSeat, accept_all, offer_to }
@@ -75,7 +75,7 @@ pub fn Target.commenting(self, who: TestClient) -> List<Reply> {
 }
 
 pub fn Target.leading(self, who: TestClient) -> List<Reply> {
-  (piece, id, slower) = (@run.trio.piece, @run.id, Timing { end: at("0:30") })
+  (piece, id, slower) = (@run.trio.piece, @run.id, one_take(Take { end: at("0:30") }))
   [
     who.post_call(Server.rehearsals.add(piece, @details)),
     who.post_call(Server.rehearsals.update(piece, id, Edit.of(@details, @details))),

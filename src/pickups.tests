@@ -7,11 +7,11 @@ import calls { Seen }
 import test_tabs { css }
 import server/scenarios
 import ../share/score { Section }
-import ../share/timing { Landmark, Timing }
+import ../share/timing { Landmark, Take, one_take }
 import ./main { play }
 import ./rehearsals
 import ./sections
-import ./trio { Run, Trio, at }
+import ./trio { Run, Trio, at, take_from }
 
 with scenarios, test_tabs
 
@@ -98,7 +98,7 @@ test "a change that would make the pickup longer, or not first, is refused with 
 test "with no pickup, there's no bar 0" {
   play(() => {
     trio = with_upbeat(is_pickup: false)
-    timing = Timing { landmarks: [Landmark { bar: 0, at: at("0:05") }] }
+    timing = one_take(Take { landmarks: [Landmark { bar: 0, at: at("0:05") }] })
     expect trio.retime(trio.rehearse(), timing) fails e and e.message == "The score has no bar 0."
   })
 }
@@ -108,7 +108,7 @@ test "a past rehearsal keeps its numbers until it takes the score, and then keep
   play(() => {
     run = rehearsed(with_upbeat(is_pickup: false))
     (piece, flo) = (run.trio.piece, run.trio.flo)
-    timing = Timing { landmarks: [Landmark { bar: 2, pass: 2, at: at("0:34") }] }
+    timing = one_take(Take { landmarks: [Landmark { bar: 2, pass: 2, at: at("0:34") }] })
     run.trio.retime(run.id, timing)
     _ = (run.say("0:01", "Lift"), run.say("0:03", "Land"), run.say("0:35", "Echo"))
     for i in 0..3 { flo.send(run.ticking(flo, i)) }
@@ -120,10 +120,10 @@ test "a past rehearsal keeps its numbers until it takes the score, and then keep
 
     tab.click("Use the current score")
     tab.click("Use it")
-    expect flo.send(Server.rehearsals.get(piece, run.id)).timing == Timing {
+    expect flo.send(Server.rehearsals.get(piece, run.id)).timing == one_take(Take {
       start: Landmark { bar: 0, at: at("0:00") },
       landmarks: [Landmark { bar: 1, pass: 2, at: at("0:34") }],
-    }
+    })
 
     expect tab.texts(css(".place")) == ["Bar 0", "Bar 1 1st time", "Bar 1 2nd time"]
     expect run.words_for(flo) == ["Lift", "Land", "Echo"]
@@ -133,5 +133,16 @@ test "a past rehearsal keeps its numbers until it takes the score, and then keep
     run.trio.revise(0, section => section.is_pickup = false)
     run.use_current_score()
     expect flo.send(Server.rehearsals.get(piece, run.id)).timing == timing
+  })
+}
+
+test "every take stays on its music when the pickup is marked" {
+  play(() => {
+    run = rehearsed(with_upbeat(is_pickup: false))
+    run.change_takes(takes => takes.push(take_from(3, "0:20", pass: 2)))
+    run.trio.revise(0, section => section.is_pickup = true)
+    run.use_current_score()
+    expect run.timing().takes.map(it => it.start)
+      == [Landmark { bar: 0, at: at("0:00") }, Landmark { bar: 2, pass: 2, at: at("0:20") }]
   })
 }

@@ -118,7 +118,7 @@ export mutation retime(
   change: Edit<Timing>,
 ) -> Timing {
   var rehearsal = access.rehearsal(db, access.viewer(db, user, piece_id, :lead), id)
-  rehearsal.timing = change.over(rehearsal.timing)
+  rehearsal.timing = change.over(rehearsal.timing).in_order()
   if rehearsal.problem() is some(reason) { fail calls.invalid(reason) }
   db.rehearsals.put((piece_id, id), rehearsal)
   rehearsal.timing

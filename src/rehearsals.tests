@@ -1,7 +1,7 @@
 import test_tabs { css }
 import server/scenarios
 import ../share/elapsed { Elapsed }
-import ../share/timing { Landmark }
+import ../share/timing { Landmark, Take, one_take }
 import ./main { play }
 import ./trio { Trio, on_day }
 import ./pieces
@@ -49,9 +49,11 @@ test "a rehearsal's timing and its score always fit each other" {
   play(() => {
     trio = Trio()
     id = trio.rehearse()
-    expect trio.retime(id, Timing { start: Landmark { bar: 8, pass: 2, at: Elapsed(0) } }) fails e
-      and e.message == "Bar 8 is only played once."
-    trio.retime(id, Timing { start: Landmark { bar: 5, pass: 2, at: Elapsed(30) } })
+    expect trio.retime(id, one_take(Take {
+      start: Landmark { bar: 8, pass: 2, at: Elapsed(0) },
+    })) fails e and e.message == "Bar 8 is only played once."
+
+    trio.retime(id, one_take(Take { start: Landmark { bar: 5, pass: 2, at: Elapsed(30) } }))
     trio.revise(0, section => section.bars = 8)
     adopting = Server.rehearsals.use_current_score(trio.piece, id, Seen.of(trio.sections()))
     expect trio.ann.send(adopting) fails e and e.message.contains("Bar 5 is only played once.")

@@ -5,11 +5,12 @@ import time
 import server/backend_uploads { SavedFile }
 import server/store
 import ../share/delivery { Remark }
+import ../share/elapsed { Elapsed }
 import ../share/performance { Performance }
 import ../share/route { Turn }
 import ../share/score { Section }
 import ../share/timeline { Place }
-import ../share/timing { Timing }
+import ../share/timing { Landmark, Take, Timing }
 import ./seating { Seat }
 
 pub type Title = Text
@@ -63,6 +64,41 @@ pub data Rehearsal {
   timing: Timing = Timing {},
   recording: Recording? = none,
   recordings_added: Int = 0,  // Each one clears the stopwatches, which only their browsers have.
+}
+
+pub Rehearsal is store.Row {
+  version = 2
+
+  fn upgrade(take old: RehearsalV1) -> Rehearsal {
+    TimingV1 { start, landmarks, end, lead_in } = old.timing
+    Rehearsal {
+      title: old.title,
+      date: old.date,
+      sections: old.sections,
+      timing: Timing { takes: [Take { start, landmarks, end }], lead_in },
+      recording: old.recording,
+      recordings_added: old.recordings_added,
+    }
+  }
+}
+
+// Before there were takes, a rehearsal was one pass through the music.
+data RehearsalV1 {
+  title: Title,
+  date: time.Date,
+  sections: List<Section>,
+  timing: TimingV1 = TimingV1 {},
+  recording: Recording? = none,
+  recordings_added: Int = 0,
+}
+
+pub RehearsalV1 is store.Row
+
+data TimingV1 {
+  start: Landmark = Landmark { bar: 1, at: Elapsed(0) },
+  landmarks: List<Landmark> = [],
+  end: Elapsed? = none,
+  lead_in: Elapsed = Elapsed(0),
 }
 
 pub data Recording { id: Text, file: SavedFile }

@@ -127,7 +127,10 @@ test "editing the score doesn't move a rehearsal's bars" {
     "ann",
     current => edit_monday(edit current, it => it.sections = tides().sections),
   )
-  expect is_allowed("ann", current => edit_monday(edit current, it => it.timing.end = Elapsed(600)))
+  expect is_allowed(
+    "ann",
+    current => edit_monday(edit current, it => it.timing.takes[0].end = Elapsed(600)),
+  )
   expect not is_allowed("ann", current => edit_monday(edit current, it => it.sections = longer))
   expect not is_allowed("ann", current => {
     revise(edit current, longer)
@@ -136,7 +139,7 @@ test "editing the score doesn't move a rehearsal's bars" {
 
   expect not is_allowed("ann", current => {
     revise(edit current, longer)
-    edit_monday(edit current, it => it.timing.end = Elapsed(600))
+    edit_monday(edit current, it => it.timing.takes[0].end = Elapsed(600))
   })
 }
 

@@ -2,7 +2,7 @@
 import calls { Seen }
 import test_tabs { BrowserTab, css }
 import server/scenarios { wait }
-import ../share/timing { Landmark, Timing }
+import ../share/timing { Landmark, Take, one_take }
 import ./account { switch_to }
 import ./comment_times { pick }
 import ./ensemble { offer_to }
@@ -132,7 +132,7 @@ test "so is one that passes ten hours in a hidden tab" {
   set_time_limit(120s)
   play(() => {
     run = Run()
-    run.trio.retime(run.id, Timing { start: Landmark { bar: 1, at: at("599:58") } })
+    run.trio.retime(run.id, one_take(Take { start: Landmark { bar: 1, at: at("599:58") } }))
     tab = started(run)
     expect shown(tab) == "running at 599:58"
     tab.hide()

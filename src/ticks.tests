@@ -2,7 +2,7 @@ import tasks
 import server/scenarios { TestClient, kill, start }
 import ../share/delivery { Remark }
 import ../share/elapsed { Elapsed }
-import ../share/timing { Landmark, Timing }
+import ../share/timing { Landmark, Take, Timing, one_take }
 import ./account { joined }
 import ./comments
 import ./example
@@ -91,9 +91,9 @@ test "new timing brings a comment back only if it moves to another bar" {
     run = Run()
     (flo, _) = (run.trio.flo, run.say("0:03", "Breathe"))
     flo.send(run.ticking(flo, 0))
-    run.trio.retime(run.id, Timing { start: Landmark { bar: 1, at: Elapsed(5) } })
+    run.trio.retime(run.id, one_take(Take { start: Landmark { bar: 1, at: Elapsed(5) } }))
     expect is_done(run, flo)
-    run.trio.retime(run.id, Timing { start: Landmark { bar: 1, at: Elapsed(15) } })
+    run.trio.retime(run.id, one_take(Take { start: Landmark { bar: 1, at: Elapsed(15) } }))
     expect not is_done(run, flo)
   })
 }
@@ -153,7 +153,8 @@ test "a tick that races new words or new timing never covers what they bring" {
     id = ann.send(Server.rehearsals.list(piece))[0].id
     seen = copy ann.send(Server.comments.list(piece, id))[2]
     rewording = calls.Edit.of(seen.remark, Remark { ..seen.remark, words: "Slower" })
-    retiming = calls.Edit.of(Timing {}, Timing { start: Landmark { bar: 1, at: at("0:03") } })
+    retiming =
+      calls.Edit.of(Timing {}, one_take(Take { start: Landmark { bar: 1, at: at("0:03") } }))
     simulate(only: [], () => {
       statuses = tasks.map_index(2, i => if i == 0 {
         ann.post_call(Server.ticks.set_done(seen.id, piece, id, seen.version, true)).status()

@@ -17,7 +17,7 @@ import ./pieces
 import ./rehearsals { RehearsalDetails }
 import ./sections
 import ./ticks
-import ../share/timing { Timing }
+import ../share/timing { Landmark, Take, Timing }
 
 // Flo plays the flute, Cy the cello and Pia the piano. The last three fields are their parts' ids.
 pub data Trio {
@@ -161,3 +161,31 @@ pub fn Run.ticking(
 }
 
 pub fn Run.address(self) -> Text { "/pieces/{@trio.piece}/rehearsals/{@id}" }
+
+// ## Its takes
+
+pub fn take_from(bar: Int, typed: Str, pass: Int = 1) -> Take {
+  Take { id: at(typed).tenths, start: Landmark { bar, pass, at: at(typed) } }
+}
+
+// They break off in bar 6, go again from bar 3, and skip the repeat.
+pub fn three_takes() -> Timing {
+  first = Take { ..take_from(1, "0:00"), stop: at("0:10.2") }
+  Timing { takes: [first, take_from(3, "0:30"), take_from(9, "0:40")] }
+}
+
+pub fn with_three_takes() -> Run {
+  run = Run()
+  run.trio.retime(run.id, three_takes())
+  run
+}
+
+pub fn Run.timing(self) -> Timing {
+  copy @trio.tess.send(Server.rehearsals.get(@trio.piece, @id)).timing
+}
+
+pub fn Run.change_takes(self, make_edit: fn(edit List<Take>)) {
+  var changed = @timing()
+  make_edit(edit changed.takes)
+  @trio.retime(@id, changed)
+}

@@ -28,27 +28,27 @@ pub view TimingDialog(piece_id: Text, rehearsal: ShownRehearsal, on.close) {
         <small>"Time through"</small>
         <small>"At"</small>
         <span></span>
-        <LandmarkFields label="Start" landmark={edit @draft.start}/>
+        <LandmarkFields label="Start" landmark={edit @draft.takes[0].start}/>
         <span></span>
-        for i, landmark in @draft.landmarks {
-          <LandmarkFields label="Landmark {i + 1}" landmark={edit @draft.landmarks[i]}/>
+        for i, landmark in @draft.takes[0].landmarks {
+          <LandmarkFields label="Landmark {i + 1}" landmark={edit @draft.takes[0].landmarks[i]}/>
           <button
             type="button"
             class="ghost icon"
             aria-label="Remove landmark {i + 1}"
-            on.click={_ = @draft.landmarks.remove(i)}
+            on.click={_ = @draft.takes[0].landmarks.remove(i)}
           >
             <Icon name={icons.x}/>
           </button>
         }
       </div>
       <div>
-        <button type="button" on.click={@draft.landmarks.add().id.set(1 + Random.below(1 << 50))}>
+        <button type="button" on.click={@draft.takes[0].landmarks.add().id.set(1 + Random.below(1 << 50))}>
           <Icon name={icons.plus}/>
           "Add a landmark"
         </button>
       </div>
-      <Field label="The last bar ends at" placeholder="As the tempos give" value={edit @draft.end}/>
+      <Field label="The last bar ends at" placeholder="As the tempos give" value={edit @draft.takes[0].end}/>
       if rehearsal.recording_id is not none {
         <div>
           <label>

@@ -1,6 +1,6 @@
 import ../../share/score { Section, Sketches, plain, sketched }
 import ../../share/timeline { Place }
-import ../../share/timing { Landmark, Timing }
+import ../../share/timing { Landmark, Take, one_take }
 
 test "each pass has its English ordinal" {
   for number in 1..=120 {
@@ -57,7 +57,8 @@ test "a heading leads a player to just the bars that were heard" (
   whole = performance.as_written(sections).bars
   if whole.is_empty() { return }
   opening = whole[Int(skipped) % whole.size].place
-  timing = Timing { start: Landmark { bar: opening.bar, pass: opening.pass, at: Elapsed(began) } }
+  timing =
+    one_take(Take { start: Landmark { bar: opening.bar, pass: opening.pass, at: Elapsed(began) } })
   music = performance.as_played(sections, timing)
 
   at = Int(start) % (music.end() + 10)
