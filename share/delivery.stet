@@ -25,7 +25,9 @@ pub fn bars_meant(music: Performance, at: Elapsed, until: Elapsed?) -> [HeardBar
     if is_about(remark, bar) { result.has(bar) }
   }
 
-  claim every i in 1..result.size { result[i - 1].end <= result[i].start }
+  claim every later in 0..result.size {
+    every earlier in 0..later { result[earlier].end <= result[later].start }
+  }
 
   music.bars_during(at.tenths, max(at.tenths + 1, until?.tenths else 0))
 }
@@ -67,11 +69,26 @@ spec fn is_about(remark: Remark, bar: HeardBar) -> Bool {
     or (remark.until is some(until) and remark.at.tenths <= bar.start < until.tenths)
 }
 
-// A later time never has a bar that was heard earlier.
-pub proof fn later_time_later_bar(music: Performance, earlier: Remark, later: Remark) {
-  require earlier.at.tenths <= later.at.tenths
-  claim if bars_meant(music, earlier.at, earlier.until).first() is some(first)
-      and bars_meant(music, later.at, later.until).first() is some(second) {
-    first == second or first.end <= second.start
+// Lists are sorted by this, since a player practices through the piece once.
+pub fn practice_order(music: Performance, remark: Remark) -> (Int, Int) {
+  position: Int = match bars_meant(music, remark.at, remark.until).first() {
+    some(bar) => bar.position
+    none if remark.at.tenths < music.start() => -1
+    none => music.written.bars.size
+  }
+
+  (position, remark.at.tenths)
+}
+
+// They go by where their first bars come in the unfolded score, and then by time. One with no bar
+// comes first if it's before the first take, and otherwise last.
+pub spec fn may_come_before(music: Performance, a: Remark, b: Remark) -> Bool {
+  is_no_later = a.at.tenths <= b.at.tenths
+  match (bars_meant(music, a.at, a.until).first(), bars_meant(music, b.at, b.until).first()) {
+    (some(first), some(second)) =>
+      first.position < second.position or (first.position == second.position and is_no_later)
+    (none, some(_)) => a.at.tenths < music.start()
+    (some(_), none) => b.at.tenths >= music.start()
+    (none, none) => is_no_later
   }
 }

@@ -32,18 +32,12 @@ spec fn is_turn(bars: [HeardBar], turn: Turn) -> Bool {
     and not goes_straight_on(bars[turn.after - 1].place, turn.to)
 }
 
-pub spec fn has_no_place_twice(bars: [HeardBar]) -> Bool {
-  every later in 0..bars.size {
-    every earlier in 0..later { bars[earlier].place != bars[later].place }
-  }
-}
-
 pub spec fn are_the_same_bars(a: [HeardBar], b: [HeardBar]) -> Bool {
   a.size == b.size and every i in 0..a.size { a[i].place == b[i].place }
 }
 
+// This holds even if a passage hears a bar again, in another take.
 pub proof fn ends_and_turns_say_all(a: [HeardBar], b: [HeardBar]) {
-  require has_no_place_twice(a) and has_no_place_twice(b)
   require a.first()?.place == b.first()?.place and a.last()?.place == b.last()?.place
   require turns(a) == turns(b)
   claim are_the_same_bars(a, b)

@@ -12,7 +12,7 @@ pub data OpenComment {
   is_received: Bool,
 }
 
-// A rehearsal's music, and those of its comments that someone may read, in performance order.
+// A rehearsal's music, and those of its comments that someone may read, in the score's order.
 pub data Notebook { rehearsal_id: Text, music: Performance, comments: List<OpenComment> }
 
 pub fn notebook(db: State, viewer: Viewer, rehearsal_id: Str) -> Notebook {
@@ -40,7 +40,7 @@ pub fn notebook(db: State, viewer: Viewer, rehearsal_id: Str) -> Notebook {
   }
 
   claim if succeeds {
-    has_each_once(result.comments) and is_in_order_of_time(result.comments)
+    has_each_once(result.comments) and is_in_practice_order(result.comments, result.music)
   }
 
   music = rehearsal(db, viewer, rehearsal_id).music()
@@ -81,7 +81,7 @@ fn open_in_order(viewer: Viewer, music: Performance, found: [SavedComment]) -> L
   }
 
   claim are_opened_from(result, found, viewer, music) and has_each_once(result)
-  claim is_in_order_of_time(result)
+  claim is_in_practice_order(result, music)
 
   var comments = List<OpenComment>()
   for done, row in found {
@@ -90,7 +90,7 @@ fn open_in_order(viewer: Viewer, music: Performance, found: [SavedComment]) -> L
     if open(viewer, music, row.id, row.stored) is some(comment) { comments.push(comment) }
   }
 
-  comments.sort_by(comment => comment.remark.at.tenths)
+  comments.sort_by(comment => delivery.practice_order(music, comment.remark))
   comments
 }
 

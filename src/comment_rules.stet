@@ -53,10 +53,10 @@ spec fn has_each_once(comments: [OpenComment]) -> Bool {
   }
 }
 
-spec fn is_in_order_of_time(comments: [OpenComment]) -> Bool {
+spec fn is_in_practice_order(comments: [OpenComment], music: Performance) -> Bool {
   every later in 0..comments.size {
     every earlier in 0..later {
-      comments[earlier].remark.at.tenths <= comments[later].remark.at.tenths
+      delivery.may_come_before(music, comments[earlier].remark, comments[later].remark)
     }
   }
 }

@@ -22,7 +22,7 @@ pub data ShownComment {
   readers: List<Reader>,
 }
 
-// The comments that the user may read, in performance order.
+// The comments that the user may read, in the score's order.
 export query list(user: User, db: State, piece_id: Text, rehearsal_id: Text) -> List<ShownComment> {
   spec rehearsal = db.rehearsals.row((piece_id, rehearsal_id))
   claim succeeds == (access.is_allowed(db, user.id, piece_id, :read) and rehearsal is not none)
@@ -76,12 +76,12 @@ export query list(user: User, db: State, piece_id: Text, rehearsal_id: Text) -> 
     }
   }
 
-  // Each comes once, in order of time.
-  claim if succeeds {
+  // Each comes once, in the order of the unfolded score.
+  claim if succeeds and rehearsal?.music() is some(music) {
     every later in 0..result.size {
       every earlier in 0..later {
         result[earlier].id != result[later].id
-          and result[earlier].remark.at.tenths <= result[later].remark.at.tenths
+          and delivery.may_come_before(music, result[earlier].remark, result[later].remark)
       }
     }
   }

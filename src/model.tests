@@ -4,12 +4,12 @@ import calls { Seen }
 import server/scenarios { TestClient, kill, start }
 import ../share/delivery { Remark }
 import ../share/elapsed { Elapsed }
-import ../share/timing { Landmark, Take, one_take }
+import ../share/timing { Landmark, Take, Timing }
 import ./comments
 import ./main { play }
 import ./pieces
 import ./rehearsals
-import ./trio { Run }
+import ./trio { Run, at, take_from }
 import ./ticks
 
 with scenarios
@@ -27,6 +27,10 @@ table Time | tenths: Size {
   over     | 300
 }
 
+// After the first take they may break off and go back, or go straight into the Dance's repeat
+// again.
+type Retake = no_more | after_a_stop | at_once
+
 type Position = Int where 0 <= it <= 2
 
 type Step =
@@ -37,6 +41,7 @@ type Step =
   | tick(Player, Position)
   | untick(Player, Position)
   | start_late(Bool)
+  | retake(Retake)
   | write_ending(Bool)
   | use_current_score
   | crash
@@ -56,26 +61,61 @@ data Note {
 data Model {
   notes: List<Note> = [],
   delay: Int = 0,
+  retake: Retake = :no_more,
   score_has_ending: Bool = true,
   rehearsal_has_ending: Bool = true,
 }
 
-// The name of each bar that a note is about, and who plays in it.
-fn Model.bars(self, note: Note) -> List<(Text, List<Player>)> {
+data Bar { name: Text, length: Int, players: List<Player> }
+
+fn Model.page(self) -> List<Bar> {
   dance = if @rehearsal_has_ending { "5 6 7 8 5' 6' 7'" } else { "5 6 7 8 5' 6' 7' 8'" }
   passages: List<(Text, Int, List<Player>)> = [
     ("1 2 3 4", 20, [:flo]),
     (dance, 15, [:flo, :cy]),
     ("9 10", 40, [:cy, :pia]),
   ]
-  var found = List<(Text, List<Player>)>(), clock = @delay
-  for (names, length, players) in passages {
-    for name in names.words() {
-      if note.at < clock + length and clock < (note.until else note.at + 1) {
-        found.push((name, players))
+  passages.flat_map(((names, length, players)) => {
+    names.words().list().map(name => Bar { name, length, players })
+  })
+}
+
+// Each take's first bar, when it starts, and when it's cut off.
+fn Model.takes(self) -> List<(Text, Int, Int)> {
+  match @retake {
+    :no_more => [("1", @delay, 999)]
+    :after_a_stop => [("1", @delay, 170), ("3", 185, 290), ("9", 290, 999)]
+    :at_once => [("1", @delay, 185), ("5'", 185, 999)]
+  }
+}
+
+fn Model.timing(self) -> Timing {
+  first = Take { start: Landmark { bar: 1, at: Elapsed(@delay) } }
+  Timing {
+    takes: match @retake {
+      :no_more => [first]
+      :after_a_stop => [
+        Take { ..first, stop: at("0:17") },
+        take_from(3, "0:18.5"),
+        take_from(9, "0:29"),
+      ]
+      :at_once => [first, take_from(5, "0:18.5", pass: 2)]
+    },
+  }
+}
+
+// The bars that a note is about, as they were heard.
+fn Model.bars(self, note: Note) -> List<Bar> {
+  var found = List<Bar>()
+  page = @page()
+  for (first, began, cutoff) in @takes() {
+    var clock = began
+    for bar in page[(page.find_where(it => it.name == first) else panic("no such bar"))..] {
+      if max(clock, note.at) < min(min(clock + bar.length, cutoff), note.until else note.at + 1) {
+        found.push(bar)
       }
 
-      clock += length
+      clock += bar.length
     }
   }
 
@@ -83,11 +123,11 @@ fn Model.bars(self, note: Note) -> List<(Text, List<Player>)> {
 }
 
 fn Model.on_screen(self, note: Note) -> (Text, List<Text>) {
-  (note.words, @bars(note).map(bar => bar.0))
+  (note.words, @bars(note).map(bar => bar.name))
 }
 
 fn Model.gets(self, player: Player, note: Note) -> Bool {
-  note.named == player or @bars(note).any(bar => bar.1.has(player))
+  note.named == player or @bars(note).any(bar => bar.players.has(player))
 }
 
 fn Model.has_done(self, player: Player, note: Note) -> Bool {
@@ -116,16 +156,21 @@ fn parts(run: Run, player: Player?) -> List<Text> {
 
 fn Model.apply(edit self, run: Run, step: Step, words: Text) {
   match step {
-    :say(at, end, named) => {
-      until = if end is some(time) and time.tenths > at.tenths { some(time.tenths) } else { none }
+    :say(begin, end, named) => {
+      until = if end is some(time) and time.tenths > begin.tenths {
+        some(time.tenths)
+      } else {
+        none
+      }
+
       id = run.add(Remark {
-        at: Elapsed(at.tenths),
+        at: Elapsed(begin.tenths),
         until: until.map(tenths => Elapsed(tenths)),
         words,
         named: parts(run, named),
       })
 
-      @notes.push(Note { id, at: at.tenths, until, named, words })
+      @notes.push(Note { id, at: begin.tenths, until, named, words })
     }
     :reword(i) => if i < @notes.size {
       run.revise(@notes[i].id, remark => remark.words = words)
@@ -144,7 +189,11 @@ fn Model.apply(edit self, run: Run, step: Step, words: Text) {
     :untick(player, i) => @set_done(run, player, i, is_done: false)
     :start_late(is_late) => {
       @delay = if is_late { 15 } else { 0 }
-      run.trio.retime(run.id, one_take(Take { start: Landmark { bar: 1, at: Elapsed(@delay) } }))
+      run.trio.retime(run.id, @timing())
+    }
+    :retake(retake) => {
+      @retake = retake
+      run.trio.retime(run.id, @timing())
     }
     :write_ending(has_ending) => {
       run.trio.revise(1, section => section.ending_bars = if has_ending { 1 } else { 0 })
@@ -176,8 +225,16 @@ fn Model.set_done(edit self, run: Run, player: Player, i: Position, is_done: Boo
   }
 }
 
+fn Model.in_practice_order(self) -> List<Note> {
+  by_time = @notes.sorted_by(note => note.at)
+  barless = by_time.filter(note => @bars(note).is_empty())
+  barless.filter(note => note.at < @delay)
+    + @page().flat_map(bar => by_time.filter(note => @bars(note).first() == bar))
+    + barless.filter(note => note.at >= @delay)
+}
+
 fn Model.check(self, run: Run) {
-  in_order = @notes.sorted_by(note => note.at)
+  in_order = @in_practice_order()
   for player in Player.all {
     theirs = in_order.filter(note => @gets(player, note))
     expect run.comments_for(client(run, player)).map(it => (Text(it.remark.words), it.is_done))
@@ -224,5 +281,13 @@ test "a tick counts again if its comment comes back to the very bars that were t
   compare([
     :write_ending(false), :use_current_score, :write_ending(true), :use_current_score,
     :start_late(true), :crash, :start_late(false),
+  ])
+}
+
+test "checklists and ticks follow the takes as they come and go" {
+  compare([
+    :say(:later, none, none), :say(:late, :over, none), :say(:opening, none, :cy),
+    :say(:again, none, :cy), :retake(:after_a_stop), :tick(:flo, 0), :start_late(true),
+    :retake(:at_once), :crash, :retake(:no_more),
   ])
 }

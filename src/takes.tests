@@ -1,11 +1,13 @@
 // A rehearsal that stops and goes back. Most of these begin with `three_takes`, in trio.tests.
 import calls { Edit, Seen }
-import server/scenarios
+import server/scenarios { TestClient }
+import ../share/delivery { Remark }
+import ../share/timeline { Place }
 import ../share/timing { Landmark, Take, Timing }
 import ./main { play }
 import ./rehearsals
 import ./sections
-import ./trio { Run, at, take_from, three_takes, with_three_takes }
+import ./trio { Run, at, remark_at, take_from, three_takes, with_three_takes }
 
 with scenarios
 
@@ -51,5 +53,54 @@ test "the current score isn't used unless every take fits it" {
       and e.message.ends_with("Take 3: The score has no bar 9.")
     expect run.trio.flo.send(Server.rehearsals.get(piece, run.id)).sections == original
     expect run.timing() == three_takes()
+  })
+}
+
+// ## Lists and ticks
+
+fn with_five_comments() -> Run {
+  run = with_three_takes()
+  _ = (run.say("0:34", "E"), run.say("0:09", "A"), run.say("0:10", "B"), run.say("0:31", "D"))
+  _ = run.add(Remark { ..remark_at("0:20", "C"), named: [run.trio.flute] })
+  run
+}
+
+test "every list is in the order of the unfolded score, and then of time" {
+  play(() => {
+    run = with_five_comments()
+    expect run.words_for(run.trio.tess) == ["D", "A", "E", "B", "C"]
+    expect run.words_for(run.trio.flo) == ["D", "A", "E", "B", "C"]
+    expect run.words_for(run.trio.cy) == ["A", "E", "B"] and run.words_for(run.trio.pia).is_empty()
+  })
+}
+
+fn all_ticked_by_flo() -> Run {
+  run = with_five_comments()
+  for i in 0..5 { run.trio.flo.send(run.ticking(run.trio.flo, i)) }
+  run
+}
+
+fn to_do(run: Run, player: TestClient) -> List<(Text, Place?)> {
+  run.comments_for(player)
+    .filter(it => not it.is_done)
+    .map(it => (Text(it.remark.words), it.version.first))
+}
+
+test "a tick outlasts its take's number" {
+  play(() => {
+    run = all_ticked_by_flo()
+    run.change_takes(takes => takes.push(take_from(1, "0:15")))
+    expect run.timing().takes.map(it => "{it.start.at}") == ["0:00", "0:15", "0:30", "0:40"]
+    expect run.words_for(run.trio.flo) == ["C", "D", "A", "E", "B"]
+    expect to_do(run, run.trio.flo) == [("C", Place { bar: 3, pass: 1 })]
+  })
+}
+
+test "moving a take only brings back the comments that change bars" {
+  play(() => {
+    run = all_ticked_by_flo()
+    run.change_takes(takes => takes[1].start.at = at("0:31"))
+    expect to_do(run, run.trio.flo) == [("E", Place { bar: 4, pass: 1 })]
+    expect run.words_for(run.trio.cy) == ["A", "B"]
   })
 }
