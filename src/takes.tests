@@ -1,10 +1,12 @@
 // A rehearsal that stops and goes back. Most of these begin with `three_takes`, in trio.tests.
 import calls { Edit, Seen }
+import test_tabs { BrowserTab, css }
 import server/scenarios { TestClient }
 import ../share/delivery { Remark }
 import ../share/timeline { Place }
 import ../share/timing { Landmark, Take, Timing }
 import ./main { play }
+import ./recordings { silence, uploading }
 import ./rehearsals
 import ./sections
 import ./trio { Run, at, remark_at, take_from, three_takes, with_three_takes }
@@ -102,5 +104,106 @@ test "moving a take only brings back the comments that change bars" {
     run.change_takes(takes => takes[1].start.at = at("0:31"))
     expect to_do(run, run.trio.flo) == [("E", Place { bar: 4, pass: 1 })]
     expect run.words_for(run.trio.cy) == ["A", "B"]
+  })
+}
+
+// ## On the page
+
+fn preview(tab: BrowserTab, time: Str, until: Str = "") -> Text {
+  tab.type("At", time)
+  tab.type("Until", until)
+  tab.texts(css(".preview > *")).join(" | ")
+}
+
+const nobody = "Nobody will get this unless you name them."
+
+test "a typed time lands in its take" with test_tabs {
+  set_time_limit(120s)
+  play(() => {
+    run = with_three_takes()
+    tab = run.trio.tess.open_tab(run.address())
+    expect preview(tab, "0:09") == "Bar 5, 1st time | Take 1 · Dance, beat 3 | Goes to Flute, Cello"
+    expect preview(tab, "0:10.1")
+      == "Bar 6, 1st time | Take 1 · Dance, beat 2 | Goes to Flute, Cello"
+    expect preview(tab, "0:10.2") == "No bar | Between takes | {nobody}"
+    expect preview(tab, "0:20") == "No bar | Between takes | {nobody}"
+    expect preview(tab, "0:31") == "Bar 3 | Take 2 · Opening, beat 3 | Goes to Flute"
+    expect preview(tab, "0:35") == "Bar 5, 1st time | Take 2 · Dance, beat 3 | Goes to Flute, Cello"
+    expect preview(tab, "0:39.9") == "Bar 8 | Take 2 · Dance, beat 3 | Goes to Flute, Cello"
+    expect preview(tab, "0:40") == "Bar 9 | Take 3 · Lament, beat 1 | Goes to Cello, Piano"
+    expect preview(tab, "0:48") == "No bar | After the last bar | {nobody}"
+  })
+}
+
+test "a landmark only moves the bars of its own take" with test_tabs {
+  set_time_limit(120s)
+  play(() => {
+    run = with_three_takes()
+    run.change_takes(takes => takes[1].landmarks.push(Landmark { bar: 5, at: at("0:36") }))
+    tab = run.trio.tess.open_tab(run.address())
+    expect preview(tab, "0:35").starts_with("Bar 4 | Take 2")
+    expect preview(tab, "0:39.9").starts_with("Bar 7, 1st time | Take 2")
+    expect preview(tab, "0:10.1").starts_with("Bar 6, 1st time | Take 1 · Dance, beat 2")
+    expect preview(tab, "0:44").starts_with("Bar 10 | Take 3 · Lament, beat 1")
+  })
+}
+
+test "a passage across takes is about just the bars that were heard" with test_tabs {
+  set_time_limit(120s)
+  play(() => {
+    run = with_three_takes()
+    tab = run.trio.tess.open_tab(run.address())
+    expect preview(tab, "0:09", until: "0:33")
+      == "Bar 5, 1st time, to bar 4 | Takes 1 to 2 · Dance to Opening | Goes to Flute, Cello"
+    expect preview(tab, "0:20", until: "0:33") == "Bars 3–4 | Take 2 · Opening | Goes to Flute"
+
+    run.change_takes(takes => takes[0].stop = at("0:07"))
+    tab.reload()
+    expect preview(tab, "0:05", until: "0:33")
+      == "Bar 3, to bar 4 | Takes 1 to 2 · Opening | Goes to Flute"
+
+    run.change_takes(takes => takes[0].stop = at("0:04"))
+    tab.reload()
+    expect preview(tab, "0:01", until: "0:33")
+      == "Bars 1–4 | Takes 1 to 2 · Opening | Goes to Flute"
+  })
+}
+
+test "a player's comments say their takes, and are listened to in them" with test_tabs {
+  set_time_limit(120s)
+  play(() => {
+    run = with_five_comments()
+    _ = (run.say("0:35", "F"), run.trio.tess.send(uploading(run.trio.piece, run.id, silence())))
+    tab = run.trio.flo.open_tab(run.address())
+    expect tab.texts(css(".about")) == [
+      "0:31 · Take 2 · Opening, beat 3 · tess",
+      "0:09 · Take 1 · Dance, beat 3 · tess",
+      "0:34 · Take 2 · Dance, beat 1 · tess",
+      "0:35 · Take 2 · Dance, beat 3 · tess",
+      "0:10 · Take 1 · Dance, beat 2 · tess",
+      "0:20 · Between takes · tess",
+    ]
+
+    expect tab.texts(css(".unplaced")) == ["No bar"]
+    tab.click("Listen to the comment at 0:09")
+    expect tab.texts(css(".readout > *")) == ["0:08.0", "Bar 5, 1st time", "Take 1", "Dance"]
+    tab.click("Listen to the comment at 0:35")
+    expect tab.texts(css(".readout > *")) == ["0:34.0", "Bar 5, 1st time", "Take 2", "Dance"]
+  })
+}
+
+test "a rehearsal's only take isn't named" with test_tabs {
+  play(() => {
+    run = Run()
+    landmarks = [Landmark { bar: 9, at: at("0:34") }]
+    run.change_takes(takes => takes[0] = Take {
+      ..take_from(3, "0:05"),
+      landmarks,
+      end: at("0:50"),
+    })
+
+    _ = run.say("0:43", "Sing")
+    tab = run.trio.cy.open_tab(run.address())
+    expect tab.texts(css(".place")) == ["Bar 10"] and not tab.screen().contains("Take")
   })
 }

@@ -213,7 +213,7 @@ view Preview(setting: Setting, draft: Draft<Remark>) {
       location = wording.locate(setting.music, at, remark.until)
       reached = setting.piece.parts.filter(part => delivery.reaches(setting.music, remark, part.id))
       <strong>{location.heading()}</strong>
-      <span>{location.detail}</span>
+      <span>{location.subheading()}</span>
       if reached.is_empty() {
         <span class="warning">"Nobody will get this unless you name them."</span>
       } else {

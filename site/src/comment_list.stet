@@ -132,7 +132,7 @@ view CommentRow(
     <div class="body">
       <p class="words">{remark.words}</p>
       <p class="about">
-        "{wording.times(remark.at, remark.until)} · {location.detail} · {comment.author}"
+        "{wording.times(remark.at, remark.until)} · {location.subheading()} · {comment.author}"
       </p>
       <div class="row badges">
         if setting.recording_id is not none {

@@ -28,6 +28,7 @@ pub view Readout(head: playhead, music: Performance, hint: Str) {
       <span class="clock">"{wording.clock(time - time % 10)}.{time % 10}"</span>
       if music.bar_at(time) is some(bar) {
         <strong>{wording.bar_and_pass(music, bar)}</strong>
+        if music.has_several_takes() { <span>"Take {bar.take_number}"</span> }
         <span class="muted">{music.section_of(bar).name}</span>
       }
     } else {

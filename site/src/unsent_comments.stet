@@ -13,9 +13,11 @@ pub view UnsentHere(setting: Setting) {
       // The server refuses a part that has been removed, so another try goes without it.
       named = setting.piece.parts.filter(part => entry.remark.named.has(part.id))
       remark = Remark { ..entry.remark, named: named.map(part => part.id) }
+      location = wording.locate(setting.music, remark.at, remark.until)
 
       <UnsentRow entry={Entry { ..entry, remark }}>
-        {wording.locate(setting.music, remark.at, remark.until).heading()}
+        {location.heading()}
+        if not location.takes.is_empty() { " · {location.takes}" }
         if not named.is_empty() { " · Names {named.map(part => part.name).join(", ")}" }
       </UnsentRow>
     }

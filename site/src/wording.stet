@@ -44,11 +44,28 @@ pub fn times(at: Elapsed, until: Elapsed?) -> Text {
   if until is some(end) { "{at}–{end}" } else { "{at}" }
 }
 
-// Such as "Bar 6", "2nd time" and "Dance, beat 2".
-pub data Location { bars: Text, pass: Text = "", detail: Text, is_in_music: Bool = true }
+// Such as "Bar 6", "2nd time", "Take 3" and "Dance, beat 2".
+pub data Location {
+  bars: Text,
+  pass: Text = "",
+  takes: Text = "",
+  detail: Text,
+  is_in_music: Bool = true,
+}
 
 pub fn Location.heading(self) -> Text {
   if @pass.is_empty() { @bars } else { "{@bars}, {@pass}" }
+}
+
+pub fn Location.subheading(self) -> Text {
+  if @takes.is_empty() { @detail } else { "{@takes} · {@detail}" }
+}
+
+// A rehearsal's only take isn't named.
+fn take_range(music: Performance, first: HeardBar, last: HeardBar) -> Text {
+  if not music.has_several_takes() { return "" }
+  (from, to) = (first.take_number, last.take_number)
+  if from == to { "Take {from}" } else { "Takes {from} to {to}" }
 }
 
 pub fn locate(music: Performance, at: Elapsed, until: Elapsed?) -> Location {
@@ -62,6 +79,18 @@ pub fn locate(music: Performance, at: Elapsed, until: Elapsed?) -> Location {
       and result.pass == (if is_repeated(music, bar) { nth_time(bar.place.pass) } else { "" })
       and result.detail
         == "{music.sections[bar.section].name}, beat {music.beat_at(bar, at.tenths)}"
+  }
+
+  // If there are several takes, it says those of its first and last bars.
+  claim if meant.first() is some(first) and meant.last() is some(last) {
+    result.takes
+      == if every bar in music.bars { bar.take_number == first.take_number } {
+        ""
+      } else if first.take_number == last.take_number {
+        "Take {first.take_number}"
+      } else {
+        "Takes {first.take_number} to {last.take_number}"
+      }
   }
 
   // A passage is only shown as a range if it's each of those bars once, all on one pass. Any other
@@ -96,8 +125,14 @@ pub fn locate(music: Performance, at: Elapsed, until: Elapsed?) -> Location {
 
   bars = delivery.bars_meant(music, at, until)
   (some(first), some(last)) = (bars.first(), bars.last()) else {
-    is_early = at.tenths < music.start()
-    detail = if is_early { "Before the first note" } else { "After the last bar" }
+    detail = if at.tenths < music.start() {
+      "Before the first note"
+    } else if at.tenths < music.end() {
+      "Between takes"
+    } else {
+      "After the last bar"
+    }
+
     return Location { bars: "No bar", detail, is_in_music: false }
   }
 
@@ -110,16 +145,24 @@ pub fn locate(music: Performance, at: Elapsed, until: Elapsed?) -> Location {
     "{from} to {to}"
   }
 
+  takes = take_range(music, first, last)
   if is_one_run(bars) {
     pass = bars.filter_map(bar => music.pass_to_mention(bar)).first().map(nth_time)
-    return Location { bars: bar_range(first.place.bar, last.place.bar), pass: pass else "", detail }
+    return Location {
+      bars: bar_range(first.place.bar, last.place.bar),
+      pass: pass else "",
+      takes,
+      detail,
+    }
   }
 
-  // A range of numbers would be wrong across a repeat sign, so this names both ends.
+  // A range of numbers would be wrong across a repeat sign or a fresh start, so this names both
+  // ends.
   opening = music.pass_to_mention(first).map(pass => "{nth_time(pass)}, ") else ""
   Location {
     bars: "Bar {first.place.bar}",
     pass: "{opening}to {bar_and_pass(music, last).lower_ascii()}",
+    takes,
     detail,
   }
 }
