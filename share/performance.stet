@@ -189,16 +189,22 @@ pub fn Performance.pass_to_mention(self, bar: HeardBar) -> Int? {
   if @written.times_played(bar.place.bar) > 1 { bar.place.pass } else { none }
 }
 
-// One time through a section, or as much of it as a take has.
+// Bars that are heard one after another, in one take.
 pub data Passage { first: HeardBar, last: HeardBar }
 
+// Each time through a section, or as much of it as its take has.
 pub fn Performance.passages(self) -> List<Passage> {
+  @joined((bar, next) => bar.section == next.section and bar.place.bar + 1 == next.place.bar)
+}
+
+pub fn Performance.takes(self) -> List<Passage> { @joined((_, _) => true) }
+
+fn Performance.joined(self, go_together: fn(HeardBar, HeardBar) -> Bool) -> List<Passage> {
   var passages = List<Passage>()
   for bar in @bars {
     if passages.last() is some(current)
         and current.last.take_number == bar.take_number
-        and current.last.section == bar.section
-        and current.last.place.bar + 1 == bar.place.bar {
+        and go_together(current.last, bar) {
       passages[passages.size - 1].last = bar
     } else {
       passages.push(Passage { first: bar, last: bar })

@@ -207,3 +207,19 @@ test "a rehearsal's only take isn't named" with test_tabs {
     expect tab.texts(css(".place")) == ["Bar 10"] and not tab.screen().contains("Take")
   })
 }
+
+test "the map shows each take and the gaps between, and picks a bar in its take" with test_tabs {
+  set_time_limit(120s)
+  play(() => {
+    run = with_three_takes()
+    tab = run.trio.flo.open_tab(run.address())
+    expect tab.texts(css(".take")) == ["Take 1", "Take 2", "Take 3"]
+    expect tab.attribute(css(".gap"), "aria-label") == "Between takes: 0:10.2–0:30"
+    expect tab.texts(css(".passage small")) == ["1–4", "5–6, 1st", "3–4", "5–8, 1st", "9–10"]
+    expect tab.texts(css(".times span")) == ["0:00", "0:08", "0:30", "0:34", "0:40"]
+    tab.point_at(css(".take", text: "Take 2"), 5.0, 5.0)
+    tab.pointer_down()
+    tab.pointer_up()
+    expect tab.texts(css(".readout > *")) == ["0:30.0", "Bar 3", "Take 2", "Opening"]
+  })
+}

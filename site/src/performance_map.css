@@ -1,6 +1,7 @@
 .map {
   --lane: 1.5rem;
   --labels: 2.75rem;
+  --takes: 0rem;
   display: grid;
   grid-template-columns: max-content minmax(min-content, 1fr);
   padding: var(--pin-room, 0) .5rem 0 0;
@@ -21,7 +22,7 @@
   left: 0;
   z-index: 1;
   margin-top: calc(-1 * var(--pin-room, 0px));
-  padding: calc(var(--labels) + var(--pin-room, 0px)) .25rem 0 0;
+  padding: calc(var(--takes) + var(--labels) + var(--pin-room, 0px)) .25rem 0 0;
   background: var(--card);
   color: var(--muted-foreground);
   max-width: 7.5rem;
@@ -31,8 +32,27 @@
 .names .mine { color: var(--foreground); font-weight: 600 }
 
 .tracks { position: relative; margin-left: .6rem; cursor: crosshair }
-.passages, .lane, .times { position: relative }
-.passage, .plays, .times div { position: absolute; inset-block: 0 }
+.takes, .passages, .lane, .times { position: relative }
+.take, .passage, .plays, .times div { position: absolute; inset-block: 0 }
+
+.has-takes { --takes: 1.5rem }
+.takes { height: var(--takes) }
+
+.take {
+  overflow: hidden;
+  border-left: 2px solid var(--foreground);
+  background: var(--muted);
+  font-weight: 600;
+  line-height: var(--takes);
+  text-indent: .3rem;
+  white-space: nowrap;
+}
+
+.gap {
+  position: absolute;
+  inset-block: 0 1.5rem;
+  background: repeating-linear-gradient(135deg, var(--border) 0 1px, transparent 1px 7px);
+}
 
 .passages { height: var(--labels) }
 .passage { border-left: 1px solid var(--stave) }

@@ -1,4 +1,4 @@
-// A picture of a performance from left to right: its passages, and a lane for each part that shows
+// A picture of a performance from left to right: its takes, its passages, and a lane for each part that shows
 // where it plays.
 import ../../share/elapsed { Elapsed }
 import ../../share/performance { Passage, Performance }
@@ -9,6 +9,11 @@ import ./wording
 // lanes, and place themselves with `percent_at`.
 pub view PerformanceMap(music: Performance, parts: List<Part>, on.pick: Size, children: view()) {
   live passages = music.passages()
+  live takes = music.takes()
+
+  // The gaps make the map wider, so as to leave the passages room, but only by so much.
+  live playing_time = @takes.sum(it => it.last.end - it.first.start)
+  live widening = min(3.0, F64(music.end() - music.start()) / F64(max(1, @playing_time)))
 
   fn pick(fraction: F64) {
     (start, end) = (music.start(), music.end())
@@ -16,17 +21,18 @@ pub view PerformanceMap(music: Performance, parts: List<Part>, on.pick: Size, ch
     if music.bar_at(time) is some(bar) { on.pick(bar.start) }
   }
 
-  <div class="map" role="group" aria-label="Who plays when">
+  <div class="map" class.has-takes={music.has_several_takes()} role="group" aria-label="Who plays when">
     <div class="names">
       for part in parts { <div class.mine={part.is_mine}>{part.name}</div> }
     </div>
     // The keyboard gets to a time by typing it, so this is only a shortcut for a pointer.
     <div
       class="tracks"
-      style.min-width="{@passages.size * 4}rem"
+      style.min-width="{F64(@passages.size * 4) * @widening}rem"
       role="presentation"
       on.click={pick(event.x / event.width)}
     >
+      if music.has_several_takes() { <Takes music={music} takes={@takes}/> }
       <div class="passages">
         for i, passage in @passages key i { <PassageLabel music={music} passage={passage}/> }
       </div>
@@ -55,6 +61,33 @@ view PassageBox(music: Performance, passage: Passage, children: view(), ...div) 
   width = percent_at(music, passage.last.end) - left
 
   <div style.left="{left}%" style.width="{width}%" ...>children()</div>
+}
+
+view Takes(music: Performance, takes: List<Passage>) {
+  <div class="takes">
+    for i, attempt in takes key i {
+      times = wording.times(Elapsed(attempt.first.start), Elapsed(attempt.last.end))
+
+      <PassageBox music={music} passage={attempt} class="take" data-tip="Take {i + 1}: {times}">
+        "Take {i + 1}"
+      </PassageBox>
+    }
+  </div>
+  for i in 1..takes.size {
+    (start, end) = (takes[i - 1].last.end, takes[i].first.start)
+    if start == end { continue }
+    left = percent_at(music, start)
+    label = "Between takes: {wording.times(Elapsed(start), Elapsed(end))}"
+
+    <div
+      class="gap"
+      role="img"
+      aria-label={label}
+      data-tip={label}
+      style.left="{left}%"
+      style.width="{percent_at(music, end) - left}%"
+    ></div>
+  }
 }
 
 view PassageLabel(music: Performance, passage: Passage) {
