@@ -229,9 +229,10 @@ fn set_up_rehearsal(composer: TestClient, piece: Str, name: Str) {
   )
   sections = composer.send(Server.pieces.get(piece)).sections
   _ = composer.send(Server.rehearsals.update(piece, id, Edit.of(details, details)))
-  _ = composer.send(
-    Server.rehearsals.retime(piece, id, Edit.of(Timing {}, one_take(Take { end: at("1:00") })))
-  )
+  _ = composer.send(Server.rehearsals.retime(piece, id, Edit.of(Timing {}, one_take(Take {
+    end: at("1:00"),
+  }))))
+
   composer.send(Server.rehearsals.use_current_score(piece, id, Seen.of(sections)))
   composer.send(Server.rehearsals.delete(piece, spare, Seen.of(Contents { details, comments: 0 })))
   _ = composer.send(uploading(piece, id, silence(samples: 80)))

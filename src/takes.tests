@@ -1,7 +1,7 @@
 // A rehearsal that stops and goes back. Most of these begin with `three_takes`, in trio.tests.
 import calls { Edit, Seen }
 import test_tabs { BrowserTab, css }
-import server/scenarios { TestClient }
+import server/scenarios { TestClient, wait }
 import ../share/delivery { Remark }
 import ../share/timeline { Place }
 import ../share/timing { Landmark, Take, Timing }
@@ -221,5 +221,66 @@ test "the map shows each take and the gaps between, and picks a bar in its take"
     tab.pointer_down()
     tab.pointer_up()
     expect tab.texts(css(".readout > *")) == ["0:30.0", "Bar 3", "Take 2", "Opening"]
+  })
+}
+
+// ## Under Timing
+
+fn add_take(tab: BrowserTab, number: Int, bar: Int, time: Str) {
+  tab.click("Add a take")
+  tab.type("Start of take {number}: bar", "{bar}")
+  tab.type("Start of take {number}: at", time)
+}
+
+// Such as "1 at 0:00 to 0:10.2".
+pub fn saved_takes(run: Run) -> List<Text> {
+  run.timing().takes
+    .map(it => "{it.start.bar} at {it.start.at}{it.stop.map(stop => " to {stop}") else ""}")
+}
+
+test "the composer adds, changes and removes takes" with test_tabs {
+  set_time_limit(120s)
+  play(() => {
+    run = Run()
+    tab = run.trio.ann.open_tab(run.address())
+    tab.click("Timing")
+    expect not tab.is_visible("Remove take 1")
+    tab.type("Or they stop at", "0:10.2")
+    add_take(tab, 2, bar: 9, time: "0:40")
+    add_take(tab, 3, bar: 11, time: "0:30")
+    tab.click("Save")
+    expect tab.is_visible("Take 2: The score has no bar 11.")
+    expect tab.value("Start of take 2: bar") == "11"
+    tab.type("Start of take 2: bar", "3")
+    tab.click("Add a landmark of take 2")
+    tab.type("Landmark 1 of take 2: bar", "5")
+    tab.type("Landmark 1 of take 2: at", "0:36")
+    tab.click("Save")
+    expect saved_takes(run) == ["1 at 0:00 to 0:10.2", "3 at 0:30", "9 at 0:40"]
+    expect tab.texts(css(".times span")) == ["0:00", "0:08", "0:30", "0:36", "0:40"]
+
+    tab.click("Timing")
+    tab.click("Remove take 1")
+    tab.click("Save")
+    expect saved_takes(run) == ["3 at 0:30", "9 at 0:40"]
+      and tab.is_visible("Music from 0:30 to 0:48")
+  })
+}
+
+test "an open form doesn't undo a take that someone else has added" with test_tabs {
+  set_time_limit(120s)
+  play(() => {
+    run = with_three_takes()
+    tab = run.trio.ann.open_tab(run.address())
+    tab.click("Timing")
+    add_take(tab, 4, bar: 2, time: "0:20")
+    tab.type("Start of take 2: at", "0:31")
+    run.change_takes(takes => takes.push(take_from(1, "0:15")))
+    wait(15s)
+    tab.click("Save")
+    wait(1s)
+    tab.click("Save")
+    expect saved_takes(run)
+      == ["1 at 0:00 to 0:10.2", "1 at 0:15", "2 at 0:20", "3 at 0:31", "9 at 0:40"]
   })
 }

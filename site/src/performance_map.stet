@@ -1,5 +1,5 @@
-// A picture of a performance from left to right: its takes, its passages, and a lane for each part that shows
-// where it plays.
+// A picture of a performance from left to right: its takes, its passages, and a lane for each part
+// that shows where it plays.
 import ../../share/elapsed { Elapsed }
 import ../../share/performance { Passage, Performance }
 import ../../src/pieces { Part }
@@ -21,7 +21,12 @@ pub view PerformanceMap(music: Performance, parts: List<Part>, on.pick: Size, ch
     if music.bar_at(time) is some(bar) { on.pick(bar.start) }
   }
 
-  <div class="map" class.has-takes={music.has_several_takes()} role="group" aria-label="Who plays when">
+  <div
+    class="map"
+    class.has-takes={music.has_several_takes()}
+    role="group"
+    aria-label="Who plays when"
+  >
     <div class="names">
       for part in parts { <div class.mine={part.is_mine}>{part.name}</div> }
     </div>

@@ -1,3 +1,7 @@
+.take-fields { display: grid; gap: .75rem }
+.take-fields h3 { margin: 0 }
+.named { padding: .75rem; border: 1px solid var(--border); border-radius: var(--radius) }
+
 .landmarks {
   display: grid;
   grid-template-columns: auto repeat(3, minmax(0, 1fr)) 2rem;
