@@ -9,7 +9,7 @@ import ./main { play }
 import ./outsiders { Target }
 import ./people { invited }
 import ./recordings { silence, uploading }
-import ./trio { Run, at, let_in, on_day, remark_at }
+import ./trio { Run, at, let_in, on_day, remark_at, starting }
 import ../share/score { Section }
 import ./comments { EntryId }
 import ./pieces
@@ -233,6 +233,8 @@ fn set_up_rehearsal(composer: TestClient, piece: Str, name: Str) {
     end: at("1:00"),
   }))))
 
+  composer.send(Server.rehearsals.mark_take(piece, id, starting(3, "1:10"), "start"))
+  composer.send(Server.rehearsals.mark_take(piece, id, :stop(at("1:20")), "stop"))
   composer.send(Server.rehearsals.use_current_score(piece, id, Seen.of(sections)))
   composer.send(Server.rehearsals.delete(piece, spare, Seen.of(Contents { details, comments: 0 })))
   _ = composer.send(uploading(piece, id, silence(samples: 80)))

@@ -108,7 +108,7 @@ fn shown(db: State, viewer: Viewer, book: Notebook, comment: OpenComment) -> Sho
   }
 }
 
-// A page gives each comment that's entered an id of its own, such as a UUID.
+// A page gives each comment or mark that's entered an id of its own, such as a UUID.
 pub type EntryId = Text where 1 <= it.size <= 64
 
 // Returns the comment's id. An entry that's sent again, however much later, isn't saved again.
@@ -139,7 +139,7 @@ export mutation add(
   _ = access.rehearsal(db, viewer, rehearsal_id)
   if entry_id is some(entry)
       and db.receipts.get((piece_id, rehearsal_id, user.id, entry)) is some(receipt) {
-    return receipt.comment_id
+    return receipt.comment_id else fail calls.invalid("That entry marked a take.")
   }
 
   if db.comments.count_under((piece_id, rehearsal_id)) >= max_comments {

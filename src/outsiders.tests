@@ -14,7 +14,7 @@ import ./recordings { silence, uploading }
 import ./rehearsals { Contents, RehearsalDetails }
 import ./sections
 import ./ticks
-import ./trio { Run, at, let_in, remark_at }
+import ./trio { Run, at, let_in, remark_at, starting }
 
 with scenarios
 
@@ -80,6 +80,7 @@ pub fn Target.leading(self, who: TestClient) -> List<Reply> {
     who.post_call(Server.rehearsals.add(piece, @details)),
     who.post_call(Server.rehearsals.update(piece, id, Edit.of(@details, @details))),
     who.post_call(Server.rehearsals.retime(piece, id, Edit.of(Timing {}, slower))),
+    who.post_call(Server.rehearsals.mark_take(piece, id, starting(3, "0:40"), "press")),
     who.post_call(Server.rehearsals.use_current_score(piece, id, Seen.of(@sections))),
     who.post_call(Server.recordings.remove(piece, id, Seen.of(some(@recording_id)))),
     who.post_call(uploading(piece, id, silence(samples: 80))),

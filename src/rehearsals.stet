@@ -2,10 +2,12 @@
 import calls { Edit, Seen }
 import time
 import server/backend { Tx, User }
+import ../share/marks { Mark }
 import ../share/score { Section }
 import ../share/timing { Timing }
 import ./access
-import ./rows { Rehearsal, Title }
+import ./comments { EntryId }
+import ./rows { Receipt, Rehearsal, Title }
 import ./state { State }
 
 const max_rehearsals = 200
@@ -122,6 +124,36 @@ export mutation retime(
   if rehearsal.problem() is some(reason) { fail calls.invalid(reason) }
   db.rehearsals.put((piece_id, id), rehearsal)
   rehearsal.timing
+}
+
+// Stops or starts a take. An entry that's sent again, however much later, isn't saved again.
+export mutation mark_take(
+  user: User,
+  edit db: State,
+  piece_id: Text,
+  id: Text,
+  mark: Mark,
+  entry_id: EntryId,
+) {
+  spec receipt_key = (piece_id, id, user.id, entry_id)
+  spec is_new = (old db).receipts.row(receipt_key) is none
+  claim if succeeds and is_new {
+    (old db).rehearsals.row((piece_id, id)) is some(was)
+      and marks.marked(was.sections, was.timing, mark) returns changed
+      and db.rehearsals.row((piece_id, id))?.timing == changed
+  }
+
+  claim if succeeds { db.receipts.row(receipt_key) is not none }
+  claim if not is_new { identical(db, old db) }
+
+  var rehearsal = access.rehearsal(db, access.viewer(db, user, piece_id, :lead), id)
+  if db.receipts.has((piece_id, id, user.id, entry_id)) { return }
+  rehearsal.timing = marks.marked(rehearsal.sections, rehearsal.timing, mark) catch misfit {
+    fail calls.invalid(misfit.reason)
+  }
+
+  db.rehearsals.put((piece_id, id), rehearsal)
+  db.receipts.insert((piece_id, id, user.id, entry_id), Receipt { comment_id: none })
 }
 
 // For when the score that a rehearsal began with had a slip in it.

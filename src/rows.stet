@@ -119,9 +119,9 @@ pub fn Rehearsal.problem(self) -> Text? {
 // `revision` goes up whenever its words or its times change.
 pub data Comment { remark: Remark, revision: Int = 1 }
 
-// The comment that a teacher's entry was saved as. It outlasts that comment, so that an entry
-// that's sent again can't bring a deleted one back.
-pub data Receipt { comment_id: Text }
+// The comment that an entry was saved as, or none if it marked a take. It outlasts that comment or
+// take, so that an entry that's sent again can't bring a deleted one back.
+pub data Receipt { comment_id: Text? }
 
 // What a comment said, and which bars it was about. `turns` stands for the way from the first to
 // the last, and is none if that goes straight on.

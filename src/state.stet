@@ -26,7 +26,7 @@ pub type State {
   pub comments: store.Table<(Text, Text, Text), Private<Comment>> = store.Table(),
   pub ticks: store.Table<(Text, Text, Text, Text), Tick> = store.Table(),
 
-  // By piece, rehearsal and teacher, and then the id that their page gave the entry.
+  // By piece, rehearsal and sender, and then the id that their page gave the entry.
   pub receipts: store.Table<(Text, Text, Text, Text), Receipt> = store.Table(),
 }
 
@@ -159,7 +159,7 @@ pub State is saved_state.Stored {
     })
 
     kept_receipts =
-      tx.keeps_rule("a receipt is its teacher's, and lasts as long as its rehearsal", receipts_last)
+      tx.keeps_rule("a receipt is its sender's, and lasts as long as its rehearsal", receipts_last)
     proved require kept_receipts
   }
 

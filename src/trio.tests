@@ -10,6 +10,7 @@ import server/scenarios { TestClient }
 import ../share/score { Section }
 import ../share/delivery { Remark, Words }
 import ../share/elapsed { Elapsed }
+import ../share/marks { Mark }
 import ./comments { ShownComment }
 import ./account { joined }
 import ./ensemble { accept_all, offer_to }
@@ -166,6 +167,10 @@ pub fn Run.address(self) -> Text { "/pieces/{@trio.piece}/rehearsals/{@id}" }
 
 pub fn take_from(bar: Int, typed: Str, pass: Int = 1) -> Take {
   Take { id: at(typed).tenths, start: Landmark { bar, pass, at: at(typed) } }
+}
+
+pub fn starting(bar: Int, typed: Str) -> Mark {
+  :start(Landmark { id: at(typed).tenths, bar, at: at(typed) })
 }
 
 // They break off in bar 6, go again from bar 3, and skip the repeat.

@@ -1,0 +1,89 @@
+// Takes that are marked as they happen. The server saves each mark, and until then the page that
+// made it counts it by the same rules.
+import ./elapsed { Elapsed }
+import ./performance
+import ./score { Section }
+import ./timing { Landmark, Misfit, Take, Timing }
+
+// The landmark's id becomes the new take's.
+pub type Mark = stop(at: Elapsed) | start(from: Landmark)
+
+pub fn Mark.at(self) -> Elapsed {
+  match self {
+    :stop(at) => at
+    :start(from) => from.at
+  }
+}
+
+// The index of the take that has last started by then.
+fn current(times: Timing, at: Elapsed) -> Size? {
+  times.takes.find_last_where(attempt => attempt.start.at <= at)
+}
+
+spec fn is_current(times: Timing, index: Size, at: Elapsed) -> Bool {
+  times.takes[index].start.at.tenths <= at.tenths and every later in index + 1..times.takes.size {
+    at.tenths < times.takes[later].start.at.tenths
+  }
+}
+
+pub fn marked(sections: [Section], times: Timing, mark: Mark) -> Timing fails Misfit {
+  // It sets the current take's stop, or adds a take, at just its own time. Nothing else changes.
+  claim if succeeds and mark is :stop(at) {
+    result.takes.size == times.takes.size and every i, attempt in times.takes {
+      result.takes[i]
+        == if is_current(times, i, at) { Take { ..attempt, stop: at } } else { attempt }
+    }
+  }
+
+  claim if succeeds and mark is :stop(at) {
+    any attempt in result.takes { attempt.stop == at }
+  }
+
+  claim if succeeds and mark is :start(from) {
+    is_permutation(result.takes, times.takes + [Take { id: from.id, start: from }])
+  }
+
+  claim if succeeds { result.lead_in == times.lead_in }
+
+  changed = match mark {
+    :stop(at) => stopped(copy times, at)
+    :start(from) => started(copy times, from)
+  }
+
+  _ = performance.as_played(sections, changed)
+  changed
+}
+
+fn stopped(take times: Timing, at: Elapsed) -> Timing {
+  index = current(times, at) else fail Misfit { reason: "No take has started by then." }
+  if times.takes[index].stop is some(stop) and stop < at {
+    fail times.misfit(index, "It had already stopped, at {stop}.")
+  }
+
+  times.takes[index].stop = at
+  times
+}
+
+fn started(take times: Timing, from: Landmark) -> Timing {
+  if times.takes.any(attempt => attempt.id == from.id) {
+    fail Misfit { reason: "That take has already been added." }
+  }
+
+  times.takes.push(Take { id: from.id, start: from })
+  times.in_order()
+}
+
+// The time of a comment that's begun at `now`. A teacher stops the players in order to say
+// something, so one that's begun after a stop is about what came just before it.
+pub fn comment_time(times: Timing, now: Elapsed) -> Elapsed {
+  claim every i, attempt in times.takes {
+    if is_current(times, i, now) {
+      result.tenths == min(now.tenths, attempt.stop.map(stop => stop.tenths - 1) else now.tenths)
+    }
+  }
+
+  claim if every attempt in times.takes { now.tenths < attempt.start.at.tenths } { result == now }
+
+  index = current(times, now) else return now
+  if times.takes[index].stop is some(stop) and stop <= now { Elapsed(stop.tenths - 1) } else { now }
+}
