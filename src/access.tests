@@ -16,7 +16,7 @@ import ./pieces
 import ./sections
 import ./ticks
 import ./rehearsals { Contents }
-import ../share/timing { Take, Timing, one_take }
+import ../share/timing { Landmark }
 import ../share/delivery { Remark }
 import ./reset
 
@@ -229,12 +229,7 @@ fn set_up_rehearsal(composer: TestClient, piece: Str, name: Str) {
   )
   sections = composer.send(Server.pieces.get(piece)).sections
   _ = composer.send(Server.rehearsals.update(piece, id, Edit.of(details, details)))
-  _ = composer.send(Server.rehearsals.retime(piece, id, Edit.of(Timing {}, one_take(Take {
-    end: at("1:00"),
-  }))))
-
-  composer.send(Server.rehearsals.mark_take(piece, id, starting(3, "1:10"), "start"))
-  composer.send(Server.rehearsals.mark_take(piece, id, :stop(at("1:20")), "stop"))
+  set_up_takes(composer, piece, id)
   composer.send(Server.rehearsals.use_current_score(piece, id, Seen.of(sections)))
   composer.send(Server.rehearsals.delete(piece, spare, Seen.of(Contents { details, comments: 0 })))
   _ = composer.send(uploading(piece, id, silence(samples: 80)))
@@ -250,4 +245,14 @@ fn set_up_rehearsal(composer: TestClient, piece: Str, name: Str) {
   composer.send(Server.comments.delete(piece, id, comment_ids[1], Seen.of(remark)))
   version = composer.send(Server.comments.list(piece, id))[0].version
   composer.send(Server.ticks.set_done(comment_ids[0], piece, id, version, true))
+}
+
+fn set_up_takes(composer: TestClient, piece: Str, id: Str) {
+  composer.send(Server.rehearsals.mark_take(piece, id, starting(3, "1:10"), "start"))
+  composer.send(Server.rehearsals.mark_take(piece, id, :stop(at("1:20")), "stop"))
+  was = copy composer.send(Server.rehearsals.get(piece, id)).timing
+  var now = copy was
+  now.takes[0].landmarks = [2, 3].map(bar => Landmark { id: bar, bar, at: at("0:{bar}0") })
+  now.takes[0].end = at("1:00")
+  _ = composer.send(Server.rehearsals.retime(piece, id, Edit.of(was, now)))
 }
