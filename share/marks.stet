@@ -16,7 +16,7 @@ pub fn Mark.at(self) -> Elapsed {
 }
 
 // The index of the take that has last started by then.
-fn current(times: Timing, at: Elapsed) -> Size? {
+pub fn current(times: Timing, at: Elapsed) -> Size? {
   times.takes.find_last_where(attempt => attempt.start.at <= at)
 }
 
@@ -52,6 +52,15 @@ pub fn marked(sections: [Section], times: Timing, mark: Mark) -> Timing fails Mi
 
   _ = performance.as_played(sections, changed)
   changed
+}
+
+// Leaves out any mark that doesn't fit, as when it has been saved already.
+pub fn with_unsaved(sections: [Section], take times: Timing, unsaved: [Mark]) -> Timing {
+  for mark in unsaved {
+    times = marked(sections, times, mark) catch _ { continue }
+  }
+
+  times
 }
 
 fn stopped(take times: Timing, at: Elapsed) -> Timing {

@@ -1,9 +1,13 @@
 // Stopping and starting takes as they happen.
 import tasks
-import server/scenarios { TestClient, kill, start }
+import test_tabs { BrowserTab, css }
+import server/scenarios { TestClient, kill, start, wait }
 import ../share/marks { Mark }
+import ./comment_times { pick }
 import ./comments { EntryId }
 import ./main { play }
+import ./poor_connection { enter, saved, timing }
+import ./recordings { silence, uploading }
 import ./rehearsals
 import ./takes { saved_takes }
 import ./trio { Run, at, remark_at, starting }
@@ -45,5 +49,98 @@ test "presses that arrive together are all kept" {
       _ = tasks.map(presses, ((person, mark, entry)) => send(run, person, mark, entry))
       expect saved_takes(run) == ["1 at 0:00 to 0:10.2", "3 at 0:30", "9 at 0:40"]
     })
+  })
+}
+
+// ## The buttons
+
+// Waits for the middle of that tenth on a stopwatch, which goes on while a step waits for the
+// server.
+fn wait_until(began: Moment, time: Str) {
+  wait(began + Duration.from_ms(at(time).tenths * 100) - Clock.now())
+}
+
+test "a teacher stops the players to say something, and goes on from another bar" with test_tabs {
+  set_time_limit(5m)
+  has_outage = each(false, true)
+  play(() => {
+    run = Run()
+    (tab, began) = (timing(run), Clock.now())
+    wait_until(began, "0:11")
+    if has_outage { tab.set_network(:offline) }
+    wait_until(began, "0:12")
+    tab.click("Stop the take")
+    wait_until(began, "0:20")
+    enter(tab, "Together")
+    if has_outage {
+      expect tab.texts(css(".unsent .muted"))
+        == ["0:12 · It only counts here so far", "0:11.9 · Bar 7, 1st time"]
+    }
+
+    wait_until(began, "0:25")
+    tab.set_network(:ok)
+    tab.type("From bar", "9")
+    wait_until(began, "0:30")
+    tab.click("Start a take")
+    expect tab.is_focused("Comment")
+    wait_until(began, "0:35")
+    enter(tab, "Warmer")
+    expect saved_takes(run) == ["1 at 0:00 to 0:12", "9 at 0:30"]
+    expect saved(run) == ["0:11.9 Together", "0:35 Warmer"] and tab.count(css(".unsent")) == 0
+    expect tab.texts(css(".place")) == ["Bar 7 1st time", "Bar 10"]
+    expect tab.texts(css(".about"))
+      == ["0:11.9 · Take 1 · Dance, beat 2 · tess", "0:35 · Take 2 · Lament, beat 2 · tess"]
+    expect run.words_for(run.trio.flo) == ["Together"] and run.words_for(run.trio.pia) == ["Warmer"]
+    expect run.words_for(run.trio.cy) == ["Together", "Warmer"]
+  })
+}
+
+test "a press disturbs neither a half-written comment nor a typed time" with test_tabs {
+  set_time_limit(120s)
+  play(() => {
+    run = Run()
+    (tab, began) = (timing(run), Clock.now())
+    expect tab.is_disabled("Start a take")
+    tab.type("From bar", "5")
+    tab.type("Time through", "2")
+    wait_until(began, "0:01")
+    tab.type("Comment", "Breathe")
+    for i, button in ["Stop the take", "Start a take", "Stop the take"] {
+      wait_until(began, "0:0{i + 2}")
+      tab.double_click(button)
+      expect tab.is_focused("Comment") and tab.count(css(".unsent")) == 0
+    }
+
+    tab.press("enter")
+    tab.type("At", "0:02.5")
+    enter(tab, "Quiet, please")
+    expect saved(run) == ["0:01 Breathe", "0:02.5 Quiet, please"]
+    expect saved_takes(run) == ["1 at 0:00 to 0:02", "5 at 0:03 to 0:04"]
+    expect tab.texts(css(".passage small")) == ["1", "5, 2nd"]
+  })
+}
+
+test "the buttons are for the composer and teachers, while their clock has a time" with test_tabs {
+  set_time_limit(120s)
+  has_recording = each(false, true)
+  play(() => {
+    run = Run()
+    if has_recording {
+      _ = run.trio.ann.send(uploading(run.trio.piece, run.id, silence()))
+    }
+
+    for (person, has_buttons) in [
+      (run.trio.tess, true),
+      (run.trio.ann, has_recording),
+      (run.trio.flo, false),
+    ] {
+      tab = person.open_tab(run.address())
+      expect not tab.is_visible("Stop the take")
+      pick(tab, :lament)
+      expect tab.is_visible("Stop the take") == has_buttons
+      if has_buttons { tab.click("Stop the take") }
+      expect saved_takes(run) == ["1 at 0:00{if has_buttons { " to 0:18.5" } else { "" }}"]
+      run.change_takes(takes => takes[0].stop = none)
+    }
   })
 }

@@ -13,14 +13,14 @@ import ./trio { Run, at, remark_at }
 with scenarios, test_tabs
 
 // Tess's screen, with the stopwatch just started.
-fn timing(run: Run) -> BrowserTab {
+pub fn timing(run: Run) -> BrowserTab {
   tab = run.trio.tess.open_tab(run.address())
   tab.click("Start the stopwatch")
   wait(50ms)
   tab
 }
 
-fn enter(tab: BrowserTab, words: Str) {
+pub fn enter(tab: BrowserTab, words: Str) {
   tab.type("Comment", words)
   tab.press_in("Comment", "enter")
 }
@@ -30,7 +30,7 @@ fn name_the_piano(tab: BrowserTab) {
   tab.click("Piano (pia)")
 }
 
-fn saved(run: Run) -> List<Text> {
+pub fn saved(run: Run) -> List<Text> {
   run.comments_for(run.trio.tess).map(it => "{it.remark.at} {it.remark.words}")
 }
 
@@ -225,6 +225,23 @@ test "comments wait and are saved on a device that can store nothing" {
     tab.set_network(:ok)
     wait(15s)
     expect saved(run) == ["0:05 Breathe", "0:09 Softer"] and tab.count(css(".unsent")) == 0
+  })
+}
+
+test "a comment that was waiting before there were takes is still sent" {
+  set_time_limit(120s)
+  play(() => {
+    run = Run()
+    tab = run.trio.tess.open_tab(run.address())
+    kept = `[{"id":"old","piece_id":"PIECE","piece_title":"Tides","rehearsal_id":"REHEARSAL",`
+      + `"remark":{"at":"0:05","words":"Breathe","named":[]},"stage":"waiting"}]`
+    tab.store(
+      :unsent,
+      "unsent comments",
+      kept.replace("PIECE", run.trio.piece).replace("REHEARSAL", run.id),
+    )
+    tab.reload()
+    expect saved(run) == ["0:05 Breathe"]
   })
 }
 

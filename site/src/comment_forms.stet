@@ -8,6 +8,7 @@ import widgets/combobox
 import widgets/dialog
 import ../../share/delivery { Remark }
 import ../../share/elapsed { Elapsed }
+import ../../share/marks
 import ../../src/comments { ShownComment }
 import ../../src/pieces { Part }
 import ./layout { Field, FormButtons }
@@ -24,7 +25,7 @@ pub view NewCommentForm(setting: Setting, head: playhead) {
   // The music moves on while a comment is typed, so it takes the time of its first letter.
   fn catch_the_moment() {
     if @draft.at.text().is_empty() and head.time is some(time) {
-      @draft.at.set(Elapsed(time))
+      @draft.at.set(marks.comment_time(setting.timing, Elapsed(time)))
       @is_caught = true
     }
   }

@@ -1,17 +1,44 @@
-// The comments that a teacher has entered, until the server has them. They're kept on the device,
-// so that they outlast the screen, a reload and a sign-out.
+// The comments that someone has entered and the takes that they've marked, until the server has
+// them. They're kept on the device, so that they outlast the screen, a reload and a sign-out.
 import json { Json }
 import page
 import storage
 import widgets/toasts
 import ../../share/delivery { Remark }
+import ../../share/marks { Mark }
 import ../../src/comments { EntryId }
+import ../../src/rehearsals
 import ./setting { Setting }
 
-// One that's `unconfirmed` was sent, and the server never said what became of it.
-pub type Stage = waiting | unconfirmed | not_saved(reason: Text)
+// One that's `unconfirmed` was sent, and the server never said what became of it. One that's
+// `not_saved` didn't get through, though there may be nothing wrong with it.
+pub type Stage = waiting | unconfirmed | not_saved(reason: Text) | refused(reason: Text)
 
+pub type Content = comment(remark: Remark) | press(mark: Mark)
+
+// `stops_take` is the id of the take that was being played at a press of Stop.
 pub data Entry {
+  key id: EntryId,
+  piece_id: Text,
+  piece_title: Text,
+  rehearsal_id: Text,
+  content: Content,
+  stops_take: Int? = none,
+  stage: Stage = :waiting,
+}
+
+pub Entry is Json {
+  is_saved = true
+  version = 2
+
+  fn upgrade(take old: EntryV1) -> Entry {
+    EntryV1 { id, piece_id, piece_title, rehearsal_id, remark, stage } = take old
+    Entry { id, piece_id, piece_title, rehearsal_id, content: :comment(remark), stage }
+  }
+}
+
+// Before there were takes, every entry was a comment.
+data EntryV1 {
   key id: EntryId,
   piece_id: Text,
   piece_title: Text,
@@ -20,21 +47,57 @@ pub data Entry {
   stage: Stage = :waiting,
 }
 
-pub Entry is Json
+pub EntryV1 is Json
 
 live kept = storage.slot("unsent comments", List<Entry>(), area: :unsent)
 
 // They're in the order that they were entered.
 pub live entries = @kept.value
-pub live next = @entries.first_where(entry => entry.stage is :waiting)
 
-pub fn enter(setting: Setting, remark: Remark) {
-  entry = Entry {
+pub live next =
+  @entries.first_where(entry => entry.stage is :waiting and not is_held_up(entry, @entries))
+
+// If a stop reached the server before its take did, it would stop the take before.
+pub fn is_held_up(entry: Entry, all: [Entry]) -> Bool {
+  all.any(other => other.content is :press(:start(from)) and from.id == entry.stops_take)
+}
+
+// The presses that count on this rehearsal's screen, though they aren't saved yet.
+pub fn presses(all: [Entry], rehearsal_id: Str) -> List<Mark> {
+  all.filter_map(entry => {
+    :press(mark) = entry.content else return none
+    if entry.rehearsal_id == rehearsal_id and entry.stage is not :refused(_) {
+      some(mark)
+    } else {
+      none
+    }
+  })
+}
+
+fn new_entry(setting: Setting, content: Content) -> Entry {
+  Entry {
     id: EntryId.of(page.uuid()) else panic("a UUID is short enough"),
     piece_id: setting.piece.id,
     piece_title: setting.piece.title,
     rehearsal_id: setting.rehearsal_id,
-    remark,
+    content,
+  }
+}
+
+pub fn enter(setting: Setting, remark: Remark) {
+  entry = new_entry(setting, :comment(remark))
+  @kept.change(all => all.push(entry))
+}
+
+// One that doesn't fit is refused here, since the server's answer could be minutes away.
+pub fn press(setting: Setting, mark: Mark) {
+  var entry = new_entry(setting, :press(mark))
+  if mark is :stop(at) and marks.current(setting.timing, at) is some(index) {
+    entry.stops_take = setting.timing.takes[index].id
+  }
+
+  _ = marks.marked(setting.music.sections, setting.timing, mark) catch misfit {
+    entry.stage = :refused(misfit.reason)
   }
 
   @kept.change(all => all.push(entry))
@@ -57,15 +120,33 @@ pub action send_waiting() {
 
   loop {
     entry = @next else return
-    _ = await Server.comments.add(
-      entry.piece_id, entry.rehearsal_id, entry.remark, entry.id,
-    ) catch error {
-      stage: Stage = if error.kind is :uncertain { :unconfirmed } else { :not_saved(error.message) }
+    done = await send(entry) catch error {
+      stage: Stage = match error.kind {
+        :uncertain => :unconfirmed
+        :invalid | :forbidden | :not_found => :refused(error.message)
+        :unreachable | :signed_out | :failed => :not_saved(error.message)
+      }
+
       update(Entry { ..entry, stage })
       continue
     }
 
     forget(entry.id)
-    toasts.show("Comment added", kind: :success, duration: 2s)
+    toasts.show(done, kind: :success, duration: 2s)
+  }
+}
+
+// Returns the words for what it has saved.
+fn send(entry: Entry) -> Text {
+  Entry { id, piece_id, rehearsal_id, .. } = entry
+  match entry.content {
+    :comment(remark) => {
+      _ = await Server.comments.add(piece_id, rehearsal_id, remark, id)
+      "Comment added"
+    }
+    :press(mark) => {
+      await Server.rehearsals.mark_take(piece_id, rehearsal_id, mark, id)
+      "Take {if mark is :stop(_) { "stopped" } else { "started" }} at {mark.at()}"
+    }
   }
 }

@@ -7,6 +7,7 @@ import ../../src/pieces
 import ../../src/rehearsals
 import ./comment_forms { NewCommentForm }
 import ./comment_list { AllComments, Checklist }
+import ./outbox
 import ./performance_map { PerformanceMap }
 import ./piece_layout { PieceLayout }
 import ./pins { Pins }
@@ -14,6 +15,7 @@ import ./playhead { Needle, playhead }
 import ./progress_table { ProgressTable }
 import ./rehearsal_header { RehearsalHeader }
 import ./setting { Setting }
+import ./take_buttons { TakeButtons }
 import ./transport { Transport }
 import ./unsent_comments { UnsentHere }
 
@@ -30,25 +32,35 @@ view RehearsalScreen(
   live piece = await Server.pieces.get(piece_id)
   live rehearsal = await Server.rehearsals.get(piece_id, id)
   live all = await Server.comments.list(piece_id, id)
-  live music = performance.as_saved(@rehearsal.sections, @rehearsal.timing)
-  live setting = Setting {
+  live saved = Setting {
     piece: @piece,
     rehearsal_id: id,
     recording_id: @rehearsal.recording_id,
     recordings_added: @rehearsal.recordings_added,
-    lead_in: @rehearsal.timing.lead_in.tenths,
-    music: @music,
+    timing: @rehearsal.timing,
+    music: performance.as_saved(@rehearsal.sections, @rehearsal.timing),
   }
+
+  live presses = outbox.presses(outbox.entries, id)
+  live setting = @saved.counting(@presses)
+  live music = @setting.music
 
   live has_tabs = @piece.may_lead and @piece.parts.any(part => part.is_mine)
   live is_playing = not @piece.may_lead or (@has_tabs and @tab is :own_part)
-  live shown = @all.filter(comment => comment.is_received or not @is_playing)
+
+  // A tick covers the bars that the server has, so those are the ones that a checklist shows.
+  live listing = if @is_playing { @saved } else { @setting }
+  live shown = @all
+    .filter(comment => comment.is_received or not @is_playing)
+    .sorted_by(comment => delivery.practice_order(@listing.music, comment.remark))
   live head = playhead()
 
   <title>"{@rehearsal.details.title} · {@piece.title}"</title>
   <RehearsalHeader piece={@piece} rehearsal={@rehearsal} music={@music} comment_count={@all.size}/>
   <div class="card desk">
     <Transport setting={@setting} head={@head}/>
+    // These go above the map, since a press can make that taller.
+    if @piece.may_lead { <TakeButtons setting={@setting} head={@head}/> }
     <PerformanceMap music={@music} parts={@piece.parts} on.pick={@head.jump(value)}>
       <Needle head={@head} music={@music}/>
       <Pins music={@music} comments={@shown}/>
@@ -65,10 +77,10 @@ view RehearsalScreen(
       view label(choice) { {choice.label} }
     </tabs.Tabs>
     <tabs.Panel id="whose">
-      <Comments setting={@setting} head={@head} comments={@shown} is_playing={@is_playing}/>
+      <Comments setting={@listing} head={@head} comments={@shown} is_playing={@is_playing}/>
     </tabs.Panel>
   } else {
-    <Comments setting={@setting} head={@head} comments={@shown} is_playing={@is_playing}/>
+    <Comments setting={@listing} head={@head} comments={@shown} is_playing={@is_playing}/>
   }
 }
 

@@ -8,7 +8,7 @@ import ../../src/rehearsals { ShownRehearsal }
 import ./layout { Field, FormButtons }
 
 // The key of a new take or landmark.
-fn new_id() -> Int { 1 + Random.below(1 << 50) }
+pub fn new_id() -> Int { 1 + Random.below(1 << 50) }
 
 pub view TimingDialog(piece_id: Text, rehearsal: ShownRehearsal, on.close) {
   var draft = Draft.of(rehearsal.timing)

@@ -16,7 +16,7 @@ const max_bytes = 50_000_000
 pub var own_recordings = Set<Text>()
 
 pub view Transport(setting: Setting, head: playhead) {
-  live clock = setting.recording_id.map(id => (id, setting.lead_in))
+  live clock = setting.recording_id.map(id => (id, setting.timing.lead_in.tenths))
 
   // A time that was read from another clock would stand still, and be given to every new comment.
   task forget_the_time {
@@ -28,7 +28,11 @@ pub view Transport(setting: Setting, head: playhead) {
   <div class="row transport screen-only">
     if setting.recording_id is some(id) {
       <Player key={id} setting={setting} id={id} head={head}/>
-      <Readout head={head} music={setting.music} hint={listening_hint(setting.lead_in)}/>
+      <Readout
+        head={head}
+        music={setting.music}
+        hint={listening_hint(setting.timing.lead_in.tenths)}
+      />
     } else if setting.piece.may_comment {
       <Stopwatch key={setting.rehearsal_id} setting={setting} head={head}/>
       <Readout
@@ -58,7 +62,7 @@ view Player(setting: Setting, id: Text, head: playhead) {
     (some(player), some(time)) = (@audio, head.time) else return
 
     // This aims at the middle of the tenth, so that rounding can't leave it in the bar before.
-    player.current_time = (F64(time + setting.lead_in) + 0.5) / 10.0
+    player.current_time = (F64(time + setting.timing.lead_in.tenths) + 0.5) / 10.0
 
     // If the browser won't start it unasked, its own Play button is still there.
     if head.wants_sound {
@@ -68,7 +72,7 @@ view Player(setting: Setting, id: Text, head: playhead) {
 
   // The head start comes before 0:00, so it has no time.
   fn follow_sound(seconds: F64) {
-    tenths = (seconds * 10.0).floor() - F64(setting.lead_in)
+    tenths = (seconds * 10.0).floor() - F64(setting.timing.lead_in.tenths)
     head.advance(if tenths < 0.0 { none } else { tenths.to_int_clamped(0, elapsed.latest) })
   }
 

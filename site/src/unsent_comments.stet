@@ -1,8 +1,9 @@
-// The comments that have been entered and aren't saved, which are on show on every screen.
+// The comments and presses that aren't saved, which are on show on every screen.
 import tab
 import widgets/dialog
 import ../../share/delivery { Remark }
-import ./outbox { Entry }
+import ../../share/elapsed { Elapsed }
+import ./outbox { Content, Entry }
 import ./setting { Setting }
 import ./wording
 
@@ -10,18 +11,27 @@ import ./wording
 pub view UnsentHere(setting: Setting) {
   <UnsentList entries={outbox.entries.filter(entry => entry.rehearsal_id == setting.rehearsal_id)}>
     view row(entry) {
-      // The server refuses a part that has been removed, so another try goes without it.
-      named = setting.piece.parts.filter(part => entry.remark.named.has(part.id))
-      remark = Remark { ..entry.remark, named: named.map(part => part.id) }
-      location = wording.locate(setting.music, remark.at, remark.until)
-
-      <UnsentRow entry={Entry { ..entry, remark }}>
-        {location.heading()}
-        if not location.takes.is_empty() { " · {location.takes}" }
-        if not named.is_empty() { " · Names {named.map(part => part.name).join(", ")}" }
-      </UnsentRow>
+      match entry.content {
+        :comment(remark) => <UnsentComment setting={setting} entry={entry} remark={remark}/>
+        :press(_) => <UnsentRow entry={entry}>
+          if entry.stage is :refused(_) { "It doesn't count" } else { "It only counts here so far" }
+        </UnsentRow>
+      }
     }
   </UnsentList>
+}
+
+view UnsentComment(setting: Setting, entry: Entry, remark: Remark) {
+  // The server refuses a part that has been removed, so another try goes without it.
+  named = setting.piece.parts.filter(part => remark.named.has(part.id))
+  content = Content.comment(Remark { ..remark, named: named.map(part => part.id) })
+  location = wording.locate(setting.music, remark.at, remark.until)
+
+  <UnsentRow entry={Entry { ..entry, content }}>
+    {location.heading()}
+    if not location.takes.is_empty() { " · {location.takes}" }
+    if not named.is_empty() { " · Names {named.map(part => part.name).join(", ")}" }
+  </UnsentRow>
 }
 
 // Those of any other, which may since have been deleted or closed to their teacher.
@@ -48,40 +58,61 @@ view UnsentList(entries: List<Entry>, row: view(Entry)) {
 
   if entries.is_empty() { return }
 
-  <ul class="unsent-list screen-only" aria-label="Comments that aren't saved yet" tabindex="-1">
+  <ul class="unsent-list screen-only" aria-label="Not saved yet" tabindex="-1">
     for entry in entries { row(entry) }
   </ul>
 }
 
+data Summary { noun: Text, words: Text, at: Elapsed, until: Elapsed? = none }
+
+fn summary_of(content: Content) -> Summary {
+  match content {
+    :comment(Remark { words, at, until, .. }) => Summary { noun: "comment", words, at, until }
+    :press(:stop(at)) => Summary { noun: "stop", words: "Stop the take", at }
+    :press(:start(from)) => {
+      pass = if from.pass == 1 { "" } else { ", {wording.nth_time(from.pass)}" }
+      Summary { noun: "take", words: "Start a take from bar {from.bar}{pass}", at: from.at }
+    }
+  }
+}
+
 // `children` says where it belongs.
 view UnsentRow(entry: Entry, children: view()) {
+  summary = summary_of(entry.content)
+
   <li class="unsent">
     <div>
-      <p class="said">{entry.remark.words}</p>
-      <small class="muted">
-        "{wording.times(entry.remark.at, entry.remark.until)} · " children()
-      </small>
+      <p class="said">{summary.words}</p>
+      <small class="muted">"{wording.times(summary.at, summary.until)} · " children()</small>
     </div>
     match entry.stage {
-      :waiting => <span class="status warning">"Waiting"</span>
+      :waiting => {
+        <span class="status warning">"Waiting"</span>
+        if outbox.is_held_up(entry, outbox.entries) {
+          <small class="problem">"It will be sent after the start of its take."</small>
+        }
+      }
       :unconfirmed => <Choices entry={entry} status="Not confirmed">
         "The server didn't answer. Sending it again won't save it twice."
       </Choices>
-      :not_saved(reason) => <Choices entry={entry} status="Not saved">{reason}</Choices>
+      :not_saved(reason) | :refused(reason) => <Choices entry={entry} status="Not saved">
+        {reason}
+      </Choices>
     }
   </li>
 }
 
 // `children` says what went wrong.
 view Choices(entry: Entry, status: Str, children: view()) {
-  live at = entry.remark.at
+  live summary = summary_of(entry.content)
+  live name = "the {@summary.noun} at {@summary.at}"
 
   action discard() {
     skip if running
 
     if await dialog.confirm(
-      "Discard this comment?",
-      detail: "“{entry.remark.words}”",
+      "Discard this {@summary.noun}?",
+      detail: "“{@summary.words}”",
       accept: "Discard",
       is_destructive: true,
     ) {
@@ -95,12 +126,12 @@ view Choices(entry: Entry, status: Str, children: view()) {
     <div class="row end">
       <button
         class="small send-again"
-        aria-label="Send again the comment at {@at}"
+        aria-label="Send again {@name}"
         on.click={outbox.send_again(entry)}
       >
         "Send again"
       </button>
-      <button class="small ghost" aria-label="Discard the comment at {@at}" on.click={discard()}>
+      <button class="small ghost" aria-label="Discard {@name}" on.click={discard()}>
         "Discard"
       </button>
     </div>
