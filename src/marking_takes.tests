@@ -5,6 +5,7 @@ import server/scenarios { TestClient, kill, start, wait }
 import ../share/marks { Mark }
 import ./comment_times { pick }
 import ./comments { EntryId }
+import ./ensemble { accept_all }
 import ./main { play }
 import ./poor_connection { enter, saved, timing }
 import ./recordings { silence, uploading }
@@ -142,5 +143,125 @@ test "the buttons are for the composer and teachers, while their clock has a tim
       expect saved_takes(run) == ["1 at 0:00{if has_buttons { " to 0:18.5" } else { "" }}"]
       run.change_takes(takes => takes[0].stop = none)
     }
+  })
+}
+
+// ## Presses that aren't saved
+
+// Tess stops at 0:01, goes on from bar 9 at 0:02, and stops again at 0:03. It's then 0:04.
+fn press_three_times(tab: BrowserTab) {
+  began = Clock.now()
+  tab.type("From bar", "9")
+  for i, button in ["Stop the take", "Start a take", "Stop the take", "Pause"] {
+    wait_until(began, "0:0{i + 1}")
+    tab.click(button)
+  }
+}
+
+const as_pressed: List<Text> = ["1 at 0:00 to 0:01", "9 at 0:02 to 0:03"]
+
+fn counts_them(tab: BrowserTab) -> Bool {
+  tab.is_visible("Music from 0:00 to 0:03")
+    and tab.attribute(css(".gap"), "aria-label") == "Between takes: 0:01–0:02"
+}
+
+test "after a long outage, presses still count and show their times, and are saved in any order"
+    with test_tabs {
+  set_time_limit(5m)
+  is_reversed = each(false, true)
+  play(() => {
+    run = Run()
+    tab = timing(run)
+    tab.set_network(:offline)
+    press_three_times(tab)
+    wait(2m)
+    tab.set_network(:ok)
+    tab.reload()
+    expect tab.texts(css(".unsent .status")) == ["Not saved", "Not saved", "Waiting"]
+    expect saved_takes(run) == ["1 at 0:00"] and counts_them(tab)
+    enter(tab, "Warmer")
+    names: List<Text> = ["the stop at 0:01", "the take at 0:02"]
+    for name in if is_reversed { names.reversed() } else { names } {
+      wait(1s)
+      tab.click("Send again {name}")
+    }
+
+    expect saved_takes(run) == as_pressed and tab.count(css(".unsent")) == 0
+    expect saved(run) == ["0:02.9 Warmer"] and run.words_for(run.trio.pia) == ["Warmer"]
+  })
+}
+
+type Trouble = lost_requests | lost_replies | repeats
+
+test "presses count from first to last on a bad connection, and are saved once" with test_tabs {
+  set_time_limit(5m)
+  trouble = each(Trouble.all)
+  play(() => {
+    run = Run()
+    tab = timing(run)
+    match trouble {
+      :lost_requests => tab.set_network(:lost_request(3))
+      :lost_replies => tab.set_network(:lost_reply(3))
+      :repeats => tab.set_network(:repeat(5s))
+    }
+
+    press_three_times(tab)
+    for _ in 0..20 {
+      expect counts_them(tab)
+      wait(3s)
+    }
+
+    tab.set_network(:ok)
+    wait(15s)
+    expect saved_takes(run) == as_pressed and tab.count(css(".unsent")) == 0
+
+    run.change_takes(takes => takes.truncate(1))
+    wait(15s)
+    expect tab.is_visible("Music from 0:00 to 0:01")
+  })
+}
+
+test "a press that doesn't fit is refused with its time, and doesn't count" with test_tabs {
+  set_time_limit(120s)
+  play(() => {
+    run = Run()
+    tab = run.trio.tess.open_tab(run.address())
+    tab.set_network(:offline)
+    pick(tab, :lament)
+    tab.type("From bar", "11")
+    tab.click("Start a take")
+    expect tab.is_visible("The take at 0:18.5 wasn't saved. Take 2: The score has no bar 11.")
+
+    // Only the server knows what's wrong with this one.
+    tab.click("Stop the take")
+    run.change_takes(takes => takes[0].end = at("0:30"))
+    tab.set_network(:ok)
+    wait(15s)
+    expect tab.texts(css(".said")) == ["Start a take from bar 11", "Stop the take"]
+    expect tab.texts(css(".unsent .muted")) == List.filled(2, Text("0:18.5 · It doesn't count"))
+    expect tab.is_visible("A take can have an end or a stop, but not both.")
+    enter(tab, "Sing")
+    expect saved_takes(run) == ["1 at 0:00"] and saved(run) == ["0:18.5 Sing"]
+    tab.click("Discard the stop at 0:18.5")
+    tab.click("Discard")
+    expect tab.texts(css(".said")) == ["Start a take from bar 11"]
+  })
+}
+
+test "an unsaved press moves a teacher's list, but not the bars that they tick" with test_tabs {
+  set_time_limit(120s)
+  play(() => {
+    run = Run()
+    run.trio.hand_over(run.trio.cello, "tess")
+    accept_all(run.trio.tess)
+    _ = (run.say("0:09", "Lighter"), run.say("0:19", "Warmer"))
+    tab = run.trio.tess.open_tab(run.address())
+    tab.set_network(:offline)
+    pick(tab, :lament)
+    tab.type("From bar", "2")
+    tab.click("Start a take")
+    expect tab.texts(css(".place")) == ["Bar 2", "Bar 5 1st time"]
+    tab.click("My part")
+    expect tab.texts(css(".place")) == ["Bar 5 1st time", "Bar 9"]
   })
 }

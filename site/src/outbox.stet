@@ -98,9 +98,16 @@ pub fn press(setting: Setting, mark: Mark) {
 
   _ = marks.marked(setting.music.sections, setting.timing, mark) catch misfit {
     entry.stage = :refused(misfit.reason)
+    warn(mark, misfit.reason)
   }
 
   @kept.change(all => all.push(entry))
+}
+
+// On a phone, the unsaved entries are out of sight of the buttons.
+fn warn(mark: Mark, reason: Str) {
+  noun = if mark is :stop(_) { "stop" } else { "take" }
+  toasts.show("The {noun} at {mark.at()} wasn't saved. {reason}", kind: :error, duration: 8s)
 }
 
 pub fn send_again(entry: Entry) { update(Entry { ..entry, stage: :waiting }) }
@@ -128,6 +135,7 @@ pub action send_waiting() {
       }
 
       update(Entry { ..entry, stage })
+      if entry.content is :press(mark) and stage is not :unconfirmed { warn(mark, error.message) }
       continue
     }
 
