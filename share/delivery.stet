@@ -32,13 +32,15 @@ pub fn bars_meant(music: Performance, at: Elapsed, until: Elapsed?) -> [HeardBar
   music.bars_during(at.tenths, max(at.tenths + 1, until?.tenths else 0))
 }
 
-// A long passage has thousands of bars, so this looks at a section's parts only as that begins.
+// A long passage has thousands of bars, so this looks at each section's parts only once.
 fn plays_in(music: Performance, bars: [HeardBar], part: Str) -> Bool {
   claim result == any bar in bars { is_written_for(music, bar, part) }
 
-  for i, bar in bars {
-    is_new_section = i == 0 or bars[i - 1].section != bar.section
-    if is_new_section and music.section_of(bar).parts.has(part) { return true }
+  var rests_in = List.filled(music.sections.size, false)
+  for bar in bars {
+    if rests_in[bar.section] { continue }
+    if music.section_of(bar).parts.has(part) { return true }
+    rests_in[bar.section] = true
   }
 
   false
