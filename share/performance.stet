@@ -1,8 +1,10 @@
 // A score together with when each of its bars is heard. It converts between the two ways of naming
 // a moment. All times here are in tenths of a second.
+part performance_rules
+
 import ./score { Section }
 import ./timeline { Place, PlayedBar, Timeline }
-import ./timing { Course, Timing }
+import ./timing { Course, Landmark, Timing }
 
 const max_bars = 20_000
 
@@ -25,22 +27,8 @@ pub type Performance {
 }
   // However it was made or retimed, each bar goes by the section that it's printed in.
   claim every bar in @written.bars { score.is_in_its_section(@sections, bar) }
-  claim every bar in @bars {
-    @written.bars.get(bar.position) is some(printed)
-      and bar.place == printed.place
-      and bar.section == printed.section
-      and bar.start < bar.end <= bar.start + bar.length
-  }
-  // No two bars share a moment, or a take and a place in the score.
-  claim every later in 0..@bars.size {
-    every earlier in 0..later { is_heard_before(@bars[earlier], @bars[later]) }
-  }
-
-spec fn is_heard_before(a: HeardBar, b: HeardBar) -> Bool {
-  a.end <= b.start
-    and (a.take_number < b.take_number
-      or (a.take_number == b.take_number and a.position < b.position))
-}
+  claim every bar in @bars { is_of_the_score(bar, @written) }
+  claim are_in_order(@bars)
 
 pub fn as_written(sections: [Section]) -> Performance {
   claim result.sections == sections and result.written == score.unfold(sections)
@@ -60,12 +48,30 @@ pub fn as_written(sections: [Section]) -> Performance {
 }
 
 pub fn as_played(sections: [Section], times: Timing) -> Performance {
-  claim if succeeds { result.is_played_from(sections, times) }
+  claim if succeeds {
+    result.sections == sections
+      and identical(result.written, score.unfold(sections))
+      and times.fits_together()
+  }
+
+  // Each take has just the bars that begin before it's cut off, at the times that it gives them.
+  claim if succeeds {
+    are_the_first_takes(result.bars, result.written, times, times.takes.size)
+  }
+
+  claim if succeeds { result.bars.size <= 20_000 }
 
   written = score.unfold(sections)
   times.check_takes()
   var bars = List<HeardBar>()
   for i, attempt in times.takes {
+    invariant are_the_first_takes(bars, written, times, i)
+      and are_in_order(bars)
+      and bars.size <= max_bars
+    invariant if i < times.takes.size {
+      every bar in bars { bar.end <= times.takes[i].start.at.tenths }
+    }
+
     course = timing.fit(written, attempt) catch misfit { fail times.misfit(i, misfit.reason) }
     bars.extend(heard_in(i + 1, written, course, times.cutoff(i)))
     if bars.size > max_bars {
@@ -77,8 +83,21 @@ pub fn as_played(sections: [Section], times: Timing) -> Performance {
 }
 
 fn heard_in(take_number: Int, written: Timeline, course: Course, cutoff: Size?) -> List<HeardBar> {
+  claim are_in_order(result) and has_the_take(result, take_number, written, course, cutoff)
+  claim every bar in result {
+    bar.take_number == take_number and is_on_course(bar, written, course, cutoff)
+  }
+
+  proof timing.barlines_go_up(written, course)
   var bars = List<HeardBar>()
   for position in course.first..written.bars.size {
+    invariant bars.size == position - course.first
+    invariant every i, bar in bars {
+      bar.take_number == take_number
+        and bar.position == course.first + i
+        and is_on_course(bar, written, course, cutoff)
+    }
+
     (start, due) = (course.barline(written, position), course.barline(written, position + 1))
     end = min(due, cutoff else due)
     if end <= start { break }
@@ -97,9 +116,7 @@ pub fn as_saved(sections: [Section], times: Timing) -> Performance {
 }
 
 pub spec fn Performance.is_played_from(self, sections: [Section], times: Timing) -> Bool {
-  @sections == sections
-    and @written == score.unfold(sections)
-    and @bars.first()?.place == times.takes.first()?.start.place()
+  as_played(sections, times) returns music and identical(music, self)
 }
 
 pub fn Performance.has_several_takes(self) -> Bool {

@@ -43,4 +43,13 @@ pub proof fn ends_and_turns_say_all(a: [HeardBar], b: [HeardBar]) {
   claim are_the_same_bars(a, b)
 
   prove every i in 0..min(a.size, b.size) { a[i].place == b[i].place }
+
+  // After the shorter one's end the other has no turns left, so it would end on a higher bar.
+  if 0 < a.size < b.size {
+    prove every i in a.size..b.size { b[i].place.bar > b[a.size - 1].place.bar }
+  }
+
+  if 0 < b.size < a.size {
+    prove every i in b.size..a.size { a[i].place.bar > a[b.size - 1].place.bar }
+  }
 }

@@ -74,10 +74,7 @@ const max_landmarks = 100
 const latest = Elapsed(10 * 60 * 60 * 10)
 
 pub fn Timing.check_takes(self) fails Misfit {
-  claim succeeds
-    == (1 <= @takes.size <= 100
-      and @takes.sum(attempt => attempt.landmarks.size) <= 100
-      and every i in 1..@takes.size { makes_way(@takes[i - 1], @takes[i].start.at.tenths) })
+  claim succeeds == @fits_together()
 
   if @takes.is_empty() {
     fail Misfit { reason: "A rehearsal needs at least one take." }
@@ -99,7 +96,13 @@ pub fn Timing.check_takes(self) fails Misfit {
   }
 }
 
-pub spec fn makes_way(attempt: Take, next: Int) -> Bool {
+pub spec fn Timing.fits_together(self) -> Bool {
+  1 <= @takes.size <= 100
+    and @takes.sum(attempt => attempt.landmarks.size) <= 100
+    and every i in 1..@takes.size { makes_way(@takes[i - 1], @takes[i].start.at.tenths) }
+}
+
+spec fn makes_way(attempt: Take, next: Int) -> Bool {
   attempt.start.at.tenths < next
     and (every landmark in attempt.landmarks { landmark.at.tenths < next })
     and (attempt.end?.tenths else next) <= next
@@ -129,12 +132,20 @@ pub type Course { pub readonly first: Size, barlines: List<Size> }
   claim @barlines.size > 0 and every i in 1..@barlines.size { @barlines[i - 1] < @barlines[i] }
 
 // When the barline before the bar at `position` is reached.
-pub fn Course.barline(self, written: Timeline, position: Size) -> Size {
+pub fn Course.barline(self, written: Timeline, position: Size) -> Int {
   require @first <= position <= written.bars.size
 
   last = @first + @barlines.size - 1
   if position <= last { return @barlines[position - @first] }
   @barlines[last - @first] + (written.bars[position - 1].end - written.bars[last].start)
+}
+
+pub proof fn barlines_go_up(written: Timeline, course: Course) {
+  claim every later in course.first..written.bars.size + 1 {
+    every earlier in course.first..later {
+      course.barline(written, earlier) < course.barline(written, later)
+    }
+  }
 }
 
 // This sees no other take, so none can move this one's bars.
@@ -149,6 +160,15 @@ pub fn fit(written: Timeline, attempt: Take) -> Course fails Misfit {
       })
       and (attempt.end is none or attempt.end?.tenths == result.barline(written, written.bars.size))
   }
+
+  claim if succeeds and attempt.landmarks.is_empty() and attempt.end is none {
+    every position in result.first..written.bars.size {
+      result.barline(written, position + 1) - result.barline(written, position)
+        == written.bars[position].end - written.bars[position].start
+    }
+  }
+
+  claim if succeeds { stops_last(attempt) }
 
   anchors = anchors_of(written, attempt)
   var barlines: List<Size> = [anchors[0].time]
@@ -173,6 +193,11 @@ spec fn is_kept(landmark: Landmark, written: Timeline, course: Course, position:
     and course.barline(written, position) == landmark.at.tenths
 }
 
+spec fn stops_last(attempt: Take) -> Bool {
+  stop = attempt.stop else return true
+  attempt.end is none and makes_way(attempt, stop.tenths)
+}
+
 spec fn stands_for(anchor: Anchor, written: Timeline, landmark: Landmark) -> Bool {
   written.bars.get(anchor.position)?.place == landmark.place() and anchor.time == landmark.at.tenths
 }
@@ -186,7 +211,8 @@ spec fn are_in_order(anchors: [Anchor]) -> Bool {
 // The anchors in playing order, from the start to the end, or else to the last landmark.
 fn anchors_of(written: Timeline, attempt: Take) -> List<Anchor> {
   claim if succeeds {
-    result.size >= 1
+    result.size == attempt.landmarks.size + (if attempt.end is none { 1 } else { 2 })
+      and stops_last(attempt)
       and are_in_order(result)
       and stands_for(result[0], written, attempt.start)
       and (if attempt.end is some(end) {
@@ -202,6 +228,7 @@ fn anchors_of(written: Timeline, attempt: Take) -> List<Anchor> {
   for done, landmark in landmarks {
     invariant anchors.size == done + 1 and are_in_order(anchors)
     invariant stands_for(anchors[0], written, attempt.start)
+    invariant every anchor in anchors { anchor.time <= anchors[done].time }
     invariant every i in 0..done { stands_for(anchors[i + 1], written, landmarks[i]) }
 
     (previous, next) = (anchors[anchors.size - 1], anchor_at(written, landmark))
