@@ -3,8 +3,8 @@
 A rehearsal notebook. Teachers comment in minutes and seconds. It unfolds the repeats, finds the bar and the pass, and gives each comment to the players who play there.
 
 - **The composer** enters the piece as sections, with a pickup, repeats, first endings and D.C.s, and invites its players and teachers by email address.
-- **A teacher** types comments against a time, a stopwatch or an uploaded recording, and sees who has ticked them off. If the playing wasn't in tempo, a few landmarks put the comments back on the right bars. On a poor connection they go on typing, and each comment waits on their screen until it's saved.
-- **A player** gets a checklist by bar, in performance order, to tick off, listen to or print.
+- **A teacher** types comments against a time, a stopwatch or an uploaded recording, and sees who has ticked them off. When the players stop and go back, two buttons mark the takes. If the playing wasn't in tempo, a few landmarks put the comments back on the right bars. On a poor connection they go on typing, and each comment or press waits on their screen until it's saved.
+- **A player** gets a checklist by bar, in the order of the unfolded score, to tick off, listen to or print.
 
 To start it, with Node 22.15 or later:
 
@@ -25,16 +25,21 @@ These hold for every input, on calls that return. They take on trust that Stet's
 |-|-|
 | A score unfolds into just the bars that its repeats, first endings and D.C.s call for, in order. Each has its printed number, from 0 if there's a pickup, and its section, its pass is how often it has been heard, and its written times follow from the beats and tempos so far | share/score.stet, share/score_rules.stet |
 | A score is only accepted if any pickup is its first section, and one bar long | share/score.stet |
-| A timing that's accepted keeps the bars, passes and sections from its starting bar on, and puts the start, each landmark and the end just at their times. The times of the other bars are only tested. A rehearsal's bars come from its own saved score and timing | share/timing.stet, share/performance.stet, src/rows.stet |
-| Converting a bar and pass to its starting time and back gives the same bar and pass, for bar 0 too, however it was retimed. Every bar that's played has a starting time, and every moment of the music has just one bar | share/timeline.stet |
+| Takes are only accepted if there are 1 to 100, with up to 100 landmarks and 20,000 bars in all, and each is in order with the next. None has both an end and a stop | share/timing.stet, share/performance.stet |
+| Each take has the score's bars, passes and sections from its starting bar, with no gap until it's cut off or the piece ends. Its start, its landmarks and its end are just at their times. A rehearsal's bars come from its own saved score and timing | share/performance.stet, share/performance_rules.stet, src/rows.stet |
+| No take moves another's bars or changes the length of their beats. Nothing of a take is heard after its stop or the next take's start, and only those cut a bar | share/performance_rules.stet |
+| In a take with no landmarks and no end, every bar that isn't cut lasts just as long as it does in the score | share/performance_rules.stet |
+| Converting a take, bar and pass to its starting time and back gives the same take, bar and pass, for bar 0 too, however it was retimed. Every bar that's heard has a starting time, and no moment has two bars | share/performance.stet |
+| A stop or a start that the server saves sets the current take's stop, or adds a take, at just its own time, and changes no other timing. Sending its id again changes nothing | share/marks.stet, src/rehearsals.stet |
+| The time that's worked out for a new comment is the tenth before the current take's stop if that has come, and otherwise the clock's | share/marks.stet |
 | A time of up to 100,000 minutes reads back just as it was written | share/elapsed.stet |
-| The words for a moment give its bar's number, section and beat, and its pass if it has several. A passage is only called a range of bars if it's each of them once, on one pass. Any other is named by both ends | site/src/wording.stet, share/performance.stet |
+| The words for a moment give its bar's number, section and beat, and its pass if it has several. A passage is only called a range of bars if it's each of them once, on one pass. Any other is named by both ends. If there are several takes, they give those of its first and last bars | site/src/wording.stet, share/performance.stet |
 | No mutation that edits a piece's score moves a rehearsal's bars. The only new score that a rehearsal can get is its piece's | src/state.stet |
 
 | Comments and ticks | Where |
 |-|-|
 | A comment reaches the parts that it names or that play in its bars, and no others | share/delivery.stet |
-| A new comment is saved with the words, the times and the names that were given. The list that a player is sent has every saved comment that reaches a part of theirs, once, in performance order, and no others. The composer and the teachers are sent them all | src/comments.stet, share/delivery.stet |
+| A new comment is saved with the words, the times and the names that were given. The list that a player is sent has every saved comment that reaches a part of theirs, once, and no others. The composer and the teachers are sent them all. Each list goes by where a comment's first bar comes in the unfolded score, and then by time. Those with no bar come first if they're before the music, and otherwise last | src/comments.stet, share/delivery.stet |
 | Once the server has saved a comment under the id that its page gave, sending that id again changes nothing. No mutation forgets such an id while its rehearsal lasts | src/comments.stet, src/state.stet |
 | Only one function can look inside a saved comment, and it opens one for just those people. It relies on its caller to pass the comment's own piece and rehearsal, which is proved of the list and of ticking | src/comment_access.stet, src/main.stet |
 | A comment's version stands for its words, times and bars. A player's tick is accepted just when they get the comment and their page sends its present version. It's listed as done just when their own tick is of that version | src/ticks.stet, src/comments.stet |
@@ -48,7 +53,7 @@ These hold for every input, on calls that return. They take on trust that Stet's
 | A stranger who asks for a piece, its ensemble, its rehearsals or its comments gets the same refusal as if it didn't exist, and it isn't among their pieces. The ensemble's list has addresses only for the composer | src/privacy.stet, src/pieces.stet, src/ensemble.stet |
 | An invitation can be answered by the account with its address, and by no other | src/invitations.stet |
 | No mutation lets anyone but the composer change a piece, apart from taking or declining an offered place or leaving their own. None puts someone else in a place. That the place was offered to them is only proved of today's way to answer | src/state.stet |
-| No mutation lets anyone but the composer or a teacher change a rehearsal, or anyone but its teacher write, change or delete a comment, unless the composer deletes its rehearsal | src/state.stet |
+| No mutation lets anyone but the composer or a teacher change a rehearsal or its takes, or anyone but its teacher write, change or delete a comment, unless the composer deletes its rehearsal | src/state.stet |
 
 A rule that says "no mutation" or "every mutation" also covers those that are added later. The rest are about the functions and exports that are there now.
 
@@ -56,26 +61,28 @@ A rule that says "no mutation" or "every mutation" also covers those that are ad
 A score can be played, a rehearsal's timing fits its score, no row outlives the one that it belongs to, and only staff set someone else's name. A change that would break one of these is refused.
 
 ## What's only tested
-- That a sensible score or timing is accepted. Generated scores are also compared with a model that reads them as a player would (share/score.tests).
-- When a rehearsal's bars begin, apart from its start and its landmarks. That includes keeping to the written tempos when it has no landmarks, or after the last (share/timing.tests).
+- That a sensible score or timing is accepted. Generated scores are also compared with a model that reads them as a player would (share/score.tests), and generated takes with one that listens a tenth at a time (share/performance.tests).
+- How the bars between a take's start, landmarks and end are spaced, and that they keep to the written tempos after its last landmark (share/timing.tests).
+- The ten hours, the words of each refusal, and that a tick outlasts its take's number (share/performance.tests, src/takes.tests).
+- That an older rehearsal opens as one take, with its ticks (src/rows.tests). Starting on the last release's own data was only tried by hand.
 - That different turns have different fingerprints, which are SHA-256 hashes (src/rows.tests).
 - That the other mutations work for those who may use them, and save what was asked. Each kind of person tries the calls on a piece in src/outsiders.tests, and src/model.tests compares generated rehearsals, and their counts, with a plain model.
 - That a refused mutation, a recording or a count gives nothing else away to a stranger, a resting player or another player (src/access.tests). Nothing checks how long a reply takes. An id shows when its row was made.
 - Ordinals such as "2nd", the sections named for a passage, and that the page hands the proved wording the right music and times and draws its answer.
-- That a new rehearsal starts on the pickup, and that its landmarks stay on their music when the mark comes or goes (share/timing.tests, src/pickups.tests).
-- Which time a new comment takes from the stopwatch, the recording or the map (src/comment_times.tests), and that the stopwatch keeps its time (src/stopwatch.tests).
-- That the page keeps each entered comment, under one id, and shows it until it's saved (src/poor_connection.tests).
+- That a new rehearsal starts on the pickup, and that its takes and landmarks stay on their music when the mark comes or goes (share/timing.tests, src/pickups.tests).
+- Which time a new comment or a press reads from the stopwatch, the recording or the map (src/comment_times.tests, src/marking_takes.tests), and that the stopwatch keeps its time (src/stopwatch.tests).
+- That the page keeps each entered comment or press, under one id, and shows it until it's saved, and that a press counts meanwhile (src/poor_connection.tests, src/marking_takes.tests).
 - Everything else on the page, including lost replies, stale screens and people acting at once. A recording's playback was only tried by hand, in Chromium.
 - The largest piece and rehearsal, on the built server (test/largest.py).
 
 ## The code
-- share/ has the music's arithmetic, which the server and the page both use. Start with timeline.stet.
+- share/ has the music's arithmetic, which the server and the page both use. Start with timeline.stet, the unfolded score, and then timing.stet and performance.stet, which have the takes.
 - src/ is the server. rows.stet and state.stet have its data and rules, and access.stet says who may do what. privacy.stet has only proofs.
 - site/ is the page, which starts in site/src/app.stet.
 - proofs/found/ has the proofs that took a long search, which `stet prove` saves.
 - The .tests files are the tests. Most scenes use the piece in src/trio.tests.
 
-The page uses Stet's look, dialogs, menus, tabs, toasts, tooltips, MultiSelect, uploads, sortable list and data table. It leaves out widgets/shortcuts, since a teacher's hands stay in the comment's field, where single keys don't work. The links between a piece's screens aren't widgets/tabs, since each has an address. The ensemble and the unsaved comments are plain lists and not extra/data_table, since they have nothing to sort or compare. Those comments wait in a storage.slot and not in drafts.Autosave, which keeps one draft for a form, or storage.records, which a sign-out erases.
+The page uses Stet's look, dialogs, menus, tabs, toasts, tooltips, MultiSelect, uploads, sortable list and data table. It leaves out widgets/shortcuts, since a teacher's hands stay in the comment's field, where single keys don't work. The links between a piece's screens aren't widgets/tabs, since each has an address. The ensemble and the unsaved comments and presses are plain lists and not extra/data_table, since they have nothing to sort or compare. Those wait in a storage.slot and not in drafts.Autosave, which keeps one draft for a form, or storage.records, which a sign-out erases.
 
 ## Accounts
 Anyone can join, with a code that's mailed to their address, unless share/joining.stet says otherwise. The site's staff invite and disable accounts, and admins give those roles and can demote or disable each other. Neither can see into a piece. Recordings may take 2 GB for each person and 50 GB in all, which src/state.stet sets.
