@@ -1,8 +1,7 @@
 # Notes
 
 ## Open questions
-- Should a composer who isn't also a teacher have a stopwatch? They have none, so they can only mark takes against a recording, or under Timing.
-- Should a comment that's begun after a stop which came after the last bar go to that bar? It takes the tenth before the stop, as the ticket says, so it's outside the music.
+None.
 
 ## Rules that always hold
 ### Who may see and do what
@@ -38,6 +37,7 @@ Roles belong to a piece, and one person may have several.
 - Comments come in the order of the unfolded score, by the first bar that's heard in each, and then by time. So the first time through bar 8 comes before the second time through bar 1, whatever their takes. Those with no bar come first if they're before the first take, and otherwise last.
 - One player's tick never clears a comment for another.
 - A tick only covers the words and bars that were on the player's screen. If a comment's words or times are edited, or any of its bars change, even in the middle of a passage, it's theirs to do again. Its take's number makes no difference.
+- A press of "Tick them all" is saved whole or not at all, and one that's saved leaves the player nothing to do in that rehearsal. It changes nobody else's list, and no other rehearsal.
 
 ## Other rules
 - Bars are numbered as they're written, from 1. A section that the composer marks as the pickup is bar 0, and a new rehearsal starts on it.
@@ -51,6 +51,7 @@ Roles belong to a piece, and one person may have several.
 - A bar's beats share its time equally, and keep their length if it's cut. A time less than a tenth of a second before a beat may be shown as that beat.
 - A comment with an end is about every bar that's heard until just before that, in any take, and reaches whoever plays in any of them. A bar that's heard twice in it counts twice, for its name and for its ticks.
 - A comment that's outside the music is kept and flagged, and reaches only the players it names. A passage that's only partly outside is shown with the bars that it has, and isn't flagged.
+- A comment that's begun after a stop which came after the last bar stays outside the music, until the timing is corrected.
 - Takes are numbered in order of time, and each may start at any bar and pass. Passes are the score's. A take is only named, even in a refusal, if there are several.
 - A take is cut off at its stop, or else when the next begins. A stop after the last bar cuts nothing.
 - "Stop the take" stops the take that has last started by then, and brings a later stop forward. It's refused if that take has already stopped, or has an end.
@@ -66,9 +67,12 @@ Roles belong to a piece, and one person may have several.
 - After Enter the form is free at once, and the comment is shown as waiting until it's saved. Waiting comments are sent in order, and each is tried for about 30 seconds.
 - One that's refused or can't be sent stays on show, to send again or discard, and the next is tried. Sending it again from its rehearsal leaves out any named part that has been removed.
 - Unsaved comments are shown on every screen, even if their rehearsal has gone. They stay in that browser for that account, through a reload or a sign-out, and those that were waiting are then sent.
-- The composer only comments if they also hold a teacher's place.
+- The composer only comments, or has a stopwatch, if they also hold a teacher's place.
 - An invitation to a piece isn't mailed. It waits on the first screen of whoever has that address.
 - A tick counts again if the timing or the score is put back, so that its comment is on the very bars that were ticked. An edit that's undone still has to be ticked again.
+- "Tick them all" is on a checklist while any box is empty, and isn't printed. It asks first, with the count of those, and then makes ordinary ticks on the comments that someone gets as a player.
+- It covers the list as it was when it asked. If a comment that's left to do has come or changed since, nothing is ticked, and the player is told to read them again. One that has gone makes no difference.
+- A tick or a press of "Tick them all" shows in the boxes at once, and goes back with a notice if it can't be saved. The tally and "Hide ticked" go by what's saved.
 - Ticks are a person's. Someone who takes over a part gets its old comments unticked, and someone with two parts gets each comment once.
 - A teacher's comments stay when they leave.
 - A part that's removed also leaves any comment or section that's being written.
