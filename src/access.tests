@@ -90,6 +90,10 @@ test "a player who rests can't tell that a comment has been made" with scenarios
 
     // They've guessed its id, its words and its version.
     target.comment.id = added.text_at("")
+    expect target.ticking_all(run.trio.pia).status() == 400  // It leaves out her own comment.
+    run.trio.pia.send(run.ticking_all(run.trio.pia))
+    expect target.ticking_all(run.trio.pia).status() == 200
+    expect target.ticking_all(mal).status() == 404
     expect target.statuses(run.trio.pia) == [200, 404, 403, 403, 403]
     expect target.statuses(mal) == [404, 404, 404, 404, 404]
     guess_a_link([run.trio.pia, mal])
@@ -108,6 +112,7 @@ test "a player can't tell that another has ticked their shared comment" with sce
       () => run.trio.flo.post_call(ticking),
     )
     expect not run.comments_for(run.trio.cy)[0].is_done
+    expect target.ticking_all(run.trio.cy).status() == 200
     expect target.statuses(run.trio.cy) == [200, 200, 403, 403, 403]
     guess_a_link([run.trio.cy])
   })
@@ -245,6 +250,7 @@ fn set_up_rehearsal(composer: TestClient, piece: Str, name: Str) {
   composer.send(Server.comments.delete(piece, id, comment_ids[1], Seen.of(remark)))
   version = composer.send(Server.comments.list(piece, id))[0].version
   composer.send(Server.ticks.set_done(comment_ids[0], piece, id, version, true))
+  composer.send(Server.ticks.set_all_done(piece, id, Map.of(comment_ids, it => (it, version))))
 }
 
 fn set_up_takes(composer: TestClient, piece: Str, id: Str) {

@@ -40,6 +40,8 @@ type Step =
   | delete(Position)
   | tick(Player, Position)
   | untick(Player, Position)
+  | look(Player)
+  | tick_all(Player)
   | start_late(Bool)
   | retake(Retake)
   | write_ending(Bool)
@@ -48,7 +50,8 @@ type Step =
 
 type Steps = List<Step> where it.size <= 12
 
-// A tick keeps the words and the bars that were on its player's screen.
+// A tick keeps the words and the bars that were on its player's screen. `shown` has those from when
+// they last looked at their whole list.
 data Note {
   id: Text,
   at: Int,
@@ -56,10 +59,13 @@ data Note {
   named: Player?,
   words: Text,
   ticks: Map<Player, (Text, List<Text>)> = Map(),
+  shown: Map<Player, (Text, List<Text>)> = Map(),
 }
 
+// `presses` has what each player's "Tick them all" would send, from when they last looked.
 data Model {
   notes: List<Note> = [],
+  presses: Map<Player, calls.ExportCall<()>> = Map(),
   delay: Int = 0,
   retake: Retake = :no_more,
   score_has_ending: Bool = true,
@@ -187,6 +193,8 @@ fn Model.apply(edit self, run: Run, step: Step, words: Text) {
     }
     :tick(player, i) => @set_done(run, player, i, is_done: true)
     :untick(player, i) => @set_done(run, player, i, is_done: false)
+    :look(player) => @look(run, player)
+    :tick_all(player) => @tick_all(run, player)
     :start_late(is_late) => {
       @delay = if is_late { 15 } else { 0 }
       run.trio.retime(run.id, @timing())
@@ -222,6 +230,28 @@ fn Model.set_done(edit self, run: Run, player: Player, i: Position, is_done: Boo
     @notes[i].ticks[player] = @on_screen(note)
   } else {
     _ = @notes[i].ticks.swap_remove(player)
+  }
+}
+
+fn Model.look(edit self, run: Run, player: Player) {
+  @presses[player] = run.ticking_all(client(run, player))
+  for i, note in copy @notes {
+    _ = @notes[i].shown.swap_remove(player)
+    if @gets(player, note) { @notes[i].shown[player] = @on_screen(note) }
+  }
+}
+
+fn Model.tick_all(edit self, run: Run, player: Player) {
+  if not @presses.has(player) { @look(run, player) }
+  has_read_all = @notes.all(note => {
+    not @gets(player, note) or @has_done(player, note) or note.shown.get(player) == @on_screen(note)
+  })
+
+  press = @presses.get(player) else panic("they have looked")
+  expect client(run, player).post_call(press).status() == if has_read_all { 200 } else { 400 }
+  if not has_read_all { return }
+  for i, note in copy @notes {
+    if @gets(player, note) { @notes[i].ticks[player] = @on_screen(note) }
   }
 }
 
@@ -289,5 +319,14 @@ test "checklists and ticks follow the takes as they come and go" {
     :say(:later, none, none), :say(:late, :over, none), :say(:opening, none, :cy),
     :say(:again, none, :cy), :retake(:after_a_stop), :tick(:flo, 0), :start_late(true),
     :retake(:at_once), :crash, :retake(:no_more),
+  ])
+}
+
+test "ticking them all only works from a list that has what's left, as it is now" {
+  compare([
+    :look(:flo), :look(:pia), :say(:opening, none, none), :tick_all(:flo), :tick_all(:pia),
+    :look(:flo), :reword(1), :tick_all(:flo), :tick(:flo, 1), :tick_all(:flo),
+    :look(:cy), :start_late(true), :tick_all(:cy), :start_late(false), :untick(:cy, 0), :delete(1),
+    :tick_all(:cy), :crash,
   ])
 }

@@ -64,6 +64,12 @@ pub fn Target.ticking(self, who: TestClient) -> List<Reply> {
   )
 }
 
+// Anyone in the piece may send this, since it only ticks what they get.
+pub fn Target.ticking_all(self, who: TestClient) -> Reply {
+  seen = Map.of([@comment], comment => (comment.id, comment.version))
+  who.post_call(Server.ticks.set_all_done(@run.trio.piece, @run.id, seen))
+}
+
 pub fn Target.commenting(self, who: TestClient) -> List<Reply> {
   (piece, id, was) = (@run.trio.piece, @run.id, @comment.remark)
   now = Remark { ..was, words: "Sing out" }
@@ -167,6 +173,9 @@ test "each kind of person can make just the calls that their role allows" {
   role = each(Role.all)
   play(() => {
     target = Target(Run())
-    expect target.statuses(someone(role, target.run)) == expected(role)
+    who = someone(role, target.run)
+    expect target.ticking_all(who).status() == expected(role)[0]
+    expect target.run.comments_for(target.run.trio.ann)[0].readers[0].is_done == (role is :player)
+    expect target.statuses(who) == expected(role)
   })
 }

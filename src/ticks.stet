@@ -40,3 +40,26 @@ export mutation set_done(
 
   db.ticks.put(key, Tick { version: seen })
 }
+
+// Ticks off all that the player has left in a rehearsal, or else nothing. `seen` has the version of
+// each comment on their checklist, by its id.
+export mutation set_all_done(
+  user: User,
+  edit db: State,
+  piece_id: Text,
+  rehearsal_id: Text,
+  seen: Map<Text, Version>,
+) {
+  viewer = access.viewer(db, user, piece_id, :read)
+  book = access.notebook(db, viewer, rehearsal_id)
+  left = book.comments.filter(
+    comment => comment.is_received and not access.is_done(db, viewer, book, comment)
+  )
+  if left.any(comment => seen.get(comment.id) != comment.version) {
+    fail calls.invalid("Your comments have just changed. Read them again before you tick them off.")
+  }
+
+  for comment in left {
+    db.ticks.put((piece_id, rehearsal_id, comment.id, user.id), Tick { version: comment.version })
+  }
+}

@@ -188,3 +188,27 @@ test "comments and ticks last through a restart, and are counted" {
     run.trio.ann.send(Server.pieces.delete(piece, calls.Seen.of("Tides")))
   })
 }
+
+test "presses of Tick them all that race a new comment are saved whole, and never cover it" {
+  set_time_limit(120s)
+  play(() => {
+    run = Run()
+    players = [run.trio.flo, run.trio.cy]
+    for words in ["Lighter", "Together"] { _ = run.say("0:10", words) }
+    presses = players.map(player => run.ticking_all(player))
+    simulate(only: [], () => {
+      statuses = tasks.map_index(3, i => if i < 2 {
+        players[i].post_call(presses[i]).status()
+      } else {
+        adding = Server.comments.add(run.trio.piece, run.id, remark_at("0:11", "Softer"))
+        run.trio.tess.post_call(adding).status()
+      })
+
+      for i, player in players {
+        expect statuses[i] is 200 | 400
+        is_saved = statuses[i] == 200
+        expect run.comments_for(player).map(it => it.is_done) == [is_saved, is_saved, false]
+      }
+    })
+  })
+}

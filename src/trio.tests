@@ -161,6 +161,12 @@ pub fn Run.ticking(
   Server.ticks.set_done(comment.id, @trio.piece, @id, comment.version, is_done)
 }
 
+// The call that ticks off the whole of a player's list, as it is now.
+pub fn Run.ticking_all(self, player: TestClient) -> calls.ExportCall<()> {
+  seen = Map.of(@comments_for(player), comment => (comment.id, comment.version))
+  Server.ticks.set_all_done(@trio.piece, @id, seen)
+}
+
 pub fn Run.address(self) -> Text { "/pieces/{@trio.piece}/rehearsals/{@id}" }
 
 // ## Its takes
