@@ -1,5 +1,6 @@
 // Comments as they're listed: for a player to tick off, and for a teacher to look over.
 import icons { Icon }
+import widgets/dialog
 import ../../share/delivery { Remark }
 import ../../src/comments { ShownComment }
 import ../../src/pieces { Part }
@@ -13,6 +14,23 @@ import ./wording
 pub view Checklist(setting: Setting, head: playhead, comments: List<ShownComment>) {
   var hides_done = false
   live done = comments.count(comment => comment.is_done)
+  live left = comments.count(comment => not is_ticked(comment))
+
+  action tick_all() {
+    skip if running
+
+    // This is taken first, so that a yes can't cover what comes while the question is open.
+    seen = Map.of(comments, comment => (comment.id, comment.version))
+    question = if @left == 1 {
+      "Tick off the comment that's left?"
+    } else {
+      "Tick off the {@left} comments that are left?"
+    }
+
+    if await dialog.confirm(question, accept: "Yes") {
+      Server.ticks.set_all_done(setting.piece.id, setting.rehearsal_id, seen)
+    }
+  }
 
   if comments.is_empty() {
     <Empty title="Nothing for you yet">
@@ -21,13 +39,20 @@ pub view Checklist(setting: Setting, head: playhead, comments: List<ShownComment
     return
   }
 
-  <div class="row toolbar">
+  // It takes the focus when "Tick them all" goes.
+  <div class="row toolbar" tabindex="-1">
     <progress aria-label="Ticked off" value={@done} max={comments.size}></progress>
     <strong class="tally">"{@done} of {comments.size} ticked off"</strong>
     <label class="end screen-only">
       <input type="checkbox" role="switch" checked={edit @hides_done}/>
       "Hide ticked"
     </label>
+    if @left > 0 {
+      <button class="screen-only" on.click={tick_all()}>
+        <Icon name={icons.check_check}/>
+        "Tick them all"
+      </button>
+    }
     <button class="ghost wide-only screen-only" on.click={Window.print()}>
       <Icon name={icons.printer}/>
       "Print"
@@ -43,8 +68,22 @@ pub view Checklist(setting: Setting, head: playhead, comments: List<ShownComment
   </ol>
 }
 
+// Its box follows the latest call on it that's still being sent, or else what's saved. A later call
+// has a higher number.
+fn is_ticked(comment: ShownComment) -> Bool {
+  single = Server.ticks.set_done.pending.last_where(call => call.args.comment_id == comment.id)
+  all = Server.ticks.set_all_done.pending
+    .last_where(call => call.args.seen.get(comment.id) == comment.version)
+  match (single, all) {
+    (some(tick), some(press)) => tick.number < press.number or tick.args.is_done
+    (some(tick), none) => tick.args.is_done
+    (none, some(_)) => true
+    (none, none) => comment.is_done
+  }
+}
+
 view ChecklistRow(setting: Setting, head: playhead, comment: ShownComment) {
-  live is_done = Server.ticks.set_done.pending_for(comment.id)?.is_done else comment.is_done
+  live is_done = is_ticked(comment)
   live location = wording.locate(setting.music, comment.remark.at, comment.remark.until)
   live named = setting.piece.parts.filter(part => comment.remark.named.has(part.id))
 
