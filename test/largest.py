@@ -46,7 +46,7 @@ def largest_ensemble():
 
 def largest_piece():
     piece, parts = largest_ensemble()
-    section = {"name": "A", "bars": 20, "repeats": 1, "tempo": 120, "parts": parts[:30]}
+    section = {"name": "A", "bars": 20, "repeats": 1, "tempo": 120, "parts": parts[29:]}
     call("sections/add", piece_id=piece, section=section | {"bars": 1, "repeats": 0})
     call("sections/add", piece_id=piece, section=section | {"bars": 79, "repeats": 0})
     for _ in range(98):
@@ -65,6 +65,21 @@ def check_comments(piece, rehearsal):
     comments = call("comments/list", piece_id=piece, rehearsal_id=rehearsal)
     print(f"listed the comments in {time.monotonic() - began:.2f} s")
     assert [len(comment["readers"]) for comment in comments] == [30] * 500
+
+
+def check_ticking_all(piece, rehearsal):
+    """The player holds every part that rests, and only the last that they hold plays."""
+    for seat in call("ensemble/list", piece_id=piece)[1:31]:
+        own = seat["details"] | {"email": "admin@example.com"}
+        call("ensemble/update", piece_id=piece, id=seat["id"], change={"was": seat["details"], "now": own})
+    ids = {"piece_id": piece, "rehearsal_id": rehearsal}
+    seen = {comment["id"]: comment["version"] for comment in call("comments/list", **ids)}
+    assert call("rehearsals/list", piece_id=piece)[0]["to_do"] == 500
+
+    began = time.monotonic()
+    call("ticks/set_all_done", **ids, seen=seen)
+    print(f"ticked them all in {time.monotonic() - began:.2f} s")
+    assert call("rehearsals/list", piece_id=piece)[0]["to_do"] == 0
 
 
 def clock(seconds):
@@ -105,7 +120,7 @@ def check_renumbering(piece, rehearsal):
 def check_winding_piece():
     """Every bar is a section, and goes back to the top. Six takes hear 20,000 of them."""
     piece, parts = largest_ensemble()
-    section = {"name": "A", "bars": 1, "tempo": 240, "parts": parts[:30]}
+    section = {"name": "A", "bars": 1, "tempo": 240, "parts": parts[29:]}
     top = call("sections/add", piece_id=piece, section=section)
     for _ in range(86):
         call("sections/add", piece_id=piece, section=section | {"back_to": top})
@@ -115,6 +130,7 @@ def check_winding_piece():
     takes[5]["stop"] = clock(20000)
     call("rehearsals/retime", **ids, change={"was": call("rehearsals/get", **ids)["timing"], "now": {"takes": takes}})
     check_comments(piece, rehearsal)
+    check_ticking_all(piece, rehearsal)
 
 
 def main():
@@ -128,6 +144,7 @@ def main():
         rehearsal = call("rehearsals/add", piece_id=piece, details={"title": "All day", "date": "2027-03-01"})
         check_takes(piece, rehearsal)
         check_comments(piece, rehearsal)
+        check_ticking_all(piece, rehearsal)
         check_renumbering(piece, rehearsal)
         check_winding_piece()
     finally:
