@@ -71,15 +71,12 @@ pub view Checklist(setting: Setting, head: playhead, comments: List<ShownComment
 // Its box follows the latest call on it that's still being sent, or else what's saved. A later call
 // has a higher number.
 fn is_ticked(comment: ShownComment) -> Bool {
-  single = Server.ticks.set_done.pending.last_where(call => call.args.comment_id == comment.id)
-  all = Server.ticks.set_all_done.pending
-    .last_where(call => call.args.seen.get(comment.id) == comment.version)
-  match (single, all) {
-    (some(tick), some(press)) => tick.number < press.number or tick.args.is_done
-    (some(tick), none) => tick.args.is_done
-    (none, some(_)) => true
-    (none, none) => comment.is_done
-  }
+  press = Server.ticks.set_all_done.pending.last_where(
+    call => call.args.seen.get(comment.id) == comment.version
+  )?.number
+  tick = Server.ticks.set_done.pending.last_where(call => call.args.comment_id == comment.id)
+    else return press is not none or comment.is_done
+  tick.args.is_done or (press is some(number) and number > tick.number)
 }
 
 view ChecklistRow(setting: Setting, head: playhead, comment: ShownComment) {
