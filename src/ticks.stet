@@ -1,7 +1,9 @@
 // Players ticking off their comments.
 import calls
 import server/backend { User }
+import ../share/performance { Performance }
 import ./access
+import ./comments
 import ./rows { Tick, Version }
 import ./state { State }
 
@@ -50,6 +52,37 @@ export mutation set_all_done(
   rehearsal_id: Text,
   seen: Map<Text, Version>,
 ) {
+  spec rehearsal = (old db).rehearsals.row((piece_id, rehearsal_id))
+
+  // It's saved whole or not at all, and just when they've seen all that they have left.
+  claim if fails { identical(db, old db) }
+  claim succeeds
+    == (access.is_allowed(old db, user.id, piece_id, :read)
+      and rehearsal?.music() is some(music)
+      and every id: Text {
+        if (old db).comment(piece_id, rehearsal_id, id)?.version(music) is some(version)
+            and is_to_do(old db, (piece_id, rehearsal_id, id, user.id), music, version) {
+          seen.get(id) == version
+        }
+      })
+
+  // Their list then has nothing to do.
+  claim if succeeds and comments.list(user, db, piece_id, rehearsal_id) returns listed {
+    every comment in listed { comment.is_done or not comment.is_received }
+  }
+
+  // All that it changes is their own ticks in this rehearsal, on comments that they get and saw.
+  claim identical(db, State { ..old db, ticks: db.ticks })
+  claim if succeeds and rehearsal?.music() is some(music) {
+    every key: (Text, Text, Text, Text) {
+      db.ticks.row(key) == (old db).ticks.row(key)
+        or (key == (piece_id, rehearsal_id, key.2, user.id)
+          and seen.get(key.2) is some(version)
+          and is_to_do(old db, key, music, version)
+          and db.ticks.row(key)?.version == version)
+    }
+  }
+
   viewer = access.viewer(db, user, piece_id, :read)
   book = access.notebook(db, viewer, rehearsal_id)
   left = book.comments.filter(
@@ -59,7 +92,30 @@ export mutation set_all_done(
     fail calls.invalid("Your comments have just changed. Read them again before you tick them off.")
   }
 
-  for comment in left {
+  for done, comment in left {
+    invariant identical(db, State { ..old db, ticks: db.ticks })
+    invariant every ticked in left[..done] {
+      db.ticks.row((piece_id, rehearsal_id, ticked.id, user.id))?.version == ticked.version
+    }
+
+    invariant every key: (Text, Text, Text, Text) {
+      db.ticks.row(key) == (old db).ticks.row(key)
+        or any ticked in left[..done] { key == (piece_id, rehearsal_id, ticked.id, user.id) }
+    }
+
     db.ticks.put((piece_id, rehearsal_id, comment.id, user.id), Tick { version: comment.version })
   }
+}
+
+// The player in a tick's key gets its comment, and hasn't ticked this version.
+spec fn is_to_do(
+  db: State,
+  key: (Text, Text, Text, Text),
+  music: Performance,
+  version: Version,
+) -> Bool {
+  db.pieces.row(key.0) is some(piece)
+    and db.comment(key.0, key.1, key.2) is some(saved)
+    and access.is_for(piece, key.3, music, saved.remark)
+    and db.ticks.row(key)?.version != version
 }
