@@ -4,7 +4,7 @@ A rehearsal notebook. Teachers comment in minutes and seconds. It unfolds the re
 
 - **The composer** enters the piece as sections, with a pickup, repeats, first endings and D.C.s, and invites its players and teachers by email address.
 - **A teacher** types comments against a time, a stopwatch or an uploaded recording, and sees who has ticked them off. When the players stop and go back, two buttons mark the takes. If the playing wasn't in tempo, a few landmarks put the comments back on the right bars. On a poor connection they go on typing, and each comment or press waits on their screen until it's saved.
-- **A player** gets a checklist by bar, in the order of the unfolded score, to tick off, listen to or print.
+- **A player** gets a checklist by bar, in the order of the unfolded score, to listen to, print, and tick off one by one or all at once.
 
 To start it, with Node 22.15 or later:
 
@@ -41,8 +41,9 @@ These hold for every input, on calls that return. They take on trust that Stet's
 | A comment reaches the parts that it names or that play in its bars, and no others | share/delivery.stet |
 | A new comment is saved with the words, the times and the names that were given. The list that a player is sent has every saved comment that reaches a part of theirs, once, and no others. The composer and the teachers are sent them all. Each list goes by where a comment's first bar comes in the unfolded score, and then by time. Those with no bar come first if they're before the music, and otherwise last | src/comments.stet, share/delivery.stet |
 | Once the server has saved a comment under the id that its page gave, sending that id again changes nothing. No mutation forgets such an id while its rehearsal lasts | src/comments.stet, src/state.stet |
-| Only one function can look inside a saved comment, and it opens one for just those people. It relies on its caller to pass the comment's own piece and rehearsal, which is proved of the list and of ticking | src/comment_access.stet, src/main.stet |
+| Only one function can look inside a saved comment, and it opens one for just those people. It relies on its caller to pass the comment's own piece and rehearsal, which is proved of the list and of both ways to tick | src/comment_access.stet, src/main.stet |
 | A comment's version stands for its words, times and bars. A player's tick is accepted just when they get the comment and their page sends its present version. It's listed as done just when their own tick is of that version | src/ticks.stet, src/comments.stet |
+| A press of "Tick them all" is accepted just when it's from someone in the piece, and their page sends the present version of every comment that they have left in that rehearsal. It's saved whole or not at all, and their list then has nothing to do. It changes nothing but their own ticks on those comments | src/ticks.stet |
 | Every mutation that changes a comment's words or times gives it a version that it has never had. The version also changes with any of its bars, unless two lists of a passage's turns have the same fingerprint | src/state.stet, src/rows.stet, share/route.stet |
 | No mutation makes or removes someone else's tick, except with its comment | src/state.stet |
 | The composer and the teachers are sent each part that a comment reaches, and whether its present player has ticked this version. A player is sent none of that, and another's tick makes no difference to their comments or to a rehearsal's counts | src/comments.stet, src/privacy.stet |
@@ -72,6 +73,7 @@ A score can be played, a rehearsal's timing fits its score, no row outlives the 
 - That a new rehearsal starts on the pickup, and that its takes and landmarks stay on their music when the mark comes or goes (share/timing.tests, src/pickups.tests).
 - Which time a new comment or a press reads from the stopwatch, the recording or the map (src/comment_times.tests, src/marking_takes.tests), and that the stopwatch keeps its time (src/stopwatch.tests).
 - That the page keeps each entered comment or press, under one id, and shows it until it's saved, and that a press counts meanwhile (src/poor_connection.tests, src/marking_takes.tests).
+- That "Tick them all" sends the list that was on the screen when it asked, shows at once and goes back if it fails, and that the counts on other screens follow (src/ticking_all.tests, src/model.tests).
 - Everything else on the page, including lost replies, stale screens and people acting at once. A recording's playback was only tried by hand, in Chromium.
 - The largest piece and rehearsal, on the built server (test/largest.py).
 
