@@ -56,7 +56,7 @@ Roles belong to a piece, and one person may have several.
 - A take is cut off at its stop, or else when the next begins. A stop after the last bar cuts nothing.
 - "Stop the take" stops the take that has last started by then, and brings a later stop forward. It's refused if that take has already stopped, or has an end.
 - "Start a take" can't be pressed without a bar and pass, which then stay filled in. A double click on either button is one press.
-- Presses wait and are sent as comments are. One that's unsaved counts in that browser until it's refused or discarded, except on the checklist, whose ticks go by what's saved. A stop isn't sent before the press that started its take.
+- Presses of those two buttons wait and are sent as comments are. One that's unsaved counts in that browser until it's refused or discarded, except on the checklist, whose ticks go by what's saved. A stop isn't sent before the press that started its take.
 - A rehearsal needs a score, and may have any date. It has one recording at most.
 - Removing a recording is stopped once if someone else put it there while the screen was open.
 - A stopwatch belongs to one person and one rehearsal, in one browser. While they reload, look elsewhere or are signed out, a running one goes on counting and a paused one keeps its time.
