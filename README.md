@@ -21,42 +21,44 @@ It has two limits that are there to stay.
 ## What's proved
 These hold for every input, on calls that return. They take on trust that Stet's store works as it says, and that sign-in finds the right person and address.
 
+They're about what the server saves and sends, and how bars are worked out and named. What the page hands to that code, and what it then shows, is only tested. A rule that says "no change" or "every change" also covers features that are added later. The rest are about today's.
+
 | Bars and times | Where |
 |-|-|
-| A score unfolds into just the bars that its repeats, first endings and D.C.s call for, in order. Each has its printed number, from 0 if there's a pickup, and its section, its pass is how often it has been heard, and its written times follow from the beats and tempos so far | share/score.stet, share/score_rules.stet |
-| A score is only accepted if any pickup is its first section, and one bar long | share/score.stet |
-| Takes are only accepted if there are 1 to 100, with up to 100 landmarks and 20,000 bars in all, and each is in order with the next. None has both an end and a stop | share/timing.stet, share/performance.stet |
-| Each take has the score's bars, passes and sections from its starting bar, with no gap until it's cut off or the piece ends. Its start, its landmarks and its end are just at their times. A rehearsal's bars come from its own saved score and timing | share/performance.stet, share/performance_rules.stet, src/rows.stet |
-| No take moves another's bars or changes the length of their beats. Nothing of a take is heard after its stop or the next take's start, and only those cut a bar | share/performance_rules.stet |
+| A score unfolds into just the bars that its repeats, first endings and D.C.s call for, in order. Each has the right number, section and pass, and the time that the beats and tempos give it | share/score.stet, share/score_rules.stet |
+| A score is only accepted if any pickup is its first section, and one bar long. That's bar 0 | share/score.stet |
+| A rehearsal's timing is only accepted if it has 1 to 100 takes, in order, with up to 100 landmarks and 20,000 bars in all. No take has both an end and a stop | share/timing.stet, share/performance.stet |
+| A take follows its rehearsal's score from its starting bar, with no gap, until it's cut off or the piece ends. Its start, its landmarks and its end fall at just the times that were given | share/performance.stet, share/performance_rules.stet, src/rows.stet |
+| No take moves another's bars or changes the length of their beats. A take is cut off at its stop or the next take's start, and nothing else cuts a bar | share/performance_rules.stet |
 | In a take with no landmarks and no end, every bar that isn't cut lasts just as long as it does in the score | share/performance_rules.stet |
-| Converting a take, bar and pass to its starting time and back gives the same take, bar and pass, for bar 0 too, however it was retimed. Every bar that's heard has a starting time, and no moment has two bars | share/performance.stet |
-| A stop or a start that the server saves sets the current take's stop, or adds a take, at just its own time, and changes no other timing. Sending its id again changes nothing | share/marks.stet, src/rehearsals.stet |
-| The time that's worked out for a new comment is the tenth before the current take's stop if that has come, and otherwise the clock's | share/marks.stet |
+| Converting a take, bar and pass to its starting time and back gives the same take, bar and pass, whatever the timing. No moment has two bars | share/performance.stet |
+| A saved press of "Stop the take" or "Start a take" does that at just the time that was sent, and changes no other timing. Sending it again changes nothing | share/marks.stet, src/rehearsals.stet |
+| From a stop until the next take, a new comment is given the tenth of a second before that stop. Otherwise it's given the clock's time. This only goes by the takes that its teacher's screen has heard of, so the time can be wrong while another teacher's press is on its way ([REVIEWS.md](REVIEWS.md)) | share/marks.stet |
 | A time of up to 100,000 minutes reads back just as it was written | share/elapsed.stet |
-| The words for a moment give its bar's number, section and beat, and its pass if it has several. A passage is only called a range of bars if it's each of them once, on one pass. Any other is named by both ends. If there are several takes, they give those of its first and last bars | site/src/wording.stet, share/performance.stet |
-| No mutation that edits a piece's score moves a rehearsal's bars. The only new score that a rehearsal can get is its piece's | src/state.stet |
+| A moment is named by its bar, section and beat, and its pass if the bar has several. A passage is only named as a range, such as "Bars 3–4", if it's each of those once, on one pass. Any other is named by both ends. Takes are named if there are several | site/src/wording.stet, share/performance.stet |
+| No change to a piece's score moves a past rehearsal's bars. A rehearsal's score can only be replaced by its piece's current one | src/state.stet |
 
 | Comments and ticks | Where |
 |-|-|
 | A comment reaches the parts that it names or that play in its bars, and no others | share/delivery.stet |
-| A new comment is saved with the words, the times and the names that were given. The list that a player is sent has every saved comment that reaches a part of theirs, once, and no others. The composer and the teachers are sent them all. Each list goes by where a comment's first bar comes in the unfolded score, and then by time. Those with no bar come first if they're before the music, and otherwise last | src/comments.stet, share/delivery.stet |
-| Once the server has saved a comment under the id that its page gave, sending that id again changes nothing. No mutation forgets such an id while its rehearsal lasts | src/comments.stet, src/state.stet |
-| Only one function can look inside a saved comment, and it opens one for just those people. It relies on its caller to pass the comment's own piece and rehearsal, which is proved of the list and of both ways to tick | src/comment_access.stet, src/main.stet |
-| A comment's version stands for its words, times and bars. A player's tick is accepted just when they get the comment and their page sends its present version. It's listed as done just when their own tick is of that version | src/ticks.stet, src/comments.stet |
-| A press of "Tick them all" is accepted just when it's from someone in the piece, and their page sends the present version of every comment that they have left in that rehearsal. It's saved whole or not at all, and their list then has nothing to do. It changes nothing but their own ticks on those comments | src/ticks.stet |
-| Every mutation that changes a comment's words or times gives it a version that it has never had. The version also changes with any of its bars, unless two lists of a passage's turns have the same fingerprint | src/state.stet, src/rows.stet, share/route.stet |
-| No mutation makes or removes someone else's tick, except with its comment | src/state.stet |
-| The composer and the teachers are sent each part that a comment reaches, and whether its present player has ticked this version. A player is sent none of that, and another's tick makes no difference to their comments or to a rehearsal's counts | src/comments.stet, src/privacy.stet |
+| A new comment is saved with the words, the times and the named parts that were sent. Sending it again changes nothing, for as long as its rehearsal lasts | src/comments.stet, src/state.stet |
+| A player's list has every comment that reaches a part of theirs, once, and no others. The composer's and the teachers' lists have them all | src/comments.stet |
+| Each list is in the order of the unfolded score, by a comment's first bar and then by its time. Those with no bar come first if they're before the music, and otherwise last | src/comments.stet, share/delivery.stet |
+| The server can only read a saved comment through one check of who may see it. That the check is given the right piece and rehearsal is proved for the list and for ticking, and only tested for editing and deleting | src/comment_access.stet, src/main.stet |
+| A player can tick a comment just when they get it, and their page has it as it is now. It's done for them just when they themselves have ticked it as it is now | src/ticks.stet, src/comments.stet |
+| Every change to a comment's words or times makes it to do again, and so does moving it off the bars and passes that were ticked. For the middle of a passage that jumps, as at a repeat, that relies on a hash, which is only tested | src/state.stet, src/rows.stet, share/route.stet |
+| "Tick them all" is accepted from someone in the piece just when their page has every comment that they have left, as it is now. It's saved whole or not at all, and their list then has nothing to do. It changes nothing but their own ticks on those comments | src/ticks.stet |
+| No change makes or removes someone else's tick, except by deleting its comment | src/state.stet |
+| The composer and the teachers are told each part that a comment reaches, and whether its present player has done it. Other players aren't, and someone else's tick makes no difference to their list or to a rehearsal's counts | src/comments.stet, src/privacy.stet |
 
 | Who may do what | Where |
 |-|-|
-| Someone is let at a piece just when their role allows what's asked: to read, to compose, to lead rehearsals or to comment | src/access.stet |
+| The check of someone's role lets anyone in a piece read it, its composer change it, the composer and the teachers run rehearsals, and the teachers comment. It lets nobody else | src/access.stet |
 | A stranger who asks for a piece, its ensemble, its rehearsals or its comments gets the same refusal as if it didn't exist, and it isn't among their pieces. The ensemble's list has addresses only for the composer | src/privacy.stet, src/pieces.stet, src/ensemble.stet |
-| An invitation can be answered by the account with its address, and by no other | src/invitations.stet |
-| No mutation lets anyone but the composer change a piece, apart from taking or declining an offered place or leaving their own. None puts someone else in a place. That the place was offered to them is only proved of today's way to answer | src/state.stet |
-| No mutation lets anyone but the composer or a teacher change a rehearsal or its takes, or anyone but its teacher write, change or delete a comment, unless the composer deletes its rehearsal | src/state.stet |
-
-A rule that says "no mutation" or "every mutation" also covers those that are added later. The rest are about the functions and exports that are there now.
+| An invitation can be answered by the account with its address, and by no other. Who can see it is only tested | src/invitations.stet |
+| No change to a piece is made by anyone but its composer, apart from accepting or declining an offered place, or leaving one's own. No change puts someone else in a place. That a place only goes to whoever was invited is proved just of today's way to answer | src/state.stet |
+| No change to a rehearsal or its takes is made by anyone but the composer or a teacher | src/state.stet |
+| No change to a comment is made by anyone but its own teacher, unless the composer deletes its rehearsal | src/state.stet |
 
 ## What's checked at every save
 A score can be played, a rehearsal's timing fits its score, no row outlives the one that it belongs to, and only staff set someone else's name. A change that would break one of these is refused.
@@ -66,10 +68,10 @@ A score can be played, a rehearsal's timing fits its score, no row outlives the 
 - How the bars between a take's start, landmarks and end are spaced, and that they keep to the written tempos after its last landmark (share/timing.tests).
 - The ten hours, the words of each refusal, and that a tick outlasts its take's number (share/performance.tests, src/takes.tests).
 - That an older rehearsal opens as one take, with its ticks (src/rows.tests). Starting on the last release's own data was only tried by hand.
-- That different turns have different fingerprints, which are SHA-256 hashes (src/rows.tests).
-- That the other mutations work for those who may use them, and save what was asked. Each kind of person tries the calls on a piece in src/outsiders.tests, and src/model.tests compares generated rehearsals, and their counts, with a plain model.
-- That a refused mutation, a recording or a count gives nothing else away to a stranger, a resting player or another player (src/access.tests). Nothing checks how long a reply takes. An id shows when its row was made.
-- Ordinals such as "2nd", the sections named for a passage, and that the page hands the proved wording the right music and times and draws its answer.
+- That two passages which jump differently get different SHA-256 hashes (src/rows.tests).
+- That the other changes work for those who may make them, and save what was asked, as when a new rehearsal copies its piece's score. Each kind of person tries the calls on a piece in src/outsiders.tests, and src/model.tests compares generated rehearsals, and their counts, with a plain model.
+- That a refused change, an invitation, a recording or a count gives nothing else away to a stranger, a resting player or another player (src/access.tests, src/ensemble.tests, src/recordings.tests). Nothing checks how long a reply takes. An id shows when its row was made.
+- Ordinals such as "2nd", the sections named for a passage, and the times that the Score screen and the map give for a bar.
 - That a new rehearsal starts on the pickup, and that its takes and landmarks stay on their music when the mark comes or goes (share/timing.tests, src/pickups.tests).
 - Which time a new comment or a press reads from the stopwatch, the recording or the map (src/comment_times.tests, src/marking_takes.tests), and that the stopwatch keeps its time (src/stopwatch.tests).
 - That the page keeps each entered comment or press, under one id, and shows it until it's saved, and that a press counts meanwhile (src/poor_connection.tests, src/marking_takes.tests).
