@@ -57,7 +57,7 @@ test "presses that arrive together are all kept" {
 
 // Waits for the middle of that tenth on a stopwatch, which goes on while a step waits for the
 // server.
-fn wait_until(began: Moment, time: Str) {
+pub fn wait_until(began: Moment, time: Str) {
   wait(began + Duration.from_ms(at(time).tenths * 100) - Clock.now())
 }
 
