@@ -32,6 +32,7 @@ Roles belong to a piece, and one person may have several.
 
 ### Comments and ticks
 - A comment that a teacher has entered is saved once, at the time when they began it, or else they can see that it isn't saved. The one exception is that from a stop until the next take, it takes the tenth of a second before that stop.
+- Unless its teacher types its time or end, a new comment is never left in a take before the one that it was begun in.
 - Everyone who plays in a comment's bars gets it. Naming only adds players.
 - Players who rest through a passage don't get its comments unless the teacher names them.
 - Comments come in the order of the unfolded score, by the first bar that's heard in each, and then by time. So the first time through bar 8 comes before the second time through bar 1, whatever their takes. Those with no bar come first if they're before the first take, and otherwise last.
@@ -52,6 +53,8 @@ Roles belong to a piece, and one person may have several.
 - A comment with an end is about every bar that's heard until just before that, in any take, and reaches whoever plays in any of them. A bar that's heard twice in it counts twice, for its name and for its ticks.
 - A comment that's outside the music is kept and flagged, and reaches only the players it names. A passage that's only partly outside is shown with the bars that it has, and isn't flagged.
 - A comment that's begun after a stop which came after the last bar stays outside the music, until the timing is corrected.
+- A comment that's given a stop's time also keeps the moment when it was begun. While a take starts after that first time, and at or before that moment, it has the time that the takes would now give it. Otherwise it has its first time. It moves in an open form too, and its ticks go by its bars.
+- Typing a time or an end for such a comment fixes it at the times that the form shows, even if the time is the same or the end is then erased. Editing its words or names doesn't.
 - Takes are numbered in order of time, and each may start at any bar and pass. Passes are the score's. A take is only named, even in a refusal, if there are several.
 - A take is cut off at its stop, or else when the next begins. A stop after the last bar cuts nothing.
 - "Stop the take" stops the take that has last started by then, and brings a later stop forward. It's refused if that take has already stopped, or has an end.

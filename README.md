@@ -14,7 +14,8 @@ To start it, with Node 22.15 or later:
 
 Create an account with the code that it prints in place of a mail, and press "Try an example". [NOTES.md](NOTES.md) has the rules.
 
-It has two limits that are there to stay.
+It has three limits that are there to stay.
+- **Only a comment that was given a stop's time follows the takes.** Any other keeps its time when they change. That includes one that was saved before comments kept their moment, and one that was begun before its screen heard of a stop, which may then be between takes. Its teacher can edit its time.
 - **Repeats, first endings and D.C.s are the only kinds of repeat.** A first ending that's entered as a section of its own is played again at a later D.C. A part plays in a section on every pass or on none, so someone who rests the first time still gets that pass's comments.
 - **Accounts have no quotas,** apart from recordings and the counts in NOTES.md. Each rehearsal copies its score, so the largest piece's 200 take 80 MB of memory, and one account may have 200 such pieces. One account can also put 12,000 invitations on someone's first screen.
 
@@ -33,7 +34,8 @@ They're about what the server saves and sends, and how bars are worked out and n
 | In a take with no landmarks and no end, every bar that isn't cut lasts just as long as it does in the score | share/performance_rules.stet |
 | Converting a take, bar and pass to its starting time and back gives the same take, bar and pass, whatever the timing. No moment has two bars | share/performance.stet |
 | A saved press of "Stop the take" or "Start a take" does that at just the time that was sent, and changes no other timing. Sending it again changes nothing | share/marks.stet, src/rehearsals.stet |
-| From a stop until the next take, a new comment is given the tenth of a second before that stop. Otherwise it's given the clock's time. This only goes by the takes that its teacher's screen has heard of, so the time can be wrong while another teacher's press is on its way ([REVIEWS.md](REVIEWS.md)) | share/marks.stet |
+| From a stop until the next take, a new comment is given the tenth of a second before that stop. Otherwise it's given the clock's time. This goes by the takes that its teacher's screen has heard of | share/marks.stet |
+| A comment that has kept its moment has the time that the takes now give it, if a later take had started by then, and otherwise its first time. So it's never in a take before the one that it was begun in. The lists, the players that it reaches and its ticks all go by that time. Any other comment keeps its time | share/marks.stet, share/delivery.stet, src/comments.stet |
 | A time of up to 100,000 minutes reads back just as it was written | share/elapsed.stet |
 | A moment is named by its bar, section and beat, and its pass if the bar has several. A passage is only named as a range, such as "Bars 3–4", if it's each of those once, on one pass. Any other is named by both ends. Takes are named if there are several | site/src/wording.stet, share/performance.stet |
 | No change to a piece's score moves a past rehearsal's bars. A rehearsal's score can only be replaced by its piece's current one | src/state.stet |
@@ -41,12 +43,12 @@ They're about what the server saves and sends, and how bars are worked out and n
 | Comments and ticks | Where |
 |-|-|
 | A comment reaches the parts that it names or that play in its bars, and no others | share/delivery.stet |
-| A new comment is saved with the words, the times and the named parts that were sent. Sending it again changes nothing, for as long as its rehearsal lasts | src/comments.stet, src/state.stet |
+| A new comment is saved with the words, the times and the named parts that were sent, and with its moment unless it has an end. Sending it again changes nothing, for as long as its rehearsal lasts | src/comments.stet, src/state.stet |
 | A player's list has every comment that reaches a part of theirs, once, and no others. The composer's and the teachers' lists have them all | src/comments.stet |
 | Each list is in the order of the unfolded score, by a comment's first bar and then by its time. Those with no bar come first if they're before the music, and otherwise last | src/comments.stet, share/delivery.stet |
 | The server can only read a saved comment through one check of who may see it. That the check is given the right piece and rehearsal is proved for the list and for ticking, and only tested for editing and deleting | src/comment_access.stet, src/main.stet |
 | A player can tick a comment just when they get it, and their page has it as it is now. It's done for them just when they themselves have ticked it as it is now | src/ticks.stet, src/comments.stet |
-| Every change to a comment's words or times makes it to do again, and so does moving it off the bars and passes that were ticked. For the middle of a passage that jumps, as at a repeat, that relies on a hash, which is only tested | src/state.stet, src/rows.stet, share/route.stet |
+| Every edit of a comment's words or times makes it to do again, and so does moving it off the bars and passes that were ticked. For the middle of a passage that jumps, as at a repeat, that relies on a hash, which is only tested | src/state.stet, src/rows.stet, share/route.stet |
 | "Tick them all" is accepted from someone in the piece just when their page has every comment that they have left, as it is now. It's saved whole or not at all, and their list then has nothing to do. It changes nothing but their own ticks on those comments | src/ticks.stet |
 | No change makes or removes someone else's tick, except by deleting its comment | src/state.stet |
 | The composer and the teachers are told each part that a comment reaches, and whether its present player has done it. Other players aren't, and someone else's tick makes no difference to their list or to a rehearsal's counts | src/comments.stet, src/privacy.stet |
@@ -74,6 +76,7 @@ A score can be played, a rehearsal's timing fits its score, no row outlives the 
 - Ordinals such as "2nd", the sections named for a passage, and the times that the Score screen and the map give for a bar.
 - That a new rehearsal starts on the pickup, and that its takes and landmarks stay on their music when the mark comes or goes (share/timing.tests, src/pickups.tests).
 - Which time a new comment or a press reads from the stopwatch, the recording or the map (src/comment_times.tests, src/marking_takes.tests), and that the stopwatch keeps its time (src/stopwatch.tests).
+- That a comment which is given a stop's time is sent with its moment, and that typing a time or an end drops that and other edits don't (src/late_takes.tests).
 - That the page keeps each entered comment or press, under one id, and shows it until it's saved, and that a press counts meanwhile (src/poor_connection.tests, src/marking_takes.tests).
 - That "Tick them all" sends the list that was on the screen when it asked, shows at once and goes back if it fails, and that the counts on other screens follow (src/ticking_all.tests, src/model.tests).
 - Everything else on the page, including lost replies, stale screens and people acting at once. A recording's playback was only tried by hand, in Chromium.

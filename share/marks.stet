@@ -96,3 +96,19 @@ pub fn comment_time(times: Timing, now: Elapsed) -> Elapsed {
   index = current(times, now) else return now
   if times.takes[index].stop is some(stop) and stop <= now { Elapsed(stop.tenths - 1) } else { now }
 }
+
+// A comment that was given a stop's time, `first`, keeps the moment when it was begun. By then the
+// next take may have started, though its teacher's screen didn't have that yet.
+pub data AfterStop { first: Elapsed, begun: Elapsed }
+
+pub fn AfterStop.time(self, times: Timing) -> Elapsed {
+  claim result
+    == if any attempt in times.takes { @first.tenths < attempt.start.at.tenths <= @begun.tenths } {
+      comment_time(times, @begun)
+    } else {
+      @first
+    }
+
+  has_later_take = times.takes.any(attempt => @first < attempt.start.at <= @begun)
+  if has_later_take { comment_time(times, @begun) } else { @first }
+}

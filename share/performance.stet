@@ -22,6 +22,7 @@ pub data HeardBar {
 
 pub type Performance {
   pub readonly sections: List<Section>,
+  pub readonly timing: Timing,
   pub readonly written: Timeline,
   pub readonly bars: List<HeardBar>,
 }
@@ -29,6 +30,7 @@ pub type Performance {
   claim every bar in @written.bars { score.is_in_its_section(@sections, bar) }
   claim every bar in @bars { is_of_the_score(bar, @written) }
   claim are_in_order(@bars)
+  claim @timing.goes_forward()
 
 pub fn as_written(sections: [Section]) -> Performance {
   claim result.sections == sections and result.written == score.unfold(sections)
@@ -44,12 +46,13 @@ pub fn as_written(sections: [Section]) -> Performance {
     HeardBar { take_number: 1, position, place, section, start, end, length: end - start }
   })
 
-  Performance { sections, written, bars }
+  Performance { sections, timing: timing.from_the_top(sections), written, bars }
 }
 
 pub fn as_played(sections: [Section], times: Timing) -> Performance {
   claim if succeeds {
     result.sections == sections
+      and result.timing == times
       and identical(result.written, score.unfold(sections))
       and times.fits_together()
   }
@@ -79,7 +82,7 @@ pub fn as_played(sections: [Section], times: Timing) -> Performance {
     }
   }
 
-  Performance { sections, written, bars }
+  Performance { sections, timing: times, written, bars }
 }
 
 fn heard_in(take_number: Int, written: Timeline, course: Course, cutoff: Size?) -> List<HeardBar> {

@@ -102,6 +102,14 @@ pub spec fn Timing.fits_together(self) -> Bool {
     and every i in 1..@takes.size { makes_way(@takes[i - 1], @takes[i].start.at.tenths) }
 }
 
+// Each take starts after those before it, and before its own stop.
+pub spec fn Timing.goes_forward(self) -> Bool {
+  every later, attempt in @takes {
+    (if attempt.stop is some(stop) { attempt.start.at.tenths < stop.tenths })
+      and every earlier in 0..later { @takes[earlier].start.at.tenths < attempt.start.at.tenths }
+  }
+}
+
 spec fn makes_way(attempt: Take, next: Int) -> Bool {
   attempt.start.at.tenths < next
     and (every landmark in attempt.landmarks { landmark.at.tenths < next })

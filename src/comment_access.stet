@@ -3,7 +3,7 @@ part of access
 
 // ## Comments
 
-// `is_received` says that it reaches a part that the viewer plays.
+// `remark` has been placed. `is_received` says that it reaches a part that the viewer plays.
 pub data OpenComment {
   id: Text,
   author_id: Text,
@@ -26,7 +26,7 @@ pub fn notebook(db: State, viewer: Viewer, rehearsal_id: Str) -> Notebook {
   claim if succeeds {
     every id: Text {
       if db.comment(viewer.piece_id, rehearsal_id, id) is some(inside)
-          and may_read(viewer.piece, viewer.id, result.music, inside.remark) {
+          and may_read(viewer.piece, viewer.id, result.music, inside.remark.placed(result.music)) {
         any comment in result.comments { comment.id == id }
       }
     }
@@ -105,6 +105,14 @@ fn readable_comment(db: State, viewer: Viewer, rehearsal_id: Str, id: Str) -> Op
 }
 
 pub fn own_comment(db: State, viewer: Viewer, rehearsal_id: Str, id: Str) -> OpenComment {
+  claim if succeeds {
+    db.rehearsals.row((viewer.piece_id, rehearsal_id)) is some(saved)
+      and db.comment(viewer.piece_id, rehearsal_id, id) is some(inside)
+      and result.remark == inside.remark.placed(saved.music())
+      and result.version.revision == inside.revision
+      and saved.music().timing == saved.timing
+  }
+
   found = readable_comment(db, viewer, rehearsal_id, id)
   if not viewer.may_edit(found) { fail calls.forbidden("That's another teacher's comment.") }
   found
@@ -136,19 +144,14 @@ pub fn open(viewer: Viewer, music: Performance, id: Str, stored: Private<Comment
   claim match result {
     some(comment) => comment.id == id and is_opened_from(comment, stored, viewer, music)
     none => state.contents(stored) is some(inside)
-      and not may_read(viewer.piece, viewer.id, music, inside.remark)
+      and not may_read(viewer.piece, viewer.id, music, inside.remark.placed(music))
   }
 
   saved = try stored.read(private_rows.read_as(stored.owner))
-  is_received = viewer.gets(music, saved.remark)
+  remark = saved.remark.placed(music)
+  is_received = viewer.gets(music, remark)
   if not is_received and not viewer.may(:lead) { return none }
-  OpenComment {
-    id,
-    author_id: stored.owner,
-    remark: saved.remark,
-    version: saved.version(music),
-    is_received,
-  }
+  OpenComment { id, author_id: stored.owner, remark, version: saved.version(music), is_received }
 }
 
 // ## Ticks

@@ -20,10 +20,10 @@ spec fn is_opened_from(
   music: Performance,
 ) -> Bool {
   state.contents(stored) is some(inside)
-    and may_read(viewer.piece, viewer.id, music, inside.remark)
-    and comment.is_received == is_for(viewer.piece, viewer.id, music, inside.remark)
+    and may_read(viewer.piece, viewer.id, music, inside.remark.placed(music))
+    and comment.is_received == is_for(viewer.piece, viewer.id, music, inside.remark.placed(music))
     and comment.author_id == stored.owner
-    and comment.remark == inside.remark
+    and comment.remark == inside.remark.placed(music)
     and comment.version == inside.version(music)
 }
 
@@ -41,7 +41,7 @@ spec fn are_opened_from(
   })
     and every row in found {
       if state.contents(row.stored) is some(inside)
-          and may_read(viewer.piece, viewer.id, music, inside.remark) {
+          and may_read(viewer.piece, viewer.id, music, inside.remark.placed(music)) {
         any comment in comments { comment.id == row.id }
       }
     }

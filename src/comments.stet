@@ -3,6 +3,7 @@ import calls { Edit, Seen }
 import server/backend { Tx, User }
 import server/private_rows { Private }
 import ../share/delivery { Remark }
+import ../share/elapsed { Elapsed }
 import ./access { Notebook, OpenComment, Reader, Viewer }
 import ./account
 import ./rows { Comment, Piece, Receipt, Version }
@@ -35,7 +36,7 @@ export query list(user: User, db: State, piece_id: Text, rehearsal_id: Text) -> 
     every id: Text {
       result.any(comment => comment.id == id)
         == (db.comment(piece_id, rehearsal_id, id) is some(saved)
-          and access.may_read(piece, user.id, music, saved.remark))
+          and access.may_read(piece, user.id, music, saved.remark.placed(music)))
     }
   }
 
@@ -44,9 +45,9 @@ export query list(user: User, db: State, piece_id: Text, rehearsal_id: Text) -> 
       and rehearsal?.music() is some(music) {
     every comment in result {
       db.comment(piece_id, rehearsal_id, comment.id) is some(saved)
-        and says_the_same(comment.remark, saved.remark)
+        and says_the_same(comment.remark, saved.remark.placed(music))
         and comment.version == saved.version(music)
-        and comment.is_received == access.is_for(piece, user.id, music, saved.remark)
+        and comment.is_received == access.is_for(piece, user.id, music, saved.remark.placed(music))
         and comment.is_done
           == (comment.is_received
             and db.ticks.row((piece_id, rehearsal_id, comment.id, user.id))?.version
@@ -69,7 +70,7 @@ export query list(user: User, db: State, piece_id: Text, rehearsal_id: Text) -> 
             piece,
             music,
             (piece_id, rehearsal_id, comment.id),
-            saved.remark,
+            saved.remark.placed(music),
             comment.version,
           )
       }
@@ -166,6 +167,7 @@ spec fn receipt_for(
   db.receipts.row((piece_id, rehearsal_id, teacher_id, try entry_id))
 }
 
+// `shown_at` is the time that the teacher's screen had for it, if that may not be the server's.
 export mutation update(
   user: User,
   edit db: State,
@@ -173,15 +175,22 @@ export mutation update(
   rehearsal_id: Text,
   id: Text,
   change: Edit<Remark>,
+  shown_at: Elapsed? = none,
 ) -> Remark {
   claim if succeeds { is_saved_as(db.comment(piece_id, rehearsal_id, id), result) }
 
   viewer = access.viewer(db, user, piece_id, :comment)
   saved = access.own_comment(db, viewer, rehearsal_id, id)
-  remark = checked(viewer.piece, change.over(with_current_parts(viewer.piece, saved.remark)))
+  was = as_seen(viewer.piece, saved.remark, shown_at)
+  var remark = checked(viewer.piece, change.over(was))
+
+  // No edit sets a comment following the takes, and a new time stops it.
+  if remark.after_stop != was.after_stop or remark.at != was.at { remark.after_stop = none }
 
   // Naming another player gives those who have ticked it nothing new to read.
-  is_news = Remark { ..remark, named: saved.remark.named } != saved.remark
+  is_news = remark.words != saved.remark.words
+    or remark.until != saved.remark.until
+    or (remark.after_stop is none and remark.at != saved.remark.at)
   revision = saved.version.revision + if is_news { 1 } else { 0 }
   db.comments.put((piece_id, rehearsal_id, id), Private(user.id, Comment { remark, revision }))
   remark
@@ -197,19 +206,26 @@ export mutation delete(
 ) {
   viewer = access.viewer(db, user, piece_id, :comment)
   saved = access.own_comment(db, viewer, rehearsal_id, id)
-  seen.check_unchanged(with_current_parts(viewer.piece, saved.remark))
+  seen.check_unchanged(as_seen(viewer.piece, saved.remark, seen.value.at))
   db.remove_comment(piece_id, rehearsal_id, id)
+}
+
+// A screen may have other takes than the server has, but a move by those isn't someone else's edit.
+fn as_seen(piece: Piece, remark: Remark, shown_at: Elapsed?) -> Remark {
+  at = if remark.after_stop is not none and shown_at is some(time) { time } else { remark.at }
+  Remark { ..with_current_parts(piece, remark), at }
 }
 
 spec fn is_saved_as(saved: Comment?, remark: Remark) -> Bool {
   saved is some(comment)
     and says_the_same(comment.remark, remark)
+    and comment.remark.after_stop == (if remark.until is none { remark.after_stop } else { none })
     and every part: Text { comment.remark.named.has(part) == remark.named.has(part) }
 }
 
 // Names each part once, in the ensemble's order, and leaves out any that has been removed.
 fn with_current_parts(piece: Piece, remark: Remark) -> Remark {
-  claim says_the_same(result, remark)
+  claim says_the_same(result, remark) and result.after_stop == remark.after_stop
   claim every part: Text {
     result.named.has(part) == (remark.named.has(part) and piece.part_ids().has(part))
   }
@@ -223,5 +239,7 @@ fn checked(piece: Piece, remark: Remark) -> Remark {
     fail calls.invalid("One of those parts has been removed from the ensemble.")
   }
 
-  with_current_parts(piece, remark)
+  // A passage stays where it is, or its start could pass its end.
+  after_stop = if remark.until is none { remark.after_stop } else { none }
+  Remark { ..with_current_parts(piece, remark), after_stop }
 }

@@ -1,8 +1,9 @@
 // A comment that's begun after a stop, when the next take had started but wasn't known yet.
-import test_tabs { BrowserTab, css }
-import server/scenarios { wait }
+import test_tabs { BrowserTab, css, in_row }
+import server/scenarios { becomes_true, wait }
+import ../share/delivery { Remark }
 import ../share/elapsed { Elapsed }
-import ../share/marks { Mark }
+import ../share/marks { AfterStop, Mark }
 import ../share/timing { Landmark, Take }
 import ./comments { EntryId }
 import ./ensemble { offer_to }
@@ -10,7 +11,7 @@ import ./main { play }
 import ./marking_takes { wait_until }
 import ./poor_connection { enter, saved }
 import ./rehearsals
-import ./trio { Run, at, let_in }
+import ./trio { Run, at, let_in, remark_at, take_from }
 
 with scenarios, test_tabs
 
@@ -46,6 +47,173 @@ test "a comment moves to the take that another teacher had started" {
       == ["0:02.9 · Take 1 · Opening, beat 2 · tess", "0:10 · Take 2 · Lament, beat 4 · tess"]
     expect run.words_for(run.trio.flo) == ["Breathe"]
     expect run.words_for(run.trio.cy) == ["Warmer"] and run.words_for(run.trio.pia) == ["Warmer"]
+  })
+}
+
+// Tess has stopped the take at 0:03. Also returns when her stopwatch began.
+fn stopped(run: Run) -> (BrowserTab, Moment) {
+  (tab, began) = (poor_connection.timing(run), Clock.now())
+  wait_until(began, "0:03")
+  tab.click("Stop the take")
+  (tab, began)
+}
+
+// She has then begun "Warmer" at 0:10, and paused.
+fn half_written(run: Run) -> BrowserTab {
+  (tab, began) = stopped(run)
+  wait_until(began, "0:10")
+  tab.type("Comment", "Warmer")
+  tab.click("Pause")
+  tab
+}
+
+fn add_the_lament(run: Run) { run.change_takes(takes => takes.push(take_from(9, "0:07"))) }
+
+// The flute's, the cello's and the piano's lists.
+fn lists(run: Run) -> Text {
+  [run.trio.flo, run.trio.cy, run.trio.pia]
+    .map(player => {
+      run.comments_for(player)
+        .map(it => "{it.remark.at}{if it.is_done { " ticked" } else { "" }}")
+        .join(", ")
+    })
+    .join(" | ")
+}
+
+test "a comment and its ticks follow a take that's added after its start was refused" {
+  set_time_limit(120s)
+  play(() => {
+    run = Run()
+    (tab, began) = stopped(run)
+    tab.type("From bar", "9")
+    tab.type("Time through", "2")
+    wait_until(began, "0:07")
+    tab.click("Start a take")
+    tab.type("Name players, even if they rest", "flu")
+    tab.click("Flute (flo)")
+    wait_until(began, "0:10")
+    enter(tab, "Warmer")
+    run.trio.flo.send(run.ticking(run.trio.flo, 0))
+    expect lists(run) == "0:02.9 ticked |  | "
+    add_the_lament(run)
+    expect lists(run) == "0:10 | 0:10 | 0:10"
+    expect run.trio.pia.send(Server.rehearsals.list(run.trio.piece))[0].to_do == 1
+    expect becomes_true(5s, () => tab.texts(css(".place")) == ["Bar 9"])
+    run.change_takes(takes => takes[1].stop = at("0:09"))
+    expect lists(run) == "0:08.9 | 0:08.9 | 0:08.9"
+    run.trio.pia.send(run.ticking(run.trio.pia, 0))
+    expect lists(run) == "0:08.9 | 0:08.9 | 0:08.9 ticked"
+    run.change_takes(takes => takes.truncate(1))
+    expect lists(run) == "0:02.9 ticked |  | "
+    run.change_takes(takes => takes.push(take_from(9, "0:11")))
+    expect lists(run) == "0:02.9 ticked |  | "
+  })
+}
+
+test "a typed time or end fixes a comment, and new words don't" {
+  set_time_limit(120s)
+  play(() => {
+    run = Run()
+    (tab, began) = stopped(run)
+    wait_until(began, "0:08")
+    tab.type("At", "0:02.9")
+    enter(tab, "A")
+    wait_until(began, "0:10")
+    tab.type("Comment", "B")
+    tab.type("Until", "0:05")
+    tab.press_in("Comment", "enter")
+    wait_until(began, "0:11")
+    enter(tab, "C")
+    wait_until(began, "0:12")
+    enter(tab, "D")
+    tab.click("Pause")
+    for (words, field, typed) in [("C", "textarea", "C!"), ("D", "input[required]", "0:01")] {
+      tab.click(in_row(words, "Edit the comment at 0:02.9"))
+      tab.type(css("dialog {field}"), typed)
+      tab.click("Save")
+    }
+
+    stopped_timing = run.timing()
+    run.change_takes(takes => takes[0] = Take { end: at("0:26.5") })
+    expect saved(run) == ["0:01 D", "0:02.9 A", "0:02.9 B", "0:02.9 C!"]
+    run.trio.retime(run.id, stopped_timing)
+    add_the_lament(run)
+    expect saved(run) == ["0:01 D", "0:02.9 A", "0:02.9 B", "0:11 C!"]
+    expect becomes_true(5s, () => tab.texts(css(".place")).last() == "Bar 10")
+  })
+}
+
+type Typing = nothing_else | same_time | an_end
+
+test "an open form follows a take that comes, until its time or end is typed" {
+  set_time_limit(5m)
+  (form, typing) = (each("aside", "dialog"), each(Typing.all))
+  play(() => {
+    run = Run()
+    tab = half_written(run)
+    if form == "dialog" {
+      tab.press_in("Comment", "enter")
+      tab.click("Edit the comment at 0:02.9")
+    }
+
+    time = css("{form} .times > :first-child input")
+    if typing is :same_time { tab.type(time, "0:02.9") }
+    if typing is :an_end { tab.type(css("{form} .times > :last-child input"), "0:05") }
+    add_the_lament(run)
+    wait(2s)
+    expected = if typing is :nothing_else { "0:10" } else { "0:02.9" }
+    expect tab.value(time) == expected
+    tab.click(if form == "dialog" { "Save" } else { "Add comment" })
+    expect saved(run) == ["{expected} Warmer"] and tab.count(css("dialog")) == 0
+    run.change_takes(takes => takes.truncate(1))
+    expect saved(run) == ["0:02.9 Warmer"]
+  })
+}
+
+test "a comment that's fixed after it has moved stays there, and keeps its ticks" {
+  set_time_limit(120s)
+  play(() => {
+    run = Run()
+    tab = half_written(run)
+    tab.press_in("Comment", "enter")
+    add_the_lament(run)
+    run.trio.pia.send(run.ticking(run.trio.pia, 0))
+    wait(2s)
+    tab.click("Edit the comment at 0:10")
+    tab.type(css("dialog input[required]"), "0:10")
+    tab.click("Save")
+    expect lists(run) == " | 0:10 | 0:10 ticked"
+    run.change_takes(takes => takes.truncate(1))
+    expect saved(run) == ["0:10 Warmer"]
+  })
+}
+
+test "an unsaved start moves a comment on its own screen, where it can still be edited or deleted" {
+  set_time_limit(5m)
+  play(() => {
+    run = Run()
+    tab = run.trio.tess.open_tab(run.address())
+    run.change_takes(takes => takes[0].stop = at("0:03"))
+    after_stop = AfterStop { first: at("0:02.9"), begun: at("0:20") }
+    _ = run.add(Remark { ..remark_at("0:02.9", "Warmer"), after_stop })
+    wait(2s)
+    tab.click("Start the stopwatch")
+    tab.type("From bar", "9")
+    wait(4s)
+    tab.click("Pause")
+    tab.set_network(:offline)
+    tab.click("Start a take")
+    wait(45s)
+    tab.set_network(:ok)
+    wait(15s)
+    expect saved(run) == ["0:02.9 Warmer"]
+    tab.click("Edit the comment at 0:20")
+    tab.type(css("dialog textarea"), "Much warmer")
+    tab.click("Save")
+    expect saved(run) == ["0:02.9 Much warmer"]
+    tab.click("Delete the comment at 0:20")
+    tab.click("Delete")
+    expect saved(run).is_empty()
   })
 }
 

@@ -111,7 +111,7 @@ export mutation update(
   details
 }
 
-// Comments keep their times, so this can move them to other bars and players.
+// This can move comments to other bars and players.
 export mutation retime(
   user: User,
   edit db: State,

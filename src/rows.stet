@@ -116,7 +116,7 @@ pub fn Rehearsal.problem(self) -> Text? {
 }
 
 // Its bars and its players aren't saved, since they follow from the rehearsal's score and timing.
-// `revision` goes up whenever its words or its times change.
+// `revision` goes up whenever its words or its times are edited.
 pub data Comment { remark: Remark, revision: Int = 1 }
 
 // The comment that an entry was saved as, or none if it marked a take. It outlasts that comment or
@@ -128,7 +128,7 @@ pub data Receipt { comment_id: Text? }
 pub data Version { revision: Int, first: Place?, last: Place?, turns: Text? = none }
 
 pub fn Comment.version(self, music: Performance) -> Version {
-  bars = delivery.bars_meant(music, @remark.at, @remark.until)
+  bars = delivery.bars_meant(music, @remark.placed(music).at, @remark.until)
   Version {
     revision: @revision,
     first: bars.first()?.place,
@@ -153,8 +153,8 @@ pub proof fn same_version_same_bars(
   now: Comment,
   new_music: Performance,
 ) {
-  spec old_bars = delivery.bars_meant(old_music, was.remark.at, was.remark.until)
-  spec new_bars = delivery.bars_meant(new_music, now.remark.at, now.remark.until)
+  spec old_bars = delivery.bars_meant(old_music, was.remark.placed(old_music).at, was.remark.until)
+  spec new_bars = delivery.bars_meant(new_music, now.remark.placed(new_music).at, now.remark.until)
 
   require was.version(old_music) == now.version(new_music)
   require not collide(route.turns(old_bars), route.turns(new_bars))

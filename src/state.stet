@@ -7,6 +7,7 @@ import server/members
 import server/private_rows { Private }
 import server/saved_state
 import server/store
+import ../share/delivery { Remark }
 import ../share/score
 import ./roles { Role }
 import ./rows { Comment, Piece, PieceIndexes, Receipt, Rehearsal, Tick }
@@ -139,7 +140,11 @@ pub State is saved_state.Stored {
     // This has no guard, which would have to look inside the comments as the server runs.
     if not tx.skips_proof {
       proved require every key: (Text, Text, Text) {
-        is_fair_revision(before.comment(key.0, key.1, key.2), after.comment(key.0, key.1, key.2))
+        is_fair_revision(
+          before.comment(key.0, key.1, key.2),
+          after.comment(key.0, key.1, key.2),
+          before.rehearsals.row((key.0, key.1)),
+        )
       }
     }
 

@@ -61,12 +61,19 @@ fn may_change_comment(
 
 // New words or times get a higher revision. It never goes down, so an old tick can't match it
 // later.
-spec fn is_fair_revision(before: Comment?, after: Comment?) -> Bool {
+spec fn is_fair_revision(before: Comment?, after: Comment?, rehearsal: Rehearsal?) -> Bool {
   (some(was), some(now)) = (before, after) else return true
   says_the_same = now.remark.words == was.remark.words
-    and now.remark.at == was.remark.at
     and now.remark.until == was.remark.until
+    and keeps_its_time(was.remark, now.remark, rehearsal)
   now.revision > was.revision or (now.revision == was.revision and says_the_same)
+}
+
+// It follows the takes just as it did, or else is fixed at the time that it had.
+spec fn keeps_its_time(was: Remark, now: Remark, rehearsal: Rehearsal?) -> Bool {
+  if now.after_stop is not none { return now.after_stop == was.after_stop }
+  moment = was.after_stop else return now.at == was.at
+  rehearsal is some(found) and now.at == moment.time(found.timing)
 }
 
 fn has_parents(before: State, after: State) -> Bool {

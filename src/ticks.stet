@@ -24,7 +24,7 @@ export mutation set_done(
     == ((old db).pieces.row(piece_id) is some(piece)
       and (old db).rehearsals.row((piece_id, rehearsal_id))?.music() is some(music)
       and (old db).comment(piece_id, rehearsal_id, comment_id) is some(saved)
-      and access.is_for(piece, user.id, music, saved.remark)
+      and access.is_for(piece, user.id, music, saved.remark.placed(music))
       and (not is_done or seen == saved.version(music)))
   claim if succeeds {
     db.ticks.row(own_key)?.version == if is_done { some(seen) } else { none }
@@ -116,6 +116,6 @@ spec fn is_to_do(
 ) -> Bool {
   db.pieces.row(key.0) is some(piece)
     and db.comment(key.0, key.1, key.2) is some(saved)
-    and access.is_for(piece, key.3, music, saved.remark)
+    and access.is_for(piece, key.3, music, saved.remark.placed(music))
     and db.ticks.row(key)?.version != version
 }

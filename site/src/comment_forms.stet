@@ -8,7 +8,7 @@ import widgets/combobox
 import widgets/dialog
 import ../../share/delivery { Remark }
 import ../../share/elapsed { Elapsed }
-import ../../share/marks
+import ../../share/marks { AfterStop }
 import ../../src/comments { ShownComment }
 import ../../src/pieces { Part }
 import ./layout { Field, FormButtons }
@@ -25,14 +25,29 @@ pub view NewCommentForm(setting: Setting, head: playhead) {
   // The music moves on while a comment is typed, so it takes the time of its first letter.
   fn catch_the_moment() {
     if @draft.at.text().is_empty() and head.time is some(time) {
-      @draft.at.set(marks.comment_time(setting.timing, Elapsed(time)))
+      begun = Elapsed(time)
+      first = marks.comment_time(setting.timing, begun)
+      @draft.at.set(first)
       @is_caught = true
+      if first != begun and @draft.until.text().is_empty() {
+        @draft.after_stop.set(AfterStop { first, begun })
+      }
     }
   }
+
+  live due = @draft.after_stop.value()?.time(setting.timing)
+  task follow_the_takes {
+    restart on @due
+
+    if @due is some(time) { @draft.at.set(time) }
+  }
+
+  fn stop_following() { @draft.after_stop.set(none) }
 
   fn let_the_moment_go() {
     editing.enter(edit @draft.at, "")
     @is_caught = false
+    stop_following()
   }
 
   // An erased comment mustn't leave its time for the next, but it may only be being reworded.
@@ -75,9 +90,18 @@ pub view NewCommentForm(setting: Setting, head: playhead) {
         autocomplete="off"
         value={edit @draft.at}
         required
-        on.input={@is_caught = false}
+        on.input={
+          @is_caught = false
+          stop_following()
+        }
       />
-      <Field label="Until" placeholder="Optional" autocomplete="off" value={edit @draft.until}/>
+      <Field
+        label="Until"
+        placeholder="Optional"
+        autocomplete="off"
+        value={edit @draft.until}
+        on.input={stop_following()}
+      />
     </div>
     <label>
       "Comment"
@@ -141,7 +165,20 @@ pub view CommentButtons(setting: Setting, comment: ShownComment) {
 }
 
 view CommentDialog(setting: Setting, comment: ShownComment, on.close) {
-  var draft = Draft.of(comment.remark)
+  // Once a time or an end is typed, a take that comes no longer moves it.
+  var held_at: Elapsed? = none
+  live shown = if comment.remark.after_stop is not none and @held_at is some(at) {
+    Remark { ..comment.remark, at }
+  } else {
+    comment.remark
+  }
+
+  var draft = Draft.of(@shown)
+
+  fn stop_following() {
+    @held_at = @shown.at
+    @draft.after_stop.set(none)
+  }
 
   <dialog.Dialog aria-label="Edit this comment" on.close={on.close()}>
     <h2>"Edit this comment"</h2>
@@ -153,9 +190,22 @@ view CommentDialog(setting: Setting, comment: ShownComment, on.close) {
         await on.close()
       }
     >
+      <input type="hidden" name="shown_at" value="{@shown.at}"/>
       <div class="times">
-        <Field label="At" autocomplete="off" value={edit @draft.at} required/>
-        <Field label="Until" placeholder="Optional" autocomplete="off" value={edit @draft.until}/>
+        <Field
+          label="At"
+          autocomplete="off"
+          value={edit @draft.at}
+          required
+          on.input={stop_following()}
+        />
+        <Field
+          label="Until"
+          placeholder="Optional"
+          autocomplete="off"
+          value={edit @draft.until}
+          on.input={stop_following()}
+        />
       </div>
       <label>
         "Comment" <textarea rows="3" value={edit @draft.words} required autofocus></textarea>

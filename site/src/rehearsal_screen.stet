@@ -52,6 +52,7 @@ view RehearsalScreen(
   live listing = if @is_playing { @saved } else { @setting }
   live shown = @all
     .filter(comment => comment.is_received or not @is_playing)
+    .map(comment => ShownComment { ..comment, remark: comment.remark.placed(@listing.music) })
     .sorted_by(comment => delivery.practice_order(@listing.music, comment.remark))
   live head = playhead()
 

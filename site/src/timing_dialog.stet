@@ -23,7 +23,7 @@ pub view TimingDialog(piece_id: Text, rehearsal: ShownRehearsal, on.close) {
   <dialog.Dialog class="roomy" aria-label="Line up the timing" on.close={on.close()}>
     <h2>"Line up the timing"</h2>
     <p class="muted">
-      "Nobody plays exactly in tempo. Say when they really reached a bar, and the bars between are spaced to fit. If they stopped and went again, add a take. Comments keep their times, and move to the right bars."
+      "Nobody plays exactly in tempo. Say when they really reached a bar, and the bars between are spaced to fit. If they stopped and went again, add a take. Comments move to the right bars."
     </p>
     <form
       edits={edit @draft}

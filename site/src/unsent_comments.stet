@@ -12,7 +12,11 @@ pub view UnsentHere(setting: Setting) {
   <UnsentList entries={outbox.entries.filter(entry => entry.rehearsal_id == setting.rehearsal_id)}>
     view row(entry) {
       match entry.content {
-        :comment(remark) => <UnsentComment setting={setting} entry={entry} remark={remark}/>
+        :comment(remark) => <UnsentComment
+          setting={setting}
+          entry={entry}
+          remark={remark.placed(setting.music)}
+        />
         :press(_) => <UnsentRow entry={entry}>
           if entry.stage is :refused(_) { "It doesn't count" } else { "It only counts here so far" }
         </UnsentRow>
