@@ -7,7 +7,9 @@ import ./account { switch_to }
 import ./comment_times { pick }
 import ./ensemble { offer_to }
 import ./main { play }
+import ./marking_takes { wait_until }
 import ./recordings { silence, uploading }
+import ./takes { saved_takes }
 import ./trio { Run, at, let_in }
 
 with scenarios, test_tabs
@@ -151,5 +153,57 @@ test "a comment that's half written at a reload is only quoted" {
     wait(2s)
     tab.reload()
     expect tab.value("At") == "" and tab.has_text(css("body"), "You had typed: “Breathe”")
+  })
+}
+
+// ## Clicks on the map
+
+const question = "Move the stopwatch to bar 9, at 0:18.5?"
+
+test "a click on the map asks before it moves a running one, and counts from the click" {
+  set_time_limit(5m)
+  is_agreed = each(false, true)
+  play(() => {
+    run = Run()
+    (tab, began) = (started(run), Clock.now() + 50ms)
+    wait_until(began, "0:24")
+    tab.click("Stop the take")
+    tab.click("Score")
+    wait_until(began, "1:20")
+    tab.back()
+    tab.type("From bar", "9")
+    wait_until(began, "1:24")
+    pick(tab, :lament)
+    wait_until(began, "1:27")
+    expect shown(tab) == "running at 1:27" and tab.is_visible(question)
+    tab.click(if is_agreed { "Move it" } else { "Cancel" })
+    expect tab.texts(css(".clock")) == [if is_agreed { "0:21.5" } else { "1:27.0" }]
+    expect tab.is_visible("Pause")
+    if is_agreed { return }
+    wait_until(began, "1:30")
+    tab.click("Start a take")
+    expect saved_takes(run) == ["1 at 0:00 to 0:24", "9 at 1:30"]
+  })
+}
+
+test "a paused one is only asked about if it ran to its time" {
+  set_time_limit(120s)
+  play(() => {
+    run = Run()
+    tab = run.trio.tess.open_tab(run.address())
+    pick(tab, :lament)
+    expect tab.texts(css(".clock")) == ["0:18.5"]
+    pick(tab, :opening)
+    expect tab.texts(css(".clock")) == ["0:00.0"]
+    tab.click("Resume")
+    wait(10s)
+    tab.click("Pause")
+    tab.reload()
+    pick(tab, :lament)
+    expect shown(tab) == "paused at 0:10" and tab.is_visible(question)
+    tab.click("Move it")
+    expect shown(tab) == "paused at 0:18" and tab.texts(css(".clock")) == ["0:18.5"]
+    pick(tab, :opening)
+    expect shown(tab) == "paused at 0:00" and tab.count(css("dialog")) == 0
   })
 }
