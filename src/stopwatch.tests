@@ -4,7 +4,7 @@ import test_tabs { BrowserTab, css }
 import server/scenarios { wait }
 import ../share/timing { Landmark, Take, one_take }
 import ./account { switch_to }
-import ./comment_times { pick }
+import ./comment_times { Spot, pick }
 import ./ensemble { offer_to }
 import ./main { play }
 import ./marking_takes { wait_until }
@@ -206,4 +206,83 @@ test "a paused one is only asked about if it ran to its time" {
     pick(tab, :opening)
     expect shown(tab) == "paused at 0:00" and tab.count(css("dialog")) == 0
   })
+}
+
+type Step = start_or_pause | click(spot: Spot, is_agreed: Bool) | reset | reload | other_tab
+type Steps = List<Step> where it.size <= 8
+
+// It showed `tenths` at `since`. That's none while it's paused.
+data Model { tenths: Int? = none, since: Moment? = none, has_counted: Bool = false }
+
+fn Model.reading(self) -> Int? {
+  (try @tenths) + (Clock.now() - (@since else Clock.now())).ms() / 100
+}
+
+fn Model.apply(edit self, tab: BrowserTab, step: Step) {
+  match step {
+    :start_or_pause => {
+      label = if @tenths is none {
+        "Start the stopwatch"
+      } else if @since is none {
+        "Resume"
+      } else {
+        "Pause"
+      }
+
+      tab.click(label)
+      since = if @since is none { some(Clock.now()) } else { none }
+      self = Model { tenths: @reading() else 0, since, has_counted: true }
+    }
+    :click(spot, is_agreed) => {
+      pick(tab, spot)
+      moved = Model {
+        tenths: at(spot.time).tenths,
+        since: @since.map(_ => Clock.now()),
+        has_counted: @since is not none,
+      }
+
+      wait(730ms)
+      expect tab.is_visible("Move it") == @has_counted
+      if @has_counted {
+        tab.click(if is_agreed { "Move it" } else { "Cancel" })
+      }
+
+      if is_agreed or not @has_counted { self = moved }
+    }
+    :reset => if @tenths is not none {
+      tab.click("Reset")
+      self = Model {}
+    }
+    :reload => tab.reload()
+    :other_tab => {}
+  }
+}
+
+fn compare(steps: [Step]) {
+  play(() => {
+    run = Run()
+    var tabs = [0, 1].map(_ => run.trio.tess.open_tab(run.address())), model = Model {}
+    for step in steps {
+      if step is :other_tab { tabs.reverse() }
+      model.apply(tabs[0], step)
+      wait(610ms)
+      for tab in tabs {
+        expect tab.texts(css(".clock")).first().map(it => at(it).tenths) == model.reading()
+      }
+    }
+  })
+}
+
+test "no click loses what it has counted, unless the teacher agrees" (steps: Steps, spot: Spot) {
+  set_time_limit(10m)
+  compare([Step.start_or_pause] + steps + [Step.click(spot, false)])
+}
+
+test "that holds in either tab, whether it's running, paused or set" {
+  set_time_limit(120s)
+  compare([
+    :click(:lament, false), :start_or_pause, :other_tab, :click(:opening, false),
+    :click(:opening, true), :start_or_pause, :reload, :click(:lament, false), :click(:lament, true),
+    :other_tab, :click(:opening, false), :start_or_pause, :reset, :click(:lament, false),
+  ])
 }
