@@ -27,6 +27,7 @@ Roles belong to a piece, and one person may have several.
 - In a take with no landmarks and no end, every bar that isn't cut lasts just as long as it does in the score.
 - A rehearsal has at least one take. A take's start and landmarks are before the next take's start, and its end or its stop, never both, is after them and no later than that.
 - A press of "Stop the take" or "Start a take" is saved once, at its own time, or else whoever pressed can see that it isn't saved, with that time.
+- A click on the map never loses the time that a stopwatch has counted, unless its teacher agrees.
 - Editing the score never moves or renumbers a past rehearsal's comments by itself. A rehearsal keeps its score until the composer or a teacher uses the current one.
 - A pickup is the first section, and one bar long. Any change that would break that is refused, with the reason.
 
@@ -63,7 +64,7 @@ Roles belong to a piece, and one person may have several.
 - A rehearsal needs a score, and may have any date. It has one recording at most.
 - Removing a recording is stopped once if someone else put it there while the screen was open.
 - A stopwatch belongs to one person and one rehearsal, in one browser. While they reload, look elsewhere or are signed out, a running one goes on counting and a paused one keeps its time.
-- Picking a bar on the map sets the stopwatch, in all of that browser's tabs.
+- Picking a bar on the map sets the stopwatch, in all of that browser's tabs. If it's running, or is paused at a time that it ran to, that asks first, naming the bar and time. A running one goes on meanwhile, and after a yes it counts from the click.
 - Reset clears a stopwatch, and so does adding a recording, which takes its place. One that has passed ten hours is cleared when its teacher comes back.
 - The playhead has no time during a recording's head start. It also loses its time when the recording is added or removed, or its head start changes.
 - Unless a time is typed, a comment takes the playhead's at its first letter. If its words are erased and it has no end, that time goes after five seconds, or as soon as another bar is picked.

@@ -75,7 +75,7 @@ A score can be played, a rehearsal's timing fits its score, no row outlives the 
 - That a refused change, an invitation, a recording or a count gives nothing else away to a stranger, a resting player or another player (src/access.tests, src/ensemble.tests, src/recordings.tests). Nothing checks how long a reply takes. An id shows when its row was made.
 - Ordinals such as "2nd", the sections named for a passage, and the times that the Score screen and the map give for a bar.
 - That a new rehearsal starts on the pickup, and that its takes and landmarks stay on their music when the mark comes or goes (share/timing.tests, src/pickups.tests).
-- Which time a new comment or a press reads from the stopwatch, the recording or the map (src/comment_times.tests, src/marking_takes.tests), and that the stopwatch keeps its time (src/stopwatch.tests).
+- Which time a new comment or a press reads from the stopwatch, the recording or the map (src/comment_times.tests, src/marking_takes.tests), and that the stopwatch keeps its time, and asks before a click on the map loses it (src/stopwatch.tests).
 - That a comment which is given a stop's time is sent with its moment, and that typing a time or an end drops that and other edits don't (src/late_takes.tests).
 - That the page keeps each entered comment or press, under one id, and shows it until it's saved, and that a press counts meanwhile (src/poor_connection.tests, src/marking_takes.tests).
 - That "Tick them all" sends the list that was on the screen when it asked, shows at once and goes back if it fails, and that the counts on other screens follow (src/ticking_all.tests, src/model.tests).

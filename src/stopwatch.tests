@@ -1,7 +1,7 @@
 // What a teacher's stopwatch shows when they come back to it.
 import calls { Seen }
 import test_tabs { BrowserTab, css }
-import server/scenarios { wait }
+import server/scenarios { becomes_true, wait }
 import ../share/timing { Landmark, Take, one_take }
 import ./account { switch_to }
 import ./comment_times { Spot, pick }
@@ -10,7 +10,7 @@ import ./main { play }
 import ./marking_takes { wait_until }
 import ./recordings { silence, uploading }
 import ./takes { saved_takes }
-import ./trio { Run, at, let_in }
+import ./trio { Run, at, let_in, take_from }
 
 with scenarios, test_tabs
 
@@ -81,10 +81,12 @@ test "two tabs show the same one, which follows a pick on the map until it's res
     run = Run()
     (tab, other) = (started(run), run.trio.tess.open_tab(run.address()))
     pick(tab, :lament)
+    tab.click("Move it")
     wait(2s)
     expect shown(other) == "running at 0:20"
     other.click("Pause")
     pick(other, :opening)
+    other.click("Move it")
     tab.reload()
     expect shown(tab) == "paused at 0:00"
     tab.click("Reset")
@@ -205,6 +207,19 @@ test "a paused one is only asked about if it ran to its time" {
     expect shown(tab) == "paused at 0:18" and tab.texts(css(".clock")) == ["0:18.5"]
     pick(tab, :opening)
     expect shown(tab) == "paused at 0:00" and tab.count(css("dialog")) == 0
+  })
+}
+
+test "the question names the take, and goes if a recording takes the stopwatch's place" {
+  set_time_limit(120s)
+  play(() => {
+    run = Run()
+    run.change_takes(takes => takes.push(take_from(9, "0:05")))
+    tab = started(run)
+    pick(tab, :lament)
+    expect tab.is_visible("Move the stopwatch to bar 9 in take 2, at 0:05?")
+    _ = run.trio.ann.send(uploading(run.trio.piece, run.id, silence(samples: 800)))
+    expect becomes_true(5s, () => tab.count(css("dialog")) == 0)
   })
 }
 

@@ -21,7 +21,7 @@ pub view BarFinder(piece: ShownPiece) {
     <PerformanceMap
       music={@music}
       parts={piece.parts}
-      on.pick={@typed_time = wording.clock(value)}
+      on.pick={@typed_time = wording.clock(value.start)}
     />
     <div class="columns">
       <div class="question">

@@ -1,13 +1,18 @@
 // A picture of a performance from left to right: its takes, its passages, and a lane for each part
 // that shows where it plays.
 import ../../share/elapsed { Elapsed }
-import ../../share/performance { Passage, Performance }
+import ../../share/performance { HeardBar, Passage, Performance }
 import ../../src/pieces { Part }
 import ./wording
 
-// `on.pick` is given the starting time of a bar that's clicked. `children` are drawn over the
+// `on.pick` is given a bar that's clicked. `children` are drawn over the
 // lanes, and place themselves with `percent_at`.
-pub view PerformanceMap(music: Performance, parts: List<Part>, on.pick: Size, children: view()) {
+pub view PerformanceMap(
+  music: Performance,
+  parts: List<Part>,
+  on.pick: HeardBar,
+  children: view(),
+) {
   live passages = music.passages()
   live takes = music.takes()
 
@@ -18,7 +23,7 @@ pub view PerformanceMap(music: Performance, parts: List<Part>, on.pick: Size, ch
   fn pick(fraction: F64) {
     (start, end) = (music.start(), music.end())
     time = (F64(start) + fraction * F64(end - start)).to_int_clamped(start, end)
-    if music.bar_at(time) is some(bar) { on.pick(bar.start) }
+    if music.bar_at(time) is some(bar) { on.pick(bar) }
   }
 
   <div

@@ -1,7 +1,7 @@
 // One rehearsal: its map, and its comments as each kind of person needs them.
 import widgets/tabs
 import ../../share/delivery
-import ../../share/performance { Performance }
+import ../../share/performance { HeardBar, Performance }
 import ../../src/comments { ShownComment }
 import ../../src/pieces
 import ../../src/rehearsals
@@ -15,6 +15,7 @@ import ./playhead { Needle, playhead }
 import ./progress_table { ProgressTable }
 import ./rehearsal_header { RehearsalHeader }
 import ./setting { Setting }
+import ./stopwatch { stopwatch }
 import ./take_buttons { TakeButtons }
 import ./transport { Transport }
 import ./unsent_comments { UnsentHere }
@@ -55,14 +56,19 @@ view RehearsalScreen(
     .map(comment => ShownComment { ..comment, remark: comment.remark.placed(@listing.music) })
     .sorted_by(comment => delivery.practice_order(@listing.music, comment.remark))
   live head = playhead()
+  live watch = stopwatch(@setting, @head)
+
+  fn pick(bar: HeardBar) {
+    if @watch.is_in_use { @watch.move_to(bar) } else { @head.jump(bar.start) }
+  }
 
   <title>"{@rehearsal.details.title} · {@piece.title}"</title>
   <RehearsalHeader piece={@piece} rehearsal={@rehearsal} music={@music} comment_count={@all.size}/>
   <div class="card desk">
-    <Transport setting={@setting} head={@head}/>
+    <Transport setting={@setting} head={@head} watch={@watch}/>
     // These go above the map, since a press can make that taller.
     if @piece.may_lead { <TakeButtons setting={@setting} head={@head}/> }
-    <PerformanceMap music={@music} parts={@piece.parts} on.pick={@head.jump(value)}>
+    <PerformanceMap music={@music} parts={@piece.parts} on.pick={pick(value)}>
       <Needle head={@head} music={@music}/>
       <Pins music={@music} comments={@shown}/>
     </PerformanceMap>

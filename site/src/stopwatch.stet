@@ -4,14 +4,18 @@ import icons { Icon }
 import json { Json }
 import storage
 import tab
+import widgets/dialog
+import ../../share/performance { HeardBar, Performance }
 import ./playhead { playhead }
 import ./setting { Setting }
+import ./wording
 
 const ten_hours = 10 * 60 * 60 * 10
 
 // It was set to `tenths`, and has run since `started` unless it's paused. `recordings_added` is how
-// many its rehearsal had had by then.
-data Watch { tenths: Size, started: Moment?, recordings_added: Int }
+// many its rehearsal had had by then. `has_counted` is false while it's paused at a bar that was
+// picked.
+data Watch { tenths: Size, started: Moment?, recordings_added: Int, has_counted: Bool = true }
 
 Watch is Json
 
@@ -20,8 +24,8 @@ fn Watch.ms_run(self, now: Moment) -> Int { max(0, (now - (@started else now)).m
 
 fn Watch.reading(self, now: Moment) -> Size { @tenths + @ms_run(now) / 100 }
 
-// It starts from the first note, or from wherever the playhead is.
-pub view Stopwatch(setting: Setting, head: playhead) {
+// It starts from the first note, or from a bar that's picked on the map.
+pub helper stopwatch(setting: Setting, head: playhead) {
   live kept = storage.slot<Watch?>("stopwatch {setting.rehearsal_id}", none, area: :unsent)
 
   // A recording clears it, even one that came and went while its teacher was away.
@@ -31,38 +35,62 @@ pub view Stopwatch(setting: Setting, head: playhead) {
     none
   }
 
-  live is_running = @watch?.started is not none
-  var jumps_followed = head.jumps
+  pub live is_in_use = setting.recording_id is none and setting.piece.may_comment
+  pub live is_set = @watch is not none
+  pub live is_running = @watch?.started is not none
 
-  fn set(tenths: Size, and_run: Bool) {
-    started = if and_run { some(Clock.now()) } else { none }
-    @kept.set(Watch { tenths, started, recordings_added: setting.recordings_added })
+  fn set(tenths: Size, started: Moment?, has_counted: Bool) {
+    @kept.set(Watch { tenths, started, has_counted, recordings_added: setting.recordings_added })
   }
 
-  fn start_or_pause() {
-    tenths = @watch?.reading(Clock.now()) else setting.music.start()
-    set(tenths, and_run: not @is_running)
+  pub fn start_or_pause() {
+    now = Clock.now()
+    tenths = @watch?.reading(now) else setting.music.start()
+    set(tenths, started: if @is_running { none } else { some(now) }, has_counted: true)
   }
 
-  fn reset() {
+  pub fn reset() {
     @kept.set(none)
     head.jump(none)
   }
 
+  pub action move_to(bar: HeardBar) {
+    skip if running
+
+    clicked = Clock.now()
+    if @watch?.has_counted == true
+        and not await dialog.confirm(
+          question(setting.music, bar),
+          detail: "The time that it has counted will be lost.",
+          accept: "Move it",
+        ) {
+      return
+    }
+
+    set(
+      bar.start,
+      started: @watch?.started.map(since => max(since, clicked)),
+      has_counted: @is_running,
+    )
+    head.jump(bar.start)
+  }
+
+  task drop_the_question {
+    run while not @is_in_use
+
+    move_to.stop()
+  }
+
   task clear_if_forgotten {
-    run while tab.visible
+    run while @is_in_use and tab.visible
 
     if @watch is some(watch) and watch.reading(Clock.now()) > ten_hours { reset() }
   }
 
   task keep_time {
+    run while @is_in_use
     restart on @watch, head.jumps
 
-    if @jumps_followed != head.jumps and head.time is some(picked) {
-      set(picked, and_run: @is_running)
-    }
-
-    @jumps_followed = head.jumps
     loop {
       now = Clock.now()
       head.advance(@watch?.reading(now))
@@ -72,17 +100,27 @@ pub view Stopwatch(setting: Setting, head: playhead) {
       await sleep(Duration.from_ms(100 - (@watch?.ms_run(now) else 0) % 100))
     }
   }
+}
 
+fn question(music: Performance, bar: HeardBar) -> Text {
+  name = wording.bar_and_pass(music, bar).lower_ascii()
+  within = if music.has_several_takes() { " in take {bar.take_number}" } else { "" }
+  "Move the stopwatch to {name}{within}, at {wording.clock(bar.start)}?"
+}
+
+pub view StopwatchButtons(watch: stopwatch) {
   <div class="row">
-    <button on.click={start_or_pause()}>
-      if @is_running {
+    <button on.click={watch.start_or_pause()}>
+      if watch.is_running {
         <Icon name={icons.pause}/>
         "Pause"
       } else {
         <Icon name={icons.timer}/>
-        if @watch is none { "Start the stopwatch" } else { "Resume" }
+        if watch.is_set { "Resume" } else { "Start the stopwatch" }
       }
     </button>
-    if @watch is not none { <button class="ghost" on.click={reset()}>"Reset"</button> }
+    if watch.is_set {
+      <button class="ghost" on.click={watch.reset()}>"Reset"</button>
+    }
   </div>
 }

@@ -7,7 +7,7 @@ import ../../share/elapsed
 import ../../src/recordings
 import ./playhead { Readout, playhead }
 import ./setting { Setting }
-import ./stopwatch { Stopwatch }
+import ./stopwatch { StopwatchButtons, stopwatch }
 import ./wording
 
 const max_bytes = 50_000_000
@@ -15,7 +15,7 @@ const max_bytes = 50_000_000
 // The ids of the recordings that this page has added.
 pub var own_recordings = Set<Text>()
 
-pub view Transport(setting: Setting, head: playhead) {
+pub view Transport(setting: Setting, head: playhead, watch: stopwatch) {
   live clock = setting.recording_id.map(id => (id, setting.timing.lead_in.tenths))
 
   // A time that was read from another clock would stand still, and be given to every new comment.
@@ -33,8 +33,8 @@ pub view Transport(setting: Setting, head: playhead) {
         music={setting.music}
         hint={listening_hint(setting.timing.lead_in.tenths)}
       />
-    } else if setting.piece.may_comment {
-      <Stopwatch key={setting.rehearsal_id} setting={setting} head={head}/>
+    } else if watch.is_in_use {
+      <StopwatchButtons watch={watch}/>
       <Readout
         head={head}
         music={setting.music}
