@@ -1,20 +1,7 @@
 #!/usr/bin/env python3
 """Fills the built server with the largest piece and rehearsal that it allows."""
-import json, os, subprocess, time, urllib.error, urllib.request, uuid
-
-URL = os.environ["URL"]
-cookies = urllib.request.HTTPCookieProcessor()
-opener = urllib.request.build_opener(urllib.request.ProxyHandler({}), cookies)
-
-
-def post(name, body, content_type):
-    headers = {"content-type": content_type, "origin": URL, "idempotency-key": str(uuid.uuid4())}
-    with opener.open(urllib.request.Request(f"{URL}/_calls/{name}", body, headers), timeout=60) as reply:
-        return json.loads(reply.read() or "null")
-
-
-def call(export, **arguments):
-    return post(export, json.dumps(arguments).encode(), "application/json")
+import json, time, urllib.error
+from built_server import call, serving
 
 
 def refusal(export, **arguments):
@@ -23,15 +10,6 @@ def refusal(export, **arguments):
     except urllib.error.HTTPError as error:
         return json.load(error)["message"]
     raise AssertionError(f"{export} wasn't refused")
-
-
-def wait_for_server():
-    for _ in range(200):
-        try:
-            return opener.open(f"{URL}/healthz", timeout=5).close()
-        except OSError:
-            time.sleep(0.1)
-    raise AssertionError("the server didn't start")
 
 
 def largest_ensemble():
@@ -134,12 +112,7 @@ def check_winding_piece():
 
 
 def main():
-    settings = {"DATA": "data", "ADMIN_EMAIL": "admin@example.com", "ADMIN_PASSWORD": "a-long-test-password"}
-    with open("server.log", "w") as log:
-        server = subprocess.Popen([os.environ["PROGRAM"]], env=os.environ | settings, stdout=log, stderr=log)
-    try:
-        wait_for_server()
-        call("account/sign_in", email=settings["ADMIN_EMAIL"], password=settings["ADMIN_PASSWORD"])
+    with serving():
         piece = largest_piece()
         rehearsal = call("rehearsals/add", piece_id=piece, details={"title": "All day", "date": "2027-03-01"})
         check_takes(piece, rehearsal)
@@ -147,9 +120,6 @@ def main():
         check_ticking_all(piece, rehearsal)
         check_renumbering(piece, rehearsal)
         check_winding_piece()
-    finally:
-        server.terminate()
-        server.wait()
 
 
 main()
