@@ -27,6 +27,55 @@ def check_short_recording(tab, seconds, head_start):
     rehearsal.check_plays_from(8 + head_start, lambda: rehearsal.listen("0:09"))
 
 
+BARS = {"0:01": (0, "Bar 1"), "0:03": (2, "Bar 2"), "0:05": (4, "Bar 3"), "0:09": (8, "Bar 5, 1st time")}
+
+
+def check_every_bar(tab, recording, seconds, head_start=0):
+    """Each bar is played from its start, or else is stayed on with the reason, whatever came before."""
+    rehearsal = Rehearsal(tab, recording, BARS, lead_in=f"0:{head_start:02}")
+    for at in ["0:09", "0:01", "0:05", "0:05", "0:03", "0:03", "0:09", "0:01"]:
+        start, name = BARS[at]
+        left = seconds - head_start - start
+        if left > 0.5:
+            rehearsal.check_plays_from(start + head_start, lambda: rehearsal.listen(at))
+            assert not rehearsal.is_told(TOO_FAR)
+        elif left > 0:
+            rehearsal.listen(at)
+            tab.wait_for(lambda: rehearsal.audio("ended"))
+            time.sleep(0.3)
+            assert rehearsal.readout() == [f"0:{start:02}.0", name] and not rehearsal.is_told(TOO_FAR)
+        else:
+            rehearsal.listen(at)
+            check_stays(rehearsal, [f"0:{start:02}.0", name])
+
+    # The browser's own controls take the playhead back from a bar that's too far.
+    for control in ["currentTime = 1.5", "play()"] if seconds > head_start else []:
+        rehearsal.pick(LAMENT)
+        check_stays(rehearsal, ["0:18.5", "Bar 9"])
+        rehearsal.audio(control)
+        tab.wait_for(lambda: rehearsal.readout()[1:] == ["Bar 1"])
+
+
+def recorded_by(tab, seconds):
+    """A browser's own recording doesn't say how long it is, until its end has been read."""
+    sound = tab.run(f"""new Promise(done => {{
+        const context = new AudioContext(), tone = new OscillatorNode(context), out = context.createMediaStreamDestination()
+        tone.connect(out)
+        tone.start()
+        const recorder = new MediaRecorder(out.stream), pieces = []
+        recorder.ondataavailable = event => pieces.push(event.data)
+        recorder.onstop = async () => done([...new Uint8Array(await new Blob(pieces).arrayBuffer())])
+        recorder.onstart = () => setTimeout(() => recorder.stop(), {seconds * 1000})
+        recorder.start(100)
+    }})""")
+    with open("take.webm", "wb") as file:
+        file.write(bytes(sound))
+    return "take.webm"
+
+
 with serving(), open_tab() as tab:
     check_short_recording(tab, 12, head_start=0)
     check_short_recording(tab, 30, head_start=15)
+    for seconds, head_start in [(4, 0), (4.02, 0), (5, 1), (2, 3)]:
+        check_every_bar(tab, silence(seconds), seconds, head_start)
+    check_every_bar(tab, recorded_by(tab, 3.2), 3.2)

@@ -71,7 +71,6 @@ class Rehearsal:
 
     def check_plays_from(self, seconds, press):
         """Notes where the sound is each time that it begins or lands, which has to be just there."""
-        self.audio("pause()")
         self.tab.run("""(audio => {
             window.heard = []
             audio.onplaying = audio.onseeked = () => audio.paused || heard.push(audio.currentTime)
