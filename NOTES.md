@@ -67,6 +67,7 @@ Roles belong to a piece, and one person may have several.
 - Picking a bar on the map sets the stopwatch, in all of that browser's tabs. If it's running, or is paused at a time that it ran to, that asks first, naming the bar and time. A running one goes on meanwhile, and after a yes it counts from the click.
 - Reset clears a stopwatch, and so does adding a recording, which takes its place. One that has passed ten hours is cleared when its teacher comes back.
 - The playhead has no time during a recording's head start. It also loses its time when the recording is added or removed, or its head start changes.
+- If a click on the map or "Listen" goes to a bar that starts at or after the recording's end, the sound stops and the person is told. The playhead stays on that bar until it's sent elsewhere, or the recording is played or moved by hand.
 - Unless a time is typed, a comment takes the playhead's at its first letter. If its words are erased and it has no end, that time goes after five seconds, or as soon as another bar is picked.
 - After Enter the form is free at once, and the comment is shown as waiting until it's saved. Waiting comments are sent in order, and each is tried for about 30 seconds.
 - One that's refused or can't be sent stays on show, to send again or discard, and the next is tried. Sending it again from its rehearsal leaves out any named part that has been removed.

@@ -79,7 +79,8 @@ A score can be played, a rehearsal's timing fits its score, no row outlives the 
 - That a comment which is given a stop's time is sent with its moment, and that typing a time or an end drops that and other edits don't (src/late_takes.tests).
 - That the page keeps each entered comment or press, under one id, and shows it until it's saved, and that a press counts meanwhile (src/poor_connection.tests, src/marking_takes.tests).
 - That "Tick them all" sends the list that was on the screen when it asked, shows at once and goes back if it fails, and that the counts on other screens follow (src/ticking_all.tests, src/model.tests).
-- Everything else on the page, including lost replies, stale screens and people acting at once. A recording's playback was only tried by hand, in Chromium.
+- Everything else on the page, including lost replies, stale screens and people acting at once.
+- That "Listen" and the map go to their own bar, or say that the recording doesn't go that far. That's on the built server, and only in Chromium (test/listening.py).
 - The largest piece and rehearsal, on the built server (test/largest.py).
 
 ## The code

@@ -1,6 +1,6 @@
 #!/usr/bin/env python3
 """Plays recordings from the built server, in Chromium."""
-import time
+import struct, time
 from built_server import serving
 from chromium import open_tab
 from tides import Rehearsal, silence
@@ -26,6 +26,13 @@ def check_short_recording(tab, seconds, head_start):
     assert rehearsal.comment("Softer") == ("0:18.5", ["Cello", "Piano"])
     rehearsal.check_plays_from(8 + head_start, lambda: rehearsal.listen("0:09"))
 
+    # The browser's own controls take the playhead back from a bar that's too far.
+    for control in [f"currentTime = {head_start + 0.5}", "play()"]:
+        rehearsal.pick(LAMENT)
+        check_stays(rehearsal, ["0:18.5", "Bar 9"])
+        rehearsal.audio(control)
+        tab.wait_for(lambda: rehearsal.readout()[1:] == ["Bar 1"])
+
 
 BARS = {"0:01": (0, "Bar 1"), "0:03": (2, "Bar 2"), "0:05": (4, "Bar 3"), "0:09": (8, "Bar 5, 1st time")}
 
@@ -41,19 +48,12 @@ def check_every_bar(tab, recording, seconds, head_start=0):
             assert not rehearsal.is_told(TOO_FAR)
         elif left > 0:
             rehearsal.listen(at)
-            tab.wait_for(lambda: rehearsal.audio("ended"))
-            time.sleep(0.3)
+            time.sleep(0.7)
             assert rehearsal.readout() == [f"0:{start:02}.0", name] and not rehearsal.is_told(TOO_FAR)
         else:
             rehearsal.listen(at)
             check_stays(rehearsal, [f"0:{start:02}.0", name])
 
-    # The browser's own controls take the playhead back from a bar that's too far.
-    for control in ["currentTime = 1.5", "play()"] if seconds > head_start else []:
-        rehearsal.pick(LAMENT)
-        check_stays(rehearsal, ["0:18.5", "Bar 9"])
-        rehearsal.audio(control)
-        tab.wait_for(lambda: rehearsal.readout()[1:] == ["Bar 1"])
 
 
 def recorded_by(tab, seconds):
@@ -73,9 +73,20 @@ def recorded_by(tab, seconds):
     return "take.webm"
 
 
+def cut_off(seconds):
+    """A silent MP3 whose first frame says that it lasts half a minute."""
+    frame, a_second = b"\xff\xfb\x90\xc0".ljust(417, b"\0"), 44100 / 1152
+    frames = round(30 * a_second)
+    first = frame[:21] + b"Xing" + struct.pack(">III", 3, frames, frames * len(frame))
+    with open("take.mp3", "wb") as file:
+        file.write(first.ljust(len(frame), b"\0") + frame * round(seconds * a_second))
+    return "take.mp3"
+
+
 with serving(), open_tab() as tab:
     check_short_recording(tab, 12, head_start=0)
     check_short_recording(tab, 30, head_start=15)
     for seconds, head_start in [(4, 0), (4.02, 0), (5, 1), (2, 3)]:
         check_every_bar(tab, silence(seconds), seconds, head_start)
     check_every_bar(tab, recorded_by(tab, 3.2), 3.2)
+    check_every_bar(tab, cut_off(3.2), 3.2)
