@@ -2,6 +2,8 @@
 import time, wave
 from built_server import URL, call, cookies
 
+NOT_LOADED = "The recording couldn't be loaded or played."
+
 
 def silence(seconds):
     with wave.open("take.wav", "wb") as sound:
