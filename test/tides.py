@@ -31,11 +31,14 @@ class Rehearsal:
         was = call("rehearsals/get", **piece, id=self.id)["timing"]
         call("rehearsals/retime", **piece, id=self.id, change={"was": was, "now": was | timing})
 
-        for cookie in cookies.cookiejar:
-            tab.send("Network.setCookie", url=URL, name=cookie.name, value=cookie.value, secure=bool(cookie.secure))
+        self.sign_in()
         self.open()
         tab.choose_file(recording)
         tab.wait_for(lambda: tab.texts("audio"))
+
+    def sign_in(self):
+        for cookie in cookies.cookiejar:
+            self.tab.send("Network.setCookie", url=URL, name=cookie.name, value=cookie.value, secure=bool(cookie.secure))
 
     def open(self):
         self.tab.run("window.isOld = true")
