@@ -37,6 +37,7 @@ Roles belong to a piece, and one person may have several.
 - Everyone who plays in a comment's bars gets it. Naming only adds players.
 - Players who rest through a passage don't get its comments unless the teacher names them.
 - Comments come in the order of the unfolded score, by the first bar that's heard in each, and then by time. So the first time through bar 8 comes before the second time through bar 1, whatever their takes. Those with no bar come first if they're before the first take, and otherwise last.
+- "Listen" plays from the comment's own bar, or says why it can't.
 - One player's tick never clears a comment for another.
 - A tick only covers the words and bars that were on the player's screen. If a comment's words or times are edited, or any of its bars change, even in the middle of a passage, it's theirs to do again. Its take's number makes no difference.
 - A press of "Tick them all" is saved whole or not at all, and one that's saved leaves the player nothing to do in that rehearsal. It changes nobody else's list, and no other rehearsal.
@@ -68,6 +69,7 @@ Roles belong to a piece, and one person may have several.
 - Reset clears a stopwatch, and so does adding a recording, which takes its place. One that has passed ten hours is cleared when its teacher comes back.
 - The playhead has no time during a recording's head start. It also loses its time when the recording is added or removed, or its head start changes.
 - If a click on the map or "Listen" goes to a bar that starts at or after the recording's end, the sound stops and the person is told. The playhead stays on that bar until it's sent elsewhere, or the recording is played or moved by hand.
+- If a recording fails to load or play, even as its screen opens, a notice says so until it's dismissed, is tried again or plays. So does one that hasn't reached its bar after 30 seconds. Each press of "Listen" tries afresh.
 - Unless a time is typed, a comment takes the playhead's at its first letter. If its words are erased and it has no end, that time goes after five seconds, or as soon as another bar is picked.
 - After Enter the form is free at once, and the comment is shown as waiting until it's saved. Waiting comments are sent in order, and each is tried for about 30 seconds.
 - One that's refused or can't be sent stays on show, to send again or discard, and the next is tried. Sending it again from its rehearsal leaves out any named part that has been removed.

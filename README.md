@@ -80,7 +80,7 @@ A score can be played, a rehearsal's timing fits its score, no row outlives the 
 - That the page keeps each entered comment or press, under one id, and shows it until it's saved, and that a press counts meanwhile (src/poor_connection.tests, src/marking_takes.tests).
 - That "Tick them all" sends the list that was on the screen when it asked, shows at once and goes back if it fails, and that the counts on other screens follow (src/ticking_all.tests, src/model.tests).
 - Everything else on the page, including lost replies, stale screens and people acting at once.
-- That "Listen" and the map go to their own bar, or say that the recording doesn't go that far. That's on the built server, and only in Chromium (test/listening.py).
+- That "Listen" and the map go to their own bar, or say that the recording doesn't go that far or has failed, and that it plays again afterward. That's on the built server, and only in Chromium (test/listening.py, test/failed_listening.py, slow/outage.py).
 - The largest piece and rehearsal, on the built server (test/largest.py).
 
 ## The code
@@ -89,6 +89,7 @@ A score can be played, a rehearsal's timing fits its score, no row outlives the 
 - site/ is the page, which starts in site/src/app.stet.
 - proofs/found/ has the proofs that took a long search, which `stet prove` saves.
 - The .tests files are the tests. Most scenes use the piece in src/trio.tests.
+- test/ has scripts that run the built server, for `stet test --scripts`. The one in slow/ is run by hand, as its first lines say.
 
 The page uses Stet's look, dialogs, menus, tabs, toasts, tooltips, MultiSelect, uploads, sortable list and data table. It leaves out widgets/shortcuts, since a teacher's hands stay in the comment's field, where single keys don't work. The links between a piece's screens aren't widgets/tabs, since each has an address. The ensemble and the unsaved comments and presses are plain lists and not extra/data_table, since they have nothing to sort or compare. Those wait in a storage.slot and not in drafts.Autosave, which keeps one draft for a form, or storage.records, which a sign-out erases.
 

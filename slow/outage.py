@@ -1,5 +1,5 @@
 #!/usr/bin/env python3
-"""Listens through a long outage. It takes two minutes. From the project's top: stet build && slow/outage.py"""
+"""Listens through a long outage. It takes over two minutes. From the project's top: stet build && slow/outage.py"""
 import os, sys, tempfile, time
 
 sys.path.insert(0, os.path.abspath("test"))
@@ -23,4 +23,12 @@ with tempfile.TemporaryDirectory() as folder:
             rehearsal.check_plays_from(0, lambda: rehearsal.listen("0:01"))
             rehearsal.check_plays_from(2408, lambda: rehearsal.listen("40:09"))
             assert was_told and not rehearsal.is_told(NOT_LOADED)
+
+            # Now the request for the rest of it is never answered, though a new one would be.
+            rehearsal = Rehearsal(tab, "take.wav", ["40:09"], takes=takes)
+            tab.send("Fetch.enable", patterns=[{"urlPattern": "*/recordings/*"}])
+            rehearsal.listen("40:09")
+            tab.wait_for(lambda: rehearsal.is_told(NOT_LOADED), seconds=40)
+            tab.send("Fetch.enable", patterns=[{"urlPattern": "*/nothing"}])
+            rehearsal.check_plays_from(2408, lambda: tab.click(".toast button"))
 print("passed")

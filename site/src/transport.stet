@@ -3,9 +3,8 @@ import browser
 import calls
 import icons { Icon }
 import uploads
-import widgets/toasts
-import ../../share/elapsed
 import ../../src/recordings
+import ./player { Player }
 import ./playhead { Readout, playhead }
 import ./setting { Setting }
 import ./stopwatch { StopwatchButtons, stopwatch }
@@ -52,70 +51,6 @@ pub view Transport(setting: Setting, head: playhead, watch: stopwatch) {
 fn listening_hint(lead_in: Size) -> Text {
   if lead_in == 0 { return "Play it, or pick a point on the map." }
   "The clock starts {wording.clock(lead_in)} into the recording. Play it, or pick a point on the map."
-}
-
-view Player(setting: Setting, id: Text, head: playhead) {
-  var audio: HTMLMediaElement? = none
-
-  // The playhead stays where it was sent, until the sound is there too or is moved by hand.
-  var is_held = false
-
-  task follow_jumps {
-    restart on head.jumps
-
-    @is_held = false
-    (some(player), some(time)) = (@audio, head.time) else return
-    @is_held = true
-    if player.ready_state == player.have_nothing {
-      player.load()
-      _ = await player.next_loadedmetadata()
-    }
-
-    start = F64(time + setting.timing.lead_in.tenths) / 10.0
-    if start < player.duration {
-      // This aims at the middle of the tenth, so that rounding can't leave it in the bar before.
-      player.current_time = min(start + 0.05, (start + player.duration) / 2.0)
-
-      // From its very end, a browser would play its beginning.
-      if head.wants_sound and not player.ended { play(player) }
-      _ = await player.next_seeked()
-
-      // Some recordings don't say how long they are, and one that was cut off may say too much.
-      if start < player.duration and not player.ended {
-        @is_held = false
-        return
-      }
-    }
-
-    player.pause()
-    toasts.show("The recording doesn't go that far.", kind: :warning)
-    _ = await player.next_seeking()
-    @is_held = false
-  }
-
-  // If the browser won't start it unasked, its own Play button is still there.
-  action play(player: HTMLMediaElement) {
-    restart if running
-
-    await player.play() catch _ {}
-  }
-
-  // The head start comes before 0:00, so it has no time.
-  fn follow_sound(seconds: F64) {
-    if @is_held { return }
-    tenths = (seconds * 10.0).floor() - F64(setting.timing.lead_in.tenths)
-    head.advance(if tenths < 0.0 { none } else { tenths.to_int_clamped(0, elapsed.latest) })
-  }
-
-  <audio
-    controls
-    preload="metadata"
-    src="/recordings/{setting.piece.id}/{setting.rehearsal_id}/{id}"
-    aria-label="Recording"
-    on.mount={@audio = element.as<HTMLMediaElement>()}
-    on.playing={if not event.paused { @is_held = false }}
-    on.timeupdate={follow_sound(event.time)}
-  ></audio>
 }
 
 view Upload(setting: Setting) {
