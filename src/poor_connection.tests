@@ -25,7 +25,7 @@ pub fn enter(tab: BrowserTab, words: Str) {
   tab.press_in("Comment", "enter")
 }
 
-fn name_the_piano(tab: BrowserTab) {
+pub fn name_the_piano(tab: BrowserTab) {
   tab.type("Name players, even if they rest", "pia")
   tab.click("Piano (pia)")
 }
