@@ -3,11 +3,12 @@ import test_tabs { BrowserTab, css }
 import server/scenarios { wait }
 import ../share/delivery { Remark }
 import ./account { switch_to }
-import ./ensemble { offer_to }
+import ./ensemble { accept_all, offer_to }
 import ./main { play }
 import ./marking_takes { wait_until }
 import ./poor_connection { name_the_piano, saved, timing }
-import ./trio { Run, at, let_in, remark_at }
+import ./rehearsals
+import ./trio { Run, at, let_in, on_day, remark_at }
 
 with scenarios, test_tabs
 
@@ -68,4 +69,79 @@ test "it belongs to one person and one rehearsal" {
     switch_to(tab, "tess", run.address())
     expect form(tab) == breathe
   })
+}
+
+// ## Generated trips
+
+type Trip = score_and_back | by_links | my_part | another_rehearsal | reload
+
+// A time that isn't whole is typed as far as its colon.
+type Step = words | time(is_whole: Bool) | end(is_whole: Bool) | name | enter | go(Trip)
+type Steps = List<Step> where it.size <= 8
+
+fn go(tab: BrowserTab, trip: Trip) {
+  match trip {
+    :score_and_back => {
+      tab.click("Score")
+      tab.back()
+    }
+    :by_links | :another_rehearsal => {
+      tab.click("Rehearsals")
+      if trip is :another_rehearsal {
+        tab.click(css("main a", showing: "Dress"))
+        expect form(tab) == empty
+        tab.click("Rehearsals")
+      }
+
+      tab.click(css("main a", showing: "First reading"))
+    }
+    :my_part => {
+      tab.click("My part")
+      tab.click("All comments")
+    }
+    :reload => tab.reload()
+  }
+}
+
+// Tess also plays the cello, and her stopwatch is running.
+fn write(steps: [Step]) {
+  play(() => {
+    run = Run()
+    run.trio.hand_over(run.trio.cello, "tess")
+    accept_all(run.trio.tess)
+    _ = run.trio.tess.send(Server.rehearsals.add(run.trio.piece, on_day("Dress", "2027-03-02")))
+    tab = timing(run)
+    var entered = List<Text>()
+    for i, step in steps {
+      wait(200ms)
+      before = form(tab)
+      match step {
+        :words => tab.type("Comment", "Step {i}")
+        :time(is_whole) => tab.type("At", if is_whole { "0:09" } else { "0:" })
+        :end(is_whole) => tab.type("Until", if is_whole { "0:25" } else { "1:" })
+        :name => if before.size == 3 { name_the_piano(tab) }
+        :enter => {
+          tab.click("Add comment")
+          if before != empty and form(tab) == empty { entered.push("{before[0]} {before[2]}") }
+        }
+        :go(trip) => {
+          go(tab, trip)
+          expect form(tab) == before
+        }
+      }
+    }
+
+    expect saved(run).sorted() == entered.sorted()
+  })
+}
+
+test "wherever its teacher goes, the form is as they left it" (steps: Steps, trip: Trip) {
+  set_time_limit(10m)
+  write([Step.words] + steps + [Step.go(trip), Step.enter])
+}
+
+test "that holds on each trip, with a time that's half typed and after Enter" {
+  set_time_limit(5m)
+  trip = Step.go(each(Trip.all))
+  write([:name, trip, :words, :end(false), trip, :end(true), :enter, trip, :time(false), trip])
 }
