@@ -71,6 +71,7 @@ Roles belong to a piece, and one person may have several.
 - If a click on the map or "Listen" goes to a bar that starts at or after the recording's end, the sound stops and the person is told. The playhead stays on that bar until it's sent elsewhere, or the recording is played or moved by hand.
 - If a recording fails to load or play, even as its screen opens, a notice says so until it's dismissed, is tried again or plays. So does one that hasn't reached its bar after 30 seconds. Each press of "Listen" tries afresh.
 - Unless a time is typed, a comment takes the playhead's at its first letter. If its words are erased and it has no end, that time goes after five seconds, or as soon as another bar is picked.
+- A half-written comment belongs to one person, one rehearsal and one tab. It's back in the form, with its words, time, end and names, after a look elsewhere, a reload or a sign-out. While its form isn't there, as in another tab or once its rehearsal has gone, it's listed at the foot of that rehearsal's screen, to copy or discard.
 - After Enter the form is free at once, and the comment is shown as waiting until it's saved. Waiting comments are sent in order, and each is tried for about 30 seconds.
 - One that's refused or can't be sent stays on show, to send again or discard, and the next is tried. Sending it again from its rehearsal leaves out any named part that has been removed.
 - Unsaved comments are shown on every screen, even if their rehearsal has gone. They stay in that browser for that account, through a reload or a sign-out, and those that were waiting are then sent.

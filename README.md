@@ -77,6 +77,7 @@ A score can be played, a rehearsal's timing fits its score, no row outlives the 
 - That a new rehearsal starts on the pickup, and that its takes and landmarks stay on their music when the mark comes or goes (share/timing.tests, src/pickups.tests).
 - Which time a new comment or a press reads from the stopwatch, the recording or the map (src/comment_times.tests, src/marking_takes.tests), and that the stopwatch keeps its time, and asks before a click on the map loses it (src/stopwatch.tests).
 - That a comment which is given a stop's time is sent with its moment, and that typing a time or an end drops that and other edits don't (src/late_takes.tests).
+- That a half-written comment comes back as it was left, and only to its own teacher, rehearsal and tab (src/half_written.tests).
 - That the page keeps each entered comment or press, under one id, and shows it until it's saved, and that a press counts meanwhile (src/poor_connection.tests, src/marking_takes.tests).
 - That "Tick them all" sends the list that was on the screen when it asked, shows at once and goes back if it fails, and that the counts on other screens follow (src/ticking_all.tests, src/model.tests).
 - Everything else on the page, including lost replies, stale screens and people acting at once.
@@ -91,7 +92,7 @@ A score can be played, a rehearsal's timing fits its score, no row outlives the 
 - The .tests files are the tests. Most scenes use the piece in src/trio.tests.
 - test/ has scripts that run the built server, for `stet test --scripts`. The one in slow/ is run by hand, as its first lines say.
 
-The page uses Stet's look, dialogs, menus, tabs, toasts, tooltips, MultiSelect, uploads, sortable list and data table. It leaves out widgets/shortcuts, since a teacher's hands stay in the comment's field, where single keys don't work. The links between a piece's screens aren't widgets/tabs, since each has an address. The ensemble and the unsaved comments and presses are plain lists and not extra/data_table, since they have nothing to sort or compare. Those wait in a storage.slot and not in drafts.Autosave, which keeps one draft for a form, or storage.records, which a sign-out erases.
+The page uses Stet's look, dialogs, menus, tabs, toasts, tooltips, MultiSelect, drafts, uploads, sortable list and data table. It leaves out widgets/shortcuts, since a teacher's hands stay in the comment's field, where single keys don't work. The links between a piece's screens aren't widgets/tabs, since each has an address. The ensemble and the unsaved comments and presses are plain lists and not extra/data_table, since they have nothing to sort or compare. Those wait in a storage.slot and not in drafts.Autosave, which keeps one draft for a form, or storage.records, which a sign-out erases.
 
 ## Accounts
 Anyone can join, with a code that's mailed to their address, unless share/joining.stet says otherwise. The site's staff invite and disable accounts, and admins give those roles and can demote or disable each other. Neither can see into a piece. Recordings may take 2 GB for each person and 50 GB in all, which src/state.stet sets.

@@ -8,7 +8,7 @@ import ./main { play }
 import ./marking_takes { wait_until }
 import ./poor_connection { name_the_piano, saved, timing }
 import ./rehearsals
-import ./trio { Run, at, let_in, on_day, remark_at }
+import ./trio { Run, at, let_in, on_day, remark_at, take_from }
 
 with scenarios, test_tabs
 
@@ -40,7 +40,7 @@ test "it's as it was left after a look at the score or a reload, and is saved on
     if not is_reloaded { tab.click("Score") }
     wait_until(began, "0:11")
     if is_reloaded { tab.reload() } else { tab.back() }
-    expect form(tab) == breathe and not tab.screen().contains("You had typed")
+    expect form(tab) == breathe
     tab.press_in("Comment", "enter")
     expect tab.texts(css(".place")) == ["Bars 1–3"]
     tab.reload()
@@ -67,6 +67,51 @@ test "it belongs to one person and one rehearsal" {
     switch_to(tab, "tom", run.address())
     expect form(tab) == empty and not tab.screen().contains("Breathe")
     switch_to(tab, "tess", run.address())
+    expect form(tab) == breathe
+  })
+}
+
+test "it still follows a late take, and still lets its time go once it's erased" {
+  set_time_limit(5m)
+  (trip, is_erased) = (each(Trip.score_and_back, Trip.reload), each(false, true))
+  play(() => {
+    run = Run()
+    run.change_takes(takes => takes[0].stop = at("0:01"))
+    tab = timing(run)
+    wait(3s)
+    tab.type("Comment", "Warmer")
+    tab.click("Pause")
+    go(tab, trip)
+    expect form(tab) == ["0:00.9", "", "Warmer"]
+    if is_erased {
+      tab.type("Comment", "")
+      wait(6s)
+      expect form(tab) == empty
+      return
+    }
+
+    tab.press_in("Comment", "enter")
+    run.change_takes(takes => takes.push(take_from(9, "0:02")))
+    expect saved(run) == ["0:03 Warmer"]
+  })
+}
+
+test "each of a teacher's tabs comes back to its own" {
+  set_time_limit(5m)
+  is_opened_meanwhile = each(false, true)
+  play(() => {
+    run = Run()
+    (tab, _) = half_written(run)
+    tab.click("Pause")
+    if is_opened_meanwhile { tab.click("Score") }
+    other = run.trio.tess.open_tab(run.address())
+    other.type("At", "0:09")
+    other.type("Comment", "Lighter")
+    if not is_opened_meanwhile { tab.click("Score") }
+    other.reload()
+    tab.back()
+    expect form(tab) == breathe and form(other) == ["0:09", "", "Lighter"]
+    tab.reload()
     expect form(tab) == breathe
   })
 }
@@ -126,7 +171,7 @@ fn write(steps: [Step]) {
         }
         :go(trip) => {
           go(tab, trip)
-          expect form(tab) == before
+          expect form(tab) == before and not tab.screen().contains("may not have been saved")
         }
       }
     }

@@ -146,18 +146,6 @@ test "so is one that passes ten hours in a hidden tab" {
   })
 }
 
-// If its words were put back, they'd take the stopwatch's new time.
-test "a comment that's half written at a reload is only quoted" {
-  set_time_limit(120s)
-  play(() => {
-    tab = started(Run())
-    tab.type("Comment", "Breathe")
-    wait(2s)
-    tab.reload()
-    expect tab.value("At") == "" and tab.has_text(css("body"), "You had typed: “Breathe”")
-  })
-}
-
 // ## Clicks on the map
 
 const question = "Move the stopwatch to bar 9, at 0:18.5?"

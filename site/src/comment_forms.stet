@@ -1,5 +1,6 @@
 // How a teacher writes, edits and deletes a comment.
 import calls
+import drafts
 import editing { Draft }
 import icons { Icon }
 import page
@@ -17,36 +18,50 @@ import ./playhead { playhead }
 import ./setting { Setting }
 import ./wording
 
+// All of this is kept while its teacher looks elsewhere. `is_caught` says that its time came from
+// the playhead, and wasn't typed.
+data Writing { remark: Remark, is_caught: Bool = false }
+
+// A draft is named for its tab, or another that opened the rehearsal meanwhile would take it over.
+fn this_tab() -> Text {
+  id = Storage.get(:tab, "tab id") else page.uuid()
+  _ = Storage.set(:tab, "tab id", id)
+  id
+}
+
+var tab_id = this_tab()
+
 pub view NewCommentForm(setting: Setting, head: playhead) {
-  var draft = Draft<Remark>.blank()
-  var is_caught = false  // Its time came from the playhead, and wasn't typed.
-  live is_erased = @is_caught and @draft.words.text().is_blank() and @draft.until.text().is_empty()
+  var draft = Draft<Writing>.blank()
+  live is_erased = @draft.is_caught.value() == true
+    and @draft.remark.words.text().is_blank()
+    and @draft.remark.until.text().is_empty()
 
   // The music moves on while a comment is typed, so it takes the time of its first letter.
   fn catch_the_moment() {
-    if @draft.at.text().is_empty() and head.time is some(time) {
+    if @draft.remark.at.text().is_empty() and head.time is some(time) {
       begun = Elapsed(time)
       first = marks.comment_time(setting.timing, begun)
-      @draft.at.set(first)
-      @is_caught = true
-      if first != begun and @draft.until.text().is_empty() {
-        @draft.after_stop.set(AfterStop { first, begun })
+      @draft.remark.at.set(first)
+      @draft.is_caught.set(true)
+      if first != begun and @draft.remark.until.text().is_empty() {
+        @draft.remark.after_stop.set(AfterStop { first, begun })
       }
     }
   }
 
-  live due = @draft.after_stop.value()?.time(setting.timing)
+  live due = @draft.remark.after_stop.value()?.time(setting.timing)
   task follow_the_takes {
     restart on @due
 
-    if @due is some(time) { @draft.at.set(time) }
+    if @due is some(time) { @draft.remark.at.set(time) }
   }
 
-  fn stop_following() { @draft.after_stop.set(none) }
+  fn stop_following() { @draft.remark.after_stop.set(none) }
 
   fn let_the_moment_go() {
-    editing.enter(edit @draft.at, "")
-    @is_caught = false
+    editing.enter(edit @draft.remark.at, "")
+    @draft.is_caught.set(false)
     stop_following()
   }
 
@@ -65,9 +80,9 @@ pub view NewCommentForm(setting: Setting, head: playhead) {
   }
 
   // This doesn't wait for the server, since a form takes no keys while it waits.
-  fn enter(remark: Remark) {
-    delivery.check_passage(remark)
-    outbox.enter(setting, remark)
+  fn enter(writing: Writing) {
+    delivery.check_passage(writing.remark)
+    outbox.enter(setting, writing.remark)
   }
 
   <form
@@ -88,10 +103,10 @@ pub view NewCommentForm(setting: Setting, head: playhead) {
         label="At"
         placeholder="1:42"
         autocomplete="off"
-        value={edit @draft.at}
+        value={edit @draft.remark.at}
         required
         on.input={
-          @is_caught = false
+          @draft.is_caught.set(false)
           stop_following()
         }
       />
@@ -99,7 +114,7 @@ pub view NewCommentForm(setting: Setting, head: playhead) {
         label="Until"
         placeholder="Optional"
         autocomplete="off"
-        value={edit @draft.until}
+        value={edit @draft.remark.until}
         on.input={stop_following()}
       />
     </div>
@@ -108,15 +123,16 @@ pub view NewCommentForm(setting: Setting, head: playhead) {
       <textarea
         id="new-words"
         rows="3"
-        value={edit @draft.words}
+        value={edit @draft.remark.words}
         required
         on.input={catch_the_moment()}
         on.keydown.enter.prevent={form.submit()}
       ></textarea>
     </label>
-    <Naming parts={setting.piece.parts} draft={edit @draft}/>
-    <Preview setting={setting} draft={@draft}/>
+    <Naming parts={setting.piece.parts} draft={edit @draft.remark}/>
+    <Preview setting={setting} draft={@draft.remark}/>
     <button class="primary">"Add comment"</button>
+    <drafts.Autosave name="new comment {@tab_id}"/>
   </form>
 }
 

@@ -26,3 +26,5 @@ h1 { overflow-wrap: anywhere }
 .piece-nav a[aria-current] { border-color: var(--primary); color: var(--foreground) }
 
 @media print { .piece-nav, .piece-menu { display: none } }
+
+.drafts:not(:has(:global(button))) { display: none }

@@ -1,5 +1,6 @@
 // Goes around a piece's screens, with its title and the links between them.
 import calls
+import drafts
 import editing { Draft }
 import icons { Icon }
 import router
@@ -38,6 +39,7 @@ pub view PieceLayout(piece_id: Text, children: view()) at "/pieces/{piece_id}" i
     </header>
     <UnsentElsewhere shown_rehearsal={router.segments().get(3)}/>
     children()
+    <div class="card drafts screen-only"><drafts.UnsavedDrafts/></div>
   </main>
 }
 
