@@ -83,6 +83,25 @@ def check_takes(piece, rehearsal):
     call("rehearsals/retime", **ids, change={"was": call("rehearsals/get", **ids)["timing"], "now": {"takes": takes}})
 
 
+def check_late_takes(piece):
+    """Every comment was given the first take's stop, and was begun in the last of 100."""
+    rehearsal = call("rehearsals/add", piece_id=piece, details={"title": "Late", "date": "2027-02-01"})
+    ids = {"piece_id": piece, "rehearsal_id": rehearsal}
+    remark = {"at": "0:02.9", "words": "x" * 2000, "after_stop": {"first": "0:02.9", "begun": "495:10"}}
+    for _ in range(500):
+        call("comments/add", **ids, remark=remark)
+    check_takes(piece, rehearsal)
+
+    began = time.monotonic()
+    comments = call("comments/list", **ids)
+    print(f"placed the comments in {time.monotonic() - began:.2f} s")
+    assert [comment["remark"]["at"] for comment in comments] == ["495:10"] * 500
+    moved = comments[0]["remark"]
+    fixed = call("comments/update", **ids, id=comments[0]["id"], change={"was": moved, "now": moved | {"at": "0:01"}})
+    assert fixed["at"] == "0:01" and "after_stop" not in fixed
+    call("comments/delete", **ids, id=comments[1]["id"], seen=moved)
+
+
 def check_renumbering(piece, rehearsal):
     ids = {"piece_id": piece, "id": rehearsal}
     first = call("pieces/get", id=piece)["sections"][0]
@@ -118,6 +137,7 @@ def main():
         check_takes(piece, rehearsal)
         check_comments(piece, rehearsal)
         check_ticking_all(piece, rehearsal)
+        check_late_takes(piece)
         check_renumbering(piece, rehearsal)
         check_winding_piece()
 

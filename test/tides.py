@@ -1,5 +1,5 @@
 """A rehearsal of the piece in src/trio.tests, with a recording, on its teacher's screen."""
-import time, wave
+import wave
 from built_server import URL, call, cookies
 
 NOT_LOADED = "The recording couldn't be loaded or played."
@@ -41,10 +41,9 @@ class Rehearsal:
             self.tab.send("Network.setCookie", url=URL, name=cookie.name, value=cookie.value, secure=bool(cookie.secure))
 
     def open(self):
-        self.tab.run("window.isOld = true")
+        """The server draws the screen, so this waits until the page's script has called it."""
         self.tab.send("Page.navigate", url=f"{URL}/pieces/{self.piece}/rehearsals/{self.id}")
-        self.tab.wait_for(lambda: self.tab.run("!window.isOld && document.readyState == 'complete'"))
-        time.sleep(0.5)
+        self.tab.wait_for(lambda: self.tab.run("performance.getEntriesByType('resource').some(it => it.name.includes('/_calls/'))"))
 
     def listen(self, at):
         self.tab.click(f'[aria-label="Listen to the comment at {at}"]')
