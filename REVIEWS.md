@@ -71,3 +71,6 @@ All of it ran on the built server, and the page in Chromium.
 - **Size:** editing a score of 100 sections and 59 parts, Timing with 100 takes, and 59 callers reading a rehearsal of 500 comments at once. None took more than a few seconds.
 
 Backups, a real mail relay and other browsers weren't tried.
+
+## Since then
+All three bugs above have been mended. So have the refused start, the click on a running stopwatch and the half-written comment, and a recording that can't be played now gets a notice.
