@@ -16,9 +16,13 @@ pub table Spot | section: Str | time: Str {
   lament       | "Lament"     | "0:18.5"
 }
 
-pub fn pick(tab: BrowserTab, spot: Spot) {
+pub fn press_down(tab: BrowserTab, spot: Spot) {
   tab.point_at(css(".passage", showing: spot.section), 5.0, 5.0)
   tab.pointer_down()
+}
+
+pub fn pick(tab: BrowserTab, spot: Spot) {
+  press_down(tab, spot)
   tab.pointer_up()
 }
 

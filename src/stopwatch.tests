@@ -4,7 +4,7 @@ import test_tabs { BrowserTab, css }
 import server/scenarios { becomes_true, wait }
 import ../share/timing { Landmark, Take, one_take }
 import ./account { switch_to }
-import ./comment_times { Spot, pick }
+import ./comment_times { Spot, pick, press_down }
 import ./ensemble { offer_to }
 import ./main { play }
 import ./marking_takes { wait_until }
@@ -232,18 +232,20 @@ fn Model.apply(edit self, tab: BrowserTab, step: Step) {
         "Pause"
       }
 
-      tab.click(label)
+      // This goes first, since a step may let some time pass after its click.
       since = if @since is none { some(Clock.now()) } else { none }
       self = Model { tenths: @reading() else 0, since, has_counted: true }
+      tab.click(label)
     }
     :click(spot, is_agreed) => {
-      pick(tab, spot)
+      press_down(tab, spot)
       moved = Model {
         tenths: at(spot.time).tenths,
         since: @since.map(_ => Clock.now()),
         has_counted: @since is not none,
       }
 
+      tab.pointer_up()
       wait(730ms)
       expect tab.is_visible("Move it") == @has_counted
       if @has_counted {
