@@ -18,6 +18,7 @@ import ./ticks
 import ./rehearsals { Contents }
 import ../share/timing { Landmark }
 import ../share/delivery { Remark }
+import ../share/marks { AfterStop }
 import ./reset
 
 // This fails if a user can see or change what's another's, or use what's only for staff. It finds
@@ -248,9 +249,18 @@ fn set_up_rehearsal(composer: TestClient, piece: Str, name: Str) {
   )
   _ = composer.send(Server.comments.update(piece, id, comment_ids[0], Edit.of(remark, remark)))
   composer.send(Server.comments.delete(piece, id, comment_ids[1], Seen.of(remark)))
+  set_up_late_comment(composer, piece, id)
   version = composer.send(Server.comments.list(piece, id))[0].version
   composer.send(Server.ticks.set_done(comment_ids[0], piece, id, version, true))
   composer.send(Server.ticks.set_all_done(piece, id, Map.of(comment_ids, it => (it, version))))
+}
+
+fn set_up_late_comment(composer: TestClient, piece: Str, id: Str) {
+  after_stop = AfterStop { first: at("1:19.9"), begun: at("1:30") }
+  remark = Remark { ..remark_at("1:19.9", "Warmer"), after_stop }
+  late = composer.send(Server.comments.add(piece, id, remark))
+  _ = composer.send(Server.comments.update(piece, id, late, Edit.of(remark, remark), remark.at))
+  composer.send(Server.comments.delete(piece, id, late, Seen.of(remark)))
 }
 
 fn set_up_takes(composer: TestClient, piece: Str, id: Str) {
