@@ -1,8 +1,5 @@
 # Notes
 
-## Open questions
-None.
-
 ## Rules that always hold
 ### Who may see and do what
 Roles belong to a piece, and one person may have several.
@@ -18,7 +15,7 @@ Roles belong to a piece, and one person may have several.
 - Only the composer changes a piece's title, score or ensemble, and so chooses its teachers. Anyone may give up their own place.
 - Nobody is put in a piece without accepting, and only the person at the invited address can accept.
 - Only the composer sees the ensemble's email addresses.
-- Nobody writes, changes or deletes a comment in a teacher's name, even after they've left. It only goes otherwise with its whole rehearsal.
+- Nobody writes, changes or deletes a comment in a teacher's name, and it stays after they've left. It only goes otherwise with its whole rehearsal.
 
 ### Bars and times
 - Converting a take, bar and pass to its starting time and back gives the same take, bar and pass, for bar 0 too, and even by way of the time as it's shown and typed.
@@ -43,46 +40,60 @@ Roles belong to a piece, and one person may have several.
 - A press of "Tick them all" is saved whole or not at all, and one that's saved leaves the player nothing to do in that rehearsal. It changes nobody else's list, and no other rehearsal.
 
 ## Other rules
+### The ensemble
+- An invitation to a piece isn't mailed. It waits on the first screen of whoever has that address.
+- The composer only comments, or has a stopwatch, if they also hold a teacher's place.
+- Two parts can't have the same name.
+- A part that's removed also leaves any comment or section that's being written, and any unsaved comment that's sent again from its rehearsal.
+
+### The score
 - Bars are numbered as they're written, from 1. A section that the composer marks as the pickup is bar 0, and a new rehearsal starts on it.
-- When a rehearsal takes the current score, each take's start and landmarks keep their numbers, and nothing changes unless they all fit. But if its first section is still first, and has gained or lost the pickup's mark, they're renumbered to stay on the same music, and its comments are to do again.
-- Each renumbered landmark keeps its place in its section, even if other corrections came with the mark. If that place has gone, its number moves by one.
-- A rehearsal with a take from bar 0 can't use a score whose pickup has been removed, until that start is changed under Timing.
-- A first ending is left out the last time through. Going back, as at a D.C., skips repeats and first endings, and then jumps to the next section.
-- A section can only have a first ending while it's played more than once, whether by a repeat or by going back.
-- A section that the music goes back to can't be removed, or moved after the one that goes back.
+- A first ending is left out the last time through, so a section can only have one while it's played more than once, whether by a repeat or by going back.
+- Going back, as at a D.C., skips repeats and first endings, and then jumps to the next section. A section that the music goes back to can't be removed, or moved after the one that goes back.
+- A rehearsal needs a score, and may have any date. It only takes the current score if every take's start and landmarks fit that, so a start on bar 0 has to be changed under Timing once the pickup has been removed.
+- Those starts and landmarks keep their numbers, unless the first section is still first and has gained or lost the pickup's mark. Then each is renumbered to keep its place in its section, even if other corrections came with the mark, or moves by one if that place has gone. The comments are then to do again.
+
+### Takes
+- Takes are numbered in order of time, and each may start at any of the score's bars and passes. A take is only named, even in a refusal, if there are several.
+- A take is cut off at its stop, or else when the next begins. A stop after the last bar cuts nothing.
+- "Stop the take" stops the take that has last started by then, and brings a later stop forward. It's refused if that take has already stopped, or has an end.
+- "Start a take" can't be pressed without a bar and pass, which then stay filled in. A double click on either button is one press.
+
+### A comment's bars
 - Times are typed as 1:42 or 1:42.5. A barline belongs to the bar that it starts.
 - A bar's beats share its time equally, and keep their length if it's cut. A time less than a tenth of a second before a beat may be shown as that beat.
 - A comment with an end is about every bar that's heard until just before that, in any take, and reaches whoever plays in any of them. A bar that's heard twice in it counts twice, for its name and for its ticks.
 - A comment that's outside the music is kept and flagged, and reaches only the players it names. A passage that's only partly outside is shown with the bars that it has, and isn't flagged.
-- A comment that's begun after a stop which came after the last bar stays outside the music, until the timing is corrected.
-- A comment that's given a stop's time also keeps the moment when it was begun. While a take starts after that first time, and at or before that moment, it has the time that the takes would now give it. Otherwise it has its first time. It moves in an open form too, and its ticks go by its bars.
-- Typing a time or an end for such a comment fixes it at the times that the form shows, even if the time is the same or the end is then erased. Editing its words or names doesn't.
-- Takes are numbered in order of time, and each may start at any bar and pass. Passes are the score's. A take is only named, even in a refusal, if there are several.
-- A take is cut off at its stop, or else when the next begins. A stop after the last bar cuts nothing.
-- "Stop the take" stops the take that has last started by then, and brings a later stop forward. It's refused if that take has already stopped, or has an end.
-- "Start a take" can't be pressed without a bar and pass, which then stay filled in. A double click on either button is one press.
-- Presses of those two buttons wait and are sent as comments are. One that's unsaved counts in that browser until it's refused or discarded, except on the checklist, whose ticks go by what's saved. A stop isn't sent before the press that started its take.
-- A rehearsal needs a score, and may have any date. It has one recording at most.
-- Removing a recording is stopped once if someone else put it there while the screen was open.
-- A stopwatch belongs to one person and one rehearsal, in one browser. While they reload, look elsewhere or are signed out, a running one goes on counting and a paused one keeps its time.
-- Picking a bar on the map sets the stopwatch, in all of that browser's tabs. If it's running, or is paused at a time that it ran to, that asks first, naming the bar and time. A running one goes on meanwhile, and after a yes it counts from the click.
-- Reset clears a stopwatch, and so does adding a recording, which takes its place. One that has passed ten hours is cleared when its teacher comes back.
+
+### A comment's time
+- Unless a time is typed, a comment takes the playhead's at its first letter. If its words are erased and it has no end, that time goes after five seconds, or as soon as another bar is picked.
+- A comment that's given a stop's time follows the takes, even in an open form. While a take starts after that first time, and at or before the moment when it was begun, it has the time that the takes would now give that moment. Otherwise it has its first time, which is outside the music if the stop came after the last bar.
+- Only typing a time or an end for such a comment fixes it, at the times that the form shows. That's so even if the time is the same, or the end is then erased.
+
+### The stopwatch
+- A stopwatch belongs to one person and one rehearsal, and is shared by one browser's tabs. While they reload, look elsewhere or are signed out, a running one goes on counting and a paused one keeps its time.
+- Picking a bar on the map sets it. If it's running, or is paused at a time that it ran to, that asks first, naming the bar and time. A running one goes on meanwhile, and after a yes it counts from the click.
+- Reset clears it, and so does adding a recording, which takes its place. One that has passed ten hours is cleared when its teacher comes back.
+
+### Recordings
+- A rehearsal has one recording at most. Removing it is stopped once if someone else put it there while the screen was open.
 - The playhead has no time during a recording's head start. It also loses its time when the recording is added or removed, or its head start changes.
 - If a click on the map or "Listen" goes to a bar that starts at or after the recording's end, the sound stops and the person is told. The playhead stays on that bar until it's sent elsewhere, or the recording is played or moved by hand.
-- If a recording fails to load or play, even as its screen opens, a notice says so until it's dismissed, is tried again or plays. So does one that hasn't reached its bar after 30 seconds. Each press of "Listen" tries afresh.
-- Unless a time is typed, a comment takes the playhead's at its first letter. If its words are erased and it has no end, that time goes after five seconds, or as soon as another bar is picked.
+- If a recording fails to load or play, even as its screen opens, or hasn't reached its bar after 30 seconds, a notice says so until it's dismissed, is tried again or plays. Each press of "Listen" tries afresh.
+
+### What isn't saved yet
 - A half-written comment belongs to one person, one rehearsal and one tab. It's back in the form, with its words, time, end and names, after a look elsewhere, a reload or a sign-out. While its form isn't there, as in another tab or once its rehearsal has gone, it's listed at the foot of that rehearsal's screen, to copy or discard.
-- After Enter the form is free at once, and the comment is shown as waiting until it's saved. Waiting comments are sent in order, and each is tried for about 30 seconds.
-- One that's refused or can't be sent stays on show, to send again or discard, and the next is tried. Sending it again from its rehearsal leaves out any named part that has been removed.
-- Unsaved comments are shown on every screen, even if their rehearsal has gone. They stay in that browser for that account, through a reload or a sign-out, and those that were waiting are then sent.
-- The composer only comments, or has a stopwatch, if they also hold a teacher's place.
-- An invitation to a piece isn't mailed. It waits on the first screen of whoever has that address.
-- A tick counts again if the timing or the score is put back, so that its comment is on the very bars that were ticked. An edit that's undone still has to be ticked again.
-- "Tick them all" is on a checklist while any box is empty, and isn't printed. It asks first, with the count of those, and then makes ordinary ticks on the comments that someone gets as a player.
-- It covers the list as it was when it asked. If a comment that's left to do has come or changed since, nothing is ticked, and the player is told to read them again. One that has gone makes no difference.
-- A tick or a press of "Tick them all" shows in the boxes at once, and goes back with a notice if it can't be saved. The tally and "Hide ticked" go by what's saved.
+- An entry is a comment after Enter, which frees the form at once, or a press of "Stop the take" or "Start a take". Entries are sent in order, a stop never before the press that started its take, and each is tried for about 30 seconds. One that's refused or can't be sent is kept, to send again or discard, and the next is tried.
+- An unsaved entry is shown on every screen, even if its rehearsal has gone. It stays in that browser for that account, through a reload or a sign-out, and is then sent if it was waiting.
+- An unsaved press counts in that browser until it's refused or discarded, except on the checklist, whose ticks go by what's saved.
+
+### Ticks
 - Ticks are a person's. Someone who takes over a part gets its old comments unticked, and someone with two parts gets each comment once.
-- A teacher's comments stay when they leave.
-- A part that's removed also leaves any comment or section that's being written.
-- Two parts can't have the same name.
-- Someone with 200 pieces can't start another. A piece may have 60 parts and teachers, 100 sections, 4,000 bars as played and 200 rehearsals. A rehearsal may have 500 comments, a 50 MB recording and 100 takes. Those share 100 landmarks, ten hours and 20,000 bars as played, where a bar that's cut counts as one.
+- A tick counts again if the timing or the score is put back, so that its comment is on the very bars that were ticked. An edit that's undone still has to be ticked again.
+- "Tick them all" is on a checklist while any box is empty, and isn't printed. It asks first, with the count of those, and then makes ordinary ticks on the comments that someone got as a player when it asked. If one that's left to do has come or changed since, nothing is ticked, and they're told to read them again. One that has gone doesn't stop it.
+- A tick or a press of "Tick them all" shows in the boxes at once, and goes back with a notice if it can't be saved. The tally and "Hide ticked" go by what's saved.
+
+### Sizes
+- Someone with 200 pieces can't start another.
+- A piece may have 60 parts and teachers, 100 sections, 4,000 bars as played and 200 rehearsals.
+- A rehearsal may have 500 comments, a 50 MB recording and 100 takes. Those takes share 100 landmarks, ten hours and 20,000 bars as played, where a bar that's cut counts as one.
