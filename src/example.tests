@@ -4,6 +4,7 @@ import server/scenarios { becomes_true }
 import ./account { joined }
 import ./ensemble { SeatDetails, offer_to }
 import ./main { play }
+import ./poor_connection { enter }
 
 test "a newcomer tries the example as its coach and its cellist" with scenarios, test_tabs {
   play(() => {
@@ -15,6 +16,28 @@ test "a newcomer tries the example as its coach and its cellist" with scenarios,
     tab.click("My part")
     expect tab.texts(css(".place strong")) == ["Bar 8", "Bar 21", "Bars 13–16", "Bar 41", "Bar 52"]
     expect joined("bo").open_tab("/").is_visible("No pieces yet")
+  })
+}
+
+// README.md walks through this.
+test "a newcomer enters a comment in the example, and ticks it off" with scenarios, test_tabs {
+  set_time_limit(120s)
+  play(() => {
+    tab = joined("ann").open_tab("/")
+    tab.click("Try an example")
+    tab.click("First reading")
+    tab.type("At", "1:05")
+    expect tab.texts(css(".preview > *"))
+      == ["Bar 15, 2nd time", "The ferry, beat 1", "Goes to Flute, Violin, Cello, Piano"]
+    enter(tab, "Lighter")
+    tab.click("My part")
+    expect tab.texts(css(".place strong"))
+      == ["Bar 8", "Bar 21", "Bars 13–16", "Bar 15", "Bar 41", "Bar 52"]
+    expect tab.texts(css(".words"))[3] == "Lighter"
+    tab.click("Done: Bar 15, Lighter")
+    expect tab.is_visible("1 of 6 ticked off")
+    tab.click("All comments")
+    expect tab.texts(css(".reader.success")) == ["Cello (ticked)"]
   })
 }
 

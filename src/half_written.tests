@@ -116,6 +116,24 @@ test "each of a teacher's tabs comes back to its own" {
   })
 }
 
+test "one whose tab has closed is listed at the foot of the screen, until it's discarded" {
+  set_time_limit(120s)
+  play(() => {
+    run = Run()
+    (closed, began) = (timing(run), Clock.now())
+    wait_until(began, "0:01")
+    closed.type("Comment", "Breathe")
+    closed.close()
+    tab = run.trio.tess.open_tab(run.address())
+    expect form(tab) == empty
+    expect tab.has_text(css(".drafts"), "Breathe") and tab.has_text(css(".drafts"), "0:01")
+    tab.click("Discard")
+    expect not tab.screen().contains("Breathe")
+    tab.reload()
+    expect form(tab) == empty and not tab.screen().contains("Breathe") and saved(run).is_empty()
+  })
+}
+
 // ## Generated trips
 
 type Trip = score_and_back | by_links | my_part | another_rehearsal | reload

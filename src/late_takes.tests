@@ -143,6 +143,30 @@ test "a typed time or end fixes a comment, and new words don't" {
   })
 }
 
+test "an end that's typed and erased still fixes a comment, and naming a player doesn't" {
+  set_time_limit(120s)
+  play(() => {
+    run = Run()
+    (tab, began) = stopped(run)
+    wait_until(began, "0:10")
+    tab.type("Comment", "Warmer")
+    tab.type("Until", "0:05")
+    tab.type("Until", "")
+    tab.press_in("Comment", "enter")
+    wait_until(began, "0:11")
+    enter(tab, "Softer")
+    tab.click("Pause")
+    tab.click(in_row("Softer", "Edit the comment at 0:02.9"))
+    tab.type(css("dialog .naming input"), "flu")
+    tab.click("Flute (flo)")
+    tab.click("Save")
+    add_the_lament(run)
+    expect saved(run) == ["0:02.9 Warmer", "0:11 Softer"]
+    expect lists(run) == "0:02.9, 0:11 | 0:11 | 0:11"
+    expect becomes_true(5s, () => tab.texts(css(".place")) == ["Bar 2", "Bar 10"])
+  })
+}
+
 type Typing = nothing_else | same_time | an_end
 
 test "an open form follows a take that comes, until its time or end is typed" {

@@ -146,3 +146,31 @@ test "every take stays on its music when the pickup is marked" {
       == [Landmark { bar: 0, at: at("0:00") }, Landmark { bar: 2, pass: 2, at: at("0:20") }]
   })
 }
+
+test "a rehearsal from bar 0 can't use a score without the pickup, until its start is changed" {
+  set_time_limit(120s)
+  play(() => {
+    trio = Trio()
+    (piece, ann, opening) = (trio.piece, trio.ann, copy trio.sections()[0])
+    upbeat = ann.send(Server.sections.add(piece, Section { name: "Upbeat", bars: 1, beats: 1 }))
+    ann.send(Server.sections.move(piece, upbeat, opening.id))
+    trio.revise(0, section => section.is_pickup = true)
+    run = rehearsed(trio)
+    expect run.timing().takes[0].start.bar == 0
+    ann.send(Server.sections.remove(piece, Seen.of(trio.sections()[0])))
+
+    tab = trio.tess.open_tab(run.address())
+    tab.click("Use the current score")
+    tab.click("Use it")
+    expect tab.is_visible(
+      "This rehearsal's timing doesn't fit the current score. The score has no bar 0."
+    )
+    tab.click("Timing")
+    tab.type("Start: bar", "1")
+    tab.click("Save")
+    tab.click("Use the current score")
+    tab.click("Use it")
+    expect tab.is_visible("Music from 0:00 to 0:26.5")
+      and not tab.is_visible("Use the current score")
+  })
+}

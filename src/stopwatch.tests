@@ -10,7 +10,7 @@ import ./main { play }
 import ./marking_takes { wait_until }
 import ./recordings { silence, uploading }
 import ./takes { saved_takes }
-import ./trio { Run, at, let_in, take_from }
+import ./trio { Run, at, let_in, take_from, with_three_takes }
 
 with scenarios, test_tabs
 
@@ -208,6 +208,18 @@ test "the question names the take, and goes if a recording takes the stopwatch's
     expect tab.is_visible("Move the stopwatch to bar 9 in take 2, at 0:05?")
     _ = run.trio.ann.send(uploading(run.trio.piece, run.id, silence(samples: 800)))
     expect becomes_true(5s, () => tab.count(css("dialog")) == 0)
+  })
+}
+
+test "a click between two takes asks nothing, and leaves it running" {
+  set_time_limit(120s)
+  play(() => {
+    (tab, began) = (started(with_three_takes()), Clock.now() + 50ms)
+    wait_until(began, "0:05")
+    tab.click(css(".gap"))
+    expect tab.count(css("dialog")) == 0 and shown(tab) == "running at 0:05"
+    wait_until(began, "0:07")
+    expect shown(tab) == "running at 0:07"
   })
 }
 

@@ -6,6 +6,7 @@ import ../share/delivery { Remark }
 import ../share/timeline { Place }
 import ../share/timing { Landmark, Take, Timing }
 import ./main { play }
+import ./poor_connection { enter, name_the_piano }
 import ./recordings { silence, uploading }
 import ./rehearsals
 import ./sections
@@ -166,6 +167,41 @@ test "a passage across takes is about just the bars that were heard" with test_t
     tab.reload()
     expect preview(tab, "0:01", until: "0:33")
       == "Bars 1–4 | Takes 1 to 2 · Opening | Goes to Flute"
+  })
+}
+
+test "a passage that runs past the last bar has the bars that it covers, and no warning"
+    with test_tabs {
+  set_time_limit(120s)
+  play(() => {
+    run = with_three_takes()
+    tab = run.trio.tess.open_tab(run.address())
+    tab.type("At", "0:45")
+    tab.type("Until", "1:00")
+    enter(tab, "Hold")
+    expect tab.texts(css(".place")) == ["Bar 10"]
+    expect tab.texts(css(".about")) == ["0:45–1:00 · Take 3 · Lament · tess"]
+    expect tab.texts(css(".reader")) == ["Cello", "Piano"]
+    expect not tab.screen().contains("outside the music")
+  })
+}
+
+test "a comment between takes reaches those it names, and is listened to at its own time"
+    with test_tabs {
+  set_time_limit(120s)
+  play(() => {
+    run = with_three_takes()
+    tab = run.trio.tess.open_tab(run.address())
+    tab.type("At", "0:20")
+    name_the_piano(tab)
+    tab.type("Name players, even if they rest", "flu")
+    tab.click("Flute (flo)")
+    enter(tab, "Tune")
+    _ = run.trio.ann.send(uploading(run.trio.piece, run.id, silence()))
+    pia = run.trio.pia.open_tab(run.address())
+    expect pia.texts(css(".naming")) == ["Names Flute, Piano"]
+    pia.click("Listen to the comment at 0:20")
+    expect pia.texts(css(".readout > *")) == ["0:20.0"]
   })
 }
 
