@@ -1,45 +1,7 @@
 // Which bars a teacher's remark is about, and so which parts it reaches.
-import calls
 import ./elapsed { Elapsed }
-import ./marks { AfterStop }
 import ./performance { HeardBar, Performance }
-
-pub type Words = Text
-  where not it.is_blank() and it.char_count() <= 2_000, "Write a comment of up to 2,000 characters."
-
-// It's about the moment `at`, or about the passage from then until just before `until`. `named` has
-// the ids of the parts that get it even if they rest. While it has `after_stop`, `at` follows the
-// takes, and is only right once it has been `placed`.
-pub data Remark {
-  at: Elapsed,
-  until: Elapsed? = none,
-  words: Words,
-  named: List<Text> = [],
-  after_stop: AfterStop? = none,
-}
-
-pub fn Remark.placed(self, music: Performance) -> Remark {
-  claim if @after_stop is some(moment) {
-    result == Remark { ..self, at: moment.time(music.timing) }
-  } else {
-    result == self
-  }
-
-  // It's never left in a take before the one that it was begun in.
-  claim every attempt in music.timing.takes {
-    if @after_stop is some(moment) and attempt.start.at.tenths <= moment.begun.tenths {
-      attempt.start.at.tenths <= result.at.tenths
-    }
-  }
-
-  Remark { ..self, at: @after_stop?.time(music.timing) else @at }
-}
-
-pub fn check_passage(remark: Remark) {
-  if remark.until is some(until) and until <= remark.at {
-    fail calls.invalid("A passage has to end after it starts.", field: "until")
-  }
-}
+import ./remarks { AfterStop, Remark }
 
 // There are no bars for a time that's outside the music.
 pub fn bars_meant(music: Performance, at: Elapsed, until: Elapsed?) -> [HeardBar] {

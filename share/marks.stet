@@ -20,7 +20,7 @@ pub fn current(times: Timing, at: Elapsed) -> Size? {
   times.takes.find_last_where(attempt => attempt.start.at <= at)
 }
 
-spec fn is_current(times: Timing, index: Size, at: Elapsed) -> Bool {
+pub spec fn is_current(times: Timing, index: Size, at: Elapsed) -> Bool {
   times.takes[index].start.at.tenths <= at.tenths and every later in index + 1..times.takes.size {
     at.tenths < times.takes[later].start.at.tenths
   }
@@ -80,35 +80,4 @@ fn started(take times: Timing, from: Landmark) -> Timing {
 
   times.takes.push(Take { id: from.id, start: from })
   times.in_order()
-}
-
-// The time of a comment that's begun at `now`. A teacher stops the players in order to say
-// something, so one that's begun after a stop is about what came just before it.
-pub fn comment_time(times: Timing, now: Elapsed) -> Elapsed {
-  claim every i, attempt in times.takes {
-    if is_current(times, i, now) {
-      result.tenths == min(now.tenths, attempt.stop.map(stop => stop.tenths - 1) else now.tenths)
-    }
-  }
-
-  claim if every attempt in times.takes { now.tenths < attempt.start.at.tenths } { result == now }
-
-  index = current(times, now) else return now
-  if times.takes[index].stop is some(stop) and stop <= now { Elapsed(stop.tenths - 1) } else { now }
-}
-
-// A comment that was given a stop's time, `first`, keeps the moment when it was begun. By then the
-// next take may have started, though its teacher's screen didn't have that yet.
-pub data AfterStop { first: Elapsed, begun: Elapsed }
-
-pub fn AfterStop.time(self, times: Timing) -> Elapsed {
-  claim result
-    == if any attempt in times.takes { @first.tenths < attempt.start.at.tenths <= @begun.tenths } {
-      comment_time(times, @begun)
-    } else {
-      @first
-    }
-
-  has_later_take = times.takes.any(attempt => @first < attempt.start.at <= @begun)
-  if has_later_take { comment_time(times, @begun) } else { @first }
 }

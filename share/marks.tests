@@ -11,21 +11,6 @@ const evening = Timing {
   ],
 }
 
-test "a comment takes the tenth before a stop, until the next take" {
-  expect [0, 119, 120, 299, 300, 399, 400, 900].map(
-    now => comment_time(evening, Elapsed(now)).tenths
-  ) == [0, 119, 119, 119, 300, 399, 400, 900]
-}
-
-test "it follows a later take that had started by the moment when it was begun" {
-  expect [299, 300, 350, 399, 400, 900].map(
-    begun => AfterStop { first: Elapsed(119), begun: Elapsed(begun) }.time(evening).tenths
-  ) == [119, 300, 350, 399, 400, 900]
-
-  // Its own take's stop has been moved, but there's no later take.
-  expect AfterStop { first: Elapsed(99), begun: Elapsed(110) }.time(evening) == Elapsed(99)
-}
-
 fn after(mark: Mark) -> Text {
   changed = marked([plain("A", 10)], evening, mark) catch misfit { return misfit.reason }
   changed.takes.map(it => "{it.start.at}-{it.stop.map(elapsed.written) else ""}").join(" ")

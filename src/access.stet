@@ -7,8 +7,9 @@ import calls
 import email { Email }
 import server/backend { User }
 import server/private_rows { Private }
-import ../share/delivery { Remark }
+import ../share/delivery
 import ../share/performance { Performance }
+import ../share/remarks { Remark }
 import ./rows { Comment, Piece, Rehearsal, Version }
 import ./seating { Seat }
 import ./state { State }

@@ -3,6 +3,7 @@ import server/access_test { Customer }
 import server/request_search
 import server/scenarios { TestClient, anonymous }
 import server/two_worlds
+import ../share/remarks { AfterStop, Remark }
 import ./account { joined, signed_in }
 import ./ensemble { offer_to }
 import ./main { play }
@@ -17,8 +18,6 @@ import ./sections
 import ./ticks
 import ./rehearsals { Contents }
 import ../share/timing { Landmark }
-import ../share/delivery { Remark }
-import ../share/marks { AfterStop }
 import ./reset
 
 // This fails if a user can see or change what's another's, or use what's only for staff. It finds

@@ -1,6 +1,7 @@
 // Who may read a comment, and whose ticks they see.
 part of access
 
+
 // ## Comments
 
 // `remark` has been placed. `is_received` says that it reaches a part that the viewer plays.

@@ -2,8 +2,9 @@
 import calls { Edit, Seen }
 import server/backend { Tx, User }
 import server/private_rows { Private }
-import ../share/delivery { Remark }
+import ../share/delivery
 import ../share/elapsed { Elapsed }
+import ../share/remarks { Remark }
 import ./access { Notebook, OpenComment, Reader, Viewer }
 import ./account
 import ./rows { Comment, Piece, Receipt, Version }
@@ -234,7 +235,7 @@ fn with_current_parts(piece: Piece, remark: Remark) -> Remark {
 }
 
 fn checked(piece: Piece, remark: Remark) -> Remark {
-  delivery.check_passage(remark)
+  remarks.check_passage(remark)
   if not piece.has_parts(remark.named) {
     fail calls.invalid("One of those parts has been removed from the ensemble.")
   }

@@ -3,8 +3,8 @@
 import time
 import server/backend { Tx, User }
 import server/private_rows { Private }
-import ../share/delivery { Remark, Words }
 import ../share/elapsed
+import ../share/remarks { Remark, Words }
 import ../share/score { Section }
 import ./account
 import ./pieces
@@ -39,7 +39,7 @@ export mutation add(user: User, edit db: State, edit tx: Tx) -> Text {
     sections,
   })
 
-  for remark in remarks {
+  for remark in first_comments {
     db.comments.insert((piece_id, rehearsal_id, tx.new_id()), Private(user.id, Comment { remark }))
   }
 
@@ -85,7 +85,7 @@ const sections: List<Section> = [
   },
 ]
 
-const remarks: List<Remark> = [
+const first_comments: List<Remark> = [
   remark("0:13", "Let the clarinet grow out of the piano's chord. No accent on the entry."),
   Remark {
     ..remark("0:29", "Bow on the string a bar early, so the waltz starts together."),

@@ -1,7 +1,7 @@
 // A comment that's half written when its teacher looks elsewhere.
 import test_tabs { BrowserTab, css }
 import server/scenarios { wait }
-import ../share/delivery { Remark }
+import ../share/remarks { Remark }
 import ./account { switch_to }
 import ./ensemble { accept_all, offer_to }
 import ./main { play }

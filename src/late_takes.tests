@@ -1,9 +1,9 @@
 // A comment that's begun after a stop, when the next take had started but wasn't known yet.
 import test_tabs { BrowserTab, css, in_row }
 import server/scenarios { becomes_true, wait }
-import ../share/delivery { Remark }
 import ../share/elapsed { Elapsed }
-import ../share/marks { AfterStop, Mark }
+import ../share/marks { Mark }
+import ../share/remarks { AfterStop, Remark }
 import ../share/timing { Landmark, Take }
 import ./comments { EntryId }
 import ./ensemble { offer_to }

@@ -2,8 +2,8 @@
 // The model has its bars written out by hand, and shares no arithmetic with the server.
 import calls { Seen }
 import server/scenarios { TestClient, kill, start }
-import ../share/delivery { Remark }
 import ../share/elapsed { Elapsed }
+import ../share/remarks { Remark }
 import ../share/timing { Landmark, Take, Timing }
 import ./comments
 import ./main { play }

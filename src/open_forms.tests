@@ -2,7 +2,7 @@
 import calls { Seen }
 import test_tabs { BrowserTab, css }
 import server/scenarios { wait }
-import ../share/delivery { Remark }
+import ../share/remarks { Remark }
 import ./main { play }
 import ./sections
 import ./trio { Run, Trio, remark_at }

@@ -2,7 +2,7 @@
 // The tests that find routes by themselves can't make up an edit, a time or a recording.
 import calls { Edit, Seen }
 import server/scenarios { Reply, TestClient, anonymous }
-import ../share/delivery { Remark }
+import ../share/remarks { Remark }
 import ../share/score { Section }
 import ../share/timing { Take, Timing, one_take }
 import ./account { joined, signed_in }

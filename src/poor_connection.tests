@@ -3,7 +3,7 @@ import calls { Seen }
 import test_server { NetworkMode, every_time }
 import test_tabs { BrowserTab, css, in_row }
 import server/scenarios { kill, start, wait }
-import ../share/delivery { Remark, Words }
+import ../share/remarks { Remark, Words }
 import ./account { switch_to }
 import ./comment_times { Spot, pick }
 import ./main { play }

@@ -1,7 +1,7 @@
 // What each kind of person reads on a rehearsal's screen.
 import test_tabs { css }
 import server/scenarios { becomes_true, wait }
-import ../share/delivery { Remark }
+import ../share/remarks { Remark }
 import ./main { play }
 import ./trio { Run, at, remark_at }
 

@@ -4,9 +4,10 @@ import sha256
 import time
 import server/backend_uploads { SavedFile }
 import server/store
-import ../share/delivery { Remark }
+import ../share/delivery
 import ../share/elapsed { Elapsed }
 import ../share/performance { Performance }
+import ../share/remarks { Remark }
 import ../share/route { Turn }
 import ../share/score { Section }
 import ../share/timeline { Place }

@@ -7,7 +7,7 @@ import server/members
 import server/private_rows { Private }
 import server/saved_state
 import server/store
-import ../share/delivery { Remark }
+import ../share/remarks { Remark }
 import ../share/score
 import ./roles { Role }
 import ./rows { Comment, Piece, PieceIndexes, Receipt, Rehearsal, Tick }

@@ -2,8 +2,8 @@
 // would notice if a rule were weakened or removed.
 import email { Email }
 import time
-import ../share/delivery { Remark }
 import ../share/elapsed { Elapsed }
+import ../share/remarks { Remark }
 import ../share/score { Section }
 import ./rows { Version }
 import ./seating { Seat }

@@ -2,7 +2,7 @@
 import calls { Edit, Seen }
 import test_tabs { BrowserTab, css }
 import server/scenarios { TestClient, wait }
-import ../share/delivery { Remark }
+import ../share/remarks { Remark }
 import ../share/timeline { Place }
 import ../share/timing { Landmark, Take, Timing }
 import ./main { play }

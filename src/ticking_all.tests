@@ -2,7 +2,7 @@
 import calls
 import test_tabs { BrowserTab, css }
 import server/scenarios { TestClient, becomes_true, kill, start, wait }
-import ../share/delivery { Remark }
+import ../share/remarks { Remark }
 import ./ensemble { accept_all }
 import ./main { play }
 import ./trio { Run, remark_at }

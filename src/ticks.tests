@@ -1,7 +1,7 @@
 import tasks
 import server/scenarios { TestClient, kill, start }
-import ../share/delivery { Remark }
 import ../share/elapsed { Elapsed }
+import ../share/remarks { Remark }
 import ../share/timing { Landmark, Take, Timing, one_take }
 import ./account { joined }
 import ./comments

@@ -7,8 +7,8 @@
 import calls
 import time
 import server/scenarios { TestClient }
+import ../share/remarks { Remark, Words }
 import ../share/score { Section }
-import ../share/delivery { Remark, Words }
 import ../share/elapsed { Elapsed }
 import ../share/marks { Mark }
 import ./comments { ShownComment }

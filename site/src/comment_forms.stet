@@ -7,9 +7,9 @@ import page
 import text_search
 import widgets/combobox
 import widgets/dialog
-import ../../share/delivery { Remark }
+import ../../share/delivery
 import ../../share/elapsed { Elapsed }
-import ../../share/marks { AfterStop }
+import ../../share/remarks { AfterStop, Remark }
 import ../../src/comments { ShownComment }
 import ../../src/pieces { Part }
 import ./layout { Field, FormButtons }
@@ -41,7 +41,7 @@ pub view NewCommentForm(setting: Setting, head: playhead) {
   fn catch_the_moment() {
     if @draft.remark.at.text().is_empty() and head.time is some(time) {
       begun = Elapsed(time)
-      first = marks.comment_time(setting.timing, begun)
+      first = remarks.comment_time(setting.timing, begun)
       @draft.remark.at.set(first)
       @draft.is_caught.set(true)
       if first != begun and @draft.remark.until.text().is_empty() {
@@ -81,7 +81,7 @@ pub view NewCommentForm(setting: Setting, head: playhead) {
 
   // This doesn't wait for the server, since a form takes no keys while it waits.
   fn enter(writing: Writing) {
-    delivery.check_passage(writing.remark)
+    remarks.check_passage(writing.remark)
     outbox.enter(setting, writing.remark)
   }
 

@@ -1,7 +1,8 @@
 // Comments as they're listed: for a player to tick off, and for a teacher to look over.
 import icons { Icon }
 import widgets/dialog
-import ../../share/delivery { Remark }
+import ../../share/delivery
+import ../../share/remarks { Remark }
 import ../../src/comments { ShownComment }
 import ../../src/pieces { Part }
 import ../../src/ticks

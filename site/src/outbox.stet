@@ -4,8 +4,8 @@ import json { Json }
 import page
 import storage
 import widgets/toasts
-import ../../share/delivery { Remark }
 import ../../share/marks { Mark }
+import ../../share/remarks { Remark }
 import ../../src/comments { EntryId }
 import ../../src/rehearsals
 import ./setting { Setting }

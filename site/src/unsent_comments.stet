@@ -1,8 +1,8 @@
 // The comments and presses that aren't saved, which are on show on every screen.
 import tab
 import widgets/dialog
-import ../../share/delivery { Remark }
 import ../../share/elapsed { Elapsed }
+import ../../share/remarks { Remark }
 import ./outbox { Content, Entry }
 import ./setting { Setting }
 import ./wording
