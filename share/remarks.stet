@@ -8,9 +8,8 @@ import ./timing { Timing }
 pub type Words = Text
   where not it.is_blank() and it.char_count() <= 2_000, "Write a comment of up to 2,000 characters."
 
-// It's about the moment `at`, or about the passage from then until just before `until`. `named` has
-// the ids of the parts that get it even if they rest. While it has `after_stop`, `at` follows the
-// takes, and is only right once it has been `placed`.
+// A remark as someone sees it. It's about the moment `at`, or about the passage from then until
+// just before `until`. `named` has the ids of the parts that get it even if they rest.
 pub data Remark {
   at: Elapsed,
   until: Elapsed? = none,
@@ -19,21 +18,25 @@ pub data Remark {
   after_stop: AfterStop? = none,
 }
 
-pub fn Remark.placed(self, music: Performance) -> Remark {
-  claim if @after_stop is some(moment) {
-    result == Remark { ..self, at: moment.time(music.timing) }
+// A remark that has been put away, on the server or in a browser. The takes may have moved it
+// since, so it has to be `placed` to find its bars and its players.
+pub type StoredRemark = distinct Remark
+
+pub fn StoredRemark.placed(self, music: Performance) -> Remark {
+  claim if @value.after_stop is some(moment) {
+    result == Remark { ..@value, at: moment.time(music.timing) }
   } else {
-    result == self
+    result == @value
   }
 
   // It's never left in a take before the one that it was begun in.
   claim every attempt in music.timing.takes {
-    if @after_stop is some(moment) and attempt.start.at.tenths <= moment.begun.tenths {
+    if @value.after_stop is some(moment) and attempt.start.at.tenths <= moment.begun.tenths {
       attempt.start.at.tenths <= result.at.tenths
     }
   }
 
-  Remark { ..self, at: @after_stop?.time(music.timing) else @at }
+  Remark { ..@value, at: @value.after_stop?.time(music.timing) else @value.at }
 }
 
 pub fn check_passage(remark: Remark) {

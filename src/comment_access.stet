@@ -1,10 +1,9 @@
 // Who may read a comment, and whose ticks they see.
 part of access
 
-
 // ## Comments
 
-// `remark` has been placed. `is_received` says that it reaches a part that the viewer plays.
+// `is_received` says that it reaches a part that the viewer plays.
 pub data OpenComment {
   id: Text,
   author_id: Text,
@@ -23,11 +22,11 @@ pub fn notebook(db: State, viewer: Viewer, rehearsal_id: Str) -> Notebook {
     result.rehearsal_id == rehearsal_id and saved?.music() == result.music
   }
 
-  // It has each comment that the viewer may read, as it's saved, and no others.
+  // It has each comment that the viewer may read, placed by that music, and no others.
   claim if succeeds {
     every id: Text {
-      if db.comment(viewer.piece_id, rehearsal_id, id) is some(inside)
-          and may_read(viewer.piece, viewer.id, result.music, inside.remark.placed(result.music)) {
+      if db.placed_comment(viewer.piece_id, rehearsal_id, id, result.music) is some(inside)
+          and may_read(viewer.piece, viewer.id, result.music, inside.remark) {
         any comment in result.comments { comment.id == id }
       }
     }
@@ -108,9 +107,9 @@ fn readable_comment(db: State, viewer: Viewer, rehearsal_id: Str, id: Str) -> Op
 pub fn own_comment(db: State, viewer: Viewer, rehearsal_id: Str, id: Str) -> OpenComment {
   claim if succeeds {
     db.rehearsals.row((viewer.piece_id, rehearsal_id)) is some(saved)
-      and db.comment(viewer.piece_id, rehearsal_id, id) is some(inside)
-      and result.remark == inside.remark.placed(saved.music())
-      and result.version.revision == inside.revision
+      and db.placed_comment(viewer.piece_id, rehearsal_id, id, saved.music()) is some(inside)
+      and result.remark == inside.remark
+      and result.version == inside.version
       and saved.music().timing == saved.timing
   }
 
@@ -144,8 +143,8 @@ pub fn open(viewer: Viewer, music: Performance, id: Str, stored: Private<Comment
   // It's shown to the composer, the teachers and the players whom it reaches, and to nobody else.
   claim match result {
     some(comment) => comment.id == id and is_opened_from(comment, stored, viewer, music)
-    none => state.contents(stored) is some(inside)
-      and not may_read(viewer.piece, viewer.id, music, inside.remark.placed(music))
+    none => state.placed(stored, music) is some(inside)
+      and not may_read(viewer.piece, viewer.id, music, inside.remark)
   }
 
   saved = try stored.read(private_rows.read_as(stored.owner))

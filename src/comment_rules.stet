@@ -12,19 +12,20 @@ pub spec fn may_read(piece: Piece, user_id: Str, music: Performance, remark: Rem
   allows(piece, user_id, :lead) or is_for(piece, user_id, music, remark)
 }
 
-// The viewer may read it, and it has the words, the author and the version that are saved.
+// The viewer may read it, and it has its author, and the remark and version that the music gives
+// it.
 spec fn is_opened_from(
   comment: OpenComment,
   stored: Private<Comment>,
   viewer: Viewer,
   music: Performance,
 ) -> Bool {
-  state.contents(stored) is some(inside)
-    and may_read(viewer.piece, viewer.id, music, inside.remark.placed(music))
-    and comment.is_received == is_for(viewer.piece, viewer.id, music, inside.remark.placed(music))
+  state.placed(stored, music) is some(inside)
+    and may_read(viewer.piece, viewer.id, music, inside.remark)
+    and comment.is_received == is_for(viewer.piece, viewer.id, music, inside.remark)
     and comment.author_id == stored.owner
-    and comment.remark == inside.remark.placed(music)
-    and comment.version == inside.version(music)
+    and comment.remark == inside.remark
+    and comment.version == inside.version
 }
 
 // These are just the comments of `found` that the viewer may read.
@@ -40,8 +41,8 @@ spec fn are_opened_from(
     }
   })
     and every row in found {
-      if state.contents(row.stored) is some(inside)
-          and may_read(viewer.piece, viewer.id, music, inside.remark.placed(music)) {
+      if state.placed(row.stored, music) is some(inside)
+          and may_read(viewer.piece, viewer.id, music, inside.remark) {
         any comment in comments { comment.id == row.id }
       }
     }

@@ -4,7 +4,7 @@ import server/backend { Tx, User }
 import server/private_rows { Private }
 import ../share/delivery
 import ../share/elapsed { Elapsed }
-import ../share/remarks { Remark }
+import ../share/remarks { Remark, StoredRemark }
 import ./access { Notebook, OpenComment, Reader, Viewer }
 import ./account
 import ./rows { Comment, Piece, Receipt, Version }
@@ -36,8 +36,8 @@ export query list(user: User, db: State, piece_id: Text, rehearsal_id: Text) -> 
       and rehearsal?.music() is some(music) {
     every id: Text {
       result.any(comment => comment.id == id)
-        == (db.comment(piece_id, rehearsal_id, id) is some(saved)
-          and access.may_read(piece, user.id, music, saved.remark.placed(music)))
+        == (db.placed_comment(piece_id, rehearsal_id, id, music) is some(saved)
+          and access.may_read(piece, user.id, music, saved.remark))
     }
   }
 
@@ -45,10 +45,10 @@ export query list(user: User, db: State, piece_id: Text, rehearsal_id: Text) -> 
       and db.pieces.row(piece_id) is some(piece)
       and rehearsal?.music() is some(music) {
     every comment in result {
-      db.comment(piece_id, rehearsal_id, comment.id) is some(saved)
-        and says_the_same(comment.remark, saved.remark.placed(music))
-        and comment.version == saved.version(music)
-        and comment.is_received == access.is_for(piece, user.id, music, saved.remark.placed(music))
+      db.placed_comment(piece_id, rehearsal_id, comment.id, music) is some(saved)
+        and says_the_same(comment.remark, saved.remark)
+        and comment.version == saved.version
+        and comment.is_received == access.is_for(piece, user.id, music, saved.remark)
         and comment.is_done
           == (comment.is_received
             and db.ticks.row((piece_id, rehearsal_id, comment.id, user.id))?.version
@@ -64,14 +64,14 @@ export query list(user: User, db: State, piece_id: Text, rehearsal_id: Text) -> 
       if not access.allows(piece, user.id, :lead) {
         comment.readers.is_empty()
       } else {
-        db.comment(piece_id, rehearsal_id, comment.id) is some(saved)
+        db.placed_comment(piece_id, rehearsal_id, comment.id, music) is some(saved)
           and access.are_its_readers(
             comment.readers,
             db,
             piece,
             music,
             (piece_id, rehearsal_id, comment.id),
-            saved.remark.placed(music),
+            saved.remark,
             comment.version,
           )
       }
@@ -149,7 +149,7 @@ export mutation add(
   }
 
   id = tx.new_id()
-  comment = Comment { remark: checked(viewer.piece, remark) }
+  comment = Comment { remark: StoredRemark(checked(viewer.piece, remark)) }
   db.comments.insert((piece_id, rehearsal_id, id), Private(user.id, comment))
   if entry_id is some(entry) {
     db.receipts.insert((piece_id, rehearsal_id, user.id, entry), Receipt { comment_id: id })
@@ -193,7 +193,8 @@ export mutation update(
     or remark.until != saved.remark.until
     or (remark.after_stop is none and remark.at != saved.remark.at)
   revision = saved.version.revision + if is_news { 1 } else { 0 }
-  db.comments.put((piece_id, rehearsal_id, id), Private(user.id, Comment { remark, revision }))
+  comment = Comment { remark: StoredRemark(remark), revision }
+  db.comments.put((piece_id, rehearsal_id, id), Private(user.id, comment))
   remark
 }
 
@@ -218,10 +219,10 @@ fn as_seen(piece: Piece, remark: Remark, shown_at: Elapsed?) -> Remark {
 }
 
 spec fn is_saved_as(saved: Comment?, remark: Remark) -> Bool {
-  saved is some(comment)
-    and says_the_same(comment.remark, remark)
-    and comment.remark.after_stop == (if remark.until is none { remark.after_stop } else { none })
-    and every part: Text { comment.remark.named.has(part) == remark.named.has(part) }
+  saved?.remark.value is some(stored)
+    and says_the_same(stored, remark)
+    and stored.after_stop == (if remark.until is none { remark.after_stop } else { none })
+    and every part: Text { stored.named.has(part) == remark.named.has(part) }
 }
 
 // Names each part once, in the ensemble's order, and leaves out any that has been removed.

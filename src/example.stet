@@ -4,7 +4,7 @@ import time
 import server/backend { Tx, User }
 import server/private_rows { Private }
 import ../share/elapsed
-import ../share/remarks { Remark, Words }
+import ../share/remarks { Remark, StoredRemark, Words }
 import ../share/score { Section }
 import ./account
 import ./pieces
@@ -40,7 +40,8 @@ export mutation add(user: User, edit db: State, edit tx: Tx) -> Text {
   })
 
   for remark in first_comments {
-    db.comments.insert((piece_id, rehearsal_id, tx.new_id()), Private(user.id, Comment { remark }))
+    comment = Comment { remark: StoredRemark(remark) }
+    db.comments.insert((piece_id, rehearsal_id, tx.new_id()), Private(user.id, comment))
   }
 
   piece_id

@@ -6,8 +6,8 @@ import server/backend_uploads { SavedFile }
 import server/store
 import ../share/delivery
 import ../share/elapsed { Elapsed }
-import ../share/performance { Performance }
-import ../share/remarks { Remark }
+import ../share/performance { HeardBar, Performance }
+import ../share/remarks { Remark, StoredRemark }
 import ../share/route { Turn }
 import ../share/score { Section }
 import ../share/timeline { Place }
@@ -118,7 +118,7 @@ pub fn Rehearsal.problem(self) -> Text? {
 
 // Its bars and its players aren't saved, since they follow from the rehearsal's score and timing.
 // `revision` goes up whenever its words or its times are edited.
-pub data Comment { remark: Remark, revision: Int = 1 }
+pub data Comment { remark: StoredRemark, revision: Int = 1 }
 
 // The comment that an entry was saved as, or none if it marked a take. It outlasts that comment or
 // take, so that an entry that's sent again can't bring a deleted one back.
@@ -128,8 +128,15 @@ pub data Receipt { comment_id: Text? }
 // the last, and is none if that goes straight on.
 pub data Version { revision: Int, first: Place?, last: Place?, turns: Text? = none }
 
+fn Comment.bars(self, music: Performance) -> [HeardBar] {
+  from music
+
+  Remark { at, until, .. } = @remark.placed(music)
+  delivery.bars_meant(music, at, until)
+}
+
 pub fn Comment.version(self, music: Performance) -> Version {
-  bars = delivery.bars_meant(music, @remark.placed(music).at, @remark.until)
+  bars = @bars(music)
   Version {
     revision: @revision,
     first: bars.first()?.place,
@@ -154,8 +161,8 @@ pub proof fn same_version_same_bars(
   now: Comment,
   new_music: Performance,
 ) {
-  spec old_bars = delivery.bars_meant(old_music, was.remark.placed(old_music).at, was.remark.until)
-  spec new_bars = delivery.bars_meant(new_music, now.remark.placed(new_music).at, now.remark.until)
+  spec old_bars = was.bars(old_music)
+  spec new_bars = now.bars(new_music)
 
   require was.version(old_music) == now.version(new_music)
   require not collide(route.turns(old_bars), route.turns(new_bars))

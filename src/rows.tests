@@ -44,6 +44,6 @@ test "a rehearsal from before there were takes opens as one take, and keeps its 
   expect opened.timing.lead_in == Elapsed(20) and opened.recordings_added == 2
 
   bar_10 = Place { bar: 10, pass: 1 }
-  comment = Comment { remark: Remark { at: Elapsed(430), words: "Sing" } }
+  comment = Comment { remark: StoredRemark(Remark { at: Elapsed(430), words: "Sing" }) }
   expect comment.version(opened.music()) == Version { revision: 1, first: bar_10, last: bar_10 }
 }

@@ -7,10 +7,11 @@ import server/members
 import server/private_rows { Private }
 import server/saved_state
 import server/store
+import ../share/performance { Performance }
 import ../share/remarks { Remark }
 import ../share/score
 import ./roles { Role }
-import ./rows { Comment, Piece, PieceIndexes, Receipt, Rehearsal, Tick }
+import ./rows { Comment, Piece, PieceIndexes, Receipt, Rehearsal, Tick, Version }
 
 // A form shows the message that follows each `where`.
 pub type UserName = Text
@@ -34,12 +35,30 @@ pub type State {
 pub State is store.Tables
 
 // Claims may look inside a saved comment, since they never run.
-pub spec fn contents(stored: Private<Comment>) -> Comment? {
+spec fn contents(stored: Private<Comment>) -> Comment? {
   stored.read(private_rows.read_as(stored.owner))
 }
 
 pub spec fn State.comment(self, piece_id: Str, rehearsal_id: Str, id: Str) -> Comment? {
   contents(try @comments.row((piece_id, rehearsal_id, id)))
+}
+
+// A saved comment as a rehearsal's music places it, which is how its readers have it.
+pub spec data PlacedComment { remark: Remark, version: Version }
+
+pub spec fn placed(stored: Private<Comment>, music: Performance) -> PlacedComment? {
+  comment = try contents(stored)
+  PlacedComment { remark: comment.remark.placed(music), version: comment.version(music) }
+}
+
+pub spec fn State.placed_comment(
+  self,
+  piece_id: Str,
+  rehearsal_id: Str,
+  id: Str,
+  music: Performance,
+) -> PlacedComment? {
+  placed(try @comments.row((piece_id, rehearsal_id, id)), music)
 }
 
 pub fn State.remove_comment(edit self, piece_id: Str, rehearsal_id: Str, id: Str) {

@@ -3,7 +3,7 @@
 import email { Email }
 import time
 import ../share/elapsed { Elapsed }
-import ../share/remarks { Remark }
+import ../share/remarks { Remark, StoredRemark }
 import ../share/score { Section }
 import ./rows { Version }
 import ./seating { Seat }
@@ -28,7 +28,8 @@ fn reading() -> Rehearsal {
 }
 
 fn comment_by(author_id: Str) -> Private<Comment> {
-  Private(author_id, Comment { remark: Remark { at: Elapsed(0), words: "Sing out" } })
+  remark = StoredRemark(Remark { at: Elapsed(0), words: "Sing out" })
+  Private(author_id, Comment { remark })
 }
 
 const ticked = Tick { version: Version { revision: 1, first: none, last: none } }

@@ -63,9 +63,9 @@ fn may_change_comment(
 // later.
 spec fn is_fair_revision(before: Comment?, after: Comment?, rehearsal: Rehearsal?) -> Bool {
   (some(was), some(now)) = (before, after) else return true
-  says_the_same = now.remark.words == was.remark.words
-    and now.remark.until == was.remark.until
-    and keeps_its_time(was.remark, now.remark, rehearsal)
+  (said, says) = (was.remark.value, now.remark.value)
+  says_the_same =
+    says.words == said.words and says.until == said.until and keeps_its_time(said, says, rehearsal)
   now.revision > was.revision or (now.revision == was.revision and says_the_same)
 }
 

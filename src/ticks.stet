@@ -23,9 +23,9 @@ export mutation set_done(
   claim succeeds
     == ((old db).pieces.row(piece_id) is some(piece)
       and (old db).rehearsals.row((piece_id, rehearsal_id))?.music() is some(music)
-      and (old db).comment(piece_id, rehearsal_id, comment_id) is some(saved)
-      and access.is_for(piece, user.id, music, saved.remark.placed(music))
-      and (not is_done or seen == saved.version(music)))
+      and (old db).placed_comment(piece_id, rehearsal_id, comment_id, music) is some(saved)
+      and access.is_for(piece, user.id, music, saved.remark)
+      and (not is_done or seen == saved.version))
   claim if succeeds {
     db.ticks.row(own_key)?.version == if is_done { some(seen) } else { none }
   }
@@ -60,7 +60,7 @@ export mutation set_all_done(
     == (access.is_allowed(old db, user.id, piece_id, :read)
       and rehearsal?.music() is some(music)
       and every id: Text {
-        if (old db).comment(piece_id, rehearsal_id, id)?.version(music) is some(version)
+        if (old db).placed_comment(piece_id, rehearsal_id, id, music)?.version is some(version)
             and is_to_do(old db, (piece_id, rehearsal_id, id, user.id), music, version) {
           seen.get(id) == version
         }
@@ -115,7 +115,7 @@ spec fn is_to_do(
   version: Version,
 ) -> Bool {
   db.pieces.row(key.0) is some(piece)
-    and db.comment(key.0, key.1, key.2) is some(saved)
-    and access.is_for(piece, key.3, music, saved.remark.placed(music))
+    and db.placed_comment(key.0, key.1, key.2, music) is some(saved)
+    and access.is_for(piece, key.3, music, saved.remark)
     and db.ticks.row(key)?.version != version
 }

@@ -5,7 +5,7 @@ import page
 import storage
 import widgets/toasts
 import ../../share/marks { Mark }
-import ../../share/remarks { Remark }
+import ../../share/remarks { Remark, StoredRemark }
 import ../../src/comments { EntryId }
 import ../../src/rehearsals
 import ./setting { Setting }
@@ -14,7 +14,7 @@ import ./setting { Setting }
 // `not_saved` didn't get through, though there may be nothing wrong with it.
 pub type Stage = waiting | unconfirmed | not_saved(reason: Text) | refused(reason: Text)
 
-pub type Content = comment(remark: Remark) | press(mark: Mark)
+pub type Content = comment(remark: StoredRemark) | press(mark: Mark)
 
 // `stops_take` is the id of the take that was being played at a press of Stop.
 pub data Entry {
@@ -33,7 +33,14 @@ pub Entry is Json {
 
   fn upgrade(take old: EntryV1) -> Entry {
     EntryV1 { id, piece_id, piece_title, rehearsal_id, remark, stage } = take old
-    Entry { id, piece_id, piece_title, rehearsal_id, content: :comment(remark), stage }
+    Entry {
+      id,
+      piece_id,
+      piece_title,
+      rehearsal_id,
+      content: :comment(StoredRemark(remark)),
+      stage,
+    }
   }
 }
 
@@ -85,7 +92,7 @@ fn new_entry(setting: Setting, content: Content) -> Entry {
 }
 
 pub fn enter(setting: Setting, remark: Remark) {
-  entry = new_entry(setting, :comment(remark))
+  entry = new_entry(setting, :comment(StoredRemark(remark)))
   @kept.change(all => all.push(entry))
 }
 
@@ -149,7 +156,7 @@ fn send(entry: Entry) -> Text {
   Entry { id, piece_id, rehearsal_id, .. } = entry
   match entry.content {
     :comment(remark) => {
-      _ = await Server.comments.add(piece_id, rehearsal_id, remark, id)
+      _ = await Server.comments.add(piece_id, rehearsal_id, remark.value, id)
       "Comment added"
     }
     :press(mark) => {

@@ -2,6 +2,7 @@
 import widgets/tabs
 import ../../share/delivery
 import ../../share/performance { HeardBar, Performance }
+import ../../share/remarks { StoredRemark }
 import ../../src/comments { ShownComment }
 import ../../src/pieces
 import ../../src/rehearsals
@@ -51,10 +52,8 @@ view RehearsalScreen(
 
   // A tick covers the bars that the server has, so those are the ones that a checklist shows.
   live listing = if @is_playing { @saved } else { @setting }
-  live shown = @all
-    .filter(comment => comment.is_received or not @is_playing)
-    .map(comment => ShownComment { ..comment, remark: comment.remark.placed(@listing.music) })
-    .sorted_by(comment => delivery.practice_order(@listing.music, comment.remark))
+  live shown =
+    placed_again(@all.filter(comment => comment.is_received or not @is_playing), @listing.music)
   live head = playhead()
   live watch = stopwatch(@setting, @head)
 
@@ -89,6 +88,13 @@ view RehearsalScreen(
   } else {
     <Comments setting={@listing} head={@head} comments={@shown} is_playing={@is_playing}/>
   }
+}
+
+// The server placed them by its own takes, which lack any press that isn't saved yet.
+fn placed_again(comments: [ShownComment], music: Performance) -> List<ShownComment> {
+  comments
+    .map(comment => ShownComment { ..comment, remark: StoredRemark(comment.remark).placed(music) })
+    .sorted_by(comment => delivery.practice_order(music, comment.remark))
 }
 
 view Comments(setting: Setting, head: playhead, comments: List<ShownComment>, is_playing: Bool) {

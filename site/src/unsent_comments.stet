@@ -2,7 +2,7 @@
 import tab
 import widgets/dialog
 import ../../share/elapsed { Elapsed }
-import ../../share/remarks { Remark }
+import ../../share/remarks { Remark, StoredRemark }
 import ./outbox { Content, Entry }
 import ./setting { Setting }
 import ./wording
@@ -28,7 +28,7 @@ pub view UnsentHere(setting: Setting) {
 view UnsentComment(setting: Setting, entry: Entry, remark: Remark) {
   // The server refuses a part that has been removed, so another try goes without it.
   named = setting.piece.parts.filter(part => remark.named.has(part.id))
-  content = Content.comment(Remark { ..remark, named: named.map(part => part.id) })
+  content = Content.comment(StoredRemark(Remark { ..remark, named: named.map(part => part.id) }))
   location = wording.locate(setting.music, remark.at, remark.until)
 
   <UnsentRow entry={Entry { ..entry, content }}>
@@ -71,7 +71,10 @@ data Summary { noun: Text, words: Text, at: Elapsed, until: Elapsed? = none }
 
 fn summary_of(content: Content) -> Summary {
   match content {
-    :comment(Remark { words, at, until, .. }) => Summary { noun: "comment", words, at, until }
+    :comment(remark) => {
+      Remark { words, at, until, .. } = remark.value
+      Summary { noun: "comment", words, at, until }
+    }
     :press(:stop(at)) => Summary { noun: "stop", words: "Stop the take", at }
     :press(:start(from)) => {
       pass = if from.pass == 1 { "" } else { ", {wording.nth_time(from.pass)}" }
