@@ -18,32 +18,13 @@ pub data Remark {
   after_stop: AfterStop? = none,
 }
 
-// A remark that has been put away, on the server or in a browser. The takes may have moved it
-// since, so it has to be `placed` to find its bars and its players.
-pub type StoredRemark = distinct Remark
-
-pub fn StoredRemark.placed(self, music: Performance) -> Remark {
-  claim if @value.after_stop is some(moment) {
-    result == Remark { ..@value, at: moment.time(music.timing) }
-  } else {
-    result == @value
-  }
-
-  // It's never left in a take before the one that it was begun in.
-  claim every attempt in music.timing.takes {
-    if @value.after_stop is some(moment) and attempt.start.at.tenths <= moment.begun.tenths {
-      attempt.start.at.tenths <= result.at.tenths
-    }
-  }
-
-  Remark { ..@value, at: @value.after_stop?.time(music.timing) else @value.at }
-}
-
 pub fn check_passage(remark: Remark) {
   if remark.until is some(until) and until <= remark.at {
     fail calls.invalid("A passage has to end after it starts.", field: "until")
   }
 }
+
+// ## Following the takes
 
 // The time of a comment that's begun at `now`. A teacher stops the players in order to say
 // something, so one that's begun after a stop is about what came just before it.
@@ -74,4 +55,52 @@ pub fn AfterStop.time(self, times: Timing) -> Elapsed {
 
   has_later_take = times.takes.any(attempt => @first < attempt.start.at <= @begun)
   if has_later_take { comment_time(times, @begun) } else { @first }
+}
+
+// A remark that has been put away, on the server or in a browser. The takes may have moved it
+// since, so it has to be `placed` to find its bars and its players.
+pub type StoredRemark = distinct Remark
+
+pub fn StoredRemark.placed(self, music: Performance) -> Remark {
+  claim if @value.after_stop is some(moment) {
+    result == Remark { ..@value, at: moment.time(music.timing) }
+  } else {
+    result == @value
+  }
+
+  // It's never left in a take before the one that it was begun in.
+  claim every attempt in music.timing.takes {
+    if @value.after_stop is some(moment) and attempt.start.at.tenths <= moment.begun.tenths {
+      attempt.start.at.tenths <= result.at.tenths
+    }
+  }
+
+  Remark { ..@value, at: @value.after_stop?.time(music.timing) else @value.at }
+}
+
+// ## Edits
+// A remark stops following the takes once its teacher types a time or an end. The form drops
+// `after_stop` as they type, since only it can tell if the time is the same or the end is erased.
+
+// The remark as a screen has it, if that shows it at `time`. The screen may have other takes than
+// the server, and a move by those isn't anyone's edit.
+pub fn Remark.shown_at(self, time: Elapsed?) -> Remark {
+  if @after_stop is not none and time is some(at) { Remark { ..self, at } } else { self }
+}
+
+// What to save when a teacher sends `now`, as an edit of `was` or else as a new remark. No edit
+// sets one following the takes. Nor does a passage follow them, or its start could pass its end.
+pub fn fixed_if_timed(was: Remark?, now: Remark) -> Remark {
+  claim result == now or result == Remark { ..now, after_stop: none }
+  claim if result.after_stop is not none {
+    result.until is none and (was is none or was?.after_stop == result.after_stop)
+  }
+
+  is_retimed = was is some(seen) and (now.at != seen.at or now.after_stop != seen.after_stop)
+  if is_retimed or now.until is not none { Remark { ..now, after_stop: none } } else { now }
+}
+
+// Whether an edit gives those who have ticked it something new to read. New names don't.
+pub fn is_news(was: Remark, now: Remark) -> Bool {
+  now.words != was.words or now.until != was.until or (now.after_stop is none and now.at != was.at)
 }

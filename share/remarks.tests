@@ -25,3 +25,26 @@ test "it follows a later take that had started by the moment when it was begun" 
   // Its own take's stop has been moved, but there's no later take.
   expect AfterStop { first: Elapsed(99), begun: Elapsed(110) }.time(evening) == Elapsed(99)
 }
+
+const following = Remark {
+  at: Elapsed(119),
+  words: "Warmer",
+  after_stop: AfterStop { first: Elapsed(119), begun: Elapsed(350) },
+}
+
+const fixed = Remark { ..following, after_stop: none }
+
+fn follows(was: Remark?, now: Remark) -> Bool { fixed_if_timed(was, now).after_stop is not none }
+
+test "a remark follows the takes until it's given a time or an end, and never starts again" {
+  expect follows(none, following)
+  expect follows(following, Remark { ..following, words: "Softer", named: ["flute"] })
+  expect not follows(following, Remark { ..following, at: Elapsed(120) })
+  expect not follows(each(none, some(following)), Remark { ..following, until: Elapsed(200) })
+  expect not follows(following, fixed) and not follows(fixed, following)
+}
+
+test "only a remark that follows the takes can be shown at another time" {
+  expect following.shown_at(Elapsed(350)) == Remark { ..following, at: Elapsed(350) }
+  expect following.shown_at(none) == following and fixed.shown_at(Elapsed(350)) == fixed
+}

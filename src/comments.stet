@@ -148,8 +148,10 @@ export mutation add(
     fail calls.invalid("A rehearsal can have up to {max_comments} comments.")
   }
 
+  check_remark(viewer.piece, remark)
   id = tx.new_id()
-  comment = Comment { remark: StoredRemark(checked(viewer.piece, remark)) }
+  given = remarks.fixed_if_timed(none, with_current_parts(viewer.piece, remark))
+  comment = Comment { remark: StoredRemark(given) }
   db.comments.insert((piece_id, rehearsal_id, id), Private(user.id, comment))
   if entry_id is some(entry) {
     db.receipts.insert((piece_id, rehearsal_id, user.id, entry), Receipt { comment_id: id })
@@ -182,17 +184,11 @@ export mutation update(
 
   viewer = access.viewer(db, user, piece_id, :comment)
   saved = access.own_comment(db, viewer, rehearsal_id, id)
-  was = as_seen(viewer.piece, saved.remark, shown_at)
-  var remark = checked(viewer.piece, change.over(was))
-
-  // No edit sets a comment following the takes, and a new time stops it.
-  if remark.after_stop != was.after_stop or remark.at != was.at { remark.after_stop = none }
-
-  // Naming another player gives those who have ticked it nothing new to read.
-  is_news = remark.words != saved.remark.words
-    or remark.until != saved.remark.until
-    or (remark.after_stop is none and remark.at != saved.remark.at)
-  revision = saved.version.revision + if is_news { 1 } else { 0 }
+  was = with_current_parts(viewer.piece, saved.remark).shown_at(shown_at)
+  now = change.over(was)
+  check_remark(viewer.piece, now)
+  remark = remarks.fixed_if_timed(was, with_current_parts(viewer.piece, now))
+  revision = saved.version.revision + if remarks.is_news(saved.remark, remark) { 1 } else { 0 }
   comment = Comment { remark: StoredRemark(remark), revision }
   db.comments.put((piece_id, rehearsal_id, id), Private(user.id, comment))
   remark
@@ -208,14 +204,8 @@ export mutation delete(
 ) {
   viewer = access.viewer(db, user, piece_id, :comment)
   saved = access.own_comment(db, viewer, rehearsal_id, id)
-  seen.check_unchanged(as_seen(viewer.piece, saved.remark, seen.value.at))
+  seen.check_unchanged(with_current_parts(viewer.piece, saved.remark).shown_at(seen.value.at))
   db.remove_comment(piece_id, rehearsal_id, id)
-}
-
-// A screen may have other takes than the server has, but a move by those isn't someone else's edit.
-fn as_seen(piece: Piece, remark: Remark, shown_at: Elapsed?) -> Remark {
-  at = if remark.after_stop is not none and shown_at is some(time) { time } else { remark.at }
-  Remark { ..with_current_parts(piece, remark), at }
 }
 
 spec fn is_saved_as(saved: Comment?, remark: Remark) -> Bool {
@@ -235,13 +225,9 @@ fn with_current_parts(piece: Piece, remark: Remark) -> Remark {
   Remark { ..remark, named: piece.part_ids().filter(part => remark.named.has(part)) }
 }
 
-fn checked(piece: Piece, remark: Remark) -> Remark {
+fn check_remark(piece: Piece, remark: Remark) {
   remarks.check_passage(remark)
   if not piece.has_parts(remark.named) {
     fail calls.invalid("One of those parts has been removed from the ensemble.")
   }
-
-  // A passage stays where it is, or its start could pass its end.
-  after_stop = if remark.until is none { remark.after_stop } else { none }
-  Remark { ..with_current_parts(piece, remark), after_stop }
 }

@@ -57,12 +57,10 @@ pub view NewCommentForm(setting: Setting, head: playhead) {
     if @due is some(time) { @draft.remark.at.set(time) }
   }
 
-  fn stop_following() { @draft.remark.after_stop.set(none) }
-
   fn let_the_moment_go() {
     editing.enter(edit @draft.remark.at, "")
     @draft.is_caught.set(false)
-    stop_following()
+    @draft.remark.after_stop.set(none)
   }
 
   // An erased comment mustn't leave its time for the next, but it may only be being reworded.
@@ -97,27 +95,12 @@ pub view NewCommentForm(setting: Setting, head: playhead) {
     }
   >
     <h3>"New comment"</h3>
-    <div class="times">
-      <Field
-        id="new-at"
-        label="At"
-        placeholder="1:42"
-        autocomplete="off"
-        value={edit @draft.remark.at}
-        required
-        on.input={
-          @draft.is_caught.set(false)
-          stop_following()
-        }
-      />
-      <Field
-        label="Until"
-        placeholder="Optional"
-        autocomplete="off"
-        value={edit @draft.remark.until}
-        on.input={stop_following()}
-      />
-    </div>
+    <TimeFields
+      id="new-at"
+      placeholder="1:42"
+      draft={edit @draft.remark}
+      on.fix={if value is :time { @draft.is_caught.set(false) }}
+    />
     <label>
       "Comment"
       <textarea
@@ -181,20 +164,10 @@ pub view CommentButtons(setting: Setting, comment: ShownComment) {
 }
 
 view CommentDialog(setting: Setting, comment: ShownComment, on.close) {
-  // Once a time or an end is typed, a take that comes no longer moves it.
-  var held_at: Elapsed? = none
-  live shown = if comment.remark.after_stop is not none and @held_at is some(at) {
-    Remark { ..comment.remark, at }
-  } else {
-    comment.remark
-  }
-
+  // Once the comment is fixed in this form, a take that comes no longer moves it here.
+  var fixed_at: Elapsed? = none
+  live shown = comment.remark.shown_at(@fixed_at)
   var draft = Draft.of(@shown)
-
-  fn stop_following() {
-    @held_at = @shown.at
-    @draft.after_stop.set(none)
-  }
 
   <dialog.Dialog aria-label="Edit this comment" on.close={on.close()}>
     <h2>"Edit this comment"</h2>
@@ -202,27 +175,17 @@ view CommentDialog(setting: Setting, comment: ShownComment, on.close) {
       edits={edit @draft}
       key={comment.id}
       on.submit={
-        await Server.comments.update(setting.piece.id, setting.rehearsal_id, comment.id, form)
+        await Server.comments.update(
+          setting.piece.id,
+          setting.rehearsal_id,
+          comment.id,
+          form,
+          shown_at: @shown.at,
+        )
         await on.close()
       }
     >
-      <input type="hidden" name="shown_at" value="{@shown.at}"/>
-      <div class="times">
-        <Field
-          label="At"
-          autocomplete="off"
-          value={edit @draft.at}
-          required
-          on.input={stop_following()}
-        />
-        <Field
-          label="Until"
-          placeholder="Optional"
-          autocomplete="off"
-          value={edit @draft.until}
-          on.input={stop_following()}
-        />
-      </div>
+      <TimeFields draft={edit @draft} on.fix={@fixed_at = @shown.at}/>
       <label>
         "Comment" <textarea rows="3" value={edit @draft.words} required autofocus></textarea>
       </label>
@@ -236,6 +199,27 @@ view CommentDialog(setting: Setting, comment: ShownComment, on.close) {
       <FormButtons submit="Save" on.cancel={on.close()}/>
     </form>
   </dialog.Dialog>
+}
+
+type Typed = time | end
+
+// Typing in either field fixes a comment that was following the takes. Other attributes go to "At".
+view TimeFields(edit draft: Draft<Remark>, on.fix: Typed, ...input) {
+  fn fix(typed: Typed) {
+    @draft.after_stop.set(none)
+    on.fix(typed)
+  }
+
+  <div class="times">
+    <Field label="At" autocomplete="off" value={edit @draft.at} required on.input={fix(:time)} .../>
+    <Field
+      label="Until"
+      placeholder="Optional"
+      autocomplete="off"
+      value={edit @draft.until}
+      on.input={fix(:end)}
+    />
+  </div>
 }
 
 view Naming(parts: List<Part>, edit draft: Draft<Remark>) {
