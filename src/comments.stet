@@ -7,6 +7,7 @@ import ../share/elapsed { Elapsed }
 import ../share/remarks { Remark, StoredRemark }
 import ./access { Notebook, OpenComment, Reader, Viewer }
 import ./account
+import ./ensemble
 import ./rows { Comment, Piece, Receipt, Version }
 import ./state { State }
 
@@ -148,10 +149,10 @@ export mutation add(
     fail calls.invalid("A rehearsal can have up to {max_comments} comments.")
   }
 
-  check_remark(viewer.piece, remark)
+  remarks.check_passage(remark)
+  now = Remark { ..remark, named: ensemble.chosen_parts(viewer.piece, remark.named) }
+  comment = Comment { remark: StoredRemark(remarks.fixed_if_timed(none, now)) }
   id = tx.new_id()
-  given = remarks.fixed_if_timed(none, with_current_parts(viewer.piece, remark))
-  comment = Comment { remark: StoredRemark(given) }
   db.comments.insert((piece_id, rehearsal_id, id), Private(user.id, comment))
   if entry_id is some(entry) {
     db.receipts.insert((piece_id, rehearsal_id, user.id, entry), Receipt { comment_id: id })
@@ -185,9 +186,10 @@ export mutation update(
   viewer = access.viewer(db, user, piece_id, :comment)
   saved = access.own_comment(db, viewer, rehearsal_id, id)
   was = with_current_parts(viewer.piece, saved.remark).shown_at(shown_at)
-  now = change.over(was)
-  check_remark(viewer.piece, now)
-  remark = remarks.fixed_if_timed(was, with_current_parts(viewer.piece, now))
+  var now = change.over(was)
+  remarks.check_passage(now)
+  now.named = ensemble.chosen_parts(viewer.piece, now.named)
+  remark = remarks.fixed_if_timed(was, now)
   revision = saved.version.revision + if remarks.is_news(saved.remark, remark) { 1 } else { 0 }
   comment = Comment { remark: StoredRemark(remark), revision }
   db.comments.put((piece_id, rehearsal_id, id), Private(user.id, comment))
@@ -215,19 +217,12 @@ spec fn is_saved_as(saved: Comment?, remark: Remark) -> Bool {
     and every part: Text { stored.named.has(part) == remark.named.has(part) }
 }
 
-// Names each part once, in the ensemble's order, and leaves out any that has been removed.
+// A part that has been removed is no longer named.
 fn with_current_parts(piece: Piece, remark: Remark) -> Remark {
   claim says_the_same(result, remark) and result.after_stop == remark.after_stop
   claim every part: Text {
     result.named.has(part) == (remark.named.has(part) and piece.part_ids().has(part))
   }
 
-  Remark { ..remark, named: piece.part_ids().filter(part => remark.named.has(part)) }
-}
-
-fn check_remark(piece: Piece, remark: Remark) {
-  remarks.check_passage(remark)
-  if not piece.has_parts(remark.named) {
-    fail calls.invalid("One of those parts has been removed from the ensemble.")
-  }
+  Remark { ..remark, named: piece.parts_among(remark.named) }
 }

@@ -5,6 +5,7 @@ import unicode
 import server/backend { Tx, User }
 import ./access { Viewer }
 import ./account
+import ./rows { Piece }
 import ./seating { Seat, SeatName }
 import ./state { State }
 
@@ -121,4 +122,15 @@ export mutation leave(user: User, edit db: State, piece_id: Text, id: Text) {
   var piece = copy viewer.piece
   piece.seats[position] = piece.seats[position].vacated()
   db.pieces.put(piece_id, piece)
+}
+
+// The parts that someone has chosen for a section or a comment, once each and in the ensemble's
+// order. It refuses a choice that has a removed part in it.
+pub fn chosen_parts(piece: Piece, ids: [Text]) -> List<Text> {
+  parts = piece.parts_among(ids)
+  if not ids.all(id => parts.has(id)) {
+    fail calls.invalid("One of those parts has been removed from the ensemble.")
+  }
+
+  parts
 }

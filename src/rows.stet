@@ -28,9 +28,11 @@ pub fn Piece.parts(self) -> List<Seat> { @seats.filter(seat => seat.kind is :pla
 
 pub fn Piece.part_ids(self) -> List<Text> { @parts().map(seat => seat.id) }
 
-pub fn Piece.has_parts(self, ids: [Text]) -> Bool {
-  known = @part_ids()
-  ids.all(id => known.has(id))
+// Has each once, in the ensemble's order, and leaves out any that has been removed.
+pub fn Piece.parts_among(self, ids: [Text]) -> List<Text> {
+  claim every part: Text { result.has(part) == (ids.has(part) and @part_ids().has(part)) }
+
+  @part_ids().filter(part => ids.has(part))
 }
 
 pub fn Piece.has_teacher(self, user_id: Str) -> Bool {

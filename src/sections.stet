@@ -3,6 +3,7 @@ import calls { Edit, Seen }
 import server/backend { Tx, User }
 import ../share/score { Section }
 import ./access { Viewer }
+import ./ensemble
 import ./rows { Piece }
 import ./state { State }
 
@@ -56,17 +57,12 @@ fn find(sections: [Section], id: Str) -> Size {
   score.position_of(sections, id) else fail calls.not_found("That section has been removed.")
 }
 
-// Gives a section from the browser its real id, and each of its parts once, in the ensemble's
-// order.
+// Gives a section from the browser its real id, and leaves out a `back_through` with no `back_to`.
 fn tidied(piece: Piece, id: Str, section: Section) -> Section {
-  if not piece.has_parts(section.parts) {
-    fail calls.invalid("One of those parts has been removed from the ensemble.")
-  }
-
   Section {
     ..section,
     id,
-    parts: piece.part_ids().filter(part => section.parts.has(part)),
+    parts: ensemble.chosen_parts(piece, section.parts),
     back_through: if section.back_to is none { none } else { section.back_through },
   }
 }

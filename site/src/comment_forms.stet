@@ -15,6 +15,7 @@ import ../../src/pieces { Part }
 import ./layout { Field, FormButtons }
 import ./outbox
 import ./playhead { playhead }
+import ./removed_parts { DropRemovedParts }
 import ./setting { Setting }
 import ./wording
 
@@ -231,14 +232,7 @@ view Naming(parts: List<Part>, edit draft: Draft<Remark>) {
     label: if part.player is some(player) { "{part.name} ({player})" } else { part.name },
   })
 
-  // A part that's removed has no chip left to take off, and the server would refuse it.
-  live still_there = @named.filter(name => parts.any(part => part.id == name))
-  task drop_removed_parts {
-    run while @still_there != @named
-
-    @draft.named.set(@still_there)
-  }
-
+  <DropRemovedParts parts={parts} chosen={edit @draft.named}/>
   <div class="naming">
     <label for="naming-{@id}">"Name players, even if they rest"</label>
     <combobox.MultiSelect

@@ -5,6 +5,7 @@ import ../../share/score { Section }
 import ../../src/pieces { ShownPiece }
 import ../../src/sections
 import ./layout { Field, FormButtons }
+import ./removed_parts { DropRemovedParts }
 
 pub view NewSectionDialog(piece: ShownPiece, on.close) {
   var draft = Draft<Section>.blank().preset((edit new) => new.set(next_section(piece)))
@@ -55,16 +56,7 @@ pub view SectionDialog(piece: ShownPiece, section: Section, on.close) {
 }
 
 view SectionFields(piece: ShownPiece, earlier: List<Section>, edit draft: Draft<Section>) {
-  live ticked = @draft.parts.value() else []
-
-  // A part that's removed has no box left to untick, and the server would refuse it.
-  live still_there = @ticked.filter(id => piece.parts.any(part => part.id == id))
-  task drop_removed_parts {
-    run while @still_there != @ticked
-
-    @draft.parts.set(@still_there)
-  }
-
+  <DropRemovedParts parts={piece.parts} chosen={edit @draft.parts}/>
   <Field label="Name" value={edit @draft.name} required autofocus autocomplete="off"/>
   <div class="fields">
     <Field label="Bars" inputmode="numeric" value={edit @draft.bars} required/>
