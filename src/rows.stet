@@ -30,7 +30,9 @@ pub fn Piece.part_ids(self) -> List<Text> { @parts().map(seat => seat.id) }
 
 // Has each once, in the ensemble's order, and leaves out any that has been removed.
 pub fn Piece.parts_among(self, ids: [Text]) -> List<Text> {
-  claim every part: Text { result.has(part) == (ids.has(part) and @part_ids().has(part)) }
+  claim every part: Text {
+    result.has(part) == (ids.has(part) and @part_ids().has(part))
+  }
 
   @part_ids().filter(part => ids.has(part))
 }

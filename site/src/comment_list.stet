@@ -6,7 +6,7 @@ import ../../share/remarks { Remark }
 import ../../src/comments { ShownComment }
 import ../../src/pieces { Part }
 import ../../src/ticks
-import ./comment_forms { CommentButtons }
+import ./comment_buttons { CommentButtons }
 import ./layout { Empty }
 import ./playhead { playhead }
 import ./setting { Setting }

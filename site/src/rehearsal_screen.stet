@@ -6,8 +6,8 @@ import ../../share/remarks { StoredRemark }
 import ../../src/comments { ShownComment }
 import ../../src/pieces
 import ../../src/rehearsals
-import ./comment_forms { NewCommentForm }
 import ./comment_list { AllComments, Checklist }
+import ./new_comment_form { NewCommentForm }
 import ./outbox
 import ./performance_map { PerformanceMap }
 import ./piece_layout { PieceLayout }

@@ -1,8 +1,5 @@
-form.card { gap: .875rem }
-form.card :global(button + button) { margin-inline-start: .5rem }
 .times { display: grid; grid-template-columns: repeat(2, minmax(0, 1fr)); gap: .75rem; align-items: start }
 .naming { display: grid; gap: .375rem }
-.buttons { display: flex }
 
 .preview {
   display: grid;

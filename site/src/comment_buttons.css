@@ -1,0 +1,1 @@
+.buttons { display: flex }
