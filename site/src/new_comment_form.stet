@@ -18,7 +18,7 @@ pub view NewCommentForm(setting: Setting, head: playhead) {
     outbox.enter(setting, writing.remark)
   }
 
-  <FollowTheTakes draft={edit @draft.remark} times={setting.timing}/>
+  <FollowTheTakes draft={edit @draft.remark} times={setting.music.timing}/>
   <DropTimeIfErased draft={edit @draft} head={head}/>
   <form
     class="card screen-only"
@@ -45,7 +45,7 @@ pub view NewCommentForm(setting: Setting, head: playhead) {
         rows="3"
         value={edit @draft.remark.words}
         required
-        on.input={caught_time.catch_time(edit @draft, head.time, setting.timing)}
+        on.input={caught_time.catch_time(edit @draft, head.time, setting.music.timing)}
         on.keydown.enter.prevent={form.submit()}
       ></textarea>
     </label>

@@ -99,11 +99,11 @@ pub fn enter(setting: Setting, remark: Remark) {
 // One that doesn't fit is refused here, since the server's answer could be minutes away.
 pub fn press(setting: Setting, mark: Mark) {
   var entry = new_entry(setting, :press(mark))
-  if mark is :stop(at) and marks.current(setting.timing, at) is some(index) {
-    entry.stops_take = setting.timing.takes[index].id
+  if mark is :stop(at) and marks.current(setting.music.timing, at) is some(index) {
+    entry.stops_take = setting.music.timing.takes[index].id
   }
 
-  _ = marks.marked(setting.music.sections, setting.timing, mark) catch misfit {
+  _ = marks.marked(setting.music.sections, setting.music.timing, mark) catch misfit {
     entry.stage = :refused(misfit.reason)
     warn(mark, misfit.reason)
   }

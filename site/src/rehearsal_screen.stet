@@ -34,28 +34,30 @@ view RehearsalScreen(
   live piece = await Server.pieces.get(piece_id)
   live rehearsal = await Server.rehearsals.get(piece_id, id)
   live all = await Server.comments.list(piece_id, id)
-  live saved = Setting {
+  live as_saved = Setting {
     piece: @piece,
     rehearsal_id: id,
     recording_id: @rehearsal.recording_id,
     recordings_added: @rehearsal.recordings_added,
-    timing: @rehearsal.timing,
     music: performance.as_saved(@rehearsal.sections, @rehearsal.timing),
   }
 
+  // The map and the clock count this browser's presses of the take buttons before they're saved.
   live presses = outbox.presses(outbox.entries, id)
-  live setting = @saved.counting(@presses)
-  live music = @setting.music
+  live with_presses = @as_saved.counting(@presses)
+  live music = @with_presses.music
 
   live has_tabs = @piece.may_lead and @piece.parts.any(part => part.is_mine)
-  live is_playing = not @piece.may_lead or (@has_tabs and @tab is :own_part)
+  live shows_checklist = not @piece.may_lead or (@has_tabs and @tab is :own_part)
 
   // A tick covers the bars that the server has, so those are the ones that a checklist shows.
-  live listing = if @is_playing { @saved } else { @setting }
-  live shown =
-    placed_again(@all.filter(comment => comment.is_received or not @is_playing), @listing.music)
+  live for_comments = if @shows_checklist { @as_saved } else { @with_presses }
+  live shown = placed_again(
+    @all.filter(comment => comment.is_received or not @shows_checklist),
+    @for_comments.music,
+  )
   live head = playhead()
-  live watch = stopwatch(@setting, @head)
+  live watch = stopwatch(@with_presses, @head)
 
   fn pick(bar: HeardBar) {
     if @watch.is_in_use { @watch.move_to(bar) } else { @head.jump(bar.start) }
@@ -64,9 +66,9 @@ view RehearsalScreen(
   <title>"{@rehearsal.details.title} · {@piece.title}"</title>
   <RehearsalHeader piece={@piece} rehearsal={@rehearsal} music={@music} comment_count={@all.size}/>
   <div class="card desk">
-    <Transport setting={@setting} head={@head} watch={@watch}/>
+    <Transport setting={@with_presses} head={@head} watch={@watch}/>
     // These go above the map, since a press can make that taller.
-    if @piece.may_lead { <TakeButtons setting={@setting} head={@head}/> }
+    if @piece.may_lead { <TakeButtons setting={@with_presses} head={@head}/> }
     <PerformanceMap music={@music} parts={@piece.parts} on.pick={pick(value)}>
       <Needle head={@head} music={@music}/>
       <Pins music={@music} comments={@shown}/>
@@ -83,10 +85,20 @@ view RehearsalScreen(
       view label(choice) { {choice.label} }
     </tabs.Tabs>
     <tabs.Panel id="whose">
-      <Comments setting={@listing} head={@head} comments={@shown} is_playing={@is_playing}/>
+      <Comments
+        setting={@for_comments}
+        head={@head}
+        comments={@shown}
+        shows_checklist={@shows_checklist}
+      />
     </tabs.Panel>
   } else {
-    <Comments setting={@listing} head={@head} comments={@shown} is_playing={@is_playing}/>
+    <Comments
+      setting={@for_comments}
+      head={@head}
+      comments={@shown}
+      shows_checklist={@shows_checklist}
+    />
   }
 }
 
@@ -97,8 +109,13 @@ fn placed_again(comments: [ShownComment], music: Performance) -> List<ShownComme
     .sorted_by(comment => delivery.practice_order(music, comment.remark))
 }
 
-view Comments(setting: Setting, head: playhead, comments: List<ShownComment>, is_playing: Bool) {
-  if is_playing {
+view Comments(
+  setting: Setting,
+  head: playhead,
+  comments: List<ShownComment>,
+  shows_checklist: Bool,
+) {
+  if shows_checklist {
     <div class="stack">
       <UnsentHere setting={setting}/>
       <Checklist setting={setting} head={head} comments={comments}/>

@@ -4,7 +4,7 @@ import calls
 import icons { Icon }
 import uploads
 import ../../src/recordings
-import ./player { Player }
+import ./playback { Playback }
 import ./playhead { Readout, playhead }
 import ./setting { Setting }
 import ./stopwatch { StopwatchButtons, stopwatch }
@@ -16,7 +16,7 @@ const max_bytes = 50_000_000
 pub var own_recordings = Set<Text>()
 
 pub view Transport(setting: Setting, head: playhead, watch: stopwatch) {
-  live clock = setting.recording_id.map(id => (id, setting.timing.lead_in.tenths))
+  live clock = setting.recording_id.map(id => (id, setting.music.timing.lead_in.tenths))
 
   // A time that was read from another clock would stand still, and be given to every new comment.
   task forget_the_time {
@@ -27,11 +27,11 @@ pub view Transport(setting: Setting, head: playhead, watch: stopwatch) {
 
   <div class="row transport screen-only">
     if setting.recording_id is some(id) {
-      <Player key={id} setting={setting} id={id} head={head}/>
+      <Playback key={id} setting={setting} id={id} head={head}/>
       <Readout
         head={head}
         music={setting.music}
-        hint={listening_hint(setting.timing.lead_in.tenths)}
+        hint={listening_hint(setting.music.timing.lead_in.tenths)}
       />
     } else if watch.is_in_use {
       <StopwatchButtons watch={watch}/>

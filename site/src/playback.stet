@@ -10,7 +10,7 @@ type Sound = followed | on_its_way | too_short
 
 const not_loaded = "The recording couldn't be loaded or played."
 
-pub view Player(setting: Setting, id: Text, head: playhead) {
+pub view Playback(setting: Setting, id: Text, head: playhead) {
   var audio: HTMLMediaElement? = none
   var sound = Sound.followed
   var problem: Text? = none
@@ -20,50 +20,50 @@ pub view Player(setting: Setting, id: Text, head: playhead) {
 
     is_overdue = @sound is :on_its_way and head.wants_sound
     (@sound, @problem) = (:followed, none)
-    player = @audio else return
+    media = @audio else return
 
     // A browser that has given up on a recording never asks for it again by itself.
-    if player.error is not none or is_overdue { player.load() }
+    if media.error is not none or is_overdue { media.load() }
     time = head.time else return
     @sound = :on_its_way
-    if await reaches(player, F64(time + setting.timing.lead_in.tenths) / 10.0) {
+    if await reaches(media, F64(time + setting.music.timing.lead_in.tenths) / 10.0) {
       @sound = :followed
       return
     }
 
-    player.pause()
+    media.pause()
     @sound = :too_short
     toasts.show("The recording doesn't go that far.", kind: :warning)
-    _ = await player.next_seeking()
+    _ = await media.next_seeking()
     @sound = :followed
   }
 
   // Sends the sound to so many seconds in, and says whether there's any there.
-  fn reaches(player: HTMLMediaElement, start: F64) -> Bool {
-    if player.ready_state == player.have_nothing {
+  fn reaches(media: HTMLMediaElement, start: F64) -> Bool {
+    if media.ready_state == media.have_nothing {
       // A phone waits to be asked.
-      if player.network_state == player.network_idle { player.load() }
-      _ = await player.next_loadedmetadata()
+      if media.network_state == media.network_idle { media.load() }
+      _ = await media.next_loadedmetadata()
     }
 
-    if start >= player.duration { return false }
+    if start >= media.duration { return false }
 
     // This aims at the middle of the tenth, so that rounding can't leave it in the bar before.
-    player.current_time = min(start + 0.05, (start + player.duration) / 2.0)
+    media.current_time = min(start + 0.05, (start + media.duration) / 2.0)
 
     // From its very end, a browser would play its beginning.
-    if head.wants_sound and not player.ended { play(player) }
-    _ = await player.next_seeked()
+    if head.wants_sound and not media.ended { play(media) }
+    _ = await media.next_seeked()
 
     // Some recordings don't say how long they are, and one that was cut off may say too much.
-    start < player.duration and not player.ended
+    start < media.duration and not media.ended
   }
 
-  action play(player: HTMLMediaElement) {
+  action play(media: HTMLMediaElement) {
     restart if running
 
     // Any other failure is either the element's error, or a pause that came first.
-    await player.play() catch error {
+    await media.play() catch error {
       if error.name == "NotAllowedError" { @problem = "The browser wouldn't start the recording." }
     }
   }
@@ -92,7 +92,7 @@ pub view Player(setting: Setting, id: Text, head: playhead) {
 
   // The head start comes before 0:00, so it has no time.
   fn follow_sound(seconds: F64) {
-    tenths = (seconds * 10.0).floor() - F64(setting.timing.lead_in.tenths)
+    tenths = (seconds * 10.0).floor() - F64(setting.music.timing.lead_in.tenths)
     head.advance(if tenths < 0.0 { none } else { tenths.to_int_clamped(0, elapsed.latest) })
   }
 
