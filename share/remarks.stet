@@ -1,7 +1,6 @@
 // What a teacher says, and which time it's about.
 import calls
 import ./elapsed { Elapsed }
-import ./marks
 import ./performance { Performance }
 import ./timing { Timing }
 
@@ -30,14 +29,14 @@ pub fn check_passage(remark: Remark) {
 // something, so one that's begun after a stop is about what came just before it.
 pub fn comment_time(times: Timing, now: Elapsed) -> Elapsed {
   claim every i, attempt in times.takes {
-    if marks.is_current(times, i, now) {
+    if times.is_current(i, now) {
       result.tenths == min(now.tenths, attempt.stop.map(stop => stop.tenths - 1) else now.tenths)
     }
   }
 
   claim if every attempt in times.takes { now.tenths < attempt.start.at.tenths } { result == now }
 
-  index = marks.current(times, now) else return now
+  index = times.current_take(now) else return now
   if times.takes[index].stop is some(stop) and stop <= now { Elapsed(stop.tenths - 1) } else { now }
 }
 

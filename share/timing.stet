@@ -36,6 +36,16 @@ pub fn Timing.in_order(self) -> Timing {
   Timing { ..self, takes: @takes.sorted_by(attempt => attempt.start.at.tenths) }
 }
 
+// The index of the take that has last started by then.
+pub fn Timing.current_take(self, at: Elapsed) -> Size? {
+  @takes.find_last_where(attempt => attempt.start.at <= at)
+}
+
+pub spec fn Timing.is_current(self, index: Size, at: Elapsed) -> Bool {
+  @takes[index].start.at.tenths <= at.tenths
+    and every later in index + 1..@takes.size { at.tenths < @takes[later].start.at.tenths }
+}
+
 // When the take at this index is cut off, if it hasn't finished by then.
 pub fn Timing.cutoff(self, index: Size) -> Size? {
   if @takes[index].stop is some(stop) { return stop.tenths }

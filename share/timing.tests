@@ -9,7 +9,9 @@ const study: List<Section> = [
 
 pub fn one_take(attempt: Take) -> Timing { Timing { takes: [attempt] } }
 
-fn mark(bar: Int, pass: Int, at: Size) -> Landmark { Landmark { bar, pass, at: Elapsed(at) } }
+fn landmark_at(bar: Int, pass: Int, at: Size) -> Landmark {
+  Landmark { bar, pass, at: Elapsed(at) }
+}
 
 fn barlines(timing: Timing) -> List<Size> {
   played = as_played(study, timing)
@@ -19,7 +21,8 @@ fn barlines(timing: Timing) -> List<Size> {
 expect barlines(Timing {}) == [0, 20, 40, 60, 80, 120, 160]
 
 test "talk before the first note shifts every bar" {
-  expect barlines(one_take(Take { start: mark(1, 1, 55) })) == [55, 75, 95, 115, 135, 175, 215]
+  expect barlines(one_take(Take { start: landmark_at(1, 1, 55) }))
+    == [55, 75, 95, 115, 135, 175, 215]
 }
 
 test "a slow performance stretches each bar by its share" {
@@ -27,12 +30,12 @@ test "a slow performance stretches each bar by its share" {
 }
 
 test "landmarks may come in any order, and the written tempo resumes after the last" {
-  timing = one_take(Take { landmarks: [mark(3, 1, 90), mark(1, 2, 60)] })
+  timing = one_take(Take { landmarks: [landmark_at(3, 1, 90), landmark_at(1, 2, 60)] })
   expect barlines(timing) == [0, 30, 60, 75, 90, 130, 170]
 }
 
 test "a rehearsal that starts partway through keeps the passes' numbers" {
-  played = as_played(study, one_take(Take { start: mark(2, 2, 0) }))
+  played = as_played(study, one_take(Take { start: landmark_at(2, 2, 0) }))
   expect played.bar_at(0)?.place == Place { bar: 2, pass: 2 }
   expect played.start_of(1, Place { bar: 1, pass: 1 }) is none
 }
@@ -43,11 +46,11 @@ fn refusal(timing: Timing) -> Text {
 }
 
 test "a timing that can't be right is explained" {
-  expect refusal(one_take(Take { start: mark(5, 1, 0) })) == "The score has no bar 5."
-  expect refusal(one_take(Take { start: mark(3, 2, 0) })) == "Bar 3 is only played once."
-  expect refusal(one_take(Take { landmarks: [mark(3, 1, 50), mark(2, 1, 70)] }))
+  expect refusal(one_take(Take { start: landmark_at(5, 1, 0) })) == "The score has no bar 5."
+  expect refusal(one_take(Take { start: landmark_at(3, 2, 0) })) == "Bar 3 is only played once."
+  expect refusal(one_take(Take { landmarks: [landmark_at(3, 1, 50), landmark_at(2, 1, 70)] }))
     == "Bar 2 at 0:07 is out of order with the other times."
-  expect refusal(one_take(Take { start: mark(1, 1, 30), end: Elapsed(30) }))
+  expect refusal(one_take(Take { start: landmark_at(1, 1, 30), end: Elapsed(30) }))
     .contains("has to come after")
   expect refusal(one_take(Take { end: Elapsed(5) })).contains("too close")
 }
@@ -75,7 +78,7 @@ test "any timing is either refused, or has each landmark just where it says" (
 fn somewhere(choice: (u8, u8)) -> Landmark {
   position = Int(choice.0) % 6
   place = as_written(study).bars[position].place
-  mark(place.bar, place.pass, position * 200 + choice.1)
+  landmark_at(place.bar, place.pass, position * 200 + choice.1)
 }
 
 // How a bar was really played: whether its start was noted, and if so the pace from there on.
@@ -93,11 +96,11 @@ test "the landmarks of a real performance are accepted, and put every bar where 
   page = as_written(sections)
   if page.bars.is_empty() { return }
   bars = page.bars[Int(skipped) % page.bars.size..]
-  var marks = List<Landmark>(), real = List<HeardBar>(), time: Int = began, pace = 1
+  var landmarks = List<Landmark>(), real = List<HeardBar>(), time: Int = began, pace = 1
   for i, bar in bars {
     how = playing.get(i) else Playing { is_noted: false, pace: 1 }
-    if i == 0 or (how.is_noted and marks.size <= max_landmarks) {
-      marks.push(mark(bar.place.bar, bar.place.pass, time))
+    if i == 0 or (how.is_noted and landmarks.size <= max_landmarks) {
+      landmarks.push(landmark_at(bar.place.bar, bar.place.pass, time))
       pace = how.pace
     }
 
@@ -107,7 +110,8 @@ test "the landmarks of a real performance are accepted, and put every bar where 
   }
 
   if Elapsed(time) > latest { return }
-  timing = one_take(Take { start: marks[0], landmarks: marks[1..].reversed(), end: Elapsed(time) })
+  timing =
+    one_take(Take { start: landmarks[0], landmarks: landmarks[1..].reversed(), end: Elapsed(time) })
   expect as_played(sections, timing).bars == real
 }
 
@@ -128,14 +132,14 @@ test "the latest bar that there can be is found from its time, as that's shown a
 
 test "a hundred landmarks and ten hours are the most" {
   sections = [plain("A", 102)]
-  marks = List.filled_by(101, i => mark(i + 2, 1, (i + 1) * 10))
-  expect as_played(sections, one_take(Take { landmarks: marks[..100], end: Elapsed(360_000) }))
+  landmarks = List.filled_by(101, i => landmark_at(i + 2, 1, (i + 1) * 10))
+  expect as_played(sections, one_take(Take { landmarks: landmarks[..100], end: Elapsed(360_000) }))
       .end()
     == 360_000
-  expect as_played(sections, one_take(Take { landmarks: marks })) fails e
+  expect as_played(sections, one_take(Take { landmarks })) fails e
     and e.reason.contains("up to 100 landmarks")
   expect refusal(one_take(Take { end: Elapsed(360_001) })).contains("ten hours")
-  expect refusal(one_take(Take { start: mark(1, 1, 360_001) })).contains("ten hours")
+  expect refusal(one_take(Take { start: landmark_at(1, 1, 360_001) })).contains("ten hours")
 }
 
 // ## Marking a pickup
@@ -158,21 +162,25 @@ test "gaining or losing the mark leaves every moment on the same music" (
   was = [Section { ..upbeat, is_pickup: was_marked }] + rest
   now = [Section { ..upbeat, is_pickup: not was_marked }] + rest
   page = score.unfold(was)
-  var marks = List<Landmark>()
+  var landmarks = List<Landmark>()
   for i, bar in page.bars[Int(skipped) % page.bars.size..] {
-    if i == 0 or (noted.get(i) == true and marks.size <= max_landmarks) {
-      marks.push(mark(bar.place.bar, bar.place.pass, i * 30 + marks.size * 7))
+    if i == 0 or (noted.get(i) == true and landmarks.size <= max_landmarks) {
+      landmarks.push(landmark_at(bar.place.bar, bar.place.pass, i * 30 + landmarks.size * 7))
     }
   }
 
-  timing = Timing { takes: [Take { start: marks[0], landmarks: marks[1..] }], lead_in: Elapsed(5) }
+  timing = Timing {
+    takes: [Take { start: landmarks[0], landmarks: landmarks[1..] }],
+    lead_in: Elapsed(5),
+  }
+
   carried = timing.carried_over(was, now)
   expect heard(now, carried) == heard(was, timing) and carried.carried_over(now, was) == timing
 }
 
 // What becomes of a start on the first bar, and a landmark on the last.
 fn ends(was: [Section], now: [Section]) -> (Int, Int) {
-  last = mark(score.first_bar(was, was.size) - 1, 1, 900)
+  last = landmark_at(score.first_bar(was, was.size) - 1, 1, 900)
   timing = one_take(Take { ..from_the_top(was).takes[0], landmarks: [last] }).carried_over(was, now)
   (timing.takes[0].start.bar, timing.takes[0].landmarks[0].bar)
 }

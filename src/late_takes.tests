@@ -2,7 +2,7 @@
 import test_tabs { BrowserTab, css, in_row }
 import server/scenarios { becomes_true, wait }
 import ../share/elapsed { Elapsed }
-import ../share/marks { Mark }
+import ../share/presses { Press }
 import ../share/remarks { AfterStop, Remark }
 import ../share/timing { Landmark, Take }
 import ./comments { EntryId }
@@ -273,8 +273,8 @@ fn Evening.apply(edit self, step: Step, now: Size) {
       @tab.press_in("Comment", "enter")
       @is_writing = false
     }
-    :stop(ago) => @mark(:stop(Elapsed(now - ago * 10)), now)
-    :start(ago) => @mark(:start(Landmark { id: now, bar: 1, at: Elapsed(now - ago * 10) }), now)
+    :stop(ago) => @send(:stop(Elapsed(now - ago * 10)), now)
+    :start(ago) => @send(:start(Landmark { id: now, bar: 1, at: Elapsed(now - ago * 10) }), now)
     :remove_last_take => @run.change_takes(takes => takes.truncate(max(1, takes.size - 1)))
     :connection(is_up) => @tab.set_network(if is_up { :ok } else { :offline })
     :reword => for comment in @run.comments_for(@run.trio.tess) {
@@ -284,9 +284,9 @@ fn Evening.apply(edit self, step: Step, now: Size) {
 }
 
 // One that doesn't fit is refused, and changes nothing.
-fn Evening.mark(self, mark: Mark, now: Size) {
+fn Evening.send(self, press: Press, now: Size) {
   entry = EntryId.of("{now}") else panic("it's short")
-  _ = @run.trio.ann.post_call(Server.rehearsals.mark_take(@run.trio.piece, @run.id, mark, entry))
+  _ = @run.trio.ann.post_call(Server.rehearsals.mark_take(@run.trio.piece, @run.id, press, entry))
 }
 
 fn takes_begun_by(takes: [Take], time: Int) -> Size {

@@ -2,7 +2,7 @@
 import tasks
 import test_tabs { BrowserTab, css }
 import server/scenarios { TestClient, kill, start, wait }
-import ../share/marks { Mark }
+import ../share/presses { Press }
 import ./comment_times { pick }
 import ./comments { EntryId }
 import ./ensemble { accept_all }
@@ -15,8 +15,8 @@ import ./trio { Run, at, remark_at, starting }
 
 with scenarios
 
-fn send(run: Run, person: TestClient, mark: Mark, entry: EntryId) {
-  person.send(Server.rehearsals.mark_take(run.trio.piece, run.id, mark, entry))
+fn send(run: Run, person: TestClient, press: Press, entry: EntryId) {
+  person.send(Server.rehearsals.mark_take(run.trio.piece, run.id, press, entry))
 }
 
 test "a press that's sent again doesn't bring back a take that has been removed" {
@@ -40,14 +40,14 @@ test "presses that arrive together are all kept" {
   set_time_limit(120s)
   play(() => {
     run = Run()
-    presses: List<(TestClient, Mark, EntryId)> = [
+    arriving: List<(TestClient, Press, EntryId)> = [
       (run.trio.ann, starting(9, "0:40"), "first"),
       (run.trio.tess, starting(3, "0:30"), "first"),
       (run.trio.tess, :stop(at("0:10.2")), "second"),
     ]
 
     simulate(only: [], () => {
-      _ = tasks.map(presses, ((person, mark, entry)) => send(run, person, mark, entry))
+      _ = tasks.map(arriving, ((person, press, entry)) => send(run, person, press, entry))
       expect saved_takes(run) == ["1 at 0:00 to 0:10.2", "3 at 0:30", "9 at 0:40"]
     })
   })

@@ -2,7 +2,7 @@
 import calls { Edit, Seen }
 import time
 import server/backend { Tx, User }
-import ../share/marks { Mark }
+import ../share/presses { Press }
 import ../share/score { Section }
 import ../share/timing { Timing }
 import ./access
@@ -126,20 +126,21 @@ export mutation retime(
   rehearsal.timing
 }
 
-// Stops or starts a take. An entry that's sent again, however much later, isn't saved again.
+// Saves a press. An entry that's sent again, however much later, isn't saved again. Pages that are
+// already open call this by its name and its parameters', which is why the press is `mark`.
 export mutation mark_take(
   user: User,
   edit db: State,
   piece_id: Text,
   id: Text,
-  mark: Mark,
+  mark: Press,
   entry_id: EntryId,
 ) {
   spec receipt_key = (piece_id, id, user.id, entry_id)
   spec is_new = (old db).receipts.row(receipt_key) is none
   claim if succeeds and is_new {
     (old db).rehearsals.row((piece_id, id)) is some(was)
-      and marks.marked(was.sections, was.timing, mark) returns changed
+      and presses.applied(was.sections, was.timing, mark) returns changed
       and db.rehearsals.row((piece_id, id))?.timing == changed
   }
 
@@ -148,7 +149,7 @@ export mutation mark_take(
 
   var rehearsal = access.rehearsal(db, access.viewer(db, user, piece_id, :lead), id)
   if db.receipts.has((piece_id, id, user.id, entry_id)) { return }
-  rehearsal.timing = marks.marked(rehearsal.sections, rehearsal.timing, mark) catch misfit {
+  rehearsal.timing = presses.applied(rehearsal.sections, rehearsal.timing, mark) catch misfit {
     fail calls.invalid(misfit.reason)
   }
 

@@ -124,7 +124,7 @@ pub fn Rehearsal.problem(self) -> Text? {
 // `revision` goes up whenever its words or its times are edited.
 pub data Comment { remark: StoredRemark, revision: Int = 1 }
 
-// The comment that an entry was saved as, or none if it marked a take. It outlasts that comment or
+// The comment that an entry was saved as, or none if it was a press. It outlasts that comment or
 // take, so that an entry that's sent again can't bring a deleted one back.
 pub data Receipt { comment_id: Text? }
 

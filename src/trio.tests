@@ -7,10 +7,10 @@
 import calls
 import time
 import server/scenarios { TestClient }
+import ../share/presses { Press }
 import ../share/remarks { Remark, Words }
 import ../share/score { Section }
 import ../share/elapsed { Elapsed }
-import ../share/marks { Mark }
 import ./comments { ShownComment }
 import ./account { joined }
 import ./ensemble { accept_all, offer_to }
@@ -175,7 +175,7 @@ pub fn take_from(bar: Int, typed: Str, pass: Int = 1) -> Take {
   Take { id: at(typed).tenths, start: Landmark { bar, pass, at: at(typed) } }
 }
 
-pub fn starting(bar: Int, typed: Str) -> Mark {
+pub fn starting(bar: Int, typed: Str) -> Press {
   :start(Landmark { id: at(typed).tenths, bar, at: at(typed) })
 }
 

@@ -15,7 +15,7 @@ pub view NewCommentForm(setting: Setting, head: playhead) {
   // This doesn't wait for the server, since a form takes no keys while it waits.
   fn enter(writing: Writing) {
     remarks.check_passage(writing.remark)
-    outbox.enter(setting, writing.remark)
+    outbox.enter_comment(setting, writing.remark)
   }
 
   <FollowTheTakes draft={edit @draft.remark} times={setting.music.timing}/>

@@ -1,10 +1,10 @@
-// The comments that someone has entered and the takes that they've marked, until the server has
+// The comments that someone has entered and their presses of the take buttons, until the server has
 // them. They're kept on the device, so that they outlast the screen, a reload and a sign-out.
 import json { Json }
 import page
 import storage
 import widgets/toasts
-import ../../share/marks { Mark }
+import ../../share/presses { Press }
 import ../../share/remarks { Remark, StoredRemark }
 import ../../src/comments { EntryId }
 import ../../src/rehearsals
@@ -14,7 +14,7 @@ import ./setting { Setting }
 // `not_saved` didn't get through, though there may be nothing wrong with it.
 pub type Stage = waiting | unconfirmed | not_saved(reason: Text) | refused(reason: Text)
 
-pub type Content = comment(remark: StoredRemark) | press(mark: Mark)
+pub type Content = comment(remark: StoredRemark) | press(press: Press)
 
 // `stops_take` is the id of the take that was being played at a press of Stop.
 pub data Entry {
@@ -70,11 +70,11 @@ pub fn is_held_up(entry: Entry, all: [Entry]) -> Bool {
 }
 
 // The presses that count on this rehearsal's screen, though they aren't saved yet.
-pub fn presses(all: [Entry], rehearsal_id: Str) -> List<Mark> {
+pub fn unsaved_presses(all: [Entry], rehearsal_id: Str) -> List<Press> {
   all.filter_map(entry => {
-    :press(mark) = entry.content else return none
+    :press(press) = entry.content else return none
     if entry.rehearsal_id == rehearsal_id and entry.stage is not :refused(_) {
-      some(mark)
+      some(press)
     } else {
       none
     }
@@ -91,30 +91,30 @@ fn new_entry(setting: Setting, content: Content) -> Entry {
   }
 }
 
-pub fn enter(setting: Setting, remark: Remark) {
+pub fn enter_comment(setting: Setting, remark: Remark) {
   entry = new_entry(setting, :comment(StoredRemark(remark)))
   @kept.change(all => all.push(entry))
 }
 
 // One that doesn't fit is refused here, since the server's answer could be minutes away.
-pub fn press(setting: Setting, mark: Mark) {
-  var entry = new_entry(setting, :press(mark))
-  if mark is :stop(at) and marks.current(setting.music.timing, at) is some(index) {
+pub fn enter_press(setting: Setting, press: Press) {
+  var entry = new_entry(setting, :press(press))
+  if press is :stop(at) and setting.music.timing.current_take(at) is some(index) {
     entry.stops_take = setting.music.timing.takes[index].id
   }
 
-  _ = marks.marked(setting.music.sections, setting.music.timing, mark) catch misfit {
+  _ = presses.applied(setting.music.sections, setting.music.timing, press) catch misfit {
     entry.stage = :refused(misfit.reason)
-    warn(mark, misfit.reason)
+    warn(press, misfit.reason)
   }
 
   @kept.change(all => all.push(entry))
 }
 
 // On a phone, the unsaved entries are out of sight of the buttons.
-fn warn(mark: Mark, reason: Str) {
-  noun = if mark is :stop(_) { "stop" } else { "take" }
-  toasts.show("The {noun} at {mark.at()} wasn't saved. {reason}", kind: :error, duration: 8s)
+fn warn(press: Press, reason: Str) {
+  noun = if press is :stop(_) { "stop" } else { "take" }
+  toasts.show("The {noun} at {press.at()} wasn't saved. {reason}", kind: :error, duration: 8s)
 }
 
 pub fn send_again(entry: Entry) { update(Entry { ..entry, stage: :waiting }) }
@@ -142,7 +142,7 @@ pub action send_waiting() {
       }
 
       update(Entry { ..entry, stage })
-      if entry.content is :press(mark) and stage is not :unconfirmed { warn(mark, error.message) }
+      if entry.content is :press(press) and stage is not :unconfirmed { warn(press, error.message) }
       continue
     }
 
@@ -159,9 +159,9 @@ fn send(entry: Entry) -> Text {
       _ = await Server.comments.add(piece_id, rehearsal_id, remark.value, id)
       "Comment added"
     }
-    :press(mark) => {
-      await Server.rehearsals.mark_take(piece_id, rehearsal_id, mark, id)
-      "Take {if mark is :stop(_) { "stopped" } else { "started" }} at {mark.at()}"
+    :press(press) => {
+      await Server.rehearsals.mark_take(piece_id, rehearsal_id, press, id)
+      "Take {if press is :stop(_) { "stopped" } else { "started" }} at {press.at()}"
     }
   }
 }

@@ -43,8 +43,8 @@ view RehearsalScreen(
   }
 
   // The map and the clock count this browser's presses of the take buttons before they're saved.
-  live presses = outbox.presses(outbox.entries, id)
-  live with_presses = @as_saved.counting(@presses)
+  live unsaved = outbox.unsaved_presses(outbox.entries, id)
+  live with_presses = @as_saved.counting(@unsaved)
   live music = @with_presses.music
 
   live has_tabs = @piece.may_lead and @piece.parts.any(part => part.is_mine)

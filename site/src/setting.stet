@@ -1,5 +1,5 @@
-import ../../share/marks { Mark }
 import ../../share/performance { Performance }
+import ../../share/presses { Press }
 import ../../src/pieces { ShownPiece }
 
 // What every part of a rehearsal's screen needs to know.
@@ -12,8 +12,8 @@ pub data Setting {
 }
 
 // The setting as it will be once these presses are saved.
-pub fn Setting.counting(self, presses: [Mark]) -> Setting {
-  if presses.is_empty() { return self }
-  timing = marks.with_unsaved(@music.sections, @music.timing, presses)
+pub fn Setting.counting(self, unsaved: [Press]) -> Setting {
+  if unsaved.is_empty() { return self }
+  timing = presses.with_unsaved(@music.sections, @music.timing, unsaved)
   Setting { ..self, music: performance.as_saved(@music.sections, timing) }
 }

@@ -1,7 +1,7 @@
 // How the composer and the teachers mark takes as they happen.
 import icons { Icon }
 import ../../share/elapsed { Elapsed }
-import ../../share/marks { Mark }
+import ../../share/presses { Press }
 import ../../share/timing { Landmark }
 import ./outbox
 import ./playhead { playhead }
@@ -17,20 +17,20 @@ pub view TakeButtons(setting: Setting, head: playhead) {
   live has_time =
     head.time is not none and (setting.recording_id is not none or setting.piece.may_comment)
 
-  fn press(mark: Mark) {
-    outbox.press(setting, mark)
+  fn enter(press: Press) {
+    outbox.enter_press(setting, press)
 
     // What they type next is a comment, and not a bar.
     if @has_focus and setting.piece.may_comment { Window.focus("new-words") }
   }
 
   fn stop() {
-    if head.time is some(time) { press(:stop(Elapsed(time))) }
+    if head.time is some(time) { enter(:stop(Elapsed(time))) }
   }
 
   fn start() {
     if head.time is some(time) and @bar is some(bar) and @pass is some(pass) {
-      press(:start(Landmark { id: new_id(), bar, pass, at: Elapsed(time) }))
+      enter(:start(Landmark { id: new_id(), bar, pass, at: Elapsed(time) }))
     }
   }
 
@@ -43,22 +43,22 @@ pub view TakeButtons(setting: Setting, head: playhead) {
     on.focusin={@has_focus = true}
     on.focusout={@has_focus = false}
   >
-    <MarkButton on.press={stop()}><Icon name={icons.hand}/>"Stop the take"</MarkButton>
+    <TakeButton on.press={stop()}><Icon name={icons.hand}/>"Stop the take"</TakeButton>
     <div class="row next-take">
       <label>"From bar" <input inputmode="numeric" autocomplete="off" value={edit @bar}/></label>
       <label>
         "Time through" <input inputmode="numeric" autocomplete="off" value={edit @pass}/>
       </label>
-      <MarkButton disabled={@bar is none or @pass is none} on.press={start()}>
+      <TakeButton disabled={@bar is none or @pass is none} on.press={start()}>
         <Icon name={icons.clapperboard}/>
         "Start a take"
-      </MarkButton>
+      </TakeButton>
     </div>
   </div>
 }
 
 // It leaves the cursor in a half-written comment, and takes a double click for one press.
-view MarkButton(children: view(), on.press, ...button) {
+view TakeButton(children: view(), on.press, ...button) {
   <button
     on.mousedown={event.prevent_default()}
     on.click={if event.click_count <= 1 { on.press() }}

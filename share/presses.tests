@@ -11,8 +11,8 @@ const evening = Timing {
   ],
 }
 
-fn after(mark: Mark) -> Text {
-  changed = marked([plain("A", 10)], evening, mark) catch misfit { return misfit.reason }
+fn after(press: Press) -> Text {
+  changed = applied([plain("A", 10)], evening, press) catch misfit { return misfit.reason }
   changed.takes.map(it => "{it.start.at}-{it.stop.map(elapsed.written) else ""}").join(" ")
 }
 

@@ -1,51 +1,40 @@
-// Takes that are marked as they happen. The server saves each mark, and until then the page that
-// made it counts it by the same rules.
+// A press of "Stop the take" or "Start a take". The server saves each one, and until then the page
+// that made it counts it by the same rules.
 import ./elapsed { Elapsed }
 import ./performance
 import ./score { Section }
 import ./timing { Landmark, Misfit, Take, Timing }
 
 // The landmark's id becomes the new take's.
-pub type Mark = stop(at: Elapsed) | start(from: Landmark)
+pub type Press = stop(at: Elapsed) | start(from: Landmark)
 
-pub fn Mark.at(self) -> Elapsed {
+pub fn Press.at(self) -> Elapsed {
   match self {
     :stop(at) => at
     :start(from) => from.at
   }
 }
 
-// The index of the take that has last started by then.
-pub fn current(times: Timing, at: Elapsed) -> Size? {
-  times.takes.find_last_where(attempt => attempt.start.at <= at)
-}
-
-pub spec fn is_current(times: Timing, index: Size, at: Elapsed) -> Bool {
-  times.takes[index].start.at.tenths <= at.tenths and every later in index + 1..times.takes.size {
-    at.tenths < times.takes[later].start.at.tenths
-  }
-}
-
-pub fn marked(sections: [Section], times: Timing, mark: Mark) -> Timing fails Misfit {
+pub fn applied(sections: [Section], times: Timing, press: Press) -> Timing fails Misfit {
   // It sets the current take's stop, or adds a take, at just its own time. Nothing else changes.
-  claim if succeeds and mark is :stop(at) {
+  claim if succeeds and press is :stop(at) {
     result.takes.size == times.takes.size and every i, attempt in times.takes {
       result.takes[i]
-        == if is_current(times, i, at) { Take { ..attempt, stop: at } } else { attempt }
+        == if times.is_current(i, at) { Take { ..attempt, stop: at } } else { attempt }
     }
   }
 
-  claim if succeeds and mark is :stop(at) {
+  claim if succeeds and press is :stop(at) {
     any attempt in result.takes { attempt.stop == at }
   }
 
-  claim if succeeds and mark is :start(from) {
+  claim if succeeds and press is :start(from) {
     is_permutation(result.takes, times.takes + [Take { id: from.id, start: from }])
   }
 
   claim if succeeds { result.lead_in == times.lead_in }
 
-  changed = match mark {
+  changed = match press {
     :stop(at) => stopped(copy times, at)
     :start(from) => started(copy times, from)
   }
@@ -54,17 +43,17 @@ pub fn marked(sections: [Section], times: Timing, mark: Mark) -> Timing fails Mi
   changed
 }
 
-// Leaves out any mark that doesn't fit, as when it has been saved already.
-pub fn with_unsaved(sections: [Section], take times: Timing, unsaved: [Mark]) -> Timing {
-  for mark in unsaved {
-    times = marked(sections, times, mark) catch _ { continue }
+// Leaves out any press that doesn't fit, as when it has been saved already.
+pub fn with_unsaved(sections: [Section], take times: Timing, unsaved: [Press]) -> Timing {
+  for press in unsaved {
+    times = applied(sections, times, press) catch _ { continue }
   }
 
   times
 }
 
 fn stopped(take times: Timing, at: Elapsed) -> Timing {
-  index = current(times, at) else fail Misfit { reason: "No take has started by then." }
+  index = times.current_take(at) else fail Misfit { reason: "No take has started by then." }
   if times.takes[index].stop is some(stop) and stop < at {
     fail times.misfit(index, "It had already stopped, at {stop}.")
   }
