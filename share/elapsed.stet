@@ -34,12 +34,12 @@ pub fn parse(text: Str) -> Elapsed? {
     else => none
   }
 
-  if minutes > (latest - rest) / 600 { return none }
+  if minutes > (max_tenths - rest) / 600 { return none }
   Elapsed(minutes * 600 + rest)
 }
 
 // Any time that can be typed leaves room to do sums with it. This one is 100,000 minutes.
-pub const latest = 60_000_000
+pub const max_tenths = 60_000_000
 
 fn tenths_of(tens: u8, ones: u8, tenth: u8) -> Int? {
   if not (tens is '0'..='5' and ones.is_digit() and tenth.is_digit()) { return none }
@@ -47,6 +47,6 @@ fn tenths_of(tens: u8, ones: u8, tenth: u8) -> Int? {
 }
 
 pub proof fn reads_back(time: Elapsed) {
-  require time.tenths <= latest
+  require time.tenths <= max_tenths
   claim parse(written(time)) == some(time)
 }

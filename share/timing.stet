@@ -21,6 +21,9 @@ pub data Take {
   stop: Elapsed? = none,
 }
 
+// The id for a new take or landmark.
+pub fn new_id() -> Int { 1 + Random.below(1 << 50) }
+
 // The takes are in order of time, and are numbered from 1.
 //
 // `lead_in` is how long a recording had run by 0:00. It's for comments that were timed by a
@@ -81,7 +84,7 @@ pub fn Timing.misfit(self, index: Size, reason: Str) -> Misfit {
 
 const max_takes = 100
 const max_landmarks = 100
-const latest = Elapsed(10 * 60 * 60 * 10)
+pub const ten_hours = Elapsed(10 * 60 * 60 * 10)
 
 pub fn Timing.check_takes(self) fails Misfit {
   claim succeeds == @fits_together()
@@ -296,7 +299,7 @@ fn anchor_at(written: Timeline, landmark: Landmark) -> Anchor {
 }
 
 fn check_not_too_late(time: Elapsed) {
-  if time > latest {
+  if time > ten_hours {
     fail Misfit { reason: "A rehearsal can last up to ten hours." }
   }
 }

@@ -109,7 +109,7 @@ test "the landmarks of a real performance are accepted, and put every bar where 
     time += length
   }
 
-  if Elapsed(time) > latest { return }
+  if Elapsed(time) > ten_hours { return }
   timing =
     one_take(Take { start: landmarks[0], landmarks: landmarks[1..].reversed(), end: Elapsed(time) })
   expect as_played(sections, timing).bars == real
@@ -123,7 +123,7 @@ test "a new rehearsal's timing is the score's own" (sketches: Sketches) {
 
 test "the latest bar that there can be is found from its time, as that's shown and typed" {
   slowest = Section { ..plain("A", 250), beats: 32, tempo: 20, repeats: 15 }
-  played = as_played([slowest], one_take(Take { start: Landmark { bar: 1, at: latest } }))
+  played = as_played([slowest], one_take(Take { start: Landmark { bar: 1, at: ten_hours } }))
   last = Place { bar: 250, pass: 16 }
   shown = elapsed.written(Elapsed(played.start_of(1, last) else panic("it's played")))
   expect played.bars.size == 4_000 and shown == "6998:24"

@@ -25,7 +25,7 @@ with tempfile.TemporaryDirectory() as folder:
             assert was_told and not rehearsal.is_told(NOT_LOADED)
 
             # Now the request for the rest of it is never answered, though a new one would be.
-            rehearsal = Rehearsal(tab, "take.wav", ["40:09"], takes=takes)
+            rehearsal = Rehearsal(tab, "sound.wav", ["40:09"], takes=takes)
             tab.send("Fetch.enable", patterns=[{"urlPattern": "*/recordings/*"}])
             rehearsal.listen("40:09")
             tab.wait_for(lambda: rehearsal.is_told(NOT_LOADED), seconds=40)

@@ -3,6 +3,7 @@ import server/access_test { Customer }
 import server/request_search
 import server/scenarios { TestClient, anonymous }
 import server/two_worlds
+import ../share/entries { EntryId }
 import ../share/remarks { AfterStop, Remark }
 import ./account { joined, signed_in }
 import ./ensemble { offer_to }
@@ -12,7 +13,7 @@ import ./people { invited }
 import ./recordings { silence, uploading }
 import ./trio { Run, at, let_in, on_day, remark_at, starting }
 import ../share/score { Section }
-import ./comments { EntryId }
+import ./comments
 import ./pieces
 import ./sections
 import ./ticks
@@ -238,8 +239,8 @@ fn set_up_rehearsal(composer: TestClient, piece: Str, name: Str) {
   composer.send(Server.rehearsals.use_current_score(piece, id, Seen.of(sections)))
   composer.send(Server.rehearsals.delete(piece, spare, Seen.of(Contents { details, comments: 0 })))
   _ = composer.send(uploading(piece, id, silence(samples: 80)))
-  first_take = composer.send(Server.rehearsals.get(piece, id)).recording_id
-  composer.send(Server.recordings.remove(piece, id, Seen.of(first_take)))
+  first_recording = composer.send(Server.rehearsals.get(piece, id)).recording_id
+  composer.send(Server.recordings.remove(piece, id, Seen.of(first_recording)))
   _ = composer.send(uploading(piece, id, silence(samples: 80)))
 
   remark = Remark { ..remark_at("0:01", "Softer, {name}"), until: at("0:59") }

@@ -4,6 +4,7 @@ import server/backend { Tx, User }
 import server/private_rows { Private }
 import ../share/delivery
 import ../share/elapsed { Elapsed }
+import ../share/entries { EntryId }
 import ../share/remarks { Remark, StoredRemark }
 import ./access { Notebook, OpenComment, Reader, Viewer }
 import ./account
@@ -110,9 +111,6 @@ fn shown(db: State, viewer: Viewer, book: Notebook, comment: OpenComment) -> Sho
     readers: access.readers(db, viewer, book, comment),
   }
 }
-
-// A page gives each comment or mark that's entered an id of its own, such as a UUID.
-pub type EntryId = Text where 1 <= it.size <= 64
 
 // Returns the comment's id. An entry that's sent again, however much later, isn't saved again.
 export mutation add(

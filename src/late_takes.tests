@@ -2,10 +2,10 @@
 import test_tabs { BrowserTab, css, in_row }
 import server/scenarios { becomes_true, wait }
 import ../share/elapsed { Elapsed }
+import ../share/entries { EntryId }
 import ../share/presses { Press }
 import ../share/remarks { AfterStop, Remark }
 import ../share/timing { Landmark, Take }
-import ./comments { EntryId }
 import ./ensemble { offer_to }
 import ./main { play }
 import ./marking_takes { wait_until }
@@ -293,7 +293,7 @@ fn takes_begun_by(takes: [Take], time: Int) -> Size {
   takes.count(attempt => attempt.start.at.tenths <= time)
 }
 
-// The ticket's rule, in its own words.
+// NOTES.md's rule for a comment that was given a stop's time, written apart from the code.
 fn due_time(takes: [Take], note: Note) -> Int {
   later =
     takes.last_where(it => note.first < it.start.at.tenths <= note.begun) else return note.first

@@ -2,9 +2,10 @@
 import tasks
 import test_tabs { BrowserTab, css }
 import server/scenarios { TestClient, kill, start, wait }
+import ../share/entries { EntryId }
 import ../share/presses { Press }
 import ./comment_times { pick }
-import ./comments { EntryId }
+import ./comments
 import ./ensemble { accept_all }
 import ./main { play }
 import ./poor_connection { enter, saved, timing }

@@ -23,7 +23,7 @@ pub fn silence(samples: u32 = 240_000) -> List<u8> {
 
 pub fn uploading(piece_id: Str, rehearsal_id: Str, bytes: [u8]) -> calls.ExportCall<Text> {
   file: Upload<50_000_000> = Upload {
-    client_file_name: "take.wav",
+    client_file_name: "sound.wav",
     client_content_type: "audio/wav",
     bytes,
   }
@@ -75,8 +75,8 @@ test "a teacher adds a recording, which a player is offered from each comment's 
     tab = run.trio.tess.open_tab(run.address())
     expect tab.is_visible("Add a recording")
     expect not run.trio.flo.open_tab(run.address()).is_visible("Add a recording")
-    tab.add_file("take.wav", "audio/wav", silence())
-    tab.drop_files(css(".drop-zone"), ["take.wav"])
+    tab.add_file("sound.wav", "audio/wav", silence())
+    tab.drop_files(css(".drop-zone"), ["sound.wav"])
     expect becomes_true(15s, () => tab.count(css("audio")) == 1)
     expect not tab.is_visible("Start the stopwatch")
 
@@ -134,9 +134,9 @@ test "the talk in a recording's head start isn't bar 1" with test_tabs {
 
 // ## Whose change it was
 
-fn drop_a_take(tab: BrowserTab) {
-  tab.add_file("take.wav", "audio/wav", silence(samples: 800))
-  tab.drop_files(css(".drop-zone"), ["take.wav"])
+fn drop_a_recording(tab: BrowserTab) {
+  tab.add_file("sound.wav", "audio/wav", silence(samples: 800))
+  tab.drop_files(css(".drop-zone"), ["sound.wav"])
 }
 
 fn ask_to_remove(tab: BrowserTab) {
@@ -150,7 +150,7 @@ test "a teacher removes the recording that they've just added, the first time" w
     run = Run()
     tab = run.trio.tess.open_tab(run.address())
     wait(5s)
-    drop_a_take(tab)
+    drop_a_recording(tab)
     wait(10s)
     ask_to_remove(tab)
     tab.click("Remove")
@@ -158,8 +158,8 @@ test "a teacher removes the recording that they've just added, the first time" w
   })
 }
 
-// Ann puts a take of her own in place of any that's there.
-fn swap_the_take(run: Run) {
+// Ann puts a recording of her own in place of any that's there.
+fn swap_the_recording(run: Run) {
   (piece, ann) = (run.trio.piece, run.trio.ann)
   if recording_id(run) is some(id) {
     ann.send(Server.recordings.remove(piece, run.id, Seen.of(some(id))))
@@ -178,12 +178,12 @@ test "removing a recording is stopped just when someone else has put it there" w
     tab = run.trio.tess.open_tab(run.address())
     for history in histories {
       wait(5s)
-      if history is :theirs { swap_the_take(run) } else { drop_a_take(tab) }
+      if history is :theirs { swap_the_recording(run) } else { drop_a_recording(tab) }
       wait(5s)
-      if history is :own_then_swapped { swap_the_take(run) }
+      if history is :own_then_swapped { swap_the_recording(run) }
       wait(5s)
       ask_to_remove(tab)
-      if history is :swapped_while_asking { swap_the_take(run) }
+      if history is :swapped_while_asking { swap_the_recording(run) }
       wait(5s)
       tab.click("Remove")
       if history is not :own {
@@ -207,7 +207,7 @@ test "the composer's own changes don't stop them from deleting the rehearsal" wi
     tab = run.trio.ann.open_tab(run.address())
     wait(5s)
     match change {
-      "recording" => drop_a_take(tab)
+      "recording" => drop_a_recording(tab)
       "comment" => {
         tab.type("At", "0:01")
         tab.type("Comment", "Breathe")

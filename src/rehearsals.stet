@@ -2,11 +2,11 @@
 import calls { Edit, Seen }
 import time
 import server/backend { Tx, User }
+import ../share/entries { EntryId }
 import ../share/presses { Press }
 import ../share/score { Section }
 import ../share/timing { Timing }
 import ./access
-import ./comments { EntryId }
 import ./rows { Receipt, Rehearsal, Title }
 import ./state { State }
 

@@ -198,7 +198,7 @@ fn may_put_receipt(user_id: Str, key: (Text, Text, Text, Text)) -> Bool {
   is_allowed(user_id, current => current.receipts.put(key, Receipt { comment_id: "new" }))
 }
 
-test "a receipt is its teacher's, and lasts as long as its rehearsal" {
+test "a receipt is its sender's, and lasts as long as its rehearsal" {
   expect may_put_receipt("tess", ("tides", "monday", "tess", "second"))
   expect not may_put_receipt("ann", ("tides", "monday", "tess", "second"))
   expect not may_put_receipt("tess", ("tides", "monday", "tess", "first"))

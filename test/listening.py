@@ -78,9 +78,9 @@ def cut_off(seconds):
     frame, a_second = b"\xff\xfb\x90\xc0".ljust(417, b"\0"), 44100 / 1152
     frames = round(30 * a_second)
     first = frame[:21] + b"Xing" + struct.pack(">III", 3, frames, frames * len(frame))
-    with open("take.mp3", "wb") as file:
+    with open("sound.mp3", "wb") as file:
         file.write(first.ljust(len(frame), b"\0") + frame * round(seconds * a_second))
-    return "take.mp3"
+    return "sound.mp3"
 
 
 with serving(), open_tab() as tab:

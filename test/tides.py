@@ -6,10 +6,10 @@ NOT_LOADED = "The recording couldn't be loaded or played."
 
 
 def silence(seconds):
-    with wave.open("take.wav", "wb") as sound:
+    with wave.open("sound.wav", "wb") as sound:
         sound.setparams((1, 1, 8000, 0, "NONE", ""))
         sound.writeframes(b"\x80" * round(seconds * 8000))
-    return "take.wav"
+    return "sound.wav"
 
 
 class Rehearsal:

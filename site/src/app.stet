@@ -11,7 +11,7 @@ import ./rehearsal_screen
 import ./rehearsals_screen
 import ./reset_screens
 import ./score_screen
-import ./unsent_comments { UnsentElsewhere }
+import ./unsent_entries { UnsentElsewhere }
 import ./welcome { Welcome }
 
 // The page's settings, which an ordinary app leaves as they are.

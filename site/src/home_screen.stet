@@ -6,7 +6,7 @@ import ../../src/example
 import ../../src/invitations { Invitation }
 import ../../src/pieces { ListedPiece }
 import ./layout { Empty, Field, FormButtons, Shell }
-import ./unsent_comments { UnsentElsewhere }
+import ./unsent_entries { UnsentElsewhere }
 
 view HomeScreen() at "/" in Shell {
   live listed = await Server.pieces.list()

@@ -6,7 +6,7 @@ import widgets/toasts
 import widgets/tooltips
 import ../../src/account
 import ./sign_in { SignInAgain }
-import ./unsent_comments { UnsentElsewhere }
+import ./unsent_entries { UnsentElsewhere }
 
 // Goes around every screen.
 pub view Layout(children: view()) {

@@ -4,9 +4,10 @@ import json { Json }
 import page
 import storage
 import widgets/toasts
+import ../../share/entries { EntryId }
 import ../../share/presses { Press }
 import ../../share/remarks { Remark, StoredRemark }
-import ../../src/comments { EntryId }
+import ../../src/comments
 import ../../src/rehearsals
 import ./setting { Setting }
 

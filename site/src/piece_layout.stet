@@ -8,7 +8,7 @@ import widgets/dialog
 import widgets/menus
 import ../../src/pieces { ShownPiece }
 import ./layout { Field, FormButtons, Shell }
-import ./unsent_comments { UnsentElsewhere }
+import ./unsent_entries { UnsentElsewhere }
 
 pub view PieceLayout(piece_id: Text, children: view()) at "/pieces/{piece_id}" in Shell {
   live piece = await Server.pieces.get(piece_id)

@@ -93,7 +93,7 @@ pub view Playback(setting: Setting, id: Text, head: playhead) {
   // The head start comes before 0:00, so it has no time.
   fn follow_sound(seconds: F64) {
     tenths = (seconds * 10.0).floor() - F64(setting.music.timing.lead_in.tenths)
-    head.advance(if tenths < 0.0 { none } else { tenths.to_int_clamped(0, elapsed.latest) })
+    head.advance(if tenths < 0.0 { none } else { tenths.to_int_clamped(0, elapsed.max_tenths) })
   }
 
   <audio

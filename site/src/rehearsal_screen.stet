@@ -19,7 +19,7 @@ import ./setting { Setting }
 import ./stopwatch { stopwatch }
 import ./take_buttons { TakeButtons }
 import ./transport { Transport }
-import ./unsent_comments { UnsentHere }
+import ./unsent_entries { UnsentHere }
 
 table Tab    | label: Str {
   every_part | "All comments"

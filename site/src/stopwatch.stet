@@ -6,11 +6,10 @@ import storage
 import tab
 import widgets/dialog
 import ../../share/performance { HeardBar, Performance }
+import ../../share/timing { ten_hours }
 import ./playhead { playhead }
 import ./setting { Setting }
 import ./wording
-
-const ten_hours = 10 * 60 * 60 * 10
 
 // It was set to `tenths`, and has run since `started` unless it's paused. `recordings_added` is how
 // many its rehearsal had had by then. `has_counted` is false while it's paused at a bar that was
@@ -84,7 +83,7 @@ pub helper stopwatch(setting: Setting, head: playhead) {
   task clear_if_forgotten {
     run while @is_in_use and tab.visible
 
-    if @watch is some(watch) and watch.reading(Clock.now()) > ten_hours { reset() }
+    if @watch is some(watch) and watch.reading(Clock.now()) > ten_hours.tenths { reset() }
   }
 
   task keep_time {

@@ -6,7 +6,6 @@ import ../../share/timing { Landmark }
 import ./outbox
 import ./playhead { playhead }
 import ./setting { Setting }
-import ./timing_dialog { new_id }
 
 pub view TakeButtons(setting: Setting, head: playhead) {
   var bar: Int? = none
@@ -30,7 +29,7 @@ pub view TakeButtons(setting: Setting, head: playhead) {
 
   fn start() {
     if head.time is some(time) and @bar is some(bar) and @pass is some(pass) {
-      enter(:start(Landmark { id: new_id(), bar, pass, at: Elapsed(time) }))
+      enter(:start(Landmark { id: timing.new_id(), bar, pass, at: Elapsed(time) }))
     }
   }
 

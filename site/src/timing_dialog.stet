@@ -7,15 +7,12 @@ import ../../share/timing { Landmark, Take }
 import ../../src/rehearsals { ShownRehearsal }
 import ./layout { Field, FormButtons }
 
-// The key of a new take or landmark.
-pub fn new_id() -> Int { 1 + Random.below(1 << 50) }
-
 pub view TimingDialog(piece_id: Text, rehearsal: ShownRehearsal, on.close) {
   var draft = Draft.of(rehearsal.timing)
 
   fn add_take() {
     edit added = @draft.takes.add()
-    added.id.set(new_id())
+    added.id.set(timing.new_id())
     editing.enter(edit added.start.bar, "")
     editing.enter(edit added.start.at, "")
   }
@@ -30,7 +27,7 @@ pub view TimingDialog(piece_id: Text, rehearsal: ShownRehearsal, on.close) {
       key={rehearsal.id}
       on.submit={
         // A refusal gives a take's number, which goes by its time.
-        @draft.takes.sort_by(attempt => attempt.start.at.value()?.tenths else elapsed.latest)
+        @draft.takes.sort_by(attempt => attempt.start.at.value()?.tenths else elapsed.max_tenths)
         await Server.rehearsals.retime(piece_id, rehearsal.id, form)
         await on.close()
       }
@@ -102,7 +99,7 @@ view TakeFields(name: Text?, edit attempt: Draft<Take>, on.remove) {
       <button
         type="button"
         aria-label="Add a landmark{@within}"
-        on.click={@attempt.landmarks.add().id.set(new_id())}
+        on.click={@attempt.landmarks.add().id.set(timing.new_id())}
       >
         <Icon name={icons.plus}/>
         "Add a landmark"
