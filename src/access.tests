@@ -6,12 +6,12 @@ import server/two_worlds
 import ../share/entries { EntryId }
 import ../share/remarks { AfterStop, Remark }
 import ./account { joined, signed_in }
-import ./ensemble { offer_to }
+import ./ensemble
 import ./main { play }
 import ./outsiders { Target }
 import ./people { invited }
-import ./recordings { silence, uploading }
-import ./trio { Run, at, let_in, on_day, remark_at, starting }
+import ./recordings
+import ./trio { Run, at, let_in, offer_to, on_day, remark_at, silence, starting, uploading }
 import ../share/score { Section }
 import ./comments
 import ./pieces

@@ -1,11 +1,8 @@
 // Which time a new comment is saved with, whatever the teacher did on the way to it.
-import calls { Seen }
 import test_tabs { BrowserTab, css }
 import server/scenarios { wait }
 import ../share/timing { Take, Timing, one_take }
 import ./main { play }
-import ./recordings { silence, uploading }
-import ./rehearsals
 import ./trio { Run, at }
 
 with scenarios, test_tabs
@@ -88,22 +85,13 @@ test "picking another bar after erasing a comment starts afresh at once" {
 
 type Change = add_recording | remove_recording | replace_recording | head_start | retime | comment
 
-fn add_recording(run: Run) {
-  _ = run.trio.ann.send(uploading(run.trio.piece, run.id, silence()))
-}
-
-fn remove_recording(run: Run) {
-  id = run.trio.ann.send(Server.rehearsals.get(run.trio.piece, run.id)).recording_id
-  run.trio.ann.send(Server.recordings.remove(run.trio.piece, run.id, Seen.of(id)))
-}
-
 fn make(run: Run, change: Change) {
   match change {
-    :add_recording => add_recording(run)
-    :remove_recording => remove_recording(run)
+    :add_recording => run.add_recording(run.trio.ann)
+    :remove_recording => run.remove_recording(run.trio.ann)
     :replace_recording => {
-      remove_recording(run)
-      add_recording(run)
+      run.remove_recording(run.trio.ann)
+      run.add_recording(run.trio.ann)
     }
     :head_start => run.trio.retime(run.id, Timing { lead_in: at("0:10") })
     :retime => run.trio.retime(run.id, one_take(Take { end: at("0:30") }))
@@ -116,7 +104,7 @@ test "the playhead's time lasts just as long as the clock that it was read from"
   change = Change.all[each(0..Change.all.size)]
   play(() => {
     run = Run()
-    if change is not :add_recording { add_recording(run) }
+    if change is not :add_recording { run.add_recording(run.trio.ann) }
     tab = run.trio.tess.open_tab(run.address())
     pick(tab, :lament)
     make(run, change)

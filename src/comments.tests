@@ -1,10 +1,9 @@
 import server/scenarios { wait }
 import ../share/timing { Landmark, Take, one_take }
-import ./ensemble { accept_all, offer_to }
 import ./main { play }
 import ./pieces
 import ./rehearsals { Contents }
-import ./trio { Run, at, let_in, remark_at }
+import ./trio { Run, accept_all, at, remark_at }
 
 with scenarios
 
@@ -67,8 +66,7 @@ test "only a teacher comments, and only on their own behalf" {
   play(() => {
     run = Run()
     (piece, remark, id) = (run.trio.piece, remark_at("0:01", "Sing"), run.say("0:01", "Sing"))
-    _ = run.trio.ann.send(Server.ensemble.add(piece, :teacher, offer_to("theo", "Conductor")))
-    theo = let_in("theo")
+    theo = run.trio.add_teacher("theo")
     for person in [copy run.trio.ann, copy run.trio.flo] {
       expect person.send(Server.comments.add(piece, run.id, remark)) fails e
         and e.message == "Only this piece's teachers can comment."
@@ -109,8 +107,7 @@ test "an entry is saved once, even if it's sent again days later or after its de
     expect tess.send(adding) == id and run.words_for(tess).is_empty()
 
     // Neither the same words nor another teacher's id make it the same entry.
-    _ = run.trio.ann.send(Server.ensemble.add(piece, :teacher, offer_to("theo", "Conductor")))
-    _ = let_in("theo").send(adding)
+    _ = run.trio.add_teacher("theo").send(adding)
     _ = tess.send(Server.comments.add(piece, run.id, remark, "second"))
     expect run.comments_for(tess).map(it => it.author) == ["theo", "tess"]
   })

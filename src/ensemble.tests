@@ -1,23 +1,12 @@
-import email { Email }
 import test_tabs { css }
 import server/scenarios { TestClient, becomes_true }
 import ./account { joined }
 import ./invitations
 import ./main { play }
 import ./pieces
+import ./trio { accept_all, offer_to }
 
 with scenarios
-
-pub fn offer_to(person: Str, name: SeatName) -> SeatDetails {
-  SeatDetails { name, email: Email.read("{person}@example.com") }
-}
-
-// Accepts every invitation that's waiting.
-pub fn accept_all(person: TestClient) {
-  for it in person.send(Server.invitations.list()) {
-    person.send(Server.invitations.answer(it.piece_id, it.seat_id, :accept))
-  }
-}
 
 // Returns Ann, her piece, and a flute part that she has offered to Bo.
 fn offer_flute() -> (TestClient, Text, Text) {

@@ -2,9 +2,10 @@ import calls { Edit }
 import test_tabs { css }
 import server/scenarios { becomes_true }
 import ./account { joined }
-import ./ensemble { SeatDetails, offer_to }
+import ./ensemble { SeatDetails }
 import ./main { play }
 import ./poor_connection { enter }
+import ./trio { offer_to }
 
 test "a newcomer tries the example as its coach and its cellist" with scenarios, test_tabs {
   play(() => {

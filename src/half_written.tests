@@ -3,12 +3,11 @@ import test_tabs { BrowserTab, css }
 import server/scenarios { wait }
 import ../share/remarks { Remark }
 import ./account { switch_to }
-import ./ensemble { accept_all, offer_to }
 import ./main { play }
 import ./marking_takes { wait_until }
-import ./poor_connection { name_the_piano, saved, timing }
+import ./poor_connection { name_the_piano, timing }
 import ./rehearsals
-import ./trio { Run, at, let_in, on_day, remark_at, take_from }
+import ./trio { Run, accept_all, at, on_day, remark_at, take_from }
 
 with scenarios, test_tabs
 
@@ -59,8 +58,7 @@ test "it belongs to one person and one rehearsal" {
   play(() => {
     run = Run()
     another = Run { ..run, id: run.trio.rehearse() }
-    _ = run.trio.ann.send(Server.ensemble.add(run.trio.piece, :teacher, offer_to("tom", "Guest")))
-    _ = let_in("tom")
+    _ = run.trio.add_teacher("tom")
     (tab, _) = half_written(run)
     tab.visit(another.address())
     expect form(tab) == empty
@@ -92,7 +90,7 @@ test "it still follows a late take, and still lets its time go once it's erased"
 
     tab.press_in("Comment", "enter")
     run.change_takes(takes => takes.push(take_from(9, "0:02")))
-    expect saved(run) == ["0:03 Warmer"]
+    expect run.saved_comments() == ["0:03 Warmer"]
   })
 }
 
@@ -130,7 +128,9 @@ test "one whose tab has closed is listed at the foot of the screen, until it's d
     tab.click("Discard")
     expect not tab.screen().contains("Breathe")
     tab.reload()
-    expect form(tab) == empty and not tab.screen().contains("Breathe") and saved(run).is_empty()
+    expect form(tab) == empty
+      and not tab.screen().contains("Breathe")
+      and run.saved_comments().is_empty()
   })
 }
 
@@ -194,7 +194,7 @@ fn write(steps: [Step]) {
       }
     }
 
-    expect saved(run).sorted() == entered.sorted()
+    expect run.saved_comments().sorted() == entered.sorted()
   })
 }
 

@@ -2,9 +2,10 @@ import calls { Edit }
 import test_tabs { css }
 import server/scenarios { TestClient, becomes_true }
 import ./account { joined }
-import ./ensemble { SeatDetails, offer_to }
+import ./ensemble { SeatDetails }
 import ./example
 import ./main { play }
+import ./trio { offer_to }
 
 with scenarios, test_tabs
 

@@ -6,12 +6,11 @@ import ../share/entries { EntryId }
 import ../share/presses { Press }
 import ../share/remarks { AfterStop, Remark }
 import ../share/timing { Landmark, Take }
-import ./ensemble { offer_to }
 import ./main { play }
 import ./marking_takes { wait_until }
-import ./poor_connection { enter, saved }
+import ./poor_connection { enter }
 import ./rehearsals
-import ./trio { Run, at, let_in, remark_at, take_from }
+import ./trio { Run, at, remark_at, take_from }
 
 with scenarios, test_tabs
 
@@ -20,8 +19,7 @@ test "a comment moves to the take that another teacher had started" {
   (is_tom_offline, is_entered_late) = (each(true, false), each(false, true))
   play(() => {
     run = Run()
-    _ = run.trio.ann.send(Server.ensemble.add(run.trio.piece, :teacher, offer_to("tom", "Guest")))
-    tom = let_in("tom").open_tab(run.address())
+    tom = run.trio.add_teacher("tom").open_tab(run.address())
     (tess, began) = (poor_connection.timing(run), Clock.now())
     tom.click("Start the stopwatch")
     tom.type("From bar", "9")
@@ -41,7 +39,7 @@ test "a comment moves to the take that another teacher had started" {
     offline.set_network(:ok)
     wait_until(began, "0:15")
     if is_entered_late { tess.press_in("Comment", "enter") }
-    expect saved(run) == ["0:02.9 Breathe", "0:10 Warmer"]
+    expect run.saved_comments() == ["0:02.9 Breathe", "0:10 Warmer"]
     expect tess.texts(css(".place")) == ["Bar 2", "Bar 9"]
     expect tess.texts(css(".about"))
       == ["0:02.9 · Take 1 · Opening, beat 2 · tess", "0:10 · Take 2 · Lament, beat 4 · tess"]
@@ -135,10 +133,10 @@ test "a typed time or end fixes a comment, and new words don't" {
 
     stopped_timing = run.timing()
     run.change_takes(takes => takes[0] = Take { end: at("0:26.5") })
-    expect saved(run) == ["0:01 D", "0:02.9 A", "0:02.9 B", "0:02.9 C!"]
+    expect run.saved_comments() == ["0:01 D", "0:02.9 A", "0:02.9 B", "0:02.9 C!"]
     run.trio.retime(run.id, stopped_timing)
     add_the_lament(run)
-    expect saved(run) == ["0:01 D", "0:02.9 A", "0:02.9 B", "0:11 C!"]
+    expect run.saved_comments() == ["0:01 D", "0:02.9 A", "0:02.9 B", "0:11 C!"]
     expect becomes_true(5s, () => tab.texts(css(".place")).last() == "Bar 10")
   })
 }
@@ -161,7 +159,7 @@ test "an end that's typed and erased still fixes a comment, and naming a player 
     tab.click("Flute (flo)")
     tab.click("Save")
     add_the_lament(run)
-    expect saved(run) == ["0:02.9 Warmer", "0:11 Softer"]
+    expect run.saved_comments() == ["0:02.9 Warmer", "0:11 Softer"]
     expect lists(run) == "0:02.9, 0:11 | 0:11 | 0:11"
     expect becomes_true(5s, () => tab.texts(css(".place")) == ["Bar 2", "Bar 10"])
   })
@@ -188,9 +186,9 @@ test "an open form follows a take that comes, until its time or end is typed" {
     expected = if typing is :nothing_else { "0:10" } else { "0:02.9" }
     expect tab.value(time) == expected
     tab.click(if form == "dialog" { "Save" } else { "Add comment" })
-    expect saved(run) == ["{expected} Warmer"] and tab.count(css("dialog")) == 0
+    expect run.saved_comments() == ["{expected} Warmer"] and tab.count(css("dialog")) == 0
     run.change_takes(takes => takes.truncate(1))
-    expect saved(run) == ["0:02.9 Warmer"]
+    expect run.saved_comments() == ["0:02.9 Warmer"]
   })
 }
 
@@ -208,7 +206,7 @@ test "a comment that's fixed after it has moved stays there, and keeps its ticks
     tab.click("Save")
     expect lists(run) == " | 0:10 | 0:10 ticked"
     run.change_takes(takes => takes.truncate(1))
-    expect saved(run) == ["0:10 Warmer"]
+    expect run.saved_comments() == ["0:10 Warmer"]
   })
 }
 
@@ -230,14 +228,14 @@ test "an unsaved start moves a comment on its own screen, where it can still be 
     wait(45s)
     tab.set_network(:ok)
     wait(15s)
-    expect saved(run) == ["0:02.9 Warmer"]
+    expect run.saved_comments() == ["0:02.9 Warmer"]
     tab.click("Edit the comment at 0:20")
     tab.type(css("dialog textarea"), "Much warmer")
     tab.click("Save")
-    expect saved(run) == ["0:02.9 Much warmer"]
+    expect run.saved_comments() == ["0:02.9 Much warmer"]
     tab.click("Delete the comment at 0:20")
     tab.click("Delete")
-    expect saved(run).is_empty()
+    expect run.saved_comments().is_empty()
   })
 }
 
@@ -325,7 +323,7 @@ fn spend(steps: [Step]) {
     evening.tab.click("Pause")
     wait(15s)
     evening.check()
-    expect saved(evening.run).size == evening.notes.size
+    expect evening.run.saved_comments().size == evening.notes.size
   })
 }
 

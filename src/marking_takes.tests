@@ -6,13 +6,10 @@ import ../share/entries { EntryId }
 import ../share/presses { Press }
 import ./comment_times { pick }
 import ./comments
-import ./ensemble { accept_all }
 import ./main { play }
-import ./poor_connection { enter, saved, timing }
-import ./recordings { silence, uploading }
+import ./poor_connection { enter, timing }
 import ./rehearsals
-import ./takes { saved_takes }
-import ./trio { Run, at, remark_at, starting }
+import ./trio { Run, accept_all, at, remark_at, starting }
 
 with scenarios
 
@@ -25,12 +22,12 @@ test "a press that's sent again doesn't bring back a take that has been removed"
     run = Run()
     (tess, going_on) = (run.trio.tess, starting(9, "0:30"))
     for _ in 0..2 { send(run, tess, going_on, "press") }
-    expect saved_takes(run) == ["1 at 0:00", "9 at 0:30"]
+    expect run.saved_takes() == ["1 at 0:00", "9 at 0:30"]
     run.change_takes(takes => takes.truncate(1))
     kill()
     start([])
     send(run, tess, going_on, "press")
-    expect saved_takes(run) == ["1 at 0:00"]
+    expect run.saved_takes() == ["1 at 0:00"]
     expect tess.send(
       Server.comments.add(run.trio.piece, run.id, remark_at("0:01", "Sing"), EntryId.of("press"))
     ) fails e and e.kind is :invalid
@@ -49,7 +46,7 @@ test "presses that arrive together are all kept" {
 
     simulate(only: [], () => {
       _ = tasks.map(arriving, ((person, press, entry)) => send(run, person, press, entry))
-      expect saved_takes(run) == ["1 at 0:00 to 0:10.2", "3 at 0:30", "9 at 0:40"]
+      expect run.saved_takes() == ["1 at 0:00 to 0:10.2", "3 at 0:30", "9 at 0:40"]
     })
   })
 }
@@ -87,8 +84,9 @@ test "a teacher stops the players to say something, and goes on from another bar
     expect tab.is_focused("Comment")
     wait_until(began, "0:35")
     enter(tab, "Warmer")
-    expect saved_takes(run) == ["1 at 0:00 to 0:12", "9 at 0:30"]
-    expect saved(run) == ["0:11.9 Together", "0:35 Warmer"] and tab.count(css(".unsent")) == 0
+    expect run.saved_takes() == ["1 at 0:00 to 0:12", "9 at 0:30"]
+    expect run.saved_comments() == ["0:11.9 Together", "0:35 Warmer"]
+      and tab.count(css(".unsent")) == 0
     expect tab.texts(css(".place")) == ["Bar 7 1st time", "Bar 10"]
     expect tab.texts(css(".about"))
       == ["0:11.9 · Take 1 · Dance, beat 2 · tess", "0:35 · Take 2 · Lament, beat 2 · tess"]
@@ -116,8 +114,8 @@ test "a press disturbs neither a half-written comment nor a typed time" with tes
     tab.press("enter")
     tab.type("At", "0:02.5")
     enter(tab, "Quiet, please")
-    expect saved(run) == ["0:01 Breathe", "0:02.5 Quiet, please"]
-    expect saved_takes(run) == ["1 at 0:00 to 0:02", "5 at 0:03 to 0:04"]
+    expect run.saved_comments() == ["0:01 Breathe", "0:02.5 Quiet, please"]
+    expect run.saved_takes() == ["1 at 0:00 to 0:02", "5 at 0:03 to 0:04"]
     expect tab.texts(css(".passage small")) == ["1", "5, 2nd"]
   })
 }
@@ -127,9 +125,7 @@ test "the buttons are for the composer and teachers, while their clock has a tim
   has_recording = each(false, true)
   play(() => {
     run = Run()
-    if has_recording {
-      _ = run.trio.ann.send(uploading(run.trio.piece, run.id, silence()))
-    }
+    if has_recording { run.add_recording(run.trio.ann) }
 
     for (person, has_buttons) in [
       (run.trio.tess, true),
@@ -141,7 +137,7 @@ test "the buttons are for the composer and teachers, while their clock has a tim
       pick(tab, :lament)
       expect tab.is_visible("Stop the take") == has_buttons
       if has_buttons { tab.click("Stop the take") }
-      expect saved_takes(run) == ["1 at 0:00{if has_buttons { " to 0:18.5" } else { "" }}"]
+      expect run.saved_takes() == ["1 at 0:00{if has_buttons { " to 0:18.5" } else { "" }}"]
       run.change_takes(takes => takes[0].stop = none)
     }
   })
@@ -179,7 +175,7 @@ test "after a long outage, presses still count and show their times, and are sav
     tab.set_network(:ok)
     tab.reload()
     expect tab.texts(css(".unsent .status")) == ["Not saved", "Not saved", "Waiting"]
-    expect saved_takes(run) == ["1 at 0:00"] and counts_them(tab)
+    expect run.saved_takes() == ["1 at 0:00"] and counts_them(tab)
     enter(tab, "Warmer")
     names: List<Text> = ["the stop at 0:01", "the take at 0:02"]
     for name in if is_reversed { names.reversed() } else { names } {
@@ -187,8 +183,8 @@ test "after a long outage, presses still count and show their times, and are sav
       tab.click("Send again {name}")
     }
 
-    expect saved_takes(run) == as_pressed and tab.count(css(".unsent")) == 0
-    expect saved(run) == ["0:02.9 Warmer"] and run.words_for(run.trio.pia) == ["Warmer"]
+    expect run.saved_takes() == as_pressed and tab.count(css(".unsent")) == 0
+    expect run.saved_comments() == ["0:02.9 Warmer"] and run.words_for(run.trio.pia) == ["Warmer"]
   })
 }
 
@@ -214,7 +210,7 @@ test "presses count from first to last on a bad connection, and are saved once" 
 
     tab.set_network(:ok)
     wait(15s)
-    expect saved_takes(run) == as_pressed and tab.count(css(".unsent")) == 0
+    expect run.saved_takes() == as_pressed and tab.count(css(".unsent")) == 0
 
     run.change_takes(takes => takes.truncate(1))
     wait(15s)
@@ -242,7 +238,7 @@ test "a press that doesn't fit is refused with its time, and doesn't count" with
     expect tab.texts(css(".unsent .muted")) == List.filled(2, Text("0:18.5 · It doesn't count"))
     expect tab.is_visible("A take can have an end or a stop, but not both.")
     enter(tab, "Sing")
-    expect saved_takes(run) == ["1 at 0:00"] and saved(run) == ["0:18.5 Sing"]
+    expect run.saved_takes() == ["1 at 0:00"] and run.saved_comments() == ["0:18.5 Sing"]
     tab.click("Discard the stop at 0:18.5")
     tab.click("Discard")
     expect tab.texts(css(".said")) == ["Start a take from bar 11"]

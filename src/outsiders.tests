@@ -7,14 +7,14 @@ import ../share/score { Section }
 import ../share/timing { Take, Timing, one_take }
 import ./account { joined, signed_in }
 import ./comments { ShownComment }
-import ./ensemble { ShownSeat, accept_all, offer_to }
+import ./ensemble { ShownSeat }
 import ./main { play }
 import ./pieces
-import ./recordings { silence, uploading }
+import ./recordings
 import ./rehearsals { Contents, RehearsalDetails }
 import ./sections
 import ./ticks
-import ./trio { Run, at, let_in, remark_at, starting }
+import ./trio { Run, at, offer_to, remark_at, silence, starting, uploading }
 
 with scenarios
 
@@ -31,7 +31,7 @@ pub data Target {
 // Tess adds a recording and a comment, which is on the flute's opening unless a time is given.
 pub fn Target.new(run: Run, time: Str = "0:01") -> Target {
   (piece, ann, tess) = (run.trio.piece, run.trio.ann, run.trio.tess)
-  _ = tess.send(uploading(piece, run.id, silence(samples: 80)))
+  run.add_recording(tess, silence(samples: 80))
   _ = run.say(time, "Sing")
   rehearsal = ann.send(Server.rehearsals.get(piece, run.id))
   Target {
@@ -151,7 +151,7 @@ fn someone(role: Role, run: Run) -> TestClient {
     :player => trio.flo
     :resting_player => trio.cy
     :invited => {
-      _ = trio.ann.send(Server.ensemble.add(trio.piece, :teacher, offer_to("theo", "Conductor")))
+      trio.invite_teacher("theo")
       joined("theo")
     }
     :replaced_teacher => {

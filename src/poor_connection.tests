@@ -30,10 +30,6 @@ pub fn name_the_piano(tab: BrowserTab) {
   tab.click("Piano (pia)")
 }
 
-pub fn saved(run: Run) -> List<Text> {
-  run.comments_for(run.trio.tess).map(it => "{it.remark.at} {it.remark.words}")
-}
-
 test "a comment that's begun while the last is still saving has its own time" {
   set_time_limit(120s)
   play(() => {
@@ -49,7 +45,7 @@ test "a comment that's begun while the last is still saving has its own time" {
     tab.set_network(:ok)
     wait(10s)
     tab.press_in("Comment", "enter")
-    expect saved(run) == ["0:05 Breathe", "0:09 Softer"] and seen_at_once == "Softer"
+    expect run.saved_comments() == ["0:05 Breathe", "0:09 Softer"] and seen_at_once == "Softer"
     expect tab.texts(css(".place")) == ["Bar 3", "Bar 5 1st time"]
     expect run.words_for(run.trio.flo) == ["Breathe", "Softer"]
     expect run.words_for(run.trio.cy) == ["Softer"] and run.words_for(run.trio.pia).is_empty()
@@ -73,7 +69,7 @@ test "comments that are entered in an outage wait, and are then saved with no fu
     wait(5s)
     tab.set_network(:ok)
     wait(10s)
-    expect saved(run) == ["0:05 Breathe", "0:09 Softer", "0:15 Echo"]
+    expect run.saved_comments() == ["0:05 Breathe", "0:09 Softer", "0:15 Echo"]
     expect waiting == ["Waiting", "Waiting", "Waiting"] and tab.count(css(".unsent")) == 0
     expect tab.texts(css(".place")) == ["Bar 3", "Bar 5 1st time", "Bar 5 2nd time"]
     expect run.words_for(run.trio.pia) == ["Breathe"]
@@ -100,7 +96,8 @@ test "after a long outage, comments are still on show with their times, and are 
     tab.click("Send again the comment at 0:09")
     wait(1s)
     tab.click("Send again the comment at 0:05")
-    expect saved(run) == ["0:05 Breathe", "0:09 Softer"] and tab.count(css(".unsent")) == 0
+    expect run.saved_comments() == ["0:05 Breathe", "0:09 Softer"]
+      and tab.count(css(".unsent")) == 0
   })
 }
 
@@ -125,7 +122,7 @@ test "a refused comment holds up no other, and is sent again or discarded" {
     run.trio.remove(run.trio.piano)
     tab.set_network(:ok)
     wait(10s)
-    expect saved(run) == ["0:09 Softer"] and tab.texts(css(".said")) == ["Breathe"]
+    expect run.saved_comments() == ["0:09 Softer"] and tab.texts(css(".said")) == ["Breathe"]
     expect tab.is_visible("One of those parts has been removed from the ensemble.")
     if is_discarded {
       tab.click("Discard the comment at 0:05")
@@ -135,7 +132,7 @@ test "a refused comment holds up no other, and is sent again or discarded" {
     }
 
     tab.reload()
-    expect saved(run)
+    expect run.saved_comments()
       == if is_discarded { ["0:09 Softer"] } else { ["0:05 Breathe", "0:09 Softer"] }
     expect tab.count(css(".unsent")) == 0
   })
@@ -151,12 +148,12 @@ test "a comment that never gets through, or is never answered, holds up no other
     enter_at(tab, "0:05", "Breathe")
     enter_at(tab, "0:09", "Softer")
     wait(1m)
-    expect saved(run).has("0:09 Softer") and tab.texts(css(".said")) == ["Breathe"]
+    expect run.saved_comments().has("0:09 Softer") and tab.texts(css(".said")) == ["Breathe"]
     enter_at(tab, "0:15", "Echo")
     expect tab.texts(css(".unsent .status")) == ["Not confirmed"]
     tab.set_network(:ok)
     tab.click("Send again the comment at 0:05")
-    expect saved(run) == ["0:05 Breathe", "0:09 Softer", "0:15 Echo"]
+    expect run.saved_comments() == ["0:05 Breathe", "0:09 Softer", "0:15 Echo"]
     expect tab.count(css(".unsent")) == 0
   })
 }
@@ -208,7 +205,8 @@ test "two tabs that both send the waiting comments save each once" {
     if each(false, true) { tab.close() }
     other.set_network(:ok)
     wait(15s)
-    expect saved(run) == ["0:05 Breathe", "0:09 Softer"] and other.count(css(".unsent")) == 0
+    expect run.saved_comments() == ["0:05 Breathe", "0:09 Softer"]
+      and other.count(css(".unsent")) == 0
   })
 }
 
@@ -224,7 +222,8 @@ test "comments wait and are saved on a device that can store nothing" {
     expect tab.texts(css(".said")) == ["Breathe", "Softer"]
     tab.set_network(:ok)
     wait(15s)
-    expect saved(run) == ["0:05 Breathe", "0:09 Softer"] and tab.count(css(".unsent")) == 0
+    expect run.saved_comments() == ["0:05 Breathe", "0:09 Softer"]
+      and tab.count(css(".unsent")) == 0
   })
 }
 
@@ -241,7 +240,7 @@ test "a comment that was waiting before there were takes is still sent" {
       kept.replace("PIECE", run.trio.piece).replace("REHEARSAL", run.id),
     )
     tab.reload()
-    expect saved(run) == ["0:05 Breathe"]
+    expect run.saved_comments() == ["0:05 Breathe"]
   })
 }
 
@@ -341,7 +340,8 @@ fn spend(steps: [Step]) {
     evening.send_again()
     wait(45s)
     evening.check()
-    expect saved(run).size == evening.entered.size and evening.tab.count(css(".unsent")) == 0
+    expect run.saved_comments().size == evening.entered.size
+      and evening.tab.count(css(".unsent")) == 0
   })
 }
 

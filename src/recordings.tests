@@ -2,45 +2,18 @@ import test_tabs { BrowserTab, css, role }
 import server/scenarios { anonymous, becomes_true, wait }
 import ../share/timing { Timing }
 import ./account { joined }
-import ./ensemble { offer_to }
 import ./main { play }
 import ./rehearsals
-import ./trio { Run, at }
+import ./trio { Run, at, silence, uploading }
 
 with scenarios
-
-// There are 8,000 one-byte samples a second, so by default it lasts thirty seconds.
-pub fn silence(samples: u32 = 240_000) -> List<u8> {
-  var wave = concat(["RIFF"])
-  wave.put_le32(36 + samples)
-  wave.extend("WAVEfmt ")
-  for word in [16, 0x1_0001, 8_000, 8_000, 0x8_0001] { wave.put_le32(u32(word)) }
-  wave.extend("data")
-  wave.put_le32(samples)
-  wave.grow_by(samples, 128)
-  wave
-}
-
-pub fn uploading(piece_id: Str, rehearsal_id: Str, bytes: [u8]) -> calls.ExportCall<Text> {
-  file: Upload<50_000_000> = Upload {
-    client_file_name: "sound.wav",
-    client_content_type: "audio/wav",
-    bytes,
-  }
-
-  Server.recordings.add(piece_id, rehearsal_id, file)
-}
-
-fn recording_id(run: Run) -> Text? {
-  run.trio.flo.send(Server.rehearsals.get(run.trio.piece, run.id)).recording_id
-}
 
 test "only those in the piece can hear a recording, and only while it's there" {
   play(() => {
     run = Run()
     (piece, tess, flo) = (run.trio.piece, run.trio.tess, run.trio.flo)
-    _ = tess.send(uploading(piece, run.id, silence()))
-    id = recording_id(run) else panic("it has just been added")
+    run.add_recording(tess)
+    id = run.recording_id() else panic("it has just been added")
     address: Text = "/recordings/{piece}/{run.id}/{id}"
     expect flo.get(address).status() == 200
     expect joined("mal").get(address).status() == 404 and anonymous().get(address).status() == 401
@@ -59,8 +32,8 @@ test "an upload is refused from a player, if it isn't sound, or over another" {
     expect run.trio.flo.send(uploading(piece, run.id, silence())) fails e and e.kind is :forbidden
     expect tess.send(uploading(piece, run.id, "<html>".bytes)) fails e
       and e.message.contains("Choose a recording")
-    expect recording_id(run) is none
-    _ = tess.send(uploading(piece, run.id, silence()))
+    expect run.recording_id() is none
+    run.add_recording(tess)
     expect run.trio.ann.send(uploading(piece, run.id, silence())) fails e
       and e.message.contains("already has")
   })
@@ -95,10 +68,10 @@ test "a recording's head start moves no comments, and goes with it" {
   play(() => {
     run = Run()
     (piece, tess, _) = (run.trio.piece, run.trio.tess, run.say("0:20", "Together"))
-    _ = tess.send(uploading(piece, run.id, silence()))
+    run.add_recording(tess)
     run.trio.retime(run.id, Timing { lead_in: at("0:10") })
     expect run.words_for(run.trio.pia) == ["Together"]
-    tess.send(Server.recordings.remove(piece, run.id, Seen.of(recording_id(run))))
+    run.remove_recording(tess)
     expect tess.send(Server.rehearsals.get(piece, run.id)).timing == Timing {}
   })
 }
@@ -110,7 +83,7 @@ test "a stopwatch that a recording replaces doesn't go on timing comments" with 
     tab = run.trio.tess.open_tab(run.address())
     tab.click("Start the stopwatch")
     wait(2s)
-    _ = run.trio.ann.send(uploading(run.trio.piece, run.id, silence()))
+    run.add_recording(run.trio.ann)
     wait(18s)
     tab.type("Comment", "Together")
     expect tab.count(css("audio")) == 1 and tab.value("At") == ""
@@ -121,7 +94,7 @@ test "the talk in a recording's head start isn't bar 1" with test_tabs {
   set_time_limit(120s)
   play(() => {
     run = Run()
-    _ = run.trio.tess.send(uploading(run.trio.piece, run.id, silence()))
+    run.add_recording(run.trio.tess)
     run.trio.retime(run.id, Timing { lead_in: at("0:10") })
     tab = run.trio.tess.open_tab(run.address())
 
@@ -154,18 +127,14 @@ test "a teacher removes the recording that they've just added, the first time" w
     wait(10s)
     ask_to_remove(tab)
     tab.click("Remove")
-    expect tab.texts(role(:alert)).is_empty() and recording_id(run) is none
+    expect tab.texts(role(:alert)).is_empty() and run.recording_id() is none
   })
 }
 
 // Ann puts a recording of her own in place of any that's there.
 fn swap_the_recording(run: Run) {
-  (piece, ann) = (run.trio.piece, run.trio.ann)
-  if recording_id(run) is some(id) {
-    ann.send(Server.recordings.remove(piece, run.id, Seen.of(some(id))))
-  }
-
-  _ = ann.send(uploading(piece, run.id, silence(samples: 800)))
+  if run.recording_id() is not none { run.remove_recording(run.trio.ann) }
+  run.add_recording(run.trio.ann)
 }
 
 type History = own | own_then_swapped | swapped_while_asking | theirs
@@ -187,13 +156,13 @@ test "removing a recording is stopped just when someone else has put it there" w
       wait(5s)
       tab.click("Remove")
       if history is not :own {
-        expect tab.has_text(role(:alert), "has changed") and recording_id(run) is not none
+        expect tab.has_text(role(:alert), "has changed") and run.recording_id() is not none
         wait(1s)
         ask_to_remove(tab)
         tab.click("Remove")
       }
 
-      expect tab.texts(role(:alert)).is_empty() and recording_id(run) is none
+      expect tab.texts(role(:alert)).is_empty() and run.recording_id() is none
     }
   })
 }
@@ -203,7 +172,7 @@ test "the composer's own changes don't stop them from deleting the rehearsal" wi
   change = each("recording", "comment", "title")
   play(() => {
     run = Run()
-    _ = run.trio.ann.send(Server.ensemble.add(run.trio.piece, :teacher, offer_to("ann", "Maestro")))
+    run.trio.invite_teacher("ann")
     tab = run.trio.ann.open_tab(run.address())
     wait(5s)
     match change {

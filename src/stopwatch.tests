@@ -1,16 +1,12 @@
 // What a teacher's stopwatch shows when they come back to it.
-import calls { Seen }
 import test_tabs { BrowserTab, css }
 import server/scenarios { becomes_true, wait }
 import ../share/timing { Landmark, Take, one_take }
 import ./account { switch_to }
 import ./comment_times { Spot, pick, press_down }
-import ./ensemble { offer_to }
 import ./main { play }
 import ./marking_takes { wait_until }
-import ./recordings { silence, uploading }
-import ./takes { saved_takes }
-import ./trio { Run, at, let_in, take_from, with_three_takes }
+import ./trio { Run, at, take_from, with_three_takes }
 
 with scenarios, test_tabs
 
@@ -61,8 +57,7 @@ test "it belongs to one person and one rehearsal" {
   play(() => {
     run = Run()
     another = Run { ..run, id: run.trio.rehearse() }
-    _ = run.trio.ann.send(Server.ensemble.add(run.trio.piece, :teacher, offer_to("theo", "Guest")))
-    _ = let_in("theo")
+    _ = run.trio.add_teacher("theo")
     tab = started(run)
     wait(2s)
     tab.click("Pause")
@@ -100,11 +95,11 @@ test "a recording clears it, even if that has gone again before the teacher is b
   is_away = each(false, true)
   play(() => {
     run = Run()
-    (piece, ann, tab) = (run.trio.piece, run.trio.ann, started(run))
+    tab = started(run)
     if is_away { tab.click("Score") }
-    id = ann.send(uploading(piece, run.id, silence(samples: 800)))
+    run.add_recording(run.trio.ann)
     wait(1s)
-    ann.send(Server.recordings.remove(piece, run.id, Seen.of(some(id))))
+    run.remove_recording(run.trio.ann)
     wait(1s)
     if is_away { tab.back() }
     wait(1s)
@@ -172,7 +167,7 @@ test "a click on the map asks before it moves a running one, and counts from the
     if is_agreed { return }
     wait_until(began, "1:30")
     tab.click("Start a take")
-    expect saved_takes(run) == ["1 at 0:00 to 0:24", "9 at 1:30"]
+    expect run.saved_takes() == ["1 at 0:00 to 0:24", "9 at 1:30"]
   })
 }
 
@@ -206,7 +201,7 @@ test "the question names the take, and goes if a recording takes the stopwatch's
     tab = started(run)
     pick(tab, :lament)
     expect tab.is_visible("Move the stopwatch to bar 9 in take 2, at 0:05?")
-    _ = run.trio.ann.send(uploading(run.trio.piece, run.id, silence(samples: 800)))
+    run.add_recording(run.trio.ann)
     expect becomes_true(5s, () => tab.count(css("dialog")) == 0)
   })
 }

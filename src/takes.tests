@@ -7,7 +7,6 @@ import ../share/timeline { Place }
 import ../share/timing { Landmark, Take, Timing }
 import ./main { play }
 import ./poor_connection { enter, name_the_piano }
-import ./recordings { silence, uploading }
 import ./rehearsals
 import ./sections
 import ./trio { Run, at, remark_at, take_from, three_takes, with_three_takes }
@@ -197,7 +196,7 @@ test "a comment between takes reaches those it names, and is listened to at its 
     tab.type("Name players, even if they rest", "flu")
     tab.click("Flute (flo)")
     enter(tab, "Tune")
-    _ = run.trio.ann.send(uploading(run.trio.piece, run.id, silence()))
+    run.add_recording(run.trio.ann)
     pia = run.trio.pia.open_tab(run.address())
     expect pia.texts(css(".naming")) == ["Names Flute, Piano"]
     pia.click("Listen to the comment at 0:20")
@@ -209,7 +208,8 @@ test "a player's comments say their takes, and are listened to in them" with tes
   set_time_limit(120s)
   play(() => {
     run = with_five_comments()
-    _ = (run.say("0:35", "F"), run.trio.tess.send(uploading(run.trio.piece, run.id, silence())))
+    _ = run.say("0:35", "F")
+    run.add_recording(run.trio.tess)
     tab = run.trio.flo.open_tab(run.address())
     expect tab.texts(css(".about")) == [
       "0:31 · Take 2 · Opening, beat 3 · tess",
@@ -268,12 +268,6 @@ fn add_take(tab: BrowserTab, number: Int, bar: Int, time: Str) {
   tab.type("Start of take {number}: at", time)
 }
 
-// Such as "1 at 0:00 to 0:10.2".
-pub fn saved_takes(run: Run) -> List<Text> {
-  run.timing().takes
-    .map(it => "{it.start.bar} at {it.start.at}{it.stop.map(stop => " to {stop}") else ""}")
-}
-
 test "the composer adds, changes and removes takes" with test_tabs {
   set_time_limit(120s)
   play(() => {
@@ -292,13 +286,13 @@ test "the composer adds, changes and removes takes" with test_tabs {
     tab.type("Landmark 1 of take 2: bar", "5")
     tab.type("Landmark 1 of take 2: at", "0:36")
     tab.click("Save")
-    expect saved_takes(run) == ["1 at 0:00 to 0:10.2", "3 at 0:30", "9 at 0:40"]
+    expect run.saved_takes() == ["1 at 0:00 to 0:10.2", "3 at 0:30", "9 at 0:40"]
     expect tab.texts(css(".times span")) == ["0:00", "0:08", "0:30", "0:36", "0:40"]
 
     tab.click("Timing")
     tab.click("Remove take 1")
     tab.click("Save")
-    expect saved_takes(run) == ["3 at 0:30", "9 at 0:40"]
+    expect run.saved_takes() == ["3 at 0:30", "9 at 0:40"]
       and tab.is_visible("Music from 0:30 to 0:48")
   })
 }
@@ -316,7 +310,7 @@ test "an open form doesn't undo a take that someone else has added" with test_ta
     tab.click("Save")
     wait(1s)
     tab.click("Save")
-    expect saved_takes(run)
+    expect run.saved_takes()
       == ["1 at 0:00 to 0:10.2", "1 at 0:15", "2 at 0:20", "3 at 0:31", "9 at 0:40"]
   })
 }

@@ -3,9 +3,8 @@ import calls
 import test_tabs { BrowserTab, css }
 import server/scenarios { TestClient, becomes_true, kill, start, wait }
 import ../share/remarks { Remark }
-import ./ensemble { accept_all }
 import ./main { play }
-import ./trio { Run, remark_at }
+import ./trio { Run, accept_all, remark_at }
 import ./comments
 import ./rehearsals
 
@@ -40,7 +39,7 @@ fn to_do(run: Run) -> List<Text> {
   run.trio.tess.open_tab(run.address()).texts(css(".progress td:last-child"))
 }
 
-fn saved(run: Run, player: TestClient) -> List<Bool> {
+fn saved_ticks(run: Run, player: TestClient) -> List<Bool> {
   run.comments_for(player).map(comment => comment.is_done)
 }
 
@@ -132,7 +131,8 @@ test "if the connection stays away the player is told, and the list goes back" {
     expect tab.count(css(".tick :checked")) == 1 and tab.is_checked("Done: Bar 1, Breathe")
     tab.set_network(:ok)
     wait(1m)
-    expect saved(run, run.trio.flo) == [true, false, false, false] and to_do(run) == ["3", "3", "1"]
+    expect saved_ticks(run, run.trio.flo) == [true, false, false, false]
+      and to_do(run) == ["3", "3", "1"]
     tick_them_all(tab, "Tick off the 3 comments that are left?")
     expect tab.is_visible("4 of 4 ticked off")
   })
@@ -161,7 +161,7 @@ test "presses and single ticks that are still being sent count in the order they
     expect tab.count(css(".tick :checked")) == 3 and not tab.is_checked("Done: Bar 5, Together")
     tab.set_network(:ok)
     wait(1m)
-    expect saved(run, run.trio.flo) == [true, true, false, true]
+    expect saved_ticks(run, run.trio.flo) == [true, true, false, true]
     expect tab.count(css(".tick :checked")) == 3 and tab.is_visible("3 of 4 ticked off")
   })
 }
@@ -188,10 +188,10 @@ test "a yes ticks nothing if there's news since the question, and the player is 
     wait(5s)
     if is_after_yes { tab.set_network(:ok) } else { tab.click("Yes") }
     expect becomes_true(15s, () => tab.has_text(css("body"), "Read them again"))
-    expect tab.count(css(".tick :checked")) == 0 and not saved(run, run.trio.flo).has(true)
+    expect tab.count(css(".tick :checked")) == 0 and not saved_ticks(run, run.trio.flo).has(true)
     tab.click("Tick them all")
     tab.click("Yes")
-    expect not saved(run, run.trio.flo).has(false)
+    expect not saved_ticks(run, run.trio.flo).has(false)
   })
 }
 
@@ -220,7 +220,7 @@ test "one press ticks 500 comments, and they last through a restart" {
     expect tab.is_visible("500 of 500 ticked off")
     kill()
     start([])
-    expect saved(run, run.trio.flo) == List.filled(500, true)
+    expect saved_ticks(run, run.trio.flo) == List.filled(500, true)
     expect run.trio.cy.send(Server.rehearsals.list(run.trio.piece))[0].to_do == 500
   })
 }

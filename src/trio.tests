@@ -1,10 +1,12 @@
-// The piece that most scenes use. Ann has composed it, and Tess teaches it.
+// The piece that most scenes use, and the calls that they share. steps.tests has what they do on
+// the page. Ann has composed the piece, and Tess teaches it.
 //
 // | Section | Bars | A bar takes | Played at                      | By              |
 // | Opening | 1-4  | 2 s         | 0:00                           | Flute           |
 // | Dance   | 5-8  | 1.5 s       | 0:08, and at 0:14 without 8    | Flute and Cello |
 // | Lament  | 9-10 | 4 s         | 0:18.5, to the end at 0:26.5   | Cello and Piano |
 import calls
+import email { Email }
 import time
 import server/scenarios { TestClient }
 import ../share/presses { Press }
@@ -13,9 +15,12 @@ import ../share/score { Section }
 import ../share/elapsed { Elapsed }
 import ./comments { ShownComment }
 import ./account { joined }
-import ./ensemble { accept_all, offer_to }
+import ./ensemble { SeatDetails }
+import ./invitations
 import ./pieces
+import ./recordings
 import ./rehearsals { RehearsalDetails }
+import ./seating { SeatName }
 import ./sections
 import ./ticks
 import ../share/timing { Landmark, Take, Timing }
@@ -60,6 +65,17 @@ pub fn Trio.new() -> Trio {
   Trio { piece, ann, tess, flo, cy, pia, flute, cello, piano }
 }
 
+pub fn offer_to(person: Str, name: SeatName) -> SeatDetails {
+  SeatDetails { name, email: Email.read("{person}@example.com") }
+}
+
+// Accepts every invitation that's waiting.
+pub fn accept_all(person: TestClient) {
+  for it in person.send(Server.invitations.list()) {
+    person.send(Server.invitations.answer(it.piece_id, it.seat_id, :accept))
+  }
+}
+
 pub fn let_in(name: Str) -> TestClient {
   person = joined(name)
   accept_all(person)
@@ -88,6 +104,16 @@ pub fn Trio.rehearse(self) -> Text {
 pub fn Trio.retime(self, rehearsal: Str, timing: Timing) {
   was = @tess.send(Server.rehearsals.get(@piece, rehearsal)).timing
   _ = @tess.send(Server.rehearsals.retime(@piece, rehearsal, calls.Edit.of(was, timing)))
+}
+
+// Has Ann offer someone a second teacher's place.
+pub fn Trio.invite_teacher(self, person: Str) {
+  _ = @ann.send(Server.ensemble.add(@piece, :teacher, offer_to(person, "Guest")))
+}
+
+pub fn Trio.add_teacher(self, person: Str) -> TestClient {
+  @invite_teacher(person)
+  let_in(person)
 }
 
 // Has Ann offer a part to someone else.
@@ -150,6 +176,11 @@ pub fn Run.words_for(self, person: TestClient) -> List<Text> {
   @comments_for(person).map(comment => Text(comment.remark.words))
 }
 
+// Each comment that the server has, such as "0:05 Breathe".
+pub fn Run.saved_comments(self) -> List<Text> {
+  @comments_for(@trio.tess).map(it => "{it.remark.at} {it.remark.words}")
+}
+
 // The call that ticks off the comment at this position in a player's list, as it is now.
 pub fn Run.ticking(
   self,
@@ -195,8 +226,50 @@ pub fn Run.timing(self) -> Timing {
   copy @trio.tess.send(Server.rehearsals.get(@trio.piece, @id)).timing
 }
 
+// Each take that the server has, such as "1 at 0:00 to 0:10.2".
+pub fn Run.saved_takes(self) -> List<Text> {
+  @timing().takes
+    .map(it => "{it.start.bar} at {it.start.at}{it.stop.map(stop => " to {stop}") else ""}")
+}
+
 pub fn Run.change_takes(self, make_edit: fn(edit List<Take>)) {
   var changed = @timing()
   make_edit(edit changed.takes)
   @trio.retime(@id, changed)
+}
+
+// ## Its recording
+
+// There are 8,000 one-byte samples a second, so by default it lasts thirty seconds.
+pub fn silence(samples: u32 = 240_000) -> List<u8> {
+  var wave = concat(["RIFF"])
+  wave.put_le32(36 + samples)
+  wave.extend("WAVEfmt ")
+  for word in [16, 0x1_0001, 8_000, 8_000, 0x8_0001] { wave.put_le32(u32(word)) }
+  wave.extend("data")
+  wave.put_le32(samples)
+  wave.grow_by(samples, 128)
+  wave
+}
+
+pub fn uploading(piece_id: Str, rehearsal_id: Str, bytes: [u8]) -> calls.ExportCall<Text> {
+  file: calls.Upload<50_000_000> = calls.Upload {
+    client_file_name: "sound.wav",
+    client_content_type: "audio/wav",
+    bytes,
+  }
+
+  Server.recordings.add(piece_id, rehearsal_id, file)
+}
+
+pub fn Run.recording_id(self) -> Text? {
+  @trio.flo.send(Server.rehearsals.get(@trio.piece, @id)).recording_id
+}
+
+pub fn Run.add_recording(self, person: TestClient, sound: List<u8> = silence()) {
+  _ = person.send(uploading(@trio.piece, @id, sound))
+}
+
+pub fn Run.remove_recording(self, person: TestClient) {
+  person.send(Server.recordings.remove(@trio.piece, @id, calls.Seen.of(@recording_id())))
 }
