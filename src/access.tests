@@ -7,8 +7,8 @@ import ../share/entries { EntryId }
 import ../share/remarks { AfterStop, Remark }
 import ./account { joined, signed_in }
 import ./ensemble
+import ./every_call { Target }
 import ./main { play }
-import ./outsiders { Target }
 import ./people { invited }
 import ./recordings
 import ./trio { Run, at, let_in, offer_to, on_day, remark_at, silence, starting, uploading }

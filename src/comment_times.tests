@@ -3,30 +3,14 @@ import test_tabs { BrowserTab, css }
 import server/scenarios { wait }
 import ../share/timing { Take, Timing, one_take }
 import ./main { play }
+import ./steps { Spot, enter, pick, with_stopwatch }
 import ./trio { Run, at }
 
 with scenarios, test_tabs
 
-// A click at the left of a passage puts the playhead at its first bar.
-pub table Spot | section: Str | time: Str {
-  opening      | "Opening"    | "0:00"
-  lament       | "Lament"     | "0:18.5"
-}
-
-pub fn press_down(tab: BrowserTab, spot: Spot) {
-  tab.point_at(css(".passage", showing: spot.section), 5.0, 5.0)
-  tab.pointer_down()
-}
-
-pub fn pick(tab: BrowserTab, spot: Spot) {
-  press_down(tab, spot)
-  tab.pointer_up()
-}
-
 // Finishes the comment, and returns the time that it's saved with.
 fn saved_time(run: Run, tab: BrowserTab) -> Text {
-  tab.type("Comment", "Lighter")
-  tab.press_in("Comment", "enter")
+  enter(tab, "Lighter")
   "{run.comments_for(run.trio.tess)[0].remark.at}"
 }
 
@@ -59,9 +43,8 @@ test "a comment that's erased and reworded at once keeps its moment, and a later
   (pause, expected) = each((4s, "0:01"), (6s, "0:07"))
   play(() => {
     run = Run()
-    tab = run.trio.tess.open_tab(run.address())
-    tab.click("Start the stopwatch")
-    wait(1_050ms)
+    (tab, watch) = with_stopwatch(run)
+    watch.wait_until("0:01")
     tab.type("Comment", "Flute")
     tab.type("Comment", "")
     wait(pause)

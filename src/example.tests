@@ -4,7 +4,7 @@ import server/scenarios { becomes_true }
 import ./account { joined }
 import ./ensemble { SeatDetails }
 import ./main { play }
-import ./poor_connection { enter }
+import ./steps { enter }
 import ./trio { offer_to }
 
 test "a newcomer tries the example as its coach and its cellist" with scenarios, test_tabs {

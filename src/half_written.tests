@@ -4,9 +4,8 @@ import server/scenarios { wait }
 import ../share/remarks { Remark }
 import ./account { switch_to }
 import ./main { play }
-import ./marking_takes { wait_until }
-import ./poor_connection { name_the_piano, timing }
 import ./rehearsals
+import ./steps { Stopwatch, name_player, with_stopwatch }
 import ./trio { Run, accept_all, at, on_day, remark_at, take_from }
 
 with scenarios, test_tabs
@@ -20,14 +19,13 @@ fn form(tab: BrowserTab) -> List<Text> {
 const empty: List<Text> = ["", "", ""]
 const breathe: List<Text> = ["0:01", "0:05", "Breathe", "Piano"]
 
-// Also returns when the stopwatch began.
-fn half_written(run: Run) -> (BrowserTab, Moment) {
-  (tab, began) = (timing(run), Clock.now())
-  wait_until(began, "0:01")
+fn begin_breathe(run: Run) -> (BrowserTab, Stopwatch) {
+  (tab, watch) = with_stopwatch(run)
+  watch.wait_until("0:01")
   tab.type("Comment", "Breathe")
   tab.type("Until", "0:05")
-  name_the_piano(tab)
-  (tab, began)
+  name_player(tab, "Piano (pia)")
+  (tab, watch)
 }
 
 test "it's as it was left after a look at the score or a reload, and is saved once" {
@@ -35,9 +33,9 @@ test "it's as it was left after a look at the score or a reload, and is saved on
   is_reloaded = each(false, true)
   play(() => {
     run = Run()
-    (tab, began) = half_written(run)
+    (tab, watch) = begin_breathe(run)
     if not is_reloaded { tab.click("Score") }
-    wait_until(began, "0:11")
+    watch.wait_until("0:11")
     if is_reloaded { tab.reload() } else { tab.back() }
     expect form(tab) == breathe
     tab.press_in("Comment", "enter")
@@ -59,7 +57,7 @@ test "it belongs to one person and one rehearsal" {
     run = Run()
     another = Run { ..run, id: run.trio.rehearse() }
     _ = run.trio.add_teacher("tom")
-    (tab, _) = half_written(run)
+    (tab, _) = begin_breathe(run)
     tab.visit(another.address())
     expect form(tab) == empty
     switch_to(tab, "tom", run.address())
@@ -75,8 +73,8 @@ test "it still follows a late take, and still lets its time go once it's erased"
   play(() => {
     run = Run()
     run.change_takes(takes => takes[0].stop = at("0:01"))
-    tab = timing(run)
-    wait(3s)
+    (tab, watch) = with_stopwatch(run)
+    watch.wait_until("0:03")
     tab.type("Comment", "Warmer")
     tab.click("Pause")
     go(tab, trip)
@@ -99,7 +97,7 @@ test "each of a teacher's tabs comes back to its own" {
   is_opened_meanwhile = each(false, true)
   play(() => {
     run = Run()
-    (tab, _) = half_written(run)
+    (tab, _) = begin_breathe(run)
     tab.click("Pause")
     if is_opened_meanwhile { tab.click("Score") }
     other = run.trio.tess.open_tab(run.address())
@@ -118,8 +116,8 @@ test "one whose tab has closed is listed at the foot of the screen, until it's d
   set_time_limit(120s)
   play(() => {
     run = Run()
-    (closed, began) = (timing(run), Clock.now())
-    wait_until(began, "0:01")
+    (closed, watch) = with_stopwatch(run)
+    watch.wait_until("0:01")
     closed.type("Comment", "Breathe")
     closed.close()
     tab = run.trio.tess.open_tab(run.address())
@@ -173,7 +171,7 @@ fn write(steps: [Step]) {
     run.trio.hand_over(run.trio.cello, "tess")
     accept_all(run.trio.tess)
     _ = run.trio.tess.send(Server.rehearsals.add(run.trio.piece, on_day("Dress", "2027-03-02")))
-    tab = timing(run)
+    (tab, _) = with_stopwatch(run)
     var entered = List<Text>()
     for i, step in steps {
       wait(200ms)
@@ -182,7 +180,7 @@ fn write(steps: [Step]) {
         :words => tab.type("Comment", "Step {i}")
         :time(is_whole) => tab.type("At", if is_whole { "0:09" } else { "0:" })
         :end(is_whole) => tab.type("Until", if is_whole { "0:25" } else { "1:" })
-        :name => if before.size == 3 { name_the_piano(tab) }
+        :name => if before.size == 3 { name_player(tab, "Piano (pia)") }
         :enter => {
           tab.click("Add comment")
           if before != empty and form(tab) == empty { entered.push("{before[0]} {before[2]}") }

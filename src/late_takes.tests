@@ -7,9 +7,8 @@ import ../share/presses { Press }
 import ../share/remarks { AfterStop, Remark }
 import ../share/timing { Landmark, Take }
 import ./main { play }
-import ./marking_takes { wait_until }
-import ./poor_connection { enter }
 import ./rehearsals
+import ./steps { Stopwatch, enter, enter_at, name_player, start_stopwatch, with_stopwatch }
 import ./trio { Run, at, remark_at, take_from }
 
 with scenarios, test_tabs
@@ -20,24 +19,24 @@ test "a comment moves to the take that another teacher had started" {
   play(() => {
     run = Run()
     tom = run.trio.add_teacher("tom").open_tab(run.address())
-    (tess, began) = (poor_connection.timing(run), Clock.now())
-    tom.click("Start the stopwatch")
+    (tess, watch) = with_stopwatch(run)
+    toms_watch = start_stopwatch(tom)
     tom.type("From bar", "9")
     offline = if is_tom_offline { tom } else { tess }
-    wait_until(began + 50ms, "0:03")
+    toms_watch.wait_until("0:03")
     tom.click("Stop the take")
-    wait_until(began, "0:05")
+    watch.wait_until("0:05")
     offline.set_network(:offline)
-    wait_until(began, "0:06")
+    watch.wait_until("0:06")
     enter(tess, "Breathe")
-    wait_until(began + 50ms, "0:07")
+    toms_watch.wait_until("0:07")
     tom.click("Start a take")
-    wait_until(began, "0:10")
+    watch.wait_until("0:10")
     tess.type("Comment", "Warmer")
     if not is_entered_late { tess.press_in("Comment", "enter") }
-    wait_until(began, "0:12")
+    watch.wait_until("0:12")
     offline.set_network(:ok)
-    wait_until(began, "0:15")
+    watch.wait_until("0:15")
     if is_entered_late { tess.press_in("Comment", "enter") }
     expect run.saved_comments() == ["0:02.9 Breathe", "0:10 Warmer"]
     expect tess.texts(css(".place")) == ["Bar 2", "Bar 9"]
@@ -48,18 +47,18 @@ test "a comment moves to the take that another teacher had started" {
   })
 }
 
-// Tess has stopped the take at 0:03. Also returns when her stopwatch began.
-fn stopped(run: Run) -> (BrowserTab, Moment) {
-  (tab, began) = (poor_connection.timing(run), Clock.now())
-  wait_until(began, "0:03")
+// Tess has stopped the take at 0:03.
+fn stopped(run: Run) -> (BrowserTab, Stopwatch) {
+  (tab, watch) = with_stopwatch(run)
+  watch.wait_until("0:03")
   tab.click("Stop the take")
-  (tab, began)
+  (tab, watch)
 }
 
 // She has then begun "Warmer" at 0:10, and paused.
-fn half_written(run: Run) -> BrowserTab {
-  (tab, began) = stopped(run)
-  wait_until(began, "0:10")
+fn begin_warmer(run: Run) -> BrowserTab {
+  (tab, watch) = stopped(run)
+  watch.wait_until("0:10")
   tab.type("Comment", "Warmer")
   tab.click("Pause")
   tab
@@ -82,14 +81,13 @@ test "a comment and its ticks follow a take that's added after its start was ref
   set_time_limit(120s)
   play(() => {
     run = Run()
-    (tab, began) = stopped(run)
+    (tab, watch) = stopped(run)
     tab.type("From bar", "9")
     tab.type("Time through", "2")
-    wait_until(began, "0:07")
+    watch.wait_until("0:07")
     tab.click("Start a take")
-    tab.type("Name players, even if they rest", "flu")
-    tab.click("Flute (flo)")
-    wait_until(began, "0:10")
+    name_player(tab, "Flute (flo)")
+    watch.wait_until("0:10")
     enter(tab, "Warmer")
     run.trio.flo.send(run.ticking(run.trio.flo, 0))
     expect lists(run) == "0:02.9 ticked |  | "
@@ -112,17 +110,16 @@ test "a typed time or end fixes a comment, and new words don't" {
   set_time_limit(120s)
   play(() => {
     run = Run()
-    (tab, began) = stopped(run)
-    wait_until(began, "0:08")
-    tab.type("At", "0:02.9")
-    enter(tab, "A")
-    wait_until(began, "0:10")
+    (tab, watch) = stopped(run)
+    watch.wait_until("0:08")
+    enter_at(tab, "0:02.9", "A")
+    watch.wait_until("0:10")
     tab.type("Comment", "B")
     tab.type("Until", "0:05")
     tab.press_in("Comment", "enter")
-    wait_until(began, "0:11")
+    watch.wait_until("0:11")
     enter(tab, "C")
-    wait_until(began, "0:12")
+    watch.wait_until("0:12")
     enter(tab, "D")
     tab.click("Pause")
     for (words, field, typed) in [("C", "textarea", "C!"), ("D", "input[required]", "0:01")] {
@@ -145,13 +142,13 @@ test "an end that's typed and erased still fixes a comment, and naming a player 
   set_time_limit(120s)
   play(() => {
     run = Run()
-    (tab, began) = stopped(run)
-    wait_until(began, "0:10")
+    (tab, watch) = stopped(run)
+    watch.wait_until("0:10")
     tab.type("Comment", "Warmer")
     tab.type("Until", "0:05")
     tab.type("Until", "")
     tab.press_in("Comment", "enter")
-    wait_until(began, "0:11")
+    watch.wait_until("0:11")
     enter(tab, "Softer")
     tab.click("Pause")
     tab.click(in_row("Softer", "Edit the comment at 0:02.9"))
@@ -172,7 +169,7 @@ test "an open form follows a take that comes, until its time or end is typed" {
   (form, typing) = (each("aside", "dialog"), each(Typing.all))
   play(() => {
     run = Run()
-    tab = half_written(run)
+    tab = begin_warmer(run)
     if form == "dialog" {
       tab.press_in("Comment", "enter")
       tab.click("Edit the comment at 0:02.9")
@@ -196,7 +193,7 @@ test "a comment that's fixed after it has moved stays there, and keeps its ticks
   set_time_limit(120s)
   play(() => {
     run = Run()
-    tab = half_written(run)
+    tab = begin_warmer(run)
     tab.press_in("Comment", "enter")
     add_the_lament(run)
     run.trio.pia.send(run.ticking(run.trio.pia, 0))
@@ -219,7 +216,7 @@ test "an unsaved start moves a comment on its own screen, where it can still be 
     after_stop = AfterStop { first: at("0:02.9"), begun: at("0:20") }
     _ = run.add(Remark { ..remark_at("0:02.9", "Warmer"), after_stop })
     wait(2s)
-    tab.click("Start the stopwatch")
+    _ = start_stopwatch(tab)
     tab.type("From bar", "9")
     wait(4s)
     tab.click("Pause")
@@ -311,11 +308,11 @@ fn Evening.check(self) {
 fn spend(steps: [Step]) {
   play(() => {
     run = Run()
-    var evening = Evening { tab: poor_connection.timing(run), run }
-    began = Clock.now()
+    (tab, watch) = with_stopwatch(run)
+    var evening = Evening { tab, run }
     for i, step in steps + [Step.connection(true), Step.enter] {
       now = Elapsed(50 + i * 10)
-      wait_until(began, "{now}")
+      watch.wait_until("{now}")
       evening.apply(step, now.tenths)
       evening.check()
     }

@@ -4,11 +4,10 @@ import test_tabs { BrowserTab, css }
 import server/scenarios { TestClient, kill, start, wait }
 import ../share/entries { EntryId }
 import ../share/presses { Press }
-import ./comment_times { pick }
 import ./comments
 import ./main { play }
-import ./poor_connection { enter, timing }
 import ./rehearsals
+import ./steps { Stopwatch, enter, enter_at, pick, with_stopwatch }
 import ./trio { Run, accept_all, at, remark_at, starting }
 
 with scenarios
@@ -53,36 +52,30 @@ test "presses that arrive together are all kept" {
 
 // ## The buttons
 
-// Waits for the middle of that tenth on a stopwatch, which goes on while a step waits for the
-// server.
-pub fn wait_until(began: Moment, time: Str) {
-  wait(began + Duration.from_ms(at(time).tenths * 100) - Clock.now())
-}
-
 test "a teacher stops the players to say something, and goes on from another bar" with test_tabs {
   set_time_limit(5m)
   has_outage = each(false, true)
   play(() => {
     run = Run()
-    (tab, began) = (timing(run), Clock.now())
-    wait_until(began, "0:11")
+    (tab, watch) = with_stopwatch(run)
+    watch.wait_until("0:11")
     if has_outage { tab.set_network(:offline) }
-    wait_until(began, "0:12")
+    watch.wait_until("0:12")
     tab.click("Stop the take")
-    wait_until(began, "0:20")
+    watch.wait_until("0:20")
     enter(tab, "Together")
     if has_outage {
       expect tab.texts(css(".unsent .muted"))
         == ["0:12 · It only counts here so far", "0:11.9 · Bar 7, 1st time"]
     }
 
-    wait_until(began, "0:25")
+    watch.wait_until("0:25")
     tab.set_network(:ok)
     tab.type("From bar", "9")
-    wait_until(began, "0:30")
+    watch.wait_until("0:30")
     tab.click("Start a take")
     expect tab.is_focused("Comment")
-    wait_until(began, "0:35")
+    watch.wait_until("0:35")
     enter(tab, "Warmer")
     expect run.saved_takes() == ["1 at 0:00 to 0:12", "9 at 0:30"]
     expect run.saved_comments() == ["0:11.9 Together", "0:35 Warmer"]
@@ -99,21 +92,20 @@ test "a press disturbs neither a half-written comment nor a typed time" with tes
   set_time_limit(120s)
   play(() => {
     run = Run()
-    (tab, began) = (timing(run), Clock.now())
+    (tab, watch) = with_stopwatch(run)
     expect tab.is_disabled("Start a take")
     tab.type("From bar", "5")
     tab.type("Time through", "2")
-    wait_until(began, "0:01")
+    watch.wait_until("0:01")
     tab.type("Comment", "Breathe")
     for i, button in ["Stop the take", "Start a take", "Stop the take"] {
-      wait_until(began, "0:0{i + 2}")
+      watch.wait_until("0:0{i + 2}")
       tab.double_click(button)
       expect tab.is_focused("Comment") and tab.count(css(".unsent")) == 0
     }
 
     tab.press("enter")
-    tab.type("At", "0:02.5")
-    enter(tab, "Quiet, please")
+    enter_at(tab, "0:02.5", "Quiet, please")
     expect run.saved_comments() == ["0:01 Breathe", "0:02.5 Quiet, please"]
     expect run.saved_takes() == ["1 at 0:00 to 0:02", "5 at 0:03 to 0:04"]
     expect tab.texts(css(".passage small")) == ["1", "5, 2nd"]
@@ -146,11 +138,10 @@ test "the buttons are for the composer and teachers, while their clock has a tim
 // ## Presses that aren't saved
 
 // Tess stops at 0:01, goes on from bar 9 at 0:02, and stops again at 0:03. It's then 0:04.
-fn press_three_times(tab: BrowserTab) {
-  began = Clock.now()
+fn press_three_times(tab: BrowserTab, watch: Stopwatch) {
   tab.type("From bar", "9")
   for i, button in ["Stop the take", "Start a take", "Stop the take", "Pause"] {
-    wait_until(began, "0:0{i + 1}")
+    watch.wait_until("0:0{i + 1}")
     tab.click(button)
   }
 }
@@ -168,9 +159,9 @@ test "after a long outage, presses still count and show their times, and are sav
   is_reversed = each(false, true)
   play(() => {
     run = Run()
-    tab = timing(run)
+    (tab, watch) = with_stopwatch(run)
     tab.set_network(:offline)
-    press_three_times(tab)
+    press_three_times(tab, watch)
     wait(2m)
     tab.set_network(:ok)
     tab.reload()
@@ -195,14 +186,14 @@ test "presses count from first to last on a bad connection, and are saved once" 
   trouble = each(Trouble.all)
   play(() => {
     run = Run()
-    tab = timing(run)
+    (tab, watch) = with_stopwatch(run)
     match trouble {
       :lost_requests => tab.set_network(:lost_request(3))
       :lost_replies => tab.set_network(:lost_reply(3))
       :repeats => tab.set_network(:repeat(5s))
     }
 
-    press_three_times(tab)
+    press_three_times(tab, watch)
     for _ in 0..20 {
       expect counts_them(tab)
       wait(3s)

@@ -5,40 +5,22 @@ import test_tabs { BrowserTab, css, in_row }
 import server/scenarios { kill, start, wait }
 import ../share/remarks { Remark, Words }
 import ./account { switch_to }
-import ./comment_times { Spot, pick }
 import ./main { play }
 import ./pieces
+import ./steps { Spot, enter, enter_at, name_player, pick, with_stopwatch }
 import ./trio { Run, at, remark_at }
 
 with scenarios, test_tabs
-
-// Tess's screen, with the stopwatch just started.
-pub fn timing(run: Run) -> BrowserTab {
-  tab = run.trio.tess.open_tab(run.address())
-  tab.click("Start the stopwatch")
-  wait(50ms)
-  tab
-}
-
-pub fn enter(tab: BrowserTab, words: Str) {
-  tab.type("Comment", words)
-  tab.press_in("Comment", "enter")
-}
-
-pub fn name_the_piano(tab: BrowserTab) {
-  tab.type("Name players, even if they rest", "pia")
-  tab.click("Piano (pia)")
-}
 
 test "a comment that's begun while the last is still saving has its own time" {
   set_time_limit(120s)
   play(() => {
     run = Run()
-    tab = timing(run)
-    wait(5s)
+    (tab, watch) = with_stopwatch(run)
+    watch.wait_until("0:05")
     tab.set_network(:offline)
     enter(tab, "Breathe")
-    wait(4s)
+    watch.wait_until("0:09")
     tab.type("Comment", "Softer")
     seen_at_once = tab.value("Comment")
     wait(11s)
@@ -56,14 +38,14 @@ test "comments that are entered in an outage wait, and are then saved with no fu
   set_time_limit(120s)
   play(() => {
     run = Run()
-    tab = timing(run)
-    wait(5s)
+    (tab, watch) = with_stopwatch(run)
+    watch.wait_until("0:05")
     tab.set_network(:offline)
-    name_the_piano(tab)
+    name_player(tab, "Piano (pia)")
     enter(tab, "Breathe")
-    wait(4s)
+    watch.wait_until("0:09")
     enter(tab, "Softer")
-    wait(6s)
+    watch.wait_until("0:15")
     enter(tab, "Echo")
     waiting = tab.texts(css(".unsent .status"))
     wait(5s)
@@ -80,11 +62,11 @@ test "after a long outage, comments are still on show with their times, and are 
   set_time_limit(5m)
   play(() => {
     run = Run()
-    tab = timing(run)
-    wait(5s)
+    (tab, watch) = with_stopwatch(run)
+    watch.wait_until("0:05")
     tab.set_network(:offline)
     enter(tab, "Breathe")
-    wait(4s)
+    watch.wait_until("0:09")
     enter(tab, "Softer")
     tab.click("Pause")
     wait(2m)
@@ -103,11 +85,6 @@ test "after a long outage, comments are still on show with their times, and are 
 
 // ## Comments that aren't saved
 
-fn enter_at(tab: BrowserTab, time: Str, words: Str) {
-  tab.type("At", time)
-  enter(tab, words)
-}
-
 test "a refused comment holds up no other, and is sent again or discarded" {
   set_time_limit(120s)
   is_discarded = each(false, true)
@@ -115,7 +92,7 @@ test "a refused comment holds up no other, and is sent again or discarded" {
     run = Run()
     tab = run.trio.tess.open_tab(run.address())
     tab.set_network(:offline)
-    name_the_piano(tab)
+    name_player(tab, "Piano (pia)")
     enter_at(tab, "0:05", "Breathe")
     enter_at(tab, "0:09", "Softer")
     expect tab.texts(css(".unsent .muted"))[0] == "0:05 · Bar 3 · Names Piano"
@@ -285,7 +262,7 @@ fn Evening.write(edit self, spot: Spot, has_end: Bool, names_piano: Bool) {
   expect @tab.value("Comment") == words
   pick(@tab, if spot is :opening { :lament } else { :opening })
   if has_end { @tab.type("Until", "0:25") }
-  if names_piano { name_the_piano(@tab) }
+  if names_piano { name_player(@tab, "Piano (pia)") }
   @tab.press_in("Comment", "enter")
   @entered.push(Remark {
     ..remark_at(spot.time, words),

@@ -4,6 +4,7 @@ import ../share/timing { Timing }
 import ./account { joined }
 import ./main { play }
 import ./rehearsals
+import ./steps { with_stopwatch }
 import ./trio { Run, at, silence, uploading }
 
 with scenarios
@@ -80,8 +81,7 @@ test "a stopwatch that a recording replaces doesn't go on timing comments" with 
   set_time_limit(120s)
   play(() => {
     run = Run()
-    tab = run.trio.tess.open_tab(run.address())
-    tab.click("Start the stopwatch")
+    (tab, _) = with_stopwatch(run)
     wait(2s)
     run.add_recording(run.trio.ann)
     wait(18s)

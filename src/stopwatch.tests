@@ -3,18 +3,11 @@ import test_tabs { BrowserTab, css }
 import server/scenarios { becomes_true, wait }
 import ../share/timing { Landmark, Take, one_take }
 import ./account { switch_to }
-import ./comment_times { Spot, pick, press_down }
 import ./main { play }
-import ./marking_takes { wait_until }
+import ./steps { Spot, enter, pick, press_down, start_stopwatch, with_stopwatch }
 import ./trio { Run, at, take_from, with_three_takes }
 
 with scenarios, test_tabs
-
-fn started(run: Run) -> BrowserTab {
-  tab = run.trio.tess.open_tab(run.address())
-  tab.click("Start the stopwatch")
-  tab
-}
 
 // A step takes a moment, so this leaves out the tenths.
 fn shown(tab: BrowserTab) -> Text {
@@ -27,21 +20,19 @@ test "it goes on through a reload and a look at the score, and a paused one keep
   set_time_limit(120s)
   play(() => {
     run = Run()
-    tab = started(run)
-    began = Clock.now()
+    (tab, watch) = with_stopwatch(run)
     wait(5s)
     tab.reload()
     tab.click("Score")
     wait(4s)
     tab.back()
-    wait(began + 10s - Clock.now())
+    watch.wait_until("0:10")
     expect shown(tab) == "running at 0:10"
-    tab.type("Comment", "Lighter")
-    tab.press_in("Comment", "enter")
+    enter(tab, "Lighter")
     expect run.comments_for(run.trio.cy).map(it => "{it.remark.at}") == ["0:10"]
     expect tab.texts(css(".place")) == ["Bar 6 1st time"]
 
-    wait(began + 12s - Clock.now())
+    watch.wait_until("0:12")
     tab.click("Pause")
     wait(1m)
     tab.reload()
@@ -58,7 +49,7 @@ test "it belongs to one person and one rehearsal" {
     run = Run()
     another = Run { ..run, id: run.trio.rehearse() }
     _ = run.trio.add_teacher("theo")
-    tab = started(run)
+    (tab, _) = with_stopwatch(run)
     wait(2s)
     tab.click("Pause")
     tab.visit(another.address())
@@ -74,7 +65,8 @@ test "two tabs show the same one, which follows a pick on the map until it's res
   set_time_limit(120s)
   play(() => {
     run = Run()
-    (tab, other) = (started(run), run.trio.tess.open_tab(run.address()))
+    (tab, _) = with_stopwatch(run)
+    other = run.trio.tess.open_tab(run.address())
     pick(tab, :lament)
     tab.click("Move it")
     wait(2s)
@@ -95,7 +87,7 @@ test "a recording clears it, even if that has gone again before the teacher is b
   is_away = each(false, true)
   play(() => {
     run = Run()
-    tab = started(run)
+    (tab, _) = with_stopwatch(run)
     if is_away { tab.click("Score") }
     run.add_recording(run.trio.ann)
     wait(1s)
@@ -104,7 +96,7 @@ test "a recording clears it, even if that has gone again before the teacher is b
     if is_away { tab.back() }
     wait(1s)
     expect shown(tab) == "cleared"
-    tab.click("Start the stopwatch")
+    _ = start_stopwatch(tab)
     tab.reload()
     expect shown(tab) == "running at 0:00"
   })
@@ -119,7 +111,7 @@ test "it's cleared on the teacher's return just if it has passed ten hours" {
   )
   play(() => {
     run = Run()
-    tab = started(run)
+    (tab, _) = with_stopwatch(run)
     if is_paused { tab.click("Pause") }
     tab.close()
     wait(away)
@@ -132,7 +124,7 @@ test "so is one that passes ten hours in a hidden tab" {
   play(() => {
     run = Run()
     run.trio.retime(run.id, one_take(Take { start: Landmark { bar: 1, at: at("599:58") } }))
-    tab = started(run)
+    (tab, _) = with_stopwatch(run)
     expect shown(tab) == "running at 599:58"
     tab.hide()
     wait(3s)
@@ -150,22 +142,22 @@ test "a click on the map asks before it moves a running one, and counts from the
   is_agreed = each(false, true)
   play(() => {
     run = Run()
-    (tab, began) = (started(run), Clock.now() + 50ms)
-    wait_until(began, "0:24")
+    (tab, watch) = with_stopwatch(run)
+    watch.wait_until("0:24")
     tab.click("Stop the take")
     tab.click("Score")
-    wait_until(began, "1:20")
+    watch.wait_until("1:20")
     tab.back()
     tab.type("From bar", "9")
-    wait_until(began, "1:24")
+    watch.wait_until("1:24")
     pick(tab, :lament)
-    wait_until(began, "1:27")
+    watch.wait_until("1:27")
     expect shown(tab) == "running at 1:27" and tab.is_visible(question)
     tab.click(if is_agreed { "Move it" } else { "Cancel" })
     expect tab.texts(css(".clock")) == [if is_agreed { "0:21.5" } else { "1:27.0" }]
     expect tab.is_visible("Pause")
     if is_agreed { return }
-    wait_until(began, "1:30")
+    watch.wait_until("1:30")
     tab.click("Start a take")
     expect run.saved_takes() == ["1 at 0:00 to 0:24", "9 at 1:30"]
   })
@@ -198,7 +190,7 @@ test "the question names the take, and goes if a recording takes the stopwatch's
   play(() => {
     run = Run()
     run.change_takes(takes => takes.push(take_from(9, "0:05")))
-    tab = started(run)
+    (tab, _) = with_stopwatch(run)
     pick(tab, :lament)
     expect tab.is_visible("Move the stopwatch to bar 9 in take 2, at 0:05?")
     run.add_recording(run.trio.ann)
@@ -209,11 +201,11 @@ test "the question names the take, and goes if a recording takes the stopwatch's
 test "a click between two takes asks nothing, and leaves it running" {
   set_time_limit(120s)
   play(() => {
-    (tab, began) = (started(with_three_takes()), Clock.now() + 50ms)
-    wait_until(began, "0:05")
+    (tab, watch) = with_stopwatch(with_three_takes())
+    watch.wait_until("0:05")
     tab.click(css(".gap"))
     expect tab.count(css("dialog")) == 0 and shown(tab) == "running at 0:05"
-    wait_until(began, "0:07")
+    watch.wait_until("0:07")
     expect shown(tab) == "running at 0:07"
   })
 }

@@ -6,9 +6,9 @@ import ../share/remarks { Remark }
 import ../share/timeline { Place }
 import ../share/timing { Landmark, Take, Timing }
 import ./main { play }
-import ./poor_connection { enter, name_the_piano }
 import ./rehearsals
 import ./sections
+import ./steps { enter, name_player }
 import ./trio { Run, at, remark_at, take_from, three_takes, with_three_takes }
 
 with scenarios
@@ -192,9 +192,8 @@ test "a comment between takes reaches those it names, and is listened to at its 
     run = with_three_takes()
     tab = run.trio.tess.open_tab(run.address())
     tab.type("At", "0:20")
-    name_the_piano(tab)
-    tab.type("Name players, even if they rest", "flu")
-    tab.click("Flute (flo)")
+    name_player(tab, "Piano (pia)")
+    name_player(tab, "Flute (flo)")
     enter(tab, "Tune")
     run.add_recording(run.trio.ann)
     pia = run.trio.pia.open_tab(run.address())

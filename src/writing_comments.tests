@@ -2,6 +2,7 @@
 import test_tabs { css }
 import server/scenarios { becomes_true, wait }
 import ./main { play }
+import ./steps { enter, name_player, with_stopwatch }
 import ./trio { Run }
 
 with scenarios, test_tabs
@@ -13,11 +14,9 @@ test "a teacher sees the bar and the players before saving, and names one who re
     tab.type("At", "0:16")
     expect tab.texts(css(".preview > *"))
       == ["Bar 6, 2nd time", "Dance, beat 2", "Goes to Flute, Cello"]
-    tab.type("Name players, even if they rest", "pia")
-    tab.click("Piano (pia)")
+    name_player(tab, "Piano (pia)")
     expect tab.is_visible("Goes to Flute, Cello, Piano")
-    tab.type("Comment", "Turn the page here")
-    tab.press_in("Comment", "enter")
+    enter(tab, "Turn the page here")
     expect tab.texts(css(".words")) == ["Turn the page here"]
     expect tab.value("At") == "" and tab.count(css(".chip")) == 0 and tab.is_focused("At")
     expect becomes_true(15s, () => pia.is_visible("Turn the page here"))
@@ -53,8 +52,7 @@ test "a comment can still be added when a part that it named has just been remov
     run = Run()
     tab = run.trio.tess.open_tab(run.address())
     tab.type("At", "0:16")
-    tab.type("Name players, even if they rest", "pia")
-    tab.click("Piano (pia)")
+    name_player(tab, "Piano (pia)")
     tab.type("Comment", "Turn the page here")
     run.trio.remove(run.trio.piano)
     expect becomes_true(15s, () => tab.is_visible("Goes to Flute, Cello"))
@@ -102,14 +100,12 @@ test "with the stopwatch running, a comment takes the time of its first letter" 
   set_time_limit(120s)
   play(() => {
     run = Run()
-    tab = run.trio.tess.open_tab(run.address())
-    tab.click("Start the stopwatch")
-    wait(14_550ms)
+    (tab, watch) = with_stopwatch(run)
+    watch.wait_until("0:14.5")
     expect tab.texts(css(".readout > *")) == ["0:14.5", "Bar 5, 2nd time", "Dance"]
     tab.type("Comment", "L")
     wait(5s)
-    tab.type("Comment", "Lighter")
-    tab.press_in("Comment", "enter")
+    enter(tab, "Lighter")
     expect tab.texts(css(".place > *")) == ["Bar 5", "2nd time"] and tab.is_focused("Comment")
 
     tab.click("Pause")
@@ -127,14 +123,12 @@ test "a comment that was begun and erased doesn't give its time to the next" {
   set_time_limit(120s)
   play(() => {
     run = Run()
-    tab = run.trio.tess.open_tab(run.address())
-    tab.click("Start the stopwatch")
-    wait(2_050ms)
+    (tab, watch) = with_stopwatch(run)
+    watch.wait_until("0:02")
     tab.type("Comment", "F")
     tab.type("Comment", "")
     wait(7s)
-    tab.type("Comment", "Lighter")
-    tab.press_in("Comment", "enter")
+    enter(tab, "Lighter")
     expect run.comments_for(run.trio.cy).map(it => "{it.remark.at}") == ["0:09"]
   })
 }
