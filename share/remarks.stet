@@ -92,7 +92,10 @@ pub fn Remark.shown_at(self, time: Elapsed?) -> Remark {
 pub fn fixed_if_timed(was: Remark?, now: Remark) -> Remark {
   claim result == now or result == Remark { ..now, after_stop: none }
   claim if result.after_stop is not none {
-    result.until is none and (was is none or was?.after_stop == result.after_stop)
+    result.until is none
+      and (if was is some(seen) {
+        seen.at == result.at and seen.after_stop == result.after_stop
+      })
   }
 
   is_retimed = was is some(seen) and (now.at != seen.at or now.after_stop != seen.after_stop)

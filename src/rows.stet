@@ -140,6 +140,8 @@ fn Comment.bars(self, music: Performance) -> [HeardBar] {
 }
 
 pub fn Comment.version(self, music: Performance) -> Version {
+  claim result.revision == @revision
+
   bars = @bars(music)
   Version {
     revision: @revision,
