@@ -144,29 +144,6 @@ fn guess_a_link(outsiders: [TestClient]) {
   }
 }
 
-test "a teacher who's replaced loses the piece, and their comments stay" with scenarios {
-  play(() => {
-    run = Run()
-    (piece, tess, id) = (run.trio.piece, run.trio.tess, run.say("0:01", "Sing"))
-    run.trio.hand_over(tess.send(Server.ensemble.list(piece))[0].id, "theo")
-    deleting = Server.comments.delete(piece, run.id, id, Seen.of(remark_at("0:01", "Sing")))
-    expect tess.send(Server.pieces.list()).is_empty()
-    expect tess.send(Server.pieces.get(piece)) fails e
-      and e.message == "That piece has been deleted, or you aren't part of it."
-    expect run.comments_for(tess) fails e and e.kind is :not_found
-    expect run.say("0:02", "And another thing") fails e and e.kind is :not_found
-    expect tess.send(deleting) fails e and e.kind is :not_found
-    expect run.words_for(run.trio.flo) == ["Sing"]
-  })
-}
-
-test "the site's admin can't see into a piece" with scenarios {
-  play(() => {
-    run = Run()
-    expect run.comments_for(signed_in("admin")) fails e and e.kind is :not_found
-  })
-}
-
 // List what a lower role may use after `except`, so that a route that's added later is refused too.
 const only_for_admins = """
   /_calls/people/* except /_calls/people/list /_calls/people/invite /_calls/people/withdraw

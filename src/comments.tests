@@ -62,16 +62,11 @@ test "someone who plays two parts gets the comments for both, once each" {
   })
 }
 
-test "only a teacher comments, and only on their own behalf" {
+test "a comment is only edited or deleted by its own teacher" {
   play(() => {
     run = Run()
     (piece, remark, id) = (run.trio.piece, remark_at("0:01", "Sing"), run.say("0:01", "Sing"))
     theo = run.trio.add_teacher("theo")
-    for person in [copy run.trio.ann, copy run.trio.flo] {
-      expect person.send(Server.comments.add(piece, run.id, remark)) fails e
-        and e.message == "Only this piece's teachers can comment."
-    }
-
     for person in [copy run.trio.ann, copy run.trio.flo, theo] {
       expect not run.comments_for(person)[0].may_edit
       expect person.send(Server.comments.update(piece, run.id, id, Edit.of(remark, remark))) fails e

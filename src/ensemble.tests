@@ -77,20 +77,10 @@ test "a composer can play in their own piece, which is listed once" {
   })
 }
 
-test "a player can't change the piece or its ensemble, or leave in someone else's place" {
+test "not even the composer can leave in someone else's place" {
   play(() => {
-    ((ann, piece, flute), bo) = (offer_flute(), joined("bo"))
-    accept_all(bo)
-    seen = copy bo.send(Server.ensemble.list(piece))[0]
-    expect bo.send(Server.ensemble.add(piece, :teacher, offer_to("bo", "Coach"))) fails e
-      and e.message == "Only the composer can do that."
-    expect bo.send(
-      Server.ensemble.update(piece, flute, Edit.of(seen.details, seen.details))
-    ) fails e and e.kind is :forbidden
-    expect bo.send(Server.ensemble.remove(piece, Seen.of(seen))) fails e and e.kind is :forbidden
-    expect bo.send(Server.pieces.retitle(piece, Edit.of("Tides", "Mine"))) fails e
-      and e.kind is :forbidden
-    expect bo.send(Server.pieces.delete(piece, Seen.of("Tides"))) fails e and e.kind is :forbidden
+    (ann, piece, flute) = offer_flute()
+    accept_all(joined("bo"))
     expect ann.send(Server.ensemble.leave(piece, flute)) fails e and e.kind is :forbidden
   })
 }

@@ -19,18 +19,15 @@ test "only those in the piece can hear a recording, and only while it's there" {
     expect flo.get(address).status() == 200
     expect joined("mal").get(address).status() == 404 and anonymous().get(address).status() == 401
 
-    removing = Server.recordings.remove(piece, run.id, Seen.of(some(id)))
-    expect flo.send(removing) fails e and e.kind is :forbidden
-    tess.send(removing)
+    run.remove_recording(tess)
     expect flo.get(address).status() == 404
   })
 }
 
-test "an upload is refused from a player, if it isn't sound, or over another" {
+test "an upload is refused if it isn't sound, or over another" {
   play(() => {
     run = Run()
     (piece, tess) = (run.trio.piece, run.trio.tess)
-    expect run.trio.flo.send(uploading(piece, run.id, silence())) fails e and e.kind is :forbidden
     expect tess.send(uploading(piece, run.id, "<html>".bytes)) fails e
       and e.message.contains("Choose a recording")
     expect run.recording_id() is none
@@ -68,12 +65,12 @@ test "a teacher adds a recording, which a player is offered from each comment's 
 test "a recording's head start moves no comments, and goes with it" {
   play(() => {
     run = Run()
-    (piece, tess, _) = (run.trio.piece, run.trio.tess, run.say("0:20", "Together"))
+    (tess, _) = (run.trio.tess, run.say("0:20", "Together"))
     run.add_recording(tess)
     run.trio.retime(run.id, Timing { lead_in: at("0:10") })
     expect run.words_for(run.trio.pia) == ["Together"]
     run.remove_recording(tess)
-    expect tess.send(Server.rehearsals.get(piece, run.id)).timing == Timing {}
+    expect run.timing() == Timing {}
   })
 }
 

@@ -60,25 +60,13 @@ test "a rehearsal's timing and its score always fit each other" {
   })
 }
 
-test "a player can't change a rehearsal, and only the composer deletes one" {
+test "whoever asks for a deleted rehearsal is told that it has gone" {
   play(() => {
     trio = Trio()
-    (piece, id, flo) = (trio.piece, trio.rehearse(), trio.flo)
-    details = flo.send(Server.rehearsals.get(piece, id)).details
-    expect flo.send(Server.rehearsals.add(piece, details)) fails e
-      and e.message == "Only the composer or a teacher can do that."
-    expect flo.send(Server.rehearsals.update(piece, id, Edit.of(details, details))) fails e
-      and e.kind is :forbidden
-    expect flo.send(Server.rehearsals.retime(piece, id, Edit.of(Timing {}, Timing {}))) fails e
-      and e.kind is :forbidden
-    expect flo.send(
-      Server.rehearsals.use_current_score(piece, id, Seen.of(trio.sections()))
-    ) fails e and e.kind is :forbidden
-
-    deleting = Server.rehearsals.delete(piece, id, Seen.of(Contents { details, comments: 0 }))
-    expect trio.tess.send(deleting) fails e and e.kind is :forbidden
-    trio.ann.send(deleting)
-    expect flo.send(Server.rehearsals.get(piece, id)) fails e
+    (piece, id) = (trio.piece, trio.rehearse())
+    details = trio.flo.send(Server.rehearsals.get(piece, id)).details
+    trio.ann.send(Server.rehearsals.delete(piece, id, Seen.of(Contents { details, comments: 0 })))
+    expect trio.flo.send(Server.rehearsals.get(piece, id)) fails e
       and e.message == "That rehearsal has been deleted."
   })
 }

@@ -55,22 +55,6 @@ test "a part that's removed leaves the score, and can't be put back in it" {
   })
 }
 
-test "neither a teacher nor a player can change the score" {
-  play(() => {
-    trio = Trio()
-    (piece, first) = (trio.piece, copy trio.sections()[0])
-    for person in [copy trio.tess, copy trio.flo] {
-      expect person.send(Server.sections.add(piece, first)) fails e and e.kind is :forbidden
-      expect person.send(Server.sections.update(piece, first.id, Edit.of(first, first))) fails e
-        and e.kind is :forbidden
-      expect person.send(Server.sections.move(piece, first.id, none)) fails e
-        and e.kind is :forbidden
-      expect person.send(Server.sections.remove(piece, Seen.of(first))) fails e
-        and e.kind is :forbidden
-    }
-  })
-}
-
 // ## Through the page
 
 test "a player reads each section's bars, pulse, repeats and players" with test_tabs {

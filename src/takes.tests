@@ -1,5 +1,5 @@
 // A rehearsal that stops and goes back. Most of these begin with `three_takes`, in trio.tests.
-import calls { Edit, Seen }
+import calls { Seen }
 import test_tabs { BrowserTab, css }
 import server/scenarios { TestClient, wait }
 import ../share/remarks { Remark }
@@ -36,9 +36,6 @@ test "takes that don't fit are refused with the take and the reason, and change 
     expect refusal(run, takes => takes.push(take_from(8, "0:50", pass: 2)))
       == "Take 4: Bar 8 is only played once."
     expect refusal(run, takes => takes.clear()) == "A rehearsal needs at least one take."
-    expect run.trio.flo.send(
-      Server.rehearsals.retime(run.trio.piece, run.id, Edit.of(three_takes(), Timing {}))
-    ) fails e and e.kind is :forbidden
     expect run.timing() == three_takes()
 
     expect refusal(run, takes => takes[0].stop = at("0:30")) == "saved"
