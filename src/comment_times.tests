@@ -14,6 +14,42 @@ fn saved_time(run: Run, tab: BrowserTab) -> Text {
   "{run.comments_for(run.trio.tess)[0].remark.at}"
 }
 
+test "with the stopwatch running, a comment takes the time of its first letter" {
+  set_time_limit(120s)
+  play(() => {
+    run = Run()
+    (tab, watch) = with_stopwatch(run)
+    watch.wait_until("0:14.5")
+    expect tab.texts(css(".readout > *")) == ["0:14.5", "Bar 5, 2nd time", "Dance"]
+    tab.type("Comment", "L")
+    wait(5s)
+    enter(tab, "Lighter")
+    expect tab.texts(css(".place > *")) == ["Bar 5", "2nd time"] and tab.is_focused("Comment")
+
+    tab.click("Pause")
+    wait(1m)
+    expect tab.texts(css(".readout strong")) == ["Bar 9"]
+    tab.click("Resume")
+    wait(4s)
+    expect tab.texts(css(".readout strong")) == ["Bar 10"]
+    tab.click("Reset")
+    expect tab.is_visible("Start the stopwatch")
+  })
+}
+
+test "a click on the map picks the start of that bar" {
+  play(() => {
+    run = Run()
+    tab = run.trio.tess.open_tab(run.address())
+
+    // The middle is at 0:13.25.
+    tab.click(css(".tracks"))
+    expect tab.texts(css(".readout > *")) == ["0:12.5", "Bar 8", "Dance"]
+    tab.type("Comment", "Lift")
+    expect tab.value("At") == "0:12.5" and tab.texts(css(".preview strong")) == ["Bar 8"]
+  })
+}
+
 type Beginning = words | time_then_words | words_then_time | words_then_end
 
 test "a comment has the time that was typed, or else the playhead's as it was begun" {
@@ -40,7 +76,7 @@ test "a comment has the time that was typed, or else the playhead's as it was be
 
 test "a comment that's erased and reworded at once keeps its moment, and a later one doesn't" {
   set_time_limit(5m)
-  (pause, expected) = each((4s, "0:01"), (6s, "0:07"))
+  (pause, expected) = each((4s, "0:01"), (6s, "0:07"), (8s, "0:09"))
   play(() => {
     run = Run()
     (tab, watch) = with_stopwatch(run)
@@ -49,6 +85,10 @@ test "a comment that's erased and reworded at once keeps its moment, and a later
     tab.type("Comment", "")
     wait(pause)
     expect saved_time(run, tab) == expected
+
+    // The cello comes in at 0:08.
+    expect run.comments_for(run.trio.cy).map(it => "{it.remark.at}")
+      == if pause == 8s { ["0:09"] } else { [] }
   })
 }
 
@@ -97,5 +137,33 @@ test "the playhead's time lasts just as long as the clock that it was read from"
 
     pick(tab, :opening)
     expect tab.texts(css(".readout strong")) == ["Bar 1"]
+  })
+}
+
+test "a stopwatch that a recording replaces doesn't go on timing comments" {
+  set_time_limit(120s)
+  play(() => {
+    run = Run()
+    (tab, _) = with_stopwatch(run)
+    wait(2s)
+    run.add_recording(run.trio.ann)
+    wait(18s)
+    tab.type("Comment", "Together")
+    expect tab.count(css("audio")) == 1 and tab.value("At") == ""
+  })
+}
+
+test "the talk in a recording's head start isn't bar 1" {
+  set_time_limit(120s)
+  play(() => {
+    run = Run()
+    run.add_recording(run.trio.tess)
+    run.trio.retime(run.id, Timing { lead_in: at("0:10") })
+    tab = run.trio.tess.open_tab(run.address())
+
+    // A test's browser doesn't play the recording, so this is heard at its very start.
+    tab.fire_event(css("audio"), "timeupdate")
+    tab.type("Comment", "Tune up first")
+    expect tab.count(css(".readout strong")) == 0 and tab.value("At") == ""
   })
 }

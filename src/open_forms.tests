@@ -20,7 +20,12 @@ fn save(tab: BrowserTab, button: Str) {
 
 test "a comment is saved with the names that are left" {
   set_time_limit(5m)
-  form = each("new", "edit", "edit, with the piano already named")
+  (form, names_cello) = each(
+    ("new", true),
+    ("new", false),
+    ("edit", true),
+    ("edit, with the piano already named", true),
+  )
   play(() => {
     run = Run()
     (cello, piano) = (run.trio.cello, run.trio.piano)
@@ -29,7 +34,8 @@ test "a comment is saved with the names that are left" {
     tab = run.trio.tess.open_tab(run.address())
     if form == "new" { tab.type("At", "0:00") } else { tab.click("Edit the comment at 0:01") }
     inside = if form == "new" { "aside" } else { "dialog" }
-    for name in ["Cello (cy)", "Piano (pia)"][..if was_named { 1 } else { 2 }] {
+    for (name, is_chosen) in [("Cello (cy)", names_cello), ("Piano (pia)", not was_named)] {
+      if not is_chosen { continue }
       tab.type(css("{inside} .naming input"), name[..3])
       tab.click(name)
     }
@@ -37,9 +43,12 @@ test "a comment is saved with the names that are left" {
     tab.type(css("{inside} textarea"), "Sit still")
     run.trio.remove(piano)
     wait(15s)
-    save(tab, if form == "new" { "Add comment" } else { "Save" })
+    expect tab.is_visible(if names_cello { "Goes to Flute, Cello" } else { "Goes to Flute" })
+    if form == "new" { tab.click("Add comment") } else { save(tab, "Save") }
     saved = copy run.comments_for(run.trio.tess)[0].remark
-    expect saved.words == "Sit still" and saved.named == [cello]
+    expect saved.words == "Sit still" and saved.named == if names_cello { [cello] } else { [] }
+    expect run.words_for(run.trio.flo)
+      == if form == "new" { ["Sit still", "Old"] } else { ["Sit still"] }
   })
 }
 

@@ -12,6 +12,20 @@ import ./trio { Run, at, remark_at }
 
 with scenarios, test_tabs
 
+test "a comment is added once, whatever the network does" {
+  set_time_limit(120s)
+  play(() => {
+    run = Run()
+    tab = run.trio.tess.open_tab(run.address())
+    tab.type("At", "0:01")
+    tab.type("Comment", "Breathe")
+    tab.set_network(each(:lost_request(1), :lost_reply(1), :repeat(5s)))
+    tab.click("Add comment")
+    wait(45s)
+    expect run.words_for(run.trio.flo) == ["Breathe"] and tab.value("Comment") == ""
+  })
+}
+
 test "a comment that's begun while the last is still saving has its own time" {
   set_time_limit(120s)
   play(() => {

@@ -4,7 +4,6 @@ import ../share/timing { Timing }
 import ./account { joined }
 import ./main { play }
 import ./rehearsals
-import ./steps { with_stopwatch }
 import ./trio { Run, at, silence, uploading }
 
 with scenarios
@@ -71,34 +70,6 @@ test "a recording's head start moves no comments, and goes with it" {
     expect run.words_for(run.trio.pia) == ["Together"]
     run.remove_recording(tess)
     expect run.timing() == Timing {}
-  })
-}
-
-test "a stopwatch that a recording replaces doesn't go on timing comments" with test_tabs {
-  set_time_limit(120s)
-  play(() => {
-    run = Run()
-    (tab, _) = with_stopwatch(run)
-    wait(2s)
-    run.add_recording(run.trio.ann)
-    wait(18s)
-    tab.type("Comment", "Together")
-    expect tab.count(css("audio")) == 1 and tab.value("At") == ""
-  })
-}
-
-test "the talk in a recording's head start isn't bar 1" with test_tabs {
-  set_time_limit(120s)
-  play(() => {
-    run = Run()
-    run.add_recording(run.trio.tess)
-    run.trio.retime(run.id, Timing { lead_in: at("0:10") })
-    tab = run.trio.tess.open_tab(run.address())
-
-    // A test's browser doesn't play the recording, so this is heard at its very start.
-    tab.fire_event(css("audio"), "timeupdate")
-    tab.type("Comment", "Tune up first")
-    expect tab.count(css(".readout strong")) == 0 and tab.value("At") == ""
   })
 }
 

@@ -1,8 +1,8 @@
-// A teacher at work on a rehearsal's screen.
+// A teacher who types, edits and deletes comments, with nothing else going on.
 import test_tabs { css }
-import server/scenarios { becomes_true, wait }
+import server/scenarios { becomes_true }
 import ./main { play }
-import ./steps { enter, name_player, with_stopwatch }
+import ./steps { enter, name_player }
 import ./trio { Run }
 
 with scenarios, test_tabs
@@ -47,34 +47,6 @@ test "a mistaken time is explained, and the words stay" {
   })
 }
 
-test "a comment can still be added when a part that it named has just been removed" {
-  play(() => {
-    run = Run()
-    tab = run.trio.tess.open_tab(run.address())
-    tab.type("At", "0:16")
-    name_player(tab, "Piano (pia)")
-    tab.type("Comment", "Turn the page here")
-    run.trio.remove(run.trio.piano)
-    expect becomes_true(15s, () => tab.is_visible("Goes to Flute, Cello"))
-    tab.click("Add comment")
-    expect run.words_for(run.trio.flo) == ["Turn the page here"]
-  })
-}
-
-test "a comment is added once, whatever the network does" {
-  set_time_limit(120s)
-  play(() => {
-    run = Run()
-    tab = run.trio.tess.open_tab(run.address())
-    tab.type("At", "0:01")
-    tab.type("Comment", "Breathe")
-    tab.set_network(each(:lost_request(1), :lost_reply(1), :repeat(5s)))
-    tab.click("Add comment")
-    wait(45s)
-    expect run.words_for(run.trio.flo) == ["Breathe"] and tab.value("Comment") == ""
-  })
-}
-
 test "the progress table follows ticks, an edit and a deletion" {
   play(() => {
     run = Run()
@@ -93,55 +65,5 @@ test "the progress table follows ticks, an edit and a deletion" {
     expect tab.texts(css(".words")) == ["Listen", "Listen harder"]
     expect tab.texts(css(".progress td"))
       == ["Flute flo", "1", "1", "Cello cy", "0", "1", "Piano pia", "0", "0"]
-  })
-}
-
-test "with the stopwatch running, a comment takes the time of its first letter" {
-  set_time_limit(120s)
-  play(() => {
-    run = Run()
-    (tab, watch) = with_stopwatch(run)
-    watch.wait_until("0:14.5")
-    expect tab.texts(css(".readout > *")) == ["0:14.5", "Bar 5, 2nd time", "Dance"]
-    tab.type("Comment", "L")
-    wait(5s)
-    enter(tab, "Lighter")
-    expect tab.texts(css(".place > *")) == ["Bar 5", "2nd time"] and tab.is_focused("Comment")
-
-    tab.click("Pause")
-    wait(1m)
-    expect tab.texts(css(".readout strong")) == ["Bar 9"]
-    tab.click("Resume")
-    wait(4s)
-    expect tab.texts(css(".readout strong")) == ["Bar 10"]
-    tab.click("Reset")
-    expect tab.is_visible("Start the stopwatch")
-  })
-}
-
-test "a comment that was begun and erased doesn't give its time to the next" {
-  set_time_limit(120s)
-  play(() => {
-    run = Run()
-    (tab, watch) = with_stopwatch(run)
-    watch.wait_until("0:02")
-    tab.type("Comment", "F")
-    tab.type("Comment", "")
-    wait(7s)
-    enter(tab, "Lighter")
-    expect run.comments_for(run.trio.cy).map(it => "{it.remark.at}") == ["0:09"]
-  })
-}
-
-test "a click on the map picks the start of that bar" {
-  play(() => {
-    run = Run()
-    tab = run.trio.tess.open_tab(run.address())
-
-    // The middle is at 0:13.25.
-    tab.click(css(".tracks"))
-    expect tab.texts(css(".readout > *")) == ["0:12.5", "Bar 8", "Dance"]
-    tab.type("Comment", "Lift")
-    expect tab.value("At") == "0:12.5" and tab.texts(css(".preview strong")) == ["Bar 8"]
   })
 }
