@@ -128,14 +128,14 @@ view Comments(
       </aside>
       <div class="stack">
         <UnsentHere setting={setting}/>
-        <Unplaced music={setting.music} comments={comments}/>
+        <OutsideTheMusic music={setting.music} comments={comments}/>
         <AllComments setting={setting} head={head} comments={comments}/>
       </div>
     </div>
   }
 }
 
-view Unplaced(music: Performance, comments: List<ShownComment>) {
+view OutsideTheMusic(music: Performance, comments: List<ShownComment>) {
   count = comments.count(it => delivery.bars_meant(music, it.remark.at, it.remark.until).is_empty())
 
   if count == 0 { return }
